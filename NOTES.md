@@ -1,0 +1,36 @@
+# Notes
+
+## Open questions
+- **May a dispatcher send a trailer that isn't suggested?** The brief only says that it's never suggested. Freight sometimes has to go, so they may, but only by giving a reason, which stays in the log.
+- **Is getting home on the day of the inspection in time?** We take it that it is. For a day's margin, enter the day before.
+- **When does a trailer need a special trip?** We take it to be when it's away from home with no days to spare, so that waiting until tomorrow would make it late, or it's late already.
+- **Should a trailer that's already late be suggested for a run toward home?** The brief says never, so it isn't. It's listed for a special trip.
+
+## Rules that always hold
+Who may do what:
+- Only people whom a fleet manager has invited can see anything. They all see every depot, trailer and run.
+- Only fleet managers see email addresses, invite people, and say who works at which depot.
+- Only fleet managers list the depots, add or remove a trailer, or change its number, home or inspection date.
+- A dispatcher can send only a trailer that's standing at their own depot. That goes for a fleet manager too, who has to take a depot's desk first.
+- Only the depot that a run is going to can record its arrival, and only the one that sent it can cancel it.
+
+Trailers and runs:
+- A trailer is never suggested if the run would leave it too few days to get home, at one depot a day.
+- No load leaves on such a trailer unless the dispatcher has said why.
+- A trailer is never on two runs at once.
+- A trailer moves only by a run, or by a fleet manager's correction while it's standing.
+- A run ends once. Nothing else about it is ever changed, and it's never removed from the log.
+- Every trailer's home, the depot where it stands, and both ends of its run are on the highway.
+
+## Other rules
+- Days change at midnight in Japan, and every day is a driving day.
+- A run may go to any other depot, and takes a day for each depot along the way. A trailer that passes its home doesn't stop there.
+- A trailer's *days to spare* are the days until its inspection, less the days that it needs to get home.
+- Trailers that a run brings closer to home rank first, with the fewest days to spare at the top, and then whichever ends nearest home. The rest follow, with the most days to spare after the run at the top. One whose last spare day the run would use up comes last, even if it ends closer. Ties go by trailer number.
+- A trailer on the road is reckoned from the depot that it's going to, and from the day that it's expected, or today if that has passed. The expected day is fixed when it leaves.
+- A special trip is an empty run straight home. Any trailer that's away from home may be sent on one.
+- Canceling a run puts its trailer back where it left from.
+- A fleet manager records an inspection while the trailer stands at home, and gives the next date, which has to be after today. Any other date that's entered may be in the past, and the trailer then shows as late.
+- No two trailers share a number, and no two depots on the highway share a name, whatever their capitals or character widths.
+- A trailer can't be removed while it's on the road. A depot can't be closed while a trailer or a run needs it. Closing one leaves its dispatchers with no depot, and the log keeps its name.
+- A person works at one depot at most. With none, they can only look.
