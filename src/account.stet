@@ -1,9 +1,10 @@
 // Signing in, and a user's own account. Nobody joins by themselves: people.stet invites them.
 import server/backend { Password, Session, User }
+import ./records
 import ./roles
 import ./state { database, State }
 
-pub type UserName = state.UserName
+pub type UserName = records.UserName
 
 pub fn name_of(db: State, user_id: Str) -> Text { db.names.get(user_id) else "" }
 

@@ -1,10 +1,11 @@
 // The depots along the highway, which a fleet manager lists in order.
 import calls
 import server/backend { Staff, Tx, User }
+import ./records
 import ./spelling
 import ./state { State }
 
-pub type DepotName = state.DepotName
+pub type DepotName = records.DepotName
 
 pub data Depot { key id: Text, name: DepotName }
 

@@ -1,18 +1,12 @@
 // What the server saves, and the rules that it follows. Rows are held in memory, and each change is
 // synced to a log on disk before the reply is sent.
-import unicode
 import server/members
-import server/saved_state
+import server/saved_state { Checks, Tx }
 import server/store
+import ./policy
+import ./records { DepotName, Run, Trailer, UserName }
 import ./roles { Role }
-
-// A form shows the message that follows each `where`.
-pub type UserName = Text
-  where not it.is_blank() and it.char_count() <= 100, "Enter a name of up to 100 characters."
-
-pub type DepotName = Text
-  where not unicode.trim(it).is_empty() and it.char_count() <= 30,
-    "Enter a name of up to 30 characters."
+import ./spelling
 
 // Everyone who has been invited may see all of these rows.
 pub type State {
@@ -22,6 +16,47 @@ pub type State {
   // The ids of the open depots, in order. A closed depot keeps its name, for the log.
   pub highway: List<Text> = [],
   pub depot_names: store.Table<Text, DepotName> = store.Table(),
+
+  pub desks: store.Table<Text, Text> = store.Table(),  // the depot where each person works
+  pub trailers: store.Table<Text, Trailer, store.InMemory, TrailerIndexes> = store.Table(),
+  pub runs: store.Table<Text, Run, store.InMemory, RunIndexes> = store.Table(),  // oldest first
+}
+
+pub data TrailerIndexes {
+  number: store.Index<Text>,
+  home: store.Index<Text>,
+  yard: store.Index<Text>,
+}
+
+pub TrailerIndexes is store.Indexes<Text, Trailer> {
+  fn add_keys(edit self, _id: Text, trailer: Trailer) {
+    @number.add_unique(spelling.key(trailer.details.number))
+    @home.add(trailer.details.home)
+    if trailer.place is :standing(depot) { @yard.add(depot) }
+  }
+}
+
+pub data RunIndexes {
+  trailer: store.Index<Text>,
+  open_from: store.Index<Text>,
+  open_to: store.Index<Text>,
+}
+
+pub RunIndexes is store.Indexes<Text, Run> {
+  fn add_keys(edit self, _id: Text, run: Run) {
+    @trailer.add(run.departure.trailer)
+    if run.is_open() {
+      @open_from.add(run.departure.from)
+      @open_to.add(run.departure.to)
+    }
+  }
+}
+
+pub fn State.is_depot_in_use(self, id: Str) -> Bool {
+  @trailers.count_by(it => it.home, id) > 0
+    or @trailers.count_by(it => it.yard, id) > 0
+    or @runs.count_by(it => it.open_from, id) > 0
+    or @runs.count_by(it => it.open_to, id) > 0
 }
 
 pub fn State.depot_name(self, id: Str) -> DepotName {
@@ -49,9 +84,9 @@ pub State is saved_state.Stored {
 
   // This runs after every change, whichever mutation, job or sign-up made it. If a rule is broken,
   // nothing is saved.
-  fn rules(before: State, after: State, edit tx: saved_state.Tx) {
+  fn rules(before: State, after: State, edit tx: Tx) {
     // A new table won't compile until it's listed here.
-    State { names, highway, depot_names } = after
+    State { names, highway, depot_names, desks, trailers, runs } = after
     is_manager = tx.role >= Role.manager.rank()
 
     // The first manager's own name is saved as their account is made.
@@ -62,5 +97,94 @@ pub State is saved_state.Stored {
       highway == before.highway and depot_names.all_changes(before.depot_names, (_, _, _) => false)
     kept_depots = tx.keeps_rule("only a fleet manager lists the depots", is_manager or same_depots)
     proved require kept_depots
+
+    same_desks = desks.all_changes(before.desks, (_, _, _) => false)
+    kept_desks =
+      tx.keeps_rule("only a fleet manager says who works where", is_manager or same_desks)
+    proved require kept_desks
+
+    same_fleet =
+      trailers.all_changes(before.trailers, (_, was, now) => policy.only_travels(was, now))
+    kept_fleet = tx.keeps_rule("only a fleet manager lists the trailers", is_manager or same_fleet)
+    proved require kept_fleet
+
+    only_ends = runs.all_changes(before.runs, (_, was, now) => policy.only_ends(was, now))
+    kept_log = tx.keeps_rule("a run ends once, and is never rewritten", only_ends)
+    proved require kept_log
+
+    from_own_depot = runs.all_new_values(
+      before.runs,
+      run => run.departure,
+      departure => policy.leaves_own_depot(before, tx.user_id, departure),
+    )
+    kept_own_depot =
+      tx.keeps_rule("a dispatcher sends only what stands at their depot", from_own_depot)
+    proved require kept_own_depot
+
+    in_time = runs.all_new_values(
+      before.runs,
+      run => run.departure,
+      departure => policy.respects_inspection(before, tx.now, departure),
+    )
+    kept_in_time = tx.keeps_rule("no load makes a trailer late without a reason", in_time)
+    proved require kept_in_time
+
+    ended_there = runs.all_new_values(
+      before.runs,
+      run => run,
+      run => policy.ends_at_own_depot(after, tx.user_id, run),
+    )
+    kept_endings = tx.keeps_rule("a run is ended by the depot that has its trailer", ended_there)
+    proved require kept_endings
+  }
+
+  // A release also tests these on the rows that it starts with.
+  fn invariants(before: State, after: State, edit checks: Checks) {
+    State { highway, desks, trailers, runs, .. } = after
+
+    one_run_each = runs.all_changes(before.runs, (id, _, _) => policy.holds_its_trailer(after, id))
+      and trailers.all_old_rows(before.trailers, trailer => {
+        :on_run(run) = trailer.place else return true
+        policy.holds_its_trailer(after, run)
+      })
+
+    kept_one_run = checks.keeps_rule("a trailer is never on two runs", one_run_each)
+    proved require kept_one_run
+
+    runs_exist = trailers.all_changes(before.trailers, (id, _, trailer) => {
+      some(:on_run(run)) = trailer?.place else return true
+      policy.is_on_its_own_run(after, id, run)
+    })
+
+    checks.guard_rule("a trailer on the road has a run", runs_exist)
+
+    on_highway = desks.all().values().all(depot => highway.has(depot))
+      and after.depot_names.all().keys().all(id => highway.has(id) or not after.is_depot_in_use(id))
+    checks.guard_rule("nothing needs a depot that has closed", on_highway)
+
+    proved require if before.is_valid() and checks.have_passed() { after.is_valid() }
+  }
+}
+
+// The invariants only look at rows that change. This says the same of every run there is.
+spec fn State.is_valid(self) -> Bool {
+  every id: Text {
+    if @runs.row(id) is some(run) and run.ending is none {
+      @trailers.row(run.departure.trailer) is some(trailer)
+        and trailer.place is :on_run(on)
+        and on == id
+    }
+  }
+}
+
+pub proof fn new_state_is_valid() { claim State {}.is_valid() }
+
+pub proof fn open_runs_have_different_trailers(db: State, one: Text, other: Text) {
+  require db.is_valid() and one != other
+  claim if db.runs.row(one) is some(a)
+      and db.runs.row(other) is some(b)
+      and a.ending is none
+      and b.ending is none {
+    a.departure.trailer != b.departure.trailer
   }
 }

@@ -1,11 +1,67 @@
 // These tests break each rule on purpose. The mutations never do, so nothing else would notice if a
 // rule were weakened or removed.
+import ./calendar
+import ./records { Departure, Details, Ending, Outcome, Place, Purpose }
 
-fn sample_state() -> State { State { highway: ["tokyo", "nagoya", "osaka"] } }
+// Ann works at Tokyo and Bo at Nagoya. Both trailers are due at Tokyo in three days. One stands
+// there, and the other is on run 1, to Nagoya.
+fn sample_state() -> State {
+  var db = State { highway: ["tokyo", "nagoya", "osaka"] }
+  for id in copy db.highway { db.depot_names.put(id, "A depot") }
+  db.desks.put("ann", "tokyo")
+  db.desks.put("bo", "nagoya")
+  inspection = calendar.day_of(Moment.epoch() + 72h)
+  for number in ["parked", "moving"] {
+    details = Details { number, home: "tokyo", inspection }
+    db.trailers.put(number, Trailer { details, place: :standing("tokyo") })
+  }
+
+  force_run(edit db, "1", "moving", "ann", "nagoya")
+  db
+}
+
+fn force_place(edit db: State, trailer: Str, place: Place) {
+  _ = db.trailers.update(trailer, it => { it.place = place })
+}
+
+fn force_run(
+  edit db: State,
+  id: Str,
+  trailer: Str,
+  by: Str,
+  to: Str,
+  from: Str = "tokyo",
+  purpose: Purpose = :load,
+) {
+  at = Moment.epoch()
+  expected = calendar.day_of(at)
+  departure = Departure {
+    trailer,
+    trailer_number: "T",
+    from,
+    to,
+    purpose,
+    cargo: "",
+    by,
+    at,
+    expected,
+  }
+
+  db.runs.put(id, Run { departure })
+  force_place(edit db, trailer, :on_run(id))
+}
+
+fn force_ending(edit db: State, outcome: Outcome, by: Str, depot: Str) {
+  _ = db.runs.update("1", it => { it.ending = Ending { outcome, by, at: Moment.epoch() } })
+  force_place(edit db, "moving", :standing(depot))
+}
 
 // Returns the name of the first rule that this edit breaks, or "". Mia is the fleet manager.
 fn broken_by(user_id: Str, make_edit: fn(edit State)) -> Text {
-  before = sample_state()
+  broken_from(sample_state(), user_id, make_edit)
+}
+
+fn broken_from(before: State, user_id: Str, make_edit: fn(edit State)) -> Text {
   role = if user_id == "mia" { Role.manager } else { Role.dispatcher }
   var after = copy before, tx = saved_state.fake_tx(user_id, Moment.epoch(), role.rank())
   make_edit(edit after)
@@ -23,4 +79,80 @@ test "only a fleet manager lists the depots" {
   expect broken_by("mia", db => db.highway.reverse()) == ""
   expect broken_by("ann", db => db.highway.reverse()) == rule
   expect broken_by("ann", db => db.depot_names.put("tokyo", "Edo")) == rule
+}
+
+test "only a fleet manager says who works where" {
+  rule = "only a fleet manager says who works where"
+  expect broken_by("mia", db => db.desks.put("ann", "osaka")) == ""
+  expect broken_by("ann", db => db.desks.put("ann", "osaka")) == rule
+}
+
+test "only a fleet manager lists the trailers" {
+  rule = "only a fleet manager lists the trailers"
+  expect broken_by("mia", db => force_place(edit db, "parked", :standing("osaka"))) == ""
+  expect broken_by("ann", db => force_place(edit db, "parked", :standing("osaka"))) == rule
+  expect broken_by("ann", db => db.trailers.remove("parked")) == rule
+  expect broken_by("bo", db => {
+    force_ending(edit db, :arrived, "bo", "nagoya")
+    _ = db.trailers.update("moving", it => { it.details.home = "nagoya" })
+  }) == rule
+}
+
+test "a run ends once, and is never rewritten" {
+  rule = "a run ends once, and is never rewritten"
+  var ended = sample_state()
+  force_ending(edit ended, :arrived, "bo", "nagoya")
+  expect broken_from(ended, "mia", db => db.runs.remove("1")) == rule
+  expect broken_from(ended, "mia", db => force_ending(edit db, :canceled, "mia", "tokyo")) == rule
+  expect broken_by("ann", db => force_run(edit db, "1", "moving", "ann", "osaka")) == rule
+}
+
+test "a dispatcher sends only what stands at their depot" {
+  rule = "a dispatcher sends only what stands at their depot"
+  expect broken_by("ann", db => force_run(edit db, "2", "parked", "ann", "nagoya")) == ""
+  expect broken_by("ann", db => force_run(edit db, "2", "parked", "bo", "nagoya")) == rule
+  (user, from) = (each("bo", "mia"), each("tokyo", "nagoya"))
+  expect broken_by(user, db => force_run(edit db, "2", "parked", user, "nagoya", from: from))
+    == rule
+}
+
+test "no load makes a trailer late without a reason" {
+  purpose: Purpose =
+    each(:load, :special_trip, :load_against_advice(" "), :load_against_advice("Rush"))
+  broken =
+    broken_by("ann", db => force_run(edit db, "2", "parked", "ann", "osaka", purpose: purpose))
+  has_reason = purpose == :load_against_advice("Rush")
+  expect broken == if has_reason { "" } else { "no load makes a trailer late without a reason" }
+}
+
+test "a run is ended by the depot that has its trailer" {
+  rule = "a run is ended by the depot that has its trailer"
+  expect broken_by("bo", db => force_ending(edit db, :arrived, "bo", "nagoya")) == ""
+  expect broken_by("ann", db => force_ending(edit db, :canceled, "ann", "tokyo")) == ""
+  expect broken_by("ann", db => force_ending(edit db, :arrived, "ann", "nagoya")) == rule
+  expect broken_by("bo", db => force_ending(edit db, :canceled, "bo", "tokyo")) == rule
+  expect broken_by("bo", db => force_ending(edit db, :arrived, "bo", "osaka")) == rule
+}
+
+test "a trailer is never on two runs" {
+  rule = "a trailer is never on two runs"
+  expect broken_by("ann", db => force_run(edit db, "2", "moving", "ann", "nagoya")) != ""
+  expect broken_by("mia", db => force_place(edit db, "moving", :standing("tokyo"))) == rule
+  expect broken_by("mia", db => db.trailers.remove("moving")) == rule
+}
+
+test "a trailer on the road has a run" {
+  run = each("1", "none such")
+  expect broken_by("ann", db => force_place(edit db, "parked", :on_run(run)))
+    == "a trailer on the road has a run"
+}
+
+test "nothing needs a depot that has closed" {
+  rule = "nothing needs a depot that has closed"
+  expect broken_by("mia", db => db.highway.truncate(2)) == ""
+  expect broken_by("mia", db => db.desks.put("ann", "kobe")) == rule
+  expect broken_by("mia", db => {
+    db.desks.remove("bo")
+    db.highway.truncate(1)
+  }) == rule
 }

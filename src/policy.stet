@@ -1,0 +1,64 @@
+// What each rule in state.stet asks of one changed row. A row is none before it's added and after
+// it's removed. The mutations never call these, so a slip in one of them can't loosen its rule.
+import time
+import ./calendar
+import ./records { Departure, Run, Trailer }
+import ./state { State }
+
+pub fn leaves_own_depot(before: State, user_id: Str, departure: Departure) -> Bool {
+  departure.by == user_id
+    and before.desks.get(user_id) == departure.from
+    and before.trailers.get(departure.trailer)?.place == some(:standing(departure.from))
+}
+
+// A load has to leave its trailer time to get home, unless there's a reason, and a special trip has
+// to go there.
+pub fn respects_inspection(before: State, now: Moment, departure: Departure) -> Bool {
+  details = before.trailers.get(departure.trailer)?.details else return false
+  match departure.purpose {
+    :load => {
+      from = before.highway.find(departure.from) else return false
+      to = before.highway.find(departure.to) else return false
+      home = before.highway.find(details.home) else return false
+      days_left = time.days_between(calendar.day_of(now), details.inspection)
+      (to - from).abs() + (home - to).abs() <= days_left
+    }
+    :load_against_advice(reason) => not reason.is_blank()
+    :special_trip => departure.to == details.home
+  }
+}
+
+// All that can happen to a run is that it ends, once.
+pub fn only_ends(old_run: Run?, new_run: Run?) -> Bool {
+  run = new_run else return false
+  earlier = old_run else return run.is_open()
+  earlier.is_open() and run.departure == earlier.departure
+}
+
+// A run that ends leaves its trailer at the right end, and someone who works there recorded it.
+pub fn ends_at_own_depot(after: State, user_id: Str, run: Run) -> Bool {
+  ending = run.ending else return true
+  depot = if ending.outcome is :arrived { run.departure.to } else { run.departure.from }
+  ending.by == user_id
+    and after.desks.get(user_id) == depot
+    and after.trailers.get(run.departure.trailer)?.place == some(:standing(depot))
+}
+
+// All that a dispatcher does to a trailer is put it on a run, or take it off one.
+pub fn only_travels(old_trailer: Trailer?, new_trailer: Trailer?) -> Bool {
+  earlier = old_trailer else return false
+  trailer = new_trailer else return false
+  trailer.details == earlier.details
+    and trailer.last_inspected == earlier.last_inspected
+    and (trailer.place is :on_run(_)) != (earlier.place is :on_run(_))
+}
+
+// A trailer has one place, so if each open run is its trailer's place, it can't have two.
+pub fn holds_its_trailer(db: State, run_id: Str) -> Bool {
+  run = db.runs.get(run_id) else return true
+  not run.is_open() or db.trailers.get(run.departure.trailer)?.place == some(:on_run(run_id))
+}
+
+pub fn is_on_its_own_run(db: State, trailer_id: Str, run_id: Str) -> Bool {
+  db.runs.get(run_id) is some(run) and run.is_open() and run.departure.trailer == trailer_id
+}
