@@ -18,6 +18,9 @@
   text-decoration: none;
 }
 
+.grow { flex: 1; min-width: 0 }
+.depot-name { min-width: 8rem }
+
 .lobby { max-width: 28rem; padding-top: 12vh }
 .lobby > .sign { display: flex; justify-content: center; padding-block: 1em; font-size: 1.35rem }
 

@@ -1,7 +1,9 @@
+import calls { Edit, Seen }
 import server/access_test { Customer }
-import server/scenarios { anonymous }
+import server/scenarios { TestClient, anonymous }
 import server/two_worlds
 import ./account { signed_in }
+import ./depots { Depot }
 import ./main { play }
 import ./people { invited }
 
@@ -41,6 +43,7 @@ fn set_up_users(name: Str) -> Customer {
   ((user, _), (signed_out, _), admin) = (invited(name), invited("old-{name}"), signed_in("admin"))
   expect signed_out.post("/_calls/sign_out", "").status() == 204
   (leaver, leaver_id) = invited("left-{name}", :manager)
+  use_every_route(name, admin)
   Customer {
     people: [copy user],
     staff: [copy admin],
@@ -48,4 +51,12 @@ fn set_up_users(name: Str) -> Customer {
     refused: [(signed_out, "/_calls/account/me"), (user, only_for_managers)],
     leavers: [(leaver, admin.new_call(Server.people.set_disabled(leaver_id, true)))],
   }
+}
+
+// The test learns from these calls how to make each route work.
+fn use_every_route(name: Str, manager: TestClient) {
+  spare = manager.send(Server.depots.add("{name} spare"))
+  _ = manager.send(Server.depots.rename(spare, Edit.of("{name} spare", "{name} old")))
+  manager.send(Server.depots.move(spare, none))
+  manager.send(Server.depots.close(Seen.of(Depot { id: spare, name: "{name} old" })))
 }
