@@ -18,6 +18,20 @@
   text-decoration: none;
 }
 
+.plate {
+  display: inline-block;
+  padding: .1em .5em;
+  border: 1.5px solid currentColor;
+  border-radius: .3em;
+  background: var(--card);
+  color: var(--primary-text);
+  font-weight: 700;
+  font-variant-numeric: tabular-nums;
+  text-decoration: none;
+  white-space: nowrap;
+}
+a.plate:hover { border-color: var(--sign); background: var(--sign); color: #fff }
+
 .grow { flex: 1; min-width: 0 }
 .depot-name { min-width: 8rem }
 

@@ -6,15 +6,15 @@ import ./account { signed_in }
 import ./depots { Depot }
 import ./main { play }
 import ./people { invited }
+import ./records { Details }
+import ./scene { march }
+import ./trailers
 
 // This fails if a dispatcher can use what's only for fleet managers, or if someone who has left can
 // use anything. It finds each export by itself.
 test "each route keeps users apart" with scenarios {
   set_time_limit(5m)
-  access_test.run(play, set_up_users, [
-    :shared("/_calls/reset/*"),
-    :shared("/_calls/depots/list"),
-  ])
+  access_test.run(play, set_up_users, [:shared("/*")])  // Everyone works on the same board.
 }
 
 // The test above lets a `:shared` route send anything. This one plays a scene twice, changing only
@@ -32,10 +32,12 @@ test "only a manager can tell what someone's email address is" with scenarios {
   })
 }
 
+const for_visitors = "/_calls/account/sign_in /_calls/reset/* /_calls/session /_calls/sign_out"
+
 // What a dispatcher may use is listed after `except`, so a route that's added later is refused too.
 const only_for_managers = """
-  /_calls/* except /_calls/account/* /_calls/reset/* /_calls/session /_calls/sign_out
-  /_calls/depots/list
+  /_calls/* except {for_visitors} /_calls/account/*
+  /_calls/depots/list /_calls/trailers/list
   """
 
 // This is called for each of two users, on one server.
@@ -43,13 +45,15 @@ fn set_up_users(name: Str) -> Customer {
   ((user, _), (signed_out, _), admin) = (invited(name), invited("old-{name}"), signed_in("admin"))
   expect signed_out.post("/_calls/sign_out", "").status() == 204
   (leaver, leaver_id) = invited("left-{name}", :manager)
+  admin.send(Server.people.set_disabled(leaver_id, true))
   use_every_route(name, admin)
   Customer {
-    people: [copy user],
-    staff: [copy admin],
-    staff_only: ["/_calls/people/*"],
-    refused: [(signed_out, "/_calls/account/me"), (user, only_for_managers)],
-    leavers: [(leaver, admin.new_call(Server.people.set_disabled(leaver_id, true)))],
+    people: [copy admin, copy user],
+    refused: [
+      (signed_out, "/_calls/account/me"),
+      (leaver, "/_calls/* except {for_visitors}"),
+      (user, only_for_managers),
+    ],
   }
 }
 
@@ -59,4 +63,8 @@ fn use_every_route(name: Str, manager: TestClient) {
   _ = manager.send(Server.depots.rename(spare, Edit.of("{name} spare", "{name} old")))
   manager.send(Server.depots.move(spare, none))
   manager.send(Server.depots.close(Seen.of(Depot { id: spare, name: "{name} old" })))
+
+  home = manager.send(Server.depots.add("{name} home"))
+  details = Details { number: name, home, inspection: march(20) }
+  _ = manager.send(Server.trailers.add(details, none))
 }

@@ -26,10 +26,20 @@ pub view Shell(children: view()) in Layout {
 
   task live { await Server.follow_changes() }
 
+  // Every count of days changes at midnight, when nothing is saved. The server's clock says when
+  // that is.
+  task follow_calendar {
+    loop {
+      await sleep(1m)
+      Server.refresh()
+    }
+  }
+
   <div class="shell">
     <header>
       <a class="brand" href="/"><Icon name={icons.truck}/>"Trailers Heading Home"</a>
       <nav>
+        <NavLink section="fleet"><Icon name={icons.container}/>"Fleet"</NavLink>
         if @me.is_manager {
           <NavLink section="depots"><Icon name={icons.signpost}/>"Depots"</NavLink>
           <NavLink section="people"><Icon name={icons.users}/>"People"</NavLink>
@@ -70,3 +80,10 @@ pub view Lobby(children: view()) in Layout {
 // An input and its label. If what's typed is refused, Stet puts the reason after the label, inside
 // the div.
 pub view Field(label: Str, ...input) {<div><label>{label} <input .../></label></div>}
+
+pub view DialogButtons(accept: Str, on.cancel) {
+  <footer>
+    <button type="button" on.click={on.cancel()}>"Cancel"</button>
+    <button class="primary">{accept}</button>
+  </footer>
+}

@@ -1,0 +1,103 @@
+// Every trailer, in a table to sort and search.
+import fields
+import icons { Icon }
+import locale
+import time { Date }
+import extra/data_table { DataTable, FilterOption, column }
+import ../../src/account
+import ../../src/depots
+import ../../src/outlook { Outlook, Status }
+import ../../src/trailers
+import ./layout { Shell }
+import ./trailer_forms { NewTrailerDialog }
+import ./trailer_parts { tone, whereabouts }
+
+data Row {
+  id: Text,
+  number: Text,
+  whereabouts: Text,
+  home: Text,
+  inspection: Date,
+  days_from_home: Int,
+  spare_days: Int,
+  status: Status,
+}
+
+Row is fields.Fields
+
+fn row_for(it: Outlook) -> Row {
+  Row {
+    id: it.trailer.id,
+    number: it.trailer.details.number,
+    whereabouts: whereabouts(it),
+    home: it.home.name,
+    inspection: it.trailer.details.inspection,
+    days_from_home: it.days_from_home,
+    spare_days: it.spare_days,
+    status: it.status,
+  }
+}
+
+table label(status: Status) -> Str {
+  :late       => "Late"
+  :must_leave => "Must leave"
+  :urgent     => "Urgent"
+  :due_soon   => "Due soon"
+  :on_track   => "On track"
+}
+
+view FleetScreen() at "/fleet" in Shell {
+  live me = await Server.account.me()
+  live fleet = await Server.trailers.list()
+  live highway = await Server.depots.list()
+  var is_adding = false
+
+  <title>"Fleet"</title>
+  <main class="flow">
+    <header>
+      <hgroup><h1>"Fleet"</h1><p>{@fleet.size.with_noun("trailer", "trailers")}</p></hgroup>
+      if @me.is_manager and @highway.is_empty() {
+        <a class="button primary" href="/depots">"List the depots first"</a>
+      } else if @me.is_manager {
+        <button class="primary" on.click={@is_adding = true}>
+          <Icon name={icons.plus}/>"Add a trailer"
+        </button>
+      }
+    </header>
+    <FleetTable rows={@fleet.map(row_for)}/>
+    if @is_adding {
+      <NewTrailerDialog highway={@highway} on.close={@is_adding = false}/>
+    }
+  </main>
+}
+
+view FleetTable(rows: List<Row>) {
+  live columns = [
+    column("number", "Trailer"),
+    column("whereabouts", "Where"),
+    column("home", "Home", filter: true),
+    column("inspection", "Inspection"),
+    column("days_from_home", "Days from home"),
+    column("spare_days", "Days to spare"),
+    column(
+      "status",
+      "Status",
+      options: Status.all.map(it => FilterOption { value: it.name, label: label(it) }),
+      cell_class: "card-top",
+    ),
+  ]
+  live table = data_table.table(rows, row => row.id, @columns, default_sort: "spare_days")
+
+  <DataTable table={@table} label="Trailers" empty="No trailers have been listed yet.">
+    view cell(row, field) {
+      match field {
+        "number" => <a class="row-link" href="/fleet/{row.id}">
+          <span class="plate">{row.number}</span>
+        </a>
+        "inspection" => "{locale.date(row.inspection)}"
+        "status" => <span class="badge {tone(row.status)}">{label(row.status)}</span>
+        else => "{@table.cell_text(row, field)}"
+      }
+    }
+  </DataTable>
+}

@@ -1,0 +1,32 @@
+// The ways that every screen shows a trailer.
+import locale
+import time { Date }
+import ../../src/outlook { Outlook, Status, Trailer }
+
+pub fn days(count: Int) -> Text { count.with_noun("day", "days") }
+
+pub fn short_date(day: Date) -> Text { locale.date(day, :month_and_day) }
+
+pub fn spare_words(spare_days: Int) -> Text {
+  if spare_days < 0 { return "{days(-spare_days)} late" }
+  if spare_days == 0 { "No days to spare" } else { "{days(spare_days)} to spare" }
+}
+
+pub fn whereabouts(it: Outlook) -> Text {
+  if it.trailer.place is :on_run(_) { return "On the road to {it.depot.name}" }
+  if it.days_from_home == 0 { "Home at {it.depot.name}" } else { "At {it.depot.name}" }
+}
+
+pub table tone(status: Status) -> Literal {
+  :late or :must_leave => "danger"
+  :urgent or :due_soon => "warning"
+  :on_track            => "calm"
+}
+
+pub view Plate(trailer: Trailer) {
+  <a class="plate" href="/fleet/{trailer.id}">{trailer.details.number}</a>
+}
+
+pub view SpareBadge(outlook: Outlook) {
+  <span class="badge {tone(outlook.status)}">{spare_words(outlook.spare_days)}</span>
+}

@@ -1,0 +1,89 @@
+// How each trailer stands today. This turns saved rows into planning's numbers, and those into what
+// the screens show.
+import time { Date }
+import ./planning { Position, Situation }
+import ./records { Details, Place }
+import ./spelling
+import ./state { State }
+
+// A trailer as someone saw it when they decided to do something with it.
+pub data Trailer { key id: Text, details: Details, place: Place }
+
+pub type Status =
+  | late        // It can't be home in time, or its inspection is overdue.
+  | must_leave  // It's away, and has no days to spare.
+  | urgent      // It's away, and has only a few.
+  | due_soon    // It's home or on its way there, and has only a few.
+  | on_track
+
+// `depot` is where the trailer stands, or else where its run ends. The days are reckoned from
+// there.
+pub data Outlook {
+  trailer: Trailer,
+  depot: Stop,
+  home: Stop,
+  days_from_home: Int,
+  spare_days: Int,
+  status: Status,
+  needs_special_trip: Bool,
+}
+
+pub data Stop { key id: Text, name: Text, position: Int }
+
+// With this many days to spare or fewer, a trailer is picked out on the screens.
+const few_days = 3
+
+pub fn shown(id: Str, saved: records.Trailer) -> Trailer {
+  Trailer { id, details: saved.details, place: saved.place }
+}
+
+pub fn of(db: State, today: Date, id: Str, saved: records.Trailer) -> Outlook {
+  now = situation(db, today, saved)
+  Outlook {
+    trailer: shown(id, saved),
+    depot: stop(db, db.highway[now.at]),
+    home: stop(db, saved.details.home),
+    days_from_home: now.days_from_home(),
+    spare_days: now.spare_days(),
+    status: status(now),
+    needs_special_trip: now.needs_special_trip(),
+  }
+}
+
+// Those with the fewest days to spare come first.
+pub fn of_fleet(db: State, today: Date) -> List<Outlook> {
+  var fleet = db.trailers.all().map(row => of(db, today, row.key(), row.value()))
+  fleet.sort_by(it => (it.spare_days, spelling.key(it.trailer.details.number)))
+  fleet
+}
+
+pub fn situation(db: State, today: Date, saved: records.Trailer) -> Situation {
+  (depot, free_on) = match saved.place {
+    :standing(yard) => (copy yard, today)
+    :on_run(id) => {
+      run = db.runs.get(id) else panic("a trailer on the road has a run")
+      (copy run.departure.to, max(today, run.departure.expected))
+    }
+  }
+
+  Situation {
+    at: position(db, depot),
+    home: position(db, saved.details.home),
+    days_left: time.days_between(free_on, saved.details.inspection),
+  }
+}
+
+pub fn stop(db: State, id: Str) -> Stop {
+  Stop { id, name: db.depot_name(id), position: position(db, id) }
+}
+
+fn position(db: State, depot: Str) -> Position {
+  db.highway.find(depot) else panic("nothing needs a depot that has closed")
+}
+
+fn status(now: Situation) -> Status {
+  if now.spare_days() < 0 { return :late }
+  if now.needs_special_trip() { return :must_leave }
+  if now.spare_days() > few_days { return :on_track }
+  if now.days_from_home() > 0 { :urgent } else { :due_soon }
+}

@@ -1,0 +1,38 @@
+// What the scenes share. Each starts on 1 March 2027, at six in the evening in Japan.
+import calls { Seen }
+import time { Date }
+import server/scenarios { TestClient }
+import ./account { signed_in }
+import ./depots
+import ./outlook { Outlook, Trailer }
+import ./records { Details }
+import ./trailers
+
+pub data Company { manager: TestClient, depots: Map<Text, Text> }
+
+pub fn company() -> Company {
+  manager = signed_in("admin")
+  var ids = Map<Text, Text>()
+  for name in ["Tokyo", "Shizuoka", "Nagoya", "Osaka", "Okayama"] {
+    ids[name] = manager.send(Server.depots.add(name))
+  }
+
+  Company { manager, depots: ids }
+}
+
+pub fn march(day: Int) -> Date { Date.of(2027, 3, day) else panic("no such day") }
+
+pub fn Company.depot(self, name: Str) -> Text { @depots.get(name) else panic("no such depot") }
+
+// `due` is a day in March. Returns the trailer's id.
+pub fn Company.add_trailer(self, number: Str, at: Str, home: Str, due: Int) -> ignorable Text {
+  details = Details { number, home: @depot(home), inspection: march(due) }
+  @manager.send(Server.trailers.add(details, @depot(at)))
+}
+
+pub fn Company.outlook(self, number: Str) -> Outlook {
+  fleet = @manager.send(Server.trailers.list())
+  fleet.first_where(it => it.trailer.details.number == number) else panic("no such trailer")
+}
+
+pub fn Company.seen(self, number: Str) -> Seen<Trailer> { Seen.of(@outlook(number).trailer) }
