@@ -8,10 +8,15 @@ pub type UserName = records.UserName
 
 pub fn name_of(db: State, user_id: Str) -> Text { db.names.get(user_id) else "" }
 
-pub data Me { id: Text, name: Text, is_manager: Bool }
+pub data Me { id: Text, name: Text, is_manager: Bool, desk: Text? }
 
 export query me(user: User, db: State) -> Me {
-  Me { id: user.id, name: name_of(db, user.id), is_manager: roles.with_rank(user.role) is :manager }
+  Me {
+    id: user.id,
+    name: name_of(db, user.id),
+    is_manager: roles.with_rank(user.role) is :manager,
+    desk: db.desks.get(user.id),
+  }
 }
 
 export mutation sign_in(edit session: Session, email: Text, password: Password) by anyone {

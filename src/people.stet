@@ -3,13 +3,14 @@
 //
 // Nothing here sets a password or an address, since whoever can do that can sign in as anyone, and
 // read what's private to them. People choose their own passwords, by a link that's mailed to them.
+import calls
+import fields
 import server/backend { After, Staff, Tx }
 import server/members
 import server/password_reset
-import ./account
+import ./access
 import ./account { UserName }
 import ./account_mail
-import ./roles
 import ./roles { Role }
 import ./state { database, State }
 
@@ -30,10 +31,13 @@ pub data Person {
   name: Text,
   email: Text,
   role: Role,
+  desk: Text?,
   is_invited: Bool,
   is_disabled: Bool,
   may_change: Bool,
 }
+
+pub Person is fields.Fields
 
 export query list(staff: Staff) -> List<Person> {
   database.members().list().items.map(member => Person {
@@ -41,6 +45,7 @@ export query list(staff: Staff) -> List<Person> {
     name: account.name_of(database.state(), member.id),
     email: member.name,
     role: roles.with_rank(member.role),
+    desk: database.state().desks.get(member.id),
     is_invited: member.invited,
     is_disabled: member.disabled,
     may_change: member.id != staff.id,
@@ -50,18 +55,25 @@ export query list(staff: Staff) -> List<Person> {
 // Adds a member, and mails them a link. Until they've used it, inviting them again sends a new one.
 // Checking the mail settings needs a port, which a transaction can't use. So this returns `After`,
 // and Invitation's `save` is the transaction.
-export mutation invite(_: Staff, name: UserName, email: Text, role: Role) -> After<Invitation, ()> {
+export mutation invite(
+  _: Staff,
+  name: UserName,
+  email: Text,
+  role: Role,
+  desk: Text? = none,
+) -> After<Invitation, ()> {
   account_mail.check_can_send()
-  After(Invitation { name, email, role })
+  After(Invitation { name, email, role, desk })
 }
 
-data Invitation { name: UserName, email: Text, role: Role }
+data Invitation { name: UserName, email: Text, role: Role, desk: Text? }
 
 Invitation is backend.Change {
   fn save(self, staff: Staff, edit db: State, edit tx: Tx) {
     member = password_reset.invite(edit tx, @email, members.as_staff(staff), database)
     members.set_role(edit tx, member.id, @role.rank(), members.as_staff(staff), database)
     db.names.put(member.id, @name)
+    seat(edit db, member.id, @desk)
   }
 }
 
@@ -69,6 +81,25 @@ Invitation is backend.Change {
 export mutation withdraw(staff: Staff, edit db: State, edit tx: Tx, id: Text) {
   members.withdraw_invitation(edit tx, id, members.as_staff(staff), database)
   db.names.remove(id)
+  db.desks.remove(id)
+}
+
+// A fleet manager may take a desk too.
+export mutation set_desk(_: Staff, edit db: State, id: Text, depot: Text?) {
+  if not db.names.has(id) {
+    fail calls.not_found("That person's invitation has been withdrawn.")
+  }
+
+  seat(edit db, id, depot)
+}
+
+fn seat(edit db: State, person: Str, desk: Text?) {
+  if desk is some(depot) {
+    _ = access.depot(db, depot)
+    db.desks.put(person, depot)
+  } else {
+    db.desks.remove(person)
+  }
 }
 
 export mutation set_role(staff: Staff, edit _db: State, edit tx: Tx, id: Text, role: Role) {

@@ -1,10 +1,13 @@
+import calls { Seen }
 import test_tabs { open_tab }
 import server/scenarios { TestClient, anonymous, checkpoint }
 import ./account { mailed_code, signed_in }
+import ./depots { Depot }
 import ./main { play }
 import ./people
 import ./reset
 import ./roles { Role }
+import ./scene { company }
 
 // Returns someone whom the first manager has invited, and their account's id.
 pub fn invited(name: Str, role: Role = :dispatcher) -> (TestClient, Text) {
@@ -21,19 +24,21 @@ fn id_of(staff: TestClient, name: Str) -> Text {
 
 test "a manager invites another, demotes them, and disables them" with scenarios, test_tabs {
   play(() => {
-    (office, since) = (signed_in("admin").open_tab("/account"), checkpoint())
-    office.click("People")
+    (office, since) = (signed_in("admin").open_tab("/people"), checkpoint())
+    office.click("Invite someone")
     office.type("Their name", "ann")
     office.type("Their email", "ann@example.com")
-    office.type("Their role", "manager")
+    office.type("Their role", "Fleet manager")
     office.click("Invite")
     anonymous().send(Server.reset.set_password(mailed_code("ann", since), "a-password"))
 
     ann = signed_in("ann")
     expect ann.send(Server.people.list()).size == 2
-    office.click("Make ann@example.com dispatcher")
+    office.click("Change ann@example.com")
+    office.click("Make dispatcher")
     expect ann.send(Server.people.list()) fails e and e.kind is :forbidden
-    office.click("Disable ann@example.com")
+    office.click("Change ann@example.com")
+    office.click("Disable")
     expect ann.send(Server.people.list()) fails e and e.kind is :signed_out
   })
 }
@@ -44,5 +49,37 @@ test "a manager can disable another, even the first, but not themselves" with sc
     ann.send(Server.people.set_disabled(id_of(ann, "admin"), true))
     expect first.send(Server.people.list()) fails e and e.kind is :signed_out
     expect ann.send(Server.people.set_disabled(ann_id, true)) fails e and e.kind is :forbidden
+  })
+}
+
+test "a manager says where someone works, and closing that depot leaves them with none"
+    with scenarios, test_tabs {
+  play(() => {
+    (firm, since) = (company(), checkpoint())
+    office = firm.manager.open_tab("/people")
+    office.click("Invite someone")
+    office.type("Their name", "ann")
+    office.type("Their email", "ann@example.com")
+    office.type("Their depot", "Nagoya")
+    office.click("Invite")
+    anonymous().send(Server.reset.set_password(mailed_code("ann", since), "a-password"))
+    ann = signed_in("ann")
+    expect ann.send(Server.account.me()).desk == firm.depot("Nagoya")
+
+    office.type("Depot of ann@example.com", "None (only looks)")
+    expect ann.send(Server.account.me()).desk is none
+    office.type("Depot of ann@example.com", "Osaka")
+    osaka = Depot { id: firm.depot("Osaka"), name: "Osaka" }
+    expect ann.send(Server.account.me()).desk == osaka.id
+    firm.manager.send(Server.depots.close(Seen.of(osaka)))
+    expect ann.send(Server.account.me()).desk is none
+  })
+}
+
+test "a dispatcher can't choose their own depot" with scenarios {
+  play(() => {
+    (firm, (ann, id)) = (company(), invited("ann"))
+    expect ann.send(Server.people.set_desk(id, firm.depot("Tokyo"))) fails e
+      and e.kind is :forbidden
   })
 }

@@ -1,74 +1,131 @@
-// The staff's list of accounts. For anyone else the query is refused, and they get the error page.
-import ../../src/account
+// Where a fleet manager invites people and says where they work. Anyone else gets the error page.
+import icons { Icon }
+import extra/data_table { column }
+import widgets/dialog { Dialog }
+import widgets/menus { Menu, MenuItem }
+import widgets/toasts
+import ../../src/depots { Depot }
 import ../../src/people { Person }
 import ../../src/roles { Role }
-import ./layout { Field, Shell }
+import ./layout { DialogButtons, Field, Shell }
+import ./trailer_forms { DepotOptions }
+
+table label(role: Role) -> Str {
+  :dispatcher => "Dispatcher"
+  :manager    => "Fleet manager"
+}
 
 view PeopleScreen() at "/people" in Shell {
   live everyone = await Server.people.list()
+  live highway = await Server.depots.list()
+  live columns = [
+    column("name", "Name"),
+    column("email", "Email"),
+    column("role", "Role"),
+    column("desk", "Dispatches at", sortable: false),
+    data_table.actions_column("Actions"),
+  ]
+  live table = data_table.table(@everyone, person => person.id, @columns, default_sort: "name")
+  var is_inviting = false
 
   <title>"People"</title>
   <main class="flow">
-    <h1>"People"</h1>
-    <ul class="list">
-      for person in @everyone { <PersonRow person={person}/> }
-    </ul>
-    <h2>"Invite someone"</h2>
+    <header>
+      <hgroup>
+        <h1>"People"</h1>
+        <p>"Everyone sees the whole highway, but sends trailers only from their own depot."</p>
+      </hgroup>
+      <button class="primary" on.click={@is_inviting = true}>
+        <Icon name={icons.plus}/>"Invite someone"
+      </button>
+    </header>
+    <data_table.DataTable table={@table} label="People">
+      view cell(person, field) {
+        match field {
+          "role" => <RoleCell person={person}/>
+          "desk" => <DeskPicker person={person} highway={@highway}/>
+          "actions" => if person.may_change { <PersonMenu person={person}/> }
+          else => "{@table.cell_text(person, field)}"
+        }
+      }
+    </data_table.DataTable>
+    if @is_inviting {
+      <InviteDialog highway={@highway} on.close={@is_inviting = false}/>
+    }
+  </main>
+}
+
+view RoleCell(person: Person) {
+  "{label(person.role)} "
+  if person.is_invited { <span class="badge">"Invited"</span> }
+  if person.is_disabled { <span class="badge danger">"Disabled"</span> }
+}
+
+view DeskPicker(person: Person, highway: List<Depot>) {
+  live desk = if Server.people.set_desk.pending_for(person.id) is some(call) {
+    call.depot
+  } else {
+    person.desk
+  }
+
+  <select
+    aria-label="Depot of {person.email}"
+    value={@desk else ""}
+    on.change={Server.people.set_desk(person.id, if value.is_empty() { none } else { value })}
+  >
+    <option value="">"None (only looks)"</option>
+    <DepotOptions highway={highway}/>
+  </select>
+}
+
+view PersonMenu(person: Person) {
+  <Menu class="ghost icon" aria-label="Change {person.email}">
+    view label() { <Icon name={icons.ellipsis}/> }
+    if person.role is :manager {
+      <MenuItem on.click={await Server.people.set_role(person.id, :dispatcher)}>
+        "Make dispatcher"
+      </MenuItem>
+    } else {
+      <MenuItem on.click={await Server.people.set_role(person.id, :manager)}>
+        "Make fleet manager"
+      </MenuItem>
+    }
+    <MenuItem on.click={await Server.people.set_disabled(person.id, not person.is_disabled)}>
+      if person.is_disabled { "Enable" } else { "Disable" }
+    </MenuItem>
+    if person.is_invited {
+      <MenuItem on.click={await Server.people.withdraw(person.id)}>"Withdraw invitation"</MenuItem>
+    }
+  </Menu>
+}
+
+view InviteDialog(highway: List<Depot>, on.close) {
+  <Dialog aria-label="Invitation" on.close={on.close()}>
     <form
-      class="card"
       on.submit={
         await Server.people.invite(form)
-        form.reset()
+        toasts.show("They'll get a link by email.", kind: :success)
+        on.close()
       }
     >
+      <h2>"Invite someone"</h2>
       <Field label="Their name" name="name" required autocomplete="off"/>
       <Field label="Their email" name="email" type="email" required autocomplete="off"/>
       <label>
         "Their role"
         <select name="role">
-          for role in Role.all key role {
-            <option value={role}>{role.name}</option>
-          }
+          for role in Role.all { <option value={role}>{label(role)}</option> }
         </select>
       </label>
-      <button class="primary">"Invite"</button>
+      <small class="muted">"A fleet manager can demote or disable any other, including you."</small>
+      <label>
+        "Their depot"
+        <select name="desk">
+          <option value="">"None (only looks)"</option>
+          <DepotOptions highway={highway}/>
+        </select>
+      </label>
+      <DialogButtons accept="Invite" on.cancel={on.close()}/>
     </form>
-  </main>
-}
-
-view PersonRow(person: Person) {
-  <li tabindex="-1">
-    <div>
-      "{person.name} ({person.email})"
-      <small>
-        {person.role.name}
-        if person.is_invited { ", invited" }
-      </small>
-    </div>
-    if person.may_change {
-      for role in Role.all.filter(it => it != person.role) key role {
-        <button
-          aria-label="Make {person.email} {role.name}"
-          on.click={await Server.people.set_role(person.id, role)}
-        >
-          "Make {role.name}"
-        </button>
-      }
-      verb = if person.is_disabled { "Enable" } else { "Disable" }
-      <button
-        aria-label="{verb} {person.email}"
-        on.click={await Server.people.set_disabled(person.id, not person.is_disabled)}
-      >
-        {verb}
-      </button>
-      if person.is_invited {
-        <button
-          aria-label="Delete {person.email}"
-          on.click={await Server.people.withdraw(person.id)}
-        >
-          "Delete"
-        </button>
-      }
-    }
-  </li>
+  </Dialog>
 }
