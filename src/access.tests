@@ -6,8 +6,10 @@ import ./account { signed_in }
 import ./depots { Depot }
 import ./main { play }
 import ./people { invited }
+import ./outlook
 import ./records { Details }
-import ./scene { march }
+import ./runs
+import ./scene { Company, march }
 import ./trailers
 
 // This fails if a dispatcher can use what's only for fleet managers, or if someone who has left can
@@ -37,7 +39,7 @@ const for_visitors = "/_calls/account/sign_in /_calls/reset/* /_calls/session /_
 // What a dispatcher may use is listed after `except`, so a route that's added later is refused too.
 const only_for_managers = """
   /_calls/* except {for_visitors} /_calls/account/*
-  /_calls/depots/list /_calls/trailers/list
+  /_calls/depots/list /_calls/trailers/list /_calls/runs/*
   """
 
 // This is called for each of two users, on one server.
@@ -66,5 +68,13 @@ fn use_every_route(name: Str, manager: TestClient) {
 
   home = manager.send(Server.depots.add("{name} home"))
   details = Details { number: name, home, inspection: march(20) }
-  _ = manager.send(Server.trailers.add(details, none))
+  away = manager.send(Server.depots.add("{name} away"))
+  id = manager.send(Server.trailers.add(details, away))
+  seen = Seen.of(outlook.Trailer { id, details, place: :standing(away) })
+  firm = Company { manager, depots: Map() }
+  manager.send(Server.people.set_desk(manager.send(Server.account.me()).id, away))
+  for departure in [Server.runs.send_load(seen, home), Server.runs.send_home(seen)] {
+    manager.send(departure)
+    manager.send(Server.runs.end(firm.run_of(name), :canceled))
+  }
 }

@@ -61,7 +61,7 @@ pub fn situation(db: State, today: Date, saved: records.Trailer) -> Situation {
   (depot, free_on) = match saved.place {
     :standing(yard) => (copy yard, today)
     :on_run(id) => {
-      run = db.runs.get(id) else panic("a trailer on the road has a run")
+      run = db.run(id)
       (copy run.departure.to, max(today, run.departure.expected))
     }
   }

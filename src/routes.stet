@@ -6,6 +6,7 @@ import ./account_mail
 import ./depots
 import ./people
 import ./reset
+import ./runs
 import ./state { database }
 import ./trailers
 
@@ -22,6 +23,7 @@ pub fn add(edit router: backend.Router) {
   depots.add_routes(edit router)
   people.add_routes(edit router)
   reset.add_routes(edit router)
+  runs.add_routes(edit router)
   trailers.add_routes(edit router)
   backend.add_sign_out(edit router, database)
   router.background(() => account_mail.send_links(database))

@@ -1,11 +1,13 @@
 // What the scenes share. Each starts on 1 March 2027, at six in the evening in Japan.
-import calls { Seen }
+import calls { ExportCall, Seen }
 import time { Date }
 import server/scenarios { TestClient }
 import ./account { signed_in }
 import ./depots
 import ./outlook { Outlook, Trailer }
+import ./people { invited }
 import ./records { Details }
+import ./runs
 import ./trailers
 
 pub data Company { manager: TestClient, depots: Map<Text, Text> }
@@ -36,3 +38,18 @@ pub fn Company.outlook(self, number: Str) -> Outlook {
 }
 
 pub fn Company.seen(self, number: Str) -> Seen<Trailer> { Seen.of(@outlook(number).trailer) }
+
+pub fn Company.dispatcher(self, name: Str, at: Str) -> TestClient {
+  (client, id) = invited(name)
+  @manager.send(Server.people.set_desk(id, @depot(at)))
+  client
+}
+
+pub fn Company.load(self, number: Str, to: Str, reason: Str = "") -> ExportCall<()> {
+  Server.runs.send_load(@seen(number), @depot(to), "", reason)
+}
+
+pub fn Company.run_of(self, number: Str) -> Text {
+  :on_run(id) = @outlook(number).trailer.place else panic("it isn't on the road")
+  id
+}

@@ -63,6 +63,11 @@ pub fn State.depot_name(self, id: Str) -> DepotName {
   @depot_names.get(id) else panic("a depot's name is never removed")
 }
 
+// For the run that a trailer is on.
+pub fn State.run(self, id: Str) -> Run {
+  @runs.get(id) else panic("a trailer on the road has a run")
+}
+
 pub State is store.Tables
 
 pub const database = saved_state.Database<State>.new()

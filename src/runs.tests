@@ -1,0 +1,137 @@
+// These call the server directly, as anyone could. board.tests goes through the page.
+import tasks
+import server/scenarios { anonymous, kill, start, wait }
+import ./depots { Depot }
+import ./main { play }
+import ./people { invited }
+import ./scene { company }
+
+with scenarios
+
+test "a trailer on the road is reckoned from its destination, and loses days if it's delayed" {
+  play(() => {
+    firm = company()
+    (ann, bo) = (firm.dispatcher("ann", "Tokyo"), firm.dispatcher("bo", "Nagoya"))
+    firm.add_trailer("T-1", "Tokyo", "Shizuoka", 11)
+    ann.send(firm.load("T-1", "Nagoya"))
+    for spare_days in [7, 7, 7, 6] {
+      expect firm.outlook("T-1").spare_days == spare_days
+      wait(24h)
+    }
+
+    bo.send(Server.runs.end(firm.run_of("T-1"), :arrived))
+    expect firm.outlook("T-1").trailer.place == :standing(firm.depot("Nagoya"))
+    expect firm.outlook("T-1").spare_days == 5
+  })
+}
+
+test "only someone who works where a trailer stands can send it" {
+  play(() => {
+    firm = company()
+    firm.add_trailer("T-1", "Tokyo", "Osaka", 20)
+    call = each(firm.load("T-1", "Nagoya"), Server.runs.send_home(firm.seen("T-1")))
+    expect firm.dispatcher("bo", "Osaka").send(call) fails e
+      and e.message == "T-1 is at Tokyo, so only a dispatcher there can send it."
+    expect firm.manager.send(call) fails e and e.kind is :forbidden
+    expect invited("vi").0.send(call) fails e and e.kind is :forbidden
+    expect anonymous().send(call) fails e and e.kind is :signed_out
+  })
+}
+
+test "a run has to go to another depot on the highway" {
+  play(() => {
+    firm = company()
+    ann = firm.dispatcher("ann", "Tokyo")
+    firm.add_trailer("T-1", "Tokyo", "Tokyo", 20)
+    expect ann.send(firm.load("T-1", "Tokyo")) fails e
+      and e.message == "A run has to go to another depot."
+    expect ann.send(Server.runs.send_home(firm.seen("T-1"))) fails e
+      and e.message == "T-1 is already home."
+    expect ann.send(Server.runs.send_load(firm.seen("T-1"), "Kobe")) fails e
+      and e.kind is :not_found
+  })
+}
+
+test "a run that was fine yesterday needs a reason today" {
+  play(() => {
+    firm = company()
+    ann = firm.dispatcher("ann", "Tokyo")
+    for number in ["T-1", "T-2"] { firm.add_trailer(number, "Tokyo", "Shizuoka", 4) }
+    ann.send(firm.load("T-1", "Nagoya"))
+    wait(6h)
+    expect ann.send(firm.load("T-2", "Nagoya", reason: each("", "\u{3000}"))) fails e
+      and e.message.starts_with("This run would leave T-2 too few days")
+    ann.send(firm.load("T-2", "Nagoya", reason: "Nothing else here"))
+    expect firm.outlook("T-2").status is :late
+  })
+}
+
+test "of four dispatchers who send one trailer at once, just one succeeds" {
+  play(() => {
+    firm = company()
+    firm.add_trailer("T-1", "Tokyo", "Osaka", 20)
+    desk = ["ann", "bo", "cy", "di"].map(name => firm.dispatcher(name, "Tokyo"))
+    loads = ["Shizuoka", "Nagoya", "Osaka", "Okayama"].map(to => firm.load("T-1", to))
+    replies = simulate(only: [], () => tasks.map_index(4, i => desk[i].post_call(loads[i])))
+    expect replies.count(reply => reply.status() == 200) == 1
+    expect replies.count(reply => reply.contains("T-1 has already left for")) == 3
+  })
+}
+
+test "a run is ended once, by the right end, even if both try at once" {
+  play(() => {
+    firm = company()
+    ends = [firm.dispatcher("ann", "Tokyo"), firm.dispatcher("bo", "Nagoya")]
+    firm.add_trailer("T-1", "Tokyo", "Osaka", 20)
+    ends[0].send(firm.load("T-1", "Nagoya"))
+    endings = [Outcome.canceled, Outcome.arrived].map(it => Server.runs.end(firm.run_of("T-1"), it))
+    expect ends[1].send(endings[0]) fails e
+      and e.message == "Only a dispatcher at Tokyo can cancel this run."
+    expect ends[0].send(endings[1]) fails e
+      and e.message == "Only a dispatcher at Nagoya can record this arrival."
+
+    replies = simulate(only: [], () => tasks.map_index(2, i => ends[i].post_call(endings[i])))
+    expect replies.count(reply => reply.status() == 200) == 1
+    winner = if replies[0].status() == 200 { "Tokyo" } else { "Nagoya" }
+    expect firm.outlook("T-1").trailer.place == :standing(firm.depot(winner))
+  })
+}
+
+test "an old run can't be ended again once its trailer has left on another" {
+  play(() => {
+    firm = company()
+    (ann, bo) = (firm.dispatcher("ann", "Tokyo"), firm.dispatcher("bo", "Nagoya"))
+    firm.add_trailer("T-1", "Tokyo", "Osaka", 20)
+    ann.send(firm.load("T-1", "Nagoya"))
+    arrival = Server.runs.end(firm.run_of("T-1"), :arrived)
+    bo.send(arrival)
+    bo.send(Server.runs.send_home(firm.seen("T-1")))
+    kill()
+    start([])
+    expect bo.send(arrival) fails e and e.message == "T-1 has already arrived at Nagoya."
+    expect firm.outlook("T-1").depot.name == "Osaka"
+  })
+}
+
+test "a departure is saved once, even if the server crashes or its disk fails" {
+  play(() => {
+    firm = company()
+    ann = firm.dispatcher("ann", "Tokyo")
+    firm.add_trailer("T-1", "Tokyo", "Osaka", 20)
+    (same_call, load) = (ann.with_header("idempotency-key", "k1"), firm.load("T-1", "Nagoya"))
+    _ = simulate(() => same_call.post_call(load))
+    same_call.send(load)
+    expect ann.send(load) fails e and e.message == "T-1 has already left for Nagoya."
+  })
+}
+
+test "neither end of a run can close" {
+  play(() => {
+    firm = company()
+    firm.add_trailer("T-1", "Tokyo", "Osaka", 20)
+    firm.dispatcher("ann", "Tokyo").send(firm.load("T-1", "Nagoya"))
+    name = each("Tokyo", "Nagoya")
+    closing = Server.depots.close(Seen.of(Depot { id: firm.depot(name), name }))
+    expect firm.manager.send(closing) fails e and e.kind is :invalid
+  })
+}
