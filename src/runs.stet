@@ -78,6 +78,7 @@ fn depart(
 export mutation end(edit db: State, edit tx: Tx, id: Text, outcome: Outcome) {
   (run, depot) = access.run_to_end(db, tx.user_id, id, outcome)
   trailer = access.trailer(db, run.departure.trailer)
+  if trailer.place != :on_run(id) { panic("an open run has its trailer") }
   db.runs.put(id, Run { ..run, ending: Ending { outcome, by: tx.user_id, at: tx.now } })
   db.trailers.put(run.departure.trailer, records.Trailer { ..trailer, place: :standing(depot) })
 }

@@ -141,6 +141,10 @@ pub State is saved_state.Stored {
     )
     kept_endings = tx.keeps_rule("a run is ended by the depot that has its trailer", ended_there)
     proved require kept_endings
+
+    if not tx.skips_proof {
+      proved require if before.is_valid() { after.is_valid() }
+    }
   }
 
   // A release also tests these on the rows that it starts with.
@@ -166,8 +170,6 @@ pub State is saved_state.Stored {
     on_highway = desks.all().values().all(depot => highway.has(depot))
       and after.depot_names.all().keys().all(id => highway.has(id) or not after.is_depot_in_use(id))
     checks.guard_rule("nothing needs a depot that has closed", on_highway)
-
-    proved require if before.is_valid() and checks.have_passed() { after.is_valid() }
   }
 }
 
