@@ -3,7 +3,7 @@
 /* The green of Japan's expressway signs, and of its commercial number plates. */
 @palette { color: #0a6b45; gray: neutral }
 
-:root { --sign: #0a6b45 }
+:root { --sign: #0a6b45; --road: #4a5158 }
 
 .sign {
   display: inline-flex;
@@ -34,6 +34,24 @@ a.plate:hover { border-color: var(--sign); background: var(--sign); color: #fff 
 
 .grow { flex: 1; min-width: 0 }
 .depot-name { min-width: 8rem }
+
+.with-aside { display: grid; grid-template-columns: minmax(0, 1fr) 21rem; align-items: start; gap: 1.25rem }
+@media (width < 68rem) { .with-aside { grid-template-columns: minmax(0, 1fr) } }
+
+.trailers { display: grid; margin: 0; padding: 0; list-style: none }
+.trailers > li { display: flex; flex-wrap: wrap; align-items: center; gap: .4rem .75rem; padding: .6rem }
+.trailers > li + li { border-top: 1px solid var(--border) }
+.words { display: grid; flex: 1 1 9rem; min-width: 0; overflow-wrap: anywhere }
+.words b { font-weight: 600 }
+.verdict { display: grid; justify-items: end; min-width: 7.5rem }
+.words small, .verdict small { color: var(--muted-foreground) }
+
+.suggested > li:first-child {
+  border-radius: var(--radius);
+  background: color-mix(in srgb, var(--primary-text) 9%, var(--card));
+  box-shadow: inset 0 0 0 1.5px var(--primary-text);
+}
+.suggested > li:nth-child(2) { border-top: 0 }
 
 .lobby { max-width: 28rem; padding-top: 12vh }
 .lobby > .sign { display: flex; justify-content: center; padding-block: 1em; font-size: 1.35rem }

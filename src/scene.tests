@@ -1,5 +1,6 @@
 // What the scenes share. Each starts on 1 March 2027, at six in the evening in Japan.
 import calls { ExportCall, Seen }
+import test_tabs { BrowserTab }
 import time { Date }
 import server/scenarios { TestClient }
 import ./account { signed_in }
@@ -52,4 +53,8 @@ pub fn Company.load(self, number: Str, to: Str, reason: Str = "") -> ExportCall<
 pub fn Company.run_of(self, number: Str) -> Text {
   :on_run(id) = @outlook(number).trailer.place else panic("it isn't on the road")
   id
+}
+
+pub fn Company.board_of(self, name: Str, at: Str) -> BrowserTab {
+  @dispatcher(name, at).open_tab("/board/{@depot(at)}")
 }

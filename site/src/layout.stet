@@ -39,6 +39,11 @@ pub view Shell(children: view()) in Layout {
     <header>
       <a class="brand" href="/"><Icon name={icons.truck}/>"Trailers Heading Home"</a>
       <nav>
+        if @me.desk is some(desk) {
+          <a href="/board/{desk}" aria-current={if router.segments().last() == desk { "page" }}>
+            <Icon name={icons.warehouse}/>"My depot"
+          </a>
+        }
         <NavLink section="fleet"><Icon name={icons.container}/>"Fleet"</NavLink>
         if @me.is_manager {
           <NavLink section="depots"><Icon name={icons.signpost}/>"Depots"</NavLink>

@@ -17,6 +17,10 @@ pub fn whereabouts(it: Outlook) -> Text {
   if it.days_from_home == 0 { "Home at {it.depot.name}" } else { "At {it.depot.name}" }
 }
 
+pub fn home_words(it: Outlook) -> Text {
+  "Due at {it.home.name} on {short_date(it.trailer.details.inspection)}"
+}
+
 pub table tone(status: Status) -> Literal {
   :late or :must_leave => "danger"
   :urgent or :due_soon => "warning"

@@ -1,0 +1,52 @@
+// The trailers on hand, in the order that they're suggested for one run.
+import ../../src/board { Choice, Ranking }
+import ./track { Track }
+import ./trailer_parts { Plate, days, home_words, spare_words, tone }
+
+pub view RankedTrailers(ranking: Ranking, stops: Int) {
+  if not ranking.suggested.is_empty() {
+    <h3>"Suggested for {ranking.to.name}, best first"</h3>
+    <ol class="trailers suggested">
+      for choice in ranking.suggested key choice.now.trailer.id {
+        <li><ChoiceFacts choice={choice} to={ranking.to.position} stops={stops}/></li>
+      }
+    </ol>
+  } else if not ranking.held_back.is_empty() {
+    <p class="alert warning">"No trailer here could go to {ranking.to.name} and still get home in time."</p>
+  }
+  if not ranking.held_back.is_empty() {
+    <h3>"Not suggested"</h3>
+    <ul class="trailers held-back">
+      for choice in ranking.held_back key choice.now.trailer.id {
+        <li><ChoiceFacts choice={choice} to={ranking.to.position} stops={stops}/></li>
+      }
+    </ul>
+  }
+}
+
+view ChoiceFacts(choice: Choice, to: Int, stops: Int) {
+  <Plate trailer={choice.now.trailer}/>
+  <div class="words"><b>{effect_words(choice)}</b><small>{home_words(choice.now)}</small></div>
+  <Track stops={stops} from={choice.now.depot.position} to={to} home={choice.now.home.position}/>
+  <div class="verdict">
+    <span class="badge {tone_after(choice)}">{spare_words(choice.spare_days)}</span>
+    cost = choice.now.spare_days - choice.spare_days
+    if cost > 0 { <small>"after losing {days(cost)}"</small> }
+  </div>
+}
+
+pub fn effect_words(choice: Choice) -> Text {
+  gain = choice.now.days_from_home - choice.days_from_home
+  match choice.effect {
+    :closer if choice.days_from_home == 0 => "Gets home"
+    :closer => "{days(gain)} closer to home"
+    :no_closer if gain == 0 => "No closer to home"
+    :no_closer => "{days(-gain)} farther from home"
+    :last_resort => "Would need a special trip"
+    :too_late => "Would miss its inspection"
+  }
+}
+
+fn tone_after(choice: Choice) -> Literal {
+  if choice.effect is :last_resort | :too_late { "danger" } else { tone(choice.now.status) }
+}
