@@ -7,6 +7,7 @@ import ./board
 import ./depots
 import ./people
 import ./reset
+import ./run_log
 import ./runs
 import ./state { database }
 import ./trailers
@@ -25,6 +26,7 @@ pub fn add(edit router: backend.Router) {
   depots.add_routes(edit router)
   people.add_routes(edit router)
   reset.add_routes(edit router)
+  run_log.add_routes(edit router)
   runs.add_routes(edit router)
   trailers.add_routes(edit router)
   backend.add_sign_out(edit router, database)

@@ -7,6 +7,7 @@ import ./account_screen
 import ./board_screen
 import ./depots_screen
 import ./fleet_screen
+import ./log_screen
 import ./people_screen
 import ./reset_screens
 import ./sign_in { SignInForm }

@@ -19,7 +19,9 @@ view BoardScreen(id: Text, edit to: Text? = none) at "/board/{id}" in Shell {
     <header>
       <hgroup>
         <h1>"{@board.depot.name} depot"</h1>
-        <p>"{locale.date(@board.today, :full)} · {@board.yard.size.with_noun("trailer", "trailers")} in the yard"</p>
+        <p>
+          "{locale.date(@board.today, :full)} · {@board.yard.size.with_noun("trailer", "trailers")} in the yard"
+        </p>
       </hgroup>
       if not @board.may_dispatch {
         <span class="badge"><Icon name={icons.eye}/>"You're only looking"</span>
@@ -58,7 +60,9 @@ view Destinations(board: Board, on.pick: Text) {
       >
         <span class="marker"></span>
         <b>{stop.name}</b>
-        <small>if distance == 0 { "Here" } else { {days(distance)} }</small>
+        <small>
+          if distance == 0 { "Here" } else { {days(distance)} }
+        </small>
       </button>
     }
   </div>
@@ -71,10 +75,17 @@ view Yard(trailers: List<Outlook>, stops: Int) {
       <li>
         <Plate trailer={it.trailer}/>
         <div class="words">
-          <b>if it.days_from_home == 0 { "At home" } else { "{days(it.days_from_home)} from home" }</b>
+          <b>
+            if it.days_from_home == 0 { "At home" } else { "{days(it.days_from_home)} from home" }
+          </b>
           <small>{home_words(it)}</small>
         </div>
-        <Track stops={stops} from={it.depot.position} to={it.depot.position} home={it.home.position}/>
+        <Track
+          stops={stops}
+          from={it.depot.position}
+          to={it.depot.position}
+          home={it.home.position}
+        />
         <div class="verdict"><SpareBadge outlook={it}/></div>
       </li>
     }

@@ -45,6 +45,7 @@ pub view Shell(children: view()) in Layout {
           </a>
         }
         <NavLink section="fleet"><Icon name={icons.container}/>"Fleet"</NavLink>
+        <NavLink section="log"><Icon name={icons.scroll_text}/>"Log"</NavLink>
         if @me.is_manager {
           <NavLink section="depots"><Icon name={icons.signpost}/>"Depots"</NavLink>
           <NavLink section="people"><Icon name={icons.users}/>"People"</NavLink>

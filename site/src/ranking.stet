@@ -12,7 +12,9 @@ pub view RankedTrailers(ranking: Ranking, stops: Int) {
       }
     </ol>
   } else if not ranking.held_back.is_empty() {
-    <p class="alert warning">"No trailer here could go to {ranking.to.name} and still get home in time."</p>
+    <p class="alert warning">
+      "No trailer here could go to {ranking.to.name} and still get home in time."
+    </p>
   }
   if not ranking.held_back.is_empty() {
     <h3>"Not suggested"</h3>
