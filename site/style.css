@@ -52,6 +52,14 @@ a.plate:hover { border-color: var(--sign); background: var(--sign); color: #fff 
   box-shadow: inset 0 0 0 1.5px var(--primary-text);
 }
 .suggested > li:nth-child(2) { border-top: 0 }
+.send { width: 5rem; margin-left: auto }
+
+.panel { --gap: .4rem }
+.panel h2 { display: flex; align-items: center; gap: .5rem; font-size: 1rem }
+.panel .trailers > li { padding-inline: 0 }
+.panel.pressing { border-color: var(--destructive) }
+.panel.pressing h2 { color: var(--destructive) }
+.whole-line { flex-basis: 100% }
 
 .lobby { max-width: 28rem; padding-top: 12vh }
 .lobby > .sign { display: flex; justify-content: center; padding-block: 1em; font-size: 1.35rem }

@@ -1,10 +1,12 @@
-// One depot's board: what's in its yard, and which trailer to send.
+// One depot's board: what's in its yard, which trailer to send, and what's on the road.
 import time { Date }
 import server/backend { Now, User }
 import ./access
 import ./calendar
 import ./outlook { Outlook, Stop }
 import ./planning { Candidate, Effect, Position }
+import ./records { Run }
+import ./run_log { LoggedRun }
 import ./spelling
 import ./state { State }
 
@@ -15,6 +17,8 @@ pub data Board {
   may_dispatch: Bool,
   yard: List<Outlook>,
   ranking: Ranking?,
+  inbound: List<LoggedRun>,
+  outbound: List<LoggedRun>,
 }
 
 // Each trailer in the yard is in one of the two lists.
@@ -39,7 +43,13 @@ export query of_depot(user: User, db: State, now: Now, id: Text, to: Text?) -> B
     } else {
       none
     },
+    inbound: soonest_first(db, today, db.runs.all_with_key(it => it.open_to, id).to_list()),
+    outbound: soonest_first(db, today, db.runs.all_with_key(it => it.open_from, id).to_list()),
   }
+}
+
+fn soonest_first(db: State, today: Date, runs: [(Text, Run)]) -> List<LoggedRun> {
+  runs.map(((id, run)) => run_log.shown(db, today, id, run)).sorted_by(it => it.expected)
 }
 
 // The trailers that stand at a depot, by number.

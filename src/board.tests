@@ -1,6 +1,7 @@
 import test_tabs { css }
-import server/scenarios
+import server/scenarios { wait }
 import ./main { play }
+import ./runs
 import ./scene { Company, company }
 
 with scenarios
@@ -37,7 +38,7 @@ test "the board ranks the yard for a load, and says what the run would do to eac
       "1 day farther from home",
       "Would need a special trip",
     ]
-    expect tab.texts(css(".trailers .badge")) == [
+    expect tab.texts(css(".verdict .badge")) == [
       "2 days to spare", "19 days to spare", "28 days to spare", "No days to spare", "1 day late",
       "2 days late",
     ]
@@ -71,5 +72,106 @@ test "trailers that tie go by number" {
     tokyo = firm.manager.send(Server.board.of_depot(firm.depot("Tokyo"), firm.depot("Osaka")))
     ranking = tokyo.ranking else panic("Osaka is another depot")
     expect ranking.suggested.map(it => it.now.trailer.details.number) == ["t-1", "T-2", "T-3"]
+  })
+}
+
+test "a load leaves one board, and arrives on another" with test_tabs {
+  play(() => {
+    firm = busy_nagoya()
+    (nagoya, osaka) = (firm.board_of("ann", "Nagoya"), firm.board_of("bo", "Osaka"))
+    nagoya.click("To Osaka")
+    nagoya.click("Send C")
+    nagoya.type("What's the load? (optional)", "Car parts")
+    nagoya.click("Record departure")
+    expect nagoya.texts(css(".suggested .plate")) == ["B", "A", "D"]
+    expect nagoya.texts(css(".outbound li"))
+      == ["C Expected tomorrow Nagoya → Osaka Car parts Cancel"]
+
+    wait(3s)
+    expect osaka.texts(css(".inbound li"))
+      == ["C Expected tomorrow Nagoya → Osaka Car parts Arrived"]
+    osaka.click("C arrived")
+    osaka.click("Yes, it's here")
+    expect osaka.texts(css(".yard li"))
+      == ["C 1 day from home Due at Okayama on Mar 5 3 days to spare"]
+    wait(3s)
+    expect nagoya.is_visible("Nothing from here is on the road.")
+  })
+}
+
+test "a trailer that can't wait is sent home, and is back on the list if that's canceled"
+    with test_tabs {
+  play(() => {
+    tab = busy_nagoya().board_of("ann", "Nagoya")
+    expect tab.texts(css(".special-trips li")) == [
+      "F 1 day late at best Nagoya → Osaka 1 day away, due Mar 1 Send home",
+      "E Must leave today Nagoya → Tokyo 2 days away, due Mar 3 Send home",
+    ]
+
+    tab.click("Send E home")
+    tab.click("Record special trip")
+    expect tab.texts(css(".special-trips .plate")) == ["F"]
+    expect tab.texts(css(".outbound li"))
+      == ["E Expected Mar 3 Nagoya → Tokyo Special trip, empty Cancel"]
+    tab.click("Cancel E's run")
+    tab.click("Cancel the run")
+    expect tab.texts(css(".special-trips .plate")) == ["F", "E"]
+  })
+}
+
+test "a trailer that isn't suggested goes only with a reason" with test_tabs {
+  play(() => {
+    tab = busy_nagoya().board_of("ann", "Nagoya")
+    tab.click("To Osaka")
+    tab.click("Send E anyway")
+    expect tab.is_visible("Would miss its inspection. 2 days late.")
+    tab.type("Why does it have to go?", " ")
+    tab.click("Record departure")
+    expect tab.has_text(css("dialog"), "This run would leave E too few days to get home.")
+    tab.type("Why does it have to go?", "It's the only reefer")
+    tab.click("Record departure")
+    expect tab.texts(css(".outbound .plate")) == ["E"]
+  })
+}
+
+test "the second of two colleagues to send a trailer is told where it went" with test_tabs {
+  play(() => {
+    firm = busy_nagoya()
+    tab = firm.board_of("ann", "Nagoya")
+    tab.click("To Osaka")
+    tab.click("Send B")
+    firm.dispatcher("bo", "Nagoya").send(firm.load("B", "Tokyo"))
+    wait(each(0s, 5s))
+    tab.click("Record departure")
+    expect tab.is_visible("B has already left for Tokyo.")
+  })
+}
+
+test "a load leaves once, whatever the network does" with test_tabs {
+  play(() => {
+    firm = busy_nagoya()
+    tab = firm.board_of("ann", "Nagoya")
+    tab.click("To Osaka")
+    tab.click("Send B")
+    tab.set_network(each(:lost_request(1), :lost_reply(1), :repeat(5s)))
+    tab.click("Record departure")
+    wait(45s)
+    expect firm.manager.send(Server.run_log.page(none, none)).runs.size == 1
+    expect not tab.is_visible("Record departure")
+  })
+}
+
+test "another depot's board has no buttons, until a manager takes its desk" with test_tabs {
+  play(() => {
+    firm = busy_nagoya()
+    (ann, bo) = (firm.dispatcher("ann", "Nagoya"), firm.dispatcher("bo", "Tokyo"))
+    ann.send(firm.load("B", "Osaka"))
+    bo.send(firm.load("Elsewhere", "Nagoya"))
+    address = "/board/{firm.depot("Nagoya")}?to={firm.depot("Osaka")}"
+    (visitor, office) = (bo.open_tab(address), firm.manager.open_tab(address))
+    expect visitor.count(css(".trailers button")) == 0 and not visitor.is_visible("Take this desk")
+    expect office.count(css(".trailers button")) == 0
+    office.click("Take this desk")
+    expect office.count(css(".trailers button")) == 5 + 2 + 1 + 1
   })
 }

@@ -7,7 +7,9 @@ import ../../src/outlook { Outlook }
 import ../../src/people
 import ./layout { Shell }
 import ./ranking { RankedTrailers }
+import ./special_trips { SpecialTrips }
 import ./track { Track }
+import ./traffic { Inbound, Outbound }
 import ./trailer_parts { Plate, SpareBadge, days, home_words }
 
 view BoardScreen(id: Text, edit to: Text? = none) at "/board/{id}" in Shell {
@@ -40,9 +42,14 @@ view BoardScreen(id: Text, edit to: Text? = none) at "/board/{id}" in Shell {
           <Yard trailers={@board.yard} stops={@board.highway.size}/>
         }
         if @board.ranking is some(ranked) {
-          <RankedTrailers ranking={ranked} stops={@board.highway.size}/>
+          <RankedTrailers ranking={ranked} may_send={@board.may_dispatch} stops={@board.highway.size}/>
         }
       </section>
+      <aside class="stack">
+        <SpecialTrips trailers={@board.yard} desk={@me.desk}/>
+        <Inbound open_runs={@board.inbound} may_dispatch={@board.may_dispatch}/>
+        <Outbound open_runs={@board.outbound} may_dispatch={@board.may_dispatch}/>
+      </aside>
     </div>
   </main>
 }

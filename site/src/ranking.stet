@@ -1,28 +1,47 @@
 // The trailers on hand, in the order that they're suggested for one run.
 import ../../src/board { Choice, Ranking }
+import ./send_dialog { SendDialog }
 import ./track { Track }
 import ./trailer_parts { Plate, days, home_words, spare_words, tone }
 
-pub view RankedTrailers(ranking: Ranking, stops: Int) {
+pub view RankedTrailers(ranking: Ranking, may_send: Bool, stops: Int) {
+  var picked: Choice? = none
+
   if not ranking.suggested.is_empty() {
     <h3>"Suggested for {ranking.to.name}, best first"</h3>
     <ol class="trailers suggested">
-      for choice in ranking.suggested key choice.now.trailer.id {
-        <li><ChoiceFacts choice={choice} to={ranking.to.position} stops={stops}/></li>
+      for rank, choice in ranking.suggested key choice.now.trailer.id {
+        <li>
+          <ChoiceFacts choice={choice} to={ranking.to.position} stops={stops}/>
+          if may_send {
+            <button class="send" class.primary={rank == 0} aria-label="Send {choice.now.trailer.details.number}" on.click={@picked = choice}>"Send"</button>
+          }
+        </li>
       }
     </ol>
   } else if not ranking.held_back.is_empty() {
-    <p class="alert warning">
-      "No trailer here could go to {ranking.to.name} and still get home in time."
-    </p>
+    <p class="alert warning">"No trailer here could go to {ranking.to.name} and still get home in time."</p>
   }
   if not ranking.held_back.is_empty() {
     <h3>"Not suggested"</h3>
     <ul class="trailers held-back">
       for choice in ranking.held_back key choice.now.trailer.id {
-        <li><ChoiceFacts choice={choice} to={ranking.to.position} stops={stops}/></li>
+        <li>
+          <ChoiceFacts choice={choice} to={ranking.to.position} stops={stops}/>
+          if may_send {
+            <button class="send ghost small" aria-label="Send {choice.now.trailer.details.number} anyway" on.click={@picked = choice}>"Anyway…"</button>
+          }
+        </li>
       }
     </ul>
+  }
+
+  // If a colleague sends the trailer first, the dialog stays, and the server says what happened.
+  if @picked is some(picked) {
+    id = picked.now.trailer.id
+    choices = ranking.suggested + ranking.held_back
+    latest = choices.first_where(it => it.now.trailer.id == id) else picked
+    <SendDialog choice={latest} to={ranking.to} on.close={@picked = none}/>
   }
 }
 

@@ -1,0 +1,36 @@
+// Recording that a load has left.
+import calls
+import widgets/dialog { Dialog }
+import widgets/toasts
+import ../../src/board { Choice }
+import ../../src/outlook { Stop }
+import ../../src/runs
+import ./layout { DialogButtons, Field }
+import ./ranking { effect_words }
+import ./trailer_parts { home_words, spare_words }
+
+pub view SendDialog(choice: Choice, to: Stop, on.close) {
+  live decision = calls.deciding_on(choice.now.trailer)
+  live number = choice.now.trailer.details.number
+
+  <Dialog aria-label="Departure" on.close={on.close()}>
+    <form
+      data-never-store=""
+      on.submit={
+        await Server.runs.send_load(@decision.seen, to.id, form)
+        toasts.show("{@number} is on its way to {to.name}.", kind: :success)
+        on.close()
+      }
+    >
+      <hgroup><h2>"Send {@number} to {to.name}"</h2><p>{home_words(choice.now)}</p></hgroup>
+      <p class="alert" class.danger={choice.effect is :last_resort | :too_late}>
+        "{effect_words(choice)}. {spare_words(choice.spare_days)}."
+      </p>
+      <Field label="What's the load? (optional)" name="cargo" autocomplete="off"/>
+      if choice.effect is :too_late {
+        <Field label="Why does it have to go?" name="reason" required autocomplete="off"/>
+      }
+      <DialogButtons accept="Record departure" on.cancel={on.close()}/>
+    </form>
+  </Dialog>
+}

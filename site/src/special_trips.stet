@@ -1,0 +1,62 @@
+// The trailers that can't wait any longer for a load toward home.
+import calls
+import icons { Icon }
+import widgets/dialog
+import widgets/toasts
+import ../../src/outlook { Outlook }
+import ../../src/runs
+import ./trailer_parts { Plate, days, short_date }
+
+// `desk` is the depot from which the viewer may send trailers.
+pub view SpecialTrips(trailers: List<Outlook>, desk: Text?) {
+  live stranded = trailers.filter(it => it.needs_special_trip)
+
+  <section class="card stack panel special-trips" class.pressing={not @stranded.is_empty()}>
+    <h2><Icon name={icons.siren}/>"Need a special trip"</h2>
+    if @stranded.is_empty() {
+      <p class="muted">"None today."</p>
+    } else {
+      <ul class="trailers">
+        for it in @stranded key it.trailer.id {
+          <SpecialTrip it={it} may_send={it.trailer.place is :standing(yard) and desk == yard}/>
+        }
+      </ul>
+    }
+  </section>
+}
+
+view SpecialTrip(it: Outlook, may_send: Bool) {
+  live decision = calls.deciding_on(it.trailer)
+  live number = it.trailer.details.number
+
+  <li>
+    <Plate trailer={it.trailer}/>
+    <span class="badge danger">{deadline_words(it)}</span>
+    <div class="row whole-line">
+      <div class="words">
+        <b>"{it.depot.name} → {it.home.name}"</b>
+        <small>"{days(it.days_from_home)} away, due {short_date(it.trailer.details.inspection)}"</small>
+      </div>
+      if may_send {
+        <button
+          class="small"
+          aria-label="Send {@number} home"
+          on.click={
+            detail = "It will run empty to {it.home.name}, which takes {days(it.days_from_home)}."
+            if await dialog.confirm("Send {@number} home?", detail, accept: "Record special trip") {
+              await Server.runs.send_home(@decision.seen)
+              toasts.show("{@number} is on its way home.", kind: :success)
+            }
+          }
+        >
+          "Send home"
+        </button>
+      }
+    </div>
+  </li>
+}
+
+fn deadline_words(it: Outlook) -> Text {
+  if it.spare_days < 0 { return "{days(-it.spare_days)} late at best" }
+  if it.trailer.place is :on_run(_) { "Must leave on arrival" } else { "Must leave today" }
+}
