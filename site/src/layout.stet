@@ -44,6 +44,7 @@ pub view Shell(children: view()) in Layout {
             <Icon name={icons.warehouse}/>"My depot"
           </a>
         }
+        <NavLink section="highway"><Icon name={icons.route}/>"Highway"</NavLink>
         <NavLink section="fleet"><Icon name={icons.container}/>"Fleet"</NavLink>
         <NavLink section="log"><Icon name={icons.scroll_text}/>"Log"</NavLink>
         if @me.is_manager {
