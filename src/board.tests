@@ -1,7 +1,6 @@
 import test_tabs { css }
 import server/scenarios { wait }
 import ./main { play }
-import ./runs
 import ./scene { Company, company }
 
 with scenarios

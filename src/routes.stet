@@ -9,6 +9,7 @@ import ./people
 import ./reset
 import ./run_log
 import ./runs
+import ./sample
 import ./state { database }
 import ./trailers
 
@@ -28,6 +29,7 @@ pub fn add(edit router: backend.Router) {
   reset.add_routes(edit router)
   run_log.add_routes(edit router)
   runs.add_routes(edit router)
+  sample.add_routes(edit router)
   trailers.add_routes(edit router)
   backend.add_sign_out(edit router, database)
   router.background(() => account_mail.send_links(database))

@@ -23,7 +23,11 @@ view Start() at "/" in Shell {
   live me = await Server.account.me()
 
   task go_on {
-    if @me.desk is some(desk) { router.replace("/board/{desk}") } else { router.replace("/highway") }
+    if @me.desk is some(desk) {
+      router.replace("/board/{desk}")
+    } else {
+      router.replace("/highway")
+    }
   }
 
   <main></main>

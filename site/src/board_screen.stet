@@ -42,7 +42,11 @@ view BoardScreen(id: Text, edit to: Text? = none) at "/board/{id}" in Shell {
           <Yard trailers={@board.yard} stops={@board.highway.size}/>
         }
         if @board.ranking is some(ranked) {
-          <RankedTrailers ranking={ranked} may_send={@board.may_dispatch} stops={@board.highway.size}/>
+          <RankedTrailers
+            ranking={ranked}
+            may_send={@board.may_dispatch}
+            stops={@board.highway.size}
+          />
         }
       </section>
       <aside class="stack">

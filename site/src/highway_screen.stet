@@ -1,9 +1,11 @@
 // The whole highway at a glance: where each trailer is, and which way its home lies.
 import icons { Icon }
+import widgets/dialog
 import widgets/tooltips
 import ../../src/account
 import ../../src/depots { Depot }
 import ../../src/outlook { Outlook }
+import ../../src/sample
 import ../../src/trailers
 import ./layout { Shell }
 import ./special_trips { SpecialTrips }
@@ -52,6 +54,17 @@ view NothingYet(is_manager: Bool, has_depots: Bool) {
     } else {
       <p>"List the depots in order, add the trailers, and then invite the dispatchers."</p>
       <a class="button primary" href="/depots">"List your depots"</a>
+      <button
+        class="link"
+        on.click={
+          detail = "Everyone will see its depots and trailers, until you remove them one by one."
+          if await dialog.confirm("Load a sample fleet?", detail, accept: "Load the sample") {
+            await Server.sample.load()
+          }
+        }
+      >
+        "Or try a sample fleet"
+      </button>
     }
   </div>
 }
@@ -73,10 +86,14 @@ view Totals(fleet: List<Outlook>) {
 
 view DepotStop(depot: Depot, nearby: List<Outlook>) {
   <li>
-    <div class="name"><a class="sign" href="/board/{depot.id}">{depot.name}<Icon name={icons.chevron_right}/></a></div>
+    <div class="name">
+      <a class="sign" href="/board/{depot.id}">{depot.name}<Icon name={icons.chevron_right}/></a>
+    </div>
     <div class="tags">
       if nearby.is_empty() { <span class="muted">"Empty"</span> }
-      for it in nearby.sorted_by(one => one.trailer.place is :on_run(_)) key it.trailer.id { <Tag it={it}/> }
+      for it in nearby.sorted_by(one => one.trailer.place is :on_run(_)) key it.trailer.id {
+        <Tag it={it}/>
+      }
     </div>
   </li>
 }
@@ -95,7 +112,9 @@ view Tag(it: Outlook) {
     if it.days_from_home == 0 {
       <Icon name={icons.house}/>
     } else {
-      <span>"{if it.home.position < it.depot.position { "↑" } else { "↓" }}{it.days_from_home}"</span>
+      <span>
+        "{if it.home.position < it.depot.position { "↑" } else { "↓" }}{it.days_from_home}"
+      </span>
     }
   </a>
 }
@@ -114,13 +133,17 @@ view ForTheWorkshop(fleet: List<Outlook>) {
 
   <section class="card stack panel workshop">
     <h2><Icon name={icons.wrench}/>"For the workshops"</h2>
-    if @due.is_empty() { <p class="muted">"No trailer at home is due in the next few days."</p> }
+    if @due.is_empty() {
+      <p class="muted">"No trailer at home is due in the next few days."</p>
+    }
     <ul class="trailers">
       for it in @due key it.trailer.id {
         <li>
           <Plate trailer={it.trailer}/>
           <SpareBadge outlook={it}/>
-          <small class="muted whole-line">"{whereabouts(it)}, due {short_date(it.trailer.details.inspection)}"</small>
+          <small class="muted whole-line">
+            "{whereabouts(it)}, due {short_date(it.trailer.details.inspection)}"
+          </small>
         </li>
       }
     </ul>

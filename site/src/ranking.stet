@@ -14,13 +14,22 @@ pub view RankedTrailers(ranking: Ranking, may_send: Bool, stops: Int) {
         <li>
           <ChoiceFacts choice={choice} to={ranking.to.position} stops={stops}/>
           if may_send {
-            <button class="send" class.primary={rank == 0} aria-label="Send {choice.now.trailer.details.number}" on.click={@picked = choice}>"Send"</button>
+            <button
+              class="send"
+              class.primary={rank == 0}
+              aria-label="Send {choice.now.trailer.details.number}"
+              on.click={@picked = choice}
+            >
+              "Send"
+            </button>
           }
         </li>
       }
     </ol>
   } else if not ranking.held_back.is_empty() {
-    <p class="alert warning">"No trailer here could go to {ranking.to.name} and still get home in time."</p>
+    <p class="alert warning">
+      "No trailer here could go to {ranking.to.name} and still get home in time."
+    </p>
   }
   if not ranking.held_back.is_empty() {
     <h3>"Not suggested"</h3>
@@ -29,7 +38,13 @@ pub view RankedTrailers(ranking: Ranking, may_send: Bool, stops: Int) {
         <li>
           <ChoiceFacts choice={choice} to={ranking.to.position} stops={stops}/>
           if may_send {
-            <button class="send ghost small" aria-label="Send {choice.now.trailer.details.number} anyway" on.click={@picked = choice}>"Anyway…"</button>
+            <button
+              class="send ghost small"
+              aria-label="Send {choice.now.trailer.details.number} anyway"
+              on.click={@picked = choice}
+            >
+              "Anyway…"
+            </button>
           }
         </li>
       }

@@ -35,7 +35,9 @@ view SpecialTrip(it: Outlook, may_send: Bool) {
     <div class="row whole-line">
       <div class="words">
         <b>"{it.depot.name} → {it.home.name}"</b>
-        <small>"{days(it.days_from_home)} away, due {short_date(it.trailer.details.inspection)}"</small>
+        <small>
+          "{days(it.days_from_home)} away, due {short_date(it.trailer.details.inspection)}"
+        </small>
       </div>
       if may_send {
         <button

@@ -12,7 +12,9 @@ pub view Inbound(open_runs: List<LoggedRun>, may_dispatch: Bool) {
     <RunList open_runs={open_runs} empty="Nothing is on its way here.">
       view control(run) {
         if may_dispatch {
-          <button class="small" aria-label="{run.number} arrived" on.click={await receive(run)}>"Arrived"</button>
+          <button class="small" aria-label="{run.number} arrived" on.click={await receive(run)}>
+            "Arrived"
+          </button>
         }
       }
     </RunList>
@@ -25,7 +27,13 @@ pub view Outbound(open_runs: List<LoggedRun>, may_dispatch: Bool) {
     <RunList open_runs={open_runs} empty="Nothing from here is on the road.">
       view control(run) {
         if may_dispatch {
-          <button class="small ghost" aria-label="Cancel {run.number}'s run" on.click={await cancel(run)}>"Cancel"</button>
+          <button
+            class="small ghost"
+            aria-label="Cancel {run.number}'s run"
+            on.click={await cancel(run)}
+          >
+            "Cancel"
+          </button>
         }
       }
     </RunList>
@@ -55,7 +63,9 @@ view RunList(open_runs: List<LoggedRun>, empty: Str, control: view(LoggedRun)) {
 fn receive(run: LoggedRun) {
   if run.days_to_go > 0 {
     question = "Is {run.number} here already?"
-    if not await dialog.confirm(question, "{expected_words(run)}.", accept: "Yes, it's here") { return }
+    if not await dialog.confirm(question, "{expected_words(run)}.", accept: "Yes, it's here") {
+      return
+    }
   }
 
   await Server.runs.end(run.id, :arrived)
