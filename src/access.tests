@@ -9,6 +9,7 @@ import ./people { invited }
 import ./outlook
 import ./records { Details }
 import ./runs
+import ./sample
 import ./scene { Company, march }
 import ./trailers
 
@@ -25,6 +26,8 @@ test "only a manager can tell what someone's email address is" with scenarios {
   set_time_limit(5m)
   two_worlds.run(play, worlds => {
     (admin, (bo, _)) = (signed_in("admin"), invited("bo"))
+    admin.send(Server.sample.load())
+    expect bo.send(Server.sample.load()) fails e and e.kind is :forbidden
     _ = worlds.secretly_either(
       owner: admin,
       outsiders: [bo, anonymous()],
@@ -39,7 +42,8 @@ const for_visitors = "/_calls/account/sign_in /_calls/reset/* /_calls/session /_
 // What a dispatcher may use is listed after `except`, so a route that's added later is refused too.
 const only_for_managers = """
   /_calls/* except {for_visitors} /_calls/account/*
-  /_calls/depots/list /_calls/trailers/list /_calls/runs/* /_calls/board/of_depot /_calls/run_log/page
+  /_calls/depots/list /_calls/trailers/list /_calls/trailers/one
+  /_calls/runs/* /_calls/board/of_depot /_calls/run_log/page
   """
 
 // This is called for each of two users, on one server.
@@ -77,4 +81,7 @@ fn use_every_route(name: Str, manager: TestClient) {
     manager.send(departure)
     manager.send(Server.runs.end(firm.run_of(name), :canceled))
   }
+
+  manager.send(Server.trailers.correct_place(seen, home))
+  manager.send(Server.trailers.record_inspection(firm.seen(name), march(30)))
 }

@@ -26,6 +26,7 @@ pub data Outlook {
   spare_days: Int,
   status: Status,
   needs_special_trip: Bool,
+  last_inspected: Date?,
 }
 
 pub data Stop { key id: Text, name: Text, position: Int }
@@ -47,6 +48,7 @@ pub fn of(db: State, today: Date, id: Str, saved: records.Trailer) -> Outlook {
     spare_days: now.spare_days(),
     status: status(now),
     needs_special_trip: now.needs_special_trip(),
+    last_inspected: saved.last_inspected,
   }
 }
 

@@ -1,5 +1,6 @@
 // The fleet, which a fleet manager lists.
 import calls { Edit, Seen }
+import time { Date }
 import server/backend { Now, Staff, Tx, User }
 import ./access
 import ./calendar
@@ -10,6 +11,10 @@ import ./state { State }
 
 export query list(_: User, db: State, now: Now) -> List<Outlook> {
   outlook.of_fleet(db, calendar.day_of(now))
+}
+
+export query one(_: User, db: State, now: Now, id: Text) -> Outlook {
+  outlook.of(db, calendar.day_of(now), id, access.trailer(db, id))
 }
 
 // `standing_at` is none for a trailer that's at home. Returns its id.
@@ -26,6 +31,53 @@ export mutation add(
   _ = access.depot(db, depot)
   db.trailers.insert(id, records.Trailer { details, place: :standing(depot) })
   id
+}
+
+export mutation update(_: Staff, edit db: State, id: Text, change: Edit<Details>) -> Details {
+  saved = access.trailer(db, id)
+  details = change.over(saved.details)
+  check_details(db, id, details)
+  db.trailers.put(id, records.Trailer { ..saved, details })
+  details
+}
+
+export mutation record_inspection(
+  _: Staff,
+  edit db: State,
+  now: Now,
+  seen: Seen<Trailer>,
+  next: Date,
+) {
+  var saved = standing_as_seen(db, seen)
+  today = calendar.day_of(now)
+  if saved.place != :standing(saved.details.home) {
+    fail calls.invalid("{saved.details.number} has to be at its home workshop to be inspected.")
+  }
+
+  if next <= today {
+    fail calls.invalid("Choose a day after today.", field: "next")
+  }
+
+  saved.details.inspection = next
+  saved.last_inspected = today
+  db.trailers.put(seen.value.id, saved)
+}
+
+export mutation correct_place(_: Staff, edit db: State, seen: Seen<Trailer>, depot: Text) {
+  saved = standing_as_seen(db, seen)
+  _ = access.depot(db, depot)
+  db.trailers.put(seen.value.id, records.Trailer { ..saved, place: :standing(depot) })
+}
+
+export mutation remove(_: Staff, edit db: State, seen: Seen<Trailer>) {
+  _ = standing_as_seen(db, seen)
+  db.trailers.remove(seen.value.id)
+}
+
+fn standing_as_seen(db: State, seen: Seen<Trailer>) -> records.Trailer {
+  (saved, _) = access.standing_trailer(db, seen.value.id)
+  seen.check_unchanged(outlook.shown(seen.value.id, saved))
+  saved
 }
 
 fn check_details(db: State, id: Str, details: Details) {

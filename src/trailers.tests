@@ -2,6 +2,7 @@ import test_tabs { css }
 import server/scenarios { wait }
 import ./main { play }
 import ./people { invited }
+import ./runs
 import ./scene { company, march }
 import ./depots
 
@@ -61,5 +62,84 @@ test "reordering the depots changes how far a trailer is from home, and its depo
     tab.click("Close {name}")
     tab.click("Close depot")
     expect tab.has_text(css("body"), "{name} can't close while a trailer is based there")
+  })
+}
+
+test "a manager finds a trailer at home, and records its inspection" with test_tabs {
+  play(() => {
+    firm = company()
+    tab = firm.manager.open_tab("/fleet/{firm.add_trailer("T-1", "Osaka", "Tokyo", 3)}")
+    expect tab.texts(css(".stats dd"))
+      == ["Tokyo", "3 days from Osaka", "Mar 3, 2027", "1 day late"]
+    expect tab.is_visible("It needs a special trip to Tokyo.")
+      and not tab.is_visible("Record inspection")
+    expect firm.manager.send(Server.trailers.record_inspection(firm.seen("T-1"), march(31))) fails e
+      and e.message == "T-1 has to be at its home workshop to be inspected."
+
+    tab.click("More")
+    tab.click("Correct where it stands")
+    tab.type("Standing at", "Tokyo")
+    tab.click("Save")
+    tab.click("Record inspection")
+    tab.type("Next inspection", "2027-03-01")
+    tab.click("Save")
+    expect tab.is_visible("Choose a day after today.")
+    tab.type("Next inspection", "2027-06-01")
+    tab.click("Save")
+    expect tab.texts(css(".stats dd"))
+      == ["Tokyo", "Jun 1, 2027", "Last inspected Mar 1, 2027", "92 days to spare"]
+  })
+}
+
+test "once a trailer's home is edited, it isn't sent or edited from a screen that's behind"
+    with test_tabs {
+  play(() => {
+    firm = company()
+    id = firm.add_trailer("T-1", "Osaka", "Tokyo", 20)
+    (ann, seen, tab) =
+      (firm.dispatcher("ann", "Osaka"), firm.seen("T-1"), firm.manager.open_tab("/fleet/{id}"))
+    tab.click("Edit")
+    tab.type("Home workshop", "Okayama")
+    tab.click("Save")
+    expect firm.outlook("T-1").home.name == "Okayama"
+
+    departure = each(Server.runs.send_home(seen), Server.runs.send_load(seen, firm.depot("Tokyo")))
+    expect ann.send(departure) fails e and e.code == "changed_elsewhere"
+    update = Server.trailers.update(id, Edit.of(seen.value.details, Details {
+      ..seen.value.details,
+      number: "T-2",
+    }))
+
+    expect firm.manager.send(update) fails e and e.code == "changed_elsewhere"
+    expect ann.send(update) fails e and e.kind is :forbidden
+    expect not ann.open_tab("/fleet/{id}").is_visible("Edit")
+  })
+}
+
+test "a trailer is removed only once it's off the road, and its runs stay in the log"
+    with test_tabs {
+  play(() => {
+    firm = company()
+    ann = firm.dispatcher("ann", "Tokyo")
+    ids = ["T-1", "T-2"].map(number => firm.add_trailer(number, "Tokyo", "Osaka", 20))
+    ann.send(firm.load("T-1", "Nagoya"))
+    ann.send(firm.load("T-2", "Osaka"))
+    seen = firm.seen("T-1")
+    for call in [
+      Server.trailers.remove(seen),
+      Server.trailers.correct_place(seen, firm.depot("Osaka")),
+    ] {
+      expect firm.manager.send(call) fails e and e.message == "T-1 has already left for Nagoya."
+    }
+
+    ann.send(Server.runs.end(firm.run_of("T-1"), :canceled))
+    tab = firm.manager.open_tab("/fleet/{ids[0]}")
+    expect tab.texts(css("td:nth-child(2)")) == ["Tokyo → Nagoya"]
+    tab.click("More")
+    tab.click("Remove from the fleet")
+    tab.click("Remove")
+    expect tab.texts(css(".plate")) == ["T-2"]
+    tab.click("Log")
+    expect tab.is_visible("T-1 (removed)")
   })
 }

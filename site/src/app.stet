@@ -14,6 +14,7 @@ import ./log_screen
 import ./people_screen
 import ./reset_screens
 import ./sign_in { SignInForm }
+import ./trailer_screen
 
 // The page's settings.
 const config = site.Config {}
