@@ -143,3 +143,15 @@ test "a trailer is removed only once it's off the road, and its runs stay in the
     expect tab.is_visible("T-1 (removed)")
   })
 }
+
+test "a dispatcher can send a trailer home from its page, before it has to go" with test_tabs {
+  play(() => {
+    firm = company()
+    address = "/fleet/{firm.add_trailer("T-1", "Tokyo", "Osaka", 6)}"
+    expect not firm.dispatcher("bo", "Osaka").open_tab(address).is_visible("Send T-1 home")
+    tab = firm.dispatcher("ann", "Tokyo").open_tab(address)
+    tab.click("Send T-1 home")
+    tab.click("Record special trip")
+    expect tab.is_visible("On the road to Osaka") and tab.is_visible("2 days to spare")
+  })
+}

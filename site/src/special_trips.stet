@@ -18,17 +18,14 @@ pub view SpecialTrips(trailers: List<Outlook>, desk: Text?) {
     } else {
       <ul class="trailers">
         for it in @stranded key it.trailer.id {
-          <SpecialTrip it={it} may_send={it.trailer.place is :standing(yard) and desk == yard}/>
+          <SpecialTrip it={it} desk={desk}/>
         }
       </ul>
     }
   </section>
 }
 
-view SpecialTrip(it: Outlook, may_send: Bool) {
-  live decision = calls.deciding_on(it.trailer)
-  live number = it.trailer.details.number
-
+view SpecialTrip(it: Outlook, desk: Text?) {
   <li>
     <Plate trailer={it.trailer}/>
     <span class="badge danger">{deadline_words(it)}</span>
@@ -39,23 +36,31 @@ view SpecialTrip(it: Outlook, may_send: Bool) {
           "{days(it.days_from_home)} away, due {short_date(it.trailer.details.inspection)}"
         </small>
       </div>
-      if may_send {
-        <button
-          class="small"
-          aria-label="Send {@number} home"
-          on.click={
-            detail = "It will run empty to {it.home.name}, which takes {days(it.days_from_home)}."
-            if await dialog.confirm("Send {@number} home?", detail, accept: "Record special trip") {
-              await Server.runs.send_home(@decision.seen)
-              toasts.show("{@number} is on its way home.", kind: :success)
-            }
-          }
-        >
-          "Send home"
-        </button>
-      }
+      <SendHomeButton it={it} desk={desk}/>
     </div>
   </li>
+}
+
+// This draws nothing unless the trailer stands at the viewer's depot, away from home.
+pub view SendHomeButton(it: Outlook, desk: Text?) {
+  live decision = calls.deciding_on(it.trailer)
+  live number = it.trailer.details.number
+
+  if it.days_from_home > 0 and it.trailer.place is :standing(yard) and desk == yard {
+    <button
+      class="small"
+      aria-label="Send {@number} home"
+      on.click={
+        detail = "It will run empty to {it.home.name}, which takes {days(it.days_from_home)}."
+        if await dialog.confirm("Send {@number} home?", detail, accept: "Record special trip") {
+          await Server.runs.send_home(@decision.seen)
+          toasts.show("{@number} is on its way home.", kind: :success)
+        }
+      }
+    >
+      "Send home"
+    </button>
+  }
 }
 
 fn deadline_words(it: Outlook) -> Text {

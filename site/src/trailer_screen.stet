@@ -12,6 +12,7 @@ import ../../src/run_log
 import ../../src/trailers
 import ./layout { Shell }
 import ./log_screen { RunTable }
+import ./special_trips { SendHomeButton }
 import ./trailer_forms { CorrectionDialog, DetailsDialog, InspectionDialog }
 import ./trailer_parts { days, spare_words, tone, whereabouts }
 
@@ -28,6 +29,7 @@ view TrailerScreen(id: Text, before: Text? = none) at "/fleet/{id}" in Shell {
         <h1><span class="plate">{@it.trailer.details.number}</span></h1>
         <p><a href="/board/{@it.depot.id}">{whereabouts(@it)}</a></p>
       </hgroup>
+      <SendHomeButton it={@it} desk={@me.desk}/>
       if @me.is_manager { <ManagerButtons it={@it} highway={@highway}/> }
     </header>
     if @it.needs_special_trip {
