@@ -80,7 +80,7 @@ pub fn stop(db: State, id: Str) -> Stop {
 }
 
 fn position(db: State, depot: Str) -> Position {
-  db.highway.find(depot) else panic("nothing needs a depot that has closed")
+  db.highway.find(depot) else panic("every depot in use is on the highway")
 }
 
 fn status(now: Situation) -> Status {

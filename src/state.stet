@@ -169,7 +169,17 @@ pub State is saved_state.Stored {
 
     on_highway = desks.all().values().all(depot => highway.has(depot))
       and after.depot_names.all().keys().all(id => highway.has(id) or not after.is_depot_in_use(id))
-    checks.guard_rule("nothing needs a depot that has closed", on_highway)
+      and trailers.all_new_values(before.trailers, it => it.details.home, id => highway.has(id))
+      and trailers.all_new_values(
+        before.trailers,
+        it => it.place,
+        place => {
+          :standing(id) = place else return true
+          highway.has(id)
+        },
+      )
+      and runs.all_new_values(before.runs, it => it.departure.to, id => after.depot_names.has(id))
+    checks.guard_rule("every depot in use is on the highway", on_highway)
   }
 }
 

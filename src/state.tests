@@ -147,10 +147,18 @@ test "a trailer on the road has a run" {
     == "a trailer on the road has a run"
 }
 
-test "nothing needs a depot that has closed" {
-  rule = "nothing needs a depot that has closed"
+test "every depot in use is on the highway" {
+  rule = "every depot in use is on the highway"
   expect broken_by("mia", db => db.highway.truncate(2)) == ""
   expect broken_by("mia", db => db.desks.put("ann", "kobe")) == rule
+  expect broken_by("mia", db => force_place(edit db, "parked", :standing("kobe"))) == rule
+  expect broken_by("mia", db => {
+    _ = db.trailers.update("parked", it => { it.details.home = "kobe" })
+  }) == rule
+
+  rush = Purpose.load_against_advice("Rush")
+  expect broken_by("ann", db => force_run(edit db, "2", "parked", "ann", "kobe", purpose: rush))
+    == rule
   expect broken_by("mia", db => {
     db.desks.remove("bo")
     db.highway.truncate(1)
