@@ -54,9 +54,16 @@ a.plate:hover { border-color: var(--sign); background: var(--sign); color: #fff 
 .suggested > li:nth-child(2) { border-top: 0 }
 .send { width: 5rem; margin-left: auto }
 
+@media (width < 40rem) {
+  .trailers > li { column-gap: .5rem }
+  .verdict { flex: 1; min-width: max-content }
+  .send { width: 4.25rem }
+}
+
 .panel { --gap: .4rem }
 .panel h2 { display: flex; align-items: center; gap: .5rem; font-size: 1rem }
 .panel .trailers > li { padding-inline: 0 }
+.panel .trailers > li:last-child { padding-bottom: 0 }
 .panel.pressing { border-color: var(--destructive) }
 .panel.pressing h2 { color: var(--destructive) }
 .whole-line { flex-basis: 100% }

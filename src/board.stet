@@ -25,7 +25,13 @@ pub data Board {
 pub data Ranking { to: Stop, suggested: List<Choice>, held_back: List<Choice> }
 
 // A trailer as it stands now, and as the run would leave it.
-pub data Choice { now: Outlook, effect: Effect, days_from_home: Int, spare_days: Int }
+pub data Choice {
+  now: Outlook,
+  effect: Effect,
+  days_from_home: Int,
+  spare_days: Int,
+  is_tight: Bool,
+}
 
 // There's a ranking if `to` is another depot on the highway.
 export query of_depot(user: User, db: State, now: Now, id: Text, to: Text?) -> Board {
@@ -69,11 +75,13 @@ fn rank(db: State, today: Date, on_hand: [Candidate], to: Position) -> Ranking {
 }
 
 fn choice(db: State, today: Date, candidate: Candidate, to: Position) -> Choice {
+  spare_days = candidate.situation.spare_days_after(to)
   Choice {
     now: outlook_of(db, today, candidate),
     effect: candidate.situation.effect_of_run(to),
     days_from_home: planning.days_between(to, candidate.situation.home),
-    spare_days: candidate.situation.spare_days_after(to),
+    spare_days,
+    is_tight: spare_days <= outlook.few_days,
   }
 }
 

@@ -41,6 +41,7 @@ test "the board ranks the yard for a load, and says what the run would do to eac
       "2 days to spare", "19 days to spare", "28 days to spare", "No days to spare", "1 day late",
       "2 days late",
     ]
+    expect tab.texts(css(".verdict .warning")) == ["2 days to spare"]
     expect tab.texts(css(".held-back .verdict small")) == ["after losing 2 days"]
 
     // The five depots are drawn 30 apart, from 8.

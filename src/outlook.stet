@@ -32,7 +32,7 @@ pub data Outlook {
 pub data Stop { key id: Text, name: Text, position: Int }
 
 // With this many days to spare or fewer, a trailer is picked out on the screens.
-const few_days = 3
+pub const few_days = 3
 
 pub fn shown(id: Str, saved: records.Trailer) -> Trailer {
   Trailer { id, details: saved.details, place: saved.place }

@@ -1,8 +1,9 @@
 // Which trailer to send. This knows nothing of the store: a depot is its position along the
 // highway, and a date is a number of days from now.
 
-// These bounds are far beyond any highway or calendar. They only keep the sums from overflowing.
 pub type Position = Size
+
+// This bound is far beyond the calendar's. It only keeps the sums from overflowing.
 pub type Days = Int where -100_000_000 <= it <= 100_000_000
 
 // Where a trailer is, where it has to get to, and how long it has until its inspection.

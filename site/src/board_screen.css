@@ -3,12 +3,12 @@
 .destinations button {
   position: relative;
   display: grid;
-  flex: 1 0 auto;
+  flex: 1 0 0;
   align-content: start;
   justify-content: stretch;
   justify-items: center;
   gap: .1rem;
-  width: auto;
+  min-width: max-content;
   padding: .4rem .15rem;
   border-radius: var(--radius);
   opacity: 1;

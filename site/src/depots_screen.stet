@@ -30,19 +30,21 @@ view DepotsScreen() at "/depots" in Shell {
     if @highway.is_empty() {
       <p class="empty">"Start with the depot at one end of the highway."</p>
     }
-    <Sortable
-      items={@shown}
-      id={it => it.depot.id}
-      name={it => it.depot.name}
-      label="Depots"
-      by_handle_only
-      on.move={Server.depots.move(value.id, value.before)}
-    >
-      view row(it) {
-        <DepotRow depot={it.depot} based={it.based} standing={it.standing}/>
-      }
-    </Sortable>
-    <NewDepotForm/>
+    <div class="stack">
+      <Sortable
+        items={@shown}
+        id={it => it.depot.id}
+        name={it => it.depot.name}
+        label="Depots"
+        by_handle_only
+        on.move={Server.depots.move(value.id, value.before)}
+      >
+        view row(it) {
+          <DepotRow depot={it.depot} based={it.based} standing={it.standing}/>
+        }
+      </Sortable>
+      <NewDepotForm/>
+    </div>
   </main>
 }
 

@@ -2,7 +2,7 @@
 import ../../src/board { Choice, Ranking }
 import ./send_dialog { SendDialog }
 import ./track { Track }
-import ./trailer_parts { Plate, days, home_words, spare_words, tone }
+import ./trailer_parts { Plate, days, home_words, spare_words }
 
 pub view RankedTrailers(ranking: Ranking, may_send: Bool, stops: Int) {
   var picked: Choice? = none
@@ -43,7 +43,7 @@ pub view RankedTrailers(ranking: Ranking, may_send: Bool, stops: Int) {
               aria-label="Send {choice.now.trailer.details.number} anyway"
               on.click={@picked = choice}
             >
-              "Anyway…"
+              "Override"
             </button>
           }
         </li>
@@ -84,5 +84,6 @@ pub fn effect_words(choice: Choice) -> Text {
 }
 
 fn tone_after(choice: Choice) -> Literal {
-  if choice.effect is :last_resort | :too_late { "danger" } else { tone(choice.now.status) }
+  if choice.effect is :last_resort | :too_late { return "danger" }
+  if choice.is_tight { "warning" } else { "calm" }
 }

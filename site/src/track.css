@@ -5,3 +5,5 @@
 .arrow { fill: var(--primary-text) }
 .start { fill: #f5b921; stroke: var(--road); stroke-width: 1.5 }
 .house { fill: var(--foreground) }
+
+@media (width < 40rem) { .track { width: 6rem } }
