@@ -152,9 +152,9 @@ pub State is saved_state.Stored {
     State { highway, desks, trailers, runs, .. } = after
 
     one_run_each = runs.all_changes(before.runs, (id, _, _) => policy.holds_its_trailer(after, id))
-      and trailers.all_old_rows(before.trailers, trailer => {
-        :on_run(run) = trailer.place else return true
-        policy.holds_its_trailer(after, run)
+      and trailers.all_changes(before.trailers, (_, was, now) => {
+        some(:on_run(run)) = was?.place else return true
+        now?.place == was?.place or policy.holds_its_trailer(after, run)
       })
 
     kept_one_run = checks.keeps_rule("a trailer is never on two runs", one_run_each)
