@@ -38,3 +38,15 @@ test "signing in takes the right password, which its owner can change" with scen
     expect tab.is_visible("Your password has been changed.")
   })
 }
+
+test "a visitor is asked to sign in, and a dispatcher is kept from the manager's screens"
+    with scenarios, test_tabs {
+  play(() => {
+    visitor = open_tab("/")
+    expect visitor.is_visible("Trailers Heading Home") and visitor.is_visible("Sign in")
+    tab = invited("ann").0.open_tab(each("/people", "/depots"))
+    expect tab.is_visible("You don't have permission to do that.")
+    tab.click("Back to the board")
+    expect tab.is_visible("They'll show here once your fleet manager has listed them.")
+  })
+}

@@ -4,7 +4,7 @@ import calls { CallError }
 import router
 import site
 import ../../src/account
-import ./layout { Lobby, Shell }
+import ./layout { Layout, LobbyFrame, Shell }
 import ./account_screen
 import ./board_screen
 import ./depots_screen
@@ -36,12 +36,14 @@ view Start() at "/" in Shell {
 
 // This takes a screen's place if there's no such address, or if a query that the screen awaits is
 // refused.
-view ErrorPage(error: CallError) at else in Lobby {
-  // If a session has just ended, the layout is already offering a sign-in.
-  if error.kind is :signed_out and not Server.session_ended {
-    <SignInForm/>
-  } else {
-    <h1>{error.message}</h1>
-    <a href="/">"Back to the board"</a>
-  }
+view ErrorPage(error: CallError) at else in Layout {
+  <LobbyFrame>
+    // If a session has just ended, the layout is already offering a sign-in.
+    if error.kind is :signed_out and not Server.session_ended {
+      <SignInForm/>
+    } else {
+      <h1>{error.message}</h1>
+      <p><a href="/">"Back to the board"</a></p>
+    }
+  </LobbyFrame>
 }

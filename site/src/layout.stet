@@ -77,7 +77,10 @@ view AccountMenu(name: Str) {
 }
 
 // Goes around the screens that a visitor can see.
-pub view Lobby(children: view()) in Layout {
+pub view Lobby(children: view()) in Layout { <LobbyFrame>children()</LobbyFrame> }
+
+// The error page draws this itself, since it only gets the layouts of the screen that it replaces.
+pub view LobbyFrame(children: view()) {
   <main class="flow narrow lobby">
     <a class="sign" href="/"><Icon name={icons.truck}/>"Trailers Heading Home"</a>
     children()
