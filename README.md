@@ -26,7 +26,7 @@ The proofs take Stet's store on trust.
 ## What's only tested
 - Checked on every save: each depot in use is on the highway, a trailer on the road has a run, and no two trailers share a number.
 - Who can see what. Everyone who's invited shares one board, so no table is private. Email addresses are for managers only.
-- All that the screens show, and what happens with stale screens, two people at once, lost replies, midnight and crashes.
+- The figures and lists on the screens, and what happens with stale screens, two people at once, lost replies, midnight and crashes.
 
 The gate is `stet prove --thorough`, and then `stet test --thorough --scripts`.
 

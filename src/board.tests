@@ -51,6 +51,8 @@ test "the board ranks the yard for a load, and says what the run would do to eac
 
     tab.click("To Tokyo")
     expect tab.texts(css(".suggested .plate")) == ["E", "D", "A", "B"]
+    arrow = css(".suggested li:first-child .arrow")
+    expect tab.attribute(arrow, "transform") == "translate(8 19) scale(-1 1)"
   })
 }
 
@@ -173,5 +175,28 @@ test "another depot's board has no buttons, until a manager takes its desk" with
     expect office.count(css(".trailers button")) == 0
     office.click("Take this desk")
     expect office.count(css(".trailers button")) == 5 + 2 + 1 + 1
+  })
+}
+
+test "a run that would leave a trailer only a few days is marked" with test_tabs {
+  play(() => {
+    firm = company()
+    for due in [6, 7] { firm.add_trailer("Due {due}", "Nagoya", "Nagoya", due) }
+    tab = firm.board_of("ann", "Nagoya")
+    tab.click("To Osaka")
+    expect tab.texts(css(".verdict .warning")) == ["3 days to spare"]
+  })
+}
+
+test "the next arrival is listed first, and takes one press on its day" with test_tabs {
+  play(() => {
+    firm = busy_nagoya()
+    firm.dispatcher("ann", "Tokyo").send(firm.load("Elsewhere", "Osaka"))
+    firm.dispatcher("bo", "Nagoya").send(firm.load("B", "Osaka"))
+    wait(24h)
+    tab = firm.board_of("cy", "Osaka")
+    expect tab.texts(css(".inbound .badge")) == ["Expected today", "Expected Mar 4"]
+    tab.click("B arrived")
+    expect tab.texts(css(".yard .plate")) == ["B"]
   })
 }
