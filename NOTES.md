@@ -26,7 +26,7 @@ Trailers and runs:
 - Days change at midnight in Japan, and every day is a driving day.
 - A run may go to any other depot, and takes a day for each depot along the way. A trailer that passes its home doesn't stop there.
 - A trailer's *days to spare* are the days until its inspection, less the days that it needs to get home.
-- Trailers that a run brings closer to home rank first, with the fewest days to spare at the top, and then whichever ends nearest home. The rest follow, with the most days to spare after the run at the top. One whose last spare day the run would use up comes last, even if it ends closer. Ties go by trailer number.
+- Trailers that a run brings closer to home rank first, with the fewest days to spare at the top. The rest follow, with the most days to spare after the run at the top. One whose last spare day the run would use up comes last, even if it ends closer. In each of the three groups, a tie goes to whichever ends nearest home, and then by trailer number, compared as text.
 - A trailer on the road is reckoned from the depot that it's going to, and from the day that it's expected, or today if that has passed. The expected day is fixed when it leaves.
 - A special trip is an empty run straight home. Any trailer that's away from home may be sent on one, from its own page.
 - A trailer with three days to spare or fewer is marked as urgent, or as due soon if it's home or on its way there.

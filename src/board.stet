@@ -60,9 +60,14 @@ fn soonest_first(db: State, today: Date, runs: [(Text, Run)]) -> List<LoggedRun>
 
 // The trailers that stand at a depot, by number.
 fn candidates(db: State, today: Date, depot: Str) -> List<Candidate> {
-  var yard = db.trailers.all_with_key(it => it.yard, depot).to_list()
-  yard.sort_by(((_, trailer)) => spelling.key(trailer.details.number))
-  yard.map(((id, trailer)) => Candidate { id, situation: outlook.situation(db, today, trailer) })
+  yard = db.trailers.all_with_key(it => it.yard, depot).to_list()
+  on_hand = yard.map(((id, trailer)) => Candidate {
+    id,
+    number: spelling.key(trailer.details.number),
+    situation: outlook.situation(db, today, trailer),
+  })
+
+  on_hand.sorted_by(it => it.number[..])
 }
 
 fn rank(db: State, today: Date, on_hand: [Candidate], to: Position) -> Ranking {

@@ -62,9 +62,10 @@ fn Situation.priority(self, to: Position) -> (Int, Int, Int) {
   }
 }
 
-pub data Candidate { id: Text, situation: Situation }
+// `number` is spelled as numbers are compared, and settles ties.
+pub data Candidate { id: Text, number: Text, situation: Situation }
 
-// The trailers to suggest for a run, best first. Those that tie stay in the order given.
+// The trailers to suggest for a run, best first.
 pub fn suggest(on_hand: [Candidate], to: Position) -> List<Candidate> {
   // No trailer is suggested that the run would make late, and every other one is, once.
   claim every candidate in result { gets_home_in_time(candidate.situation, to) }
@@ -74,8 +75,12 @@ pub fn suggest(on_hand: [Candidate], to: Position) -> List<Candidate> {
     every j in i + 1..result.size { may_rank_above(result[i].situation, result[j].situation, to) }
   }
 
+  claim every i in 0..result.size {
+    every j in i + 1..result.size { goes_first(result[i], result[j], to) }
+  }
+
   var suggested = on_hand.filter(it => it.situation.can_afford_run(to))
-  suggested.sort_by(it => it.situation.priority(to))
+  suggested.sort_by(it => (it.situation.priority(to), it.number[..]))
   suggested
 }
 
@@ -87,6 +92,10 @@ pub spec fn gets_home_in_time(trailer: Situation, to: Position) -> Bool {
 }
 
 spec fn slack(trailer: Situation) -> Int { trailer.days_left - (trailer.home - trailer.at).abs() }
+
+spec fn slack_after(trailer: Situation, to: Position) -> Int {
+  trailer.days_left - (to - trailer.at).abs() - (trailer.home - to).abs()
+}
 
 spec fn ends_closer(trailer: Situation, to: Position) -> Bool {
   (trailer.home - to).abs() < (trailer.home - trailer.at).abs()
@@ -104,4 +113,27 @@ spec fn may_rank_above(higher: Situation, lower: Situation, to: Position) -> Boo
   if causes_special_trip(lower, to) { return true }
   if causes_special_trip(higher, to) { return false }
   not ends_closer(lower, to) or (ends_closer(higher, to) and slack(higher) <= slack(lower))
+}
+
+// The whole order, as NOTES.md gives it. The first thing that tells two trailers apart decides.
+pub spec fn goes_first(one: Candidate, other: Candidate, to: Position) -> Bool {
+  (a, b) = (one.situation, other.situation)
+  if causes_special_trip(a, to) != causes_special_trip(b, to) { return causes_special_trip(b, to) }
+  if not causes_special_trip(a, to) {
+    if ends_closer(a, to) != ends_closer(b, to) { return ends_closer(a, to) }
+    if ends_closer(a, to) and slack(a) != slack(b) { return slack(a) < slack(b) }
+    if not ends_closer(a, to) and slack_after(a, to) != slack_after(b, to) {
+      return slack_after(a, to) > slack_after(b, to)
+    }
+  }
+
+  (a_to_go, b_to_go) = ((a.home - to).abs(), (b.home - to).abs())
+  if a_to_go != b_to_go { a_to_go < b_to_go } else { one.number <= other.number }
+}
+
+// That leaves nothing free: of two trailers with different numbers, just one goes first.
+pub proof fn order_is_fixed(one: Candidate, other: Candidate, to: Position) {
+  require one.number != other.number
+
+  claim goes_first(one, other, to) != goes_first(other, one, to)
 }

@@ -1,7 +1,8 @@
-// Each trailer is its id, its home and its days left. They all stand at depot 3.
+// Each trailer is its number, its home and its days left. They all stand at depot 3.
 fn ranked(to: Position, trailers: [(Str, Position, Days)]) -> List<Text> {
   on_hand = trailers.map(((id, home, days_left)) => Candidate {
     id,
+    number: id,
     situation: Situation { at: 3, home, days_left },
   })
 
@@ -33,8 +34,19 @@ test "a run past a trailer's home that uses its last spare day is a last resort"
   expect ranked(7, [("passes home", 6, 5), ("goes away", 0, 60)]) == ["goes away", "passes home"]
 }
 
-test "ties go to the one that ends nearest home, and then stay in order" {
-  expect ranked(4, [("far", 6, 8), ("a", 4, 6), ("b", 4, 6)]) == ["a", "b", "far"]
+test "ties go to the one that ends nearest home, and then by number" {
+  expect ranked(4, [("far", 6, 8), ("b", 4, 6), ("a", 4, 6)]) == ["a", "b", "far"]
+}
+
+test "of those that get no closer, the most days to spare after the run go first" {
+  // Before the run, a has 9 days to spare and b has 8. After it, they have 5 and 6.
+  expect ranked(5, [("a", 3, 9), ("b", 4, 9)]) == ["b", "a"]
+  expect ranked(4, [("a", 3, 9), ("b", 0, 13)]) == ["b", "a"]
+}
+
+test "ties among the rest, and among last resorts, are settled in the same way" {
+  expect ranked(4, [("a", 1, 9), ("c", 3, 7), ("b", 3, 7)]) == ["b", "c", "a"]
+  expect ranked(4, [("a", 1, 4), ("c", 3, 2), ("b", 3, 2)]) == ["b", "c", "a"]
 }
 
 test "an empty yard, and a date far in the future" {
