@@ -28,6 +28,22 @@ pub fn respects_inspection(before: State, now: Moment, departure: Departure) -> 
   }
 }
 
+// A run goes to another depot, and is expected a day later for each depot along the way.
+pub fn takes_a_day_a_depot(after: State, now: Moment, departure: Departure) -> Bool {
+  // An invariant refuses a depot that isn't on the highway.
+  from = after.highway.find(departure.from) else return true
+  to = after.highway.find(departure.to) else return true
+  from != to and time.days_between(calendar.day_of(now), departure.expected) == (to - from).abs()
+}
+
+// The log gives the time of each departure or ending, and the number that the trailer left under.
+pub fn is_logged_truly(before: State, now: Moment, old_run: Run?, new_run: Run?) -> Bool {
+  run = new_run else return true
+  if old_run is not none { return run.ending?.at == now }
+  run.departure.at == now
+    and before.trailers.get(run.departure.trailer)?.details.number == run.departure.trailer_number
+}
+
 // All that can happen to a run is that it ends, once.
 pub fn only_ends(old_run: Run?, new_run: Run?) -> Bool {
   run = new_run else return false

@@ -134,6 +134,21 @@ pub State is saved_state.Stored {
     kept_in_time = tx.keeps_rule("no load makes a trailer late without a reason", in_time)
     proved require kept_in_time
 
+    on_schedule = runs.all_new_values(
+      before.runs,
+      run => run.departure,
+      departure => policy.takes_a_day_a_depot(after, tx.now, departure),
+    )
+    kept_schedule = tx.keeps_rule("a run goes to another depot, at one depot a day", on_schedule)
+    proved require kept_schedule
+
+    logged_truly = runs.all_changes(before.runs, (_, was, now) => {
+      policy.is_logged_truly(before, tx.now, was, now)
+    })
+
+    kept_stamps = tx.keeps_rule("the log has each run's times and trailer number", logged_truly)
+    proved require kept_stamps
+
     ended_there = runs.all_new_values(
       before.runs,
       run => run,

@@ -1,7 +1,7 @@
 // These tests break each rule on purpose. The mutations never do, so nothing else would notice if a
 // rule were weakened or removed.
 import ./calendar
-import ./records { Departure, Details, Ending, Outcome, Place, Purpose }
+import ./records { Departure, Details, Ending, Outcome, Place, Purpose, TrailerNumber }
 
 // Ann works at Tokyo and Bo at Nagoya. Both trailers are due at Tokyo in three days. One stands
 // there, and the other is on run 1, to Nagoya.
@@ -34,10 +34,11 @@ fn force_run(
   purpose: Purpose = :load,
 ) {
   at = Moment.epoch()
-  expected = calendar.day_of(at)
+  days = ((db.highway.find(to) else 0) - (db.highway.find(from) else 0)).abs()
+  expected = calendar.day_of(at + 24h * days)
   departure = Departure {
     trailer,
-    trailer_number: "T",
+    trailer_number: TrailerNumber.of(trailer) else panic("that's short enough"),
     from,
     to,
     purpose,
@@ -123,6 +124,33 @@ test "no load makes a trailer late without a reason" {
     broken_by("ann", db => force_run(edit db, "2", "parked", "ann", "osaka", purpose: purpose))
   has_reason = purpose == :load_against_advice("Rush")
   expect broken == if has_reason { "" } else { "no load makes a trailer late without a reason" }
+}
+
+// Ann sends the parked trailer to Nagoya, and the run is saved with a slip in it.
+fn broken_by_slip(slip: fn(edit Departure)) -> Text {
+  broken_by("ann", db => {
+    force_run(edit db, "2", "parked", "ann", "nagoya")
+    _ = db.runs.update("2", it => slip(edit it.departure))
+  })
+}
+
+test "a run goes to another depot, at one depot a day" {
+  rule = "a run goes to another depot, at one depot a day"
+  expect broken_by("ann", db => force_run(edit db, "2", "parked", "ann", "tokyo")) == rule
+  days = each(-1, 0, 1, 2)
+  expected = calendar.day_of(Moment.epoch() + 24h * days)
+  expect broken_by_slip(it => { it.expected = expected }) == if days == 1 { "" } else { rule }
+}
+
+test "the log has each run's times and trailer number" {
+  rule = "the log has each run's times and trailer number"
+  expect broken_by_slip(it => { it.at += 1s }) == rule
+  expect broken_by_slip(it => { it.trailer_number = "moving" }) == rule
+  expect broken_by("bo", db => {
+    force_ending(edit db, :arrived, "bo", "nagoya")
+    late = Ending { outcome: :arrived, by: "bo", at: Moment.epoch() + 1s }
+    _ = db.runs.update("1", it => { it.ending = late })
+  }) == rule
 }
 
 test "a run is ended by the depot that has its trailer" {
