@@ -69,6 +69,39 @@ pub fn only_travels(old_trailer: Trailer?, new_trailer: Trailer?) -> Bool {
     and (trailer.place is :on_run(_)) != (earlier.place is :on_run(_))
 }
 
+// A trailer leaves on a run that starts in this change, and comes off one that ends in it, at the
+// right end. Only a fleet manager moves one from yard to yard. None is added or removed on the road.
+pub fn moves_properly(before: State, after: State, is_manager: Bool, id: Str) -> Bool {
+  match (before.trailers.get(id)?.place, after.trailers.get(id)?.place) {
+    (some(:standing(yard)), some(:on_run(run_id))) => {
+      departure = after.runs.get(run_id)?.departure else return false
+      not before.runs.has(run_id) and departure.trailer == id and departure.from == yard
+    }
+    (some(:on_run(run_id)), some(:standing(yard))) => {
+      run = after.runs.get(run_id) else return false
+      ending = run.ending else return false
+      depot = if ending.outcome is :arrived { run.departure.to } else { run.departure.from }
+      before.runs.get(run_id)?.is_open() == true and yard == depot
+    }
+    (some(:standing(was)), some(:standing(now))) => was == now or is_manager
+    (some(:on_run(was)), some(:on_run(now))) => was == now
+    (none, some(:on_run(_))) | (some(:on_run(_)), none) => false
+    (none, _) | (_, none) => true
+  }
+}
+
+// An inspection is recorded on its day, while the trailer stands at home, with a later date for the
+// next.
+pub fn is_inspected_at_home(now: Moment, old_trailer: Trailer?, new_trailer: Trailer?) -> Bool {
+  trailer = new_trailer else return true
+  earlier = old_trailer else return trailer.last_inspected is none
+  if trailer.last_inspected == earlier.last_inspected { return true }
+  today = calendar.day_of(now)
+  earlier.place == :standing(earlier.details.home)
+    and trailer.last_inspected == today
+    and trailer.details.inspection > today
+}
+
 // A trailer has one place, so if each open run is its trailer's place, it can't have two.
 pub fn holds_its_trailer(db: State, run_id: Str) -> Bool {
   run = db.runs.get(run_id) else return true

@@ -157,6 +157,20 @@ pub State is saved_state.Stored {
     kept_endings = tx.keeps_rule("a run is ended by the depot that has its trailer", ended_there)
     proved require kept_endings
 
+    moved_properly = trailers.all_changes(before.trailers, (id, _, _) => {
+      policy.moves_properly(before, after, is_manager, id)
+    })
+
+    kept_moves = tx.keeps_rule("a trailer moves only by a run or a correction", moved_properly)
+    proved require kept_moves
+
+    inspected_at_home = trailers.all_changes(before.trailers, (_, was, now) => {
+      policy.is_inspected_at_home(tx.now, was, now)
+    })
+
+    kept_inspections = tx.keeps_rule("a trailer is inspected at home", inspected_at_home)
+    proved require kept_inspections
+
     if not tx.skips_proof {
       proved require if before.is_valid() { after.is_valid() }
     }
@@ -166,21 +180,11 @@ pub State is saved_state.Stored {
   fn invariants(before: State, after: State, edit checks: Checks) {
     State { highway, desks, trailers, runs, .. } = after
 
-    one_run_each = runs.all_changes(before.runs, (id, _, _) => policy.holds_its_trailer(after, id))
-      and trailers.all_changes(before.trailers, (_, was, now) => {
-        some(:on_run(run)) = was?.place else return true
-        now?.place == was?.place or policy.holds_its_trailer(after, run)
-      })
-
-    kept_one_run = checks.keeps_rule("a trailer is never on two runs", one_run_each)
+    kept_one_run =
+      checks.keeps_rule("a trailer is never on two runs", has_one_run_each(before, after))
     proved require kept_one_run
 
-    runs_exist = trailers.all_changes(before.trailers, (id, _, trailer) => {
-      some(:on_run(run)) = trailer?.place else return true
-      policy.is_on_its_own_run(after, id, run)
-    })
-
-    checks.guard_rule("a trailer on the road has a run", runs_exist)
+    checks.guard_rule("a trailer on the road has a run", has_runs_on_road(before, after))
 
     on_highway = desks.all().values().all(depot => highway.has(depot))
       and after.depot_names.all().keys().all(id => highway.has(id) or not after.is_depot_in_use(id))
@@ -196,6 +200,21 @@ pub State is saved_state.Stored {
       and runs.all_new_values(before.runs, it => it.departure.to, id => after.depot_names.has(id))
     checks.guard_rule("every depot in use is on the highway", on_highway)
   }
+}
+
+fn has_one_run_each(before: State, after: State) -> Bool {
+  after.runs.all_changes(before.runs, (id, _, _) => policy.holds_its_trailer(after, id))
+    and after.trailers.all_changes(before.trailers, (_, was, now) => {
+      some(:on_run(run)) = was?.place else return true
+      now?.place == was?.place or policy.holds_its_trailer(after, run)
+    })
+}
+
+fn has_runs_on_road(before: State, after: State) -> Bool {
+  after.trailers.all_changes(before.trailers, (id, _, trailer) => {
+    some(:on_run(run)) = trailer?.place else return true
+    policy.is_on_its_own_run(after, id, run)
+  })
 }
 
 // The invariants only look at rows that change. This says the same of every run there is.

@@ -1,5 +1,6 @@
 // These tests break each rule on purpose. The mutations never do, so nothing else would notice if a
 // rule were weakened or removed.
+import time { Date }
 import ./calendar
 import ./records { Departure, Details, Ending, Outcome, Place, Purpose, TrailerNumber }
 
@@ -138,8 +139,7 @@ test "a run goes to another depot, at one depot a day" {
   rule = "a run goes to another depot, at one depot a day"
   expect broken_by("ann", db => force_run(edit db, "2", "parked", "ann", "tokyo")) == rule
   days = each(-1, 0, 1, 2)
-  expected = calendar.day_of(Moment.epoch() + 24h * days)
-  expect broken_by_slip(it => { it.expected = expected }) == if days == 1 { "" } else { rule }
+  expect broken_by_slip(it => { it.expected = day(days) }) == if days == 1 { "" } else { rule }
 }
 
 test "the log has each run's times and trailer number" {
@@ -162,17 +162,66 @@ test "a run is ended by the depot that has its trailer" {
   expect broken_by("bo", db => force_ending(edit db, :arrived, "bo", "osaka")) == rule
 }
 
-test "a trailer is never on two runs" {
-  rule = "a trailer is never on two runs"
-  expect broken_by("ann", db => force_run(edit db, "2", "moving", "ann", "nagoya")) != ""
+test "a trailer moves only by a run or a correction" {
+  rule = "a trailer moves only by a run or a correction"
   expect broken_by("mia", db => force_place(edit db, "moving", :standing("tokyo"))) == rule
+  expect broken_by("mia", db => force_place(edit db, "moving", :on_run("2"))) == rule
   expect broken_by("mia", db => db.trailers.remove("moving")) == rule
+  expect broken_by("mia", db => db.trailers.remove("parked")) == ""
+  expect broken_by("ann", db => force_place(edit db, "parked", :on_run("1"))) == rule
+  expect broken_by("ann", db => force_place(edit db, "parked", :on_run("none such"))) == rule
+  expect broken_by("mia", db => force_new_trailer(edit db, :on_run("1"), none)) == rule
+}
+
+fn force_new_trailer(edit db: State, place: Place, last_inspected: Date?) {
+  details = Details { number: "new", home: "tokyo", inspection: day(9) }
+  db.trailers.put("new", Trailer { details, place, last_inspected })
+}
+
+// Today is day 0.
+fn day(days: Int) -> Date { calendar.day_of(Moment.epoch() + 24h * days) }
+
+fn force_inspection(edit db: State, trailer: Str, on: Int, next: Int) {
+  _ = db.trailers.update(trailer, it => {
+    it.last_inspected = day(on)
+    it.details.inspection = day(next)
+  })
+}
+
+test "a trailer is inspected at home" {
+  rule = "a trailer is inspected at home"
+  expect broken_by("mia", db => force_inspection(edit db, "parked", 0, 1)) == ""
+  expect broken_by("mia", db => force_inspection(edit db, "parked", 0, 0)) == rule
+  expect broken_by("mia", db => force_inspection(edit db, "parked", -1, 1)) == rule
+  expect broken_by("mia", db => force_inspection(edit db, "moving", 0, 1)) == rule
+  expect broken_by("mia", db => force_new_trailer(edit db, :standing("tokyo"), none)) == ""
+  expect broken_by("mia", db => force_new_trailer(edit db, :standing("tokyo"), day(0))) == rule
+  var away = sample_state()
+  force_place(edit away, "parked", :standing("osaka"))
+  expect broken_from(away, "mia", db => force_inspection(edit db, "parked", 0, 1)) == rule
+}
+
+// The rules refuse most bad changes before the invariants see them. A release's first rows only
+// meet the invariants, so these tests ask one directly.
+fn passes(invariant_holds: fn(State, State) -> Bool, make_edit: fn(edit State)) -> Bool {
+  before = sample_state()
+  var after = copy before
+  make_edit(edit after)
+  invariant_holds(before, after)
+}
+
+test "a trailer is never on two runs" {
+  expect passes(has_one_run_each, db => force_run(edit db, "2", "parked", "ann", "nagoya"))
+  expect broken_by("ann", db => force_run(edit db, "2", "moving", "ann", "nagoya")) != ""
+  expect not passes(has_one_run_each, db => force_run(edit db, "2", "moving", "ann", "nagoya"))
+  expect not passes(has_one_run_each, db => force_place(edit db, "moving", :standing("tokyo")))
+  expect not passes(has_one_run_each, db => db.trailers.remove("moving"))
 }
 
 test "a trailer on the road has a run" {
+  expect passes(has_runs_on_road, db => force_run(edit db, "2", "parked", "ann", "nagoya"))
   run = each("1", "none such")
-  expect broken_by("ann", db => force_place(edit db, "parked", :on_run(run)))
-    == "a trailer on the road has a run"
+  expect not passes(has_runs_on_road, db => force_place(edit db, "parked", :on_run(run)))
 }
 
 test "every depot in use is on the highway" {
