@@ -70,7 +70,8 @@ pub fn only_travels(old_trailer: Trailer?, new_trailer: Trailer?) -> Bool {
 }
 
 // A trailer leaves on a run that starts in this change, and comes off one that ends in it, at the
-// right end. Only a fleet manager moves one from yard to yard. None is added or removed on the road.
+// right end. Only a fleet manager moves one from yard to yard. None is added or removed on the
+// road.
 pub fn moves_properly(before: State, after: State, is_manager: Bool, id: Str) -> Bool {
   match (before.trailers.get(id)?.place, after.trailers.get(id)?.place) {
     (some(:standing(yard)), some(:on_run(run_id))) => {
@@ -110,4 +111,16 @@ pub fn holds_its_trailer(db: State, run_id: Str) -> Bool {
 
 pub fn is_on_its_own_run(db: State, trailer_id: Str, run_id: Str) -> Bool {
   db.runs.get(run_id) is some(run) and run.is_open() and run.departure.trailer == trailer_id
+}
+
+pub fn is_on_highway(db: State, new_trailer: Trailer?) -> Bool {
+  trailer = new_trailer else return true
+  if trailer.place is :standing(yard) and not db.highway.has(yard) { return false }
+  db.highway.has(trailer.details.home)
+}
+
+// A depot may close once the run has ended.
+pub fn has_open_ends(db: State, new_run: Run?) -> Bool {
+  run = new_run else return true
+  not run.is_open() or (db.highway.has(run.departure.from) and db.highway.has(run.departure.to))
 }

@@ -1,5 +1,7 @@
 // What the server saves, and the rules that it follows. Rows are held in memory, and each change is
 // synced to a log on disk before the reply is sent.
+part valid_state
+
 import server/members
 import server/saved_state { Checks, Tx }
 import server/store
@@ -98,10 +100,13 @@ pub State is saved_state.Stored {
     only_own_name = names.all_changes(before.names, (id, _, _) => id == tx.user_id)
     tx.guard_rule("only a fleet manager names people", is_manager or only_own_name)
 
-    same_depots =
-      highway == before.highway and depot_names.all_changes(before.depot_names, (_, _, _) => false)
+    same_depots = has_same_depots(before, after)
     kept_depots = tx.keeps_rule("only a fleet manager lists the depots", is_manager or same_depots)
     proved require kept_depots
+
+    only_open = depot_names.all_changes(before.depot_names, (id, _, _) => highway.has(id))
+    kept_closed_names = tx.keeps_rule("a closed depot keeps its name", only_open)
+    proved require kept_closed_names
 
     same_desks = desks.all_changes(before.desks, (_, _, _) => false)
     kept_desks =
@@ -178,64 +183,26 @@ pub State is saved_state.Stored {
 
   // A release also tests these on the rows that it starts with.
   fn invariants(before: State, after: State, edit checks: Checks) {
-    State { highway, desks, trailers, runs, .. } = after
-
-    kept_one_run =
-      checks.keeps_rule("a trailer is never on two runs", has_one_run_each(before, after))
+    one_run_each = has_one_run_each(before, after)
+    kept_one_run = checks.keeps_rule("a trailer is never on two runs", one_run_each)
     proved require kept_one_run
 
-    checks.guard_rule("a trailer on the road has a run", has_runs_on_road(before, after))
+    runs_exist = has_runs_on_road(before, after)
+    checks.guard_rule("a trailer on the road has a run", runs_exist)
 
-    on_highway = desks.all().values().all(depot => highway.has(depot))
-      and after.depot_names.all().keys().all(id => highway.has(id) or not after.is_depot_in_use(id))
-      and trailers.all_new_values(before.trailers, it => it.details.home, id => highway.has(id))
-      and trailers.all_new_values(
-        before.trailers,
-        it => it.place,
-        place => {
-          :standing(id) = place else return true
-          highway.has(id)
-        },
-      )
-      and runs.all_new_values(before.runs, it => it.departure.to, id => after.depot_names.has(id))
+    on_highway = stays_on_highway(before, after)
     checks.guard_rule("every depot in use is on the highway", on_highway)
-  }
-}
 
-fn has_one_run_each(before: State, after: State) -> Bool {
-  after.runs.all_changes(before.runs, (id, _, _) => policy.holds_its_trailer(after, id))
-    and after.trailers.all_changes(before.trailers, (_, was, now) => {
-      some(:on_run(run)) = was?.place else return true
-      now?.place == was?.place or policy.holds_its_trailer(after, run)
-    })
-}
+    are_named = are_depots_named(before, after)
+    checks.guard_rule("every depot has a name", are_named)
+    checks.guard_rule(
+      "no two depots on the highway share a name",
+      are_names_distinct(before, after),
+    )
 
-fn has_runs_on_road(before: State, after: State) -> Bool {
-  after.trailers.all_changes(before.trailers, (id, _, trailer) => {
-    some(:on_run(run)) = trailer?.place else return true
-    policy.is_on_its_own_run(after, id, run)
-  })
-}
-
-// The invariants only look at rows that change. This says the same of every run there is.
-spec fn State.is_valid(self) -> Bool {
-  every id: Text {
-    if @runs.row(id) is some(run) and run.ending is none {
-      @trailers.row(run.departure.trailer) is some(trailer)
-        and trailer.place is :on_run(on)
-        and on == id
-    }
-  }
-}
-
-pub proof fn new_state_is_valid() { claim State {}.is_valid() }
-
-pub proof fn open_runs_have_different_trailers(db: State, one: Text, other: Text) {
-  require db.is_valid() and one != other
-  claim if db.runs.row(one) is some(a)
-      and db.runs.row(other) is some(b)
-      and a.ending is none
-      and b.ending is none {
-    a.departure.trailer != b.departure.trailer
+    // So the rows that a release starts with are valid, and `rules` proves that they stay so. The
+    // prover doesn't get these four from `have_passed`, so they're named.
+    all_hold = one_run_each and runs_exist and on_highway and are_named
+    proved require if before.is_valid() and checks.have_passed() and all_hold { after.is_valid() }
   }
 }

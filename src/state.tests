@@ -8,7 +8,10 @@ import ./records { Departure, Details, Ending, Outcome, Place, Purpose, TrailerN
 // there, and the other is on run 1, to Nagoya.
 fn sample_state() -> State {
   var db = State { highway: ["tokyo", "nagoya", "osaka"] }
-  for id in copy db.highway { db.depot_names.put(id, "A depot") }
+  for id in copy db.highway {
+    db.depot_names.put(id, DepotName.of(id) else panic("that's short enough"))
+  }
+
   db.desks.put("ann", "tokyo")
   db.desks.put("bo", "nagoya")
   inspection = calendar.day_of(Moment.epoch() + 72h)
@@ -216,12 +219,21 @@ test "a trailer is never on two runs" {
   expect not passes(has_one_run_each, db => force_run(edit db, "2", "moving", "ann", "nagoya"))
   expect not passes(has_one_run_each, db => force_place(edit db, "moving", :standing("tokyo")))
   expect not passes(has_one_run_each, db => db.trailers.remove("moving"))
+  expect broken_by("ann", db => {
+    force_run(edit db, "2", "parked", "ann", "nagoya")
+    force_place(edit db, "parked", :standing("tokyo"))
+  }) == "a trailer is never on two runs"
 }
 
 test "a trailer on the road has a run" {
   expect passes(has_runs_on_road, db => force_run(edit db, "2", "parked", "ann", "nagoya"))
   run = each("1", "none such")
   expect not passes(has_runs_on_road, db => force_place(edit db, "parked", :on_run(run)))
+  var lost = sample_state()
+  force_place(edit lost, "parked", :on_run(run))
+  expect broken_from(lost, "mia", db => {
+    _ = db.trailers.update("parked", it => { it.details.number = "found" })
+  }) == "a trailer on the road has a run"
 }
 
 test "every depot in use is on the highway" {
@@ -240,4 +252,30 @@ test "every depot in use is on the highway" {
     db.desks.remove("bo")
     db.highway.truncate(1)
   }) == rule
+}
+
+test "a closed depot keeps its name" {
+  rule = "a closed depot keeps its name"
+  var closed = sample_state()
+  closed.highway.truncate(2)
+  expect broken_from(closed, "mia", db => db.depot_names.put("tokyo", "Edo")) == ""
+  expect broken_from(closed, "mia", db => db.depot_names.put("osaka", "Naniwa")) == rule
+  expect broken_from(closed, "mia", db => db.depot_names.remove("osaka")) == rule
+}
+
+test "every depot has a name" {
+  expect broken_by("mia", db => db.highway.push("kobe")) == "every depot has a name"
+  expect broken_by("mia", db => db.depot_names.remove("osaka")) == "every depot has a name"
+}
+
+test "no two depots on the highway share a name" {
+  rule = "no two depots on the highway share a name"
+  expect broken_by("mia", db => db.depot_names.put("osaka", "ＴＯＫＹＯ")) == rule
+  expect broken_by("mia", db => db.highway.push("tokyo")) == rule
+
+  // A closed depot's name is free again.
+  expect broken_by("mia", db => {
+    db.highway[2] = "new"
+    db.depot_names.put("new", "osaka")
+  }) == ""
 }
