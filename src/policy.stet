@@ -1,6 +1,7 @@
 // What each rule in state.stet asks of one changed row. A row is none before it's added and after
 // it's removed. The mutations never call these, so a slip in one of them can't loosen its rule.
 import time
+import unicode
 import ./calendar
 import ./records { Departure, Run, Trailer }
 import ./state { State }
@@ -26,6 +27,11 @@ pub fn respects_inspection(before: State, now: Moment, departure: Departure) -> 
     :load_against_advice(reason) => not reason.is_blank()
     :special_trip => departure.to == details.home
   }
+}
+
+// So a reason that's only spaces of any kind, such as a Japanese keyboard's, is no reason.
+pub proof fn only_spaces_is_blank(reason: Str) {
+  claim if unicode.trim(reason).is_empty() { reason.is_blank() }
 }
 
 // A run goes to another depot, and is expected a day later for each depot along the way.

@@ -1,6 +1,5 @@
 // Departures and arrivals, as dispatchers record them.
 import calls { Seen }
-import unicode
 import server/backend { Tx }
 import ./access
 import ./calendar
@@ -25,7 +24,7 @@ export mutation send_load(
 
   situation = outlook.situation(db, calendar.day_of(tx.now), saved)
   is_in_time = situation.can_afford_run(access.depot(db, to))
-  if not is_in_time and (reason.is_blank() or unicode.trim(reason).is_empty()) {
+  if not is_in_time and reason.is_blank() {
     fail calls.invalid(
       "This run would leave {saved.details.number} too few days to get home. Choose another trailer, or send it anyway and say why."
     )

@@ -59,8 +59,9 @@ test "a run that was fine yesterday needs a reason today" {
     for number in ["T-1", "T-2"] { firm.add_trailer(number, "Tokyo", "Shizuoka", 4) }
     ann.send(firm.load("T-1", "Nagoya"))
     wait(6h)
-    expect ann.send(firm.load("T-2", "Nagoya", reason: each("", "\u{3000}"))) fails e
-      and e.message.starts_with("This run would leave T-2 too few days")
+    expect ann.send(
+      firm.load("T-2", "Nagoya", reason: each("", "\u{3000}", "\u{FEFF}\t", "\u{200B}"))
+    ) fails e and e.message.starts_with("This run would leave T-2 too few days")
     ann.send(firm.load("T-2", "Nagoya", reason: "Nothing else here"))
     expect firm.outlook("T-2").status is :late
   })
