@@ -43,7 +43,7 @@ pub fn trailer_to_send(db: State, user_id: Str, id: Str) -> (Trailer, Text) {
 }
 
 // Returns an open run, and the depot where this outcome leaves its trailer.
-pub fn run_to_end(db: State, user_id: Str, id: Str, outcome: Outcome) -> (Run, Text) {
+pub inline fn run_to_end(db: State, user_id: Str, id: Str, outcome: Outcome) -> (Run, Text) {
   run = db.runs.get(id) else fail calls.not_found("There's no such run.")
   (yard, deed) = match outcome {
     :arrived => (copy run.departure.to, "record this arrival")

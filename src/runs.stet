@@ -1,10 +1,12 @@
 // Departures and arrivals, as dispatchers record them.
 import calls { Seen }
 import server/backend { Tx }
+import server/store
 import ./access
 import ./calendar
 import ./outlook { Trailer }
 import ./planning
+import ./reckoning
 import ./records { Departure, Ending, Note, Outcome, Purpose, Run }
 import ./state { State }
 
@@ -17,6 +19,28 @@ export mutation send_load(
   cargo: Note = "",
   reason: Note = "",
 ) {
+  // The rules would all hold if every call were refused, so each mutation says just when it isn't,
+  // and what it saves.
+  spec is_in_time_today =
+    reckoning.has_time_for(old db, calendar.day_of(old tx.now), seen.value.id, to)
+  claim if (old db).is_valid() {
+    succeeds
+      == (may_send(old db, old tx.user_id, seen.value)
+        and old db.highway.has(to)
+        and seen.value.place != :standing(to)
+        and (is_in_time_today or not reason.is_blank()))
+  }
+
+  claim if succeeds {
+    has_left(
+      db,
+      seen.value.id,
+      to,
+      if is_in_time_today { :load } else { :load_against_advice(reason) },
+      cargo,
+    )
+  }
+
   id = seen.value.id
   (saved, from) = access.trailer_to_send(db, tx.user_id, id)
   seen.check_unchanged(outlook.shown(id, saved))
@@ -35,6 +59,14 @@ export mutation send_load(
 }
 
 export mutation send_home(edit db: State, edit tx: Tx, seen: Seen<Trailer>) {
+  spec home = seen.value.details.home
+  claim if (old db).is_valid() {
+    succeeds
+      == (may_send(old db, old tx.user_id, seen.value) and seen.value.place != :standing(home))
+  }
+
+  claim if succeeds { has_left(db, seen.value.id, home, :special_trip, "") }
+
   id = seen.value.id
   (saved, from) = access.trailer_to_send(db, tx.user_id, id)
   seen.check_unchanged(outlook.shown(id, saved))
@@ -75,9 +107,48 @@ fn depart(
 
 // A run never changes while it's open, so its id says all that the dispatcher saw.
 export mutation end(edit db: State, edit tx: Tx, id: Text, outcome: Outcome) {
+  claim if (old db).is_valid() { succeeds == may_end(old db, old tx.user_id, id, outcome) }
+  claim if succeeds { db.runs.row(id)?.ending?.outcome == outcome }
+
   (run, depot) = access.run_to_end(db, tx.user_id, id, outcome)
   trailer = access.trailer(db, run.departure.trailer)
   if trailer.place != :on_run(id) { panic("an open run has its trailer") }
   db.runs.put(id, Run { ..run, ending: Ending { outcome, by: tx.user_id, at: tx.now } })
   db.trailers.put(run.departure.trailer, records.Trailer { ..trailer, place: :standing(depot) })
+}
+
+// A claim only covers calls that return, and `end` has a panic that could refuse every arrival. So
+// this proves that it's never reached. Nothing calls this, and the exception is the store's own.
+pub fn ending_never_panics(edit db: State, edit tx: Tx, id: Text, outcome: Outcome) {
+  proved require db.is_valid()
+  claim never panics except [store.panic_key_has_wrong_type]
+
+  end(edit db, edit tx, id, outcome)
+}
+
+// ## What the claims mean
+
+// The trailer stands at the user's depot, and hasn't changed since they saw it.
+spec fn may_send(db: State, user_id: Str, seen: Trailer) -> Bool {
+  db.trailers.row(seen.id) is some(saved)
+    and saved.details == seen.details
+    and saved.place == seen.place
+    and saved.place is :standing(yard)
+    and db.desks.row(user_id) == yard
+}
+
+spec fn has_left(db: State, id: Str, to: Str, purpose: Purpose, cargo: Str) -> Bool {
+  db.trailers.row(id) is some(trailer)
+    and trailer.place is :on_run(run_id)
+    and db.runs.row(run_id) is some(run)
+    and run.departure.to == to
+    and run.departure.purpose == purpose
+    and run.departure.cargo == cargo
+}
+
+spec fn may_end(db: State, user_id: Str, id: Str, outcome: Outcome) -> Bool {
+  db.runs.row(id) is some(run)
+    and run.ending is none
+    and db.desks.row(user_id)
+      == if outcome is :arrived { run.departure.to } else { run.departure.from }
 }

@@ -61,7 +61,7 @@ pub fn State.is_depot_in_use(self, id: Str) -> Bool {
     or @runs.count_by(it => it.open_to, id) > 0
 }
 
-pub fn State.depot_name(self, id: Str) -> DepotName {
+pub inline fn State.depot_name(self, id: Str) -> DepotName {
   @depot_names.get(id) else panic("a depot's name is never removed")
 }
 

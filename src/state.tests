@@ -122,8 +122,13 @@ test "a dispatcher sends only what stands at their depot" {
 }
 
 test "no load makes a trailer late without a reason" {
-  purpose: Purpose =
-    each(:load, :special_trip, :load_against_advice(" "), :load_against_advice("\u{3000}\u{FEFF}"), :load_against_advice("Rush"))
+  purpose: Purpose = each(
+    :load,
+    :special_trip,
+    :load_against_advice(" "),
+    :load_against_advice("\u{3000}\u{FEFF}"),
+    :load_against_advice("Rush"),
+  )
   broken =
     broken_by("ann", db => force_run(edit db, "2", "parked", "ann", "osaka", purpose: purpose))
   has_reason = purpose == :load_against_advice("Rush")

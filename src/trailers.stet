@@ -48,6 +48,20 @@ export mutation record_inspection(
   seen: Seen<Trailer>,
   next: Date,
 ) {
+  // The rule can't see a second inspection on one day, which looks like an edit of the date.
+  spec id = seen.value.id
+  claim succeeds
+    == (old db.trailers.row(id) is some(it)
+      and it.details == seen.value.details
+      and it.place == seen.value.place
+      and it.place == :standing(it.details.home)
+      and next > calendar.day_of(now))
+  claim if succeeds {
+    db.trailers.row(id) is some(it)
+      and it.last_inspected == calendar.day_of(now)
+      and it.details.inspection == next
+  }
+
   var saved = standing_as_seen(db, seen)
   today = calendar.day_of(now)
   if saved.place != :standing(saved.details.home) {
