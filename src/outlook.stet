@@ -2,6 +2,7 @@
 // the screens show.
 import time { Date }
 import ./planning { Position, Situation }
+import ./reckoning
 import ./records { Details, Place }
 import ./spelling
 import ./state { State }
@@ -39,6 +40,9 @@ pub fn shown(id: Str, saved: records.Trailer) -> Trailer {
 }
 
 pub fn of(db: State, today: Date, id: Str, saved: records.Trailer) -> Outlook {
+  claim result.trailer.id == id
+  claim is_outlook_of(db, today, saved, result)
+
   now = situation(db, today, saved)
   Outlook {
     trailer: shown(id, saved),
@@ -54,12 +58,22 @@ pub fn of(db: State, today: Date, id: Str, saved: records.Trailer) -> Outlook {
 
 // Those with the fewest days to spare come first.
 pub fn of_fleet(db: State, today: Date) -> List<Outlook> {
+  claim every it in result { is_true(db, today, it) }
+  claim every id: Text {
+    if db.trailers.row(id) is not none {
+      any it in result { it.trailer.id == id }
+    }
+  }
+
   var fleet = db.trailers.all().map(row => of(db, today, row.key(), row.value()))
   fleet.sort_by(it => (it.spare_days, spelling.key(it.trailer.details.number)))
   fleet
 }
 
 pub fn situation(db: State, today: Date, saved: records.Trailer) -> Situation {
+  claim result == reckoning.situation(db, today, saved)
+  claim db.highway.get(result.at) == reckoning.depot_of(db, saved)
+
   (depot, free_on) = match saved.place {
     :standing(yard) => (copy yard, today)
     :on_run(id) => {
@@ -88,4 +102,25 @@ fn status(now: Situation) -> Status {
   if now.needs_special_trip() { return :must_leave }
   if now.spare_days() > few_days { return :on_track }
   if now.days_from_home() > 0 { :urgent } else { :due_soon }
+}
+
+// ## What the claims mean
+
+// It's the outlook of a trailer that's saved, as that's saved now.
+pub spec fn is_true(db: State, today: Date, it: Outlook) -> Bool {
+  db.trailers.row(it.trailer.id) is some(saved) and is_outlook_of(db, today, saved, it)
+}
+
+spec fn is_outlook_of(db: State, today: Date, saved: records.Trailer, it: Outlook) -> Bool {
+  depot = reckoning.depot_of(db, saved)
+  days_away = reckoning.days_apart(db, depot, saved.details.home)
+  days_left = reckoning.situation(db, today, saved).days_left
+  it.trailer.details == saved.details
+    and it.trailer.place == saved.place
+    and it.depot.id == depot
+    and it.home.id == saved.details.home
+    and it.days_from_home == days_away
+    and it.spare_days == days_left - days_away
+    and it.needs_special_trip == (depot != saved.details.home and 1 + days_away > days_left)
+    and (it.status is :late) == (days_away > days_left)
 }

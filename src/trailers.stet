@@ -10,10 +10,22 @@ import ./spelling
 import ./state { State }
 
 export query list(_: User, db: State, now: Now) -> List<Outlook> {
+  // The highway's special trips are picked from this list, so it has every trailer, and no other.
+  claim succeeds and every it in result { outlook.is_true(db, calendar.day_of(now), it) }
+  claim succeeds and every id: Text {
+    if db.trailers.row(id) is not none {
+      any it in result { it.trailer.id == id }
+    }
+  }
+
   outlook.of_fleet(db, calendar.day_of(now))
 }
 
 export query one(_: User, db: State, now: Now, id: Text) -> Outlook {
+  claim if succeeds {
+    result.trailer.id == id and outlook.is_true(db, calendar.day_of(now), result)
+  }
+
   outlook.of(db, calendar.day_of(now), id, access.trailer(db, id))
 }
 
