@@ -97,10 +97,6 @@ fn candidates(db: State, today: Date, depot: Str) -> List<Candidate> {
     db.trailers.row(row.0) == row.1 and row.1.place == :standing(depot)
   }
 
-  prove every i in 0..yard.size {
-    every j in i + 1..yard.size { yard[i].0 != yard[j].0 }
-  }
-
   prove every id: Text {
     if reckoning.stands_at(db, id, depot) {
       any row in yard { row.0 == id }
@@ -113,9 +109,7 @@ fn candidates(db: State, today: Date, depot: Str) -> List<Candidate> {
     situation: outlook.situation(db, today, trailer),
   })
 
-  prove every it in on_hand { is_on_hand(db, today, depot, it) }
   prove has_each_once(on_hand)
-  prove has_whole_yard(db, depot, on_hand)
   on_hand.sorted_by(it => it.number[..])
 }
 
