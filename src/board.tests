@@ -200,3 +200,30 @@ test "the next arrival is listed first, and takes one press on its day" with tes
     expect tab.texts(css(".yard .plate")) == ["B"]
   })
 }
+
+// Nothing is saved at midnight, so only the clock can bring these screens up to date.
+test "at midnight an open board withdraws a suggestion, and lists a new special trip"
+    with test_tabs {
+  play(() => {
+    firm = company()
+    firm.add_trailer("A", "Nagoya", "Nagoya", 3)
+    firm.add_trailer("B", "Nagoya", "Osaka", 3)
+    ann = firm.dispatcher("ann", "Nagoya")
+    wait(5h + 59m)
+    tab = ann.open_tab("/board/{firm.depot("Nagoya")}?to={firm.depot("Osaka")}")
+    tab.click("Send A")
+    expect tab.texts(css(".suggested .plate")) == ["B", "A"]
+    expect tab.count(css(".special-trips .plate")) == 0
+    expect not tab.is_visible("Why does it have to go?")
+
+    was_hidden = each(false, true)
+    if was_hidden { tab.hide() }
+    wait(1m)
+    if was_hidden { tab.show() }
+    wait(3s)
+    expect tab.texts(css(".suggested .plate")) == ["B"]
+    expect tab.texts(css(".held-back .plate")) == ["A"]
+    expect tab.texts(css(".special-trips .plate")) == ["B"]
+    expect tab.is_visible("Why does it have to go?")
+  })
+}

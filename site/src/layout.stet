@@ -24,16 +24,9 @@ pub view Layout(children: view()) {
 pub view Shell(children: view()) in Layout {
   live me = await Server.account.me()
 
+  // Every count of days changes at midnight, when nothing is saved. This follows that too, since it
+  // runs a query that takes `now` every two seconds (stet doc WEB.live).
   task live { await Server.follow_changes() }
-
-  // Every count of days changes at midnight, when nothing is saved. The server's clock says when
-  // that is.
-  task follow_calendar {
-    loop {
-      await sleep(1m)
-      Server.refresh()
-    }
-  }
 
   <div class="shell">
     <header>
