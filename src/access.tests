@@ -1,16 +1,18 @@
 import calls { Edit, Seen }
 import server/access_test { Customer }
-import server/scenarios { TestClient, anonymous }
+import server/scenarios { Reply, TestClient, anonymous, checkpoint }
 import server/two_worlds
-import ./account { signed_in }
+import ./account { mailed_code, signed_in }
 import ./depots { Depot }
 import ./main { play }
 import ./people { invited }
 import ./outlook
-import ./records { Details }
+import ./records { Details, Outcome }
+import ./reset
+import ./run_log
 import ./runs
 import ./sample
-import ./scene { Company, march }
+import ./scene { Company, company, march }
 import ./trailers
 
 // This fails if a dispatcher can use what's only for fleet managers, or if someone who has left can
@@ -35,6 +37,54 @@ test "only a manager can tell what someone's email address is" with scenarios {
       () => admin.post_call(Server.people.invite("Ann", "amy@example.com", :dispatcher)),
     )
   })
+}
+
+// Once Ann has worked, the board, the log and a colleague's refusals all have reason to name her.
+test "nor can a dispatcher tell a colleague's, from the runs that she has recorded" with scenarios {
+  set_time_limit(5m)
+
+  // An outsider would be made to replay Ann's own sign-in, password and all. So that route is left
+  // out, and the scene has Bo guess at it instead.
+  two_worlds.run(
+    play,
+    worlds => {
+      firm = company()
+      for number in ["T-1", "T-2"] { firm.add_trailer(number, "Tokyo", "Osaka", 20) }
+      (bo, stale_load) = (firm.dispatcher("bo", "Tokyo"), firm.load("T-1", "Osaka"))
+      _ = worlds.secretly_either(
+        owner: firm.manager,
+        outsiders: [bo, anonymous()],
+        () => put_ann_to_work(firm, "ann"),
+        () => put_ann_to_work(firm, "amy"),
+      )
+
+      expect bo.send(stale_load) fails e and e.kind is :invalid
+      for run in bo.send(Server.run_log.page(none, none)).runs {
+        outcome: Outcome = if run.ended is none { :arrived } else { :canceled }
+        expect bo.send(Server.runs.end(run.id, outcome)) fails _
+      }
+
+      inspection = Server.trailers.record_inspection(firm.seen("T-2"), march(30))
+      for call in [Server.sample.load(), inspection] {
+        expect bo.send(call) fails e and e.kind is :forbidden
+      }
+
+      expect bo.send(Server.account.sign_in("ann@example.com", "a-wrong-guess")) fails _
+    },
+    except: ["POST /_calls/account/sign_in"],
+  )
+}
+
+// She cancels one run, and leaves another on the road.
+fn put_ann_to_work(firm: Company, mailbox: Str) -> Reply {
+  since = checkpoint()
+  tokyo = firm.depot("Tokyo")
+  firm.manager.send(Server.people.invite("Ann", "{mailbox}@example.com", :dispatcher, tokyo))
+  anonymous().send(Server.reset.set_password(mailed_code(mailbox, since), "a-password"))
+  ann = signed_in(mailbox)
+  ann.send(firm.load("T-2", "Nagoya"))
+  ann.send(Server.runs.end(firm.run_of("T-2"), :canceled))
+  ann.post_call(firm.load("T-1", "Nagoya"))
 }
 
 const for_visitors = "/_calls/account/sign_in /_calls/reset/* /_calls/session /_calls/sign_out"
