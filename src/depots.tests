@@ -2,6 +2,12 @@ import test_tabs { css }
 import server/scenarios { wait }
 import ./account { signed_in }
 import ./main { play }
+import ./people { invited }
+import ./records { Details }
+import ./run_log
+import ./runs
+import ./scene { Company, company, march }
+import ./trailers
 
 with scenarios
 
@@ -43,5 +49,51 @@ test "a manager renames, moves and closes depots" with test_tabs {
     tab.reload()
     expect tab.texts(css(".sign")) == ["Tokyo", "Osaka"]
     expect manager.send(Server.depots.move(ids[0], ids[2])) fails e and e.kind is :not_found
+  })
+}
+
+fn closing(firm: Company, name: DepotName) -> calls.ExportCall<()> {
+  Server.depots.close(Seen.of(Depot { id: firm.depot(name), name }))
+}
+
+test "a depot that was renamed, if only in its capitals, isn't closed from a screen that's behind" {
+  play(() => {
+    firm = company()
+    _ = firm.manager.send(Server.depots.rename(firm.depot("Osaka"), Edit.of("Osaka", "OSAKA")))
+    expect firm.manager.send(closing(firm, "Osaka")) fails e and e.code == "changed_elsewhere"
+  })
+}
+
+test "closing a depot keeps its name in the log, frees that name, and leaves other desks alone" {
+  play(() => {
+    firm = company()
+    ann = firm.dispatcher("ann", "Tokyo")
+    firm.add_trailer("T-1", "Tokyo", "Osaka", 20)
+    ann.send(firm.load("T-1", "Nagoya"))
+    ann.send(Server.runs.end(firm.run_of("T-1"), :canceled))
+    firm.manager.send(closing(firm, "Nagoya"))
+    expect ann.send(Server.run_log.page(none, none)).runs.map(it => it.to) == ["Nagoya"]
+    expect ann.send(Server.account.me()).desk == firm.depot("Tokyo")
+    expect firm.manager.send(Server.depots.add("Nagoya")) != firm.depot("Nagoya")
+  })
+}
+
+test "nothing can be put at a depot that has closed" {
+  play(() => {
+    (firm, (_, ann_id)) = (company(), invited("ann"))
+    firm.add_trailer("T-1", "Tokyo", "Osaka", 20)
+    firm.manager.send(closing(firm, "Nagoya"))
+    (nagoya, tokyo) = (firm.depot("Nagoya"), firm.depot("Tokyo"))
+    for (home, at) in [(nagoya, tokyo), (tokyo, nagoya)] {
+      adding = Server.trailers.add(Details { number: "T-2", home, inspection: march(20) }, at)
+      expect firm.manager.send(adding) fails e and e.kind is :not_found
+    }
+
+    for call in [
+      Server.trailers.correct_place(firm.seen("T-1"), nagoya),
+      Server.people.set_desk(ann_id, nagoya),
+    ] {
+      expect firm.manager.send(call) fails e and e.kind is :not_found
+    }
   })
 }

@@ -2,7 +2,6 @@
 // NOTES.md. The model finds out whether a trailer would be in time by driving it, a depot a day.
 import calls { Edit, ExportCall }
 import random
-import time
 import server/scenarios { TestClient, kill, start, wait }
 import ./board { Choice }
 import ./depots

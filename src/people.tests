@@ -83,3 +83,14 @@ test "a dispatcher can't choose their own depot" with scenarios {
       and e.kind is :forbidden
   })
 }
+
+test "someone whose invitation was withdrawn can't be given a depot" with scenarios {
+  play(() => {
+    firm = company()
+    firm.manager.send(Server.people.invite("Ann", "ann@example.com", :dispatcher))
+    id = id_of(firm.manager, "ann")
+    firm.manager.send(Server.people.withdraw(id))
+    expect firm.manager.send(Server.people.set_desk(id, firm.depot("Tokyo"))) fails e
+      and e.message == "That person's invitation has been withdrawn."
+  })
+}

@@ -5,6 +5,8 @@ import ./depots { Depot }
 import ./main { play }
 import ./people { invited }
 import ./scene { company }
+import ./trailers
+import ./run_log
 
 with scenarios
 
@@ -95,6 +97,25 @@ test "a run is ended once, by the right end, even if both try at once" {
     expect replies.count(reply => reply.status() == 200) == 1
     winner = if replies[0].status() == 200 { "Tokyo" } else { "Nagoya" }
     expect firm.outlook("T-1").trailer.place == :standing(firm.depot(winner))
+  })
+}
+
+test "a load and a manager's change that rules it out never both go through" {
+  play(() => {
+    firm = company()
+    callers = [firm.dispatcher("ann", "Tokyo"), copy firm.manager]
+    firm.add_trailer("T-1", "Tokyo", "Osaka", 20)
+    rival = each(
+      Server.trailers.remove(firm.seen("T-1")),
+      Server.trailers.correct_place(firm.seen("T-1"), firm.depot("Osaka")),
+      Server.depots.close(Seen.of(Depot { id: firm.depot("Nagoya"), name: "Nagoya" })),
+    )
+    both = [firm.load("T-1", "Nagoya"), rival]
+    replies = simulate(only: [], () => tasks.map_index(2, i => callers[i].post_call(both[i])))
+    expect replies.count(reply => reply.status() == 200) == 1
+    expect replies.all(reply => reply.status() < 500)
+    logged = firm.manager.send(Server.run_log.page(none, none)).runs
+    expect logged.size == if replies[0].status() == 200 { 1 } else { 0 }
   })
 }
 

@@ -101,6 +101,11 @@ test "only a fleet manager lists the trailers" {
     force_ending(edit db, :arrived, "bo", "nagoya")
     _ = db.trailers.update("moving", it => { it.details.home = "nagoya" })
   }) == rule
+
+  expect broken_by("ann", db => {
+    force_run(edit db, "2", "parked", "ann", "nagoya")
+    _ = db.trailers.update("parked", it => { it.last_inspected = day(0) })
+  }) == rule
 }
 
 test "a run ends once, and is never rewritten" {
@@ -110,6 +115,10 @@ test "a run ends once, and is never rewritten" {
   expect broken_from(ended, "mia", db => db.runs.remove("1")) == rule
   expect broken_from(ended, "mia", db => force_ending(edit db, :canceled, "mia", "tokyo")) == rule
   expect broken_by("ann", db => force_run(edit db, "1", "moving", "ann", "osaka")) == rule
+
+  // Nor is one added that has already ended.
+  first = ended.run("1")
+  expect broken_from(ended, "mia", db => db.runs.put("2", first)) == rule
 }
 
 test "a dispatcher sends only what stands at their depot" {
@@ -168,6 +177,7 @@ test "a run is ended by the depot that has its trailer" {
   expect broken_by("ann", db => force_ending(edit db, :arrived, "ann", "nagoya")) == rule
   expect broken_by("bo", db => force_ending(edit db, :canceled, "bo", "tokyo")) == rule
   expect broken_by("bo", db => force_ending(edit db, :arrived, "bo", "osaka")) == rule
+  expect broken_by("bo", db => force_ending(edit db, :arrived, "ann", "nagoya")) == rule
 }
 
 test "a trailer moves only by a run or a correction" {
@@ -179,6 +189,15 @@ test "a trailer moves only by a run or a correction" {
   expect broken_by("ann", db => force_place(edit db, "parked", :on_run("1"))) == rule
   expect broken_by("ann", db => force_place(edit db, "parked", :on_run("none such"))) == rule
   expect broken_by("mia", db => force_new_trailer(edit db, :on_run("1"), none)) == rule
+
+  // It can't leave on one of its own old runs, or on another trailer's new one.
+  var back = sample_state()
+  force_ending(edit back, :canceled, "ann", "tokyo")
+  expect broken_from(back, "ann", db => force_place(edit db, "moving", :on_run("1"))) == rule
+  expect broken_from(back, "ann", db => {
+    force_run(edit db, "2", "parked", "ann", "nagoya")
+    force_place(edit db, "moving", :on_run("2"))
+  }) == rule
 }
 
 fn force_new_trailer(edit db: State, place: Place, last_inspected: Date?) {

@@ -5,6 +5,7 @@ import ./people { invited }
 import ./runs
 import ./scene { company, march }
 import ./depots
+import ./run_log
 
 with scenarios
 
@@ -153,5 +154,37 @@ test "a dispatcher can send a trailer home from its page, before it has to go" w
     tab.click("Send T-1 home")
     tab.click("Record special trip")
     expect tab.is_visible("On the road to Osaka") and tab.is_visible("2 days to spare")
+  })
+}
+
+test "a trailer can't be given another's number, and the log follows a new one" {
+  play(() => {
+    firm = company()
+    ids = ["T-1", "T-2"].map(number => firm.add_trailer(number, "Tokyo", "Osaka", 20))
+    firm.dispatcher("ann", "Tokyo").send(firm.load("T-1", "Nagoya"))
+    was = firm.seen("T-1").value.details
+    taken = Server.trailers.update(ids[0], Edit.of(was, Details { ..was, number: "ｔ-２" }))
+    expect firm.manager.send(taken) fails e and e.message == "Another trailer has that number."
+    _ = firm.manager.send(Server.trailers.update(ids[0], Edit.of(was, Details {
+      ..was,
+      number: "T-3",
+    })))
+
+    expect firm.manager.send(Server.run_log.page(none, none)).runs.map(it => it.number) == ["T-3"]
+  })
+}
+
+test "a trailer that has moved isn't corrected or removed from a screen that's behind" {
+  play(() => {
+    firm = company()
+    firm.add_trailer("T-1", "Tokyo", "Osaka", 20)
+    seen = firm.seen("T-1")
+    firm.manager.send(Server.trailers.correct_place(seen, firm.depot("Nagoya")))
+    for call in [
+      Server.trailers.remove(seen),
+      Server.trailers.correct_place(seen, firm.depot("Osaka")),
+    ] {
+      expect firm.manager.send(call) fails e and e.code == "changed_elsewhere"
+    }
   })
 }
