@@ -18,21 +18,23 @@ Trailers and runs:
 - A trailer is never suggested if the run would leave it too few days to get home, at one depot a day.
 - No load leaves on such a trailer unless the dispatcher has said why.
 - A trailer is never on two runs at once.
+- A run goes to another depot, and is expected a day later for each depot along the way.
 - A trailer moves only by a run, or by a fleet manager's correction while it's standing.
+- An inspection is recorded only while the trailer stands at home.
 - A run ends once. Nothing else about it is ever changed, and it's never removed from the log.
 - Every trailer's home, the depot where it stands, and both ends of its run are on the highway.
 
 ## Other rules
 - Days change at midnight in Japan, and every day is a driving day.
-- A run may go to any other depot, and takes a day for each depot along the way. A trailer that passes its home doesn't stop there.
+- A run may go to any other depot. A trailer that passes its home doesn't stop there.
 - A trailer's *days to spare* are the days until its inspection, less the days that it needs to get home.
-- Trailers that a run brings closer to home rank first, with the fewest days to spare at the top. The rest follow, with the most days to spare after the run at the top. One whose last spare day the run would use up comes last, even if it ends closer. In each of the three groups, a tie goes to whichever ends nearest home, and then by trailer number, compared as text.
+- Trailers that a run brings closer to home rank first, with the fewest days to spare at the top. The rest follow, with the most days to spare after the run at the top. One whose last spare day the run would use up comes last, even if it ends closer. In each of the three groups, a tie goes to whichever ends nearest home, and then by trailer number, compared as text, so that T-10 comes before T-2.
 - A trailer on the road is reckoned from the depot that it's going to, and from the day that it's expected, or today if that has passed. The expected day is fixed when it leaves.
 - A special trip is an empty run straight home. Any trailer that's away from home may be sent on one, from its own page.
 - A trailer with three days to spare or fewer is marked as urgent, or as due soon if it's home or on its way there.
 - An arrival can't be undone, so the page asks first if it's early.
 - Canceling a run puts its trailer back where it left from.
-- A fleet manager records an inspection while the trailer stands at home, and gives the next date, which has to be after today. Any other date that's entered may be in the past, and the trailer then shows as late.
+- A fleet manager records an inspection, and gives the next date, which has to be after today. Any other date that's entered may be in the past, and the trailer then shows as late.
 - No two trailers share a number, and no two depots on the highway share a name, whatever their capitals or character widths.
 - A trailer can't be removed while it's on the road. A depot can't be closed while a trailer or a run needs it. Closing one leaves its dispatchers with no depot, and the log keeps its name.
 - A person works at one depot at most. With none, they can only look.

@@ -7,31 +7,47 @@ A trailer board for the relay depots along one highway. A dispatcher picks where
 Open http://127.0.0.1:8081 and sign in, as the first fleet manager. To look around, load the sample fleet, open Nagoya, and press "Take this desk". Invitations are printed in the terminal. To start afresh, delete the data folder. This and the tests need Node 22.15 or later.
 
 ## What's proved
-For any positions and any numbers of days (src/planning.stet):
-- No trailer is suggested that the run would leave too few days to get home, and every other trailer is.
-- A trailer that the run would leave newly in need of a special trip never ranks above one that it wouldn't. Short of that, one that gets closer to home gives way only to another that does, and is at least as urgent.
-- A trailer counts as needing a special trip just when it's away and couldn't wait a day.
+Of what the server sends, from the saved rows (src/board.stet, src/trailers.stet and src/planning.stet):
+- A board never suggests a trailer that the run would leave too few days to get home. It suggests every other trailer that stands in its yard, once, and no others. The rest of the yard is held back.
+- The suggestions come in just the order that NOTES.md gives, ties included. So a trailer that the run would leave newly in need of a special trip never ranks above one that it wouldn't.
+- A board's yard has every trailer that stands there, the fleet's list has every trailer, and neither has any other. Each has the right days from home and days to spare, on the road too, and is marked as needing a special trip just when it's away and couldn't wait a day.
+- "Today" is the date in Japan, for any clock from 1970 to the year 9800 (src/calendar.stet).
 
-Finding the trailers in a yard, working out those positions and days, and the rest of the order are only tested.
+These stop at the server's reply. That the page draws the ranking in that order, and picks the marked trailers for its lists of special trips, is only tested. So is ignoring capitals and character widths when numbers are compared.
 
-For every change that the server can save (src/state.stet):
+Of every change that the server can save (src/state.stet and src/valid_state.stet):
 - A run leaves only from the sender's own depot, with a trailer that was standing there.
-- No trailer is on two runs at once.
-- No load leaves its trailer too few days unless a reason is saved with it, and a special trip goes to the trailer's home. Which day it is in Japan is only tested.
+- A run goes to another depot, and is expected a day later for each depot along the way. The log has the true time of its departure and its end.
+- No trailer is on two runs at once, and one that's on the road has an open run of its own.
+- No load leaves its trailer too few days unless a reason that isn't blank is saved with it, and a special trip goes to the trailer's home.
 - A run ends once, and is never otherwise changed or removed. Only its destination records its arrival, and only its origin cancels it.
+- A trailer moves only by a run, or by a fleet manager's correction while it's standing. None is added or removed on the road.
+- An inspection is recorded only while the trailer stands at home, under today's date, and with a later one for the next.
+- Every trailer's home and yard, both ends of every open run, and everyone's desk are on the highway. A closed depot keeps its name.
 - Only a fleet manager changes the depots, who works where, or the list of trailers and their numbers, homes and dates.
 
-The proofs take Stet's store on trust.
+A release checks the rows that it starts with, and won't start if they have a trailer on two runs, one on the road with no run, or a depot in use that's off the highway. The other rules are about changes, so they say nothing of what an earlier release saved.
+
+That valid work is accepted (src/runs.stet and src/trailers.stet):
+- A load, a special trip, an arrival, a cancellation or an inspection is refused only if NOTES.md rules it out, or the trailer has changed since it was shown. Otherwise it's recorded as it was asked for.
+- Ending a run never reaches one of this program's panics. For the other calls and the queries, the proofs only cover calls that don't panic, and it's only tested that they don't.
+
+The proofs take Stet's store, its sign-in and the machine's clock on trust.
+
+## What's checked on every save
+- No two trailers share a number, and no two depots on the highway share a name.
+- Only a fleet manager gives someone else a name.
 
 ## What's only tested
-- Checked on every save: each depot in use is on the highway, a trailer on the road has a run, and no two trailers share a number.
-- Who can see what. Everyone who's invited shares one board, so no table is private. Email addresses are for managers only.
-- The figures and lists on the screens, and what happens with stale screens, two people at once, lost replies, midnight and crashes.
+- Who can see what, and who can invite people. Everyone who's invited shares one board, so no table is private. Email addresses are for managers only: src/access.tests changes one, and fails if anyone else is sent anything different.
+- A board's other figures and lists, such as the days to spare after a run, the order of the trailers that aren't suggested, and the runs coming in. src/model.tests compares those with a plain model, over weeks of random work.
+- That a fleet manager's other changes are accepted and do what was asked, and that the sample only goes on an empty highway.
+- The screens, and what happens with stale screens, two people at once, lost replies, midnight and crashes.
 
 The gate is `stet prove --thorough`, and then `stet test --thorough --scripts`.
 
 ## The code
-src/ is the server. Start with planning.stet, and then records.stet, state.stet and access.stet. The page starts in site/src/app.stet.
+src/ is the server. Start with planning.stet, and then records.stet, state.stet and access.stet. reckoning.stet says what the claims mean in terms of the saved rows. The page starts in site/src/app.stet.
 
 The page uses Stet's look, data_table, sortable, dialog, menus, toasts and tooltips. The ranking is a plain list and not a data_table, since its order is the advice, and mustn't be sorted away. Depots are picked from a plain select and not a combobox, since one highway has few.
 
