@@ -29,7 +29,7 @@ Of every change that the server can save (src/state.stet and src/valid_state.ste
 A release checks the rows that it starts with, and won't start if they have a trailer on two runs, one on the road with no run, or a depot in use that's off the highway. The other rules are about changes, so they say nothing of what an earlier release saved.
 
 That valid work is accepted (src/runs.stet and src/trailers.stet):
-- A load, a special trip, an arrival, a cancellation or an inspection is refused only if NOTES.md rules it out, or the trailer has changed since it was shown. Otherwise it's recorded as it was asked for.
+- A load, a special trip, an arrival, a cancellation or an inspection is refused only if NOTES.md rules it out, a note is over 200 characters, or the trailer has changed since it was shown. Otherwise it's recorded as it was asked for. That the checks on every save then let it through is only tested.
 - Ending a run never reaches one of this program's panics. For the other calls and the queries, the proofs only cover calls that don't panic, and it's only tested that they don't.
 
 The proofs take Stet's store, its sign-in and the machine's clock on trust.
