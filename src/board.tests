@@ -149,6 +149,23 @@ test "the second of two colleagues to send a trailer is told where it went" with
   })
 }
 
+test "a depot that was picked during an outage doesn't redirect the load that's being recorded"
+    with test_tabs {
+  play(() => {
+    firm = busy_nagoya()
+    tab = firm.board_of("ann", "Nagoya")
+    tab.click("To Osaka")
+    tab.set_network(:offline)
+    tab.click("To Tokyo")  // Nothing happens, so she records the load for Osaka first.
+    tab.click("Send B")
+    expect tab.is_visible("Send B to Osaka")
+    tab.set_network(:ok)
+    wait(15s)
+    tab.click("Record departure")
+    expect firm.outlook("B").depot.name == "Osaka"
+  })
+}
+
 test "a load leaves once, whatever the network does" with test_tabs {
   play(() => {
     firm = busy_nagoya()
