@@ -1,7 +1,10 @@
+import calls { Seen }
 import test_tabs { css }
 import server/scenarios { wait }
+import ./depots { Depot }
 import ./main { play }
 import ./scene { Company, company }
+import ./trailers
 
 with scenarios
 
@@ -164,6 +167,58 @@ test "a depot that was picked during an outage doesn't redirect the load that's 
     tab.click("Record departure")
     expect firm.outlook("B").depot.name == "Osaka"
   })
+}
+
+test "whatever the board learns behind an open dialog, the load is recorded as shown or refused"
+    with test_tabs {
+  set_time_limit(2m)
+  play(() => {
+    firm = busy_nagoya()
+    tab = firm.board_of("ann", "Nagoya")
+    tab.click("To Osaka")
+    tab.set_network(:offline)
+    for depot in each<List<Text>>([], ["Tokyo"], ["Osaka"], ["Okayama", "Shizuoka"]) {
+      tab.click("To {depot}")
+    }
+
+    tab.click("Send A")
+    tab.type("What's the load? (optional)", "Tea")
+    shown = tab.texts(css("dialog h2, dialog .alert"))
+    expect shown == ["Send A to Osaka", "1 day farther from home. 28 days to spare."]
+
+    (osaka, news) = (firm.depot("Osaka"), each(News.all))
+    match news {
+      :nothing => {}
+      :other_depot_moves => firm.manager.send(Server.depots.move(firm.depot("Tokyo"), none))
+      :trailer_leaves => firm.dispatcher("bo", "Nagoya").send(firm.load("A", "Shizuoka"))
+      :destination_closes => {
+        for number in ["B", "F", "Elsewhere"] {
+          firm.manager.send(Server.trailers.remove(firm.seen(number)))
+        }
+
+        firm.manager.send(Server.depots.close(Seen.of(Depot { id: osaka, name: "Osaka" })))
+      }
+    }
+
+    tab.set_network(:ok)
+    wait(15s)
+    expect tab.texts(css("dialog h2, dialog .alert")) == shown
+    tab.click("Record departure")
+    hers = firm.manager.send(Server.run_log.page(none, none)).runs.filter(it => it.sent.by == "ann")
+    if refusal(news) is some(message) {
+      expect tab.is_visible(message) and hers.is_empty()
+    } else {
+      expect hers.map(it => "{it.number} to {it.to}: {it.cargo}") == ["A to Osaka: Tea"]
+    }
+  })
+}
+
+type News = nothing | other_depot_moves | trailer_leaves | destination_closes
+
+table refusal(news: News) -> Str? {
+  :nothing or :other_depot_moves => none
+  :trailer_leaves                => "A has already left for Shizuoka."
+  :destination_closes            => "That depot isn't on the highway any more."
 }
 
 test "a load leaves once, whatever the network does" with test_tabs {
