@@ -7,6 +7,7 @@ import ../../src/outlook { Outlook }
 import ../../src/people
 import ./layout { Shell }
 import ./ranking { RankedTrailers }
+import ./send_dialog { Load, SendDialog }
 import ./special_trips { SpecialTrips }
 import ./track { Track }
 import ./traffic { Inbound, Outbound }
@@ -15,6 +16,7 @@ import ./trailer_parts { Plate, SpareBadge, days, home_words }
 view BoardScreen(id: Text, edit to: Text? = none) at "/board/{id}" in Shell {
   live me = await Server.account.me()
   live board = await Server.board.of_depot(id, @to)
+  var load: Load? = none
 
   <title>"{@board.depot.name} depot"</title>
   <main class="flow">
@@ -46,7 +48,12 @@ view BoardScreen(id: Text, edit to: Text? = none) at "/board/{id}" in Shell {
             ranking={ranked}
             may_send={@board.may_dispatch}
             stops={@board.highway.size}
+            on.send={@load = Load { choice: value, to: ranked.to }}
           />
+        }
+        if @load is some(load) {
+          choice = load.latest_choice(@board.ranking)
+          <SendDialog choice={choice} to={load.to} on.close={@load = none}/>
         }
       </section>
       <aside class="stack">

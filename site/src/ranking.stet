@@ -1,12 +1,9 @@
 // The trailers on hand, in the order that they're suggested for one run.
 import ../../src/board { Choice, Ranking }
-import ./send_dialog { SendDialog }
 import ./track { Track }
 import ./trailer_parts { Plate, days, home_words, spare_words }
 
-pub view RankedTrailers(ranking: Ranking, may_send: Bool, stops: Int) {
-  var picked: Choice? = none
-
+pub view RankedTrailers(ranking: Ranking, may_send: Bool, stops: Int, on.send: Choice) {
   if not ranking.suggested.is_empty() {
     <h3>"Suggested for {ranking.to.name}, best first"</h3>
     <ol class="trailers suggested">
@@ -18,7 +15,7 @@ pub view RankedTrailers(ranking: Ranking, may_send: Bool, stops: Int) {
               class="send"
               class.primary={rank == 0}
               aria-label="Send {choice.now.trailer.details.number}"
-              on.click={@picked = choice}
+              on.click={on.send(choice)}
             >
               "Send"
             </button>
@@ -41,7 +38,7 @@ pub view RankedTrailers(ranking: Ranking, may_send: Bool, stops: Int) {
             <button
               class="send ghost small"
               aria-label="Send {choice.now.trailer.details.number} anyway"
-              on.click={@picked = choice}
+              on.click={on.send(choice)}
             >
               "Override"
             </button>
@@ -49,14 +46,6 @@ pub view RankedTrailers(ranking: Ranking, may_send: Bool, stops: Int) {
         </li>
       }
     </ul>
-  }
-
-  // If a colleague sends the trailer first, the dialog stays, and the server says what happened.
-  if @picked is some(picked) {
-    id = picked.now.trailer.id
-    choices = ranking.suggested + ranking.held_back
-    latest = choices.first_where(it => it.now.trailer.id == id) else picked
-    <SendDialog choice={latest} to={ranking.to} on.close={@picked = none}/>
   }
 }
 

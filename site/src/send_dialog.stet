@@ -2,12 +2,26 @@
 import calls
 import widgets/dialog { Dialog }
 import widgets/toasts
-import ../../src/board { Choice }
+import ../../src/board { Choice, Ranking }
 import ../../src/outlook { Stop }
 import ../../src/runs
 import ./layout { DialogButtons, Field }
 import ./ranking { effect_words }
 import ./trailer_parts { home_words, spare_words }
+
+// What a dispatcher pressed Send on.
+pub data Load { choice: Choice, to: Stop }
+
+// The board behind the dialog stays live, so it may have lost the trailer, or be ranking for
+// another depot. The load then stays as it was shown, and the server says if it can't go.
+pub fn Load.latest_choice(self, ranking: Ranking?) -> Choice {
+  if ranking is some(ranked) and ranked.to.id == @to.id {
+    choices = ranked.suggested + ranked.held_back
+    return choices.first_where(it => it.now.trailer.id == @choice.now.trailer.id) else @choice
+  }
+
+  @choice
+}
 
 pub view SendDialog(choice: Choice, to: Stop, on.close) {
   live decision = calls.deciding_on(choice.now.trailer)
