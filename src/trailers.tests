@@ -29,6 +29,20 @@ test "a manager lists a trailer, but not under a number that's taken" with test_
   })
 }
 
+test "a number that was pasted with a zero-width space is still taken, and one alone is no number" {
+  play(() => {
+    firm = company()
+    firm.add_trailer("T-1", "Tokyo", "Tokyo", 20)
+    (number, message) = each(
+      ("T-1\u{200B}", "Another trailer has that number."),
+      ("\u{200B}", "Enter a number that can be seen."),
+    )
+
+    details = Details { number, home: firm.depot("Osaka"), inspection: march(5) }
+    expect firm.manager.send(Server.trailers.add(details, none)) fails e and e.message == message
+  })
+}
+
 test "the fleet's days are counted down at midnight in Japan, on a screen that's left open"
     with test_tabs {
   play(() => {
