@@ -1,0 +1,82 @@
+import calls { Edit }
+import server/scenarios
+import ./depots
+import ./main { play }
+import ./people
+import ./records { Details }
+import ./scene { company, march }
+import ./trailers
+
+// Each of these draws nothing. Text that's pasted from a web page or a chat often has one.
+const unseen: List<Text> = [
+  "\u{200B}",
+  "\u{200E}",
+  "\u{202C}",
+  "\u{2060}",
+  "\u{FEFF}",
+  "\u{AD}",
+  "\u{3164}",
+  "\u{E0100}",
+  "\u{1F}",
+]
+
+// Each row has the ways to type one character. A page draws several spaces as one.
+const characters: List<List<Text>> = [
+  ["t", "T", "ｔ", "Ｔ"],
+  ["1", "１"],
+  ["一"],
+  ["カ", "ｶ"],
+  ["ガ", "ｶﾞ", "カ\u{3099}"],
+  ["葛"],
+  ["-", "－", "ー", "ｰ", "\u{2010}", "\u{2013}", "\u{2212}"],
+  ["t 1", "t  1", "t\u{3000}1", "t\u{A0}1", "t\t1", "t \u{200B} 1"],
+]
+
+data Keystroke { character: u8, way: u8, stray: u8? }
+
+fn typed(strokes: [Keystroke]) -> Text {
+  pieces = strokes.map(it => {
+    ways = characters[Int(it.character) % characters.size]
+    stray = if it.stray is some(which) { unseen[Int(which) % unseen.size][..] } else { "" }
+    "{ways[Int(it.way) % ways.size]}{stray}"
+  })
+
+  pieces.join("")
+}
+
+fn as_read(strokes: [Keystroke]) -> Text {
+  typed(strokes.map(it => Keystroke { ..it, way: 0, stray: none }))
+}
+
+test "a name is the same however it was typed" (strokes: List<Keystroke>) {
+  expect key(typed(strokes)) == key(as_read(strokes))
+}
+
+test "names that read differently stay apart" (one: List<Keystroke>, other: List<Keystroke>) {
+  if as_read(one) != as_read(other) { expect key(typed(one)) != key(typed(other)) }
+}
+
+test "no name, number or reason is accepted that would be drawn as nothing" with scenarios {
+  set_time_limit(2m)
+  play(() => {
+    firm = company()
+    id = firm.add_trailer("T-1", "Tokyo", "Tokyo", 1)
+    (ann, was) = (firm.dispatcher("ann", "Tokyo"), firm.seen("T-1").value.details)
+    (manager, tokyo) = (firm.manager, firm.depot("Tokyo"))
+    for character in unseen {
+      // The soft hyphen gets this past the types, which only know of spaces.
+      text = "{character} \u{AD}"
+      details = Details { ..was, number: text }
+      replies = [
+        manager.post_call(Server.trailers.add(details, none)),
+        manager.post_call(Server.trailers.update(id, Edit.of(was, details))),
+        manager.post_call(Server.depots.add(text)),
+        manager.post_call(Server.depots.rename(tokyo, Edit.of("Tokyo", text))),
+        manager.post_call(Server.people.invite(text, "bo@example.com", :dispatcher)),
+        ann.post_call(firm.load("T-1", "Osaka", reason: text)),
+      ]
+
+      expect replies.map(it => it.status()) == [400, 400, 400, 400, 400, 400]
+    }
+  })
+}
