@@ -35,7 +35,8 @@ Trailers and runs:
 - An arrival can't be undone, so the page asks first if it's early.
 - Canceling a run puts its trailer back where it left from.
 - A fleet manager records an inspection, and gives the next date, which has to be after today. Any other date that's entered may be in the past, and the trailer then shows as late.
-- No two trailers share a number, and no two depots on the highway share a name, whatever their capitals or character widths.
+- No two trailers share a number, and no two depots on the highway share a name, whatever their capitals, character widths, kinds of dash, runs of spaces or invisible characters.
+- A number, a name or a reason is refused if nothing of it would show.
 - A trailer can't be removed while it's on the road. A depot can't be closed while a trailer or a run needs it. Closing one leaves its dispatchers with no depot, and the log keeps its name.
 - A person works at one depot at most. With none, they can only look.
 - A fleet manager can load a sample fleet, but only while there are no depots.

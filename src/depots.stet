@@ -27,7 +27,7 @@ export query with_counts(_: Staff, db: State) -> List<CountedDepot> {
 // Adds a depot at the end of the highway, and returns its id.
 export mutation add(_: Staff, edit db: State, edit tx: Tx, name: DepotName) -> Text {
   id = tx.new_id()
-  check_name_is_free(db, id, name)
+  check_name(db, id, name)
   db.depot_names.insert(id, name)
   db.highway.push(id)
   id
@@ -36,7 +36,7 @@ export mutation add(_: Staff, edit db: State, edit tx: Tx, name: DepotName) -> T
 export mutation rename(_: Staff, edit db: State, id: Text, name: Edit<DepotName>) -> DepotName {
   _ = access.depot(db, id)
   new_name = name.over(db.depot_name(id))
-  check_name_is_free(db, id, new_name)
+  check_name(db, id, new_name)
   db.depot_names.put(id, new_name)
   new_name
 }
@@ -65,7 +65,11 @@ export mutation close(_: Staff, edit db: State, seen: Seen<Depot>) {
   }
 }
 
-fn check_name_is_free(db: State, id: Str, name: Str) {
+fn check_name(db: State, id: Str, name: Str) {
+  if spelling.is_invisible(name) {
+    fail calls.invalid("Enter a name that can be seen.", field: "name")
+  }
+
   wanted = spelling.key(name)
   if db.highway.any(other => other != id and spelling.key(db.depot_name(other)) == wanted) {
     fail calls.invalid("There's already a depot with that name.", field: "name")

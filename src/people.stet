@@ -12,6 +12,7 @@ import ./access
 import ./account { UserName }
 import ./account_mail
 import ./roles { Role }
+import ./spelling
 import ./state { database, State }
 
 // If the role went to whoever came first, a stranger could take over a new server. If no manager
@@ -63,6 +64,10 @@ export mutation invite(
   desk: Text? = none,
 ) -> After<Invitation, ()> {
   account_mail.check_can_send()
+  if spelling.is_invisible(name) {
+    fail calls.invalid("Enter a name that can be seen.", field: "name")
+  }
+
   After(Invitation { name, email, role, desk })
 }
 

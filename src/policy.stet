@@ -4,6 +4,7 @@ import time
 import unicode
 import ./calendar
 import ./records { Departure, Run, Trailer }
+import ./spelling
 import ./state { State }
 
 pub fn leaves_own_depot(before: State, user_id: Str, departure: Departure) -> Bool {
@@ -24,14 +25,14 @@ pub fn respects_inspection(before: State, now: Moment, departure: Departure) -> 
       days_left = time.days_between(calendar.day_of(now), details.inspection)
       (to - from).abs() + (home - to).abs() <= days_left
     }
-    :load_against_advice(reason) => not reason.is_blank()
+    :load_against_advice(reason) => not spelling.is_invisible(reason)
     :special_trip => departure.to == details.home
   }
 }
 
 // So a reason that's only spaces of any kind, such as a Japanese keyboard's, is no reason.
 pub proof fn only_spaces_is_blank(reason: Str) {
-  claim if unicode.trim(reason).is_empty() { reason.is_blank() }
+  claim if unicode.trim(reason).is_empty() { spelling.is_invisible(reason) }
 }
 
 // A run goes to another depot, and is expected a day later for each depot along the way.

@@ -8,6 +8,7 @@ import ./outlook { Trailer }
 import ./planning
 import ./reckoning
 import ./records { Departure, Ending, Note, Outcome, Purpose, Run }
+import ./spelling
 import ./state { State }
 
 // `reason` is only needed, and only kept, if the run would leave the trailer too few days.
@@ -28,7 +29,7 @@ export mutation send_load(
       == (may_send(old db, old tx.user_id, seen.value)
         and old db.highway.has(to)
         and seen.value.place != :standing(to)
-        and (is_in_time_today or not reason.is_blank()))
+        and (is_in_time_today or not spelling.is_invisible(reason)))
   }
 
   claim if succeeds {
@@ -48,7 +49,7 @@ export mutation send_load(
 
   situation = outlook.situation(db, calendar.day_of(tx.now), saved)
   is_in_time = situation.can_afford_run(access.depot(db, to))
-  if not is_in_time and reason.is_blank() {
+  if not is_in_time and spelling.is_invisible(reason) {
     fail calls.invalid(
       "This run would leave {saved.details.number} too few days to get home. Choose another trailer, or send it anyway and say why."
     )

@@ -136,6 +136,7 @@ test "no load makes a trailer late without a reason" {
     :special_trip,
     :load_against_advice(" "),
     :load_against_advice("\u{3000}\u{FEFF}"),
+    :load_against_advice("\u{200E}\u{3164}"),
     :load_against_advice("Rush"),
   )
   broken =

@@ -108,6 +108,10 @@ fn standing_as_seen(db: State, seen: Seen<Trailer>) -> records.Trailer {
 
 fn check_details(db: State, id: Str, details: Details) {
   _ = access.depot(db, details.home)
+  if spelling.is_invisible(details.number) {
+    fail calls.invalid("Enter a number that can be seen.", field: "number")
+  }
+
   if db.trailers.find(it => it.number, spelling.key(details.number)) is some((other, _))
       and other != id {
     fail calls.invalid("Another trailer has that number.", field: "number")
