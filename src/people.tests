@@ -1,6 +1,6 @@
 import calls { Seen }
-import test_tabs { open_tab }
-import server/scenarios { TestClient, anonymous, checkpoint }
+import test_tabs { css, open_tab }
+import server/scenarios { TestClient, anonymous, checkpoint, wait }
 import ./account { mailed_code, signed_in }
 import ./depots { Depot }
 import ./main { play }
@@ -73,6 +73,17 @@ test "a manager says where someone works, and closing that depot leaves them wit
     expect ann.send(Server.account.me()).desk == osaka.id
     firm.manager.send(Server.depots.close(Seen.of(osaka)))
     expect ann.send(Server.account.me()).desk is none
+  })
+}
+
+test "a manager finds who works at a depot by searching for it" with scenarios, test_tabs {
+  play(() => {
+    firm = company()
+    _ = (firm.dispatcher("ann", "Tokyo"), firm.dispatcher("bo", "Osaka"))
+    office = firm.manager.open_tab("/people")
+    office.type(css("input[type=search]"), "Tokyo")
+    wait(2s)
+    expect office.texts(css("tbody td:first-child")) == ["ann"]
   })
 }
 
