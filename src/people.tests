@@ -87,6 +87,30 @@ test "a manager finds who works at a depot by searching for it" with scenarios, 
   })
 }
 
+test "the search finds people by all that their row shows, and by nothing else"
+    with scenarios, test_tabs {
+  play(() => {
+    firm = company()
+    (_, (_, bo_id)) = (firm.dispatcher("ann", "Tokyo"), invited("bo", :manager))
+    firm.manager.send(Server.people.set_disabled(bo_id, true))
+    firm.manager.send(Server.people.invite("cy", "chie@example.com", :manager, firm.depot("Osaka")))
+    rows: List<List<Text>> = [
+      ["ann", "ann@example.com", "Dispatcher", "Tokyo"],
+      ["bo", "bo@example.com", "Fleet manager", "Disabled", "None (only looks)"],
+      ["cy", "chie@example.com", "Fleet manager", "Invited", "Osaka"],
+      ["Fleet manager", "admin@example.com", "None (only looks)"],
+    ]
+
+    office = firm.manager.open_tab("/people")
+    for words in rows.flat_map(row => row) + [firm.depot("Tokyo"), bo_id] {
+      office.type(css("input[type=search]"), words)
+      wait(2s)
+      found = office.texts(css("tbody tr:has(select) td:first-child"))
+      expect (words, found) == (words, rows.filter(row => row.has(words)).map(row => row[0]))
+    }
+  })
+}
+
 test "a dispatcher can't choose their own depot" with scenarios {
   play(() => {
     (firm, (ann, id)) = (company(), invited("ann"))
