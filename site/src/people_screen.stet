@@ -1,4 +1,5 @@
 // Where a fleet manager invites people and says where they work. Anyone else gets the error page.
+import fields
 import icons { Icon }
 import extra/data_table { column }
 import widgets/dialog { Dialog }
@@ -15,17 +16,33 @@ table label(role: Role) -> Str {
   :manager    => "Fleet manager"
 }
 
+const no_depot = "None (only looks)"
+
+// The table searches and sorts these fields, so they have the words that its cells show.
+data Row { person: Person, role: Text, badges: List<Text>, depot: Text }
+
+Row is fields.Fields
+
+fn row_for(person: Person, highway: [Depot]) -> Row {
+  var badges = List<Text>()
+  if person.is_invited { badges.push("Invited") }
+  if person.is_disabled { badges.push("Disabled") }
+  depot = highway.first_where(it => it.id == person.desk)?.name else no_depot
+  Row { person, role: label(person.role), badges, depot }
+}
+
 view PeopleScreen() at "/people" in Shell {
   live everyone = await Server.people.list()
   live highway = await Server.depots.list()
   live columns = [
-    column("name", "Name"),
-    column("email", "Email"),
-    column("role", "Role"),
-    column("desk", "Dispatches at", sortable: false),
+    column("person.name", "Name"),
+    column("person.email", "Email"),
+    column("role", "Role", also_shows: ["badges"]),
+    column("depot", "Dispatches at", sortable: false),
     data_table.actions_column("Actions"),
   ]
-  live table = data_table.table(@everyone, person => person.id, @columns, default_sort: "name")
+  live rows = @everyone.map(person => row_for(person, @highway))
+  live table = data_table.table(@rows, row => row.person.id, @columns, default_sort: "person.name")
   var is_inviting = false
 
   <title>"People"</title>
@@ -40,12 +57,13 @@ view PeopleScreen() at "/people" in Shell {
       </button>
     </header>
     <data_table.DataTable table={@table} label="People">
-      view cell(person, field) {
+      view cell(row, field) {
+        person = row.person
         match field {
-          "role" => <RoleCell person={person}/>
-          "desk" => <DeskPicker person={person} highway={@highway}/>
+          "role" => <RoleCell row={row}/>
+          "depot" => <DeskPicker person={person} highway={@highway}/>
           "actions" => if person.may_change { <PersonMenu person={person}/> }
-          else => "{@table.cell_text(person, field)}"
+          else => "{@table.cell_text(row, field)}"
         }
       }
     </data_table.DataTable>
@@ -55,10 +73,9 @@ view PeopleScreen() at "/people" in Shell {
   </main>
 }
 
-view RoleCell(person: Person) {
-  "{label(person.role)} "
-  if person.is_invited { <span class="badge">"Invited"</span> }
-  if person.is_disabled { <span class="badge danger">"Disabled"</span> }
+view RoleCell(row: Row) {
+  "{row.role} "
+  for badge in row.badges { <span class="badge" class.danger={row.person.is_disabled}>{badge}</span> }
 }
 
 view DeskPicker(person: Person, highway: List<Depot>) {
@@ -73,7 +90,7 @@ view DeskPicker(person: Person, highway: List<Depot>) {
     value={@desk else ""}
     on.change={Server.people.set_desk(person.id, if value.is_empty() { none } else { value })}
   >
-    <option value="">"None (only looks)"</option>
+    <option value="">{no_depot}</option>
     <DepotOptions highway={highway}/>
   </select>
 }
@@ -121,7 +138,7 @@ view InviteDialog(highway: List<Depot>, on.close) {
       <label>
         "Their depot"
         <select name="desk">
-          <option value="">"None (only looks)"</option>
+          <option value="">{no_depot}</option>
           <DepotOptions highway={highway}/>
         </select>
       </label>
