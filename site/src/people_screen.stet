@@ -74,7 +74,7 @@ view PeopleScreen() at "/people" in Shell {
 }
 
 view RoleCell(row: Row) {
-  "{row.role} "
+  <span>"{row.role} "</span>
   for badge in row.badges { <span class="badge" class.danger={row.person.is_disabled}>{badge}</span> }
 }
 
