@@ -5,6 +5,11 @@
 - **Is getting home on the day of the inspection in time?** We take it that it is. For a day's margin, enter the day before.
 - **When does a trailer need a special trip?** We take it to be when it's away from home with no days to spare, so that waiting until tomorrow would make it late, or it's late already.
 - **Should a trailer that's already late be suggested for a run toward home?** The brief says never, so it isn't. It's listed for a special trip.
+- **Does closing a depot shorten the road?** At one depot a day it does, so a trailer that had to leave today can drop off the list of special trips, with no warning. If the drive is really as long as before, leave the depot listed.
+- **Should a run that's under way get longer if depots are put along it?** Its expected day stays, so until that day has passed, its trailer shows more days to spare than it has. The day could be worked out afresh instead.
+- **Should changing an inspection date leave a record?** A fleet manager can edit it wherever the trailer is, which clears a late trailer's warnings, and no screen shows the old date. It could be logged, or need a reason.
+- **Should the boards and the log show years?** They give only the month and day, so a date that's mistyped as next year's reads as this year's, apart from its days to spare. The fleet's list and a trailer's own page give its inspection's year.
+- **Should T-2 come before T-10?** Numbers are compared as text, so it doesn't. That only settles ties.
 
 ## Rules that always hold
 Who may do what:
@@ -33,6 +38,7 @@ Trailers and runs:
 - A special trip is an empty run straight home. Any trailer that's away from home may be sent on one, from its own page.
 - A trailer with three days to spare or fewer is marked as urgent, or as due soon if it's home or on its way there.
 - An arrival can't be undone, so the page asks first if it's early.
+- The log shows each depot's name and each trailer's number as they are now. Once a trailer has been removed, it shows the number that it left under.
 - Canceling a run puts its trailer back where it left from.
 - A fleet manager records an inspection, and gives the next date, which has to be after today. Any other date that's entered may be in the past, and the trailer then shows as late.
 - No two trailers share a number, and no two depots on the highway share a name, whatever their capitals, character widths, kinds of dash, runs of spaces or invisible characters.

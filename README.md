@@ -13,7 +13,7 @@ Of what the server sends, from the saved rows (src/board.stet, src/trailers.stet
 - A board's yard has every trailer that stands there, the fleet's list has every trailer, and neither has any other. Each has the right days from home and days to spare, on the road too, and is marked as needing a special trip just when it's away and couldn't wait a day.
 - "Today" is the date in Japan, for any clock from 1970 to the year 9800 (src/calendar.stet).
 
-These stop at the server's reply. That the page draws the ranking in that order, and picks the marked trailers for its lists of special trips, is only tested. So is ignoring capitals and character widths when numbers are compared.
+These stop at the server's reply. That the page draws the ranking in that order, and picks the marked trailers for its lists of special trips, is only tested. So is sending the server the trailer and the depot that its dialog shows.
 
 Of every change that the server can save (src/state.stet and src/valid_state.stet):
 - A run leaves only from the sender's own depot, with a trailer that was standing there.
@@ -22,11 +22,11 @@ Of every change that the server can save (src/state.stet and src/valid_state.ste
 - No load leaves its trailer too few days unless a reason that isn't blank is saved with it, and a special trip goes to the trailer's home.
 - A run ends once, and is never otherwise changed or removed. Only its destination records its arrival, and only its origin cancels it.
 - A trailer moves only by a run, or by a fleet manager's correction while it's standing. None is added or removed on the road.
-- An inspection is recorded only while the trailer stands at home, under today's date, and with a later one for the next.
+- An inspection is recorded only while the trailer stands at home, under today's date, and with a later one for the next. A fleet manager can still edit the next date at any time.
 - Every trailer's home and yard, both ends of every open run, and everyone's desk are on the highway. A closed depot keeps its name.
 - Only a fleet manager changes the depots, who works where, or the list of trailers and their numbers, homes and dates.
 
-A release checks the rows that it starts with, and won't start if they have a trailer on two runs, one on the road with no run, or a depot in use that's off the highway. The other rules are about changes, so they say nothing of what an earlier release saved.
+A release checks the rows that it starts with, and won't start if they have a trailer on two runs, one on the road with no run, a depot in use that's off the highway, or two trailers or depots whose numbers or names count as the same. The other rules are about changes, so they say nothing of what an earlier release saved.
 
 That valid work is accepted (src/runs.stet and src/trailers.stet):
 - A load, a special trip, an arrival, a cancellation or an inspection is refused only if NOTES.md rules it out, a note is over 200 characters, or the trailer has changed since it was shown. Otherwise it's recorded as it was asked for. That the checks on every save then let it through is only tested.
@@ -40,6 +40,7 @@ The proofs take Stet's store, its sign-in and the machine's clock on trust.
 
 ## What's only tested
 - Who can see what, and who can invite people. Everyone who's invited shares one board, so no table is private. Email addresses are for managers only: src/access.tests changes one, and fails if anyone else is sent anything different.
+- Which numbers and names count as the same (src/spelling.stet), and which text counts as blank. The claims use the code's own test for each, and prove only that a reason made of spaces is blank.
 - A board's other figures and lists, such as the days to spare after a run, the order of the trailers that aren't suggested, and the runs coming in. src/model.tests compares those with a plain model, over weeks of random work.
 - That a fleet manager's other changes are accepted and do what was asked, and that the sample only goes on an empty highway.
 - The screens, and what happens with stale screens, two people at once, lost replies, midnight and crashes.
