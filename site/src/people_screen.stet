@@ -75,7 +75,9 @@ view PeopleScreen() at "/people" in Shell {
 
 view RoleCell(row: Row) {
   <span>"{row.role} "</span>
-  for badge in row.badges { <span class="badge" class.danger={row.person.is_disabled}>{badge}</span> }
+  for badge in row.badges {
+    <span class="badge" class.danger={row.person.is_disabled}>{badge}</span>
+  }
 }
 
 view DeskPicker(person: Person, highway: List<Depot>) {
