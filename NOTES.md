@@ -1,12 +1,7 @@
 # Notes
 
 ## Open questions
-- **May a dispatcher send a trailer that isn't suggested?** The brief only says that it's never suggested. Freight sometimes has to go, so they may, but only by giving a reason, which stays in the log.
-- **Is getting home on the day of the inspection in time?** We take it that it is. For a day's margin, enter the day before.
-- **When does a trailer need a special trip?** We take it to be when it's away from home with no days to spare, so that waiting until tomorrow would make it late, or it's late already.
-- **Should a trailer that's already late be suggested for a run toward home?** The brief says never, so it isn't. It's listed for a special trip.
 - **Does closing a depot shorten the road?** At one depot a day it does, so a trailer that had to leave today can drop off the list of special trips, with no warning. If the drive is really as long as before, leave the depot listed.
-- **Should a run that's under way get longer if depots are put along it?** Its expected day stays, so until that day has passed, its trailer shows more days to spare than it has. The day could be worked out afresh instead.
 - **Should changing an inspection date leave a record?** A fleet manager can edit it wherever the trailer is, which clears a late trailer's warnings, and no screen shows the old date. It could be logged, or need a reason.
 - **Should the boards and the log show years?** They give only the month and day, so a date that's mistyped as next year's reads as this year's, apart from its days to spare. The fleet's list and a trailer's own page give its inspection's year.
 - **Should T-2 come before T-10?** Numbers are compared as text, so it doesn't. That only settles ties.
@@ -20,10 +15,12 @@ Who may do what:
 - Only the depot that a run is going to can record its arrival, and only the one that sent it can cancel it.
 
 Trailers and runs:
-- A trailer is never suggested if the run would leave it too few days to get home, at one depot a day.
+- A trailer is never suggested if the run would leave it too few days to get home, at one depot a day. So one that's already late is never suggested, even toward home.
 - No load leaves on such a trailer unless the dispatcher has said why.
+- A trailer's number only ever settles a tie in the ranking. It has no bearing on which trailers are suggested.
 - A trailer is never on two runs at once.
 - A run goes to another depot, and is expected a day later for each depot along the way.
+- A run that's under way keeps its expected day, whatever is done to the list of depots.
 - A trailer moves only by a run, or by a fleet manager's correction while it's standing.
 - An inspection is recorded only while the trailer stands at home.
 - A run ends once. Nothing else about it is ever changed, and it's never removed from the log.
@@ -32,9 +29,11 @@ Trailers and runs:
 ## Other rules
 - Days change at midnight in Japan, and every day is a driving day.
 - A run may go to any other depot. A trailer that passes its home doesn't stop there.
-- A trailer's *days to spare* are the days until its inspection, less the days that it needs to get home.
-- Trailers that a run brings closer to home rank first, with the fewest days to spare at the top. The rest follow, with the most days to spare after the run at the top. One whose last spare day the run would use up comes last, even if it ends closer. In each of the three groups, a tie goes to whichever ends nearest home, and then by trailer number, compared as text, so that T-10 comes before T-2.
-- A trailer on the road is reckoned from the depot that it's going to, and from the day that it's expected, or today if that has passed. The expected day is fixed when it leaves.
+- A trailer's *days to spare* are the days until its inspection, less the days that it needs to get home. Getting home on the day of the inspection is in time.
+- A trailer needs a special trip when it's away with no days to spare, or is away and late.
+- A dispatcher may send a trailer that isn't suggested, by giving any visible reason, which stays in the log.
+- Trailers that a run brings closer to home rank first, with the fewest days to spare at the top. The rest follow, with the most days to spare after the run at the top. One whose last spare day the run would use up comes last, even if it ends closer. In each of the three groups, a tie goes first to whichever ends nearest home, and then by trailer number, compared as text, so that T-10 comes before T-2.
+- A trailer on the road is reckoned from the depot that it's going to, and from the day that it's expected, or today if that has passed.
 - A special trip is an empty run straight home. Any trailer that's away from home may be sent on one, from its own page.
 - A trailer with three days to spare or fewer is marked as urgent, or as due soon if it's home or on its way there.
 - An arrival can't be undone, so the page asks first if it's early.
