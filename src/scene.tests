@@ -2,26 +2,34 @@
 import calls { ExportCall, Seen }
 import test_tabs { BrowserTab }
 import time { Date }
-import server/scenarios { TestClient }
+import server/scenarios { TestClient, move_clock }
 import ./account { signed_in }
 import ./depots
 import ./outlook { Outlook, Trailer }
 import ./people { invited }
-import ./records { Details }
+import ./records { DepotName, Details }
 import ./runs
 import ./trailers
 
 pub data Company { manager: TestClient, depots: Map<Text, Text> }
 
-pub fn company() -> Company {
+pub fn company(highway: [DepotName] = ["Tokyo", "Shizuoka", "Nagoya", "Osaka", "Okayama"]) -> Company {
   manager = signed_in("admin")
   var ids = Map<Text, Text>()
-  for name in ["Tokyo", "Shizuoka", "Nagoya", "Osaka", "Okayama"] {
+  for name in highway {
     ids[name] = manager.send(Server.depots.add(name))
   }
 
   Company { manager, depots: ids }
 }
+
+// Three depots, at six in the evening in Japan on another day, such as "2027-01-09".
+pub fn small_company(today: Str) -> Company {
+  move_clock(24h * time.days_between(march(1), date(today)))
+  company(highway: ["Tokyo", "Nagoya", "Osaka"])
+}
+
+pub fn date(text: Str) -> Date { Date.parse(text) else panic("no such day") }
 
 pub fn march(day: Int) -> Date { Date.of(2027, 3, day) else panic("no such day") }
 
@@ -29,7 +37,11 @@ pub fn Company.depot(self, name: Str) -> Text { @depots.get(name) else panic("no
 
 // `due` is a day in March. Returns the trailer's id.
 pub fn Company.add_trailer(self, number: Str, at: Str, home: Str, due: Int) -> ignorable Text {
-  details = Details { number, home: @depot(home), inspection: march(due) }
+  @add_trailer_due(number, at, home, "{march(due)}")
+}
+
+pub fn Company.add_trailer_due(self, number: Str, at: Str, home: Str, due: Str) -> ignorable Text {
+  details = Details { number, home: @depot(home), inspection: date(due) }
   @manager.send(Server.trailers.add(details, @depot(at)))
 }
 
