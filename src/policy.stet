@@ -3,7 +3,7 @@
 import time
 import unicode
 import ./calendar
-import ./records { Departure, Run, Trailer }
+import ./records { Departure, Details, Entry, Run, Trailer }
 import ./spelling
 import ./state { State }
 
@@ -108,6 +108,47 @@ pub fn is_inspected_at_home(now: Moment, old_trailer: Trailer?, new_trailer: Tra
   earlier.place == :standing(earlier.details.home)
     and trailer.last_inspected == today
     and trailer.details.inspection > today
+}
+
+// Whatever happens to a listed trailer adds its next entry, unless it only starts or ends a run.
+pub fn is_on_record(before: State, after: State, id: Str) -> Bool {
+  earlier = before.trailers.get(id) else return true
+  trailer = after.trailers.get(id) else return true
+  next = (Text(id), before.entries.count_under(id))
+  trailer == earlier
+    or only_travels(earlier, trailer)
+    or (after.entries.has(next) and not before.entries.has(next))
+}
+
+// A new entry is its trailer's next, so one save makes one at most. It tells all that the save did
+// to the trailer, and only an inspection may have done nothing.
+pub fn is_entered_truly(
+  before: State,
+  after: State,
+  user_id: Str,
+  now: Moment,
+  key: (Text, Int),
+  new_entry: Entry?,
+) -> Bool {
+  (id, number) = key
+  entry = new_entry else return true
+  earlier = before.trailers.get(id) else return false
+  trailer = after.trailers.get(id) else return false
+  tells_all = match entry.change {
+    :edited(from, to) => from != to
+      and earlier.details == from
+      and trailer == Trailer { ..earlier, details: to }
+    :corrected(from, to) => from != to
+      and earlier.place == :standing(from)
+      and trailer == Trailer { ..earlier, place: :standing(to) }
+    :inspected(from, to) => earlier.details.inspection == from
+      and earlier.place == :standing(earlier.details.home)
+      and trailer.place == earlier.place
+      and trailer.details == Details { ..earlier.details, inspection: to }
+      and trailer.last_inspected == calendar.day_of(now)
+  }
+
+  tells_all and entry.by == user_id and entry.at == now and number == before.entries.count_under(id)
 }
 
 // A trailer has one place, so if each open run is its trailer's place, it can't have two.

@@ -21,6 +21,14 @@ pub type Place = standing(depot: Text) | on_run(run: Text)
 
 pub data Trailer { details: Details, place: Place, last_inspected: Date? = none }
 
+// What a fleet manager did to a trailer. An inspection's dates are those on which it's next due.
+pub type Change =
+  | edited(from: Details, to: Details)
+  | corrected(from: Text, to: Text)
+  | inspected(from: Date, to: Date)
+
+pub data Entry { change: Change, by: Text, at: Moment }
+
 pub type Purpose =
   | load
   | load_against_advice(reason: Note)  // The run leaves its trailer too few days to get home.

@@ -6,7 +6,7 @@ import server/members
 import server/saved_state { Checks, Tx }
 import server/store
 import ./policy
-import ./records { DepotName, Run, Trailer, UserName }
+import ./records { DepotName, Entry, Run, Trailer, UserName }
 import ./roles { Role }
 import ./spelling
 
@@ -22,6 +22,9 @@ pub type State {
   pub desks: store.Table<Text, Text> = store.Table(),  // the depot where each person works
   pub trailers: store.Table<Text, Trailer, store.InMemory, TrailerIndexes> = store.Table(),
   pub runs: store.Table<Text, Run, store.InMemory, RunIndexes> = store.Table(),  // oldest first
+
+  // Each trailer's changes, by its id and the number of its entries that came before.
+  pub entries: store.Table<(Text, Int), Entry> = store.Table(),
 }
 
 pub data TrailerIndexes {
@@ -93,7 +96,7 @@ pub State is saved_state.Stored {
   // nothing is saved.
   fn rules(before: State, after: State, edit tx: Tx) {
     // A new table won't compile until it's listed here.
-    State { names, highway, depot_names, desks, trailers, runs } = after
+    State { names, highway, depot_names, desks, trailers, runs, entries } = after
     is_manager = tx.role >= Role.manager.rank()
 
     // The first manager's own name is saved as their account is made.
@@ -175,6 +178,24 @@ pub State is saved_state.Stored {
 
     kept_inspections = tx.keeps_rule("a trailer is inspected at home", inspected_at_home)
     proved require kept_inspections
+
+    only_added = entries.all_old_rows(before.entries, _ => false)
+    kept_entries = tx.keeps_rule("an entry is never changed or removed", only_added)
+    proved require kept_entries
+
+    on_record = trailers.all_changes(before.trailers, (id, _, _) => {
+      policy.is_on_record(before, after, id)
+    })
+
+    kept_record = tx.keeps_rule("an edit, a correction or an inspection has an entry", on_record)
+    proved require kept_record
+
+    entered_truly = entries.all_changes(before.entries, (key, _, entry) => {
+      policy.is_entered_truly(before, after, tx.user_id, tx.now, key, entry)
+    })
+
+    kept_truth = tx.keeps_rule("an entry says who changed what, and when", entered_truly)
+    proved require kept_truth
 
     if not tx.skips_proof {
       proved require if before.is_valid() { after.is_valid() }

@@ -2,7 +2,7 @@
 // rule were weakened or removed.
 import time { Date }
 import ./calendar
-import ./records { Departure, Details, Ending, Outcome, Place, Purpose, TrailerNumber }
+import ./records { Change, Departure, Details, Ending, Outcome, Place, Purpose, TrailerNumber }
 
 // Ann works at Tokyo and Bo at Nagoya. Both trailers are due at Tokyo in three days. One stands
 // there, and the other is on run 1, to Nagoya.
@@ -61,6 +61,26 @@ fn force_ending(edit db: State, outcome: Outcome, by: Str, depot: Str) {
   force_place(edit db, "moving", :standing(depot))
 }
 
+// Adds the parked trailer's next entry, as Mia's.
+fn force_entry(edit db: State, change: Change) {
+  next = db.entries.count_under("parked")
+  db.entries.put(("parked", next), Entry { change, by: "mia", at: Moment.epoch() })
+}
+
+// These two change the parked trailer, with the entry that that needs.
+fn correct(edit db: State, depot: Str) {
+  force_place(edit db, "parked", :standing(depot))
+  force_entry(edit db, :corrected("tokyo", depot))
+}
+
+fn edit_details(edit db: State, make_edit: fn(edit Details)) {
+  was = parked(db)
+  _ = db.trailers.update("parked", it => make_edit(edit it.details))
+  force_entry(edit db, :edited(was, parked(db)))
+}
+
+fn parked(db: State) -> Details { db.trailers.get("parked")?.details else panic("it's listed") }
+
 // Returns the name of the first rule that this edit breaks, or "". Mia is the fleet manager.
 fn broken_by(user_id: Str, make_edit: fn(edit State)) -> Text {
   broken_from(sample_state(), user_id, make_edit)
@@ -94,7 +114,7 @@ test "only a fleet manager says who works where" {
 
 test "only a fleet manager lists the trailers" {
   rule = "only a fleet manager lists the trailers"
-  expect broken_by("mia", db => force_place(edit db, "parked", :standing("osaka"))) == ""
+  expect broken_by("mia", db => correct(edit db, "osaka")) == ""
   expect broken_by("ann", db => force_place(edit db, "parked", :standing("osaka"))) == rule
   expect broken_by("ann", db => db.trailers.remove("parked")) == rule
   expect broken_by("bo", db => {
@@ -218,7 +238,11 @@ fn force_inspection(edit db: State, trailer: Str, on: Int, next: Int) {
 
 test "a trailer is inspected at home" {
   rule = "a trailer is inspected at home"
-  expect broken_by("mia", db => force_inspection(edit db, "parked", 0, 1)) == ""
+  expect broken_by("mia", db => {
+    force_inspection(edit db, "parked", 0, 1)
+    force_entry(edit db, :inspected(day(3), day(1)))
+  }) == ""
+
   expect broken_by("mia", db => force_inspection(edit db, "parked", 0, 0)) == rule
   expect broken_by("mia", db => force_inspection(edit db, "parked", -1, 1)) == rule
   expect broken_by("mia", db => force_inspection(edit db, "moving", 0, 1)) == rule
@@ -227,6 +251,91 @@ test "a trailer is inspected at home" {
   var away = sample_state()
   force_place(edit away, "parked", :standing("osaka"))
   expect broken_from(away, "mia", db => force_inspection(edit db, "parked", 0, 1)) == rule
+}
+
+test "an entry is never changed or removed" {
+  rule = "an entry is never changed or removed"
+  var corrected = sample_state()
+  correct(edit corrected, "osaka")
+  expect broken_from(corrected, "mia", db => db.trailers.remove("parked")) == ""
+  expect broken_from(corrected, "mia", db => db.entries.remove(("parked", 0))) == rule
+  expect broken_from(corrected, "mia", db => {
+    _ = db.entries.update(("parked", 0), it => { it.by = "ann" })
+  }) == rule
+}
+
+type Part = number | home | date | place | last_inspected
+
+fn force_part(edit db: State, part: Part) {
+  _ = db.trailers.update("parked", it => match part {
+    :number => { it.details.number = "found" }
+    :home => { it.details.home = "osaka" }
+    :date => { it.details.inspection = day(9) }
+    :place => { it.place = :standing("osaka") }
+    :last_inspected => { it.last_inspected = day(0) }
+  })
+}
+
+test "an edit, a correction or an inspection has an entry" {
+  rule = "an edit, a correction or an inspection has an entry"
+  expect broken_by("mia", db => force_part(edit db, each(Part.all))) == rule
+
+  // An earlier entry won't do, and nor will another trailer's.
+  var edited = sample_state()
+  edit_details(edit edited, it => { it.inspection = day(5) })
+  expect broken_from(edited, "mia", db => force_part(edit db, :date)) == rule
+  expect broken_by("mia", db => {
+    correct(edit db, "osaka")
+    _ = db.trailers.update("moving", it => { it.details.inspection = day(9) })
+  }) == rule
+}
+
+const entry_rule = "an entry says who changed what, and when"
+
+test "an entry has the true person and time, and is its save's only one" {
+  expect broken_by("mia", db => {
+    correct(edit db, "osaka")
+    _ = db.entries.update(("parked", 0), it => {
+      if each(true, false) { it.by = "ann" } else { it.at += 1s }
+    })
+  }) == entry_rule
+
+  expect broken_by("mia", db => {
+    correct(edit db, "osaka")
+    correct(edit db, "osaka")
+  }) == entry_rule
+}
+
+test "an entry passes just if it tells all that happened, and nothing else" {
+  was = parked(sample_state())
+  later = Details { ..was, inspection: day(9) }
+  true_entries: List<(List<Part>, Change)> = [
+    ([:date], :edited(was, later)),
+    ([:number, :home], :edited(was, Details { ..was, number: "found", home: "osaka" })),
+    ([:place], :corrected("tokyo", "osaka")),
+    ([:date, :last_inspected], :inspected(day(3), day(9))),
+    ([:last_inspected], :inspected(day(3), day(3))),
+  ]
+
+  false_entries: List<Change> = [
+    :edited(was, was),
+    :edited(Details { ..was, inspection: day(4) }, later),
+    :corrected("tokyo", "tokyo"),
+    :corrected("nagoya", "osaka"),
+    :inspected(day(4), day(9)),
+  ]
+
+  for chosen in 0..32 {
+    parts = Part.all.filter(part => (chosen >> Int(part)) & 1 == 1)
+    for change in true_entries.map(it => it.1) + false_entries {
+      broken = broken_by("mia", db => {
+        for part in parts { force_part(edit db, part) }
+        force_entry(edit db, change)
+      })
+
+      expect broken == if true_entries.has((parts, change)) { "" } else { entry_rule }
+    }
+  }
 }
 
 // The rules refuse most bad changes before the invariants see them. A release's first rows only
@@ -256,19 +365,16 @@ test "a trailer on the road has a run" {
   expect not passes(has_runs_on_road, db => force_place(edit db, "parked", :on_run(run)))
   var lost = sample_state()
   force_place(edit lost, "parked", :on_run(run))
-  expect broken_from(lost, "mia", db => {
-    _ = db.trailers.update("parked", it => { it.details.number = "found" })
-  }) == "a trailer on the road has a run"
+  expect broken_from(lost, "mia", db => edit_details(edit db, it => { it.number = "found" }))
+    == "a trailer on the road has a run"
 }
 
 test "every depot in use is on the highway" {
   rule = "every depot in use is on the highway"
   expect broken_by("mia", db => db.highway.truncate(2)) == ""
   expect broken_by("mia", db => db.desks.put("ann", "kobe")) == rule
-  expect broken_by("mia", db => force_place(edit db, "parked", :standing("kobe"))) == rule
-  expect broken_by("mia", db => {
-    _ = db.trailers.update("parked", it => { it.details.home = "kobe" })
-  }) == rule
+  expect broken_by("mia", db => correct(edit db, "kobe")) == rule
+  expect broken_by("mia", db => edit_details(edit db, it => { it.home = "kobe" })) == rule
 
   rush = Purpose.load_against_advice("Rush")
   expect broken_by("ann", db => force_run(edit db, "2", "parked", "ann", "kobe", purpose: rush))
