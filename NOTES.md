@@ -2,13 +2,12 @@
 
 ## Open questions
 - **Does closing a depot shorten the road?** At one depot a day it does, so a trailer that had to leave today can drop off the list of special trips, with no warning. If the drive is really as long as before, leave the depot listed.
-- **Should changing an inspection date leave a record?** A fleet manager can edit it wherever the trailer is, which clears a late trailer's warnings, and no screen shows the old date. It could be logged, or need a reason.
 - **Should the boards and the log show years?** They give only the month and day, so a date that's mistyped as next year's reads as this year's, apart from its days to spare. The fleet's list and a trailer's own page give its inspection's year.
 - **Should T-2 come before T-10?** Numbers are compared as text, so it doesn't. That only settles ties.
 
 ## Rules that always hold
 Who may do what:
-- Only people whom a fleet manager has invited can see anything. They all see every depot, trailer and run.
+- Only people whom a fleet manager has invited can see anything. They all see every depot, trailer and run, and each trailer's changes.
 - Only fleet managers see email addresses, invite people, and say who works at which depot.
 - Only fleet managers list the depots, add or remove a trailer, or change its number, home or inspection date.
 - A dispatcher can send only a trailer that's standing at their own depot. That goes for a fleet manager too, who has to take a depot's desk first.
@@ -23,6 +22,8 @@ Trailers and runs:
 - A run that's under way keeps its expected day, whatever is done to the list of depots.
 - A trailer moves only by a run, or by a fleet manager's correction while it's standing.
 - An inspection is recorded only while the trailer stands at home.
+- No trailer's number, home or inspection date changes, and its place is never corrected, without an entry that truly says who, when, from what and to what.
+- An entry is never changed or removed.
 - A run ends once. Nothing else about it is ever changed, and it's never removed from the log.
 - Every trailer's home, the depot where it stands, and both ends of its run are on the highway.
 
@@ -38,6 +39,9 @@ Trailers and runs:
 - A trailer with three days to spare or fewer is marked as urgent, or as due soon if it's home or on its way there.
 - An arrival can't be undone, so the page asks first if it's early.
 - The log shows each depot's name and each trailer's number as they are now. Once a trailer has been removed, it shows the number that it left under.
+- A trailer's own page lists its edits, corrections and inspections, newest first, with the time in Japan. Depots and people have the names that they have now, as in the log.
+- One save makes one entry, and no reason is asked for. A refused save makes none, and nor does an edit or a correction that changes nothing, adding a trailer, or a run. An inspection always makes one, which is marked as an inspection even if the next date stays the same.
+- A trailer that was saved before entries were kept starts with none. A removed trailer's entries stay saved, but no screen shows them.
 - Canceling a run puts its trailer back where it left from.
 - A fleet manager records an inspection, and gives the next date, which has to be after today. Any other date that's entered may be in the past, and the trailer then shows as late.
 - No two trailers share a number, and no two depots on the highway share a name, whatever their capitals, character widths, kinds of dash, runs of spaces or invisible characters.

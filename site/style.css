@@ -43,6 +43,7 @@ a.plate:hover { border-color: var(--sign); background: var(--sign); color: #fff 
 .trailers > li + li { border-top: 1px solid var(--border) }
 .words { display: grid; flex: 1 1 9rem; min-width: 0; overflow-wrap: anywhere }
 .words b { font-weight: 600 }
+.differences { white-space: pre-wrap } /* A space may be all that changed in a number. */
 .verdict { display: grid; justify-items: end; min-width: 7.5rem }
 .words small, .verdict small { color: var(--muted-foreground) }
 

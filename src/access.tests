@@ -93,7 +93,7 @@ const for_visitors = "/_calls/account/sign_in /_calls/reset/* /_calls/session /_
 const only_for_managers = """
   /_calls/* except {for_visitors} /_calls/account/*
   /_calls/depots/list /_calls/trailers/list /_calls/trailers/one
-  /_calls/runs/* /_calls/board/of_depot /_calls/run_log/page
+  /_calls/runs/* /_calls/board/of_depot /_calls/run_log/page /_calls/changes/of_trailer
   """
 
 // This is called for each of two users, on one server.

@@ -2,19 +2,31 @@
 // NOTES.md. The model finds out whether a trailer would be in time by driving it, a depot a day.
 import calls { Edit, ExportCall }
 import random
+import time { Date }
 import server/scenarios { TestClient, kill, start, wait }
 import ./board { Choice }
+import ./calendar
+import ./changes { Difference, Kind }
 import ./depots
 import ./main { play }
 import ./outlook { Outlook }
 import ./people { invited }
-import ./records { Details, Outcome }
+import ./records { Details, Outcome, TrailerNumber }
 import ./runs
 import ./scene { Company, company, march }
 import ./trailers
 
 // Depots go by name, and a day is its date in March. `at` is where its last trip left from.
-data ModelTrailer { number: Text, at: Text, home: Text, due: Int, trip: Trip? = none }
+data ModelTrailer {
+  number: Text,
+  at: Text,
+  home: Text,
+  due: Int,
+  trip: Trip? = none,
+  entries: List<ModelEntry> = [],  // newest first
+}
+
+data ModelEntry { day: Date, kind: Kind, differences: List<Difference> }
 data Trip { to: Text, expected: Int }
 data Model { today: Int = 1, highway: List<Text>, fleet: List<ModelTrailer> = [] }
 
@@ -102,6 +114,7 @@ type Step =
   | correction
   | inspection
   | new_home
+  | new_number
   | new_order
   | next_day
   | crash
@@ -116,6 +129,31 @@ fn is_accepted(client: TestClient, call: ExportCall<()>) -> Bool {
   }
 
   true
+}
+
+// Notes how a trailer differs from what it was at the start of the turn.
+fn Model.enter(self, edit it: ModelTrailer, turn: Turn, kind: Kind) {
+  was = @fleet[turn.trailer]
+  everything: List<(Bool, Difference)> = [
+    (was.number == it.number, :number(was.number, it.number)),
+    (was.home == it.home, :home(was.home, it.home)),
+    (was.due == it.due, :inspection(march(was.due), march(it.due))),
+    (was.at == it.at, :place(was.at, it.at)),
+  ]
+
+  differences = everything.filter(one => not one.0).map(one => one.1)
+  if kind is :inspected or not differences.is_empty() {
+    it.entries.insert(0, ModelEntry { day: march(@today), kind, differences })
+  }
+}
+
+fn compare_entries(firm: Company, it: ModelTrailer) {
+  shown = firm.manager.send(Server.changes.of_trailer(firm.seen(it.number).value.id))
+  expect it.entries == shown.map(one => ModelEntry {
+    day: calendar.day_of(one.made.at),
+    kind: one.kind,
+    differences: one.differences,
+  })
 }
 
 fn Model.take_turn(edit self, firm: Company, ann: TestClient, turn: Turn) {
@@ -154,17 +192,30 @@ fn Model.take_turn(edit self, firm: Company, ann: TestClient, turn: Turn) {
     :correction => {
       expect is_accepted(firm.manager, Server.trailers.correct_place(seen, depot))
         == (it.trip is none)
-      if it.trip is none { it.at = turn.depot }
+      if it.trip is none {
+        it.at = turn.depot
+        @enter(edit it, turn, :corrected)
+      }
     }
     :inspection => {
       is_allowed = it.trip is none and it.at == it.home and turn.days > 0
       call = Server.trailers.record_inspection(seen, march(@today + turn.days))
       expect is_accepted(firm.manager, call) == is_allowed
-      if is_allowed { it.due = @today + turn.days }
+      if is_allowed {
+        it.due = @today + turn.days
+        @enter(edit it, turn, :inspected)
+      }
     }
-    :new_home => {
-      (it.home, it.due) = (turn.depot, @today + turn.days)
-      details = Details { ..seen.value.details, home: depot, inspection: march(it.due) }
+    :new_home | :new_number => {
+      if turn.step is :new_home {
+        (it.home, it.due) = (turn.depot, @today + turn.days)
+      } else {
+        it.number = "{it.number.first_bytes(1)}{turn.days % 2}"
+      }
+
+      @enter(edit it, turn, :edited)
+      number = TrailerNumber.of(it.number) else panic("that's short enough")
+      details = Details { number, home: firm.depot(it.home), inspection: march(it.due) }
       _ = firm.manager.send(
         Server.trailers.update(seen.value.id, Edit.of(seen.value.details, details))
       )
@@ -227,5 +278,7 @@ test "the server agrees with a plain model" (seed: u32) with scenarios {
       model.compare_board(firm, it.at, names[rng.below(5)])
       model.compare_board(firm, turn.depot, names[rng.below(5)])
     }
+
+    for it in model.fleet { compare_entries(firm, it) }
   })
 }

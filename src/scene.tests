@@ -13,12 +13,12 @@ import ./trailers
 
 pub data Company { manager: TestClient, depots: Map<Text, Text> }
 
-pub fn company(highway: [DepotName] = ["Tokyo", "Shizuoka", "Nagoya", "Osaka", "Okayama"]) -> Company {
+pub fn company(
+  highway: [DepotName] = ["Tokyo", "Shizuoka", "Nagoya", "Osaka", "Okayama"],
+) -> Company {
   manager = signed_in("admin")
   var ids = Map<Text, Text>()
-  for name in highway {
-    ids[name] = manager.send(Server.depots.add(name))
-  }
+  for name in highway { ids[name] = manager.send(Server.depots.add(name)) }
 
   Company { manager, depots: ids }
 }

@@ -5,7 +5,7 @@ import server/backend { Now, Staff, Tx, User }
 import ./access
 import ./calendar
 import ./outlook { Outlook, Trailer }
-import ./records { Details }
+import ./records { Change, Details, Entry }
 import ./spelling
 import ./state { State }
 
@@ -45,22 +45,42 @@ export mutation add(
   id
 }
 
-export mutation update(_: Staff, edit db: State, id: Text, change: Edit<Details>) -> Details {
+export mutation update(
+  _: Staff,
+  edit db: State,
+  edit tx: Tx,
+  id: Text,
+  change: Edit<Details>,
+) -> Details {
+  // The rules can't tell an edit of the date from a second inspection on one day.
+  claim if succeeds and old db.trailers.row(id) is some(was) {
+    if result == was.details {
+      identical(db.entries, old db.entries)
+    } else {
+      has_entered(old db, db, id, :edited(was.details, result))
+    }
+  }
+
   saved = access.trailer(db, id)
   details = change.over(saved.details)
   check_details(db, id, details)
-  db.trailers.put(id, records.Trailer { ..saved, details })
+  if details != saved.details {
+    db.trailers.put(id, records.Trailer { ..saved, details })
+    enter(edit db, tx, id, :edited(saved.details, details))
+  }
+
   details
 }
 
 export mutation record_inspection(
   _: Staff,
   edit db: State,
+  edit tx: Tx,
   now: Now,
   seen: Seen<Trailer>,
   next: Date,
 ) {
-  // The rule can't see a second inspection on one day, which looks like an edit of the date.
+  // The rules can't see a second inspection on one day, which looks like an edit of the date.
   spec id = seen.value.id
   claim succeeds
     == (old db.trailers.row(id) is some(it)
@@ -72,6 +92,7 @@ export mutation record_inspection(
     db.trailers.row(id) is some(it)
       and it.last_inspected == calendar.day_of(now)
       and it.details.inspection == next
+      and has_entered(old db, db, id, :inspected(seen.value.details.inspection, next))
   }
 
   var saved = standing_as_seen(db, seen)
@@ -84,20 +105,34 @@ export mutation record_inspection(
     fail calls.invalid("Choose a day after today.", field: "next")
   }
 
+  enter(edit db, tx, seen.value.id, :inspected(saved.details.inspection, next))
   saved.details.inspection = next
   saved.last_inspected = today
   db.trailers.put(seen.value.id, saved)
 }
 
-export mutation correct_place(_: Staff, edit db: State, seen: Seen<Trailer>, depot: Text) {
+export mutation correct_place(
+  _: Staff,
+  edit db: State,
+  edit tx: Tx,
+  seen: Seen<Trailer>,
+  depot: Text,
+) {
   saved = standing_as_seen(db, seen)
   _ = access.depot(db, depot)
-  db.trailers.put(seen.value.id, records.Trailer { ..saved, place: :standing(depot) })
+  if saved.place is :standing(yard) and yard != depot {
+    db.trailers.put(seen.value.id, records.Trailer { ..saved, place: :standing(depot) })
+    enter(edit db, tx, seen.value.id, :corrected(yard, depot))
+  }
 }
 
 export mutation remove(_: Staff, edit db: State, seen: Seen<Trailer>) {
   _ = standing_as_seen(db, seen)
   db.trailers.remove(seen.value.id)
+}
+
+fn enter(edit db: State, tx: Tx, id: Str, change: Change) {
+  db.entries.insert((id, db.entries.count_under(id)), Entry { change, by: tx.user_id, at: tx.now })
 }
 
 fn standing_as_seen(db: State, seen: Seen<Trailer>) -> records.Trailer {
@@ -116,4 +151,11 @@ fn check_details(db: State, id: Str, details: Details) {
       and other != id {
     fail calls.invalid("Another trailer has that number.", field: "number")
   }
+}
+
+// ## What the claims mean
+
+spec fn has_entered(before: State, after: State, id: Str, change: Change) -> Bool {
+  next = (Text(id), before.entries.count_under(id))
+  before.entries.row(next) is none and after.entries.row(next)?.change == change
 }

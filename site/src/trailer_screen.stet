@@ -1,4 +1,4 @@
-// One trailer: how it stands, and where it has been.
+// One trailer: how it stands, what has been changed, and where it has been.
 import calls
 import icons { Icon }
 import locale
@@ -6,10 +6,12 @@ import router
 import widgets/dialog
 import widgets/menus { Menu, MenuItem }
 import ../../src/account
+import ../../src/changes
 import ../../src/depots { Depot }
 import ../../src/outlook { Outlook }
 import ../../src/run_log
 import ../../src/trailers
+import ./change_table { ChangeTable }
 import ./layout { Shell }
 import ./log_screen { RunTable }
 import ./special_trips { SendHomeButton }
@@ -20,6 +22,7 @@ view TrailerScreen(id: Text, before: Text? = none) at "/fleet/{id}" in Shell {
   live me = await Server.account.me()
   live it = await Server.trailers.one(id)
   live highway = await Server.depots.list()
+  live logged = await Server.changes.of_trailer(id)
   live history = await Server.run_log.page(id, before)
 
   <title>{@it.trailer.details.number}</title>
@@ -36,6 +39,8 @@ view TrailerScreen(id: Text, before: Text? = none) at "/fleet/{id}" in Shell {
       <p class="alert danger">"It needs a special trip to {@it.home.name}."</p>
     }
     <Facts it={@it}/>
+    <hgroup><h2>"Its changes"</h2><p>"Newest first, in Japan time."</p></hgroup>
+    <ChangeTable logged={@logged}/>
     <h2>"Its runs"</h2>
     <RunTable runs={@history.runs}/>
     <nav class="row">
