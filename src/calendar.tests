@@ -49,3 +49,54 @@ test "at the new year in Japan, last year's dates gain their year, and this year
     expect log.texts(times)[0] == "Jan 1, 12:00 AM Sent by bo"
   })
 }
+
+// What follows the day in each of a month's dates, as far as a year would reach.
+fn after_each_date(text: Str, month: Str) -> List<Text> {
+  text.split_text("{month} ")
+    .list()[1..]
+    .map(it => Text(it[it.bytes.skip(0, digits)..].first_bytes(6)))
+}
+
+const digits = ascii_set("0123456789")
+
+test "on either side of the new year, no screen leaves out the other year" with test_tabs {
+  set_time_limit(2m)
+  play(() => {
+    firm = small_company("2027-12-30")
+    ann = firm.dispatcher("ann", "Tokyo")
+    ids = ["2027-12-31", "2028-01-01"].map(due => {
+      firm.add_trailer_due("Home {due[8..]}", "Tokyo", "Tokyo", due)
+      firm.add_trailer_due("Away {due[8..]}", "Tokyo", "Osaka", due)
+      firm.add_trailer_due("Out {due[8..]}", "Tokyo", "Tokyo", due)
+    })
+
+    ann.send(firm.load("Out 01", "Osaka", reason: "Rush"))
+    bo = firm.dispatcher("bo", "Osaka")
+    (days, month, year) = each((0, "Jan", ", 2028"), (2, "Dec", ", 2027"))
+    wait(24h * days)
+
+    tab = ann.open_tab("/")
+    var texts: List<Text> = [tab.screen()]
+    tab.click("To Osaka")
+    texts.push(tab.screen())
+    tab.click("Send Home {if days == 0 { "01" } else { "31" }} anyway")
+    texts.push(tab.texts(css("dialog")).join(" "))
+    for address in ["/fleet", "/fleet/{ids[1]}", "/log", "/highway"] {
+      tab.visit(address)
+      texts.push(tab.screen())
+    }
+
+    tag = css(".tag[href='/fleet/{ids[if days == 0 { 1 } else { 0 }]}']")
+    texts.push(tab.attribute(tag, "data-tip") else "")
+    if days == 0 {
+      osaka = bo.open_tab("/")
+      osaka.click("Out 01 arrived")
+      texts.extend([osaka.screen(), osaka.texts(css("dialog")).join(" ")])
+    }
+
+    for text in texts {
+      found = after_each_date(text, month)
+      expect not found.is_empty() and found.all(it => it == year)
+    }
+  })
+}
