@@ -2,7 +2,6 @@
 
 ## Open questions
 - **Does closing a depot shorten the road?** At one depot a day it does, so a trailer that had to leave today can drop off the list of special trips, with no warning. If the drive is really as long as before, leave the depot listed.
-- **Should the boards and the log show years?** They give only the month and day, so a date that's mistyped as next year's reads as this year's, apart from its days to spare. The fleet's list and a trailer's own page give its inspection's year.
 - **Should T-2 come before T-10?** Numbers are compared as text, so it doesn't. That only settles ties.
 
 ## Rules that always hold
@@ -29,6 +28,7 @@ Trailers and runs:
 
 ## Other rules
 - Days change at midnight in Japan, and every day is a driving day.
+- On every screen, a date that isn't in the current year in Japan shows its year. This year's leave it out, apart from a board's heading, the fleet's list, and a trailer's own inspection dates and changes.
 - A run may go to any other depot. A trailer that passes its home doesn't stop there.
 - A trailer's *days to spare* are the days until its inspection, less the days that it needs to get home. Getting home on the day of the inspection is in time.
 - A trailer needs a special trip when it's away with no days to spare, or is away and late.

@@ -92,7 +92,7 @@ const for_visitors = "/_calls/account/sign_in /_calls/reset/* /_calls/session /_
 // What a dispatcher may use is listed after `except`, so a route that's added later is refused too.
 const only_for_managers = """
   /_calls/* except {for_visitors} /_calls/account/*
-  /_calls/depots/list /_calls/trailers/list /_calls/trailers/one
+  /_calls/depots/list /_calls/trailers/list /_calls/trailers/one /_calls/calendar/today
   /_calls/runs/* /_calls/board/of_depot /_calls/run_log/page /_calls/changes/of_trailer
   """
 

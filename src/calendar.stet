@@ -1,5 +1,9 @@
 // The depots' calendar.
 import time { Date }
+import server/backend { Now, User }
+
+// The screens go by this, and not by the device's clock.
+export query today(_: User, now: Now) -> Date { day_of(now) }
 
 // Japan is nine hours ahead of UTC all year.
 pub fn day_of(moment: Moment) -> Date {

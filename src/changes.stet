@@ -2,7 +2,6 @@
 import time { Date }
 import server/backend { User }
 import ./access
-import ./account
 import ./records { Details, Entry }
 import ./run_log { Stamp }
 import ./state { State }
@@ -31,8 +30,7 @@ fn shown(db: State, entry: Entry) -> LoggedChange {
     :inspected(from, to) => (:inspected, if from == to { [] } else { [:inspection(from, to)] })
   }
 
-  made = Stamp { by: account.name_of(db, entry.by), at: entry.at }
-  LoggedChange { kind, differences, made }
+  LoggedChange { kind, differences, made: run_log.stamp(db, entry.by, entry.at) }
 }
 
 fn differences_between(db: State, from: Details, to: Details) -> List<Difference> {

@@ -5,7 +5,6 @@ import random
 import time { Date }
 import server/scenarios { TestClient, kill, start, wait }
 import ./board { Choice }
-import ./calendar
 import ./changes { Difference, Kind }
 import ./depots
 import ./main { play }
@@ -150,7 +149,7 @@ fn Model.enter(self, edit it: ModelTrailer, turn: Turn, kind: Kind) {
 fn compare_entries(firm: Company, it: ModelTrailer) {
   shown = firm.manager.send(Server.changes.of_trailer(firm.seen(it.number).value.id))
   expect it.entries == shown.map(one => ModelEntry {
-    day: calendar.day_of(one.made.at),
+    day: one.made.day,
     kind: one.kind,
     differences: one.differences,
   })

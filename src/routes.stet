@@ -4,6 +4,7 @@ import server/http
 import ./account
 import ./account_mail
 import ./board
+import ./calendar
 import ./changes
 import ./depots
 import ./people
@@ -25,6 +26,7 @@ pub fn config() -> http.Config {
 pub fn add(edit router: backend.Router) {
   account.add_routes(edit router)
   board.add_routes(edit router)
+  calendar.add_routes(edit router)
   changes.add_routes(edit router)
   depots.add_routes(edit router)
   people.add_routes(edit router)

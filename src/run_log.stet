@@ -21,7 +21,8 @@ pub data LoggedRun {
   ended: (Outcome, Stamp)?,
 }
 
-pub data Stamp { by: Text, at: Moment }
+// `day` is the date in Japan.
+pub data Stamp { by: Text, at: Moment, day: Date }
 
 // `next` is what to pass as `before` for the following page, if there is one.
 pub data RunPage { runs: List<LoggedRun>, next: Text? }
@@ -52,9 +53,13 @@ pub fn shown(db: State, today: Date, id: Str, run: Run) -> LoggedRun {
     to: db.depot_name(departure.to),
     purpose: departure.purpose,
     cargo: departure.cargo,
-    sent: Stamp { by: account.name_of(db, departure.by), at: departure.at },
+    sent: stamp(db, departure.by, departure.at),
     expected: departure.expected,
     days_to_go: time.days_between(today, departure.expected),
-    ended: run.ending.map(it => (it.outcome, Stamp { by: account.name_of(db, it.by), at: it.at })),
+    ended: run.ending.map(it => (it.outcome, stamp(db, it.by, it.at))),
   }
+}
+
+pub fn stamp(db: State, user_id: Str, at: Moment) -> Stamp {
+  Stamp { by: account.name_of(db, user_id), at, day: calendar.day_of(at) }
 }

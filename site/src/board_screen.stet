@@ -1,6 +1,7 @@
 // One depot's board, where its dispatchers spend the day.
 import icons { Icon }
 import locale
+import time { Date }
 import ../../src/account
 import ../../src/board { Board }
 import ../../src/outlook { Outlook }
@@ -41,11 +42,12 @@ view BoardScreen(id: Text, edit to: Text? = none) at "/board/{id}" in Shell {
         if @board.yard.is_empty() {
           <p class="empty">"There are no trailers in the yard."</p>
         } else if @board.ranking is none {
-          <Yard trailers={@board.yard} stops={@board.highway.size}/>
+          <Yard trailers={@board.yard} today={@board.today} stops={@board.highway.size}/>
         }
         if @board.ranking is some(ranked) {
           <RankedTrailers
             ranking={ranked}
+            today={@board.today}
             may_send={@board.may_dispatch}
             stops={@board.highway.size}
             on.send={@load = Load { choice: value, to: ranked.to }}
@@ -53,13 +55,21 @@ view BoardScreen(id: Text, edit to: Text? = none) at "/board/{id}" in Shell {
         }
         if @load is some(load) {
           choice = load.latest_choice(@board.ranking)
-          <SendDialog choice={choice} to={load.to} on.close={@load = none}/>
+          <SendDialog choice={choice} to={load.to} today={@board.today} on.close={@load = none}/>
         }
       </section>
       <aside class="stack">
-        <SpecialTrips trailers={@board.yard} desk={@me.desk}/>
-        <Inbound open_runs={@board.inbound} may_dispatch={@board.may_dispatch}/>
-        <Outbound open_runs={@board.outbound} may_dispatch={@board.may_dispatch}/>
+        <SpecialTrips trailers={@board.yard} today={@board.today} desk={@me.desk}/>
+        <Inbound
+          open_runs={@board.inbound}
+          today={@board.today}
+          may_dispatch={@board.may_dispatch}
+        />
+        <Outbound
+          open_runs={@board.outbound}
+          today={@board.today}
+          may_dispatch={@board.may_dispatch}
+        />
       </aside>
     </div>
   </main>
@@ -86,7 +96,7 @@ view Destinations(board: Board, on.pick: Text) {
   </div>
 }
 
-view Yard(trailers: List<Outlook>, stops: Int) {
+view Yard(trailers: List<Outlook>, today: Date, stops: Int) {
   <hgroup><h3>"In the yard"</h3><p>"Pick a depot above to see which of these to send."</p></hgroup>
   <ul class="trailers yard">
     for it in trailers key it.trailer.id {
@@ -96,7 +106,7 @@ view Yard(trailers: List<Outlook>, stops: Int) {
           <b>
             if it.days_from_home == 0 { "At home" } else { "{days(it.days_from_home)} from home" }
           </b>
-          <small>{home_words(it)}</small>
+          <small>{home_words(it, today)}</small>
         </div>
         <Track
           stops={stops}

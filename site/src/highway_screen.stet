@@ -1,8 +1,10 @@
 // The whole highway at a glance: where each trailer is, and which way its home lies.
 import icons { Icon }
+import time { Date }
 import widgets/dialog
 import widgets/tooltips
 import ../../src/account
+import ../../src/calendar
 import ../../src/depots { Depot }
 import ../../src/outlook { Outlook }
 import ../../src/sample
@@ -15,6 +17,7 @@ view HighwayScreen() at "/highway" in Shell {
   live me = await Server.account.me()
   live highway = await Server.depots.list()
   live fleet = await Server.trailers.list()
+  live today = await Server.calendar.today()
 
   <title>"Highway"</title>
   <main class="flow">
@@ -27,14 +30,18 @@ view HighwayScreen() at "/highway" in Shell {
         <section class="card stack">
           <ol class="road">
             for depot in @highway {
-              <DepotStop depot={depot} nearby={@fleet.filter(it => it.depot.id == depot.id)}/>
+              <DepotStop
+                depot={depot}
+                nearby={@fleet.filter(it => it.depot.id == depot.id)}
+                today={@today}
+              />
             }
           </ol>
           <Legend/>
         </section>
         <aside class="stack">
-          <SpecialTrips trailers={@fleet} desk={@me.desk}/>
-          <ForTheWorkshop fleet={@fleet}/>
+          <SpecialTrips trailers={@fleet} today={@today} desk={@me.desk}/>
+          <ForTheWorkshop fleet={@fleet} today={@today}/>
         </aside>
       </div>
     }
@@ -84,7 +91,7 @@ view Totals(fleet: List<Outlook>) {
   </dl>
 }
 
-view DepotStop(depot: Depot, nearby: List<Outlook>) {
+view DepotStop(depot: Depot, nearby: List<Outlook>, today: Date) {
   <li>
     <div class="name">
       <a class="sign" href="/board/{depot.id}">{depot.name}<Icon name={icons.chevron_right}/></a>
@@ -92,14 +99,14 @@ view DepotStop(depot: Depot, nearby: List<Outlook>) {
     <div class="tags">
       if nearby.is_empty() { <span class="muted">"Empty"</span> }
       for it in nearby.sorted_by(one => one.trailer.place is :on_run(_)) key it.trailer.id {
-        <Tag it={it}/>
+        <Tag it={it} today={today}/>
       }
     </div>
   </li>
 }
 
-view Tag(it: Outlook) {
-  live summary = "{whereabouts(it)}. {home_words(it)}. {spare_words(it.spare_days)}."
+view Tag(it: Outlook, today: Date) {
+  live summary = "{whereabouts(it)}. {home_words(it, today)}. {spare_words(it.spare_days)}."
 
   <a
     class="tag tag-{tone(it.status)}"
@@ -128,7 +135,7 @@ view Legend() {
   </div>
 }
 
-view ForTheWorkshop(fleet: List<Outlook>) {
+view ForTheWorkshop(fleet: List<Outlook>, today: Date) {
   live due = fleet.filter(it => it.days_from_home == 0 and it.status is not :on_track)
 
   <section class="card stack panel workshop">
@@ -142,7 +149,7 @@ view ForTheWorkshop(fleet: List<Outlook>) {
           <Plate trailer={it.trailer}/>
           <SpareBadge outlook={it}/>
           <small class="muted whole-line">
-            "{whereabouts(it)}, due {short_date(it.trailer.details.inspection)}"
+            "{whereabouts(it)}, due {short_date(it.trailer.details.inspection, today)}"
           </small>
         </li>
       }

@@ -1,18 +1,21 @@
 // The log of runs, newest first.
 import fields
 import locale
+import time { Date }
 import extra/data_table { column }
+import ../../src/calendar
 import ../../src/run_log { LoggedRun, Stamp }
 import ./layout { Shell }
 import ./trailer_parts { days, short_date }
 
 view LogScreen(before: Text? = none) at "/log" in Shell {
   live page = await Server.run_log.page(none, before)
+  live today = await Server.calendar.today()
 
   <title>"Log"</title>
   <main class="flow">
     <hgroup><h1>"Log"</h1><p>"Every run, newest first, in Japan time."</p></hgroup>
-    <RunTable runs={@page.runs}/>
+    <RunTable runs={@page.runs} today={@today}/>
     <nav class="row">
       if before is not none { <a href="/log">"Newest runs"</a> }
       if @page.next is some(next) { <a href="/log?before={next}" class="end">"Older runs"</a> }
@@ -25,7 +28,7 @@ data Row { id: Text }
 
 Row is fields.Fields
 
-pub view RunTable(runs: List<LoggedRun>) {
+pub view RunTable(runs: List<LoggedRun>, today: Date) {
   live by_id = Map.of(runs, run => (run.id, run))
   live columns = ["Trailer", "Route", "Carrying", "Left", "Ended"].map(name => {
     column(name, name, cell_class: if name == "Carrying" { "wrap" } else { none }, has_data: false)
@@ -40,22 +43,27 @@ pub view RunTable(runs: List<LoggedRun>) {
 
   <data_table.Table table={@table} label="Runs" empty="No runs have been recorded yet.">
     view cell(row, field) {
-      if @by_id.get(row.id) is some(run) { <RunCell run={run} field={field}/> }
+      if @by_id.get(row.id) is some(run) { <RunCell run={run} field={field} today={today}/> }
     }
   </data_table.Table>
 }
 
-view RunCell(run: LoggedRun, field: Str) {
+view RunCell(run: LoggedRun, field: Str, today: Date) {
   match field {
     "Trailer" => <RunPlate run={run}/>
     "Route" => "{run.from} → {run.to}"
     "Carrying" => <Carrying run={run}/>
-    "Left" => <Stamped stamp={run.sent} verb="Sent"/>
+    "Left" => <Stamped stamp={run.sent} today={today} verb="Sent"/>
     else => match run.ended {
-      some((:arrived, stamp)) => <Stamped stamp={stamp} verb="Received"/>
-      some((:canceled, stamp)) => <Stamped stamp={stamp} verb="Canceled" class="danger"/>
+      some((:arrived, stamp)) => <Stamped stamp={stamp} today={today} verb="Received"/>
+      some((:canceled, stamp)) => <Stamped
+        stamp={stamp}
+        today={today}
+        verb="Canceled"
+        class="danger"
+      />
       none => <span class="badge primary" class.warning={run.days_to_go < 0}>
-        {expected_words(run)}
+        {expected_words(run, today)}
       </span>
     }
   }
@@ -78,11 +86,10 @@ view Carrying(run: LoggedRun) {
   </div>
 }
 
-view Stamped(stamp: Stamp, verb: Str, ...span) {
-  zone = "Asia/Tokyo"
+view Stamped(stamp: Stamp, today: Date, verb: Str, ...span) {
   <div class="words">
     <span>
-      "{locale.moment_date(stamp.at, :month_and_day, zone)}, {locale.moment_time(stamp.at, :short, zone)}"
+      "{short_date(stamp.day, today)}, {locale.moment_time(stamp.at, :short, "Asia/Tokyo")}"
     </span>
     <small><span ...>"{verb} by {stamp.by}"</span></small>
   </div>
@@ -93,11 +100,11 @@ pub fn cargo_words(run: LoggedRun) -> Text {
   if run.cargo.is_blank() { "A load" } else { run.cargo }
 }
 
-pub fn expected_words(run: LoggedRun) -> Text {
+pub fn expected_words(run: LoggedRun, today: Date) -> Text {
   match run.days_to_go {
     0 => "Expected today"
     1 => "Expected tomorrow"
     late if late < 0 => "{days(-late)} overdue"
-    else => "Expected {short_date(run.expected)}"
+    else => "Expected {short_date(run.expected, today)}"
   }
 }

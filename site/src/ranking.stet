@@ -1,15 +1,22 @@
 // The trailers on hand, in the order that they're suggested for one run.
+import time { Date }
 import ../../src/board { Choice, Ranking }
 import ./track { Track }
 import ./trailer_parts { Plate, days, home_words, spare_words }
 
-pub view RankedTrailers(ranking: Ranking, may_send: Bool, stops: Int, on.send: Choice) {
+pub view RankedTrailers(
+  ranking: Ranking,
+  today: Date,
+  may_send: Bool,
+  stops: Int,
+  on.send: Choice,
+) {
   if not ranking.suggested.is_empty() {
     <h3>"Suggested for {ranking.to.name}, best first"</h3>
     <ol class="trailers suggested">
       for rank, choice in ranking.suggested key choice.now.trailer.id {
         <li>
-          <ChoiceFacts choice={choice} to={ranking.to.position} stops={stops}/>
+          <ChoiceFacts choice={choice} today={today} to={ranking.to.position} stops={stops}/>
           if may_send {
             <button
               class="send"
@@ -33,7 +40,7 @@ pub view RankedTrailers(ranking: Ranking, may_send: Bool, stops: Int, on.send: C
     <ul class="trailers held-back">
       for choice in ranking.held_back key choice.now.trailer.id {
         <li>
-          <ChoiceFacts choice={choice} to={ranking.to.position} stops={stops}/>
+          <ChoiceFacts choice={choice} today={today} to={ranking.to.position} stops={stops}/>
           if may_send {
             <button
               class="send ghost small"
@@ -49,9 +56,11 @@ pub view RankedTrailers(ranking: Ranking, may_send: Bool, stops: Int, on.send: C
   }
 }
 
-view ChoiceFacts(choice: Choice, to: Int, stops: Int) {
+view ChoiceFacts(choice: Choice, today: Date, to: Int, stops: Int) {
   <Plate trailer={choice.now.trailer}/>
-  <div class="words"><b>{effect_words(choice)}</b><small>{home_words(choice.now)}</small></div>
+  <div class="words">
+    <b>{effect_words(choice)}</b><small>{home_words(choice.now, today)}</small>
+  </div>
   <Track stops={stops} from={choice.now.depot.position} to={to} home={choice.now.home.position}/>
   <div class="verdict">
     <span class="badge {tone_after(choice)}">{spare_words(choice.spare_days)}</span>

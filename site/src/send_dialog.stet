@@ -1,5 +1,6 @@
 // Recording that a load has left.
 import calls
+import time { Date }
 import widgets/dialog { Dialog }
 import widgets/toasts
 import ../../src/board { Choice, Ranking }
@@ -23,7 +24,7 @@ pub fn Load.latest_choice(self, ranking: Ranking?) -> Choice {
   @choice
 }
 
-pub view SendDialog(choice: Choice, to: Stop, on.close) {
+pub view SendDialog(choice: Choice, to: Stop, today: Date, on.close) {
   live decision = calls.deciding_on(choice.now.trailer)
   live number = choice.now.trailer.details.number
 
@@ -36,7 +37,7 @@ pub view SendDialog(choice: Choice, to: Stop, on.close) {
         on.close()
       }
     >
-      <hgroup><h2>"Send {@number} to {to.name}"</h2><p>{home_words(choice.now)}</p></hgroup>
+      <hgroup><h2>"Send {@number} to {to.name}"</h2><p>{home_words(choice.now, today)}</p></hgroup>
       <p class="alert" class.danger={choice.effect is :last_resort | :too_late}>
         "{effect_words(choice)}. {spare_words(choice.spare_days)}."
       </p>

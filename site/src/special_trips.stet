@@ -1,6 +1,7 @@
 // The trailers that can't wait any longer for a load toward home.
 import calls
 import icons { Icon }
+import time { Date }
 import widgets/dialog
 import widgets/toasts
 import ../../src/outlook { Outlook }
@@ -8,7 +9,7 @@ import ../../src/runs
 import ./trailer_parts { Plate, days, short_date }
 
 // `desk` is the depot from which the viewer may send trailers.
-pub view SpecialTrips(trailers: List<Outlook>, desk: Text?) {
+pub view SpecialTrips(trailers: List<Outlook>, today: Date, desk: Text?) {
   live stranded = trailers.filter(it => it.needs_special_trip)
 
   <section class="card stack panel special-trips" class.pressing={not @stranded.is_empty()}>
@@ -18,14 +19,14 @@ pub view SpecialTrips(trailers: List<Outlook>, desk: Text?) {
     } else {
       <ul class="trailers">
         for it in @stranded key it.trailer.id {
-          <SpecialTrip it={it} desk={desk}/>
+          <SpecialTrip it={it} today={today} desk={desk}/>
         }
       </ul>
     }
   </section>
 }
 
-view SpecialTrip(it: Outlook, desk: Text?) {
+view SpecialTrip(it: Outlook, today: Date, desk: Text?) {
   <li>
     <Plate trailer={it.trailer}/>
     <span class="badge danger">{deadline_words(it)}</span>
@@ -33,7 +34,7 @@ view SpecialTrip(it: Outlook, desk: Text?) {
       <div class="words">
         <b>"{it.depot.name} → {it.home.name}"</b>
         <small>
-          "{days(it.days_from_home)} away, due {short_date(it.trailer.details.inspection)}"
+          "{days(it.days_from_home)} away, due {short_date(it.trailer.details.inspection, today)}"
         </small>
       </div>
       <SendHomeButton it={it} desk={desk}/>

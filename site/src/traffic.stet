@@ -1,18 +1,23 @@
 // The runs that are on their way to a depot, and those that it has sent.
 import icons { Icon }
+import time { Date }
 import widgets/dialog
 import widgets/toasts
 import ../../src/run_log { LoggedRun }
 import ../../src/runs
 import ./log_screen { RunPlate, cargo_words, expected_words }
 
-pub view Inbound(open_runs: List<LoggedRun>, may_dispatch: Bool) {
+pub view Inbound(open_runs: List<LoggedRun>, today: Date, may_dispatch: Bool) {
   <section class="card stack panel inbound">
     <h2><Icon name={icons.log_in}/>"Coming in"</h2>
-    <RunList open_runs={open_runs} empty="Nothing is on its way here.">
+    <RunList open_runs={open_runs} today={today} empty="Nothing is on its way here.">
       view control(run) {
         if may_dispatch {
-          <button class="small" aria-label="{run.number} arrived" on.click={await receive(run)}>
+          <button
+            class="small"
+            aria-label="{run.number} arrived"
+            on.click={await receive(run, today)}
+          >
             "Arrived"
           </button>
         }
@@ -21,10 +26,10 @@ pub view Inbound(open_runs: List<LoggedRun>, may_dispatch: Bool) {
   </section>
 }
 
-pub view Outbound(open_runs: List<LoggedRun>, may_dispatch: Bool) {
+pub view Outbound(open_runs: List<LoggedRun>, today: Date, may_dispatch: Bool) {
   <section class="card stack panel outbound">
     <h2><Icon name={icons.log_out}/>"Sent from here"</h2>
-    <RunList open_runs={open_runs} empty="Nothing from here is on the road.">
+    <RunList open_runs={open_runs} today={today} empty="Nothing from here is on the road.">
       view control(run) {
         if may_dispatch {
           <button
@@ -40,7 +45,7 @@ pub view Outbound(open_runs: List<LoggedRun>, may_dispatch: Bool) {
   </section>
 }
 
-view RunList(open_runs: List<LoggedRun>, empty: Str, control: view(LoggedRun)) {
+view RunList(open_runs: List<LoggedRun>, today: Date, empty: Str, control: view(LoggedRun)) {
   if open_runs.is_empty() {
     <p class="muted">{empty}</p>
   } else {
@@ -48,7 +53,7 @@ view RunList(open_runs: List<LoggedRun>, empty: Str, control: view(LoggedRun)) {
       for run in open_runs {
         <li>
           <RunPlate run={run}/>
-          <span class="badge" class.warning={run.days_to_go < 0}>{expected_words(run)}</span>
+          <span class="badge" class.warning={run.days_to_go < 0}>{expected_words(run, today)}</span>
           <div class="row whole-line">
             <div class="words"><b>"{run.from} → {run.to}"</b><small>{cargo_words(run)}</small></div>
             control(run)
@@ -60,10 +65,14 @@ view RunList(open_runs: List<LoggedRun>, empty: Str, control: view(LoggedRun)) {
 }
 
 // An arrival can't be undone, and one that's early may be a press on the wrong row.
-fn receive(run: LoggedRun) {
+fn receive(run: LoggedRun, today: Date) {
   if run.days_to_go > 0 {
     question = "Is {run.number} here already?"
-    if not await dialog.confirm(question, "{expected_words(run)}.", accept: "Yes, it's here") {
+    if not await dialog.confirm(
+      question,
+      "{expected_words(run, today)}.",
+      accept: "Yes, it's here",
+    ) {
       return
     }
   }

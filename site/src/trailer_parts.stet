@@ -5,7 +5,10 @@ import ../../src/outlook { Outlook, Status, Trailer }
 
 pub fn days(count: Int) -> Text { count.with_noun("day", "days") }
 
-pub fn short_date(day: Date) -> Text { locale.date(day, :month_and_day) }
+// A date with no year reads as this year's, so any other has to give it.
+pub fn short_date(day: Date, today: Date) -> Text {
+  locale.date(day, if day.year == today.year { :month_and_day } else { :medium })
+}
 
 pub fn spare_words(spare_days: Int) -> Text {
   if spare_days < 0 { return "{days(-spare_days)} late" }
@@ -17,8 +20,8 @@ pub fn whereabouts(it: Outlook) -> Text {
   if it.days_from_home == 0 { "Home at {it.depot.name}" } else { "At {it.depot.name}" }
 }
 
-pub fn home_words(it: Outlook) -> Text {
-  "Due at {it.home.name} on {short_date(it.trailer.details.inspection)}"
+pub fn home_words(it: Outlook, today: Date) -> Text {
+  "Due at {it.home.name} on {short_date(it.trailer.details.inspection, today)}"
 }
 
 pub table tone(status: Status) -> Literal {

@@ -6,6 +6,7 @@ import router
 import widgets/dialog
 import widgets/menus { Menu, MenuItem }
 import ../../src/account
+import ../../src/calendar
 import ../../src/changes
 import ../../src/depots { Depot }
 import ../../src/outlook { Outlook }
@@ -24,6 +25,7 @@ view TrailerScreen(id: Text, before: Text? = none) at "/fleet/{id}" in Shell {
   live highway = await Server.depots.list()
   live logged = await Server.changes.of_trailer(id)
   live history = await Server.run_log.page(id, before)
+  live today = await Server.calendar.today()
 
   <title>{@it.trailer.details.number}</title>
   <main class="flow">
@@ -42,7 +44,7 @@ view TrailerScreen(id: Text, before: Text? = none) at "/fleet/{id}" in Shell {
     <hgroup><h2>"Its changes"</h2><p>"Newest first, in Japan time."</p></hgroup>
     <ChangeTable logged={@logged}/>
     <h2>"Its runs"</h2>
-    <RunTable runs={@history.runs}/>
+    <RunTable runs={@history.runs} today={@today}/>
     <nav class="row">
       if before is not none { <a href="/fleet/{id}">"Newest runs"</a> }
       if @history.next is some(next) {
