@@ -4,6 +4,7 @@ import ./main { play }
 import ./people { invited }
 import ./runs
 import ./scene { company, march }
+import ./changes
 import ./depots
 import ./run_log
 
@@ -40,6 +41,34 @@ test "a number that was pasted with a zero-width space is still taken, and one a
 
     details = Details { number, home: firm.depot("Osaka"), inspection: march(5) }
     expect firm.manager.send(Server.trailers.add(details, none)) fails e and e.message == message
+  })
+}
+
+test "spaces don't make a new number, though they do make a new depot name" {
+  play(() => {
+    firm = company(highway: ["Tokyo", "Shin Fuji", "ShinFuji"])
+    ids = ["品川 100 あ 12-34", "T1", "X"].map(
+      number => firm.add_trailer(number, "Tokyo", "Tokyo", 20)
+    )
+    third = firm.seen("X").value.details
+    for number in ["品川100あ12-34", "T 1"] {
+      details = Details { ..third, number }
+      expect firm.manager.send(Server.trailers.add(details, none)) fails e
+        and e.message == "Another trailer has that number."
+      expect firm.manager.send(Server.trailers.update(ids[2], Edit.of(third, details))) fails e
+        and e.message == "Another trailer has that number."
+    }
+
+    firm.add_trailer("T-1", "Tokyo", "Tokyo", 20)
+    was = firm.seen("T1").value.details
+    _ = firm.manager.send(Server.trailers.update(ids[1], Edit.of(was, Details {
+      ..was,
+      number: "T 1",
+    })))
+
+    expect firm.outlook("T 1").trailer.id == ids[1]
+    expect firm.manager.send(Server.changes.of_trailer(ids[1])).map(it => it.differences)
+      == [[:number("T1", "T 1")]]
   })
 }
 
