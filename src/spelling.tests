@@ -3,8 +3,9 @@ import server/scenarios
 import ./depots
 import ./main { play }
 import ./people
-import ./records { Details }
+import ./records { Details, Trailer, TrailerNumber }
 import ./scene { company, march }
+import ./state { State }
 import ./trailers
 
 // Each of these draws nothing. Text that's pasted from a web page or a chat often has one.
@@ -54,6 +55,42 @@ test "a name is the same however it was typed" (strokes: List<Keystroke>) {
 
 test "names that read differently stay apart" (one: List<Keystroke>, other: List<Keystroke>) {
   if as_read(one) != as_read(other) { expect key(typed(one)) != key(typed(other)) }
+}
+
+// Whether the store would refuse to list both, whichever call asked it to.
+fn are_one_trailer(one: Str, other: Str) -> Bool {
+  rows = [one, other].map(text => {
+    number = TrailerNumber.of(text) else panic("that's short enough")
+    Trailer { details: Details { number, home: "a", inspection: march(1) }, place: :standing("a") }
+  })
+
+  var db = State {}
+  db.trailers.put("one", rows[0])
+  db.trailers.has_conflict("other", rows[1])
+}
+
+// Everything that Unicode calls white space.
+const spaces = "\t\n\u{B}\u{C}\r \u{85}\u{A0}\u{1680}\u{2000}\u{2001}\u{2002}\u{2003}\u{2004}\u{2005}\u{2006}\u{2007}\u{2008}\u{2009}\u{200A}\u{2028}\u{2029}\u{202F}\u{205F}\u{3000}"
+
+type FewKeystrokes = List<Keystroke> where 1 <= it.size <= 3
+
+test "a space of any kind, anywhere in a number, leaves it the same trailer's" (
+  strokes: FewKeystrokes,
+  at: u8,
+) {
+  (number, plain) = (typed(strokes), as_read(strokes).replace(" ", ""))
+  before = number.first_bytes(Int(at) % (number.size + 1))
+  for space in spaces.chars {
+    expect are_one_trailer(plain, "{before}{space}{number[before.size..]}")
+  }
+}
+
+test "numbers that differ in more than spaces stay apart" (
+  one: FewKeystrokes,
+  other: FewKeystrokes,
+) {
+  is_same = as_read(one).replace(" ", "") == as_read(other).replace(" ", "")
+  expect are_one_trailer(typed(one), typed(other)) == is_same
 }
 
 test "no name, number or reason is accepted that would be drawn as nothing" with scenarios {
