@@ -44,7 +44,7 @@ Trailers and runs:
 - A trailer that was saved before entries were kept starts with none. A removed trailer's entries stay saved, but no screen shows them.
 - Canceling a run puts its trailer back where it left from.
 - A fleet manager records an inspection, and gives the next date, which has to be after today. Any other date that's entered may be in the past, and the trailer then shows as late.
-- No two trailers share a number, and no two depots on the highway share a name, whatever their capitals, character widths, kinds of dash, runs of spaces or invisible characters.
+- No two trailers share a number, and no two depots on the highway share a name, whatever their capitals, character widths, kinds of dash, runs of spaces or invisible characters. In a trailer's number, spaces of any kind, line breaks included, don't count at all, though it still shows as it was typed. So "T 1" is "T1", but "Shin Fuji" and "ShinFuji" are two depots.
 - A number, a name or a reason is refused if nothing of it would show.
 - A trailer can't be removed while it's on the road. A depot can't be closed while a trailer or a run needs it. Closing one leaves its dispatchers with no depot, and the log keeps its name.
 - A person works at one depot at most. With none, they can only look.

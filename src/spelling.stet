@@ -19,6 +19,12 @@ pub fn key(name: Str) -> Text {
 
 expect key("　ｔ－１０１") == key("T-101")
 
+// People space a plate as they like. Spaces are dropped after `nfkc`, which turns "゛" into a space
+// and a mark.
+pub fn number_key(number: Str) -> Text { key(unicode.words(unicode.nfkc(number)).join("")) }
+
+expect number_key("カ゛ 1") == number_key("ガ1")
+
 // Whether a page would draw nothing for it.
 pub fn is_invisible(text: Str) -> Bool {
   // The key of blank text is empty too, but only the first test can be proved to say so.

@@ -35,7 +35,7 @@ pub data TrailerIndexes {
 
 pub TrailerIndexes is store.Indexes<Text, Trailer> {
   fn add_keys(edit self, _id: Text, trailer: Trailer) {
-    @number.add_unique(spelling.key(trailer.details.number))
+    @number.add_unique(spelling.number_key(trailer.details.number))
     @home.add(trailer.details.home)
     if trailer.place is :standing(depot) { @yard.add(depot) }
   }

@@ -147,7 +147,7 @@ fn check_details(db: State, id: Str, details: Details) {
     fail calls.invalid("Enter a number that can be seen.", field: "number")
   }
 
-  if db.trailers.find(it => it.number, spelling.key(details.number)) is some((other, _))
+  if db.trailers.find(it => it.number, spelling.number_key(details.number)) is some((other, _))
       and other != id {
     fail calls.invalid("Another trailer has that number.", field: "number")
   }
