@@ -3,7 +3,7 @@ import test_tabs { css }
 import server/scenarios { wait }
 import ./depots { Depot }
 import ./main { play }
-import ./scene { Company, company }
+import ./scene { Company, company, small_company }
 import ./trailers
 
 with scenarios
@@ -77,6 +77,25 @@ test "trailers that tie go by number" {
     tokyo = firm.manager.send(Server.board.of_depot(firm.depot("Tokyo"), firm.depot("Osaka")))
     ranking = tokyo.ranking else panic("Osaka is another depot")
     expect ranking.suggested.map(it => it.now.trailer.details.number) == ["t-1", "T-2", "T-3"]
+  })
+}
+
+test "digits count by their value, but a number only settles a tie" with test_tabs {
+  play(() => {
+    firm = small_company("2027-01-09")
+    is_tie = each(true, false)
+    firm.add_trailer_due("T-10", "Tokyo", "Tokyo", if is_tie { "2027-02-08" } else { "2027-02-09" })
+    for number in ["T-2", "t-100", "T-9", "T-02"] {
+      firm.add_trailer_due(number, "Tokyo", "Tokyo", "2027-02-08")
+    }
+
+    tab = firm.board_of("ann", "Tokyo")
+    tab.click("To Nagoya")
+    expect tab.texts(css(".suggested .plate")).join(" ")
+      == if is_tie { "T-02 T-2 T-9 T-10 t-100" } else { "T-10 T-02 T-2 T-9 t-100" }
+    tab.click("Fleet")
+    tab.click("Trailer")
+    expect tab.texts(css(".plate")) == ["T-02", "T-2", "T-9", "T-10", "t-100"]
   })
 }
 
