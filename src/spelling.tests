@@ -1,4 +1,6 @@
 import calls { Edit }
+import random
+import test_tabs { css }
 import server/scenarios
 import ./depots
 import ./main { play }
@@ -115,5 +117,70 @@ test "no name, number or reason is accepted that would be drawn as nothing" with
 
       expect replies.map(it => it.status()) == [400, 400, 400, 400, 400, 400]
     }
+  })
+}
+
+// ## The order of numbers
+// This plain version is written from NOTES.md, for numbers that are made of `number_parts`.
+
+const number_parts: List<Text> = [
+  "0", "0", "1", "2", "9", "10", "７", "9223372036854775808", "T", "t", "a", "-", "_", "/", " ",
+  "あ",
+]
+
+// Each run of digits is filled out with zeros to one width, so that text order goes by its value.
+fn plain_order(number: Str) -> (Text, Text) {
+  text = number.replace(" ", "").replace("７", "7").lower_ascii()
+  var filled = "", run = ""
+  for character in "{text} ".chars {
+    if character.is_digit() {
+      run.push_char(character)
+      continue
+    }
+
+    if not run.is_empty() { filled.add(run.pad_start(100, fill: '0')) }
+    run.clear()
+    filled.push_char(character)
+  }
+
+  (filled, text)
+}
+
+fn made_of(picks: [u8]) -> Text {
+  picks.map(it => number_parts[Int(it) % number_parts.size]).join("")
+}
+
+test "every list of trailers that tie is in one order" (seed: u32) with scenarios, test_tabs {
+  set_time_limit(2m)
+  play(() => {
+    firm = company(highway: ["Tokyo", "Nagoya", "Osaka"])
+    var rng = random.new(seed), numbers = List<Text>()
+    for _ in 0..24 {
+      number =
+        made_of(List.filled_by(1 + rng.below(4), _ => u8(rng.below(number_parts.size)))).trim()
+      is_taken = numbers.any(it => plain_order(it) == plain_order(number))
+      if number.is_empty() or number.char_count() > 20 or is_taken { continue }
+      firm.add_trailer(number, "Tokyo", "Tokyo", 4)
+      numbers.push(number.replace("  ", " "))  // as a page draws it
+    }
+
+    numbers.sort_by(plain_order)
+    (tab, board) = (firm.manager.open_tab("/highway"), "/board/{firm.depot("Tokyo")}")
+    expect tab.texts(css(".road .tag b")) == numbers
+    for (address, list) in [
+      (board, ".yard"),
+      ("{board}?to={firm.depot("Nagoya")}", ".suggested"),
+      ("{board}?to={firm.depot("Osaka")}", ".held-back"),
+      ("/highway", ".workshop"),
+      ("/fleet", "tbody"),
+    ] {
+      tab.visit(address)
+      expect tab.texts(css("{list} .plate")) == numbers
+    }
+
+    tab.click("Trailer")
+    expect tab.texts(css(".plate")) == numbers
+    tab.click("Trailer")
+    expect tab.texts(css(".plate")) == numbers.reversed()
   })
 }
