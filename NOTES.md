@@ -2,7 +2,6 @@
 
 ## Open questions
 - **Does closing a depot shorten the road?** At one depot a day it does, so a trailer that had to leave today can drop off the list of special trips, with no warning. If the drive is really as long as before, leave the depot listed.
-- **Should T-2 come before T-10?** Numbers are compared as text, so it doesn't. That only settles ties.
 
 ## Rules that always hold
 Who may do what:
@@ -33,7 +32,8 @@ Trailers and runs:
 - A trailer's *days to spare* are the days until its inspection, less the days that it needs to get home. Getting home on the day of the inspection is in time.
 - A trailer needs a special trip when it's away with no days to spare, or is away and late.
 - A dispatcher may send a trailer that isn't suggested, by giving any visible reason, which stays in the log.
-- Trailers that a run brings closer to home rank first, with the fewest days to spare at the top. The rest follow, with the most days to spare after the run at the top. One whose last spare day the run would use up comes last, even if it ends closer. In each of the three groups, a tie goes first to whichever ends nearest home, and then by trailer number, compared as text, so that T-10 comes before T-2.
+- Trailers that a run brings closer to home rank first, with the fewest days to spare at the top. The rest follow, with the most days to spare after the run at the top. One whose last spare day the run would use up comes last, even if it ends closer. In each of the three groups, a tie goes first to whichever ends nearest home, and then by trailer number.
+- Wherever trailers are in order of number, the fleet's list included, a run of the digits 0 to 9 counts by its value, however long it is, so T-2 comes before T-10. Spaces are dropped first, so "1 0" is ten. The rest is compared as text, by Unicode's codes, without regard to capitals or widths. Two numbers that differ only in leading zeros go in their order as text, so T-02 comes before T-2.
 - A trailer on the road is reckoned from the depot that it's going to, and from the day that it's expected, or today if that has passed.
 - A special trip is an empty run straight home. Any trailer that's away from home may be sent on one, from its own page.
 - A trailer with three days to spare or fewer is marked as urgent, or as due soon if it's home or on its way there.

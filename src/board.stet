@@ -105,7 +105,7 @@ fn candidates(db: State, today: Date, depot: Str) -> List<Candidate> {
 
   on_hand = yard.map(((id, trailer)) => Candidate {
     id,
-    number: spelling.key(trailer.details.number),
+    number: spelling.order_key(trailer.details.number),
     situation: outlook.situation(db, today, trailer),
   })
 

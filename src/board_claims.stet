@@ -56,7 +56,7 @@ spec fn candidate(db: State, today: Date, id: Str) -> Candidate? {
   saved = try db.trailers.row(id)
   Candidate {
     id,
-    number: spelling.key(saved.details.number),
+    number: spelling.order_key(saved.details.number),
     situation: reckoning.situation(db, today, saved),
   }
 }

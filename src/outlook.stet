@@ -21,6 +21,7 @@ pub type Status =
 // there.
 pub data Outlook {
   trailer: Trailer,
+  number_order: Text,  // Compare these with `<` to put trailers in order of number.
   depot: Stop,
   home: Stop,
   days_from_home: Int,
@@ -46,6 +47,7 @@ pub fn of(db: State, today: Date, id: Str, saved: records.Trailer) -> Outlook {
   now = situation(db, today, saved)
   Outlook {
     trailer: shown(id, saved),
+    number_order: spelling.order_key(saved.details.number),
     depot: stop(db, db.highway[now.at]),
     home: stop(db, saved.details.home),
     days_from_home: now.days_from_home(),
@@ -66,7 +68,7 @@ pub fn of_fleet(db: State, today: Date) -> List<Outlook> {
   }
 
   var fleet = db.trailers.all().map(row => of(db, today, row.key(), row.value()))
-  fleet.sort_by(it => (it.spare_days, spelling.key(it.trailer.details.number)))
+  fleet.sort_by(it => (it.spare_days, it.number_order[..]))
   fleet
 }
 

@@ -62,7 +62,7 @@ fn Situation.priority(self, to: Position) -> (Int, Int, Int) {
   }
 }
 
-// `number` is spelled as numbers are compared, and settles ties.
+// `number` is spelled as numbers are put in order, and settles ties.
 pub data Candidate { id: Text, number: Text, situation: Situation }
 
 // The trailers to suggest for a run, best first.

@@ -25,6 +25,27 @@ pub fn number_key(number: Str) -> Text { key(unicode.words(unicode.nfkc(number))
 
 expect number_key("カ゛ 1") == number_key("ガ1")
 
+// Trailers go in the order of this text. A run of digits loses its leading zeros, and gains a 1 for
+// each digit that's left and then a 0. So a longer run sorts later, and still starts with a digit.
+// The number follows, to settle T-02 and T-2, after a space, which sorts before any of its
+// characters.
+pub fn order_key(number: Str) -> Text {
+  spelled = number_key(number)
+  var by_value = "", rest = spelled[..]
+  while not rest.is_empty() {
+    (letters, from_digits) = unicode.split_prefix_where(rest, it => it is not '0'..='9')
+    (digits, after) = unicode.split_prefix_where(from_digits, it => it is '0'..='9')
+    value = unicode.split_prefix_where(digits, it => it == '0').1
+    by_value.add(letters)
+    if not digits.is_empty() { by_value.add("{"1".repeat(value.size)}0{value}") }
+    rest = after
+  }
+
+  "{by_value} {spelled}"
+}
+
+expect order_key("T-025a") == "t-11025a t-025a"
+
 // Whether a page would draw nothing for it.
 pub fn is_invisible(text: Str) -> Bool {
   // The key of blank text is empty too, but only the first test can be proved to say so.

@@ -138,7 +138,7 @@ fn plain_order(number: Str) -> (Text, Text) {
       continue
     }
 
-    if not run.is_empty() { filled.add(run.pad_start(100, fill: '0')) }
+    if not run.is_empty() { filled.add(run.pad_start(200, fill: '0')) }
     run.clear()
     filled.push_char(character)
   }
@@ -148,6 +148,28 @@ fn plain_order(number: Str) -> (Text, Text) {
 
 fn made_of(picks: [u8]) -> Text {
   picks.map(it => number_parts[Int(it) % number_parts.size]).join("")
+}
+
+type FewPicks = List<u8> where it.size <= 5
+
+test "numbers go in the plain order, whatever they start with" (
+  start: FewPicks,
+  one: FewPicks,
+  other: FewPicks,
+) {
+  (a, b) = (made_of(start + one), made_of(start + other))
+  expect (order_key(a) < order_key(b)) == (plain_order(a) < plain_order(b))
+  expect (order_key(a) == order_key(b)) == (number_key(a) == number_key(b))
+}
+
+test "a run of digits counts by its value, however long, and leading zeros only settle a tie" {
+  numbers: List<Text> = [
+    "T", "T-", "T-0", "T-00", "T-0a", "T-002", "T-02", "T-2", "T-2-9", "T-2-10", "T-2a", "T-02b",
+    "T-9", "T-1 0", "T-18446744073709551615", "T-18446744073709551616", "T-100000000000000000000",
+    "T-a", "T1", "T_",
+  ]
+
+  expect numbers.reversed().sorted_by(order_key) == numbers
 }
 
 test "every list of trailers that tie is in one order" (seed: u32) with scenarios, test_tabs {

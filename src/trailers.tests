@@ -72,6 +72,20 @@ test "spaces don't make a new number, though they do make a new depot name" {
   })
 }
 
+test "the fleet is searched by a trailer's number, and not by its place in the order"
+    with test_tabs {
+  play(() => {
+    firm = company()
+    for number in ["A", "B", "C", "D", "E", "F", "G-4"] {
+      firm.add_trailer(number, "Tokyo", "Tokyo", 20)
+    }
+
+    tab = firm.manager.open_tab("/fleet")
+    tab.type("Search", "4")
+    expect tab.texts(css(".plate")) == ["G-4"]
+  })
+}
+
 test "the fleet's days are counted down at midnight in Japan, on a screen that's left open"
     with test_tabs {
   play(() => {

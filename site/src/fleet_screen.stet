@@ -15,6 +15,7 @@ import ./trailer_parts { tone, whereabouts }
 data Row {
   id: Text,
   number: Text,
+  place_by_number: Text,
   whereabouts: Text,
   home: Text,
   inspection: Date,
@@ -25,10 +26,22 @@ data Row {
 
 Row is fields.Fields
 
-fn row_for(it: Outlook) -> Row {
+// The table would sort the numbers by the rules of the page's language, so it's given each one's
+// place in the order. That's text, since a column of numbers is aligned to the right.
+fn rows_for(fleet: [Outlook]) -> List<Row> {
+  in_order = fleet.map(it => copy it.number_order).sorted()
+  width = "{fleet.size}".size
+  fleet.map(it => {
+    place = in_order.partition_point(other => other < it.number_order)
+    row_for(it, place.zero_pad(width))
+  })
+}
+
+fn row_for(it: Outlook, place_by_number: Str) -> Row {
   Row {
     id: it.trailer.id,
     number: it.trailer.details.number,
+    place_by_number,
     whereabouts: whereabouts(it),
     home: it.home.name,
     inspection: it.trailer.details.inspection,
@@ -64,7 +77,7 @@ view FleetScreen() at "/fleet" in Shell {
         </button>
       }
     </header>
-    <FleetTable rows={@fleet.map(row_for)}/>
+    <FleetTable rows={rows_for(@fleet)}/>
     if @is_adding {
       <NewTrailerDialog highway={@highway} on.close={@is_adding = false}/>
     }
@@ -73,7 +86,7 @@ view FleetScreen() at "/fleet" in Shell {
 
 view FleetTable(rows: List<Row>) {
   live columns = [
-    column("number", "Trailer"),
+    column("place_by_number", "Trailer", searchable: false, also_shows: ["number"]),
     column("whereabouts", "Where"),
     column("home", "Home", filter: true),
     column("inspection", "Inspection"),
@@ -91,7 +104,7 @@ view FleetTable(rows: List<Row>) {
   <DataTable table={@table} label="Trailers" empty="No trailers have been listed yet.">
     view cell(row, field) {
       match field {
-        "number" => <a class="row-link" href="/fleet/{row.id}">
+        "place_by_number" => <a class="row-link" href="/fleet/{row.id}">
           <span class="plate">{row.number}</span>
         </a>
         "inspection" => "{locale.date(row.inspection)}"
