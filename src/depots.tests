@@ -52,6 +52,20 @@ test "a manager renames, moves and closes depots" with test_tabs {
   })
 }
 
+const shorter_road =
+  "Trips past it will count a day shorter, so trailers may drop off the special trips."
+
+test "the question before closing a depot between two others warns of the shorter road"
+    with test_tabs {
+  play(() => {
+    tab = company(highway: ["Tokyo", "Nagoya", "Osaka"]).manager.open_tab("/depots")
+    name = each("Tokyo", "Nagoya", "Osaka")
+    tab.click("Close {name}")
+    expect tab.has_text(css("dialog"), "anyone who works there will have no depot.")
+    expect tab.has_text(css("dialog"), shorter_road) == (name == "Nagoya")
+  })
+}
+
 fn closing(firm: Company, name: DepotName) -> calls.ExportCall<()> {
   Server.depots.close(Seen.of(Depot { id: firm.depot(name), name }))
 }
