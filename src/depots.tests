@@ -66,6 +66,34 @@ test "the question before closing a depot between two others warns of the shorte
   })
 }
 
+test "no closing shortens a trip unless its question said so, even on a screen that's behind"
+    with test_tabs {
+  set_time_limit(2m)
+  play(() => {
+    firm = company(highway: ["Tokyo", "Nagoya", "Osaka"])
+    (tab, name) = (firm.manager.open_tab("/depots"), each("Tokyo", "Nagoya", "Osaka"))
+    tab.click("Close {name}")
+    was_warned = tab.has_text(css("dialog"), shorter_road)
+
+    // A colleague changes the highway while the question is open.
+    news = each(0..3)
+    if news == 1 { _ = firm.manager.send(Server.depots.add("Kobe")) }
+    if news == 2 {
+      firm.manager.send(Server.depots.move(firm.depot("Osaka"), firm.depot("Tokyo")))
+    }
+
+    wait(each(0s, 5s))
+
+    before = firm.manager.send(Server.depots.list()).map(it => it.id)
+    tab.click("Close depot")
+    after = firm.manager.send(Server.depots.list()).map(it => it.id)
+    is_shorter =
+      after.size < before.size and after[0] == before[0] and after.last() == before.last()
+    expect was_warned or not is_shorter
+    if news == 0 { expect after.size == 2 and was_warned == is_shorter }
+  })
+}
+
 fn closing(firm: Company, name: DepotName) -> calls.ExportCall<()> {
   Server.depots.close(Seen.of(Depot { id: firm.depot(name), name }))
 }
