@@ -1,7 +1,7 @@
 # Notes
 
 ## Open questions
-- **Does closing a depot shorten the road?** At one depot a day it does, so a trailer that had to leave today can drop off the list of special trips, with no warning. If the drive is really as long as before, leave the depot listed.
+None.
 
 ## Rules that always hold
 Who may do what:
@@ -47,5 +47,6 @@ Trailers and runs:
 - No two trailers share a number, and no two depots on the highway share a name, whatever their capitals, character widths, kinds of dash, runs of spaces or invisible characters. In a trailer's number, spaces of any kind, line breaks included, don't count at all, though it still shows as it was typed. So "T 1" is "T1", but "Shin Fuji" and "ShinFuji" are two depots.
 - A number, a name or a reason is refused if nothing of it would show.
 - A trailer can't be removed while it's on the road. A depot can't be closed while a trailer or a run needs it. Closing one leaves its dispatchers with no depot, and the log keeps its name.
+- Closing a depot that lies between two others makes trips past it count a day shorter, so trailers may drop off the special trips. The question before closing it says so. If a colleague's change has since moved it to or from an end of the highway, nothing is closed, and the manager can press again.
 - A person works at one depot at most. With none, they can only look.
 - A fleet manager can load a sample fleet, but only while there are no depots.

@@ -118,7 +118,11 @@ fn use_every_route(name: Str, manager: TestClient) {
   spare = manager.send(Server.depots.add("{name} spare"))
   _ = manager.send(Server.depots.rename(spare, Edit.of("{name} spare", "{name} old")))
   manager.send(Server.depots.move(spare, none))
-  manager.send(Server.depots.close(Seen.of(Depot { id: spare, name: "{name} old" })))
+  manager.send(Server.depots.close(Seen.of(Depot {
+    id: spare,
+    name: "{name} old",
+    is_between: false,
+  })))
 
   home = manager.send(Server.depots.add("{name} home"))
   details = Details { number: name, home, inspection: march(20) }

@@ -1,7 +1,6 @@
-import calls { Seen }
 import test_tabs { css }
 import server/scenarios { wait }
-import ./depots { Depot }
+import ./depots
 import ./main { play }
 import ./scene { Company, company, small_company }
 import ./trailers
@@ -205,7 +204,7 @@ test "whatever the board learns behind an open dialog, the load is recorded as s
     shown = tab.texts(css("dialog h2, dialog .alert"))
     expect shown == ["Send A to Osaka", "1 day farther from home. 28 days to spare."]
 
-    (osaka, news) = (firm.depot("Osaka"), each(News.all))
+    news = each(News.all)
     match news {
       :nothing => {}
       :other_depot_moves => firm.manager.send(Server.depots.move(firm.depot("Tokyo"), none))
@@ -215,7 +214,7 @@ test "whatever the board learns behind an open dialog, the load is recorded as s
           firm.manager.send(Server.trailers.remove(firm.seen(number)))
         }
 
-        firm.manager.send(Server.depots.close(Seen.of(Depot { id: osaka, name: "Osaka" })))
+        firm.manager.send(firm.closing("Osaka"))
       }
     }
 

@@ -1,8 +1,8 @@
-import calls { Edit, ExportCall, Seen }
+import calls { Edit, ExportCall }
 import tasks
 import test_tabs { css }
 import server/scenarios { anonymous, kill, start, wait }
-import ./depots { Depot }
+import ./depots
 import ./main { play }
 import ./people { invited }
 import ./runs
@@ -103,12 +103,11 @@ test "entries follow a depot's name, and outlast its closing and their author's 
   play(() => {
     firm = small_company("2027-01-09")
     id = firm.add_trailer_due("A", "Osaka", "Osaka", "2027-04-09")
-    (tokyo, osaka, (mia, mia_id)) =
-      (firm.depot("Tokyo"), firm.depot("Osaka"), invited("mia", :manager))
+    (tokyo, (mia, mia_id)) = (firm.depot("Tokyo"), invited("mia", :manager))
     mia.send(Server.trailers.correct_place(firm.seen("A"), tokyo))
     _ = mia.send(editing(firm, "A", it => { it.home = tokyo }))
     firm.manager.send(Server.people.set_disabled(mia_id, true))
-    firm.manager.send(Server.depots.close(Seen.of(Depot { id: osaka, name: "Osaka" })))
+    firm.manager.send(firm.closing("Osaka"))
     _ = firm.manager.send(Server.depots.rename(tokyo, Edit.of("Tokyo", "Edo")))
 
     logged = firm.manager.send(Server.changes.of_trailer(id))

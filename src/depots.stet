@@ -8,11 +8,15 @@ import ./state { State }
 
 pub type DepotName = records.DepotName
 
-pub data Depot { key id: Text, name: DepotName }
+// Closing a depot that `is_between` two others shortens the road, so that's part of what was seen.
+pub data Depot { key id: Text, name: DepotName, is_between: Bool }
 
 pub data CountedDepot { depot: Depot, based: Int, standing: Int }
 
-pub fn shown(db: State, id: Str) -> Depot { Depot { id, name: db.depot_name(id) } }
+pub fn shown(db: State, id: Str) -> Depot {
+  is_at_an_end = db.highway.first() == id or db.highway.last() == id
+  Depot { id, name: db.depot_name(id), is_between: not is_at_an_end }
+}
 
 export query list(_: User, db: State) -> List<Depot> { db.highway.map(id => shown(db, id)) }
 

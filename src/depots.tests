@@ -94,15 +94,12 @@ test "no closing shortens a trip unless its question said so, even on a screen t
   })
 }
 
-fn closing(firm: Company, name: DepotName) -> calls.ExportCall<()> {
-  Server.depots.close(Seen.of(Depot { id: firm.depot(name), name }))
-}
-
 test "a depot that was renamed, if only in its capitals, isn't closed from a screen that's behind" {
   play(() => {
     firm = company()
+    closing = firm.closing("Osaka")
     _ = firm.manager.send(Server.depots.rename(firm.depot("Osaka"), Edit.of("Osaka", "OSAKA")))
-    expect firm.manager.send(closing(firm, "Osaka")) fails e and e.code == "changed_elsewhere"
+    expect firm.manager.send(closing) fails e and e.code == "changed_elsewhere"
   })
 }
 
@@ -113,7 +110,7 @@ test "closing a depot keeps its name in the log, frees that name, and leaves oth
     firm.add_trailer("T-1", "Tokyo", "Osaka", 20)
     ann.send(firm.load("T-1", "Nagoya"))
     ann.send(Server.runs.end(firm.run_of("T-1"), :canceled))
-    firm.manager.send(closing(firm, "Nagoya"))
+    firm.manager.send(firm.closing("Nagoya"))
     expect ann.send(Server.run_log.page(none, none)).runs.map(it => it.to) == ["Nagoya"]
     expect ann.send(Server.account.me()).desk == firm.depot("Tokyo")
     expect firm.manager.send(Server.depots.add("Nagoya")) != firm.depot("Nagoya")
@@ -124,7 +121,7 @@ test "nothing can be put at a depot that has closed" {
   play(() => {
     (firm, (_, ann_id)) = (company(), invited("ann"))
     firm.add_trailer("T-1", "Tokyo", "Osaka", 20)
-    firm.manager.send(closing(firm, "Nagoya"))
+    firm.manager.send(firm.closing("Nagoya"))
     (nagoya, tokyo) = (firm.depot("Nagoya"), firm.depot("Tokyo"))
     for (home, at) in [(nagoya, tokyo), (tokyo, nagoya)] {
       adding = Server.trailers.add(Details { number: "T-2", home, inspection: march(20) }, at)

@@ -69,7 +69,7 @@ test "a manager says where someone works, and closing that depot leaves them wit
     office.type("Depot of ann@example.com", "None (only looks)")
     expect ann.send(Server.account.me()).desk is none
     office.type("Depot of ann@example.com", "Osaka")
-    osaka = Depot { id: firm.depot("Osaka"), name: "Osaka" }
+    osaka = Depot { id: firm.depot("Osaka"), name: "Osaka", is_between: true }
     expect ann.send(Server.account.me()).desk == osaka.id
     firm.manager.send(Server.depots.close(Seen.of(osaka)))
     expect ann.send(Server.account.me()).desk is none

@@ -1,7 +1,6 @@
 // These call the server directly, as anyone could. board.tests goes through the page.
 import tasks
 import server/scenarios { anonymous, kill, start, wait }
-import ./depots { Depot }
 import ./main { play }
 import ./people { invited }
 import ./scene { company }
@@ -108,7 +107,7 @@ test "a load and a manager's change that rules it out never both go through" {
     rival = each(
       Server.trailers.remove(firm.seen("T-1")),
       Server.trailers.correct_place(firm.seen("T-1"), firm.depot("Osaka")),
-      Server.depots.close(Seen.of(Depot { id: firm.depot("Nagoya"), name: "Nagoya" })),
+      firm.closing("Nagoya"),
     )
     both = [firm.load("T-1", "Nagoya"), rival]
     replies = simulate(only: [], () => tasks.map_index(2, i => callers[i].post_call(both[i])))
@@ -153,7 +152,7 @@ test "neither end of a run can close" {
     firm.add_trailer("T-1", "Tokyo", "Osaka", 20)
     firm.dispatcher("ann", "Tokyo").send(firm.load("T-1", "Nagoya"))
     name = each("Tokyo", "Nagoya")
-    closing = Server.depots.close(Seen.of(Depot { id: firm.depot(name), name }))
+    closing = firm.closing(name)
     expect firm.manager.send(closing) fails e and e.kind is :invalid
   })
 }

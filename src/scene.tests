@@ -52,6 +52,12 @@ pub fn Company.outlook(self, number: Str) -> Outlook {
 
 pub fn Company.seen(self, number: Str) -> Seen<Trailer> { Seen.of(@outlook(number).trailer) }
 
+// As the depot is listed now.
+pub fn Company.closing(self, name: Str) -> ExportCall<()> {
+  listed = @manager.send(Server.depots.list()).first_where(it => it.id == @depot(name))
+  Server.depots.close(Seen.of(listed else panic("it has closed")))
+}
+
 pub fn Company.dispatcher(self, name: Str, at: Str) -> TestClient {
   (client, id) = invited(name)
   @manager.send(Server.people.set_desk(id, @depot(at)))

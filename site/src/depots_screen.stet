@@ -55,7 +55,13 @@ view DepotRow(depot: Depot, based: Int, standing: Int) {
   action close() {
     skip if running
 
-    detail = "It leaves the highway, and anyone who works there will have no depot."
+    var detail = "It leaves the highway, and anyone who works there will have no depot."
+    if depot.is_between {
+      detail.add(
+        " Trips past it will count a day shorter, so trailers may drop off the special trips."
+      )
+    }
+
     if await dialog.confirm(
       "Close {depot.name}?",
       detail,
