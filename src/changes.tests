@@ -145,5 +145,7 @@ test "a long list of changes goes on over the page" with test_tabs {
       == List<Text>.filled_by(25, i => "Number: {26 - i} → {27 - i}")
     tab.click("Next page")
     expect tab.texts(css(".differences")) == ["Number: 1 → 2", "Number: 0 → 1"]
+    tab.type("Rows per page", "50")
+    expect tab.count(css(".differences")) == 27 and tab.is_visible("Rows per page")
   })
 }

@@ -9,6 +9,8 @@ data Row { position: Int }
 
 Row is fields.Fields
 
+const usual_page_size = data_table.Query {}.page_size
+
 pub view ChangeTable(logged: List<LoggedChange>) {
   live columns = ["When", "What", "From and to"].map(name => {
     column(
@@ -31,7 +33,7 @@ pub view ChangeTable(logged: List<LoggedChange>) {
         if logged.get(row.position) is some(change) { <ChangeCell change={change} field={field}/> }
       }
     </data_table.Table>
-    if @table.page_count > 1 {
+    if logged.size > usual_page_size {
       <data_table.Footer table={@table} label="Pages of changes"/>
     }
   </div>
