@@ -41,7 +41,7 @@ Trailers and runs:
 - The log shows each depot's name and each trailer's number as they are now. Once a trailer has been removed, it shows the number that it left under.
 - A trailer's own page lists its edits, corrections and inspections, newest first, with the time in Japan. Depots and people have the names that they have now, as in the log.
 - One save makes one entry, and no reason is asked for. A refused save makes none, and nor does an edit or a correction that changes nothing, adding a trailer, or a run. An inspection always makes one, which is marked as an inspection even if the next date stays the same.
-- A trailer that was saved before entries were kept starts with none. A removed trailer's entries stay saved, but no screen shows them.
+- A trailer that was saved before entries were kept starts with none. A removed trailer's entries stay saved, but no screen shows them, and one that's added again under its number starts with none.
 - Canceling a run puts its trailer back where it left from.
 - A fleet manager records an inspection, and gives the next date, which has to be after today. Any other date that's entered may be in the past, and the trailer then shows as late.
 - No two trailers share a number, and no two depots on the highway share a name, whatever their capitals, character widths, kinds of dash, runs of spaces or invisible characters. In a trailer's number, spaces of any kind, line breaks included, don't count at all, though it still shows as it was typed. So "T 1" is "T1", but "Shin Fuji" and "ShinFuji" are two depots.

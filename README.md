@@ -1,6 +1,6 @@
 # Trailers Heading Home
 
-A trailer board for the relay depots along one highway. A dispatcher picks where a load is going, and the board ranks the trailers in the yard, so that each drifts home in time for its inspection. It also lists those that now need a special trip. A fleet manager lists the depots and the trailers, and invites the dispatchers. NOTES.md has the rules, and the open questions.
+A trailer board for the relay depots along one highway. A dispatcher picks where a load is going, and the board ranks the trailers in the yard, so that each drifts home in time for its inspection. It also lists those that now need a special trip. A fleet manager lists the depots and the trailers, and invites the dispatchers. Each trailer's page lists its edits, corrections and inspections. NOTES.md has the rules.
 
     ADMIN_EMAIL=you@example.com ADMIN_PASSWORD=… stet run --watch
 
@@ -9,7 +9,7 @@ Open http://127.0.0.1:8081 and sign in, as the first fleet manager. To look arou
 ## What's proved
 Of what the server sends, from the saved rows (src/board.stet, src/trailers.stet and src/planning.stet):
 - A board never suggests a trailer that the run would leave too few days to get home. It suggests every other trailer that stands in its yard, once, and no others. The rest of the yard is held back.
-- The suggestions come in just the order that NOTES.md gives, ties included. So a trailer that the run would leave newly in need of a special trip never ranks above one that it wouldn't.
+- The suggestions come in just the order that NOTES.md gives, and a trailer's number only settles the last tie. Which of two numbers comes first is only tested. A trailer that the run would leave newly in need of a special trip never ranks above one that it wouldn't.
 - A board's yard has every trailer that stands there, the fleet's list has every trailer, and neither has any other. Each has the right days from home and days to spare, on the road too, and is marked as needing a special trip just when it's away and couldn't wait a day.
 - "Today" is the date in Japan, for any clock from 1970 to the year 9800 (src/calendar.stet).
 
@@ -23,6 +23,8 @@ Of every change that the server can save (src/state.stet and src/valid_state.ste
 - A run ends once, and is never otherwise changed or removed. Only its destination records its arrival, and only its origin cancels it.
 - A trailer moves only by a run, or by a fleet manager's correction while it's standing. None is added or removed on the road.
 - An inspection is recorded only while the trailer stands at home, under today's date, and with a later one for the next. A fleet manager can still edit the next date at any time.
+- No listed trailer's number, home or inspection date changes, and its place is never corrected, without a new entry. That has the true person and time, and the old and new values of all that the save did to the trailer.
+- One save makes one entry for a trailer at most, and none for an edit or a correction that changes nothing. No entry is ever changed or removed.
 - Every trailer's home and yard, both ends of every open run, and everyone's desk are on the highway. A closed depot keeps its name.
 - Only a fleet manager changes the depots, who works where, or the list of trailers and their numbers, homes and dates.
 
@@ -30,6 +32,7 @@ A release checks the rows that it starts with, and won't start if they have a tr
 
 That valid work is accepted (src/runs.stet and src/trailers.stet):
 - A load, a special trip, an arrival, a cancellation or an inspection is refused only if NOTES.md rules it out, a note is over 200 characters, or the trailer has changed since it was shown. Otherwise it's recorded as it was asked for. That the checks on every save then let it through is only tested.
+- An inspection always makes an entry that's marked as one, and an edit's entry is marked as an edit.
 - Ending a run never reaches one of this program's panics. For the other calls and the queries, the proofs only cover calls that don't panic, and it's only tested that they don't.
 
 The proofs take Stet's store, its sign-in and the machine's clock on trust.
@@ -40,8 +43,10 @@ The proofs take Stet's store, its sign-in and the machine's clock on trust.
 
 ## What's only tested
 - Who can see what, and who can invite people. Everyone who's invited shares one board, so no table is private. Email addresses are for managers only: src/access.tests changes one, and fails if anyone else is sent anything different.
-- Which numbers and names count as the same (src/spelling.stet), and which text counts as blank. The claims use the code's own test for each, and prove only that a reason made of spaces is blank.
+- Which numbers and names count as the same (src/spelling.stet), the order of numbers, and which text counts as blank. The claims use the code's own test for each, and prove only that a reason made of spaces is blank.
 - A board's other figures and lists, such as the days to spare after a run, the order of the trailers that aren't suggested, and the runs coming in. src/model.tests compares those with a plain model, over weeks of random work.
+- That a trailer's page lists its saved entries, newest first and under the right names. The plain model keeps entries too.
+- That a date in another year shows its year, and that closing a depot between two others gives a warning.
 - That a fleet manager's other changes are accepted and do what was asked, and that the sample only goes on an empty highway.
 - The screens, and what happens with stale screens, two people at once, lost replies, midnight and crashes.
 
@@ -50,9 +55,11 @@ The gate is `stet prove --thorough`, and then `stet test --thorough --scripts`.
 ## The code
 src/ is the server. Start with planning.stet, and then records.stet, state.stet and access.stet. reckoning.stet says what the claims mean in terms of the saved rows. The page starts in site/src/app.stet.
 
-The page uses Stet's look, data_table, sortable, dialog, menus, toasts and tooltips. The ranking is a plain list and not a data_table, since its order is the advice, and mustn't be sorted away. Depots are picked from a plain select and not a combobox, since one highway has few.
+The page uses Stet's look, data_table, sortable, dialog, menus, toasts and tooltips. The ranking is a plain list and not a data_table, since its order is the advice, and mustn't be sorted away. Depots are picked from a plain select and not a combobox, since one highway has few. A trailer's changes are rows of a data_table and not a diff_view, which is for documents and code. Numbers aren't sorted by extra/text_order, which would also reorder accents and punctuation.
 
 ## Putting it online
+Once a trailer's change has been saved, a release from before entries were kept won't start on the data, since it would lose them.
+
 Stet's pages are experimental, and `stet doc KNOWN.pages` lists their known bugs.
 
 For a hosting service, run `stet release --verify --target x86_64-linux-gnu` and then `stet deploy docker`, which adds a Dockerfile and out/backup. Ship everything in out/, and give it these settings. `stet doc DEPLOY BACKUPS` has the rest.
