@@ -1,19 +1,20 @@
 # Notes
 
 ## Open questions
-None.
+- A load's planned trailer may be in the yard now, but be planned to leave and come back first. Does that count as "in the yard"? For now the board says both: that it's there, and where it will come back from.
 
 ## Rules that always hold
 Who may do what:
-- Only people whom a fleet manager has invited can see anything. They all see every depot, trailer and run, and each trailer's changes.
+- Only people whom a fleet manager has invited can see anything. They all see every depot, trailer, run and waiting load, and each trailer's changes.
 - Only fleet managers see email addresses, invite people, and say who works at which depot.
 - Only fleet managers list the depots, add or remove a trailer, or change its number, home or inspection date.
 - A dispatcher can send only a trailer that's standing at their own depot. That goes for a fleet manager too, who has to take a depot's desk first.
 - Only the depot that a run is going to can record its arrival, and only the one that sent it can cancel it.
+- Only a dispatcher at the depot that a load leaves from can book it, cancel it or send it.
 
 Trailers and runs:
 - A trailer is never suggested if the run would leave it too few days to get home, at one depot a day. So one that's already late is never suggested, even toward home.
-- No load leaves on such a trailer unless the dispatcher has said why.
+- No load or empty run leaves on such a trailer unless the dispatcher has said why.
 - A trailer's number only ever settles a tie in the ranking. It has no bearing on which trailers are suggested.
 - A trailer is never on two runs at once.
 - A run goes to another depot, and is expected a day later for each depot along the way.
@@ -23,7 +24,12 @@ Trailers and runs:
 - No trailer's number, home or inspection date changes, and its place is never corrected, without an entry that truly says who, when, from what and to what.
 - An entry is never changed or removed.
 - A run ends once. Nothing else about it is ever changed, and it's never removed from the log.
-- Every trailer's home, the depot where it stands, and both ends of its run are on the highway.
+- Every trailer's home, the depot where it stands, and both ends of its run are on the highway. So are both ends of a waiting load.
+
+Booked loads:
+- A booked load is never lost or sent twice. It's waiting, or canceled, or has just one run that wasn't canceled.
+- The plan never leaves a trailer too few days to get home, and never sends one from a depot where it wouldn't be by then.
+- Bookings change no ranking, and no list of special trips.
 
 ## Other rules
 - Days change at midnight in Japan, and every day is a driving day.
@@ -36,6 +42,7 @@ Trailers and runs:
 - Wherever trailers are in order of number, the fleet's list included, a run of the digits 0 to 9 counts by its value, however long it is, so T-2 comes before T-10. Spaces are dropped first, so "1 0" is ten. The rest is compared as text, by Unicode's codes, without regard to capitals or widths. Two numbers that differ only in leading zeros go in their order as text, so T-02 comes before T-2.
 - A trailer on the road is reckoned from the depot that it's going to, and from the day that it's expected, or today if that has passed.
 - A special trip is an empty run straight home. Any trailer that's away from home may be sent on one, from its own page.
+- A dispatcher may send any trailer in their yard empty to another depot, planned or not, under a load's rules. The log marks it as an empty run, and not as a special trip, even if it goes home.
 - A trailer with three days to spare or fewer is marked as urgent, or as due soon if it's home or on its way there.
 - An arrival can't be undone, so the page asks first if it's early.
 - The log shows each depot's name and each trailer's number as they are now. Once a trailer has been removed, it shows the number that it left under.
@@ -46,7 +53,26 @@ Trailers and runs:
 - A fleet manager records an inspection, and gives the next date, which has to be after today. Any other date that's entered may be in the past, and the trailer then shows as late.
 - No two trailers share a number, and no two depots on the highway share a name, whatever their capitals, character widths, kinds of dash, runs of spaces or invisible characters. In a trailer's number, spaces of any kind, line breaks included, don't count at all, though it still shows as it was typed. So "T 1" is "T1", but "Shin Fuji" and "ShinFuji" are two depots.
 - A number, a name or a reason is refused if nothing of it would show.
-- A trailer can't be removed while it's on the road. A depot can't be closed while a trailer or a run needs it. Closing one leaves its dispatchers with no depot, and the log keeps its name.
+- A trailer can't be removed while it's on the road. A depot can't be closed while a trailer or a run needs it, or while a load waits to go from or to it. Closing one leaves its dispatchers with no depot, and the log keeps its name.
 - Closing a depot that lies between two others makes trips past it count a day shorter, so trailers may drop off the special trips. The question before closing it says so. If a colleague's change has since moved it to or from an end of the highway, nothing is closed, and the manager can press again.
 - A person works at one depot at most. With none, they can only look.
 - A fleet manager can load a sample fleet, but only while there are no depots.
+
+Booking and sending:
+- A load is booked to another depot, for any day from today to 14 days ahead, with an optional note of up to 200 characters. A booking can't be edited, and one that's canceled stays so, and isn't shown.
+- Waiting loads go in order of day, and then of booking. One whose day has passed stays, marked overdue, and is planned for today, ahead of today's own.
+- A booked load can be sent on its day or later, on any trailer in the yard, under that day's rules. The planned trailer is offered first if it's there, and the rest follow in the ranking's order. Loads can still be sent unbooked, which leaves every booking waiting.
+- The run takes the load's destination and note, and the load stops waiting. Canceling that run makes it wait again, in its old place. A load that has left can't be canceled unless its run is canceled first.
+
+The plan:
+- It covers the whole highway, as things stand now. It's advice, and reserves nothing. It assumes no inspections or special trips.
+- A trailer is free today where it stands, or else where its run ends, on the expected day, or today if that has passed. One that gets a load is next free at that load's destination, on the day it would arrive.
+- For each day in turn:
+  1. Each of that day's loads, in order, gets the trailer that its board would suggest first on that day, of those free at its depot by then.
+  2. Then each that has none, in order, gets the nearest trailer that's free elsewhere in time to come empty by that day, at a depot a day, and that the board would then suggest. Between equally near ones, that day's ranking at the load's depot decides.
+  3. A load that still has none shows "No trailer".
+- A board lists its waiting loads, each with its day, destination, note and planned trailer. Unless that trailer is in the yard, it says where it's coming from, which is the start of the run, planned or under way, that brings it to this depot.
+- A board lists the empty runs that the plan wants from its depot, with the last day to leave. The highway lists them all, and every load with no trailer, even while there are no trailers. Each list is soonest first, and empty runs that tie go in the order of their loads.
+- A planned empty run is offered for sending only when its trailer is in the yard and has no earlier planned run. The highway offers it to that depot's dispatchers too.
+- In a ranking or among the special trips, a trailer shows its next planned run, loaded or empty.
+- With 3,000 trailers and 1,000 waiting loads, a board's reply takes under a second.
