@@ -33,6 +33,7 @@
 a.plate:hover { border-color: var(--sign); background: var(--sign); color: #fff }
 
 .grow { flex: 1; min-width: 0 }
+.new-part { margin-top: 2.5rem }
 .depot-name { min-width: 8rem }
 
 .with-aside { display: grid; grid-template-columns: minmax(0, 1fr) 21rem; align-items: start; gap: 1.25rem }

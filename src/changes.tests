@@ -149,3 +149,16 @@ test "a long list of changes goes on over the page" with test_tabs {
     expect tab.count(css(".differences")) == 27 and tab.is_visible("Rows per page")
   })
 }
+
+test "the changes' heading has room above it, on a phone too" with test_tabs {
+  play(() => {
+    firm = small_company("2027-01-09")
+    id = firm.add_trailer_due("A", "Tokyo", "Tokyo", "2027-04-09")
+    tab = firm.manager.open_tab("/fleet/{id}")
+    for width in [1280, 390] {
+      tab.resize(width, 800)
+      facts = tab.bounding_box(css(".stats"))
+      expect tab.bounding_box(css("h2", text: "Its changes")).y - facts.y - facts.height >= 32.0
+    }
+  })
+}

@@ -41,7 +41,7 @@ view TrailerScreen(id: Text, before: Text? = none) at "/fleet/{id}" in Shell {
       <p class="alert danger">"It needs a special trip to {@it.home.name}."</p>
     }
     <Facts it={@it}/>
-    <hgroup><h2>"Its changes"</h2><p>"Newest first, in Japan time."</p></hgroup>
+    <hgroup class="new-part"><h2>"Its changes"</h2><p>"Newest first, in Japan time."</p></hgroup>
     <ChangeTable logged={@logged}/>
     <h2>"Its runs"</h2>
     <RunTable runs={@history.runs} today={@today}/>
