@@ -131,7 +131,11 @@ fn use_every_route(name: Str, manager: TestClient) {
   seen = Seen.of(outlook.Trailer { id, details, place: :standing(away) })
   firm = Company { manager, depots: Map() }
   manager.send(Server.people.set_desk(manager.send(Server.account.me()).id, away))
-  for departure in [Server.runs.send_load(seen, home), Server.runs.send_home(seen)] {
+  for departure in [
+    Server.runs.send_load(seen, home),
+    Server.runs.send_empty(seen, home),
+    Server.runs.send_home(seen),
+  ] {
     manager.send(departure)
     manager.send(Server.runs.end(firm.run_of(name), :canceled))
   }

@@ -157,6 +157,32 @@ test "a trailer that isn't suggested goes only with a reason" with test_tabs {
   })
 }
 
+test "any trailer can go empty under a load's rules, and even one that goes home is no special trip"
+    with test_tabs {
+  play(() => {
+    tab = busy_nagoya().board_of("ann", "Nagoya")
+    tab.click("To Osaka")
+    tab.click("Send B")
+    tab.type("What's the load? (optional)", "Typed by mistake")
+    tab.click("Send it empty")
+    tab.click("Record departure")
+    expect tab.texts(css(".outbound li")) == ["B Expected tomorrow Nagoya → Osaka Empty run Cancel"]
+
+    tab.click("Send E anyway")
+    tab.click("Send it empty")
+    tab.type("Why does it have to go?", " ")
+    tab.click("Record departure")
+    expect tab.has_text(css("dialog"), "This run would leave E too few days to get home.")
+    tab.type("Why does it have to go?", "Osaka is bare")
+    tab.click("Record departure")
+    tab.click("Log")
+    expect tab.texts(css("tbody tr:has(.plate)")) == [
+      "E Nagoya → Osaka Empty run Not suggested: Osaka is bare Mar 1, 6:00 PM Sent by ann Expected tomorrow",
+      "B Nagoya → Osaka Empty run Mar 1, 6:00 PM Sent by ann Expected tomorrow",
+    ]
+  })
+}
+
 test "the second of two colleagues to send a trailer is told where it went" with test_tabs {
   play(() => {
     firm = busy_nagoya()

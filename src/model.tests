@@ -107,6 +107,7 @@ fn Model.compare_board(self, firm: Company, depot: Str, to: Str) {
 
 type Step =
   | load
+  | empty_run
   | special_trip
   | arrival
   | cancellation
@@ -160,11 +161,17 @@ fn Model.take_turn(edit self, firm: Company, ann: TestClient, turn: Turn) {
   (seen, depot) = (firm.seen(it.number), firm.depot(turn.depot))
   may_send = it.trip is none and it.at == turn.desk
   match turn.step {
-    :load => {
+    :load | :empty_run => {
       is_allowed =
         may_send and turn.depot != it.at and (turn.has_reason or @spare(it, turn.depot) >= 0)
       reason = if turn.has_reason { "Rush" } else { "" }
-      expect is_accepted(ann, firm.load(it.number, turn.depot, reason: reason)) == is_allowed
+      call = if turn.step is :load {
+        firm.load(it.number, turn.depot, reason: reason)
+      } else {
+        firm.empty_run(it.number, turn.depot, reason: reason)
+      }
+
+      expect is_accepted(ann, call) == is_allowed
       if is_allowed {
         it.trip = Trip { to: turn.depot, expected: @today + @drive(it.at, turn.depot) }
       }

@@ -13,19 +13,20 @@ pub fn leaves_own_depot(before: State, user_id: Str, departure: Departure) -> Bo
     and before.trailers.get(departure.trailer)?.place == some(:standing(departure.from))
 }
 
-// A load has to leave its trailer time to get home, unless there's a reason, and a special trip has
-// to go there.
+// A load or an empty run has to leave its trailer time to get home, unless there's a reason, and a
+// special trip has to go there.
 pub fn respects_inspection(before: State, now: Moment, departure: Departure) -> Bool {
   details = before.trailers.get(departure.trailer)?.details else return false
   match departure.purpose {
-    :load => {
+    :load | :empty_run => {
       from = before.highway.find(departure.from) else return false
       to = before.highway.find(departure.to) else return false
       home = before.highway.find(details.home) else return false
       days_left = time.days_between(calendar.day_of(now), details.inspection)
       (to - from).abs() + (home - to).abs() <= days_left
     }
-    :load_against_advice(reason) => not spelling.is_invisible(reason)
+    :load_against_advice(reason) | :empty_run_against_advice(reason) =>
+      not spelling.is_invisible(reason)
     :special_trip => departure.to == details.home
   }
 }

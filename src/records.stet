@@ -33,6 +33,8 @@ pub type Purpose =
   | load
   | load_against_advice(reason: Note)  // The run leaves its trailer too few days to get home.
   | special_trip
+  | empty_run
+  | empty_run_against_advice(reason: Note)
 
 pub type Outcome = arrived | canceled
 

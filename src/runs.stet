@@ -25,11 +25,7 @@ export mutation send_load(
   spec is_in_time_today =
     reckoning.has_time_for(old db, calendar.day_of(old tx.now), seen.value.id, to)
   claim if (old db).is_valid() {
-    succeeds
-      == (may_send(old db, old tx.user_id, seen.value)
-        and old db.highway.has(to)
-        and seen.value.place != :standing(to)
-        and (is_in_time_today or not spelling.is_invisible(reason)))
+    succeeds == may_send_to(old db, old tx.user_id, old tx.now, seen.value, to, reason)
   }
 
   claim if succeeds {
@@ -42,6 +38,48 @@ export mutation send_load(
     )
   }
 
+  (saved, from, is_in_time) = check_run(db, tx, seen, to, reason)
+  purpose: Purpose = if is_in_time { :load } else { :load_against_advice(reason) }
+  depart(edit db, edit tx, seen.value.id, saved, from, to, purpose, cargo)
+}
+
+// A load's rules apply, whether or not the plan wants this run.
+export mutation send_empty(
+  edit db: State,
+  edit tx: Tx,
+  seen: Seen<Trailer>,
+  to: Text,
+  reason: Note = "",
+) {
+  spec is_in_time_today =
+    reckoning.has_time_for(old db, calendar.day_of(old tx.now), seen.value.id, to)
+  claim if (old db).is_valid() {
+    succeeds == may_send_to(old db, old tx.user_id, old tx.now, seen.value, to, reason)
+  }
+
+  claim if succeeds {
+    has_left(
+      db,
+      seen.value.id,
+      to,
+      if is_in_time_today { :empty_run } else { :empty_run_against_advice(reason) },
+      "",
+    )
+  }
+
+  (saved, from, is_in_time) = check_run(db, tx, seen, to, reason)
+  purpose: Purpose = if is_in_time { :empty_run } else { :empty_run_against_advice(reason) }
+  depart(edit db, edit tx, seen.value.id, saved, from, to, purpose, "")
+}
+
+// Returns the trailer, the depot where it stands, and whether the run leaves it time to get home.
+inline fn check_run(
+  db: State,
+  tx: Tx,
+  seen: Seen<Trailer>,
+  to: Str,
+  reason: Str,
+) -> (records.Trailer, Text, Bool) {
   id = seen.value.id
   (saved, from) = access.trailer_to_send(db, tx.user_id, id)
   seen.check_unchanged(outlook.shown(id, saved))
@@ -55,8 +93,7 @@ export mutation send_load(
     )
   }
 
-  purpose: Purpose = if is_in_time { :load } else { :load_against_advice(reason) }
-  depart(edit db, edit tx, id, saved, from, to, purpose, cargo)
+  (saved, from, is_in_time)
 }
 
 export mutation send_home(edit db: State, edit tx: Tx, seen: Seen<Trailer>) {
@@ -136,6 +173,21 @@ spec fn may_send(db: State, user_id: Str, seen: Trailer) -> Bool {
     and saved.place == seen.place
     and saved.place is :standing(yard)
     and db.desks.row(user_id) == yard
+}
+
+spec fn may_send_to(
+  db: State,
+  user_id: Str,
+  now: Moment,
+  seen: Trailer,
+  to: Str,
+  reason: Str,
+) -> Bool {
+  may_send(db, user_id, seen)
+    and db.highway.has(to)
+    and seen.place != :standing(to)
+    and (reckoning.has_time_for(db, calendar.day_of(now), seen.id, to)
+      or not spelling.is_invisible(reason))
 }
 
 spec fn has_left(db: State, id: Str, to: Str, purpose: Purpose, cargo: Str) -> Bool {

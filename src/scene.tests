@@ -68,6 +68,10 @@ pub fn Company.load(self, number: Str, to: Str, reason: Str = "") -> ExportCall<
   Server.runs.send_load(@seen(number), @depot(to), "", reason)
 }
 
+pub fn Company.empty_run(self, number: Str, to: Str, reason: Str = "") -> ExportCall<()> {
+  Server.runs.send_empty(@seen(number), @depot(to), reason)
+}
+
 pub fn Company.run_of(self, number: Str) -> Text {
   :on_run(id) = @outlook(number).trailer.place else panic("it isn't on the road")
   id

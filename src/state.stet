@@ -139,7 +139,7 @@ pub State is saved_state.Stored {
       run => run.departure,
       departure => policy.respects_inspection(before, tx.now, departure),
     )
-    kept_in_time = tx.keeps_rule("no load makes a trailer late without a reason", in_time)
+    kept_in_time = tx.keeps_rule("no run makes a trailer late without a reason", in_time)
     proved require kept_in_time
 
     on_schedule = runs.all_new_values(

@@ -150,7 +150,7 @@ test "a dispatcher sends only what stands at their depot" {
     == rule
 }
 
-test "no load makes a trailer late without a reason" {
+test "no run makes a trailer late without a reason" {
   purpose: Purpose = each(
     :load,
     :special_trip,
@@ -158,11 +158,14 @@ test "no load makes a trailer late without a reason" {
     :load_against_advice("\u{3000}\u{FEFF}"),
     :load_against_advice("\u{200E}\u{3164}"),
     :load_against_advice("Rush"),
+    :empty_run,
+    :empty_run_against_advice(" "),
+    :empty_run_against_advice("Rush"),
   )
   broken =
     broken_by("ann", db => force_run(edit db, "2", "parked", "ann", "osaka", purpose: purpose))
-  has_reason = purpose == :load_against_advice("Rush")
-  expect broken == if has_reason { "" } else { "no load makes a trailer late without a reason" }
+  has_reason = purpose is :load_against_advice("Rush") | :empty_run_against_advice("Rush")
+  expect broken == if has_reason { "" } else { "no run makes a trailer late without a reason" }
 }
 
 // Ann sends the parked trailer to Nagoya, and the run is saved with a slip in it.

@@ -97,7 +97,10 @@ view Destinations(board: Board, on.pick: Text) {
 }
 
 view Yard(trailers: List<Outlook>, today: Date, stops: Int) {
-  <hgroup><h3>"In the yard"</h3><p>"Pick a depot above to see which of these to send."</p></hgroup>
+  <hgroup>
+    <h3>"In the yard"</h3>
+    <p>"Pick a depot above to see which of these to send, loaded or empty."</p>
+  </hgroup>
   <ul class="trailers yard">
     for it in trailers key it.trailer.id {
       <li>

@@ -80,7 +80,7 @@ pub view RunPlate(run: LoggedRun) {
 view Carrying(run: LoggedRun) {
   <div class="words">
     <span>{cargo_words(run)}</span>
-    if run.purpose is :load_against_advice(reason) {
+    if run.purpose is :load_against_advice(reason) | :empty_run_against_advice(reason) {
       <span class="danger">"Not suggested: {reason}"</span>
     }
   </div>
@@ -97,6 +97,7 @@ view Stamped(stamp: Stamp, today: Date, verb: Str, ...span) {
 
 pub fn cargo_words(run: LoggedRun) -> Text {
   if run.purpose is :special_trip { return "Special trip, empty" }
+  if run.purpose is :empty_run | :empty_run_against_advice(_) { return "Empty run" }
   if run.cargo.is_blank() { "A load" } else { run.cargo }
 }
 

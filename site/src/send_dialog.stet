@@ -1,4 +1,4 @@
-// Recording that a load has left.
+// Recording that a trailer has left, with a load or empty.
 import calls
 import time { Date }
 import widgets/dialog { Dialog }
@@ -27,12 +27,18 @@ pub fn Load.latest_choice(self, ranking: Ranking?) -> Choice {
 pub view SendDialog(choice: Choice, to: Stop, today: Date, on.close) {
   live decision = calls.deciding_on(choice.now.trailer)
   live number = choice.now.trailer.details.number
+  var is_empty = false
 
   <Dialog aria-label="Departure" on.close={on.close()}>
     <form
       data-never-store=""
       on.submit={
-        await Server.runs.send_load(@decision.seen, to.id, form)
+        if @is_empty {
+          await Server.runs.send_empty(@decision.seen, to.id, form)
+        } else {
+          await Server.runs.send_load(@decision.seen, to.id, form)
+        }
+
         toasts.show("{@number} is on its way to {to.name}.", kind: :success)
         on.close()
       }
@@ -41,7 +47,10 @@ pub view SendDialog(choice: Choice, to: Stop, today: Date, on.close) {
       <p class="alert" class.danger={choice.effect is :last_resort | :too_late}>
         "{effect_words(choice)}. {spare_words(choice.spare_days)}."
       </p>
-      <Field label="What's the load? (optional)" name="cargo" autocomplete="off"/>
+      <label><input type="checkbox" checked={edit @is_empty}/> "Send it empty"</label>
+      if not @is_empty {
+        <Field label="What's the load? (optional)" name="cargo" autocomplete="off"/>
+      }
       if choice.effect is :too_late {
         <Field label="Why does it have to go?" name="reason" required autocomplete="off"/>
       }
