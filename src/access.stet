@@ -1,7 +1,7 @@
 // Who may do what. Everyone who is signed in may read the whole board, and an export that takes
 // `Staff` is for fleet managers. Mutations get their rows here, and don't test the user themselves.
 import calls
-import ./records { Outcome, Run, Trailer }
+import ./records { Load, Outcome, Run, Trailer }
 import ./state { State }
 
 // Returns an open depot's position along the highway.
@@ -59,6 +59,27 @@ pub inline fn run_to_end(db: State, user_id: Str, id: Str, outcome: Outcome) -> 
     some(:arrived) => fail calls.invalid("{number} has already arrived at {to}.")
     some(:canceled) => fail calls.invalid("{number}'s run to {to} has been canceled.")
     none => (run, yard)
+  }
+}
+
+pub fn check_may_book(db: State, user_id: Str, from: Str) {
+  _ = depot(db, from)
+  if not works_at(db, user_id, from) {
+    fail calls.forbidden("Only a dispatcher at {db.depot_name(from)} can book a load from there.")
+  }
+}
+
+// Returns a load that's still waiting, for the user to cancel or send.
+pub inline fn own_waiting_load(db: State, user_id: Str, id: Str) -> Load {
+  booking = db.bookings.get(id) else fail calls.not_found("There's no such load.")
+  if not works_at(db, user_id, booking.load.from) {
+    from = db.depot_name(booking.load.from)
+    fail calls.forbidden("Only a dispatcher at {from} can cancel or send this load.")
+  }
+
+  match booking.progress {
+    :canceled => fail calls.invalid("That load has been canceled.")
+    :waiting => booking.load
   }
 }
 

@@ -3,6 +3,7 @@ import server/access_test { Customer }
 import server/scenarios { Reply, TestClient, anonymous, checkpoint }
 import server/two_worlds
 import ./account { mailed_code, signed_in }
+import ./bookings
 import ./depots { Depot }
 import ./main { play }
 import ./people { invited }
@@ -94,6 +95,7 @@ const only_for_managers = """
   /_calls/* except {for_visitors} /_calls/account/*
   /_calls/depots/list /_calls/trailers/list /_calls/trailers/one /_calls/calendar/today
   /_calls/runs/* /_calls/board/of_depot /_calls/run_log/page /_calls/changes/of_trailer
+  /_calls/bookings/*
   """
 
 // This is called for each of two users, on one server.
@@ -140,6 +142,7 @@ fn use_every_route(name: Str, manager: TestClient) {
     manager.send(Server.runs.end(firm.run_of(name), :canceled))
   }
 
+  manager.send(Server.bookings.cancel(manager.send(Server.bookings.book(away, home, march(2)))))
   manager.send(Server.trailers.correct_place(seen, home))
   manager.send(Server.trailers.record_inspection(firm.seen(name), march(30)))
 }

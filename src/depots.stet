@@ -57,6 +57,10 @@ export mutation close(_: Staff, edit db: State, seen: Seen<Depot>) {
   id = seen.value.id
   position = access.depot(db, id)
   seen.check_unchanged(shown(db, id))
+  if db.has_waiting_load(id) {
+    fail calls.invalid("{db.depot_name(id)} can't close while a load waits to go from or to it.")
+  }
+
   if db.is_depot_in_use(id) {
     fail calls.invalid(
       "{db.depot_name(id)} can't close while a trailer is based there, stands there, or is on a run to or from it."

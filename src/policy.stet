@@ -3,7 +3,7 @@
 import time
 import unicode
 import ./calendar
-import ./records { Departure, Details, Entry, Run, Trailer }
+import ./records { Booking, Departure, Details, Entry, Load, Run, Trailer }
 import ./spelling
 import ./state { State }
 
@@ -152,6 +152,17 @@ pub fn is_entered_truly(
   tells_all and entry.by == user_id and entry.at == now and number == before.entries.count_under(id)
 }
 
+// A booking starts out waiting, keeps its load, and stays canceled once it has been.
+pub fn is_kept(old_booking: Booking?, new_booking: Booking?) -> Bool {
+  booking = new_booking else return false
+  earlier = old_booking else return booking.progress is :waiting
+  booking.load == earlier.load and earlier.progress is not :canceled
+}
+
+pub fn is_bookable(now: Moment, load: Load) -> Bool {
+  load.from != load.to and 0 <= time.days_between(calendar.day_of(now), load.day) <= 14
+}
+
 // A trailer has one place, so if each open run is its trailer's place, it can't have two.
 pub fn holds_its_trailer(db: State, run_id: Str) -> Bool {
   run = db.runs.get(run_id) else return true
@@ -172,4 +183,11 @@ pub fn is_on_highway(db: State, new_trailer: Trailer?) -> Bool {
 pub fn has_open_ends(db: State, new_run: Run?) -> Bool {
   run = new_run else return true
   not run.is_open() or (db.highway.has(run.departure.from) and db.highway.has(run.departure.to))
+}
+
+// Or once the load has stopped waiting.
+pub fn waits_on_highway(db: State, new_booking: Booking?) -> Bool {
+  booking = new_booking else return true
+  booking.progress is not :waiting
+    or (db.highway.has(booking.load.from) and db.highway.has(booking.load.to))
 }

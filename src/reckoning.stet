@@ -50,3 +50,9 @@ pub spec fn has_time_for(db: State, today: Date, id: Str, to: Str) -> Bool {
 pub spec fn days_apart(db: State, one: Str, other: Str) -> Int {
   (position(db, one) - position(db, other)).abs()
 }
+
+pub spec fn waits_at_own_depot(db: State, user_id: Str, booking: Str) -> Bool {
+  db.bookings.row(booking) is some(it)
+    and it.progress is :waiting
+    and db.desks.row(user_id) == it.load.from
+}

@@ -55,3 +55,10 @@ pub data Departure {
 pub data Run { departure: Departure, ending: Ending? = none }
 
 pub fn Run.is_open(self) -> Bool { @ending is none }
+
+// What a dispatcher books.
+pub data Load { from: Text, to: Text, day: Date, cargo: Note }
+
+pub type Progress = waiting | canceled
+
+pub data Booking { load: Load, progress: Progress = :waiting }

@@ -4,6 +4,7 @@ import server/http
 import ./account
 import ./account_mail
 import ./board
+import ./bookings
 import ./calendar
 import ./changes
 import ./depots
@@ -26,6 +27,7 @@ pub fn config() -> http.Config {
 pub fn add(edit router: backend.Router) {
   account.add_routes(edit router)
   board.add_routes(edit router)
+  bookings.add_routes(edit router)
   calendar.add_routes(edit router)
   changes.add_routes(edit router)
   depots.add_routes(edit router)

@@ -4,6 +4,7 @@ import test_tabs { BrowserTab }
 import time { Date }
 import server/scenarios { TestClient, move_clock }
 import ./account { signed_in }
+import ./bookings
 import ./depots
 import ./outlook { Outlook, Trailer }
 import ./people { invited }
@@ -28,6 +29,9 @@ pub fn small_company(today: Str) -> Company {
   move_clock(24h * time.days_between(march(1), date(today)))
   company(highway: ["Tokyo", "Nagoya", "Osaka"])
 }
+
+// The highway of the cases about booked loads.
+pub fn four_depots() -> Company { company(highway: ["Tokyo", "Shizuoka", "Nagoya", "Osaka"]) }
 
 pub fn date(text: Str) -> Date { Date.parse(text) else panic("no such day") }
 
@@ -70,6 +74,11 @@ pub fn Company.load(self, number: Str, to: Str, reason: Str = "") -> ExportCall<
 
 pub fn Company.empty_run(self, number: Str, to: Str, reason: Str = "") -> ExportCall<()> {
   Server.runs.send_empty(@seen(number), @depot(to), reason)
+}
+
+// `day` is a day in March.
+pub fn Company.booking(self, from: Str, to: Str, day: Int, cargo: Str = "") -> ExportCall<Text> {
+  Server.bookings.book(@depot(from), @depot(to), march(day), cargo)
 }
 
 pub fn Company.run_of(self, number: Str) -> Text {

@@ -2,11 +2,12 @@
 // synced to a log on disk before the reply is sent.
 part valid_state
 
+import time { Date }
 import server/members
 import server/saved_state { Checks, Tx }
 import server/store
 import ./policy
-import ./records { DepotName, Entry, Run, Trailer, UserName }
+import ./records { Booking, DepotName, Entry, Run, Trailer, UserName }
 import ./roles { Role }
 import ./spelling
 
@@ -25,6 +26,9 @@ pub type State {
 
   // Each trailer's changes, by its id and the number of its entries that came before.
   pub entries: store.Table<(Text, Int), Entry> = store.Table(),
+
+  // In the order that they were booked.
+  pub bookings: store.Table<Text, Booking, store.InMemory, BookingIndexes> = store.Table(),
 }
 
 pub data TrailerIndexes {
@@ -57,11 +61,29 @@ pub RunIndexes is store.Indexes<Text, Run> {
   }
 }
 
+pub data BookingIndexes { waiting_for: store.Index<Date>, waiting_end: store.Index<Text> }
+
+pub BookingIndexes is store.Indexes<Text, Booking> {
+  fn add_keys(edit self, _id: Text, booking: Booking) {
+    if booking.progress is :waiting {
+      @waiting_for.add(booking.load.day)
+      @waiting_end.add(booking.load.from)
+      @waiting_end.add(booking.load.to)
+    }
+  }
+}
+
+// Whether a load waits to go from or to this depot.
+pub fn State.has_waiting_load(self, id: Str) -> Bool {
+  @bookings.count_by(it => it.waiting_end, id) > 0
+}
+
 pub fn State.is_depot_in_use(self, id: Str) -> Bool {
   @trailers.count_by(it => it.home, id) > 0
     or @trailers.count_by(it => it.yard, id) > 0
     or @runs.count_by(it => it.open_from, id) > 0
     or @runs.count_by(it => it.open_to, id) > 0
+    or @has_waiting_load(id)
 }
 
 pub inline fn State.depot_name(self, id: Str) -> DepotName {
@@ -96,7 +118,7 @@ pub State is saved_state.Stored {
   // nothing is saved.
   fn rules(before: State, after: State, edit tx: Tx) {
     // A new table won't compile until it's listed here.
-    State { names, highway, depot_names, desks, trailers, runs, entries } = after
+    State { names, highway, depot_names, desks, trailers, runs, entries, bookings } = after
     is_manager = tx.role >= Role.manager.rank()
 
     // The first manager's own name is saved as their account is made.
@@ -196,6 +218,27 @@ pub State is saved_state.Stored {
 
     kept_truth = tx.keeps_rule("an entry says who changed what, and when", entered_truly)
     proved require kept_truth
+
+    never_lost = bookings.all_changes(before.bookings, (_, was, now) => policy.is_kept(was, now))
+    kept_bookings = tx.keeps_rule("a booking is never rewritten or removed", never_lost)
+    proved require kept_bookings
+
+    by_own_depot = bookings.all_new_values(
+      before.bookings,
+      booking => booking,
+      booking => before.desks.get(tx.user_id) == booking.load.from,
+    )
+    kept_own_loads =
+      tx.keeps_rule("only its own depot books, cancels or sends a load", by_own_depot)
+    proved require kept_own_loads
+
+    bookable = bookings.all_new_values(
+      before.bookings,
+      booking => booking.load,
+      load => policy.is_bookable(tx.now, load),
+    )
+    kept_notice = tx.keeps_rule("a load is booked to another depot, up to 14 days ahead", bookable)
+    proved require kept_notice
 
     if not tx.skips_proof {
       proved require if before.is_valid() { after.is_valid() }

@@ -2,7 +2,9 @@
 // rule were weakened or removed.
 import time { Date }
 import ./calendar
-import ./records { Change, Departure, Details, Ending, Outcome, Place, Purpose, TrailerNumber }
+import ./records {
+  Change, Departure, Details, Ending, Load, Outcome, Place, Progress, Purpose, TrailerNumber,
+}
 
 // Ann works at Tokyo and Bo at Nagoya. Both trailers are due at Tokyo in three days. One stands
 // there, and the other is on run 1, to Nagoya.
@@ -341,6 +343,46 @@ test "an entry passes just if it tells all that happened, and nothing else" {
   }
 }
 
+fn force_booking(edit db: State, to: Str = "nagoya", on: Int = 0, progress: Progress = :waiting) {
+  load = Load { from: "tokyo", to, day: day(on), cargo: "" }
+  db.bookings.put("rice", Booking { load, progress })
+}
+
+fn with_booking(to: Str = "nagoya", on: Int = 0, progress: Progress = :waiting) -> State {
+  var db = sample_state()
+  force_booking(edit db, to: to, on: on, progress: progress)
+  db
+}
+
+test "a booking is never rewritten or removed" {
+  rule = "a booking is never rewritten or removed"
+  (waiting, canceled) = (with_booking(), with_booking(progress: :canceled))
+  expect broken_from(waiting, "ann", db => force_booking(edit db, progress: :canceled)) == ""
+  expect broken_from(waiting, "ann", db => force_booking(edit db, on: 1)) == rule
+  expect broken_from(waiting, "ann", db => db.bookings.remove("rice")) == rule
+  expect broken_from(canceled, "ann", db => force_booking(edit db)) == rule
+  expect broken_by("ann", db => force_booking(edit db, progress: :canceled)) == rule
+}
+
+test "only its own depot books, cancels or sends a load" {
+  (rule, user) = ("only its own depot books, cancels or sends a load", each("bo", "mia"))
+  expect broken_by(user, db => force_booking(edit db)) == rule
+  expect broken_from(with_booking(), user, db => force_booking(edit db, progress: :canceled))
+    == rule
+}
+
+test "a load is booked to another depot, up to 14 days ahead" {
+  rule = "a load is booked to another depot, up to 14 days ahead"
+  expect broken_by("ann", db => force_booking(edit db, to: "tokyo")) == rule
+  for on in [0, 14] {
+    expect broken_by("ann", db => force_booking(edit db, on: on)) == ""
+  }
+
+  for on in [-1, 15] {
+    expect broken_by("ann", db => force_booking(edit db, on: on)) == rule
+  }
+}
+
 // The rules refuse most bad changes before the invariants see them. A release's first rows only
 // meet the invariants, so these tests ask one directly.
 fn passes(invariant_holds: fn(State, State) -> Bool, make_edit: fn(edit State)) -> Bool {
@@ -386,6 +428,9 @@ test "every depot in use is on the highway" {
     db.desks.remove("bo")
     db.highway.truncate(1)
   }) == rule
+
+  expect broken_by("ann", db => force_booking(edit db, to: "kobe")) == rule
+  expect broken_from(with_booking(to: "osaka"), "mia", db => db.highway.truncate(2)) == rule
 }
 
 test "a closed depot keeps its name" {

@@ -18,11 +18,12 @@ fn has_runs_on_road(before: State, after: State) -> Bool {
 }
 
 fn stays_on_highway(before: State, after: State) -> Bool {
-  State { highway, depot_names, desks, trailers, runs, .. } = after
+  State { highway, depot_names, desks, trailers, runs, bookings, .. } = after
   desks.all().values().all(depot => highway.has(depot))
     and depot_names.all().keys().all(id => highway.has(id) or not after.is_depot_in_use(id))
     and trailers.all_changes(before.trailers, (_, _, now) => policy.is_on_highway(after, now))
     and runs.all_changes(before.runs, (_, _, now) => policy.has_open_ends(after, now))
+    and bookings.all_changes(before.bookings, (_, _, now) => policy.waits_on_highway(after, now))
 }
 
 // The log needs the names of depots that have closed.
@@ -93,7 +94,13 @@ spec fn State.depots_are_on_highway(self) -> Bool {
     if @desks.row(id) is some(depot) { @highway.has(depot) }
   }
 
-  homes and yards and ends and desks
+  loads = every id: Text {
+    if @bookings.row(id) is some(it) and it.progress is :waiting {
+      @highway.has(it.load.from) and @highway.has(it.load.to)
+    }
+  }
+
+  homes and yards and ends and desks and loads
 }
 
 spec fn State.depots_have_names(self) -> Bool {
