@@ -78,6 +78,10 @@ pub inline fn own_waiting_load(db: State, user_id: Str, id: Str) -> Load {
   }
 
   match booking.progress {
+    :sent(run_id) => {
+      number = db.runs.get(run_id)?.departure.trailer_number else panic("a sent load has a run")
+      fail calls.invalid("That load has already left on {number}.")
+    }
     :canceled => fail calls.invalid("That load has been canceled.")
     :waiting => booking.load
   }

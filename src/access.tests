@@ -133,7 +133,9 @@ fn use_every_route(name: Str, manager: TestClient) {
   seen = Seen.of(outlook.Trailer { id, details, place: :standing(away) })
   firm = Company { manager, depots: Map() }
   manager.send(Server.people.set_desk(manager.send(Server.account.me()).id, away))
+  booking = manager.send(Server.bookings.book(away, home, march(1)))
   for departure in [
+    Server.runs.send_booked(booking, seen),
     Server.runs.send_load(seen, home),
     Server.runs.send_empty(seen, home),
     Server.runs.send_home(seen),
@@ -142,7 +144,7 @@ fn use_every_route(name: Str, manager: TestClient) {
     manager.send(Server.runs.end(firm.run_of(name), :canceled))
   }
 
-  manager.send(Server.bookings.cancel(manager.send(Server.bookings.book(away, home, march(2)))))
+  manager.send(Server.bookings.cancel(booking))
   manager.send(Server.trailers.correct_place(seen, home))
   manager.send(Server.trailers.record_inspection(firm.seen(name), march(30)))
 }

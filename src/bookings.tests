@@ -1,8 +1,10 @@
 // These call the server directly, as anyone could.
 import tasks
-import server/scenarios { anonymous, wait }
+import server/scenarios { anonymous, kill, start, wait }
 import ./main { play }
-import ./scene { date, four_depots }
+import ./run_log
+import ./runs
+import ./scene { Company, date, four_depots }
 
 with scenarios
 
@@ -81,5 +83,91 @@ test "a booking and the closing of one of its depots never both go through" {
 
     expect replies.count(reply => reply.status() == 200) == 1
     expect replies.all(reply => reply.status() < 500)
+  })
+}
+
+fn logged(firm: Company) -> List<Text> {
+  runs = firm.manager.send(Server.run_log.page(none, none)).runs
+  runs.map(it => "{it.number} to {it.to}: {it.cargo}")
+}
+
+test "a booked load is sent by its own depot, on its day or later, and on a trailer that's there" {
+  play(() => {
+    firm = four_depots()
+    (ann, bo) = (firm.dispatcher("ann", "Nagoya"), firm.dispatcher("bo", "Tokyo"))
+    firm.add_trailer("Here", "Nagoya", "Osaka", 20)
+    firm.add_trailer("There", "Tokyo", "Osaka", 20)
+    rice = ann.send(firm.booking("Nagoya", "Osaka", 2, cargo: "rice"))
+    expect ann.send(firm.booked_load(rice, "Here")) fails e
+      and e.message == "That load can't be sent before its day."
+
+    wait(each(6h, 100h))
+    for (sender, number) in [(ann, "There"), (bo, "There"), (bo, "Here"), (firm.manager, "Here")] {
+      expect sender.send(firm.booked_load(rice, number)) fails e and e.kind is :forbidden
+    }
+
+    ann.send(firm.booked_load(rice, "Here"))
+    expect logged(firm) == ["Here to Osaka: rice"]
+  })
+}
+
+test "a load that has arrived, or been canceled, is never sent" {
+  play(() => {
+    firm = four_depots()
+    (ann, bo) = (firm.dispatcher("ann", "Nagoya"), firm.dispatcher("bo", "Osaka"))
+    for number in ["J", "K"] { firm.add_trailer(number, "Nagoya", "Osaka", 20) }
+    ids = ["rice", "tea"].map(cargo => ann.send(firm.booking("Nagoya", "Osaka", 1, cargo: cargo)))
+    ann.send(firm.booked_load(ids[0], "J"))
+    bo.send(Server.runs.end(firm.run_of("J"), :arrived))
+    ann.send(Server.bookings.cancel(ids[1]))
+    kill()
+    start([])
+    for call in [firm.booked_load(ids[0], "K"), Server.bookings.cancel(ids[0])] {
+      expect ann.send(call) fails e and e.message == "That load has already left on J."
+    }
+
+    expect ann.send(firm.booked_load(ids[1], "K")) fails e
+      and e.message == "That load has been canceled."
+  })
+}
+
+test "of dispatchers who send or cancel one load at once, just one succeeds" {
+  play(() => {
+    firm = four_depots()
+    desk = ["ann", "bo", "cy"].map(name => firm.dispatcher(name, "Nagoya"))
+    for number in ["J", "K"] { firm.add_trailer(number, "Nagoya", "Osaka", 20) }
+    rice = desk[0].send(firm.booking("Nagoya", "Osaka", 1, cargo: "rice"))
+    rivals = [
+      firm.booked_load(rice, "J"),
+      firm.booked_load(rice, "K"),
+      Server.bookings.cancel(rice),
+    ]
+    replies = simulate(only: [], () => tasks.map_index(3, i => desk[i].post_call(rivals[i])))
+    expect replies.count(it => it.status() == 200) == 1 and replies.all(it => it.status() < 500)
+    outcomes: List<List<Text>> = [["J to Osaka: rice"], ["K to Osaka: rice"], []]
+    expect logged(firm)
+      == outcomes[replies.find_where(it => it.status() == 200) else panic("one has")]
+  })
+}
+
+test "a load is sent once, and waits again once, even if the server crashes or its disk fails" {
+  play(() => {
+    firm = four_depots()
+    ann = firm.dispatcher("ann", "Nagoya")
+    for number in ["J", "K"] { firm.add_trailer(number, "Nagoya", "Osaka", 20) }
+    rice = ann.send(firm.booking("Nagoya", "Osaka", 1, cargo: "rice"))
+    (first, second) =
+      (ann.with_header("idempotency-key", "k1"), ann.with_header("idempotency-key", "k2"))
+    (on_j, on_k) = (firm.booked_load(rice, "J"), firm.booked_load(rice, "K"))
+    fails_on_sending = each(true, false)
+    if fails_on_sending { _ = simulate(() => first.post_call(on_j)) }
+    first.send(on_j)
+    expect ann.send(on_k) fails e and e.message == "That load has already left on J."
+
+    cancellation = Server.runs.end(firm.run_of("J"), :canceled)
+    if not fails_on_sending { _ = simulate(() => second.post_call(cancellation)) }
+    second.send(cancellation)
+    ann.send(on_k)
+    expect logged(firm) == ["K to Osaka: rice", "J to Osaka: rice"]
   })
 }

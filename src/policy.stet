@@ -163,6 +163,31 @@ pub fn is_bookable(now: Moment, load: Load) -> Bool {
   load.from != load.to and 0 <= time.days_between(calendar.day_of(now), load.day) <= 14
 }
 
+pub fn leaves_on_its_day(before: State, now: Moment, departure: Departure) -> Bool {
+  id = departure.booking else return true
+  before.bookings.get(id) is some(booking) and booking.load.day <= calendar.day_of(now)
+}
+
+// A booking names one run, so if each run that isn't canceled is its booking's, it can't have two.
+pub fn holds_its_load(db: State, run_id: Str) -> Bool {
+  run = db.runs.get(run_id) else return true
+  id = run.departure.booking else return true
+  run.ending?.outcome == some(:canceled) or db.bookings.get(id)?.progress == some(:sent(run_id))
+}
+
+// A load that's sent has a run which isn't canceled, and which takes it as it was booked.
+pub fn has_its_run(db: State, id: Str) -> Bool {
+  booking = db.bookings.get(id) else return true
+  :sent(run_id) = booking.progress else return true
+  run = db.runs.get(run_id) else return false
+  run.ending?.outcome != some(:canceled)
+    and run.departure.booking == id
+    and run.departure.from == booking.load.from
+    and run.departure.to == booking.load.to
+    and run.departure.cargo == booking.load.cargo
+    and run.departure.purpose is :load | :load_against_advice(_)
+}
+
 // A trailer has one place, so if each open run is its trailer's place, it can't have two.
 pub fn holds_its_trailer(db: State, run_id: Str) -> Bool {
   run = db.runs.get(run_id) else return true

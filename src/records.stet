@@ -50,6 +50,7 @@ pub data Departure {
   by: Text,
   at: Moment,
   expected: Date,
+  booking: Text? = none,
 }
 
 pub data Run { departure: Departure, ending: Ending? = none }
@@ -59,6 +60,7 @@ pub fn Run.is_open(self) -> Bool { @ending is none }
 // What a dispatcher books.
 pub data Load { from: Text, to: Text, day: Date, cargo: Note }
 
-pub type Progress = waiting | canceled
+// A load stays sent once it has arrived, and waits again if its run is canceled.
+pub type Progress = waiting | sent(run: Text) | canceled
 
 pub data Booking { load: Load, progress: Progress = :waiting }

@@ -7,7 +7,7 @@ import ./calendar
 import ./outlook { Trailer }
 import ./planning
 import ./reckoning
-import ./records { Departure, Ending, Note, Outcome, Purpose, Run }
+import ./records { Booking, Departure, Ending, Note, Outcome, Purpose, Run }
 import ./spelling
 import ./state { State }
 
@@ -41,6 +41,60 @@ export mutation send_load(
   (saved, from, is_in_time) = check_run(db, tx, seen, to, reason)
   purpose: Purpose = if is_in_time { :load } else { :load_against_advice(reason) }
   depart(edit db, edit tx, seen.value.id, saved, from, to, purpose, cargo)
+}
+
+// Any trailer in the yard may take a booked load, whichever the plan has for it.
+export mutation send_booked(
+  edit db: State,
+  edit tx: Tx,
+  booking: Text,
+  seen: Seen<Trailer>,
+  reason: Note = "",
+) {
+  spec today = calendar.day_of(old tx.now)
+  claim if (old db).is_valid() {
+    succeeds
+      == (reckoning.waits_at_own_depot(old db, old tx.user_id, booking)
+        and old db.bookings.row(booking) is some(it)
+        and it.load.day <= today
+        and may_send_to(old db, old tx.user_id, old tx.now, seen.value, it.load.to, reason))
+  }
+
+  claim if succeeds and old db.bookings.row(booking) is some(it) {
+    is_in_time_today = reckoning.has_time_for(old db, today, seen.value.id, it.load.to)
+    has_left(
+      db,
+      seen.value.id,
+      it.load.to,
+      if is_in_time_today { :load } else { :load_against_advice(reason) },
+      it.load.cargo,
+    )
+  }
+
+  claim if succeeds {
+    db.trailers.row(seen.value.id)?.place is some(:on_run(run))
+      and db.bookings.row(booking)?.progress == some(:sent(run))
+  }
+
+  load = access.own_waiting_load(db, tx.user_id, booking)
+  if load.day > calendar.day_of(tx.now) {
+    fail calls.invalid("That load can't be sent before its day.")
+  }
+
+  (saved, from, is_in_time) = check_run(db, tx, seen, load.to, reason)
+  purpose: Purpose = if is_in_time { :load } else { :load_against_advice(reason) }
+  run_id = depart(
+    edit db,
+    edit tx,
+    seen.value.id,
+    saved,
+    from,
+    load.to,
+    purpose,
+    load.cargo,
+    booking: booking,
+  )
+  db.bookings.put(booking, Booking { load, progress: :sent(run_id) })
 }
 
 // A load's rules apply, whether or not the plan wants this run.
@@ -115,6 +169,7 @@ export mutation send_home(edit db: State, edit tx: Tx, seen: Seen<Trailer>) {
   depart(edit db, edit tx, id, saved, from, saved.details.home, :special_trip, "")
 }
 
+// Returns the run's id.
 fn depart(
   edit db: State,
   edit tx: Tx,
@@ -124,7 +179,8 @@ fn depart(
   to: Str,
   purpose: Purpose,
   cargo: Note,
-) {
+  booking: Text? = none,
+) -> ignorable Text {
   days = planning.days_between(access.depot(db, from), access.depot(db, to))
   departure = Departure {
     trailer: id,
@@ -136,23 +192,35 @@ fn depart(
     by: tx.user_id,
     at: tx.now,
     expected: calendar.days_after(calendar.day_of(tx.now), days),
+    booking,
   }
 
   run_id = tx.new_id()
   db.runs.insert(run_id, Run { departure })
   db.trailers.put(id, records.Trailer { ..trailer, place: :on_run(run_id) })
+  run_id
 }
 
 // A run never changes while it's open, so its id says all that the dispatcher saw.
 export mutation end(edit db: State, edit tx: Tx, id: Text, outcome: Outcome) {
   claim if (old db).is_valid() { succeeds == may_end(old db, old tx.user_id, id, outcome) }
   claim if succeeds { db.runs.row(id)?.ending?.outcome == outcome }
+  claim if succeeds
+      and outcome is :canceled
+      and old db.runs.row(id)?.departure.booking is some(it) {
+    db.bookings.row(it)?.progress == some(:waiting)
+  }
 
   (run, depot) = access.run_to_end(db, tx.user_id, id, outcome)
   trailer = access.trailer(db, run.departure.trailer)
   if trailer.place != :on_run(id) { panic("an open run has its trailer") }
   db.runs.put(id, Run { ..run, ending: Ending { outcome, by: tx.user_id, at: tx.now } })
   db.trailers.put(run.departure.trailer, records.Trailer { ..trailer, place: :standing(depot) })
+  if outcome is :canceled and run.departure.booking is some(booking) {
+    load = db.bookings.get(booking)?.load else panic("a booking is never removed")
+    if load.from != depot { panic("a booked load leaves from its own depot") }
+    db.bookings.put(booking, Booking { load, progress: :waiting })
+  }
 }
 
 // A claim only covers calls that return, and `end` has a panic that could refuse every arrival. So

@@ -81,6 +81,10 @@ pub fn Company.booking(self, from: Str, to: Str, day: Int, cargo: Str = "") -> E
   Server.bookings.book(@depot(from), @depot(to), march(day), cargo)
 }
 
+pub fn Company.booked_load(self, id: Str, on: Str, reason: Str = "") -> ExportCall<()> {
+  Server.runs.send_booked(id, @seen(on), reason)
+}
+
 pub fn Company.run_of(self, number: Str) -> Text {
   :on_run(id) = @outlook(number).trailer.place else panic("it isn't on the road")
   id

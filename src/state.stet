@@ -240,6 +240,14 @@ pub State is saved_state.Stored {
     kept_notice = tx.keeps_rule("a load is booked to another depot, up to 14 days ahead", bookable)
     proved require kept_notice
 
+    on_its_day = runs.all_new_values(
+      before.runs,
+      run => run.departure,
+      departure => policy.leaves_on_its_day(before, tx.now, departure),
+    )
+    kept_day = tx.keeps_rule("a booked load leaves on its day or later", on_its_day)
+    proved require kept_day
+
     if not tx.skips_proof {
       proved require if before.is_valid() { after.is_valid() }
     }
@@ -254,6 +262,12 @@ pub State is saved_state.Stored {
     runs_exist = has_runs_on_road(before, after)
     checks.guard_rule("a trailer on the road has a run", runs_exist)
 
+    sent_once = are_loads_sent_once(before, after)
+    checks.guard_rule("a booked load is never sent twice", sent_once)
+
+    none_lost = have_sent_loads_runs(before, after)
+    checks.guard_rule("a load that has stopped waiting is canceled, or has a run", none_lost)
+
     on_highway = stays_on_highway(before, after)
     checks.guard_rule("every depot in use is on the highway", on_highway)
 
@@ -265,8 +279,8 @@ pub State is saved_state.Stored {
     )
 
     // So the rows that a release starts with are valid, and `rules` proves that they stay so. The
-    // prover doesn't get these four from `have_passed`, so they're named.
-    all_hold = one_run_each and runs_exist and on_highway and are_named
+    // prover doesn't get these six from `have_passed`, so they're named.
+    all_hold = one_run_each and runs_exist and sent_once and none_lost and on_highway and are_named
     proved require if before.is_valid() and checks.have_passed() and all_hold { after.is_valid() }
   }
 }

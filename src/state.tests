@@ -383,6 +383,71 @@ test "a load is booked to another depot, up to 14 days ahead" {
   }
 }
 
+fn force_booked_run(edit db: State, id: Str, trailer: Str) {
+  force_run(edit db, id, trailer, "ann", "nagoya")
+  _ = db.runs.update(id, it => { it.departure.booking = "rice" })
+  _ = db.bookings.update("rice", it => { it.progress = :sent(id) })
+}
+
+// The rice is on run 1.
+fn with_sent_load() -> State {
+  var db = with_booking()
+  force_booked_run(edit db, "1", "moving")
+  db
+}
+
+test "a booked load leaves on its day or later" {
+  (rule, on) = ("a booked load leaves on its day or later", each(-1, 0, 1))
+  expect broken_from(with_booking(on: on), "ann", db => force_booked_run(edit db, "2", "parked"))
+    == if on > 0 { rule } else { "" }
+}
+
+test "a booked load is never sent twice" {
+  rule = "a booked load is never sent twice"
+  expect broken_from(with_sent_load(), "ann", db => force_booked_run(edit db, "2", "parked"))
+    == rule
+
+  // Nor does it wait, or get canceled, while it has a run.
+  progress = each(Progress.waiting, Progress.canceled)
+  expect broken_from(with_sent_load(), "ann", db => force_booking(edit db, progress: progress))
+    == rule
+  expect broken_from(with_booking(), "ann", db => {
+    force_booked_run(edit db, "2", "parked")
+    force_booking(edit db, progress: progress)
+  }) == rule
+}
+
+test "a load that has stopped waiting is canceled, or has a run" {
+  rule = "a load that has stopped waiting is canceled, or has a run"
+  for run in ["1", "none such"] {
+    expect broken_from(with_booking(), "ann", db => force_booking(edit db, progress: :sent(run)))
+      == rule
+  }
+
+  expect broken_from(
+    with_sent_load(),
+    "ann",
+    db => force_ending(edit db, :canceled, "ann", "tokyo"),
+  ) == rule
+  expect broken_from(with_sent_load(), "ann", db => {
+    force_ending(edit db, :canceled, "ann", "tokyo")
+    force_booking(edit db)
+  }) == ""
+
+  // The run has to take the load as it was booked.
+  expect broken_from(
+    with_booking(to: "osaka"),
+    "ann",
+    db => force_booked_run(edit db, "2", "parked"),
+  ) == rule
+  expect broken_from(with_booking(), "ann", db => {
+    force_booked_run(edit db, "2", "parked")
+    _ = db.runs.update("2", it => {
+      if each(true, false) { it.departure.cargo = "tea" } else { it.departure.purpose = :empty_run }
+    })
+  }) == rule
+}
+
 // The rules refuse most bad changes before the invariants see them. A release's first rows only
 // meet the invariants, so these tests ask one directly.
 fn passes(invariant_holds: fn(State, State) -> Bool, make_edit: fn(edit State)) -> Bool {

@@ -17,6 +17,22 @@ fn has_runs_on_road(before: State, after: State) -> Bool {
   })
 }
 
+fn are_loads_sent_once(before: State, after: State) -> Bool {
+  after.runs.all_changes(before.runs, (id, _, _) => policy.holds_its_load(after, id))
+    and after.bookings.all_changes(before.bookings, (_, was, _) => {
+      some(:sent(run)) = was?.progress else return true
+      policy.holds_its_load(after, run)
+    })
+}
+
+fn have_sent_loads_runs(before: State, after: State) -> Bool {
+  after.bookings.all_changes(before.bookings, (id, _, _) => policy.has_its_run(after, id))
+    and after.runs.all_changes(before.runs, (_, was, _) => {
+      booking = was?.departure.booking else return true
+      policy.has_its_run(after, booking)
+    })
+}
+
 fn stays_on_highway(before: State, after: State) -> Bool {
   State { highway, depot_names, desks, trailers, runs, bookings, .. } = after
   desks.all().values().all(depot => highway.has(depot))
@@ -53,6 +69,8 @@ fn has_same_depots(before: State, after: State) -> Bool {
 pub spec fn State.is_valid(self) -> Bool {
   @runs_hold_trailers()
     and @trailers_have_runs()
+    and @runs_hold_loads()
+    and @sent_loads_have_runs()
     and @depots_are_on_highway()
     and @depots_have_names()
 }
@@ -71,6 +89,29 @@ spec fn State.trailers_have_runs(self) -> Bool {
   every id: Text {
     if @trailers.row(id) is some(trailer) and trailer.place is :on_run(on) {
       @runs.row(on) is some(run) and run.ending is none and run.departure.trailer == id
+    }
+  }
+}
+
+spec fn State.runs_hold_loads(self) -> Bool {
+  every id: Text {
+    if @runs.row(id) is some(run)
+        and run.ending?.outcome != some(:canceled)
+        and run.departure.booking is some(booked) {
+      @bookings.row(booked) is some(booking) and booking.progress is :sent(on) and on == id
+    }
+  }
+}
+
+spec fn State.sent_loads_have_runs(self) -> Bool {
+  every id: Text {
+    if @bookings.row(id) is some(booking) and booking.progress is :sent(on) {
+      @runs.row(on) is some(run)
+        and run.ending?.outcome != some(:canceled)
+        and run.departure.booking == id
+        and run.departure.from == booking.load.from
+        and run.departure.to == booking.load.to
+        and run.departure.cargo == booking.load.cargo
     }
   }
 }
@@ -124,4 +165,22 @@ pub proof fn open_runs_have_different_trailers(db: State, one: Text, other: Text
       and b.ending is none {
     a.departure.trailer != b.departure.trailer
   }
+}
+
+// A booked load is waiting or canceled with no run to speak of, or else has just one.
+pub proof fn load_is_never_lost_or_sent_twice(db: State, id: Text, one: Text, other: Text) {
+  require db.is_valid()
+  claim if carries(db, one, id) and carries(db, other, id) { one == other }
+  claim if db.bookings.row(id) is some(booking) {
+    match booking.progress {
+      :waiting | :canceled => not carries(db, one, id)
+      :sent(run) => carries(db, run, id)
+    }
+  }
+}
+
+spec fn carries(db: State, run_id: Str, booking: Str) -> Bool {
+  db.runs.row(run_id) is some(run)
+    and run.departure.booking == booking
+    and run.ending?.outcome != some(:canceled)
 }
