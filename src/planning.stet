@@ -53,7 +53,7 @@ pub fn Situation.effect_of_run(self, to: Position) -> Effect {
 
 // Lower goes first. A run that helps goes to the trailer that most needs it, and any other to the
 // trailer that can best afford it.
-fn Situation.priority(self, to: Position) -> (Int, Int, Int) {
+pub fn Situation.priority(self, to: Position) -> (Int, Int, Int) {
   days_from_home = days_between(to, @home)
   match @effect_of_run(to) {
     :closer => (0, @spare_days(), days_from_home)
