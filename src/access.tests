@@ -95,7 +95,7 @@ const only_for_managers = """
   /_calls/* except {for_visitors} /_calls/account/*
   /_calls/depots/list /_calls/trailers/list /_calls/trailers/one /_calls/calendar/today
   /_calls/runs/* /_calls/board/of_depot /_calls/run_log/page /_calls/changes/of_trailer
-  /_calls/bookings/*
+  /_calls/bookings/* /_calls/plan/current
   """
 
 // This is called for each of two users, on one server.

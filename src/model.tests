@@ -5,11 +5,14 @@ import random
 import time { Date }
 import server/scenarios { TestClient, kill, start, wait }
 import ./board { Choice }
+import ./bookings
+import ./calendar
 import ./changes { Difference, Kind }
 import ./depots
 import ./main { play }
 import ./outlook { Outlook }
 import ./people { invited }
+import ./plan
 import ./records { Details, Outcome, TrailerNumber }
 import ./runs
 import ./scene { Company, company, march }
@@ -26,8 +29,17 @@ data ModelTrailer {
 }
 
 data ModelEntry { day: Date, kind: Kind, differences: List<Difference> }
-data Trip { to: Text, expected: Int }
-data Model { today: Int = 1, highway: List<Text>, fleet: List<ModelTrailer> = [] }
+data Trip { to: Text, expected: Int, load: Text? = none }
+
+// Its id is the server's.
+data ModelLoad { id: Text, from: Text, to: Text, day: Int, note: Text, is_waiting: Bool = true }
+
+data Model {
+  today: Int = 1,
+  highway: List<Text>,
+  fleet: List<ModelTrailer> = [],
+  loads: List<ModelLoad> = [],  // in order of booking
+}
 
 fn Model.drive(self, from: Str, to: Str) -> Int {
   var at = @highway.find(from) else panic("no such depot"), days = 0
@@ -105,7 +117,120 @@ fn Model.compare_board(self, firm: Company, depot: Str, to: Str) {
   }
 }
 
+data ModelRun { number: Text, load: ModelLoad, from: Text, to: Text, day: Int, is_empty: Bool }
+
+fn Model.waiting(self) -> List<ModelLoad> {
+  @loads.filter(it => it.is_waiting).sorted_by(it => it.day)
+}
+
+// Plays out the coming days on a copy of the fleet. For each load, it parks the trailers that could
+// be there in a yard, and asks that day's board.
+fn Model.planned_runs(self) -> List<ModelRun> {
+  var future = copy self, planned = List<ModelRun>()
+  for day in @today..=@today + 14 {
+    future.today = day
+    for distances in [(0, 1), (1, @highway.size)] {
+      for load in @waiting().filter(it => max(it.day, @today) == day) {
+        for distance in distances.0..distances.1 {
+          if planned.any(it => it.load == load) { break }
+          able = future.fleet.filter(it => {
+            @drive(it.trip?.to else it.at, load.from) == distance
+              and max(it.trip?.expected else 0, @today) + distance <= day
+          })
+
+          yard = able.map(it => ModelTrailer { ..it, at: load.from, trip: none })
+          number = future.ranking(yard, load.to).0.first()?.number else continue
+          edit it = future.fleet[
+            future.fleet.find_where(one => one.number == number) else panic("it's listed")
+          ]
+          if distance > 0 {
+            from = it.trip?.to else it.at
+            planned.push(ModelRun {
+              number,
+              load,
+              from,
+              to: load.from,
+              day: day - distance,
+              is_empty: true,
+            })
+          }
+
+          planned.push(ModelRun {
+            number,
+            load,
+            from: load.from,
+            to: load.to,
+            day,
+            is_empty: false,
+          })
+
+          it.trip = Trip { to: load.to, expected: day + @drive(load.from, load.to) }
+        }
+      }
+    }
+  }
+
+  planned
+}
+
+fn Model.trailer(self, number: Str) -> ModelTrailer {
+  @fleet.first_where(it => it.number == number) else panic("no such trailer")
+}
+
+fn Model.stands_at(self, number: Str, depot: Str) -> Bool {
+  @trailer(number).trip is none and @trailer(number).at == depot
+}
+
+// With no depot, it's the whole highway's.
+fn Model.compare_plan(self, firm: Company, depot: Text?) {
+  shown = firm.manager.send(Server.plan.current(depot.map(it => firm.depot(it))))
+  planned = @planned_runs()
+  from_here = planned.filter(it => depot is none or depot == it.from)
+  waiting = @waiting().filter(it => depot is none or depot == it.from)
+  expect shown.loads.map(it => (it.id, it.from.name, it.to.name, it.day, it.cargo))
+    == waiting.map(it => (it.id, it.from, it.to, march(it.day), it.note))
+
+  for index, load in waiting {
+    wanted = planned.find_where(it => it.load == load and not it.is_empty).map(at => {
+      it = @trailer(planned[at].number)
+      earlier = planned[..at].last_where(run => run.number == it.number)
+      coming_from: Text? = if earlier is some(run) { run.from } else { it.trip.map(_ => it.at) }
+      (it.number, @stands_at(it.number, load.from), coming_from)
+    })
+
+    expect wanted == shown.loads[index].planned.map(
+      it => (it.trailer.details.number, it.is_in_yard, it.coming_from)
+    )
+  }
+
+  first_runs = from_here.filter(run => planned.first_where(it => it.number == run.number) == run)
+  empty_runs =
+    from_here.filter(it => it.is_empty).sorted_by(it => (it.day, @waiting().find(it.load) else 0))
+  expect shown.empty_runs.map(
+    it => (Text(it.trailer.details.number), it.from.name, it.to.name, it.leave_by, it.is_ready)
+  )
+    == empty_runs.map(
+      it => (
+        it.number,
+        it.from,
+        it.to,
+        march(it.day),
+        first_runs.has(it) and @stands_at(it.number, it.from),
+      )
+    )
+
+  expect shown.next_runs.size == first_runs.size
+  for run in first_runs {
+    cargo: Text? = if run.is_empty { none } else { run.load.note }
+    expect shown.next_runs.get(firm.seen(run.number).value.id)
+      == plan.NextRun { to: run.to, day: march(run.day), cargo }
+  }
+}
+
 type Step =
+  | booking
+  | booked_load
+  | canceled_booking
   | load
   | empty_run
   | special_trip
@@ -119,7 +244,15 @@ type Step =
   | next_day
   | crash
 
-data Turn { step: Step, trailer: Int, depot: Text, desk: Text, has_reason: Bool, days: Int }
+data Turn {
+  step: Step,
+  trailer: Int,
+  load: Int,
+  depot: Text,
+  desk: Text,
+  has_reason: Bool,
+  days: Int,
+}
 
 // A refusal has to be one that's meant, and not a broken rule or a panic.
 fn is_accepted(client: TestClient, call: ExportCall<()>) -> Bool {
@@ -160,11 +293,45 @@ fn Model.take_turn(edit self, firm: Company, ann: TestClient, turn: Turn) {
   var it = copy @fleet[turn.trailer]
   (seen, depot) = (firm.seen(it.number), firm.depot(turn.depot))
   may_send = it.trip is none and it.at == turn.desk
+  reason = if turn.has_reason { "Rush" } else { "" }
   match turn.step {
+    :booking => {
+      (day, note) = (@today + turn.days - 1, "Load {@loads.size}")
+      is_allowed = turn.depot != turn.desk and day >= @today
+      call = Server.bookings.book(
+        firm.depot(turn.desk),
+        depot,
+        calendar.days_after(march(1), day - 1),
+        note,
+      )
+      if is_allowed {
+        @loads.push(ModelLoad { id: ann.send(call), from: turn.desk, to: turn.depot, day, note })
+      } else {
+        expect ann.send(call) fails e and e.kind is :invalid
+      }
+    }
+    :booked_load => {
+      load = copy @loads[turn.load]
+      is_allowed = may_send
+        and load.is_waiting
+        and load.from == turn.desk
+        and load.day <= @today
+        and (turn.has_reason or @spare(it, load.to) >= 0)
+      expect is_accepted(ann, firm.booked_load(load.id, it.number, reason: reason)) == is_allowed
+      if is_allowed {
+        it.trip = Trip { to: load.to, expected: @today + @drive(it.at, load.to), load: load.id }
+        @loads[turn.load].is_waiting = false
+      }
+    }
+    :canceled_booking => {
+      edit load = @loads[turn.load]
+      is_allowed = load.is_waiting and load.from == turn.desk
+      expect is_accepted(ann, Server.bookings.cancel(load.id)) == is_allowed
+      if is_allowed { load.is_waiting = false }
+    }
     :load | :empty_run => {
       is_allowed =
         may_send and turn.depot != it.at and (turn.has_reason or @spare(it, turn.depot) >= 0)
-      reason = if turn.has_reason { "Rush" } else { "" }
       call = if turn.step is :load {
         firm.load(it.number, turn.depot, reason: reason)
       } else {
@@ -193,7 +360,12 @@ fn Model.take_turn(edit self, firm: Company, ann: TestClient, turn: Turn) {
 
       expect is_accepted(ann, Server.runs.end(firm.run_of(it.number), outcome))
         == (turn.desk == yard)
-      if turn.desk == yard { it = ModelTrailer { ..it, at: yard, trip: none } }
+      if turn.desk == yard {
+        it = ModelTrailer { ..it, at: yard, trip: none }
+        for edit load in @loads {
+          if outcome is :canceled and trip.load == load.id { load.is_waiting = true }
+        }
+      }
     }
     :correction => {
       expect is_accepted(firm.manager, Server.trailers.correct_place(seen, depot))
@@ -243,48 +415,81 @@ fn Model.take_turn(edit self, firm: Company, ann: TestClient, turn: Turn) {
   @fleet[turn.trailer] = it
 }
 
-const turns = 60
+const turns = 75
 
+// `more` are the steps to take more often, and `spread` is how many days the inspections span.
+fn play_beside_model(seed: u32, more: [Step], spread: Int) {
+  (firm, (ann, ann_id)) = (company(), invited("ann"))
+  names = firm.depots.keys()
+  var rng = random.new(seed), model = Model { highway: names }
+
+  // They start in two yards, with dates close together, so that there are ties.
+  for number in ["A", "B", "C", "D", "E", "F", "G", "H"] {
+    (at, home, due) = (names[1 + rng.below(2)], names[rng.below(5)], 3 + rng.below(spread))
+    firm.add_trailer(number, at, home, due)
+    model.fleet.push(ModelTrailer { number, at, home, due })
+  }
+
+  steps = Step.all[..] + more
+  for _ in 0..turns {
+    step = if model.loads.is_empty() { Step.booking } else { steps[rng.below(steps.size)] }
+    var trailer = rng.below(model.fleet.size), load = rng.below(max(1, model.loads.size))
+
+    // Few pairs of a trailer and a load could go, and few trailers are on the road.
+    if step is :booked_load | :cancellation and rng.below(4) > 0 {
+      for index, it in model.fleet {
+        found = model.loads.find_where(one => if step is :cancellation {
+          it.trip?.load == one.id
+        } else {
+          one.is_waiting and one.day <= model.today and model.stands_at(it.number, one.from)
+        })
+
+        if found is some(fitting) { (trailer, load) = (index, fitting) }
+      }
+    }
+
+    it = copy model.fleet[trailer]
+    right_desk = match step {
+      :arrival => it.trip?.to else it.at
+      :canceled_booking => copy model.loads[load].from
+      else => it.at
+    }
+
+    is_anywhere = rng.below(if step is :booking { 2 } else { 5 }) == 0
+    desk = if is_anywhere { names[rng.below(5)] } else { right_desk }
+    turn = Turn {
+      step,
+      trailer,
+      load,
+      depot: names[rng.below(5)],
+      desk,
+      has_reason: rng.below(3) == 0,
+      days: if step is :booking and rng.below(4) == 0 { 1 } else { rng.below(9) },
+    }
+
+    if model.today + turn.days > 30 { break }  // The model only knows March.
+    firm.manager.send(Server.people.set_desk(ann_id, firm.depot(desk)))
+    model.take_turn(firm, ann, turn)
+
+    fleet = firm.manager.send(Server.trailers.list())
+    expect fleet.map(figures) == model.fleet.map(one => model.outlook(one)).sorted_by(one => one.2)
+    model.compare_board(firm, it.at, names[rng.below(5)])
+    model.compare_board(firm, turn.depot, names[rng.below(5)])
+    model.compare_plan(firm, none)
+    model.compare_plan(firm, turn.depot)
+  }
+
+  for it in model.fleet { compare_entries(firm, it) }
+}
+
+// The model's rankings and special trips never look at its loads.
 test "the server agrees with a plain model" (seed: u32) with scenarios {
   set_time_limit(2m)
-  play(() => {
-    (firm, (ann, ann_id)) = (company(), invited("ann"))
-    names = firm.depots.keys()
-    var rng = random.new(seed), model = Model { highway: names }
+  play(() => play_beside_model(seed, [:load, :load, :arrival, :arrival], 6))
+}
 
-    // They start in two yards, with dates close together, so that there are ties.
-    for number in ["A", "B", "C", "D", "E", "F", "G", "H"] {
-      (at, home, due) = (names[1 + rng.below(2)], names[rng.below(5)], 3 + rng.below(6))
-      firm.add_trailer(number, at, home, due)
-      model.fleet.push(ModelTrailer { number, at, home, due })
-    }
-
-    steps = Step.all[..] + [Step.load, :load, :arrival, :arrival]
-    for _ in 0..turns {
-      (step, trailer) = (steps[rng.below(steps.size)], rng.below(model.fleet.size))
-      it = copy model.fleet[trailer]
-      right_desk = if step is :arrival { it.trip?.to else it.at } else { it.at }
-      desk = if rng.below(5) == 0 { names[rng.below(5)] } else { right_desk }
-      turn = Turn {
-        step,
-        trailer,
-        depot: names[rng.below(5)],
-        desk,
-        has_reason: rng.below(3) == 0,
-        days: rng.below(9),
-      }
-
-      if model.today + turn.days > 30 { break }  // The model only knows March.
-      firm.manager.send(Server.people.set_desk(ann_id, firm.depot(desk)))
-      model.take_turn(firm, ann, turn)
-
-      fleet = firm.manager.send(Server.trailers.list())
-      expect fleet.map(figures)
-        == model.fleet.map(one => model.outlook(one)).sorted_by(one => one.2)
-      model.compare_board(firm, it.at, names[rng.below(5)])
-      model.compare_board(firm, turn.depot, names[rng.below(5)])
-    }
-
-    for it in model.fleet { compare_entries(firm, it) }
-  })
+test "so does the plan, when many loads are booked" (seed: u32) with scenarios {
+  set_time_limit(2m)
+  more = List<Step>.filled(9, :booking) + [:booked_load, :booked_load, :cancellation, :next_day]
+  play(() => play_beside_model(seed, more, 16))
 }

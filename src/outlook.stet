@@ -95,7 +95,7 @@ pub fn stop(db: State, id: Str) -> Stop {
   Stop { id, name: db.depot_name(id), position: position(db, id) }
 }
 
-fn position(db: State, depot: Str) -> Position {
+pub fn position(db: State, depot: Str) -> Position {
   db.highway.find(depot) else panic("every depot in use is on the highway")
 }
 

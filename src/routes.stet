@@ -9,6 +9,7 @@ import ./calendar
 import ./changes
 import ./depots
 import ./people
+import ./plan
 import ./reset
 import ./run_log
 import ./runs
@@ -32,6 +33,7 @@ pub fn add(edit router: backend.Router) {
   changes.add_routes(edit router)
   depots.add_routes(edit router)
   people.add_routes(edit router)
+  plan.add_routes(edit router)
   reset.add_routes(edit router)
   run_log.add_routes(edit router)
   runs.add_routes(edit router)

@@ -1,0 +1,141 @@
+// The plan for the waiting loads, as things stand now. This turns saved rows into scheduling's
+// numbers, and its itineraries into what the screens show. None of it is saved.
+import time { Date }
+import server/backend { Now, User }
+import ./calendar
+import ./outlook { Stop, Trailer }
+import ./records { Booking }
+import ./scheduling { Itinerary, Leg }
+import ./spelling
+import ./state { State }
+
+pub data Plan {
+  loads: List<WaitingLoad>,
+  empty_runs: List<EmptyRun>,
+  next_runs: Map<Text, NextRun>,  // by trailer
+}
+
+pub data WaitingLoad {
+  key id: Text,
+  from: Stop,
+  to: Stop,
+  day: Date,
+  cargo: Text,
+  planned: PlannedTrailer?,
+}
+
+// `coming_from` is the start of the run that brings it for this load. One that's in the yard has
+// such a run only if it's planned to leave and come back first.
+pub data PlannedTrailer { trailer: Trailer, is_in_yard: Bool, coming_from: Text? }
+
+// It `is_ready` if the trailer is in that yard, and has no earlier planned run.
+pub data EmptyRun {
+  load: Text,
+  trailer: Trailer,
+  from: Stop,
+  to: Stop,
+  leave_by: Date,
+  is_ready: Bool,
+}
+
+// `cargo` is none for an empty run, whose day is the last to leave.
+pub data NextRun { to: Text, day: Date, cargo: Text? }
+
+// The whole highway is always planned. With a depot, this gives only what leaves from there.
+export query current(_: User, db: State, now: Now, depot: Text?) -> Plan {
+  today = calendar.day_of(now)
+  waiting = db.bookings.all_by(it => it.waiting_for).to_list()
+  var trailers = Map<Text, PlannedTrailer>(), empty_runs = Map<Text, EmptyRun>()  // by load
+  var next_runs = Map<Text, NextRun>()
+  for it in itineraries(db, today, waiting) {
+    for index, leg in it.legs {
+      if depot is some(only) and db.highway[leg.from] != only { continue }
+      if index == 0 { next_runs[it.trailer.id] = next_run(db, today, leg) }
+      if leg.is_empty {
+        empty_runs[leg.load] = empty_run(db, today, it, index)
+      } else {
+        trailers[leg.load] = planned_trailer(db, it, index)
+      }
+    }
+  }
+
+  shown = waiting.filter(((_, it)) => depot is none or depot == it.load.from)
+  Plan {
+    loads: shown.map(((id, it)) => WaitingLoad {
+      id,
+      from: outlook.stop(db, it.load.from),
+      to: outlook.stop(db, it.load.to),
+      day: it.load.day,
+      cargo: it.load.cargo,
+      planned: trailers.get(id),
+    }),
+    empty_runs: waiting.filter_map(((id, _)) => empty_runs.get(id)).sorted_by(it => it.leave_by),
+    next_runs,
+  }
+}
+
+fn itineraries(db: State, today: Date, waiting: [(Text, Booking)]) -> List<Itinerary> {
+  if waiting.is_empty() { return [] }
+  fleet = db.trailers.all().map(row => first_free(db, today, row.key(), row.value()))
+  loads = waiting.map(((id, it)) => scheduling.Load {
+    id,
+    from: outlook.position(db, it.load.from),
+    to: outlook.position(db, it.load.to),
+    day: max(0, time.days_between(today, it.load.day)),  // An overdue load is planned for today.
+  })
+
+  scheduling.schedule(fleet, loads)
+}
+
+fn first_free(db: State, today: Date, id: Str, saved: records.Trailer) -> scheduling.Trailer {
+  situation = outlook.situation(db, today, saved)
+  due = time.days_between(today, saved.details.inspection)
+  scheduling.Trailer {
+    id,
+    number: spelling.order_key(saved.details.number),
+    at: situation.at,
+    free_on: due - situation.days_left,
+    home: situation.home,
+    due,
+  }
+}
+
+fn planned_trailer(db: State, it: Itinerary, index: Size) -> PlannedTrailer {
+  trailer = trailer_of(db, it)
+  coming_from: Text? = if index > 0 {
+    db.depot_name(db.highway[it.legs[index - 1].from])
+  } else if trailer.place is :on_run(run) {
+    db.depot_name(db.run(run).departure.from)
+  } else {
+    none
+  }
+
+  is_in_yard = trailer.place == :standing(db.highway[it.legs[index].from])
+  PlannedTrailer { trailer, is_in_yard, coming_from }
+}
+
+fn empty_run(db: State, today: Date, it: Itinerary, index: Size) -> EmptyRun {
+  (trailer, leg) = (trailer_of(db, it), it.legs[index])
+  EmptyRun {
+    load: leg.load,
+    trailer,
+    from: outlook.stop(db, db.highway[leg.from]),
+    to: outlook.stop(db, db.highway[leg.to]),
+    leave_by: calendar.days_after(today, leg.day),
+    is_ready: index == 0 and trailer.place is :standing(_),
+  }
+}
+
+fn next_run(db: State, today: Date, leg: Leg) -> NextRun {
+  booking = db.bookings.get(leg.load) else panic("it has just been found waiting")
+  NextRun {
+    to: db.depot_name(db.highway[leg.to]),
+    day: calendar.days_after(today, leg.day),
+    cargo: if leg.is_empty { none } else { booking.load.cargo },
+  }
+}
+
+fn trailer_of(db: State, it: Itinerary) -> Trailer {
+  saved = db.trailers.get(it.trailer.id) else panic("it has just been found in the fleet")
+  outlook.shown(it.trailer.id, saved)
+}
