@@ -48,6 +48,9 @@ a.plate:hover { border-color: var(--sign); background: var(--sign); color: #fff 
 .verdict { display: grid; justify-items: end; min-width: 7.5rem }
 .words small, .verdict small { color: var(--muted-foreground) }
 
+/* A long list of loads or empty runs scrolls, so that it doesn't bury what's below it. */
+@media screen { .bounded { max-height: min(26rem, 60vh); overflow-y: auto } }
+
 .suggested > li:first-child {
   border-radius: var(--radius);
   background: color-mix(in srgb, var(--primary-text) 9%, var(--card));

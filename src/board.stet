@@ -4,6 +4,7 @@ part board_claims
 import time { Date }
 import server/backend { Now, User }
 import ./access
+import ./bookings
 import ./calendar
 import ./outlook { Outlook, Stop }
 import ./planning { Candidate, Effect, Position }
@@ -15,6 +16,7 @@ import ./state { State }
 
 pub data Board {
   today: Date,
+  last_day_to_book: Date,
   depot: Stop,
   highway: List<Stop>,
   may_dispatch: Bool,
@@ -68,6 +70,7 @@ export query of_depot(user: User, db: State, now: Now, id: Text, to: Text?) -> B
   on_hand = candidates(db, today, id)
   Board {
     today,
+    last_day_to_book: calendar.days_after(today, bookings.max_days_ahead),
     depot: outlook.stop(db, id),
     highway: db.highway.map(it => outlook.stop(db, it)),
     may_dispatch: access.works_at(db, user.id, id),

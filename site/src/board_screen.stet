@@ -6,6 +6,7 @@ import ../../src/account
 import ../../src/board { Board }
 import ../../src/outlook { Outlook }
 import ../../src/people
+import ../../src/plan
 import ./layout { Shell }
 import ./ranking { RankedTrailers }
 import ./send_dialog { Load, SendDialog }
@@ -13,10 +14,12 @@ import ./special_trips { SpecialTrips }
 import ./track { Track }
 import ./traffic { Inbound, Outbound }
 import ./trailer_parts { Plate, SpareBadge, days, home_words }
+import ./waiting_loads { WaitingLoads }
 
 view BoardScreen(id: Text, edit to: Text? = none) at "/board/{id}" in Shell {
   live me = await Server.account.me()
   live board = await Server.board.of_depot(id, @to)
+  live planned = await Server.plan.current(id)
   var load: Load? = none
 
   <title>"{@board.depot.name} depot"</title>
@@ -36,28 +39,31 @@ view BoardScreen(id: Text, edit to: Text? = none) at "/board/{id}" in Shell {
       }
     </header>
     <div class="with-aside">
-      <section class="card stack">
-        <h2>"Where is the load going?"</h2>
-        <Destinations board={@board} on.pick={@to = if @to == value { none } else { value }}/>
-        if @board.yard.is_empty() {
-          <p class="empty">"There are no trailers in the yard."</p>
-        } else if @board.ranking is none {
-          <Yard trailers={@board.yard} today={@board.today} stops={@board.highway.size}/>
-        }
-        if @board.ranking is some(ranked) {
-          <RankedTrailers
-            ranking={ranked}
-            today={@board.today}
-            may_send={@board.may_dispatch}
-            stops={@board.highway.size}
-            on.send={@load = Load { choice: value, to: ranked.to }}
-          />
-        }
-        if @load is some(load) {
-          choice = load.latest_choice(@board.ranking)
-          <SendDialog choice={choice} to={load.to} today={@board.today} on.close={@load = none}/>
-        }
-      </section>
+      <div class="stack">
+        <WaitingLoads board={@board} loads={@planned.loads}/>
+        <section class="card stack">
+          <h2>"Where is the load going?"</h2>
+          <Destinations board={@board} on.pick={@to = if @to == value { none } else { value }}/>
+          if @board.yard.is_empty() {
+            <p class="empty">"There are no trailers in the yard."</p>
+          } else if @board.ranking is none {
+            <Yard trailers={@board.yard} today={@board.today} stops={@board.highway.size}/>
+          }
+          if @board.ranking is some(ranked) {
+            <RankedTrailers
+              ranking={ranked}
+              today={@board.today}
+              may_send={@board.may_dispatch}
+              stops={@board.highway.size}
+              on.send={@load = Load { choice: value, to: ranked.to }}
+            />
+          }
+          if @load is some(load) {
+            choice = load.latest_choice(@board.ranking)
+            <SendDialog choice={choice} to={load.to} today={@board.today} on.close={@load = none}/>
+          }
+        </section>
+      </div>
       <aside class="stack">
         <SpecialTrips trailers={@board.yard} today={@board.today} desk={@me.desk}/>
         <Inbound

@@ -24,6 +24,10 @@ pub fn home_words(it: Outlook, today: Date) -> Text {
   "Due at {it.home.name} on {short_date(it.trailer.details.inspection, today)}"
 }
 
+pub fn load_words(to: Str, day: Date, cargo: Str, today: Date) -> Text {
+  "load to {to} on {short_date(day, today)}{if cargo.is_blank() { "" } else { " ({cargo})" }}"
+}
+
 pub table tone(status: Status) -> Literal {
   :late or :must_leave => "danger"
   :urgent or :due_soon => "warning"

@@ -1,0 +1,120 @@
+// The loads that a depot has booked, and the trailer that the plan has for each.
+import time { Date }
+import widgets/dialog { Dialog }
+import widgets/toasts
+import ../../src/board { Board }
+import ../../src/bookings
+import ../../src/plan { PlannedTrailer, WaitingLoad }
+import ./layout { DialogButtons, Field }
+import ./trailer_parts { Plate, load_words, short_date }
+
+pub view WaitingLoads(board: Board, loads: List<WaitingLoad>) {
+  live uncovered = loads.count(it => it.planned is none)
+  var is_booking = false
+
+  <section class="card stack waiting">
+    <div class="row">
+      <h2>"Waiting loads"</h2>
+      if @uncovered > 0 { <span class="danger">"{@uncovered} of {loads.size} with no trailer"</span> }
+      if board.may_dispatch {
+        <button class="end" on.click={@is_booking = true}>"Book a load"</button>
+      }
+    </div>
+    if loads.is_empty() {
+      <p class="muted">"No loads are booked from here."</p>
+    } else {
+      <ul class="trailers bounded">
+        for load in loads {
+          <LoadRow load={load} today={board.today} may_dispatch={board.may_dispatch}/>
+        }
+      </ul>
+    }
+    if @is_booking { <BookingDialog board={board} on.close={@is_booking = false}/> }
+  </section>
+}
+
+view LoadRow(load: WaitingLoad, today: Date, may_dispatch: Bool) {
+  live name = load_words(load.to.name, load.day, load.cargo, today)
+
+  <li>
+    <LoadDay load={load} today={today}/>
+    <div class="words">
+      <b>"To {load.to.name}"</b>
+      if not load.cargo.is_blank() { <small>{load.cargo}</small> }
+    </div>
+    <div class="planned">
+      if load.planned is some(it) {
+        <Plate trailer={it.trailer}/>
+        <small class="muted">{approach_words(it)}</small>
+      } else {
+        <span class="badge danger">"No trailer"</span>
+      }
+    </div>
+    if may_dispatch {
+      <div class="buttons">
+        <button class="small ghost" aria-label="Cancel the {@name}" on.click={await cancel(load.id, @name)}>
+          "Cancel"
+        </button>
+      </div>
+    }
+  </li>
+}
+
+pub view LoadDay(load: WaitingLoad, today: Date) {
+  <div class="day">
+    <b>{short_date(load.day, today)}</b>
+    if load.day < today { <span class="badge warning">"Overdue"</span> }
+  </div>
+}
+
+fn approach_words(it: PlannedTrailer) -> Text {
+  from = it.coming_from else return "In the yard"
+  if it.is_in_yard { "In the yard now, and later back from {from}" } else { "Coming from {from}" }
+}
+
+fn cancel(id: Str, name: Str) {
+  if await dialog.confirm(
+    "Cancel this booking?",
+    "The {name} will stop waiting.",
+    accept: "Cancel the booking",
+    decline: "Keep it",
+    is_destructive: true,
+  ) {
+    await Server.bookings.cancel(id)
+  }
+}
+
+view BookingDialog(board: Board, on.close) {
+  <Dialog aria-label="Booking" on.close={on.close()}>
+    <form
+      data-never-store=""
+      on.submit={
+        _ = await Server.bookings.book(board.depot.id, form)
+        toasts.show("The load is booked.", kind: :success)
+        on.close()
+      }
+    >
+      <h2>"Book a load from {board.depot.name}"</h2>
+      <label>
+        "Going to"
+        <select name="to" required>
+          <option value="">"Choose a depot"</option>
+          for stop in board.highway if stop.id != board.depot.id {
+            <option value={stop.id}>{stop.name}</option>
+          }
+        </select>
+      </label>
+      <Field
+        label="Day"
+        name="day"
+        type="date"
+        value={board.today}
+        min={board.today}
+        max={board.last_day_to_book}
+        required
+      />
+      <Field label="What's the load? (optional)" name="cargo" autocomplete="off"/>
+      <DialogButtons accept="Book the load" on.cancel={on.close()}/>
+    </form>
+  </Dialog>
+}
