@@ -3,6 +3,7 @@
 import test_tabs { BrowserTab, css }
 import server/scenarios { wait }
 import ./main { play }
+import ./run_log
 import ./scene { Company, four_depots }
 
 with scenarios, test_tabs
@@ -25,6 +26,15 @@ fn rows(firm: Company, depot: Str, list: Str) -> List<Text> {
 
 fn loads_at(firm: Company, depot: Str) -> List<Text> { rows(firm, depot, ".waiting") }
 
+fn empty_runs_at(firm: Company, depot: Str) -> List<Text> { rows(firm, depot, ".empty-runs") }
+
+fn on_highway(firm: Company, list: Str) -> List<Text> {
+  tab = firm.manager.open_tab("/highway")
+  found = tab.texts(css("{list} li"))
+  tab.close()
+  found
+}
+
 test "loads are listed by day, for everyone to see and for their own depot to cancel" {
   play(() => {
     firm = four_depots()
@@ -41,6 +51,8 @@ test "loads are listed by day, for everyone to see and for their own depot to ca
     }
 
     expect loads_at(firm, "Osaka").is_empty()
+    expect on_highway(firm, ".uncovered")
+      == ["Mar 1 Nagoya → Osaka No trailer", "Mar 15 Nagoya → Osaka tea No trailer"]
     tab.click("Cancel the load to Osaka on Mar 1")
     tab.click("Cancel the booking")
     expect loads_at(firm, "Nagoya") == listed[1..]
@@ -90,6 +102,8 @@ test "one load brings the trailer for another, if it arrives in time" {
     _ = firm.dispatcher("bo", "Tokyo").send(firm.booking("Tokyo", "Nagoya", day))
     expect loads_at(firm, "Tokyo") == ["Mar {day} To Nagoya C In the yard"]
     expect loads_at(firm, "Nagoya") == ["Mar 3 To Osaka {planned}"]
+    expect on_highway(firm, ".empty-runs").is_empty()
+    expect on_highway(firm, ".uncovered").size == day - 1
   })
 }
 
@@ -106,5 +120,113 @@ test "an overdue load is planned before today's, whichever was booked first" {
       "Mar 2 Overdue To Osaka No trailer",
       "Mar 3 To Osaka No trailer",
     ]
+  })
+}
+
+test "the nearest trailer that would be in time is wanted empty, until it has been sent" {
+  play(() => {
+    firm = four_depots()
+    _ = firm.dispatcher("ann", "Nagoya").send(firm.booking("Nagoya", "Osaka", 4))
+    firm.add_trailer("D", "Tokyo", "Osaka", 20)
+    firm.add_trailer("F", "Osaka", "Tokyo", 7)
+    expect loads_at(firm, "Nagoya") == ["Mar 4 To Osaka D Coming from Tokyo"]
+    expect empty_runs_at(firm, "Tokyo") == ["D Leave by Mar 2 Tokyo → Nagoya"]
+    firm.add_trailer_due("E", "Shizuoka", "Shizuoka", "2027-04-30")
+    expect on_highway(firm, ".empty-runs") == ["E Leave by Mar 3 Shizuoka → Nagoya"]
+    firm.add_trailer("G", "Osaka", "Osaka", 20)
+    expect on_highway(firm, ".empty-runs") == ["G Leave by Mar 3 Osaka → Nagoya"]
+    expect empty_runs_at(firm, "Nagoya").is_empty()
+
+    tab = firm.board_of("bo", "Osaka")
+    if each(false, true) { tab.click("Highway") }
+    tab.click("Send G empty")
+    tab.click("Record empty run")
+    expect tab.is_visible("G is on its way to Nagoya.") and tab.is_visible("The plan needs none.")
+    expect loads_at(firm, "Nagoya") == ["Mar 4 To Osaka G Coming from Osaka"]
+    expect on_highway(firm, ".empty-runs").is_empty()
+    tab.click("Log")
+    expect tab.texts(css("tbody tr:has(.plate)"))
+      == ["G Osaka → Nagoya Empty run Mar 1, 6:00 PM Sent by bo Expected tomorrow"]
+  })
+}
+
+// H stands at Shizuoka, and both that depot and Nagoya have a load for it.
+fn rivals_for_h(shizuokas_day: Int) -> Company {
+  firm = four_depots()
+  firm.add_trailer_due("H", "Shizuoka", "Shizuoka", "2027-04-30")
+  _ = firm.dispatcher("ann", "Nagoya").send(firm.booking("Nagoya", "Osaka", 3))
+  _ = firm.dispatcher("bo", "Shizuoka").send(firm.booking("Shizuoka", "Tokyo", shizuokas_day))
+  firm
+}
+
+test "a yard keeps its trailer for its own load on the same day" {
+  play(() => {
+    firm = rivals_for_h(3)
+    expect loads_at(firm, "Shizuoka") == ["Mar 3 To Tokyo H In the yard"]
+    expect loads_at(firm, "Nagoya") == ["Mar 3 To Osaka No trailer"]
+  })
+}
+
+test "but gives it up to an earlier day's" {
+  play(() => {
+    firm = rivals_for_h(5)
+    expect loads_at(firm, "Nagoya") == ["Mar 3 To Osaka H Coming from Shizuoka"]
+    expect empty_runs_at(firm, "Shizuoka") == ["H Leave by Mar 2 Shizuoka → Nagoya"]
+    expect on_highway(firm, ".uncovered") == ["Mar 5 Shizuoka → Tokyo No trailer"]
+  })
+}
+
+test "an empty run is listed, but not offered, until its trailer is in the yard" {
+  play(() => {
+    firm = rivals_for_h(6)
+    expect loads_at(firm, "Nagoya") == ["Mar 3 To Osaka H Coming from Shizuoka"]
+    expect loads_at(firm, "Shizuoka")
+      == ["Mar 6 To Tokyo H In the yard now, and later back from Osaka"]
+    expect firm.board_of("cy", "Osaka").texts(css(".empty-runs li"))
+      == ["H Leave by Mar 4 Osaka → Shizuoka"]
+    expect on_highway(firm, ".empty-runs")
+      == ["H Leave by Mar 2 Shizuoka → Nagoya", "H Leave by Mar 4 Osaka → Shizuoka"]
+  })
+}
+
+test "nor is one offered while its trailer has an earlier planned run" {
+  play(() => {
+    firm = four_depots()
+    firm.add_trailer_due("A", "Tokyo", "Tokyo", "2027-04-30")
+    (ann, bo) = (firm.dispatcher("ann", "Shizuoka"), firm.dispatcher("bo", "Osaka"))
+    _ = ann.send(firm.booking("Shizuoka", "Tokyo", 2))
+    _ = bo.send(firm.booking("Osaka", "Nagoya", 9))
+    expect firm.board_of("cy", "Tokyo").texts(css(".empty-runs li"))
+      == ["A Leave by Mar 1 Tokyo → Shizuoka Send empty", "A Leave by Mar 6 Tokyo → Osaka"]
+  })
+}
+
+test "empty runs are listed by their last day to leave, and not by their loads' days" {
+  play(() => {
+    firm = four_depots()
+    for number in ["A", "B"] { firm.add_trailer_due(number, "Tokyo", "Tokyo", "2027-04-30") }
+    _ = firm.dispatcher("ann", "Shizuoka").send(firm.booking("Shizuoka", "Osaka", 4))
+    _ = firm.dispatcher("bo", "Osaka").send(firm.booking("Osaka", "Nagoya", 5))
+    expect on_highway(firm, ".empty-runs")
+      == ["B Leave by Mar 2 Tokyo → Osaka", "A Leave by Mar 3 Tokyo → Shizuoka"]
+  })
+}
+
+test "the question is withdrawn if the plan comes to want another trailer, or another depot" {
+  play(() => {
+    firm = four_depots()
+    firm.add_trailer("G", "Osaka", "Osaka", 20)
+    _ = firm.dispatcher("ann", "Nagoya").send(firm.booking("Nagoya", "Osaka", 4))
+    tab = firm.board_of("bo", "Osaka")
+    tab.click("Send G empty")
+    if each(false, true) {
+      firm.add_trailer("A", "Osaka", "Osaka", 10)
+    } else {
+      _ = firm.dispatcher("cy", "Shizuoka").send(firm.booking("Shizuoka", "Tokyo", 3))
+    }
+
+    wait(5s)
+    expect not tab.is_visible("Record empty run")
+    expect firm.manager.send(Server.run_log.page(none, none)).runs.is_empty()
   })
 }

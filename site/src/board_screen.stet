@@ -8,6 +8,7 @@ import ../../src/outlook { Outlook }
 import ../../src/people
 import ../../src/plan
 import ./layout { Shell }
+import ./planned_runs { EmptyRuns }
 import ./ranking { RankedTrailers }
 import ./send_dialog { Load, SendDialog }
 import ./special_trips { SpecialTrips }
@@ -66,6 +67,7 @@ view BoardScreen(id: Text, edit to: Text? = none) at "/board/{id}" in Shell {
       </div>
       <aside class="stack">
         <SpecialTrips trailers={@board.yard} today={@board.today} desk={@me.desk}/>
+        <EmptyRuns wanted={@planned.empty_runs} today={@board.today} desk={@me.desk}/>
         <Inbound
           open_runs={@board.inbound}
           today={@board.today}

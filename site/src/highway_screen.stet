@@ -7,9 +7,11 @@ import ../../src/account
 import ../../src/calendar
 import ../../src/depots { Depot }
 import ../../src/outlook { Outlook }
+import ../../src/plan
 import ../../src/sample
 import ../../src/trailers
 import ./layout { Shell }
+import ./planned_runs { EmptyRuns, UncoveredLoads }
 import ./special_trips { SpecialTrips }
 import ./trailer_parts { Plate, SpareBadge, home_words, short_date, spare_words, tone, whereabouts }
 
@@ -17,12 +19,14 @@ view HighwayScreen() at "/highway" in Shell {
   live me = await Server.account.me()
   live highway = await Server.depots.list()
   live fleet = await Server.trailers.list()
+  live planned = await Server.plan.current(none)
   live today = await Server.calendar.today()
 
   <title>"Highway"</title>
   <main class="flow">
     <h1>"The highway"</h1>
     if @fleet.is_empty() {
+      if not @planned.loads.is_empty() { <UncoveredLoads loads={@planned.loads} today={@today}/> }
       <NothingYet is_manager={@me.is_manager} has_depots={not @highway.is_empty()}/>
     } else {
       <Totals fleet={@fleet}/>
@@ -41,6 +45,8 @@ view HighwayScreen() at "/highway" in Shell {
         </section>
         <aside class="stack">
           <SpecialTrips trailers={@fleet} today={@today} desk={@me.desk}/>
+          <UncoveredLoads loads={@planned.loads} today={@today}/>
+          <EmptyRuns wanted={@planned.empty_runs} today={@today} desk={@me.desk}/>
           <ForTheWorkshop fleet={@fleet} today={@today}/>
         </aside>
       </div>

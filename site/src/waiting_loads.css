@@ -1,5 +1,3 @@
-.day { display: grid; justify-items: start; align-content: center; min-width: 4rem }
-.day b { font-weight: 600 }
 .planned { display: flex; flex: 1 1 12rem; align-items: center; gap: .5rem; min-width: 0 }
 .planned small { overflow-wrap: anywhere }
 .buttons { display: flex; justify-content: end; gap: .25rem; min-width: 7.5rem; margin-left: auto }

@@ -6,7 +6,8 @@ import ../../src/board { Board }
 import ../../src/bookings
 import ../../src/plan { PlannedTrailer, WaitingLoad }
 import ./layout { DialogButtons, Field }
-import ./trailer_parts { Plate, load_words, short_date }
+import ./planned_runs { LoadDay }
+import ./trailer_parts { Plate, load_words }
 
 pub view WaitingLoads(board: Board, loads: List<WaitingLoad>) {
   live uncovered = loads.count(it => it.planned is none)
@@ -58,13 +59,6 @@ view LoadRow(load: WaitingLoad, today: Date, may_dispatch: Bool) {
       </div>
     }
   </li>
-}
-
-pub view LoadDay(load: WaitingLoad, today: Date) {
-  <div class="day">
-    <b>{short_date(load.day, today)}</b>
-    if load.day < today { <span class="badge warning">"Overdue"</span> }
-  </div>
 }
 
 fn approach_words(it: PlannedTrailer) -> Text {
