@@ -5,6 +5,7 @@ import server/scenarios { wait }
 import ./main { play }
 import ./run_log
 import ./scene { Company, four_depots }
+import ./board
 
 with scenarios, test_tabs
 
@@ -228,5 +229,50 @@ test "the question is withdrawn if the plan comes to want another trailer, or an
     wait(5s)
     expect not tab.is_visible("Record empty run")
     expect firm.manager.send(Server.run_log.page(none, none)).runs.is_empty()
+  })
+}
+
+test "a trailer that gets a load stays among the special trips, and shows that load there" {
+  play(() => {
+    firm = four_depots()
+    firm.add_trailer("A", "Nagoya", "Tokyo", 3)
+    firm.add_trailer_due("B", "Nagoya", "Nagoya", "2027-04-30")
+    _ = firm.dispatcher("ann", "Nagoya").send(firm.booking("Nagoya", "Tokyo", 1, cargo: "rice"))
+    expect loads_at(firm, "Nagoya") == ["Mar 1 To Tokyo rice A In the yard"]
+    for listed in [rows(firm, "Nagoya", ".special-trips"), on_highway(firm, ".special-trips")] {
+      expect listed == [
+        "A Must leave today Nagoya → Tokyo 2 days away, due Mar 3 Planned: load to Tokyo on Mar 1 (rice)",
+      ]
+    }
+  })
+}
+
+test "bookings leave a ranking as it was, and each trailer in it shows its next planned run" {
+  play(() => {
+    firm = four_depots()
+    firm.add_trailer("A", "Nagoya", "Tokyo", 3)
+    firm.add_trailer("B", "Nagoya", "Osaka", 20)
+    for number in ["C", "D"] { firm.add_trailer(number, "Nagoya", "Nagoya", 30) }
+    (ann, bo) = (firm.dispatcher("ann", "Nagoya"), firm.dispatcher("bo", "Shizuoka"))
+    board = Server.board.of_depot(firm.depot("Nagoya"), firm.depot("Osaka"))
+    before = ann.send(board)
+    _ = ann.send(firm.booking("Nagoya", "Tokyo", 1))
+    _ = ann.send(firm.booking("Nagoya", "Osaka", 2, cargo: "tea"))
+    _ = bo.send(firm.booking("Shizuoka", "Nagoya", 2))
+    _ = ann.send(firm.booking("Nagoya", "Tokyo", 9))
+    expect ann.send(board) == before
+
+    tab = ann.open_tab("/")
+    tab.click("To Osaka")
+    expect tab.texts(css(".suggested :is(.plate, .next-run), .held-back :is(.plate, .next-run)"))
+      == [
+        "B",
+        "Planned: load to Osaka on Mar 2 (tea)",
+        "C",
+        "Planned: empty run to Shizuoka, to leave by Mar 1",
+        "D",
+        "A",
+        "Planned: load to Tokyo on Mar 1",
+      ]
   })
 }

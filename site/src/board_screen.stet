@@ -52,7 +52,7 @@ view BoardScreen(id: Text, edit to: Text? = none) at "/board/{id}" in Shell {
           }
           if @board.ranking is some(ranked) {
             <RankedTrailers
-              ranking={ranked}
+              ranking={ranked} next_runs={@planned.next_runs}
               today={@board.today}
               may_send={@board.may_dispatch}
               stops={@board.highway.size}
@@ -66,7 +66,7 @@ view BoardScreen(id: Text, edit to: Text? = none) at "/board/{id}" in Shell {
         </section>
       </div>
       <aside class="stack">
-        <SpecialTrips trailers={@board.yard} today={@board.today} desk={@me.desk}/>
+        <SpecialTrips trailers={@board.yard} next_runs={@planned.next_runs} today={@board.today} desk={@me.desk}/>
         <EmptyRuns wanted={@planned.empty_runs} today={@board.today} desk={@me.desk}/>
         <Inbound
           open_runs={@board.inbound}

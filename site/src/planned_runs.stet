@@ -4,9 +4,9 @@ import icons { Icon }
 import time { Date }
 import widgets/dialog
 import widgets/toasts
-import ../../src/plan { EmptyRun, WaitingLoad }
+import ../../src/plan { EmptyRun, NextRun, WaitingLoad }
 import ../../src/runs
-import ./trailer_parts { Plate, days, short_date }
+import ./trailer_parts { Plate, days, load_words, short_date }
 
 // `desk` is the depot from which the viewer may send trailers.
 pub view EmptyRuns(wanted: List<EmptyRun>, today: Date, desk: Text?) {
@@ -85,4 +85,20 @@ pub view LoadDay(load: WaitingLoad, today: Date) {
     <b>{short_date(load.day, today)}</b>
     if load.day < today { <span class="badge warning">"Overdue"</span> }
   </div>
+}
+
+// A line of its own in a trailer's row. This draws nothing if the plan has no run for it.
+pub view NextRunNote(next: NextRun?, today: Date) {
+  if next is some(run) {
+    <small class="next-run whole-line">
+      <Icon name={icons.calendar_clock}/>
+      <span>
+        if run.cargo is some(cargo) {
+          "Planned: {load_words(run.to, run.day, cargo, today)}"
+        } else {
+          "Planned: empty run to {run.to}, to leave by {short_date(run.day, today)}"
+        }
+      </span>
+    </small>
+  }
 }

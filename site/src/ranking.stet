@@ -1,11 +1,14 @@
 // The trailers on hand, in the order that they're suggested for one run.
 import time { Date }
 import ../../src/board { Choice, Ranking }
+import ../../src/plan { NextRun }
+import ./planned_runs { NextRunNote }
 import ./track { Track }
 import ./trailer_parts { Plate, days, home_words, spare_words }
 
 pub view RankedTrailers(
   ranking: Ranking,
+  next_runs: Map<Text, NextRun>,
   today: Date,
   may_send: Bool,
   stops: Int,
@@ -27,6 +30,7 @@ pub view RankedTrailers(
               "Send"
             </button>
           }
+          <NextRunNote next={next_runs.get(choice.now.trailer.id)} today={today}/>
         </li>
       }
     </ol>
@@ -50,6 +54,7 @@ pub view RankedTrailers(
               "Override"
             </button>
           }
+          <NextRunNote next={next_runs.get(choice.now.trailer.id)} today={today}/>
         </li>
       }
     </ul>

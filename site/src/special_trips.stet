@@ -5,11 +5,13 @@ import time { Date }
 import widgets/dialog
 import widgets/toasts
 import ../../src/outlook { Outlook }
+import ../../src/plan { NextRun }
 import ../../src/runs
+import ./planned_runs { NextRunNote }
 import ./trailer_parts { Plate, days, short_date }
 
 // `desk` is the depot from which the viewer may send trailers.
-pub view SpecialTrips(trailers: List<Outlook>, today: Date, desk: Text?) {
+pub view SpecialTrips(trailers: List<Outlook>, next_runs: Map<Text, NextRun>, today: Date, desk: Text?) {
   live stranded = trailers.filter(it => it.needs_special_trip)
 
   <section class="card stack panel special-trips" class.pressing={not @stranded.is_empty()}>
@@ -19,14 +21,14 @@ pub view SpecialTrips(trailers: List<Outlook>, today: Date, desk: Text?) {
     } else {
       <ul class="trailers">
         for it in @stranded key it.trailer.id {
-          <SpecialTrip it={it} today={today} desk={desk}/>
+          <SpecialTrip it={it} next={next_runs.get(it.trailer.id)} today={today} desk={desk}/>
         }
       </ul>
     }
   </section>
 }
 
-view SpecialTrip(it: Outlook, today: Date, desk: Text?) {
+view SpecialTrip(it: Outlook, next: NextRun?, today: Date, desk: Text?) {
   <li>
     <Plate trailer={it.trailer}/>
     <span class="badge danger">{deadline_words(it)}</span>
@@ -39,6 +41,7 @@ view SpecialTrip(it: Outlook, today: Date, desk: Text?) {
       </div>
       <SendHomeButton it={it} desk={desk}/>
     </div>
+    <NextRunNote next={next} today={today}/>
   </li>
 }
 
