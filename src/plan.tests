@@ -1,9 +1,10 @@
 // These read the plan from the screens. The highway is Tokyo, Shizuoka, Nagoya and Osaka, and today
 // is the 1st of March.
 import test_tabs { BrowserTab, css }
-import server/scenarios { wait }
+import server/scenarios { kill, start, wait }
 import ./main { play }
 import ./run_log
+import ./runs
 import ./scene { Company, four_depots }
 import ./board
 
@@ -274,5 +275,150 @@ test "bookings leave a ranking as it was, and each trailer in it shows its next 
         "A",
         "Planned: load to Tokyo on Mar 1",
       ]
+  })
+}
+
+fn carried(firm: Company) -> List<Text> {
+  runs = firm.manager.send(Server.run_log.page(none, none)).runs
+  runs.map(it => "{it.number} to {it.to}: {it.cargo}")
+}
+
+const send_rice = "Send the load to Osaka on Mar 1 (rice)"
+
+// J is planned for the rice, and K for the tea.
+fn rice_and_tea() -> Company {
+  firm = four_depots()
+  firm.add_trailer("J", "Nagoya", "Osaka", 10)
+  firm.add_trailer("K", "Nagoya", "Osaka", 20)
+  di = firm.dispatcher("di", "Nagoya")
+  for cargo in ["rice", "tea"] {
+    _ = di.send(firm.booking("Nagoya", "Osaka", 1, cargo: cargo))
+  }
+
+  firm
+}
+
+test "of two who send one load, the second is refused, and a canceled run puts it back in its place" {
+  play(() => {
+    firm = rice_and_tea()
+    waiting = loads_at(firm, "Nagoya")
+    expect waiting == ["Mar 1 To Osaka rice J In the yard", "Mar 1 To Osaka tea K In the yard"]
+    (ann, bo) = (firm.board_of("ann", "Nagoya"), firm.board_of("bo", "Nagoya"))
+    for tab in [ann, bo] { tab.click(send_rice) }
+
+    bo.type("Trailer", "K")
+    expect bo.has_text(css("dialog"), "Planned: load to Osaka on Mar 1 (tea)")
+    (first, second, gone, left) = each((ann, bo, "J", "K"), (bo, ann, "K", "J"))
+    first.click("Record departure")
+    wait(each(0s, 5s))
+    second.click("Record departure")
+    expect second.is_visible("That load has already left on {gone}.")
+    expect carried(firm) == ["{gone} to Osaka: rice"]
+    expect loads_at(firm, "Nagoya") == ["Mar 1 To Osaka tea {left} In the yard"]
+
+    first.click("Cancel {gone}'s run")
+    first.click("Cancel the run")
+    expect loads_at(firm, "Nagoya") == waiting
+    kill()
+    start([])
+    expect loads_at(firm, "Nagoya") == waiting
+  })
+}
+
+test "the planned trailer is offered first, and then the ranking, and no load before its day" {
+  play(() => {
+    firm = rice_and_tea()
+    firm.add_trailer("A late one", "Nagoya", "Tokyo", 2)
+    firm.add_trailer("At home", "Nagoya", "Nagoya", 30)
+    ann = firm.dispatcher("ann", "Nagoya")
+    _ = ann.send(firm.booking("Nagoya", "Osaka", 2))
+    tab = ann.open_tab("/")
+    expect tab.texts(css(".waiting .buttons")) == ["Send Cancel", "Send Cancel", "Cancel"]
+    tab.click("Send the load to Osaka on Mar 1 (tea)")
+    expect tab.texts(css("dialog option")) == ["K", "J", "At home", "A late one"]
+    expect tab.is_visible("Gets home. 18 days to spare.")
+    tab.click("Record departure")
+    expect tab.is_visible("K is on its way to Osaka.")
+    expect carried(firm) == ["K to Osaka: tea"]
+
+    // A load that's sent unbooked leaves the bookings waiting.
+    ann.send(firm.load("J", "Osaka"))
+    expect loads_at(firm, "Nagoya")
+      == ["Mar 1 To Osaka rice At home In the yard", "Mar 2 To Osaka No trailer"]
+  })
+}
+
+test "whatever happens behind the dialog, a booked load goes on the trailer that's shown, or stays" {
+  play(() => {
+    firm = rice_and_tea()
+    tab = firm.board_of("ann", "Nagoya")
+    tab.click(send_rice)
+    has_left = each(false, true)
+    if has_left {
+      firm.dispatcher("bo", "Nagoya").send(firm.empty_run("J", "Tokyo", reason: "Rush"))
+    } else {
+      firm.add_trailer("More urgent", "Nagoya", "Osaka", 4)
+    }
+
+    wait(5s)
+    expect tab.value("Trailer") == firm.seen("J").value.id
+    tab.click("Record departure")
+    expect tab.is_visible("J has already left for Tokyo.") == has_left
+    expect carried(firm) == [if has_left { "J to Tokyo: " } else { "J to Osaka: rice" }]
+  })
+}
+
+test "a load whose planned trailer is still on the road can be sent once one has arrived" {
+  play(() => {
+    firm = four_depots()
+    firm.add_trailer("J", "Shizuoka", "Osaka", 20)
+    ann = firm.dispatcher("ann", "Nagoya")
+    _ = ann.send(firm.booking("Nagoya", "Osaka", 1, cargo: "rice"))
+    firm.dispatcher("bo", "Shizuoka").send(firm.load("J", "Nagoya"))
+    wait(72h)
+    expect loads_at(firm, "Nagoya") == ["Mar 1 Overdue To Osaka rice J Coming from Shizuoka"]
+    tab = ann.open_tab("/")
+    tab.click(send_rice)
+    expect tab.has_text(css("dialog"), "There are no trailers in the yard.")
+    ann.send(Server.runs.end(firm.run_of("J"), :arrived))
+    wait(3s)
+    tab.type("Trailer", "J")
+    tab.click("Record departure")
+    expect carried(firm)[0] == "J to Osaka: rice"
+  })
+}
+
+test "at midnight a load falls overdue and loses its trailer, which then goes only with a reason" {
+  play(() => {
+    firm = four_depots()
+    firm.add_trailer("L", "Nagoya", "Tokyo", 5)
+    ann = firm.dispatcher("ann", "Nagoya")
+    id = ann.send(firm.booking("Nagoya", "Osaka", 1, cargo: "rice"))
+    wait(5h + 59m)
+    tab = ann.open_tab("/")
+    expect tab.texts(css(".waiting li")) == ["Mar 1 To Osaka rice L In the yard Send Cancel"]
+    is_empty = each(false, true)
+    for target in if is_empty {
+      ["To Osaka", "Send L", "Send it empty"][..]
+    } else {
+      [send_rice][..]
+    } {
+      tab.click(target)
+    }
+
+    expect not tab.is_visible("Why does it have to go?")
+    wait(1m + 3s)
+    expect loads_at(firm, "Nagoya") == ["Mar 1 Overdue To Osaka rice No trailer"]
+    for call in [firm.booked_load(id, "L"), firm.empty_run("L", "Osaka")] {
+      expect ann.send(call) fails e and e.message.starts_with("This run would leave L too few days")
+    }
+
+    tab.type("Why does it have to go?", "Nothing else here")
+    tab.click("Record departure")
+    tab.click("Log")
+    cargo = if is_empty { "Empty run" } else { "rice" }
+    expect tab.texts(css("tbody tr:has(.plate)")) == [
+      "L Nagoya → Osaka {cargo} Not suggested: Nothing else here Mar 2, 12:00 AM Sent by ann Expected tomorrow",
+    ]
   })
 }

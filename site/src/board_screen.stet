@@ -41,7 +41,7 @@ view BoardScreen(id: Text, edit to: Text? = none) at "/board/{id}" in Shell {
     </header>
     <div class="with-aside">
       <div class="stack">
-        <WaitingLoads board={@board} loads={@planned.loads}/>
+        <WaitingLoads board={@board} loads={@planned.loads} next_runs={@planned.next_runs}/>
         <section class="card stack">
           <h2>"Where is the load going?"</h2>
           <Destinations board={@board} on.pick={@to = if @to == value { none } else { value }}/>

@@ -44,17 +44,25 @@ pub view SendDialog(choice: Choice, to: Stop, today: Date, on.close) {
       }
     >
       <hgroup><h2>"Send {@number} to {to.name}"</h2><p>{home_words(choice.now, today)}</p></hgroup>
-      <p class="alert" class.danger={choice.effect is :last_resort | :too_late}>
-        "{effect_words(choice)}. {spare_words(choice.spare_days)}."
-      </p>
+      <Verdict choice={choice}/>
       <label><input type="checkbox" checked={edit @is_empty}/> "Send it empty"</label>
       if not @is_empty {
         <Field label="What's the load? (optional)" name="cargo" autocomplete="off"/>
       }
-      if choice.effect is :too_late {
-        <Field label="Why does it have to go?" name="reason" required autocomplete="off"/>
-      }
+      <ReasonField choice={choice}/>
       <DialogButtons accept="Record departure" on.cancel={on.close()}/>
     </form>
   </Dialog>
+}
+
+pub view Verdict(choice: Choice) {
+  <p class="alert" class.danger={choice.effect is :last_resort | :too_late}>
+    "{effect_words(choice)}. {spare_words(choice.spare_days)}."
+  </p>
+}
+
+pub view ReasonField(choice: Choice) {
+  if choice.effect is :too_late {
+    <Field label="Why does it have to go?" name="reason" required autocomplete="off"/>
+  }
 }

@@ -4,14 +4,16 @@ import widgets/dialog { Dialog }
 import widgets/toasts
 import ../../src/board { Board }
 import ../../src/bookings
-import ../../src/plan { PlannedTrailer, WaitingLoad }
+import ../../src/plan { NextRun, PlannedTrailer, WaitingLoad }
 import ./layout { DialogButtons, Field }
 import ./planned_runs { LoadDay }
+import ./send_booked_dialog { SendBookedDialog }
 import ./trailer_parts { Plate, load_words }
 
-pub view WaitingLoads(board: Board, loads: List<WaitingLoad>) {
+pub view WaitingLoads(board: Board, loads: List<WaitingLoad>, next_runs: Map<Text, NextRun>) {
   live uncovered = loads.count(it => it.planned is none)
   var is_booking = false
+  var sending: WaitingLoad? = none
 
   <section class="card stack waiting">
     <div class="row">
@@ -26,15 +28,25 @@ pub view WaitingLoads(board: Board, loads: List<WaitingLoad>) {
     } else {
       <ul class="trailers bounded">
         for load in loads {
-          <LoadRow load={load} today={board.today} may_dispatch={board.may_dispatch}/>
+          <LoadRow load={load} today={board.today} may_dispatch={board.may_dispatch} on.send={@sending = load}/>
         }
       </ul>
     }
     if @is_booking { <BookingDialog board={board} on.close={@is_booking = false}/> }
+    if @sending is some(pressed) {
+      // If a colleague sends or cancels it first, the dialog stays, and the server says so.
+      <SendBookedDialog
+        key={pressed.id}
+        load={loads.first_where(it => it.id == pressed.id) else pressed}
+        next_runs={next_runs}
+        today={board.today}
+        on.close={@sending = none}
+      />
+    }
   </section>
 }
 
-view LoadRow(load: WaitingLoad, today: Date, may_dispatch: Bool) {
+view LoadRow(load: WaitingLoad, today: Date, may_dispatch: Bool, on.send) {
   live name = load_words(load.to.name, load.day, load.cargo, today)
 
   <li>
@@ -53,6 +65,9 @@ view LoadRow(load: WaitingLoad, today: Date, may_dispatch: Bool) {
     </div>
     if may_dispatch {
       <div class="buttons">
+        if load.day <= today {
+          <button class="small" aria-label="Send the {@name}" on.click={on.send()}>"Send"</button>
+        }
         <button class="small ghost" aria-label="Cancel the {@name}" on.click={await cancel(load.id, @name)}>
           "Cancel"
         </button>

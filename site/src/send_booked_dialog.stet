@@ -1,0 +1,123 @@
+// Choosing a trailer for a booked load, and recording that it has left.
+import calls
+import time { Date }
+import widgets/dialog { Dialog }
+import widgets/toasts
+import ../../src/board { Choice, Ranking }
+import ../../src/plan { NextRun, WaitingLoad }
+import ../../src/runs
+import ./layout { DialogButtons }
+import ./planned_runs { NextRunNote }
+import ./send_dialog { Load, ReasonField, Verdict }
+import ./trailer_parts { home_words, load_words }
+
+pub view SendBookedDialog(load: WaitingLoad, next_runs: Map<Text, NextRun>, today: Date, on.close) {
+  live board = Server.board.of_depot(load.from.id, load.to.id)
+
+  <Dialog aria-label="Departure" on.close={on.close()}>
+    <div class="stack">
+      <h2 class="words">"Send the {load_words(load.to.name, load.day, load.cargo, today)}"</h2>
+      if @board is some(shown) {
+        <TrailerPicker
+          load={load}
+          ranking={shown.ranking}
+          next_runs={next_runs}
+          today={today}
+          on.close={on.close()}
+        />
+      } else {
+        <p class="muted">"Looking at the yard…"</p>
+      }
+    </div>
+  </Dialog>
+}
+
+data Group { key label: Text, choices: List<Choice> }
+
+// The whole yard, with the planned trailer first if it's there.
+fn offered(load: WaitingLoad, ranking: Ranking?) -> List<Group> {
+  ranked = ranking else return []
+  planned = load.planned?.trailer.id
+  groups = [
+    Group { label: "Planned", choices: ranked.suggested.filter(it => planned == it.now.trailer.id) },
+    Group {
+      label: "Suggested, best first",
+      choices: ranked.suggested.filter(it => planned != it.now.trailer.id),
+    },
+    Group { label: "Not suggested", choices: ranked.held_back },
+  ]
+
+  groups.filter(it => not it.choices.is_empty())
+}
+
+view TrailerPicker(
+  load: WaitingLoad,
+  ranking: Ranking?,
+  next_runs: Map<Text, NextRun>,
+  today: Date,
+  on.close,
+) {
+  live groups = offered(load, ranking)
+  live choices = @groups.flat_map(it => it.choices)
+
+  // Only the dispatcher changes this. If the plan changes or the trailer leaves, it stays as it was
+  // shown, and the server says if it can't go.
+  var picked: Choice? = offered(load, ranking).first()?.choices.first()
+  live picked_id = @picked?.now.trailer.id else ""
+
+  if @choices.is_empty() and @picked is none {
+    <p class="empty">"There are no trailers in the yard."</p>
+  } else {
+    <label>
+      "Trailer"
+      <select
+        value={@picked_id}
+        on.change={@picked = @choices.first_where(it => it.now.trailer.id == value)}
+      >
+        if not @choices.any(it => it.now.trailer.id == @picked_id) {
+          <option value={@picked_id}>"{@picked?.now.trailer.details.number else "Choose one"}"</option>
+        }
+        for group in @groups {
+          <optgroup label={group.label}>
+            for it in group.choices key it.now.trailer.id {
+              <option value={it.now.trailer.id}>{it.now.trailer.details.number}</option>
+            }
+          </optgroup>
+        }
+      </select>
+    </label>
+  }
+  if @picked is some(picked) {
+    <DepartureForm
+      key={@picked_id}
+      load={load}
+      choice={Load { choice: picked, to: load.to }.latest_choice(ranking)}
+      next={next_runs.get(@picked_id)}
+      today={today}
+      on.close={on.close()}
+    />
+  } else {
+    <footer><button on.click={on.close()}>"Cancel"</button></footer>
+  }
+}
+
+view DepartureForm(load: WaitingLoad, choice: Choice, next: NextRun?, today: Date, on.close) {
+  live decision = calls.deciding_on(choice.now.trailer)
+
+  <form
+    data-never-store=""
+    on.submit={
+      await Server.runs.send_booked(load.id, @decision.seen, form)
+      toasts.show("{choice.now.trailer.details.number} is on its way to {load.to.name}.", kind: :success)
+      on.close()
+    }
+  >
+    <div class="words">
+      <small>{home_words(choice.now, today)}</small>
+      <NextRunNote next={next} today={today}/>
+    </div>
+    <Verdict choice={choice}/>
+    <ReasonField choice={choice}/>
+    <DialogButtons accept="Record departure" on.cancel={on.close()}/>
+  </form>
+}
