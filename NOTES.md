@@ -61,7 +61,7 @@ Booked loads:
 Booking and sending:
 - A load is booked to another depot, for any day from today to 14 days ahead, with an optional note of up to 200 characters. A booking can't be edited, and one that's canceled stays so, and isn't shown.
 - Waiting loads go in order of day, and then of booking. One whose day has passed stays, marked overdue, and is planned for today, ahead of today's own.
-- A booked load can be sent on its day or later, on any trailer in the yard, under that day's rules. The planned trailer is offered first if it's there, and the rest follow in the ranking's order. Loads can still be sent unbooked, which leaves every booking waiting.
+- A booked load can be sent on its day or later, on any trailer in the yard, under that day's rules. The planned trailer is offered first if it's there, and the rest follow in the ranking's order. Loads can still be sent unbooked, which leaves every booking waiting. The dialog warns of that if a booked load could go to the same depot today.
 - The run takes the load's destination and note, and the load stops waiting. Canceling that run makes it wait again, in its old place. A load that has left can't be canceled unless its run is canceled first.
 
 The plan:

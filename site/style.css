@@ -48,8 +48,17 @@ a.plate:hover { border-color: var(--sign); background: var(--sign); color: #fff 
 .verdict { display: grid; justify-items: end; min-width: 7.5rem }
 .words small, .verdict small { color: var(--muted-foreground) }
 
-/* A long list of loads or empty runs scrolls, so that it doesn't bury what's below it. */
-@media screen { .bounded { max-height: min(26rem, 60vh); overflow-y: auto } }
+/* A long list of loads or empty runs scrolls, so that it doesn't bury what's below it. A shadow at
+   its foot says that there's more, and is covered once the end is reached. */
+@media screen {
+  .bounded {
+    max-height: min(26rem, 60vh);
+    overflow-y: auto;
+    background:
+      linear-gradient(var(--card) 0 0) bottom / 100% 1rem no-repeat local,
+      linear-gradient(#0000, color-mix(in srgb, var(--foreground) 22%, #0000)) bottom / 100% 1rem no-repeat;
+  }
+}
 
 .suggested > li:first-child {
   border-radius: var(--radius);
@@ -72,6 +81,8 @@ a.plate:hover { border-color: var(--sign); background: var(--sign); color: #fff 
 .panel.pressing { border-color: var(--destructive) }
 .panel.pressing h2 { color: var(--destructive) }
 .whole-line { flex-basis: 100% }
+
+dialog :is(h2, p) { overflow-wrap: anywhere } /* These may have a load's note. */
 
 .lobby { max-width: 28rem; padding-top: 12vh }
 .lobby > .sign { display: flex; justify-content: center; padding-block: 1em; font-size: 1.35rem }

@@ -341,8 +341,14 @@ test "the planned trailer is offered first, and then the ranking, and no load be
     expect tab.is_visible("K is on its way to Osaka.")
     expect carried(firm) == ["K to Osaka: tea"]
 
-    // A load that's sent unbooked leaves the bookings waiting.
-    ann.send(firm.load("J", "Osaka"))
+    // A load that's sent unbooked leaves the bookings waiting, and its dialog warns of that.
+    for to in ["Tokyo", "Osaka"] {
+      tab.click("To {to}")
+      tab.click("Send J")
+      expect tab.has_text(css("dialog"), "A booked load is waiting") == (to == "Osaka")
+      tab.click(if to == "Osaka" { "Record departure" } else { "Cancel" })
+    }
+
     expect loads_at(firm, "Nagoya")
       == ["Mar 1 To Osaka rice At home In the yard", "Mar 2 To Osaka No trailer"]
   })
@@ -420,5 +426,32 @@ test "at midnight a load falls overdue and loses its trailer, which then goes on
     expect tab.texts(css("tbody tr:has(.plate)")) == [
       "L Nagoya → Osaka {cargo} Not suggested: Nothing else here Mar 2, 12:00 AM Sent by ann Expected tomorrow",
     ]
+  })
+}
+
+test "on a phone, many loads with long notes neither widen the board nor bury its ranking" {
+  play(() => {
+    firm = rice_and_tea()
+    ann = firm.dispatcher("ann", "Nagoya")
+    for day in 1..=15 {
+      _ = ann.send(firm.booking("Nagoya", "Tokyo", day, cargo: "W".repeat(200)))
+    }
+
+    tab = ann.open_tab("/")
+    tab.resize(360, 740)
+    tab.click("To Osaka")
+    expect tab.count(css(".waiting li")) == 17 and tab.bounding_box(css(".waiting")).height < 600.0
+    for part in ["html", ".waiting ul", ".suggested"] {
+      expect not tab.overflows_horizontally(css(part))
+    }
+
+    tab.click("Send the load to Tokyo on Mar 1 ({"W".repeat(200)})")
+    expect not tab.overflows_horizontally(css("dialog"))
+    tab.press("escape")
+    tab.click("Cancel the load to Tokyo on Mar 1 ({"W".repeat(200)})")
+    expect not tab.overflows_horizontally(css("dialog"))
+    tab.visit("/highway")
+    expect not tab.overflows_horizontally(css("html"))
+    expect not tab.overflows_horizontally(css(".uncovered ul"))
   })
 }

@@ -61,7 +61,7 @@ view BoardScreen(id: Text, edit to: Text? = none) at "/board/{id}" in Shell {
           }
           if @load is some(load) {
             choice = load.latest_choice(@board.ranking)
-            <SendDialog choice={choice} to={load.to} today={@board.today} on.close={@load = none}/>
+            <SendDialog choice={choice} to={load.to} today={@board.today} has_booking={@planned.loads.any(it => it.to.id == load.to.id and it.day <= @board.today)} on.close={@load = none}/>
           }
         </section>
       </div>

@@ -16,7 +16,7 @@ pub view SendBookedDialog(load: WaitingLoad, next_runs: Map<Text, NextRun>, toda
 
   <Dialog aria-label="Departure" on.close={on.close()}>
     <div class="stack">
-      <h2 class="words">"Send the {load_words(load.to.name, load.day, load.cargo, today)}"</h2>
+      <h2>"Send the {load_words(load.to.name, load.day, load.cargo, today)}"</h2>
       if @board is some(shown) {
         <TrailerPicker
           load={load}

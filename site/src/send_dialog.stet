@@ -24,7 +24,8 @@ pub fn Load.latest_choice(self, ranking: Ranking?) -> Choice {
   @choice
 }
 
-pub view SendDialog(choice: Choice, to: Stop, today: Date, on.close) {
+// `has_booking` says that a booked load could go there today.
+pub view SendDialog(choice: Choice, to: Stop, today: Date, has_booking: Bool, on.close) {
   live decision = calls.deciding_on(choice.now.trailer)
   live number = choice.now.trailer.details.number
   var is_empty = false
@@ -48,6 +49,11 @@ pub view SendDialog(choice: Choice, to: Stop, today: Date, on.close) {
       <label><input type="checkbox" checked={edit @is_empty}/> "Send it empty"</label>
       if not @is_empty {
         <Field label="What's the load? (optional)" name="cargo" autocomplete="off"/>
+        if has_booking {
+          <p class="alert warning">
+            "A booked load is waiting to go to {to.name}. If this is that one, send it from Waiting loads instead, or it will go on waiting."
+          </p>
+        }
       }
       <ReasonField choice={choice}/>
       <DialogButtons accept="Record departure" on.cancel={on.close()}/>
