@@ -1,0 +1,78 @@
+#!/usr/bin/env python3
+# With 3,000 trailers and 1,000 waiting loads, a board's reply takes under a second. The trailers all
+# tie, and share one yard, so that each load has to weigh every one of them.
+import datetime, http.client, json, os, subprocess, time
+
+port = int(os.environ["PORT"])
+settings = {"ADMIN_EMAIL": "admin@example.com", "ADMIN_PASSWORD": "a-password"}
+headers = {"content-type": "application/json", "origin": os.environ["URL"]}
+connection = http.client.HTTPConnection("127.0.0.1", port, timeout=30)
+
+
+def call(export, /, **arguments):
+    connection.request("POST", f"/_calls/{export}", json.dumps(arguments), headers)
+    reply = connection.getresponse()
+    body = reply.read()
+    assert reply.status == 200, (export, reply.status, body)
+    if export == "account/sign_in":
+        headers["cookie"] = "; ".join(it.split(";")[0] for it in reply.headers.get_all("set-cookie"))
+    return json.loads(body)
+
+
+def sign_in():
+    for _ in range(300):
+        try:
+            return call("account/sign_in", email="admin@example.com", password="a-password")
+        except ConnectionRefusedError:
+            connection.close()
+            time.sleep(0.1)
+    raise SystemExit("the server didn't start")
+
+
+# The other scripts run beside this one, so the quickest of three tries counts.
+def timed(label, fetch):
+    times = []
+    for _ in range(3):
+        start = time.monotonic()
+        result = fetch()
+        times.append(time.monotonic() - start)
+    print(f"{label}: {min(times) * 1000:.0f} ms")
+    assert min(times) < 1, f"{label} took too long"
+    return result
+
+
+def check():
+    sign_in()
+    me, today = call("account/me")["id"], datetime.date.fromisoformat(call("calendar/today"))
+    day = lambda days: str(today + datetime.timedelta(days))
+    names = ["Tokyo", "Shizuoka", "Nagoya", "Osaka"]
+    tokyo, _, nagoya, osaka = [call("depots/add", name=name) for name in names]
+    for number in range(3000):
+        details = {"number": f"品川 100 あ {number}", "home": tokyo, "inspection": day(90)}
+        call("trailers/add", details=details, standing_at=None)
+
+    # The loads are a day apart at most, so no trailer can take two.
+    for depot in [tokyo, nagoya]:
+        call("people/set_desk", id=me, depot=depot)
+        for count in range(500):
+            load = {"from": depot, "to": osaka, "day": day(13 + count % 2), "cargo": "米" * 200}
+            call("bookings/book", **load)
+
+    def board_of(depot):
+        return call("board/of_depot", id=depot, to=osaka), call("plan/current", depot=depot)
+
+    board, plan = timed("Tokyo's board and its plan", lambda: board_of(tokyo))
+    assert len(board["ranking"]["suggested"]) == 3000
+    assert (len(plan["loads"]), len(plan["empty_runs"]), len(plan["next_runs"])) == (500, 500, 1000)
+
+    plan = timed("the highway's plan", lambda: call("plan/current"))
+    assert len({load["planned"]["trailer"]["id"] for load in plan["loads"]}) == 1000
+
+
+with open("server.log", "w") as log:
+    server = subprocess.Popen([os.environ["PROGRAM"]], env=os.environ | settings, stderr=log, stdout=log)
+    try:
+        check()
+    finally:
+        server.terminate()
+        server.wait()
