@@ -4,6 +4,7 @@ import time { Date }
 import server/backend { Now, User }
 import ./calendar
 import ./outlook { Stop, Trailer }
+import ./reckoning
 import ./records { Booking }
 import ./scheduling { Itinerary, Leg }
 import ./spelling
@@ -75,8 +76,24 @@ export query current(_: User, db: State, now: Now, depot: Text?) -> Plan {
 }
 
 fn itineraries(db: State, today: Date, waiting: [(Text, Booking)]) -> List<Itinerary> {
+  // With an Itinerary's own claims, no planned run leaves a saved trailer too few days, or starts
+  // from a depot where it wouldn't be.
+  claim every it in result {
+    db.trailers.row(it.trailer.id) is some(saved) and starts_as_saved(db, today, saved, it.trailer)
+  }
+
+  claim every i in 0..result.size {
+    every j in i + 1..result.size { result[i].trailer.id != result[j].trailer.id }
+  }
+
+  claim every it in result {
+    every leg in it.legs {
+      leg.is_empty or any row in waiting { takes_as_booked(db, today, row.0, row.1, leg) }
+    }
+  }
+
   if waiting.is_empty() { return [] }
-  fleet = db.trailers.all().map(row => first_free(db, today, row.key(), row.value()))
+  fleet = db.trailers.all().to_list().map(((id, saved)) => first_free(db, today, id, saved))
   loads = waiting.map(((id, it)) => scheduling.Load {
     id,
     from: outlook.position(db, it.load.from),
@@ -88,6 +105,8 @@ fn itineraries(db: State, today: Date, waiting: [(Text, Booking)]) -> List<Itine
 }
 
 fn first_free(db: State, today: Date, id: Str, saved: records.Trailer) -> scheduling.Trailer {
+  claim result.id == id and starts_as_saved(db, today, saved, result)
+
   situation = outlook.situation(db, today, saved)
   due = time.days_between(today, saved.details.inspection)
   scheduling.Trailer {
@@ -138,4 +157,26 @@ fn next_run(db: State, today: Date, leg: Leg) -> NextRun {
 fn trailer_of(db: State, it: Itinerary) -> Trailer {
   saved = db.trailers.get(it.trailer.id) else panic("it has just been found in the fleet")
   outlook.shown(it.trailer.id, saved)
+}
+
+// ## What the claims mean
+
+spec fn starts_as_saved(
+  db: State,
+  today: Date,
+  saved: records.Trailer,
+  it: scheduling.Trailer,
+) -> Bool {
+  it.at == reckoning.position(db, reckoning.depot_of(db, saved))
+    and it.free_on == time.days_between(today, reckoning.free_on(db, today, saved))
+    and it.home == reckoning.position(db, saved.details.home)
+    and it.due == time.days_between(today, saved.details.inspection)
+}
+
+spec fn takes_as_booked(db: State, today: Date, id: Str, booking: Booking, leg: Leg) -> Bool {
+  leg.load == id
+    and leg.from == reckoning.position(db, booking.load.from)
+    and leg.to == reckoning.position(db, booking.load.to)
+    and leg.day
+      == if booking.load.day < today { 0 } else { time.days_between(today, booking.load.day) }
 }

@@ -17,7 +17,7 @@ pub spec fn depot_of(db: State, trailer: Trailer) -> Text {
 }
 
 // One on the road can't start for home before it's expected, nor before today.
-spec fn free_on(db: State, today: Date, trailer: Trailer) -> Date {
+pub spec fn free_on(db: State, today: Date, trailer: Trailer) -> Date {
   if trailer.place is :on_run(id)
       and db.runs.row(id) is some(run)
       and run.departure.expected > today {

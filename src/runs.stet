@@ -217,9 +217,9 @@ export mutation end(edit db: State, edit tx: Tx, id: Text, outcome: Outcome) {
   db.runs.put(id, Run { ..run, ending: Ending { outcome, by: tx.user_id, at: tx.now } })
   db.trailers.put(run.departure.trailer, records.Trailer { ..trailer, place: :standing(depot) })
   if outcome is :canceled and run.departure.booking is some(booking) {
-    load = db.bookings.get(booking)?.load else panic("a booking is never removed")
-    if load.from != depot { panic("a booked load leaves from its own depot") }
-    db.bookings.put(booking, Booking { load, progress: :waiting })
+    sent = db.bookings.get(booking) else panic("a booking is never removed")
+    if sent.progress != :sent(id) or sent.load.from != depot { panic("an open run has its load") }
+    db.bookings.put(booking, Booking { ..sent, progress: :waiting })
   }
 }
 

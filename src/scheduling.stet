@@ -1,6 +1,6 @@
 // Which trailer each waiting load should get. As in planning.stet, a depot is its position along
 // the highway, and a date is a number of days from today.
-import ./planning { Days, Position, Situation }
+import ./planning { Candidate, Days, Position, Situation }
 
 pub data Load { id: Text, from: Position, to: Position, day: Days }
 
@@ -17,12 +17,18 @@ pub type Itinerary { pub readonly trailer: Trailer, pub readonly legs: List<Leg>
 // `loads` are in order. Every trailer gets an itinerary, which may have no legs.
 pub fn schedule(fleet: [Trailer], loads: [Load]) -> List<Itinerary> {
   claim result.size == fleet.size and every i in 0..fleet.size { result[i].trailer == fleet[i] }
+  claim every it in result { carries_only(it.legs, loads) }
 
   var itineraries = fleet.map(trailer => Itinerary { trailer })
   for day in Set.of(loads.map(it => it.day)) {
+    invariant every it in itineraries { carries_only(it.legs, loads) }
+
     // A yard serves its own loads before any of its trailers is called away.
     var unserved = List<Load>()
     for load in loads {
+      invariant every it in itineraries { carries_only(it.legs, loads) }
+      invariant every it in unserved { loads.has(it) }
+
       if load.day != day { continue }
       if best(itineraries, load, :own_depot) is some(index) {
         itineraries[index].add(load)
@@ -32,6 +38,8 @@ pub fn schedule(fleet: [Trailer], loads: [Load]) -> List<Itinerary> {
     }
 
     for load in unserved {
+      invariant every it in itineraries { carries_only(it.legs, loads) }
+
       if best(itineraries, load, :anywhere) is some(index) { itineraries[index].add(load) }
     }
   }
@@ -43,8 +51,24 @@ type Reach = own_depot | anywhere
 
 // The nearest trailer that could take the load, and of those the first in that day's ranking.
 fn best(itineraries: [Itinerary], load: Load, reach: Reach) -> Size? {
+  claim match result {
+    some(index) => index < itineraries.size and could_take(itineraries[index], load, reach)
+    none => every it in itineraries { not could_take(it, load, reach) }
+  }
+
+  claim if result is some(index) {
+    every other in itineraries {
+      if could_take(other, load, reach) { goes_first(itineraries[index], other, load) }
+    }
+  }
+
   var able = List<Size>()
   for index, it in itineraries {
+    invariant every i in able { i < index and could_take(itineraries[i], load, reach) }
+    invariant every i in 0..index {
+      if could_take(itineraries[i], load, reach) { able.has(i) }
+    }
+
     if (reach is :anywhere or it.days_from(load) == 0) and it.can_take(load) { able.push(index) }
   }
 
@@ -104,4 +128,46 @@ pub spec fn leaves_time_to_get_home(trailer: Trailer, legs: [Leg]) -> Bool {
   every leg in legs {
     leg.day + (leg.to - leg.from).abs() + (trailer.home - leg.to).abs() <= trailer.due
   }
+}
+
+// A leg that isn't empty takes one of the loads, from its depot to its destination, on its day.
+pub spec fn carries_only(legs: [Leg], loads: [Load]) -> Bool {
+  every leg in legs {
+    leg.is_empty or loads.has(Load { id: leg.load, from: leg.from, to: leg.to, day: leg.day })
+  }
+}
+
+spec fn days_away(it: Itinerary, load: Load) -> Int {
+  ((it.legs.last()?.to else it.trailer.at) - load.from).abs()
+}
+
+// It could be at the load's depot by the day, and still get home in time after the run.
+spec fn could_take(it: Itinerary, load: Load, reach: Reach) -> Bool {
+  free_on: Int = if it.legs.last() is some(leg) {
+    leg.day + (leg.to - leg.from).abs()
+  } else {
+    it.trailer.free_on
+  }
+
+  (reach is :anywhere or days_away(it, load) == 0)
+    and free_on + days_away(it, load) <= load.day
+    and load.day + (load.to - load.from).abs() + (it.trailer.home - load.to).abs() <= it.trailer.due
+}
+
+spec fn goes_first(one: Itinerary, other: Itinerary, load: Load) -> Bool {
+  if days_away(one, load) != days_away(other, load) {
+    return days_away(one, load) < days_away(other, load)
+  }
+
+  planning.goes_first(on_the_day(one.trailer, load), on_the_day(other.trailer, load), load.to)
+}
+
+spec fn on_the_day(it: Trailer, load: Load) -> Candidate {
+  situation = Situation {
+    at: load.from,
+    home: it.home,
+    days_left: Days.of(it.due - load.day) else 0,
+  }
+
+  Candidate { id: it.id, number: it.number, situation }
 }

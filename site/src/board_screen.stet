@@ -52,7 +52,8 @@ view BoardScreen(id: Text, edit to: Text? = none) at "/board/{id}" in Shell {
           }
           if @board.ranking is some(ranked) {
             <RankedTrailers
-              ranking={ranked} next_runs={@planned.next_runs}
+              ranking={ranked}
+              next_runs={@planned.next_runs}
               today={@board.today}
               may_send={@board.may_dispatch}
               stops={@board.highway.size}
@@ -61,12 +62,25 @@ view BoardScreen(id: Text, edit to: Text? = none) at "/board/{id}" in Shell {
           }
           if @load is some(load) {
             choice = load.latest_choice(@board.ranking)
-            <SendDialog choice={choice} to={load.to} today={@board.today} has_booking={@planned.loads.any(it => it.to.id == load.to.id and it.day <= @board.today)} on.close={@load = none}/>
+            <SendDialog
+              choice={choice}
+              to={load.to}
+              today={@board.today}
+              has_booking={@planned.loads.any(
+                it => it.to.id == load.to.id and it.day <= @board.today
+              )}
+              on.close={@load = none}
+            />
           }
         </section>
       </div>
       <aside class="stack">
-        <SpecialTrips trailers={@board.yard} next_runs={@planned.next_runs} today={@board.today} desk={@me.desk}/>
+        <SpecialTrips
+          trailers={@board.yard}
+          next_runs={@planned.next_runs}
+          today={@board.today}
+          desk={@me.desk}
+        />
         <EmptyRuns wanted={@planned.empty_runs} today={@board.today} desk={@me.desk}/>
         <Inbound
           open_runs={@board.inbound}

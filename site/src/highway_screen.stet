@@ -44,7 +44,12 @@ view HighwayScreen() at "/highway" in Shell {
           <Legend/>
         </section>
         <aside class="stack">
-          <SpecialTrips trailers={@fleet} next_runs={@planned.next_runs} today={@today} desk={@me.desk}/>
+          <SpecialTrips
+            trailers={@fleet}
+            next_runs={@planned.next_runs}
+            today={@today}
+            desk={@me.desk}
+          />
           <UncoveredLoads loads={@planned.loads} today={@today}/>
           <EmptyRuns wanted={@planned.empty_runs} today={@today} desk={@me.desk}/>
           <ForTheWorkshop fleet={@fleet} today={@today}/>

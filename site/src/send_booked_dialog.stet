@@ -39,7 +39,10 @@ fn offered(load: WaitingLoad, ranking: Ranking?) -> List<Group> {
   ranked = ranking else return []
   planned = load.planned?.trailer.id
   groups = [
-    Group { label: "Planned", choices: ranked.suggested.filter(it => planned == it.now.trailer.id) },
+    Group {
+      label: "Planned",
+      choices: ranked.suggested.filter(it => planned == it.now.trailer.id),
+    },
     Group {
       label: "Suggested, best first",
       choices: ranked.suggested.filter(it => planned != it.now.trailer.id),
@@ -75,7 +78,9 @@ view TrailerPicker(
         on.change={@picked = @choices.first_where(it => it.now.trailer.id == value)}
       >
         if not @choices.any(it => it.now.trailer.id == @picked_id) {
-          <option value={@picked_id}>"{@picked?.now.trailer.details.number else "Choose one"}"</option>
+          <option value={@picked_id}>
+            "{@picked?.now.trailer.details.number else "Choose one"}"
+          </option>
         }
         for group in @groups {
           <optgroup label={group.label}>
@@ -108,7 +113,10 @@ view DepartureForm(load: WaitingLoad, choice: Choice, next: NextRun?, today: Dat
     data-never-store=""
     on.submit={
       await Server.runs.send_booked(load.id, @decision.seen, form)
-      toasts.show("{choice.now.trailer.details.number} is on its way to {load.to.name}.", kind: :success)
+      toasts.show(
+        "{choice.now.trailer.details.number} is on its way to {load.to.name}.",
+        kind: :success,
+      )
       on.close()
     }
   >

@@ -11,7 +11,12 @@ import ./planned_runs { NextRunNote }
 import ./trailer_parts { Plate, days, short_date }
 
 // `desk` is the depot from which the viewer may send trailers.
-pub view SpecialTrips(trailers: List<Outlook>, next_runs: Map<Text, NextRun>, today: Date, desk: Text?) {
+pub view SpecialTrips(
+  trailers: List<Outlook>,
+  next_runs: Map<Text, NextRun>,
+  today: Date,
+  desk: Text?,
+) {
   live stranded = trailers.filter(it => it.needs_special_trip)
 
   <section class="card stack panel special-trips" class.pressing={not @stranded.is_empty()}>

@@ -18,7 +18,9 @@ pub view WaitingLoads(board: Board, loads: List<WaitingLoad>, next_runs: Map<Tex
   <section class="card stack waiting">
     <div class="row">
       <h2>"Waiting loads"</h2>
-      if @uncovered > 0 { <span class="danger">"{@uncovered} of {loads.size} with no trailer"</span> }
+      if @uncovered > 0 {
+        <span class="danger">"{@uncovered} of {loads.size} with no trailer"</span>
+      }
       if board.may_dispatch {
         <button class="end" on.click={@is_booking = true}>"Book a load"</button>
       }
@@ -28,11 +30,18 @@ pub view WaitingLoads(board: Board, loads: List<WaitingLoad>, next_runs: Map<Tex
     } else {
       <ul class="trailers bounded">
         for load in loads {
-          <LoadRow load={load} today={board.today} may_dispatch={board.may_dispatch} on.send={@sending = load}/>
+          <LoadRow
+            load={load}
+            today={board.today}
+            may_dispatch={board.may_dispatch}
+            on.send={@sending = load}
+          />
         }
       </ul>
     }
-    if @is_booking { <BookingDialog board={board} on.close={@is_booking = false}/> }
+    if @is_booking {
+      <BookingDialog board={board} on.close={@is_booking = false}/>
+    }
     if @sending is some(pressed) {
       // If a colleague sends or cancels it first, the dialog stays, and the server says so.
       <SendBookedDialog
@@ -68,7 +77,11 @@ view LoadRow(load: WaitingLoad, today: Date, may_dispatch: Bool, on.send) {
         if load.day <= today {
           <button class="small" aria-label="Send the {@name}" on.click={on.send()}>"Send"</button>
         }
-        <button class="small ghost" aria-label="Cancel the {@name}" on.click={await cancel(load.id, @name)}>
+        <button
+          class="small ghost"
+          aria-label="Cancel the {@name}"
+          on.click={await cancel(load.id, @name)}
+        >
           "Cancel"
         </button>
       </div>
@@ -95,6 +108,7 @@ fn cancel(id: Str, name: Str) {
 
 view BookingDialog(board: Board, on.close) {
   <Dialog aria-label="Booking" on.close={on.close()}>
+    // allow(unchecked-edit): it adds a booking, and only suggests today's date
     <form
       data-never-store=""
       on.submit={
