@@ -44,6 +44,13 @@ pub data NextRun { to: Text, day: Date, cargo: Text? }
 
 // The whole highway is always planned. With a depot, this gives only what leaves from there.
 export query current(_: User, db: State, now: Now, depot: Text?) -> Plan {
+  claim succeeds and every it in result.loads { waits_at(db, it.id, depot) }
+  claim succeeds and every id: Text {
+    if waits_at(db, id, depot) {
+      any it in result.loads { it.id == id }
+    }
+  }
+
   today = calendar.day_of(now)
   waiting = db.bookings.all_by(it => it.waiting_for).to_list()
   var trailers = Map<Text, PlannedTrailer>(), empty_runs = Map<Text, EmptyRun>()  // by load
@@ -160,6 +167,12 @@ fn trailer_of(db: State, it: Itinerary) -> Trailer {
 }
 
 // ## What the claims mean
+
+spec fn waits_at(db: State, id: Str, depot: Text?) -> Bool {
+  db.bookings.row(id) is some(it)
+    and it.progress is :waiting
+    and (depot is none or depot == it.load.from)
+}
 
 spec fn starts_as_saved(
   db: State,
