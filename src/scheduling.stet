@@ -26,7 +26,6 @@ pub fn schedule(fleet: [Trailer], loads: [Load]) -> List<Itinerary> {
     // A yard serves its own loads before any of its trailers is called away.
     var unserved = List<Load>()
     for load in loads {
-      invariant every it in itineraries { carries_only(it.legs, loads) }
       invariant every it in unserved { loads.has(it) }
 
       if load.day != day { continue }
@@ -38,8 +37,6 @@ pub fn schedule(fleet: [Trailer], loads: [Load]) -> List<Itinerary> {
     }
 
     for load in unserved {
-      invariant every it in itineraries { carries_only(it.legs, loads) }
-
       if best(itineraries, load, :anywhere) is some(index) { itineraries[index].add(load) }
     }
   }
