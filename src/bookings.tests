@@ -171,3 +171,15 @@ test "a load is sent once, and waits again once, even if the server crashes or i
     expect logged(firm) == ["K to Osaka: rice", "J to Osaka: rice"]
   })
 }
+
+test "the server itself refuses a note of 201 characters" {
+  play(() => {
+    firm = four_depots()
+    ann = firm.dispatcher("ann", "Nagoya")
+    ends = "\"from\":\"{firm.depot("Nagoya")}\",\"to\":\"{firm.depot("Osaka")}\""
+    for size in [200, 201] {
+      body = "\{{ends},\"day\":\"2027-03-01\",\"cargo\":\"{"x".repeat(size)}\"}"
+      expect ann.post("/_calls/bookings/book", body).status() == if size == 200 { 200 } else { 400 }
+    }
+  })
+}

@@ -1,9 +1,10 @@
 // These read dates from the screens.
 import test_tabs { css }
 import server/scenarios { wait }
+import ./bookings
 import ./main { play }
 import ./runs
-import ./scene { small_company }
+import ./scene { date, small_company }
 
 with scenarios
 
@@ -98,5 +99,26 @@ test "on either side of the new year, no screen leaves out the other year" with 
       found = after_each_date(text, month)
       expect not found.is_empty() and found.all(it => it == year)
     }
+  })
+}
+
+test "a booking goes over the new year, and the plan's dates show the other year" with test_tabs {
+  play(() => {
+    firm = small_company("2027-12-30")
+    firm.add_trailer_due("A", "Tokyo", "Tokyo", "2028-04-01")
+    (ann, bo) = (firm.dispatcher("ann", "Tokyo"), firm.dispatcher("bo", "Osaka"))
+    (osaka, nagoya) = (firm.depot("Osaka"), firm.depot("Nagoya"))
+    for day in ["2027-12-31", "2028-01-13"] {
+      _ = bo.send(Server.bookings.book(osaka, nagoya, date(day)))
+    }
+
+    tab = ann.open_tab("/board/{firm.depot("Tokyo")}?to={nagoya}")
+    expect tab.texts(css(".empty-runs .badge, .next-run"))
+      == ["Planned: empty run to Osaka, to leave by Jan 11, 2028", "Leave by Jan 11, 2028"]
+    expect bo.open_tab("/").texts(css(".waiting .day")) == ["Dec 31", "Jan 13, 2028"]
+    tab.close()
+    wait(48h)
+    expect ann.open_tab("/highway").texts(css(".uncovered .day, .empty-runs .badge"))
+      == ["Dec 31, 2027 Overdue", "Leave by Jan 11"]
   })
 }

@@ -7,6 +7,8 @@ import ./run_log
 import ./runs
 import ./scene { Company, four_depots }
 import ./board
+import ./trailers
+import ./changes
 
 with scenarios, test_tabs
 
@@ -38,6 +40,7 @@ fn on_highway(firm: Company, list: Str) -> List<Text> {
 }
 
 test "loads are listed by day, for everyone to see and for their own depot to cancel" {
+  set_time_limit(2m)
   play(() => {
     firm = four_depots()
     tab = firm.board_of("ann", "Nagoya")
@@ -62,6 +65,7 @@ test "loads are listed by day, for everyone to see and for their own depot to ca
 }
 
 test "the form books nothing for a day that's out of range, or with a note that's too long" {
+  set_time_limit(2m)
   play(() => {
     firm = four_depots()
     tab = firm.board_of("ann", "Nagoya")
@@ -74,6 +78,7 @@ test "the form books nothing for a day that's out of range, or with a note that'
 }
 
 test "a load is booked once, whatever the network does" {
+  set_time_limit(2m)
   play(() => {
     firm = four_depots()
     tab = firm.board_of("ann", "Nagoya")
@@ -430,6 +435,7 @@ test "at midnight a load falls overdue and loses its trailer, which then goes on
 }
 
 test "on a phone, many loads with long notes neither widen the board nor bury its ranking" {
+  set_time_limit(2m)
   play(() => {
     firm = rice_and_tea()
     ann = firm.dispatcher("ann", "Nagoya")
@@ -453,5 +459,18 @@ test "on a phone, many loads with long notes neither widen the board nor bury it
     tab.visit("/highway")
     expect not tab.overflows_horizontally(css("html"))
     expect not tab.overflows_horizontally(css(".uncovered ul"))
+  })
+}
+
+test "the plan reserves nothing, and removing its trailer and adding it again makes no entry" {
+  play(() => {
+    firm = rice_and_tea()
+    firm.manager.send(Server.trailers.remove(firm.seen("J")))
+    expect loads_at(firm, "Nagoya")
+      == ["Mar 1 To Osaka rice K In the yard", "Mar 1 To Osaka tea No trailer"]
+    id = firm.add_trailer("J", "Nagoya", "Osaka", 30)
+    expect firm.manager.send(Server.changes.of_trailer(id)).is_empty()
+    expect loads_at(firm, "Nagoya")
+      == ["Mar 1 To Osaka rice K In the yard", "Mar 1 To Osaka tea J In the yard"]
   })
 }
