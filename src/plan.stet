@@ -89,6 +89,13 @@ fn itineraries(db: State, today: Date, waiting: [(Text, Booking)]) -> List<Itine
     db.trailers.row(it.trailer.id) is some(saved) and starts_as_saved(db, today, saved, it.trailer)
   }
 
+  // Each trailer has one itinerary, so none is overlooked or in two places.
+  claim waiting.is_empty() or every id: Text {
+    if db.trailers.row(id) is not none {
+      any it in result { it.trailer.id == id }
+    }
+  }
+
   claim every i in 0..result.size {
     every j in i + 1..result.size { result[i].trailer.id != result[j].trailer.id }
   }
@@ -182,6 +189,7 @@ spec fn starts_as_saved(
 ) -> Bool {
   it.at == reckoning.position(db, reckoning.depot_of(db, saved))
     and it.free_on == time.days_between(today, reckoning.free_on(db, today, saved))
+    and it.number == spelling.order_key(saved.details.number)
     and it.home == reckoning.position(db, saved.details.home)
     and it.due == time.days_between(today, saved.details.inspection)
 }
