@@ -1,7 +1,7 @@
 # Notes
 
 ## Open questions
-- A load's planned trailer may be in the yard now, but be planned to leave and come back first. Does that count as "in the yard"? For now the board says both: that it's there, and where it will come back from.
+- What if a load would leave its kept trailer too few days to get home? That can be so from the start, or once the load is overdue, or a date or the depots change. The plan may never give it that run, nor may the dialog suggest it. For now it stays kept, with a warning, and gets no planned run at all. The load gets a trailer as usual, which is offered first, and the kept one heads those that aren't suggested. Should such a keeping be refused or ended instead?
 
 ## Rules that always hold
 Who may do what:
@@ -10,7 +10,7 @@ Who may do what:
 - Only fleet managers list the depots, add or remove a trailer, or change its number, home or inspection date.
 - A dispatcher can send only a trailer that's standing at their own depot. That goes for a fleet manager too, who has to take a depot's desk first.
 - Only the depot that a run is going to can record its arrival, and only the one that sent it can cancel it.
-- Only a dispatcher at the depot that a load leaves from can book it, cancel it or send it.
+- Only a dispatcher at the depot that a load leaves from can book it, cancel it or send it, or keep a trailer for it or let that go.
 
 Trailers and runs:
 - A trailer is never suggested if the run would leave it too few days to get home, at one depot a day. So one that's already late is never suggested, even toward home.
@@ -29,7 +29,10 @@ Trailers and runs:
 Booked loads:
 - A booked load is never lost or sent twice. It's waiting, or canceled, or has just one run that wasn't canceled.
 - The plan never leaves a trailer too few days to get home, and never sends one from a depot where it wouldn't be by then.
-- Bookings change no ranking, and no list of special trips.
+- Bookings and keepings change no ranking, and no list of special trips.
+- A trailer is kept for one load at most, and a load has one kept trailer at most.
+- A kept trailer stands at its load's depot, and that load is waiting.
+- With nothing kept, the plan is just what the three steps below give.
 
 ## Other rules
 - Days change at midnight in Japan, and every day is a driving day.
@@ -61,17 +64,26 @@ Booked loads:
 Booking and sending:
 - A load is booked to another depot, for any day from today to 14 days ahead, with an optional note of up to 200 characters. A booking can't be edited, and one that's canceled stays so, and isn't shown.
 - Waiting loads go in order of day, and then of booking. One whose day has passed stays, marked overdue, and is planned for today, ahead of today's own.
-- A booked load can be sent on its day or later, on any trailer in the yard, under that day's rules. The planned trailer is offered first if it's there, and the rest follow in the ranking's order. Loads can still be sent unbooked, which leaves every booking waiting. The dialog warns of that if a booked load could go to the same depot today.
+- A booked load can be sent on its day or later, on any trailer in the yard, under that day's rules. The kept or planned trailer is offered first if it's there and suggested, and the rest follow in the ranking's order. Loads can still be sent unbooked, which leaves every booking waiting. The dialog warns of that if a booked load could go to the same depot today.
 - The run takes the load's destination and note, and the load stops waiting. Canceling that run makes it wait again, in its old place. A load that has left can't be canceled unless its run is canceled first.
 
+Keeping a trailer:
+- A dispatcher may keep any trailer that stands in their yard for one of their waiting loads, planned or not, unless it's kept for another. They can let it go, or keep another in its place. Either is refused if a colleague has changed the load's kept trailer since it was shown, and they can press again.
+- The load shows its kept trailer, marked "Kept", to everyone.
+- A kept trailer can still be sent on any other run, a special trip included. The dialog then says which load it's kept for.
+- A keeping ends when its trailer leaves, or its load is sent or canceled. Canceling a run doesn't bring it back.
+- It also ends when a fleet manager removes the trailer, or corrects its place to another depot. An edit or an inspection leaves it kept.
+- Keeping and letting go make no entry among a trailer's changes.
+
 The plan:
-- It covers the whole highway, as things stand now. It's advice, and reserves nothing. It assumes no inspections or special trips.
+- It covers the whole highway, as things stand now. It's advice, and reserves nothing itself. It assumes no inspections or special trips.
+- A kept trailer gets its load, and no earlier run, loaded or empty. After that load it's free as usual. The steps below are for the other loads.
 - A trailer is free today where it stands, or else where its run ends, on the expected day, or today if that has passed. One that gets a load is next free at that load's destination, on the day it would arrive.
 - For each day in turn:
   1. Each of that day's loads, in order, gets the trailer that its board would suggest first on that day, of those free at its depot by then.
   2. Then each that has none, in order, gets the nearest trailer that's free elsewhere in time to come empty by that day, at a depot a day, and that the board would then suggest. Between equally near ones, that day's ranking at the load's depot decides.
   3. A load that still has none shows "No trailer".
-- A board lists its waiting loads, each with its day, destination, note and planned trailer. Unless that trailer is in the yard, it says where it's coming from, which is the start of the run, planned or under way, that brings it to this depot.
+- A board lists its waiting loads, each with its day, destination, note and planned trailer. Unless that trailer is in the yard, it says where it's coming from, which is the start of the run, planned or under way, that brings it to this depot. If it's in the yard but is planned to leave and come back first, the board says both, as in "In the yard now, and later back from Osaka".
 - A board lists the empty runs that the plan wants from its depot, with the last day to leave. The highway lists them all, and every load with no trailer, even while there are no trailers. Each list is soonest first, and empty runs that tie go in the order of their loads.
 - A planned empty run is offered for sending only when its trailer is in the yard and has no earlier planned run. The highway offers it to that depot's dispatchers too.
 - In a ranking or among the special trips, a trailer shows its next planned run, loaded or empty.
