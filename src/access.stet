@@ -69,12 +69,20 @@ pub fn check_may_book(db: State, user_id: Str, from: Str) {
   }
 }
 
-// Returns a load that's still waiting, for the user to cancel or send.
-pub inline fn own_waiting_load(db: State, user_id: Str, id: Str) -> Load {
+pub inline fn load_to_send_or_cancel(db: State, user_id: Str, id: Str) -> Load {
+  own_waiting_load(db, user_id, id, "cancel or send this load")
+}
+
+pub inline fn load_to_keep_for(db: State, user_id: Str, id: Str) -> Load {
+  own_waiting_load(db, user_id, id, "keep a trailer for this load, or let it go")
+}
+
+// Returns a load that's still waiting at the user's depot.
+inline fn own_waiting_load(db: State, user_id: Str, id: Str, deed: Str) -> Load {
   booking = db.bookings.get(id) else fail calls.not_found("There's no such load.")
   if not works_at(db, user_id, booking.load.from) {
     from = db.depot_name(booking.load.from)
-    fail calls.forbidden("Only a dispatcher at {from} can cancel or send this load.")
+    fail calls.forbidden("Only a dispatcher at {from} can {deed}.")
   }
 
   match booking.progress {

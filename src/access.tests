@@ -95,7 +95,7 @@ const only_for_managers = """
   /_calls/* except {for_visitors} /_calls/account/*
   /_calls/depots/list /_calls/trailers/list /_calls/trailers/one /_calls/calendar/today
   /_calls/runs/* /_calls/board/of_depot /_calls/run_log/page /_calls/changes/of_trailer
-  /_calls/bookings/* /_calls/plan/current
+  /_calls/bookings/* /_calls/keeping/* /_calls/plan/current
   """
 
 // This is called for each of two users, on one server.
@@ -134,6 +134,8 @@ fn use_every_route(name: Str, manager: TestClient) {
   firm = Company { manager, depots: Map() }
   manager.send(Server.people.set_desk(manager.send(Server.account.me()).id, away))
   booking = manager.send(Server.bookings.book(away, home, march(1)))
+  manager.send(firm.keeping(booking, name))
+  manager.send(firm.letting_go(booking, name))
   for departure in [
     Server.runs.send_booked(booking, seen),
     Server.runs.send_load(seen, home),

@@ -53,6 +53,7 @@ export mutation cancel(edit db: State, edit tx: Tx, id: Text) {
   claim succeeds == reckoning.waits_at_own_depot(old db, old tx.user_id, id)
   claim if succeeds { db.bookings.row(id)?.progress == some(:canceled) }
 
-  load = access.own_waiting_load(db, tx.user_id, id)
+  load = access.load_to_send_or_cancel(db, tx.user_id, id)
   db.bookings.put(id, Booking { load, progress: :canceled })
+  db.end_keeping_for(id)
 }

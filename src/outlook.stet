@@ -29,7 +29,11 @@ pub data Outlook {
   status: Status,
   needs_special_trip: Bool,
   last_inspected: Date?,
+  kept_for: KeptLoad?,
 }
+
+// `to` is its destination's name.
+pub data KeptLoad { id: Text, to: Text, day: Date, cargo: Text }
 
 pub data Stop { key id: Text, name: Text, position: Int }
 
@@ -55,7 +59,14 @@ pub fn of(db: State, today: Date, id: Str, saved: records.Trailer) -> Outlook {
     status: status(now),
     needs_special_trip: now.needs_special_trip(),
     last_inspected: saved.last_inspected,
+    kept_for: kept_load(db, id),
   }
+}
+
+fn kept_load(db: State, trailer: Str) -> KeptLoad? {
+  id = try db.keepings.get(trailer)
+  load = db.bookings.get(id)?.load else panic("a booking is never removed")
+  KeptLoad { id, to: db.depot_name(load.to), day: load.day, cargo: load.cargo }
 }
 
 // Those with the fewest days to spare come first.

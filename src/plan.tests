@@ -5,7 +5,7 @@ import server/scenarios { kill, start, wait }
 import ./main { play }
 import ./run_log
 import ./runs
-import ./scene { Company, four_depots }
+import ./scene { Company, four_depots, j_and_k }
 import ./board
 import ./trailers
 import ./changes
@@ -292,9 +292,7 @@ const send_rice = "Send the load to Osaka on Mar 1 (rice)"
 
 // J is planned for the rice, and K for the tea.
 fn rice_and_tea() -> Company {
-  firm = four_depots()
-  firm.add_trailer("J", "Nagoya", "Osaka", 10)
-  firm.add_trailer("K", "Nagoya", "Osaka", 20)
+  firm = j_and_k()
   di = firm.dispatcher("di", "Nagoya")
   for cargo in ["rice", "tea"] {
     _ = di.send(firm.booking("Nagoya", "Osaka", 1, cargo: cargo))

@@ -168,6 +168,33 @@ pub fn leaves_on_its_day(before: State, now: Moment, departure: Departure) -> Bo
   before.bookings.get(id) is some(booking) and booking.load.day <= calendar.day_of(now)
 }
 
+// Anyone else ends a keeping only by taking its trailer out of the yard, as a fleet manager does
+// who corrects its place or removes it.
+pub fn is_kept_by_own_depot(
+  before: State,
+  after: State,
+  user_id: Str,
+  trailer: Str,
+  old_booking: Text?,
+  new_booking: Text?,
+) -> Bool {
+  if new_booking is some(id) { return is_own_load(before, user_id, id) }
+  id = old_booking else return true
+  is_own_load(before, user_id, id)
+    or after.trailers.get(trailer)?.place != before.trailers.get(trailer)?.place
+}
+
+fn is_own_load(db: State, user_id: Str, id: Str) -> Bool {
+  db.bookings.get(id) is some(booking) and db.desks.get(user_id) == booking.load.from
+}
+
+pub fn stands_by_its_load(db: State, trailer: Str) -> Bool {
+  id = db.keepings.get(trailer) else return true
+  db.bookings.get(id) is some(booking)
+    and booking.progress is :waiting
+    and db.trailers.get(trailer)?.place == some(:standing(booking.load.from))
+}
+
 // A booking names one run, so if each run that isn't canceled is its booking's, it can't have two.
 pub fn holds_its_load(db: State, run_id: Str) -> Bool {
   run = db.runs.get(run_id) else return true

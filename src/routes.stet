@@ -8,6 +8,7 @@ import ./bookings
 import ./calendar
 import ./changes
 import ./depots
+import ./keeping
 import ./people
 import ./plan
 import ./reset
@@ -32,6 +33,7 @@ pub fn add(edit router: backend.Router) {
   calendar.add_routes(edit router)
   changes.add_routes(edit router)
   depots.add_routes(edit router)
+  keeping.add_routes(edit router)
   people.add_routes(edit router)
   plan.add_routes(edit router)
   reset.add_routes(edit router)

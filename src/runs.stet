@@ -76,7 +76,7 @@ export mutation send_booked(
       and db.bookings.row(booking)?.progress == some(:sent(run))
   }
 
-  load = access.own_waiting_load(db, tx.user_id, booking)
+  load = access.load_to_send_or_cancel(db, tx.user_id, booking)
   if load.day > calendar.day_of(tx.now) {
     fail calls.invalid("That load can't be sent before its day.")
   }
@@ -95,6 +95,7 @@ export mutation send_booked(
     booking: booking,
   )
   db.bookings.put(booking, Booking { load, progress: :sent(run_id) })
+  db.end_keeping_for(booking)
 }
 
 // A load's rules apply, whether or not the plan wants this run.
@@ -198,6 +199,7 @@ fn depart(
   run_id = tx.new_id()
   db.runs.insert(run_id, Run { departure })
   db.trailers.put(id, records.Trailer { ..trailer, place: :on_run(run_id) })
+  db.keepings.remove(id)
   run_id
 }
 

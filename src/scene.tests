@@ -6,6 +6,7 @@ import server/scenarios { TestClient, move_clock }
 import ./account { signed_in }
 import ./bookings
 import ./depots
+import ./keeping { Keeping }
 import ./outlook { Outlook, Trailer }
 import ./people { invited }
 import ./records { DepotName, Details }
@@ -33,6 +34,14 @@ pub fn small_company(today: Str) -> Company {
 // The highway of the cases about booked loads.
 pub fn four_depots() -> Company { company(highway: ["Tokyo", "Shizuoka", "Nagoya", "Osaka"]) }
 
+// And the trailers of the cases about keeping.
+pub fn j_and_k() -> Company {
+  firm = four_depots()
+  firm.add_trailer("J", "Nagoya", "Osaka", 10)
+  firm.add_trailer("K", "Nagoya", "Osaka", 20)
+  firm
+}
+
 pub fn date(text: Str) -> Date { Date.parse(text) else panic("no such day") }
 
 pub fn march(day: Int) -> Date { Date.of(2027, 3, day) else panic("no such day") }
@@ -55,6 +64,8 @@ pub fn Company.outlook(self, number: Str) -> Outlook {
 }
 
 pub fn Company.seen(self, number: Str) -> Seen<Trailer> { Seen.of(@outlook(number).trailer) }
+
+pub fn Company.id(self, number: Str) -> Text { @outlook(number).trailer.id }
 
 // As the depot is listed now.
 pub fn Company.closing(self, name: Str) -> ExportCall<()> {
@@ -83,6 +94,15 @@ pub fn Company.booking(self, from: Str, to: Str, day: Int, cargo: Str = "") -> E
 
 pub fn Company.booked_load(self, id: Str, on: Str, reason: Str = "") -> ExportCall<()> {
   Server.runs.send_booked(id, @seen(on), reason)
+}
+
+pub fn Company.keeping(self, load: Str, number: Str, in_place_of: Str? = none) -> ExportCall<()> {
+  shown = Keeping { load, trailer: in_place_of.map(it => @id(it)) }
+  Server.keeping.keep(Seen.of(shown), @id(number))
+}
+
+pub fn Company.letting_go(self, load: Str, number: Str) -> ExportCall<()> {
+  Server.keeping.let_go(Seen.of(Keeping { load, trailer: @id(number) }))
 }
 
 pub fn Company.run_of(self, number: Str) -> Text {

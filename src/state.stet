@@ -29,6 +29,9 @@ pub type State {
 
   // In the order that they were booked.
   pub bookings: store.Table<Text, Booking, store.InMemory, BookingIndexes> = store.Table(),
+
+  // The booking that each kept trailer is kept for, by the trailer's id.
+  pub keepings: store.Table<Text, Text, store.InMemory, KeepingIndexes> = store.Table(),
 }
 
 pub data TrailerIndexes {
@@ -71,6 +74,20 @@ pub BookingIndexes is store.Indexes<Text, Booking> {
       @waiting_end.add(booking.load.to)
     }
   }
+}
+
+pub data KeepingIndexes { load: store.Index<Text> }
+
+pub KeepingIndexes is store.Indexes<Text, Text> {
+  fn add_keys(edit self, _trailer: Text, booking: Text) { @load.add_unique(booking) }
+}
+
+pub fn State.kept_trailer(self, booking: Str) -> Text? {
+  @keepings.find(it => it.load, booking).map(((trailer, _)) => copy trailer)
+}
+
+pub fn State.end_keeping_for(edit self, booking: Str) {
+  if @kept_trailer(booking) is some(trailer) { @keepings.remove(trailer) }
 }
 
 // Whether a load waits to go from or to this depot.
@@ -118,7 +135,8 @@ pub State is saved_state.Stored {
   // nothing is saved.
   fn rules(before: State, after: State, edit tx: Tx) {
     // A new table won't compile until it's listed here.
-    State { names, highway, depot_names, desks, trailers, runs, entries, bookings } = after
+    State { names, highway, depot_names, desks, trailers, runs, entries, bookings, keepings } =
+      after
     is_manager = tx.role >= Role.manager.rank()
 
     // The first manager's own name is saved as their account is made.
@@ -248,6 +266,18 @@ pub State is saved_state.Stored {
     kept_day = tx.keeps_rule("a booked load leaves on its day or later", on_its_day)
     proved require kept_day
 
+    by_its_depot = keepings.all_changes(before.keepings, (id, was, now) => {
+      policy.is_kept_by_own_depot(before, after, tx.user_id, id, was, now)
+    })
+
+    kept_own_yard =
+      tx.keeps_rule("only a load's own depot keeps a trailer for it, or lets it go", by_its_depot)
+    proved require kept_own_yard
+
+    never_taken = keepings.all_changes(before.keepings, (_, was, now) => was is none or now is none)
+    kept_first = tx.keeps_rule("a trailer that's kept isn't kept for another load", never_taken)
+    proved require kept_first
+
     if not tx.skips_proof {
       proved require if before.is_valid() { after.is_valid() }
     }
@@ -267,6 +297,9 @@ pub State is saved_state.Stored {
 
     none_lost = have_sent_loads_runs(before, after)
     checks.guard_rule("a load that has stopped waiting is canceled, or has a run", none_lost)
+
+    are_in_force = are_keepings_in_force(before, after)
+    checks.guard_rule("a kept trailer stands where its load waits", are_in_force)
 
     on_highway = stays_on_highway(before, after)
     checks.guard_rule("every depot in use is on the highway", on_highway)

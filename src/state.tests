@@ -448,6 +448,62 @@ test "a load that has stopped waiting is canceled, or has a run" {
   }) == rule
 }
 
+// The parked trailer is kept for the rice, and the tea waits too.
+fn with_keeping() -> State {
+  var db = with_booking()
+  db.bookings.put("tea", db.bookings.get("rice") else panic("it's booked"))
+  db.keepings.put("parked", "rice")
+  db
+}
+
+test "only a load's own depot keeps a trailer for it, or lets it go" {
+  user = each("ann", "bo", "mia")
+  rule = "only a load's own depot keeps a trailer for it, or lets it go"
+  broken = if user == "ann" { "" } else { rule }
+  expect broken_from(with_booking(), user, db => db.keepings.put("parked", "rice")) == broken
+  expect broken_from(with_keeping(), user, db => db.keepings.remove("parked")) == broken
+
+  // A fleet manager's edit doesn't end a keeping, but taking the trailer out of the yard does.
+  for part in [Part.date, Part.place] {
+    expect broken_from(with_keeping(), "mia", db => {
+      if part is :place {
+        correct(edit db, "osaka")
+      } else {
+        edit_details(edit db, it => { it.inspection = day(9) })
+      }
+
+      db.keepings.remove("parked")
+    }) == if part is :place { "" } else { rule }
+  }
+}
+
+test "a trailer that's kept isn't kept for another load" {
+  expect broken_from(with_keeping(), "ann", db => db.keepings.put("parked", "tea"))
+    == "a trailer that's kept isn't kept for another load"
+}
+
+test "a load has one kept trailer at most" {
+  expect with_keeping().keepings.has_conflict("moving", "rice")
+  expect not with_keeping().keepings.has_conflict("moving", "tea")
+}
+
+test "a kept trailer stands where its load waits" {
+  rule = "a kept trailer stands where its load waits"
+  for trailer in ["moving", "none such"] {
+    expect broken_from(with_booking(), "ann", db => db.keepings.put(trailer, "rice")) == rule
+  }
+
+  canceled = with_booking(progress: :canceled)
+  expect broken_from(canceled, "ann", db => db.keepings.put("parked", "rice")) == rule
+
+  // Nor does a keeping outlast either of those.
+  kept = with_keeping()
+  expect broken_from(kept, "ann", db => force_booking(edit db, progress: :canceled)) == rule
+  expect broken_from(kept, "ann", db => force_run(edit db, "2", "parked", "ann", "nagoya")) == rule
+  expect broken_from(kept, "mia", db => correct(edit db, "osaka")) == rule
+  expect broken_from(kept, "mia", db => db.trailers.remove("parked")) == rule
+}
+
 // The rules refuse most bad changes before the invariants see them. A release's first rows only
 // meet the invariants, so these tests ask one directly.
 fn passes(invariant_holds: fn(State, State) -> Bool, make_edit: fn(edit State)) -> Bool {

@@ -122,6 +122,7 @@ export mutation correct_place(
   _ = access.depot(db, depot)
   if saved.place is :standing(yard) and yard != depot {
     db.trailers.put(seen.value.id, records.Trailer { ..saved, place: :standing(depot) })
+    db.keepings.remove(seen.value.id)
     enter(edit db, tx, seen.value.id, :corrected(yard, depot))
   }
 }
@@ -129,6 +130,7 @@ export mutation correct_place(
 export mutation remove(_: Staff, edit db: State, seen: Seen<Trailer>) {
   _ = standing_as_seen(db, seen)
   db.trailers.remove(seen.value.id)
+  db.keepings.remove(seen.value.id)
 }
 
 fn enter(edit db: State, tx: Tx, id: Str, change: Change) {

@@ -33,6 +33,16 @@ fn have_sent_loads_runs(before: State, after: State) -> Bool {
     })
 }
 
+fn are_keepings_in_force(before: State, after: State) -> Bool {
+  State { trailers, bookings, keepings, .. } = after
+  keepings.all_changes(before.keepings, (id, _, _) => policy.stands_by_its_load(after, id))
+    and trailers.all_changes(before.trailers, (id, _, _) => policy.stands_by_its_load(after, id))
+    and bookings.all_changes(before.bookings, (id, _, _) => {
+      trailer = after.kept_trailer(id) else return true
+      policy.stands_by_its_load(after, trailer)
+    })
+}
+
 fn stays_on_highway(before: State, after: State) -> Bool {
   State { highway, depot_names, desks, trailers, runs, bookings, .. } = after
   desks.all().values().all(depot => highway.has(depot))
