@@ -1,6 +1,6 @@
 // Plays a few weeks of random work on the real server, beside a plain model that's written from
 // NOTES.md. The model finds out whether a trailer would be in time by driving it, a depot a day.
-import calls { Edit, ExportCall }
+import calls { Edit, ExportCall, Seen }
 import random
 import time { Date }
 import server/scenarios { TestClient, kill, start, wait }
@@ -9,6 +9,7 @@ import ./bookings
 import ./calendar
 import ./changes { Difference, Kind }
 import ./depots
+import ./keeping { Keeping }
 import ./main { play }
 import ./outlook { Outlook }
 import ./people { invited }
@@ -32,7 +33,15 @@ data ModelEntry { day: Date, kind: Kind, differences: List<Difference> }
 data Trip { to: Text, expected: Int, load: Text? = none }
 
 // Its id is the server's.
-data ModelLoad { id: Text, from: Text, to: Text, day: Int, note: Text, is_waiting: Bool = true }
+data ModelLoad {
+  id: Text,
+  from: Text,
+  to: Text,
+  day: Int,
+  note: Text,
+  is_waiting: Bool = true,
+  kept: Int? = none,  // its trailer's place in the fleet
+}
 
 data Model {
   today: Int = 1,
@@ -131,6 +140,9 @@ fn Model.planned_runs(self) -> List<ModelRun> {
     future.today = day
     for distances in [(0, 1), (1, @highway.size)] {
       for load in @waiting().filter(it => max(it.day, @today) == day) {
+        // Its kept trailer is the only one that it may have, if that day's board would suggest it.
+        own = load.kept.map(index => copy @fleet[index].number)
+        has_own = load.kept is some(index) and future.spare(@fleet[index], load.to) >= 0
         for distance in distances.0..distances.1 {
           if planned.any(it => it.load == load) { break }
           able = future.fleet.filter(it => {
@@ -138,7 +150,13 @@ fn Model.planned_runs(self) -> List<ModelRun> {
               and max(it.trip?.expected else 0, @today) + distance <= day
           })
 
-          yard = able.map(it => ModelTrailer { ..it, at: load.from, trip: none })
+          allowed = able.filter(it => if has_own {
+            own == it.number
+          } else {
+            @kept_for(it.number) is none or planned.any(run => run.number == it.number)
+          })
+
+          yard = allowed.map(it => ModelTrailer { ..it, at: load.from, trip: none })
           number = future.ranking(yard, load.to).0.first()?.number else continue
           edit it = future.fleet[
             future.fleet.find_where(one => one.number == number) else panic("it's listed")
@@ -177,6 +195,10 @@ fn Model.trailer(self, number: Str) -> ModelTrailer {
   @fleet.first_where(it => it.number == number) else panic("no such trailer")
 }
 
+fn Model.kept_for(self, number: Str) -> ModelLoad? {
+  @loads.first_where(it => it.kept is some(index) and @fleet[index].number == number)
+}
+
 fn Model.stands_at(self, number: Str, depot: Str) -> Bool {
   @trailer(number).trip is none and @trailer(number).at == depot
 }
@@ -191,6 +213,8 @@ fn Model.compare_plan(self, firm: Company, depot: Text?) {
     == waiting.map(it => (it.id, it.from, it.to, march(it.day), it.note))
 
   for index, load in waiting {
+    expect shown.loads[index].kept.map(it => Text(it.details.number))
+      == load.kept.map(kept => copy @fleet[kept].number)
     wanted = planned.find_where(it => it.load == load and not it.is_empty).map(at => {
       it = @trailer(planned[at].number)
       earlier = planned[..at].last_where(run => run.number == it.number)
@@ -231,6 +255,8 @@ type Step =
   | booking
   | booked_load
   | canceled_booking
+  | keeping
+  | letting_go
   | load
   | empty_run
   | special_trip
@@ -329,6 +355,26 @@ fn Model.take_turn(edit self, firm: Company, ann: TestClient, turn: Turn) {
       expect is_accepted(ann, Server.bookings.cancel(load.id)) == is_allowed
       if is_allowed { load.is_waiting = false }
     }
+    :keeping => {
+      load = copy @loads[turn.load]
+      is_allowed = may_send
+        and load.is_waiting
+        and load.from == turn.desk
+        and (@kept_for(it.number) else load) == load
+      shown = Keeping {
+        load: load.id,
+        trailer: load.kept.map(kept => firm.id(@fleet[kept].number)),
+      }
+
+      expect is_accepted(ann, Server.keeping.keep(Seen.of(shown), seen.value.id)) == is_allowed
+      if is_allowed { @loads[turn.load].kept = turn.trailer }
+    }
+    :letting_go => {
+      load = copy @loads[turn.load]
+      is_allowed = load.kept == turn.trailer and load.from == turn.desk
+      expect is_accepted(ann, firm.letting_go(load.id, it.number)) == is_allowed
+      if is_allowed { @loads[turn.load].kept = none }
+    }
     :load | :empty_run => {
       is_allowed =
         may_send and turn.depot != it.at and (turn.has_reason or @spare(it, turn.depot) >= 0)
@@ -413,11 +459,16 @@ fn Model.take_turn(edit self, firm: Company, ann: TestClient, turn: Turn) {
   }
 
   @fleet[turn.trailer] = it
+  for edit load in @loads {
+    has_left = load.kept == turn.trailer and (it.trip is not none or it.at != load.from)
+    if has_left or not load.is_waiting { load.kept = none }
+  }
 }
 
 const turns = 75
 
 // `more` are the steps to take more often, and `spread` is how many days the inspections span.
+// Nothing is kept unless `more` asks for that.
 fn play_beside_model(seed: u32, more: [Step], spread: Int) {
   (firm, (ann, ann_id)) = (company(), invited("ann"))
   names = firm.depots.keys()
@@ -430,21 +481,28 @@ fn play_beside_model(seed: u32, more: [Step], spread: Int) {
     model.fleet.push(ModelTrailer { number, at, home, due })
   }
 
-  steps = Step.all[..] + more
+  steps = Step.all.filter(it => it is not :keeping | :letting_go) + more
   for _ in 0..turns {
     step = if model.loads.is_empty() { Step.booking } else { steps[rng.below(steps.size)] }
     var trailer = rng.below(model.fleet.size), load = rng.below(max(1, model.loads.size))
 
     // Few pairs of a trailer and a load could go, and few trailers are on the road.
-    if step is :booked_load | :cancellation and rng.below(4) > 0 {
+    if step is :booked_load | :cancellation | :letting_go and rng.below(4) > 0 {
       for index, it in model.fleet {
-        found = model.loads.find_where(one => if step is :cancellation {
-          it.trip?.load == one.id
-        } else {
-          one.is_waiting and one.day <= model.today and model.stands_at(it.number, one.from)
+        found = model.loads.find_where(one => match step {
+          :cancellation => it.trip?.load == one.id
+          :letting_go => one.kept == index
+          else => one.is_waiting and one.day <= model.today and model.stands_at(it.number, one.from)
         })
 
         if found is some(fitting) { (trailer, load) = (index, fitting) }
+      }
+    }
+
+    if step is :keeping and rng.below(4) > 0 {
+      here = model.waiting().filter(one => one.from == model.fleet[trailer].at)
+      if not here.is_empty() {
+        load = model.loads.find(here[rng.below(here.size)]) else load
       }
     }
 
@@ -473,6 +531,10 @@ fn play_beside_model(seed: u32, more: [Step], spread: Int) {
 
     fleet = firm.manager.send(Server.trailers.list())
     expect fleet.map(figures) == model.fleet.map(one => model.outlook(one)).sorted_by(one => one.2)
+    for one in fleet {
+      expect one.kept_for?.id == model.kept_for(one.trailer.details.number)?.id
+    }
+
     model.compare_board(firm, it.at, names[rng.below(5)])
     model.compare_board(firm, turn.depot, names[rng.below(5)])
     model.compare_plan(firm, none)
@@ -491,5 +553,13 @@ test "the server agrees with a plain model" (seed: u32) with scenarios {
 test "so does the plan, when many loads are booked" (seed: u32) with scenarios {
   set_time_limit(2m)
   more = List<Step>.filled(9, :booking) + [:booked_load, :booked_load, :cancellation, :next_day]
+  play(() => play_beside_model(seed, more, 16))
+}
+
+test "and when trailers are kept for them" (seed: u32) with scenarios {
+  set_time_limit(2m)
+  more = List<Step>.filled(7, :booking)
+    + List<Step>.filled(9, :keeping)
+    + [:letting_go, :booked_load, :cancellation, :next_day]
   play(() => play_beside_model(seed, more, 16))
 }

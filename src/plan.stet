@@ -16,6 +16,7 @@ pub data Plan {
   next_runs: Map<Text, NextRun>,  // by trailer
 }
 
+// The `kept` trailer is the `planned` one, unless the load would leave it too few days to get home.
 pub data WaitingLoad {
   key id: Text,
   from: Stop,
@@ -23,6 +24,7 @@ pub data WaitingLoad {
   day: Date,
   cargo: Text,
   planned: PlannedTrailer?,
+  kept: Trailer?,
 }
 
 // `coming_from` is the start of the run that brings it for this load. One that's in the yard has
@@ -76,6 +78,7 @@ export query current(_: User, db: State, now: Now, depot: Text?) -> Plan {
       day: it.load.day,
       cargo: it.load.cargo,
       planned: trailers.get(id),
+      kept: db.kept_trailer(id).map(trailer => trailer_of(db, trailer)),
     }),
     empty_runs: waiting.filter_map(((id, _)) => empty_runs.get(id)).sorted_by(it => it.leave_by),
     next_runs,
@@ -130,11 +133,12 @@ fn first_free(db: State, today: Date, id: Str, saved: records.Trailer) -> schedu
     free_on: due - situation.days_left,
     home: situation.home,
     due,
+    kept_for: db.keepings.get(id),
   }
 }
 
 fn planned_trailer(db: State, it: Itinerary, index: Size) -> PlannedTrailer {
-  trailer = trailer_of(db, it)
+  trailer = trailer_of(db, it.trailer.id)
   coming_from: Text? = if index > 0 {
     db.depot_name(db.highway[it.legs[index - 1].from])
   } else if trailer.place is :on_run(run) {
@@ -148,7 +152,7 @@ fn planned_trailer(db: State, it: Itinerary, index: Size) -> PlannedTrailer {
 }
 
 fn empty_run(db: State, today: Date, it: Itinerary, index: Size) -> EmptyRun {
-  (trailer, leg) = (trailer_of(db, it), it.legs[index])
+  (trailer, leg) = (trailer_of(db, it.trailer.id), it.legs[index])
   EmptyRun {
     load: leg.load,
     trailer,
@@ -168,9 +172,8 @@ fn next_run(db: State, today: Date, leg: Leg) -> NextRun {
   }
 }
 
-fn trailer_of(db: State, it: Itinerary) -> Trailer {
-  saved = db.trailers.get(it.trailer.id) else panic("it has just been found in the fleet")
-  outlook.shown(it.trailer.id, saved)
+fn trailer_of(db: State, id: Str) -> Trailer {
+  outlook.shown(id, db.trailers.get(id) else panic("a planned or kept trailer is in the fleet"))
 }
 
 // ## What the claims mean

@@ -5,7 +5,15 @@ import ./planning { Candidate, Days, Position, Situation }
 pub data Load { id: Text, from: Position, to: Position, day: Days }
 
 // Where and when a trailer is first free. `number` is spelled as numbers are put in order.
-pub data Trailer { id: Text, number: Text, at: Position, free_on: Days, home: Position, due: Days }
+pub data Trailer {
+  id: Text,
+  number: Text,
+  at: Position,
+  free_on: Days,
+  home: Position,
+  due: Days,
+  kept_for: Text? = none,  // a load's id
+}
 
 // A run that takes a load, or that goes empty to fetch it. An empty one's day is the last to leave.
 pub data Leg { load: Text, is_empty: Bool, from: Position, to: Position, day: Days }
@@ -19,7 +27,8 @@ pub fn schedule(fleet: [Trailer], loads: [Load]) -> List<Itinerary> {
   claim result.size == fleet.size and every i in 0..fleet.size { result[i].trailer == fleet[i] }
   claim every it in result { carries_only(it.legs, loads) }
 
-  var itineraries = fleet.map(trailer => Itinerary { trailer })
+  var itineraries = fleet.map(trailer => start(trailer, loads))
+  served = Set.of(itineraries.filter_map(it => it.legs.first()?.load))
   for day in Set.of(loads.map(it => it.day)) {
     invariant every it in itineraries { carries_only(it.legs, loads) }
 
@@ -28,7 +37,7 @@ pub fn schedule(fleet: [Trailer], loads: [Load]) -> List<Itinerary> {
     for load in loads {
       invariant every it in unserved { loads.has(it) }
 
-      if load.day != day { continue }
+      if load.day != day or served.has(load.id) { continue }
       if best(itineraries, load, :own_depot) is some(index) {
         itineraries[index].add(load)
       } else {
@@ -42,6 +51,15 @@ pub fn schedule(fleet: [Trailer], loads: [Load]) -> List<Itinerary> {
   }
 
   itineraries
+}
+
+// A kept trailer gets its load before any other is planned, so it's only free after that one.
+fn start(trailer: Trailer, loads: [Load]) -> Itinerary {
+  var it = Itinerary { trailer }
+  id = trailer.kept_for else return it
+  own = loads.first_where(load => load.id == id and load.from == trailer.at and it.can_take(load))
+  if own is some(load) { it.add(load) }
+  it
 }
 
 type Reach = own_depot | anywhere
@@ -66,6 +84,7 @@ fn best(itineraries: [Itinerary], load: Load, reach: Reach) -> Size? {
       if could_take(itineraries[i], load, reach) { able.has(i) }
     }
 
+    if it.is_set_aside() { continue }
     if (reach is :anywhere or it.days_from(load) == 0) and it.can_take(load) { able.push(index) }
   }
 
@@ -74,6 +93,9 @@ fn best(itineraries: [Itinerary], load: Load, reach: Reach) -> Size? {
     (it.days_from(load), it.situation_for(load).priority(load.to), it.trailer.number[..])
   })
 }
+
+// It's kept for a load that would leave it too few days, so it gets neither that run nor another.
+fn Itinerary.is_set_aside(self) -> Bool { @trailer.kept_for is not none and @legs.is_empty() }
 
 // Where its last leg leaves it, and on which day.
 fn Itinerary.next_free(self) -> (Position, Int) {
@@ -138,7 +160,8 @@ spec fn days_away(it: Itinerary, load: Load) -> Int {
   ((it.legs.last()?.to else it.trailer.at) - load.from).abs()
 }
 
-// It could be at the load's depot by the day, and still get home in time after the run.
+// It isn't still kept for another load, could be at this one's depot by the day, and could get home
+// in time after the run.
 spec fn could_take(it: Itinerary, load: Load, reach: Reach) -> Bool {
   free_on: Int = if it.legs.last() is some(leg) {
     leg.day + (leg.to - leg.from).abs()
@@ -146,7 +169,8 @@ spec fn could_take(it: Itinerary, load: Load, reach: Reach) -> Bool {
     it.trailer.free_on
   }
 
-  (reach is :anywhere or days_away(it, load) == 0)
+  (it.trailer.kept_for is none or it.legs.size > 0)
+    and (reach is :anywhere or days_away(it, load) == 0)
     and free_on + days_away(it, load) <= load.day
     and load.day + (load.to - load.from).abs() + (it.trailer.home - load.to).abs() <= it.trailer.due
 }

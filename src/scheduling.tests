@@ -2,9 +2,13 @@ fn trailer(number: Str, at: Position, home: Position, due: Days, free_on: Days =
   Trailer { id: number, number, at, free_on, home, due }
 }
 
+// `load` is its place among the loads.
+fn kept(it: Trailer, load: Int) -> Trailer { Trailer { ..it, kept_for: "{load}" } }
+
 // Each load is where it's from, where it's going and its day. Returns every leg, by trailer.
 fn legs(fleet: [Trailer], loads: [(Position, Position, Days)]) -> List<Text> {
-  waiting = loads.map(((from, to, day)) => Load { id: "", from, to, day })
+  var waiting = List<Load>()
+  for index, (from, to, day) in loads { waiting.push(Load { id: "{index}", from, to, day }) }
   schedule(fleet, waiting).flat_map(it => it.legs.map(leg => {
     "{it.trailer.id} {leg.from}-{leg.to} on {leg.day}{if leg.is_empty { " empty" } else { "" }}"
   }))
@@ -59,4 +63,25 @@ test "a yard's own load goes before another depot's on that day, but not on a la
 test "a trailer that's late gets no load, even toward home, and a far date does no harm" {
   expect legs([trailer("Late", 2, 0, each(1, -700_000))], [(2, 0, 0)]).is_empty()
   expect legs([trailer("New", 2, 0, 2_900_000)], [(2, 3, 14)]) == ["New 2-3 on 14"]
+}
+
+test "a kept trailer gets its load, whichever would rank first, and the load gets no other" {
+  (j, k) = (trailer("J", 2, 3, 9), trailer("K", 2, 3, 19))
+  expect legs([j, k], [(2, 3, 2)]) == ["J 2-3 on 2"]
+  expect legs([j, kept(k, 0)], [(2, 3, 2)]) == ["K 2-3 on 2"]
+  expect legs([kept(j, 1), kept(k, 0)], [(2, 3, 2), (2, 1, 2)]) == ["J 2-1 on 2", "K 2-3 on 2"]
+}
+
+test "it gets no earlier run, even one that would bring it back in time, and is then free" {
+  h = trailer("H", 1, 1, 60)
+  expect legs([kept(h, 1)], [(1, 2, 5), (1, 0, 5)]) == ["H 1-0 on 5"]
+  expect legs([kept(h, 2)], [(1, 2, 0), (2, 1, 1), (1, 0, 5)]) == ["H 1-0 on 5"]
+  expect legs([kept(h, 1)], [(2, 3, 2), (1, 0, 5), (0, 2, 6), (3, 0, 9)])
+    == ["H 1-0 on 5", "H 0-2 on 6", "H 2-3 on 8 empty", "H 3-0 on 9"]
+}
+
+test "one that its load would leave too few days gets no run, and the load gets another" {
+  fleet = [kept(trailer("J", 2, 3, 9), 1), trailer("K", 0, 3, 19)]
+  expect legs(fleet, [(2, 3, 0), (2, 3, 8)]) == ["J 2-3 on 8"]
+  expect legs(fleet, [(2, 3, 0), (2, 3, 9)]) == ["K 0-2 on 7 empty", "K 2-3 on 9"]
 }
