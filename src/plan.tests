@@ -1,14 +1,17 @@
 // These read the plan from the screens. The highway is Tokyo, Shizuoka, Nagoya and Osaka, and today
 // is the 1st of March.
+import calls { Edit }
 import test_tabs { BrowserTab, css }
-import server/scenarios { kill, start, wait }
+import server/scenarios { TestClient, kill, start, wait }
 import ./main { play }
+import ./records { Details }
 import ./run_log
 import ./runs
-import ./scene { Company, four_depots, j_and_k }
+import ./scene { Company, four_depots, j_and_k, march }
 import ./board
 import ./trailers
 import ./changes
+import ./bookings
 
 with scenarios, test_tabs
 
@@ -336,7 +339,8 @@ test "the planned trailer is offered first, and then the ranking, and no load be
     ann = firm.dispatcher("ann", "Nagoya")
     _ = ann.send(firm.booking("Nagoya", "Osaka", 2))
     tab = ann.open_tab("/")
-    expect tab.texts(css(".waiting .buttons")) == ["Send Cancel", "Send Cancel", "Cancel"]
+    expect tab.texts(css(".waiting .buttons"))
+      == ["Send Keep Cancel", "Send Keep Cancel", "Keep Cancel"]
     tab.click("Send the load to Osaka on Mar 1 (tea)")
     expect tab.texts(css("dialog option")) == ["K", "J", "At home", "A late one"]
     expect tab.is_visible("Gets home. 18 days to spare.")
@@ -405,7 +409,7 @@ test "at midnight a load falls overdue and loses its trailer, which then goes on
     id = ann.send(firm.booking("Nagoya", "Osaka", 1, cargo: "rice"))
     wait(5h + 59m)
     tab = ann.open_tab("/")
-    expect tab.texts(css(".waiting li")) == ["Mar 1 To Osaka rice L In the yard Send Cancel"]
+    expect tab.texts(css(".waiting li")) == ["Mar 1 To Osaka rice L In the yard Send Keep Cancel"]
     is_empty = each(false, true)
     for target in if is_empty {
       ["To Osaka", "Send L", "Send it empty"][..]
@@ -470,5 +474,186 @@ test "the plan reserves nothing, and removing its trailer and adding it again ma
     expect firm.manager.send(Server.changes.of_trailer(id)).is_empty()
     expect loads_at(firm, "Nagoya")
       == ["Mar 1 To Osaka rice K In the yard", "Mar 1 To Osaka tea J In the yard"]
+  })
+}
+
+// ## Kept trailers
+
+// These are all from Nagoya to Osaka.
+fn book_at_nagoya(firm: Company, by: TestClient, cargo: Str, day: Int) -> ignorable Text {
+  by.send(firm.booking("Nagoya", "Osaka", day, cargo: cargo))
+}
+
+// `load` is its day and its note, as in "Mar 3 (rice)".
+fn choose_to_keep(tab: BrowserTab, load: Str, number: Str) {
+  tab.click("Keep a trailer for the load to Osaka on {load}")
+  tab.type("Trailer", number)
+}
+
+fn keep(tab: BrowserTab, load: Str, number: Str) {
+  choose_to_keep(tab, load, number)
+  tab.click("Keep this trailer")
+}
+
+fn ranked_for_osaka(firm: Company) -> List<Text> {
+  tab = firm.manager.open_tab("/board/{firm.depot("Nagoya")}?to={firm.depot("Osaka")}")
+  found = tab.texts(css(".suggested :is(.plate, .next-run)"))
+  tab.close()
+  found
+}
+
+test "a load shows everyone its kept trailer, until another is kept or it's let go" {
+  play(() => {
+    firm = j_and_k()
+    ann = firm.dispatcher("ann", "Nagoya")
+    book_at_nagoya(firm, ann, "rice", 3)
+    tab = ann.open_tab("/")
+    expect loads_at(firm, "Nagoya") == ["Mar 3 To Osaka rice J In the yard"]
+    keep(tab, "Mar 3 (rice)", "K")
+    expect tab.texts(css(".waiting li")) == ["Mar 3 To Osaka rice K Kept Let go Change Cancel"]
+    theirs = firm.dispatcher("bo", "Tokyo").open_tab("/board/{firm.depot("Nagoya")}")
+    expect theirs.texts(css(".waiting li")) == ["Mar 3 To Osaka rice K Kept"]
+    kill()
+    start([])
+    expect loads_at(firm, "Nagoya") == ["Mar 3 To Osaka rice K Kept"]
+
+    choose_to_keep(tab, "Mar 3 (rice)", "J")
+    expect tab.is_visible("This lets K go.")
+    tab.click("Keep this trailer")
+    expect loads_at(firm, "Nagoya") == ["Mar 3 To Osaka rice J Kept"]
+    expect ranked_for_osaka(firm) == ["J", "Planned: load to Osaka on Mar 3 (rice)", "K"]
+    tab.click("Let go of the trailer for the load to Osaka on Mar 3 (rice)")
+    expect loads_at(firm, "Nagoya") == ["Mar 3 To Osaka rice J In the yard"]
+    for number in ["J", "K"] {
+      expect ann.send(Server.changes.of_trailer(firm.id(number))).is_empty()
+    }
+  })
+}
+
+test "earlier loads go without a kept trailer, which keeps its place in the ranking" {
+  play(() => {
+    firm = j_and_k()
+    ann = firm.dispatcher("ann", "Nagoya")
+    rice = book_at_nagoya(firm, ann, "rice", 3)
+    ann.send(firm.keeping(rice, "J"))
+    for cargo in ["tea", "beer"] { book_at_nagoya(firm, ann, cargo, 2) }
+
+    expect loads_at(firm, "Nagoya") == [
+      "Mar 2 To Osaka tea K In the yard",
+      "Mar 2 To Osaka beer No trailer",
+      "Mar 3 To Osaka rice J Kept",
+    ]
+    expect ranked_for_osaka(firm) == [
+      "J",
+      "Planned: load to Osaka on Mar 3 (rice)",
+      "K",
+      "Planned: load to Osaka on Mar 2 (tea)",
+    ]
+
+    ann.send(Server.bookings.cancel(rice))
+    expect loads_at(firm, "Nagoya")
+      == ["Mar 2 To Osaka tea J In the yard", "Mar 2 To Osaka beer K In the yard"]
+  })
+}
+
+test "a kept trailer isn't called away before its load, and is free after it" {
+  play(() => {
+    firm = rivals_for_h(6)
+    expect on_highway(firm, ".empty-runs").size == 2
+    tab = firm.board_of("cy", "Shizuoka")
+    tab.click("Keep a trailer for the load to Tokyo on Mar 6")
+    tab.click("Keep this trailer")
+    expect on_highway(firm, ".empty-runs").is_empty()
+    expect loads_at(firm, "Shizuoka") == ["Mar 6 To Tokyo H Kept"]
+    expect loads_at(firm, "Nagoya") == ["Mar 3 To Osaka No trailer"]
+    _ = firm.dispatcher("di", "Tokyo").send(firm.booking("Tokyo", "Nagoya", 7))
+    expect loads_at(firm, "Tokyo") == ["Mar 7 To Nagoya H Coming from Shizuoka"]
+  })
+}
+
+test "of two who keep one trailer, the second is refused, and that load gets the other" {
+  set_time_limit(2m)
+  play(() => {
+    firm = j_and_k()
+    (ann, bo) = (firm.dispatcher("ann", "Nagoya"), firm.dispatcher("bo", "Nagoya"))
+    for cargo in ["rice", "tea"] { book_at_nagoya(firm, ann, cargo, 2) }
+
+    (for_rice, for_tea) = (ann.open_tab("/"), bo.open_tab("/"))
+    choose_to_keep(for_rice, "Mar 2 (rice)", "K")
+    choose_to_keep(for_tea, "Mar 2 (tea)", "K")
+    (first, second, rice, tea) = each(
+      (for_rice, for_tea, "K Kept", "J In the yard"),
+      (for_tea, for_rice, "J In the yard", "K Kept"),
+    )
+    first.click("Keep this trailer")
+    wait(each(0s, 5s))
+    second.click("Keep this trailer")
+    expect second.is_visible("K is already kept for another load.")
+    wait(5s)
+    expect second.texts(css("dialog option")) == ["J", "K (kept for another load)"]
+    expect loads_at(firm, "Nagoya") == ["Mar 2 To Osaka rice {rice}", "Mar 2 To Osaka tea {tea}"]
+  })
+}
+
+test "a colleague's keeping isn't replaced or let go unseen, and a second press does it" {
+  play(() => {
+    firm = j_and_k()
+    firm.add_trailer("L", "Nagoya", "Osaka", 30)
+    (ann, bo) = (firm.dispatcher("ann", "Nagoya"), firm.dispatcher("bo", "Nagoya"))
+    rice = book_at_nagoya(firm, ann, "rice", 3)
+    ann.send(firm.keeping(rice, "J"))
+    tab = ann.open_tab("/")
+    (button, outcome) = each(
+      ("Keep this trailer", "L Kept"),
+      ("Let go of the trailer for the load to Osaka on Mar 3 (rice)", "J In the yard"),
+    )
+    if outcome == "L Kept" { choose_to_keep(tab, "Mar 3 (rice)", "L") }
+    bo.send(firm.keeping(rice, "K", in_place_of: "J"))
+    wait(each(0s, 5s))
+    tab.click(button)
+    expect loads_at(firm, "Nagoya") == ["Mar 3 To Osaka rice K Kept"]
+    wait(5s)
+    tab.click(button)
+    expect loads_at(firm, "Nagoya") == ["Mar 3 To Osaka rice {outcome}"]
+  })
+}
+
+test "nothing is kept if the chosen trailer leaves first, or the yard is empty" {
+  play(() => {
+    firm = j_and_k()
+    ann = firm.dispatcher("ann", "Nagoya")
+    book_at_nagoya(firm, ann, "rice", 3)
+    tab = ann.open_tab("/")
+    choose_to_keep(tab, "Mar 3 (rice)", "K")
+    ann.send(firm.load("K", "Tokyo"))
+    wait(5s)
+    expect tab.value("Trailer") == ""
+    tab.click("Keep this trailer")
+    expect loads_at(firm, "Nagoya") == ["Mar 3 To Osaka rice J In the yard"]
+    ann.send(firm.load("J", "Tokyo"))
+    wait(5s)
+    expect tab.has_text(css("dialog"), "There are no trailers in the yard.")
+  })
+}
+
+const too_few_days = "This load would leave it too few days to get home"
+
+test "a trailer that its load would make late is kept with a warning, and the load gets another" {
+  play(() => {
+    firm = j_and_k()
+    ann = firm.dispatcher("ann", "Nagoya")
+    (day, shown) = each((9, "J Kept"), (10, "K In the yard J Kept {too_few_days}."))
+    book_at_nagoya(firm, ann, "rice", day)
+    tab = ann.open_tab("/")
+    choose_to_keep(tab, "Mar {day} (rice)", "J")
+    expect tab.has_text(css("dialog"), too_few_days) == (day == 10)
+    tab.click("Keep this trailer")
+    expect loads_at(firm, "Nagoya") == ["Mar {day} To Osaka rice {shown}"]
+
+    // Once its date is put off, it gets the load.
+    was = firm.seen("J").value
+    later = Edit.of(was.details, Details { ..was.details, inspection: march(11) })
+    _ = firm.manager.send(Server.trailers.update(was.id, later))
+    expect loads_at(firm, "Nagoya") == ["Mar {day} To Osaka rice J Kept"]
   })
 }

@@ -1,10 +1,13 @@
 // The loads that a depot has booked, and the trailer that the plan has for each.
+import calls
 import time { Date }
 import widgets/dialog { Dialog }
 import widgets/toasts
 import ../../src/board { Board }
 import ../../src/bookings
+import ../../src/keeping { Keeping }
 import ../../src/plan { NextRun, PlannedTrailer, WaitingLoad }
+import ./keep_dialog { KeepDialog }
 import ./layout { DialogButtons, Field }
 import ./planned_runs { LoadDay }
 import ./send_booked_dialog { SendBookedDialog }
@@ -14,6 +17,7 @@ pub view WaitingLoads(board: Board, loads: List<WaitingLoad>, next_runs: Map<Tex
   live uncovered = loads.count(it => it.planned is none)
   var is_booking = false
   var sending: WaitingLoad? = none
+  var keeping_for: WaitingLoad? = none
 
   <section class="card stack waiting">
     <div class="row">
@@ -35,6 +39,7 @@ pub view WaitingLoads(board: Board, loads: List<WaitingLoad>, next_runs: Map<Tex
             today={board.today}
             may_dispatch={board.may_dispatch}
             on.send={@sending = load}
+            on.keep={@keeping_for = load}
           />
         }
       </ul>
@@ -52,10 +57,19 @@ pub view WaitingLoads(board: Board, loads: List<WaitingLoad>, next_runs: Map<Tex
         on.close={@sending = none}
       />
     }
+    if @keeping_for is some(pressed) {
+      <KeepDialog
+        key={pressed.id}
+        load={loads.first_where(it => it.id == pressed.id) else pressed}
+        next_runs={next_runs}
+        today={board.today}
+        on.close={@keeping_for = none}
+      />
+    }
   </section>
 }
 
-view LoadRow(load: WaitingLoad, today: Date, may_dispatch: Bool, on.send) {
+view LoadRow(load: WaitingLoad, today: Date, may_dispatch: Bool, on.send, on.keep) {
   live name = load_words(load.to.name, load.day, load.cargo, today)
 
   <li>
@@ -67,7 +81,11 @@ view LoadRow(load: WaitingLoad, today: Date, may_dispatch: Bool, on.send) {
     <div class="planned">
       if load.planned is some(it) {
         <Plate trailer={it.trailer}/>
-        <small class="muted">{approach_words(it)}</small>
+        if load.kept?.id == it.trailer.id {
+          <KeptMark load={load} name={@name} may_dispatch={may_dispatch}/>
+        } else {
+          <small class="muted">{approach_words(it)}</small>
+        }
       } else {
         <span class="badge danger">"No trailer"</span>
       }
@@ -77,6 +95,9 @@ view LoadRow(load: WaitingLoad, today: Date, may_dispatch: Bool, on.send) {
         if load.day <= today {
           <button class="small" aria-label="Send the {@name}" on.click={on.send()}>"Send"</button>
         }
+        <button class="small ghost" aria-label="Keep a trailer for the {@name}" on.click={on.keep()}>
+          if load.kept is none { "Keep" } else { "Change" }
+        </button>
         <button
           class="small ghost"
           aria-label="Cancel the {@name}"
@@ -86,7 +107,29 @@ view LoadRow(load: WaitingLoad, today: Date, may_dispatch: Bool, on.send) {
         </button>
       </div>
     }
+    if load.kept is some(kept) and load.planned?.trailer.id != kept.id {
+      <div class="row whole-line">
+        <Plate trailer={kept}/>
+        <KeptMark load={load} name={@name} may_dispatch={may_dispatch}/>
+        <small class="danger">"This load would leave it too few days to get home."</small>
+      </div>
+    }
   </li>
+}
+
+view KeptMark(load: WaitingLoad, name: Str, may_dispatch: Bool) {
+  live decision = calls.deciding_on(Keeping { load: load.id, trailer: load.kept?.id })
+
+  <span class="badge primary">"Kept"</span>
+  if may_dispatch {
+    <button
+      class="small ghost"
+      aria-label="Let go of the trailer for the {name}"
+      on.click={await Server.keeping.let_go(@decision.seen)}
+    >
+      "Let go"
+    </button>
+  }
 }
 
 fn approach_words(it: PlannedTrailer) -> Text {
