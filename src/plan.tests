@@ -657,3 +657,133 @@ test "a trailer that its load would make late is kept with a warning, and the lo
     expect loads_at(firm, "Nagoya") == ["Mar {day} To Osaka rice J Kept"]
   })
 }
+
+test "a kept trailer is offered first, and is free again once its load has gone on another" {
+  play(() => {
+    firm = j_and_k()
+    ann = firm.dispatcher("ann", "Nagoya")
+    ann.send(firm.keeping(book_at_nagoya(firm, ann, "rice", 1), "K"))
+    book_at_nagoya(firm, ann, "tea", 2)
+    tab = ann.open_tab("/")
+    tab.click(send_rice)
+    expect tab.texts(css("dialog option")) == ["K", "J"] and tab.value("Trailer") == firm.id("K")
+    expect tab.texts(css("optgroup[label=Kept] option")) == ["K"]
+    expect not tab.has_text(css("dialog"), "Sending it ends that.")
+    tab.type("Trailer", "J")
+    expect tab.has_text(css("dialog"), "K is kept for this load.")
+    tab.click("Record departure")
+    expect carried(firm) == ["J to Osaka: rice"]
+
+    keep(tab, "Mar 2 (tea)", "K")
+    ann.send(Server.runs.end(firm.run_of("J"), :canceled))
+    expect loads_at(firm, "Nagoya")
+      == ["Mar 1 To Osaka rice J In the yard", "Mar 2 To Osaka tea K Kept"]
+  })
+}
+
+const kept_for_rice = "J is kept for the load to Osaka on Mar 3 (rice). Sending it ends that."
+
+test "a kept trailer goes on any other run, once the dialog has said which load it's kept for" {
+  set_time_limit(2m)
+  play(() => {
+    firm = j_and_k()
+    ann = firm.dispatcher("ann", "Nagoya")
+    ann.send(firm.keeping(book_at_nagoya(firm, ann, "rice", 3), "J"))
+    (path, presses, accept): (Text, List<Text>, Text) = each(
+      ("/", ["To Tokyo", "Send J"], "Record departure"),
+      ("/", ["To Tokyo", "Send J", "Send it empty"], "Record departure"),
+      ("/fleet/{firm.id("J")}", ["Send J home"], "Record special trip"),
+    )
+    tab = ann.open_tab(path)
+    for target in presses { tab.click(target) }
+
+    expect tab.has_text(css("dialog"), kept_for_rice)
+    tab.click(accept)
+    expect loads_at(firm, "Nagoya") == ["Mar 3 To Osaka rice K In the yard"]
+    ann.send(Server.runs.end(firm.run_of("J"), :canceled))
+    expect loads_at(firm, "Nagoya") == ["Mar 3 To Osaka rice J In the yard"]
+  })
+}
+
+test "so does another booked load's dialog, even if it's kept while that's open" {
+  play(() => {
+    firm = j_and_k()
+    ann = firm.dispatcher("ann", "Nagoya")
+    rice = book_at_nagoya(firm, ann, "rice", 3)
+    book_at_nagoya(firm, ann, "tea", 1)
+    tab = ann.open_tab("/")
+    tab.click("Send the load to Osaka on Mar 1 (tea)")
+    expect not tab.has_text(css("dialog"), "kept")
+    ann.send(firm.keeping(rice, "J"))
+    wait(5s)
+    expect tab.has_text(css("dialog"), kept_for_rice)
+    tab.click("Record departure")
+    expect carried(firm) == ["J to Osaka: tea"]
+    expect loads_at(firm, "Nagoya") == ["Mar 3 To Osaka rice K In the yard"]
+  })
+}
+
+test "a special trip's question is withdrawn if its trailer is kept meanwhile, and then says so" {
+  set_time_limit(2m)
+  play(() => {
+    firm = four_depots()
+    firm.add_trailer("J", "Nagoya", "Tokyo", 3)
+    ann = firm.dispatcher("ann", "Nagoya")
+    rice = book_at_nagoya(firm, ann, "rice", 3)
+    tab = ann.open_tab(each("/", "/highway"))
+    tab.click("Send J home")
+    ann.send(firm.keeping(rice, "J"))
+    wait(5s)
+    expect not tab.is_visible("Record special trip")
+    tab.click("Send J home")
+    expect tab.has_text(css("dialog"), kept_for_rice)
+  })
+}
+
+test "once an overdue load would make its kept trailer late, that isn't suggested, but can be sent" {
+  play(() => {
+    firm = j_and_k()
+    firm.add_trailer("L", "Nagoya", "Tokyo", 5)
+    firm.add_trailer("Also late", "Nagoya", "Tokyo", 5)
+    ann = firm.dispatcher("ann", "Nagoya")
+    ann.send(firm.keeping(book_at_nagoya(firm, ann, "rice", 1), "L"))
+    expect loads_at(firm, "Nagoya") == ["Mar 1 To Osaka rice L Kept"]
+    wait(6h)
+    expect loads_at(firm, "Nagoya")
+      == ["Mar 1 Overdue To Osaka rice J In the yard L Kept {too_few_days}."]
+    tab = ann.open_tab("/")
+    tab.click(send_rice)
+    expect tab.texts(css("dialog option")) == ["J", "K", "L", "Also late"]
+    expect tab.value("Trailer") == firm.id("J")
+    tab.type("Trailer", "L")
+    tab.type("Why does it have to go?", "It's already loaded")
+    tab.click("Record departure")
+    expect carried(firm) == ["L to Osaka: rice"]
+  })
+}
+
+test "on a phone, kept trailers with long numbers and notes widen neither the board nor a dialog" {
+  set_time_limit(2m)
+  play(() => {
+    (firm, note) = (four_depots(), "W".repeat(200))
+    ann = firm.dispatcher("ann", "Nagoya")
+    for (number, day) in [("Nagoya 100 a 12-34", 1), ("Nagoya 100 a 56-78", 10)] {
+      firm.add_trailer(number, "Nagoya", "Osaka", 10)
+      ann.send(firm.keeping(book_at_nagoya(firm, ann, note, day), number))
+    }
+
+    tab = ann.open_tab("/")
+    tab.resize(360, 740)
+    for part in ["html", ".waiting ul"] { expect not tab.overflows_horizontally(css(part)) }
+
+    tab.click("To Osaka")
+    for target in [
+      "Keep a trailer for the load to Osaka on Mar 1 ({note})",
+      "Send Nagoya 100 a 12-34",
+    ] {
+      tab.click(target)
+      expect not tab.overflows_horizontally(css("dialog"))
+      tab.press("escape")
+    }
+  })
+}

@@ -9,7 +9,7 @@ import ../../src/runs
 import ./layout { DialogButtons }
 import ./planned_runs { NextRunNote }
 import ./send_dialog { Load, ReasonField, Verdict }
-import ./trailer_parts { home_words, load_words }
+import ./trailer_parts { home_words, kept_warning, load_words }
 
 pub view SendBookedDialog(load: WaitingLoad, next_runs: Map<Text, NextRun>, today: Date, on.close) {
   live board = Server.board.of_depot(load.from.id, load.to.id)
@@ -34,20 +34,21 @@ pub view SendBookedDialog(load: WaitingLoad, next_runs: Map<Text, NextRun>, toda
 
 data Group { key label: Text, choices: List<Choice> }
 
-// The whole yard, with the planned trailer first if it's there.
+// The whole yard, with the planned trailer first if it's there. A kept trailer is the planned one
+// unless the run would make it late, and then it mustn't be suggested.
 fn offered(load: WaitingLoad, ranking: Ranking?) -> List<Group> {
   ranked = ranking else return []
-  planned = load.planned?.trailer.id
+  (planned, kept) = (load.planned?.trailer.id, load.kept?.id)
   groups = [
     Group {
-      label: "Planned",
+      label: if planned == kept { "Kept" } else { "Planned" },
       choices: ranked.suggested.filter(it => planned == it.now.trailer.id),
     },
     Group {
       label: "Suggested, best first",
       choices: ranked.suggested.filter(it => planned != it.now.trailer.id),
     },
-    Group { label: "Not suggested", choices: ranked.held_back },
+    Group { label: "Not suggested", choices: ranked.held_back.sorted_by(it => kept != it.now.trailer.id) },
   ]
 
   groups.filter(it => not it.choices.is_empty())
@@ -125,6 +126,12 @@ view DepartureForm(load: WaitingLoad, choice: Choice, next: NextRun?, today: Dat
       <NextRunNote next={next} today={today}/>
     </div>
     <Verdict choice={choice}/>
+    if choice.now.kept_for is some(other) and other.id != load.id {
+      <p class="alert warning">{kept_warning(choice.now.trailer.details.number, other, today)}</p>
+    }
+    if load.kept is some(kept) {
+      <p class="muted">"{kept.details.number} is kept for this load."</p>
+    }
     <ReasonField choice={choice}/>
     <DialogButtons accept="Record departure" on.cancel={on.close()}/>
   </form>

@@ -8,7 +8,7 @@ import ../../src/outlook { Stop }
 import ../../src/runs
 import ./layout { DialogButtons, Field }
 import ./ranking { effect_words }
-import ./trailer_parts { home_words, spare_words }
+import ./trailer_parts { home_words, kept_warning, spare_words }
 
 // What a dispatcher pressed Send on.
 pub data Load { choice: Choice, to: Stop }
@@ -46,6 +46,9 @@ pub view SendDialog(choice: Choice, to: Stop, today: Date, has_booking: Bool, on
     >
       <hgroup><h2>"Send {@number} to {to.name}"</h2><p>{home_words(choice.now, today)}</p></hgroup>
       <Verdict choice={choice}/>
+      if choice.now.kept_for is some(load) {
+        <p class="alert warning">{kept_warning(@number, load, today)}</p>
+      }
       <label><input type="checkbox" checked={edit @is_empty}/> "Send it empty"</label>
       if not @is_empty {
         <Field label="What's the load? (optional)" name="cargo" autocomplete="off"/>

@@ -8,7 +8,7 @@ import ../../src/outlook { Outlook }
 import ../../src/plan { NextRun }
 import ../../src/runs
 import ./planned_runs { NextRunNote }
-import ./trailer_parts { Plate, days, short_date }
+import ./trailer_parts { Plate, days, kept_warning, short_date }
 
 // `desk` is the depot from which the viewer may send trailers.
 pub view SpecialTrips(
@@ -44,14 +44,19 @@ view SpecialTrip(it: Outlook, next: NextRun?, today: Date, desk: Text?) {
           "{days(it.days_from_home)} away, due {short_date(it.trailer.details.inspection, today)}"
         </small>
       </div>
-      <SendHomeButton it={it} desk={desk}/>
+      <SendHomeButton it={it} today={today} desk={desk}/>
     </div>
     <NextRunNote next={next} today={today}/>
   </li>
 }
 
 // This draws nothing unless the trailer stands at the viewer's depot, away from home.
-pub view SendHomeButton(it: Outlook, desk: Text?) {
+pub view SendHomeButton(it: Outlook, today: Date, desk: Text?) {
+  // A question's words don't change once it's open, so it's withdrawn if the keeping does.
+  <SpecialTripButton key={it.kept_for?.id else ""} it={it} today={today} desk={desk}/>
+}
+
+view SpecialTripButton(it: Outlook, today: Date, desk: Text?) {
   live decision = calls.deciding_on(it.trailer)
   live number = it.trailer.details.number
 
@@ -60,7 +65,8 @@ pub view SendHomeButton(it: Outlook, desk: Text?) {
       class="small"
       aria-label="Send {@number} home"
       on.click={
-        detail = "It will run empty to {it.home.name}, which takes {days(it.days_from_home)}."
+        var detail = "It will run empty to {it.home.name}, which takes {days(it.days_from_home)}."
+        if it.kept_for is some(load) { detail += " {kept_warning(@number, load, today)}" }
         if await dialog.confirm("Send {@number} home?", detail, accept: "Record special trip") {
           await Server.runs.send_home(@decision.seen)
           toasts.show("{@number} is on its way home.", kind: :success)

@@ -1,7 +1,7 @@
 // The ways that every screen shows a trailer.
 import locale
 import time { Date }
-import ../../src/outlook { Outlook, Status, Trailer }
+import ../../src/outlook { KeptLoad, Outlook, Status, Trailer }
 
 pub fn days(count: Int) -> Text { count.with_noun("day", "days") }
 
@@ -26,6 +26,12 @@ pub fn home_words(it: Outlook, today: Date) -> Text {
 
 pub fn load_words(to: Str, day: Date, cargo: Str, today: Date) -> Text {
   "load to {to} on {short_date(day, today)}{if cargo.is_blank() { "" } else { " ({cargo})" }}"
+}
+
+// For any dialog that sends a kept trailer on another run.
+pub fn kept_warning(number: Str, load: KeptLoad, today: Date) -> Text {
+  name = load_words(load.to, load.day, load.cargo, today)
+  "{number} is kept for the {name}. Sending it ends that."
 }
 
 pub table tone(status: Status) -> Literal {

@@ -34,7 +34,7 @@ view TrailerScreen(id: Text, before: Text? = none) at "/fleet/{id}" in Shell {
         <h1><span class="plate">{@it.trailer.details.number}</span></h1>
         <p><a href="/board/{@it.depot.id}">{whereabouts(@it)}</a></p>
       </hgroup>
-      <SendHomeButton it={@it} desk={@me.desk}/>
+      <SendHomeButton it={@it} today={@today} desk={@me.desk}/>
       if @me.is_manager { <ManagerButtons it={@it} highway={@highway}/> }
     </header>
     if @it.needs_special_trip {
