@@ -485,8 +485,8 @@ fn book_at_nagoya(firm: Company, by: TestClient, cargo: Str, day: Int) -> ignora
 }
 
 // `load` is its day and its note, as in "Mar 3 (rice)".
-fn choose_to_keep(tab: BrowserTab, load: Str, number: Str) {
-  tab.click("Keep a trailer for the load to Osaka on {load}")
+fn choose_to_keep(tab: BrowserTab, load: Str, number: Str, button: Str = "Keep") {
+  tab.click("{button} for the load to Osaka on {load}")
   tab.type("Trailer", number)
 }
 
@@ -510,14 +510,15 @@ test "a load shows everyone its kept trailer, until another is kept or it's let 
     tab = ann.open_tab("/")
     expect loads_at(firm, "Nagoya") == ["Mar 3 To Osaka rice J In the yard"]
     keep(tab, "Mar 3 (rice)", "K")
-    expect tab.texts(css(".waiting li")) == ["Mar 3 To Osaka rice K Kept Let go Change Cancel"]
+    expect tab.texts(css(".waiting li"))
+      == ["Mar 3 To Osaka rice K Kept Let go Keep another Cancel"]
     theirs = firm.dispatcher("bo", "Tokyo").open_tab("/board/{firm.depot("Nagoya")}")
     expect theirs.texts(css(".waiting li")) == ["Mar 3 To Osaka rice K Kept"]
     kill()
     start([])
     expect loads_at(firm, "Nagoya") == ["Mar 3 To Osaka rice K Kept"]
 
-    choose_to_keep(tab, "Mar 3 (rice)", "J")
+    choose_to_keep(tab, "Mar 3 (rice)", "J", button: "Keep another")
     expect tab.is_visible("This lets K go.")
     tab.click("Keep this trailer")
     expect loads_at(firm, "Nagoya") == ["Mar 3 To Osaka rice J Kept"]
@@ -561,7 +562,7 @@ test "a kept trailer isn't called away before its load, and is free after it" {
     firm = rivals_for_h(6)
     expect on_highway(firm, ".empty-runs").size == 2
     tab = firm.board_of("cy", "Shizuoka")
-    tab.click("Keep a trailer for the load to Tokyo on Mar 6")
+    tab.click("Keep for the load to Tokyo on Mar 6")
     tab.click("Keep this trailer")
     expect on_highway(firm, ".empty-runs").is_empty()
     expect loads_at(firm, "Shizuoka") == ["Mar 6 To Tokyo H Kept"]
@@ -607,7 +608,10 @@ test "a colleague's keeping isn't replaced or let go unseen, and a second press 
       ("Keep this trailer", "L Kept"),
       ("Let go of the trailer for the load to Osaka on Mar 3 (rice)", "J In the yard"),
     )
-    if outcome == "L Kept" { choose_to_keep(tab, "Mar 3 (rice)", "L") }
+    if outcome == "L Kept" {
+      choose_to_keep(tab, "Mar 3 (rice)", "L", button: "Keep another")
+    }
+
     bo.send(firm.keeping(rice, "K", in_place_of: "J"))
     wait(each(0s, 5s))
     tab.click(button)
@@ -778,7 +782,7 @@ test "on a phone, kept trailers with long numbers and notes widen neither the bo
 
     tab.click("To Osaka")
     for target in [
-      "Keep a trailer for the load to Osaka on Mar 1 ({note})",
+      "Keep another for the load to Osaka on Mar 1 ({note})",
       "Send Nagoya 100 a 12-34",
     ] {
       tab.click(target)

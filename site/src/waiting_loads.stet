@@ -95,8 +95,9 @@ view LoadRow(load: WaitingLoad, today: Date, may_dispatch: Bool, on.send, on.kee
         if load.day <= today {
           <button class="small" aria-label="Send the {@name}" on.click={on.send()}>"Send"</button>
         }
-        <button class="small ghost" aria-label="Keep a trailer for the {@name}" on.click={on.keep()}>
-          if load.kept is none { "Keep" } else { "Change" }
+        keep = if load.kept is none { "Keep" } else { "Keep another" }
+        <button class="small ghost" aria-label="{keep} for the {@name}" on.click={on.keep()}>
+          {keep}
         </button>
         <button
           class="small ghost"
@@ -111,7 +112,7 @@ view LoadRow(load: WaitingLoad, today: Date, may_dispatch: Bool, on.send, on.kee
       <div class="row whole-line">
         <Plate trailer={kept}/>
         <KeptMark load={load} name={@name} may_dispatch={may_dispatch}/>
-        <small class="danger">"This load would leave it too few days to get home."</small>
+        <span class="danger">"This load would leave it too few days to get home."</span>
       </div>
     }
   </li>
