@@ -68,6 +68,18 @@ def check():
     plan = timed("the highway's plan", lambda: call("plan/current"))
     assert len({load["planned"]["trailer"]["id"] for load in plan["loads"]}) == 1000
 
+    # Tokyo keeps the trailers that rank last, so the plan wouldn't have picked any of them.
+    call("people/set_desk", id=me, depot=tokyo)
+    loads = [load["id"] for load in plan["loads"] if load["from"]["id"] == tokyo]
+    kept = [it["now"]["trailer"]["id"] for it in board["ranking"]["suggested"][-500:]]
+    for load, trailer in zip(loads, kept):
+        call("keeping/keep", seen={"load": load, "trailer": None}, trailer=trailer)
+
+    board, plan = timed("the same board, with 500 kept", lambda: board_of(tokyo))
+    assert [it["now"]["kept_for"]["id"] for it in board["ranking"]["suggested"][-500:]] == loads
+    assert [load["planned"]["trailer"]["id"] for load in plan["loads"]] == kept
+    assert (len(plan["empty_runs"]), len(plan["next_runs"])) == (500, 1000)
+
 
 with open("server.log", "w") as log:
     server = subprocess.Popen([os.environ["PROGRAM"]], env=os.environ | settings, stderr=log, stdout=log)
