@@ -130,6 +130,7 @@ spec fn is_outlook_of(db: State, today: Date, saved: records.Trailer, it: Outloo
   days_left = reckoning.situation(db, today, saved).days_left
   it.trailer.details == saved.details
     and it.trailer.place == saved.place
+    and it.kept_for?.id == db.keepings.row(it.trailer.id)
     and it.depot.id == depot
     and it.home.id == saved.details.home
     and it.days_from_home == days_away

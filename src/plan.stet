@@ -53,6 +53,10 @@ export query current(_: User, db: State, now: Now, depot: Text?) -> Plan {
     }
   }
 
+  claim succeeds and every it in result.loads {
+    every id: Text { (it.kept?.id == id) == (db.keepings.row(id) == it.id) }
+  }
+
   today = calendar.day_of(now)
   waiting = db.bookings.all_by(it => it.waiting_for).to_list()
   var trailers = Map<Text, PlannedTrailer>(), empty_runs = Map<Text, EmptyRun>()  // by load
@@ -195,6 +199,7 @@ spec fn starts_as_saved(
     and it.number == spelling.order_key(saved.details.number)
     and it.home == reckoning.position(db, saved.details.home)
     and it.due == time.days_between(today, saved.details.inspection)
+    and it.kept_for == db.keepings.row(it.id)
 }
 
 spec fn takes_as_booked(db: State, today: Date, id: Str, booking: Booking, leg: Leg) -> Bool {

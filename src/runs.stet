@@ -213,6 +213,8 @@ export mutation end(edit db: State, edit tx: Tx, id: Text, outcome: Outcome) {
     db.bookings.row(it)?.progress == some(:waiting)
   }
 
+  claim identical(db.keepings, old db.keepings)
+
   (run, depot) = access.run_to_end(db, tx.user_id, id, outcome)
   trailer = access.trailer(db, run.departure.trailer)
   if trailer.place != :on_run(id) { panic("an open run has its trailer") }

@@ -21,21 +21,32 @@ pub data Leg { load: Text, is_empty: Bool, from: Position, to: Position, day: Da
 pub type Itinerary { pub readonly trailer: Trailer, pub readonly legs: List<Leg> = [] }
   claim leaves_from_where_it_is(@trailer, @legs)
   claim leaves_time_to_get_home(@trailer, @legs)
+  claim has_no_run_before_its_load(@trailer, @legs)
 
 // `loads` are in order. Every trailer gets an itinerary, which may have no legs.
 pub fn schedule(fleet: [Trailer], loads: [Load]) -> List<Itinerary> {
   claim result.size == fleet.size and every i in 0..fleet.size { result[i].trailer == fleet[i] }
   claim every it in result { carries_only(it.legs, loads) }
+  claim every it in result { gets_its_load(it, loads) }
+  claim every it in result { takes_no_kept_load(it, fleet, loads) }
 
   var itineraries = fleet.map(trailer => start(trailer, loads))
   served = Set.of(itineraries.filter_map(it => it.legs.first()?.load))
+  prove every other in fleet {
+    every load in loads { served.has(load.id) or not is_ready_for(other, load) }
+  }
+
   for day in Set.of(loads.map(it => it.day)) {
+    invariant every it in itineraries {
+      every leg in it.legs { it.trailer.kept_for == leg.load or not served.has(leg.load) }
+    }
+
     invariant every it in itineraries { carries_only(it.legs, loads) }
 
     // A yard serves its own loads before any of its trailers is called away.
     var unserved = List<Load>()
     for load in loads {
-      invariant every it in unserved { loads.has(it) }
+      invariant every it in unserved { loads.has(it) and not served.has(it.id) }
 
       if load.day != day or served.has(load.id) { continue }
       if best(itineraries, load, :own_depot) is some(index) {
@@ -118,6 +129,9 @@ fn Itinerary.can_take(self, load: Load) -> Bool {
 
 fn Itinerary.add(edit self, load: Load) {
   proved require @can_take(load)
+  proved require if @legs.is_empty() and @trailer.kept_for is some(id) {
+    id == load.id and load.from == @trailer.at
+  }
 
   (at, days) = (@next_free().0, @days_from(load))
   if days > 0 {
@@ -153,6 +167,39 @@ pub spec fn leaves_time_to_get_home(trailer: Trailer, legs: [Leg]) -> Bool {
 pub spec fn carries_only(legs: [Leg], loads: [Load]) -> Bool {
   every leg in legs {
     leg.is_empty or loads.has(Load { id: leg.load, from: leg.from, to: leg.to, day: leg.day })
+  }
+}
+
+pub spec fn has_no_run_before_its_load(trailer: Trailer, legs: [Leg]) -> Bool {
+  if trailer.kept_for is some(id) and legs.size > 0 {
+    return legs[0].load == id and not legs[0].is_empty
+  }
+
+  true
+}
+
+// It's kept for this load, is there by the day, and could get home in time after the run.
+spec fn is_ready_for(it: Trailer, load: Load) -> Bool {
+  it.kept_for == load.id
+    and it.at == load.from
+    and it.free_on <= load.day
+    and load.day + (load.to - load.from).abs() + (it.home - load.to).abs() <= it.due
+}
+
+// An Itinerary's own claim says that the first leg is then that load.
+spec fn gets_its_load(it: Itinerary, loads: [Load]) -> Bool {
+  every load in loads {
+    if is_ready_for(it.trailer, load) { it.legs.size > 0 }
+  }
+}
+
+// It neither takes nor fetches a load whose kept trailer is ready for it, unless it's kept for
+// that.
+spec fn takes_no_kept_load(it: Itinerary, fleet: [Trailer], loads: [Load]) -> Bool {
+  every leg in it.legs {
+    it.trailer.kept_for == leg.load or every other in fleet {
+      every load in loads { load.id != leg.load or not is_ready_for(other, load) }
+    }
   }
 }
 

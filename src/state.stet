@@ -83,6 +83,8 @@ pub KeepingIndexes is store.Indexes<Text, Text> {
 }
 
 pub fn State.kept_trailer(self, booking: Str) -> Text? {
+  claim every id: Text { (result == id) == (@keepings.row(id) == booking) }
+
   @keepings.find(it => it.load, booking).map(((trailer, _)) => copy trailer)
 }
 
@@ -312,8 +314,14 @@ pub State is saved_state.Stored {
     )
 
     // So the rows that a release starts with are valid, and `rules` proves that they stay so. The
-    // prover doesn't get these six from `have_passed`, so they're named.
-    all_hold = one_run_each and runs_exist and sent_once and none_lost and on_highway and are_named
+    // prover doesn't get these seven from `have_passed`, so they're named.
+    all_hold = one_run_each
+      and runs_exist
+      and sent_once
+      and none_lost
+      and are_in_force
+      and on_highway
+      and are_named
     proved require if before.is_valid() and checks.have_passed() and all_hold { after.is_valid() }
   }
 }

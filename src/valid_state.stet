@@ -81,6 +81,7 @@ pub spec fn State.is_valid(self) -> Bool {
     and @trailers_have_runs()
     and @runs_hold_loads()
     and @sent_loads_have_runs()
+    and @kept_trailers_stand_by_loads()
     and @depots_are_on_highway()
     and @depots_have_names()
 }
@@ -122,6 +123,16 @@ spec fn State.sent_loads_have_runs(self) -> Bool {
         and run.departure.from == booking.load.from
         and run.departure.to == booking.load.to
         and run.departure.cargo == booking.load.cargo
+    }
+  }
+}
+
+spec fn State.kept_trailers_stand_by_loads(self) -> Bool {
+  every id: Text {
+    if @keepings.row(id) is some(booked) {
+      @bookings.row(booked) is some(booking)
+        and booking.progress is :waiting
+        and @trailers.row(id)?.place == some(:standing(booking.load.from))
     }
   }
 }

@@ -48,7 +48,10 @@ fn offered(load: WaitingLoad, ranking: Ranking?) -> List<Group> {
       label: "Suggested, best first",
       choices: ranked.suggested.filter(it => planned != it.now.trailer.id),
     },
-    Group { label: "Not suggested", choices: ranked.held_back.sorted_by(it => kept != it.now.trailer.id) },
+    Group {
+      label: "Not suggested",
+      choices: ranked.held_back.sorted_by(it => kept != it.now.trailer.id),
+    },
   ]
 
   groups.filter(it => not it.choices.is_empty())
