@@ -70,14 +70,14 @@ Booking and sending:
 Keeping a trailer:
 - A dispatcher may keep any trailer that stands in their yard for one of their waiting loads, planned or not, unless it's kept for another. They can let it go, or keep another in its place. Either is refused if a colleague has changed the load's kept trailer since it was shown, and they can press again.
 - The load shows its kept trailer, marked "Kept", to everyone.
-- A kept trailer can still be sent on any other run, a special trip included. The dialog then says which load it's kept for.
+- A kept trailer can still be sent on any other run, a special trip included. The dialog then says which load it's kept for. An open question about a special trip is withdrawn if that changes.
 - A keeping ends when its trailer leaves, or its load is sent or canceled. Canceling a run doesn't bring it back.
 - It also ends when a fleet manager removes the trailer, or corrects its place to another depot. An edit or an inspection leaves it kept.
 - Keeping and letting go make no entry among a trailer's changes.
 
 The plan:
 - It covers the whole highway, as things stand now. It's advice, and reserves nothing itself. It assumes no inspections or special trips.
-- A kept trailer gets its load, and no earlier run, loaded or empty. After that load it's free as usual. The steps below are for the other loads.
+- A kept trailer gets its load, unless that would leave it too few days, and no earlier run, loaded or empty. After that load it's free as usual. The steps below are for the other loads.
 - A trailer is free today where it stands, or else where its run ends, on the expected day, or today if that has passed. One that gets a load is next free at that load's destination, on the day it would arrive.
 - For each day in turn:
   1. Each of that day's loads, in order, gets the trailer that its board would suggest first on that day, of those free at its depot by then.

@@ -1,6 +1,6 @@
 # Trailers Heading Home
 
-A trailer board for the relay depots along one highway. A dispatcher picks where a load is going, and the board ranks the trailers in the yard, so that each drifts home in time for its inspection. It also lists those that now need a special trip. Dispatchers book their coming loads, and a plan for the whole highway gives each a trailer, and says which to send empty so that they're there in time. A fleet manager lists the depots and the trailers, and invites the dispatchers. Each trailer's page lists its edits, corrections and inspections. NOTES.md has the rules.
+A trailer board for the relay depots along one highway. A dispatcher picks where a load is going, and the board ranks the trailers in the yard, so that each drifts home in time for its inspection. It also lists those that now need a special trip. Dispatchers book their coming loads, and a plan for the whole highway gives each a trailer, and says which to send empty so that they're there in time. A dispatcher can keep a trailer in their yard for a load, and the plan then works around it. A fleet manager lists the depots and the trailers, and invites the dispatchers. Each trailer's page lists its edits, corrections and inspections. NOTES.md has the rules.
 
     ADMIN_EMAIL=you@example.com ADMIN_PASSWORD=… stet run --watch
 
@@ -18,11 +18,12 @@ These stop at the server's reply. That the page draws the ranking in that order,
 Of the plan for the waiting loads (src/scheduling.stet and src/plan.stet):
 - No planned run, loaded or empty, leaves its trailer too few days to get home. A trailer's first starts where its saved row has it free, and each later one where the last one ends, and none starts before it would be there.
 - A planned run that has a load takes it from its depot to its destination, on its day, or today if that has passed.
-- Each time that the plan looks for a trailer, it finds one if any within reach could take the load. That's the nearest, and of those the first in that day's ranking.
-- The server lists every waiting load of the depot that's asked for, or of the highway, and no others.
-- Bookings never change which trailers are suggested, their order, or which need a special trip, since the claims about a board fix those without looking at a booking.
+- Each time that the plan looks for a trailer, it finds one if any within reach could take the load, leaving out those that are still kept. That's the nearest, and of those the first in that day's ranking.
+- A kept trailer gets no run before its load. It gets that load if it would then have time to get home, and no trailer that isn't kept for the load then takes or fetches it.
+- The server lists every waiting load of the depot that's asked for, or of the highway, and no others. Each has the trailer that's kept for it, if there is one.
+- Bookings and keepings never change which trailers are suggested, their order, or which need a special trip, since the claims about a board fix those without looking at either.
 
-The first three stop at each trailer's list of planned runs. Turning those into what the screens show is only tested. So is the order in which loads get their turn, with a yard's own first, and that no load gets two trailers.
+The first four stop at each trailer's list of planned runs. Turning those into what the screens show is only tested. So is the order in which loads get their turn, with a yard's own first, and that no load gets two trailers.
 
 Of every change that the server can save (src/state.stet and src/valid_state.stet):
 - A run leaves only from the sender's own depot, with a trailer that was standing there.
@@ -32,6 +33,8 @@ Of every change that the server can save (src/state.stet and src/valid_state.ste
 - A run ends once, and is never otherwise changed or removed. Only its destination records its arrival, and only its origin cancels it.
 - A booked load is waiting, or canceled, or has just one run that wasn't canceled, which has its depots and its note. A booking is never removed or rewritten, and one that's canceled stays so.
 - Only its own depot books, cancels or sends a load. It's booked to another depot, from today to 14 days ahead, and never leaves before its day.
+- Only a load's own depot keeps a trailer for it, or lets it go. Anyone else ends a keeping only by taking the trailer out of the yard, as a fleet manager's correction or removal does.
+- A kept trailer stands at its load's depot, and that load is waiting, so no keeping outlasts either. A trailer is kept for one load at most, and no save moves it straight to another.
 - A trailer moves only by a run, or by a fleet manager's correction while it's standing. None is added or removed on the road.
 - An inspection is recorded only while the trailer stands at home, under today's date, and with a later one for the next. A fleet manager can still edit the next date at any time.
 - No listed trailer's number, home or inspection date changes, and its place is never corrected, without a new entry. That has the true person and time, and the old and new values of all that the save did to the trailer.
@@ -39,11 +42,12 @@ Of every change that the server can save (src/state.stet and src/valid_state.ste
 - Every trailer's home and yard, both ends of every open run and waiting load, and everyone's desk are on the highway. A closed depot keeps its name.
 - Only a fleet manager changes the depots, who works where, or the list of trailers and their numbers, homes and dates.
 
-A release checks the rows that it starts with, and won't start if they have a trailer on two runs, one on the road with no run, a booked load that's lost or sent twice, a depot in use that's off the highway, or two trailers or depots whose numbers or names count as the same. The other rules are about changes, so they say nothing of what an earlier release saved.
+A release checks the rows that it starts with, and won't start if they have a trailer on two runs, one on the road with no run, a booked load that's lost or sent twice, a kept trailer that isn't where its load waits, a depot in use that's off the highway, or two trailers or depots whose numbers or names count as the same. The other rules are about changes, so they say nothing of what an earlier release saved.
 
-That valid work is accepted (src/runs.stet, src/bookings.stet and src/trailers.stet):
+That valid work is accepted (src/runs.stet, src/bookings.stet, src/keeping.stet and src/trailers.stet):
 - A booking, a load, an empty run, a special trip, an arrival, a cancellation or an inspection is refused only if NOTES.md rules it out, a note is over 200 characters, or the trailer has changed since it was shown. Otherwise it's recorded as it was asked for. That the checks on every save then let it through is only tested.
-- Canceling a booked load's run makes the load wait again.
+- Keeping a trailer or letting it go is refused only if NOTES.md rules it out. Otherwise the load is left with just that trailer kept, or none. No other load's changes, and no entry is made. Here too, the checks on every save are only tested to let it through.
+- Canceling a booked load's run makes the load wait again. Ending a run never changes what's kept.
 - An inspection always makes an entry that's marked as one, and an edit's entry is marked as an edit.
 - Ending a run never reaches one of this program's panics. For the other calls and the queries, the proofs only cover calls that don't panic, and it's only tested that they don't.
 
@@ -51,6 +55,7 @@ The proofs take Stet's store, its sign-in and the machine's clock on trust.
 
 ## What's checked on every save
 - No two trailers share a number, and no two depots on the highway share a name.
+- A load has one kept trailer at most, by a unique index. The proofs about a load's kept trailer rely on that.
 - Only a fleet manager gives someone else a name.
 - A booked load's run is marked as a load, and not as an empty run or a special trip.
 
@@ -58,8 +63,10 @@ The proofs take Stet's store, its sign-in and the machine's clock on trust.
 - Who can see what, and who can invite people. Everyone who's invited shares one board, so no table is private. Email addresses are for managers only: src/access.tests changes one, and fails if anyone else is sent anything different.
 - Which numbers and names count as the same (src/spelling.stet), the order of numbers, and which text counts as blank. The claims use the code's own test for each, and prove only that a reason made of spaces is blank.
 - A board's other figures and lists, such as the days to spare after a run, the order of the trailers that aren't suggested, and the runs coming in. src/model.tests compares those with a plain model, over weeks of random work.
-- The whole plan, as it's sent: the order of the loads, each one's trailer and where that's coming from, the empty runs and which are offered, and each trailer's next run. The plain model plans too, by asking each day's board.
-- That a board's reply takes under a second with 3,000 trailers and 1,000 waiting loads. test/large_plan.py times the built server.
+- The whole plan, as it's sent: the order of the loads, each one's trailer and where that's coming from, the empty runs and which are offered, and each trailer's next run. The plain model plans too, by asking each day's board. It's run with trailers kept, and with none, which is how the plan is known to be as before.
+- That a departure, a canceled load, a correction or a removal ends no other keeping than its own.
+- That a kept trailer is marked and offered first, and that a dialog which sends it on another run says which load it's kept for.
+- That a board's reply takes under a second with 3,000 trailers and 1,000 waiting loads, with none or 500 kept. test/large_plan.py times the built server.
 - That a trailer's page lists its saved entries, newest first and under the right names. The plain model keeps entries too.
 - That a date in another year shows its year, and that closing a depot between two others gives a warning.
 - That a fleet manager's other changes are accepted and do what was asked, and that the sample only goes on an empty highway.
@@ -70,10 +77,10 @@ The gate is `stet prove --thorough`, and then `stet test --thorough --scripts`. 
 ## The code
 src/ is the server. Start with planning.stet, and then records.stet, state.stet and access.stet. scheduling.stet is the plan, which is worked out afresh for each reply and never saved. reckoning.stet says what the claims mean in terms of the saved rows. The page starts in site/src/app.stet.
 
-The page uses Stet's look, data_table, sortable, dialog, menus, toasts and tooltips. The ranking is a plain list and not a data_table, since its order is the advice, and mustn't be sorted away. So are the waiting loads and the plan's lists, whose order is the order of the work. A booked load's trailer is picked from a select and not a combobox, since it's chosen by its group and its place in the ranking, and not by typing. Depots are picked from a plain select and not a combobox, since one highway has few. A trailer's changes are rows of a data_table and not a diff_view, which is for documents and code. Numbers aren't sorted by extra/text_order, which would also reorder accents and punctuation.
+The page uses Stet's look, data_table, sortable, dialog, menus, toasts and tooltips. The ranking is a plain list and not a data_table, since its order is the advice, and mustn't be sorted away. So are the waiting loads and the plan's lists, whose order is the order of the work. A booked load's trailer is picked from a select and not a combobox, since it's chosen by its group and its place in the ranking, and not by typing. A trailer to keep is picked the same way, from one yard in order of number. Depots are picked from a plain select and not a combobox, since one highway has few. A trailer's changes are rows of a data_table and not a diff_view, which is for documents and code. Numbers aren't sorted by extra/text_order, which would also reorder accents and punctuation.
 
 ## Putting it online
-Once a trailer's change has been saved, a release from before entries were kept won't start on the data, since it would lose them. The same goes for a release from before bookings, once a booking or an empty run has been saved.
+Once a trailer's change has been saved, a release from before entries were kept won't start on the data, since it would lose them. The same goes for a release from before bookings, once a booking or an empty run has been saved, and for one from before keeping, while any trailer is kept.
 
 Stet's pages are experimental, and `stet doc KNOWN.pages` lists their known bugs.
 
