@@ -7,25 +7,29 @@ A trailer board for the relay depots along one highway. A dispatcher picks where
 Open http://127.0.0.1:8081 and sign in, as the first fleet manager. To look around, load the sample fleet, open Nagoya, and press "Take this desk". Invitations are printed in the terminal. To start afresh, delete the data folder. This and the tests need Node 22.15 or later.
 
 ## What's proved
-Of what the server sends, from the saved rows (src/board.stet, src/trailers.stet and src/planning.stet):
+About the boards and the fleet's list, as the server sends them (src/board.stet, src/trailers.stet and src/planning.stet):
 - A board never suggests a trailer that the run would leave too few days to get home. It suggests every other trailer that stands in its yard, once, and no others. The rest of the yard is held back.
-- The suggestions come in just the order that NOTES.md gives, and a trailer's number only settles the last tie. Which of two numbers comes first is only tested. A trailer that the run would leave newly in need of a special trip never ranks above one that it wouldn't.
-- A board's yard has every trailer that stands there, the fleet's list has every trailer, and neither has any other. Each has the right days from home and days to spare, on the road too, and is marked as needing a special trip just when it's away and couldn't wait a day.
+- The suggestions come in exactly the order that NOTES.md gives, and a trailer's number only settles the last tie. Which of two numbers comes first is only tested. A trailer that the run would leave newly in need of a special trip never ranks above one that it wouldn't.
+- A board's yard has every trailer that stands there, the fleet's list has every trailer, and neither has any other. Each trailer has the right days from home and days to spare, on the road too. It's marked as needing a special trip exactly when it's away and couldn't wait a day.
 - "Today" is the date in Japan, for any clock from 1970 to the year 9800 (src/calendar.stet).
 
-These stop at the server's reply. That the page draws the ranking in that order, and picks the marked trailers for its lists of special trips, is only tested. So is sending the server the trailer and the depot that its dialog shows.
+Nothing is proved about the page. It's only tested that it draws the ranking in that order, lists the marked trailers as special trips, and sends the trailer and the depot that its dialog shows.
 
-Of the plan for the waiting loads (src/scheduling.stet and src/plan.stet):
-- No planned run, loaded or empty, leaves its trailer too few days to get home. A trailer's first starts where its saved row has it free, and each later one where the last one ends, and none starts before it would be there.
+About the plan for the waiting loads (src/scheduling.stet and src/plan.stet):
+- No planned run, loaded or empty, leaves its trailer too few days to get home.
+- A planned run starts where its trailer will be, and never before it would get there.
 - A planned run that has a load takes it from its depot to its destination, on its day, or today if that has passed.
-- Each time that the plan looks for a trailer, it finds one if any within reach could take the load, leaving out those that are still kept. That's the nearest, and of those the first in that day's ranking.
-- A kept trailer gets no run before its load. It gets that load if it would then have time to get home, and no trailer that isn't kept for the load then takes or fetches it.
-- The server lists every waiting load of the depot that's asked for, or of the highway, and no others. Each has the trailer that's kept for it, if there is one.
-- Bookings and keepings never change which trailers are suggested, their order, or which need a special trip, since the claims about a board fix those without looking at either.
+- When the plan searches a load's yard, or the whole highway, it finds a trailer if any there could take the load, apart from those that are kept for a load still to come. It picks the nearest, and of those the first in that day's ranking.
+- A kept trailer gets no run before its load. If that load would leave it time to get home, it gets the load, and no other trailer is planned for it.
+- The server lists every waiting load of a depot, or of the highway, and no others. Each names the trailer that's kept for it, if there is one.
+- Bookings and keepings never change which trailers are suggested, their order, or which need a special trip.
 
-The first four stop at each trailer's list of planned runs. Turning those into what the screens show is only tested. So is the order in which loads get their turn, with a yard's own first, and that no load gets two trailers.
+It isn't proved that a load shows "No trailer" only when none could take it. These steps around the proved ones are only tested:
+- The plan is given today's date and every waiting load.
+- Each load gets its search, in the right order, and is given the trailer that was found, and no second one.
+- The planned runs are turned into what the screens show.
 
-Of every change that the server can save (src/state.stet and src/valid_state.stet):
+About every change that the server can save (src/state.stet and src/valid_state.stet):
 - A run leaves only from the sender's own depot, with a trailer that was standing there.
 - A run goes to another depot, and is expected a day later for each depot along the way. The log has the true time of its departure and its end.
 - No trailer is on two runs at once, and one that's on the road has an open run of its own.
@@ -34,24 +38,24 @@ Of every change that the server can save (src/state.stet and src/valid_state.ste
 - A booked load is waiting, or canceled, or has just one run that wasn't canceled, which has its depots and its note. A booking is never removed or rewritten, and one that's canceled stays so.
 - Only its own depot books, cancels or sends a load. It's booked to another depot, from today to 14 days ahead, and never leaves before its day.
 - Only a load's own depot keeps a trailer for it, or lets it go. Anyone else ends a keeping only by taking the trailer out of the yard, as a fleet manager's correction or removal does.
-- A kept trailer stands at its load's depot, and that load is waiting, so no keeping outlasts either. A trailer is kept for one load at most, and no save moves it straight to another.
+- A trailer is kept only while it stands at its load's depot and that load is waiting. It's kept for one load at most, and can't be kept for another until that keeping has ended.
 - A trailer moves only by a run, or by a fleet manager's correction while it's standing. None is added or removed on the road.
 - An inspection is recorded only while the trailer stands at home, under today's date, and with a later one for the next. A fleet manager can still edit the next date at any time.
-- No listed trailer's number, home or inspection date changes, and its place is never corrected, without a new entry. That has the true person and time, and the old and new values of all that the save did to the trailer.
+- No listed trailer's number, home or inspection date changes, and its place is never corrected, without a new entry. The entry truly says who, when, from what and to what.
 - One save makes one entry for a trailer at most, and none for an edit or a correction that changes nothing. No entry is ever changed or removed.
 - Every trailer's home and yard, both ends of every open run and waiting load, and everyone's desk are on the highway. A closed depot keeps its name.
 - Only a fleet manager changes the depots, who works where, or the list of trailers and their numbers, homes and dates.
 
-A release checks the rows that it starts with, and won't start if they have a trailer on two runs, one on the road with no run, a booked load that's lost or sent twice, a kept trailer that isn't where its load waits, a depot in use that's off the highway, or two trailers or depots whose numbers or names count as the same. The other rules are about changes, so they say nothing of what an earlier release saved.
+These rules say nothing of changes that an earlier release saved. But a release checks the data that it starts with, and won't start if that has a trailer on two runs, one on the road with no run, a booked load that's lost or sent twice, a kept trailer that isn't where its load waits, a depot in use that's off the highway, or two trailers or depots whose numbers or names count as the same.
 
-That valid work is accepted (src/runs.stet, src/bookings.stet, src/keeping.stet and src/trailers.stet):
-- A booking, a load, an empty run, a special trip, an arrival, a cancellation or an inspection is refused only if NOTES.md rules it out, a note is over 200 characters, or the trailer has changed since it was shown. Otherwise it's recorded as it was asked for. That the checks on every save then let it through is only tested.
-- Keeping a trailer or letting it go is refused only if NOTES.md rules it out. Otherwise the load is left with just that trailer kept, or none. No other load's changes, and no entry is made. Here too, the checks on every save are only tested to let it through.
+About accepting valid work (src/runs.stet, src/bookings.stet, src/keeping.stet and src/trailers.stet):
+- A booking, a load, an empty run, a special trip, an arrival, a cancellation or an inspection is refused only if NOTES.md rules it out, a note is over 200 characters, or the trailer has changed since it was shown. Otherwise it's recorded as it was asked for. Being kept doesn't count as a change, so a screen that's behind can send a trailer that a colleague has just kept, with no warning (REVIEWS.md).
+- Keeping a trailer or letting it go is refused only if NOTES.md rules it out. Otherwise it does what was asked, leaves every other load's kept trailer alone, and makes no entry.
 - Canceling a booked load's run makes the load wait again. Ending a run never changes what's kept.
 - An inspection always makes an entry that's marked as one, and an edit's entry is marked as an edit.
-- Ending a run never reaches one of this program's panics. For the other calls and the queries, the proofs only cover calls that don't panic, and it's only tested that they don't.
+- Recording an arrival or canceling a run never stops on one of this program's internal errors (a panic).
 
-The proofs take Stet's store, its sign-in and the machine's clock on trust.
+It's only tested that no other request stops on such an error, and that the checks on every save let valid work through. The proofs take Stet's store, its sign-in and the machine's clock on trust.
 
 ## What's checked on every save
 - No two trailers share a number, and no two depots on the highway share a name.
@@ -60,8 +64,8 @@ The proofs take Stet's store, its sign-in and the machine's clock on trust.
 - A booked load's run is marked as a load, and not as an empty run or a special trip.
 
 ## What's only tested
-- Who can see what, and who can invite people. Everyone who's invited shares one board, so no table is private. Email addresses are for managers only: src/access.tests changes one, and fails if anyone else is sent anything different.
-- Which numbers and names count as the same (src/spelling.stet), the order of numbers, and which text counts as blank. The claims use the code's own test for each, and prove only that a reason made of spaces is blank.
+- Who can see what, and who can invite, promote or disable people. Everyone who's invited shares one board, so no table is private. Email addresses are for managers only: src/access.tests changes one, and fails if anyone else is sent anything different.
+- Which numbers and names count as the same (src/spelling.stet), the order of numbers, and which text counts as blank. The claims use the code's own test for each, and prove only that a reason made of spaces is blank. REVIEWS.md has a blank and some dashes that get through.
 - A board's other figures and lists, such as the days to spare after a run, the order of the trailers that aren't suggested, and the runs coming in. src/model.tests compares those with a plain model, over weeks of random work.
 - The whole plan, as it's sent: the order of the loads, each one's trailer and where that's coming from, the empty runs and which are offered, and each trailer's next run. The plain model plans too, by asking each day's board. It's run with trailers kept, and with none, which is how the plan is known to be as before.
 - That a departure, a canceled load, a correction or a removal ends no other keeping than its own.
