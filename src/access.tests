@@ -137,10 +137,10 @@ fn use_every_route(name: Str, manager: TestClient) {
   manager.send(firm.keeping(booking, name))
   manager.send(firm.letting_go(booking, name))
   for departure in [
-    Server.runs.send_booked(booking, seen),
-    Server.runs.send_load(seen, home),
-    Server.runs.send_empty(seen, home),
-    Server.runs.send_home(seen),
+    Server.runs.send_booked(booking, seen, none),
+    Server.runs.send_load(seen, none, home),
+    Server.runs.send_empty(seen, none, home),
+    Server.runs.send_home(seen, none),
   ] {
     manager.send(departure)
     manager.send(Server.runs.end(firm.run_of(name), :canceled))

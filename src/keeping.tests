@@ -109,7 +109,7 @@ test "a keeping ends when its trailer leaves or its load is sent, and a canceled
     for (departure, number) in [
       (firm.load("J", "Tokyo"), "J"),
       (firm.empty_run("J", "Tokyo"), "J"),
-      (Server.runs.send_home(firm.seen("J")), "J"),
+      (firm.special_trip("J"), "J"),
       (firm.booked_load(ids[0], "J"), "J"),
       (firm.booked_load(ids[2], "J"), "J"),
       (firm.booked_load(ids[0], "Free"), "Free"),
@@ -174,13 +174,27 @@ test "of two who keep at once, for one load or with one trailer, just one succee
   })
 }
 
-test "a trailer that's kept as it leaves, or as its load is canceled, doesn't stay kept" {
+test "of one who keeps a trailer and one who sends it at once, just one succeeds" {
+  set_time_limit(2m)
+  play(() => {
+    firm = j_and_k()
+    desk = ["ann", "bo"].map(name => firm.dispatcher(name, "Nagoya"))
+    rivals = [firm.keeping(book(firm, desk[0], "rice"), "K"), firm.load("K", "Tokyo")]
+    replies = simulate(only: [], () => tasks.map_index(2, i => desk[i].post_call(rivals[i])))
+    expect replies.count(it => it.status() == 200) == 1 and replies.all(it => it.status() < 500)
+    has_left = firm.outlook("K").trailer.place is :on_run(_)
+    expect has_left == (replies[1].status() == 200)
+    expect kept(firm) == if has_left { [] } else { ["K for rice"] }
+  })
+}
+
+test "a trailer that's kept as its load is canceled doesn't stay kept" {
   set_time_limit(2m)
   play(() => {
     firm = j_and_k()
     desk = ["ann", "bo"].map(name => firm.dispatcher(name, "Nagoya"))
     rice = book(firm, desk[0], "rice")
-    rivals = [firm.keeping(rice, "K"), each(firm.load("K", "Tokyo"), Server.bookings.cancel(rice))]
+    rivals = [firm.keeping(rice, "K"), Server.bookings.cancel(rice)]
     replies = simulate(only: [], () => tasks.map_index(2, i => desk[i].post_call(rivals[i])))
     expect replies[0].status() < 500 and replies[1].status() == 200
     expect kept(firm).is_empty()

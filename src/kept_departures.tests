@@ -1,5 +1,5 @@
 // Ann sends K just as Bo keeps it. They both work at Nagoya, where K is the only trailer.
-import test_tabs { css }
+import test_tabs { BrowserTab, css }
 import server/scenarios { TestClient, wait }
 import ./main { play }
 import ./run_log
@@ -41,5 +41,106 @@ test "a trailer that has just been kept doesn't leave until the dialog has said 
     expect tab.has_text(css("dialog"), warning)
     tab.click("Record departure")
     expect logged(firm) == ["Tokyo"] and kept_for(firm) is none
+  })
+}
+
+type Way = load | empty_run | special_trip | booked_load | planned_empty_run
+
+// Opens Ann's question, and returns her tab, the button that answers it, and where K would go.
+fn ask(firm: Company, ann: TestClient, way: Way) -> (BrowserTab, Text, Text) {
+  (path, presses, accept, to): (Text, List<Text>, Text, Text) = match way {
+    :load => ("/", ["To Tokyo", "Send K"], "Record departure", "Tokyo")
+    :empty_run => ("/", ["To Tokyo", "Send K", "Send it empty"], "Record departure", "Tokyo")
+    :special_trip => ("/fleet/{firm.id("K")}", ["Send K home"], "Record special trip", "Osaka")
+    :booked_load => ("/", ["Send the load to Tokyo on Mar 1 (tea)"], "Record departure", "Tokyo")
+    :planned_empty_run => ("/", ["Send K empty"], "Record empty run", "Osaka")
+  }
+
+  tab = ann.open_tab(path)
+  for target in presses { tab.click(target) }
+
+  (tab, accept, to)
+}
+
+// K is kept for `shown` as Ann's question opens, and for `now` as she answers it.
+fn send_behind(way: Way, shown: Text?, now: Text?, leaves: Bool) {
+  Nagoya { firm, ann, bo, rice } = nagoya()
+  var loads = Map<Text, Text>()
+  loads["rice"] = rice
+  loads["beer"] = bo.send(firm.booking("Nagoya", "Osaka", 5, cargo: "beer"))
+  if way is :planned_empty_run {
+    _ = firm.dispatcher("cy", "Osaka").send(firm.booking("Osaka", "Tokyo", 3))
+  } else {
+    loads["tea"] = bo.send(firm.booking("Nagoya", "Tokyo", 1, cargo: "tea"))
+  }
+
+  if shown is some(cargo) { bo.send(firm.keeping(loads[cargo], "K")) }
+  (tab, accept, to) = ask(firm, ann, way)
+  if shown is some(cargo) { bo.send(firm.letting_go(loads[cargo], "K")) }
+  if now is some(cargo) { bo.send(firm.keeping(loads[cargo], "K")) }
+  tab.click(accept)
+  if leaves {
+    expect logged(firm) == [to] and kept_for(firm) is none
+  } else {
+    expect logged(firm).is_empty() and kept_for(firm) == now
+    wait(3s)  // She's still told once her page has caught up, and has withdrawn the question.
+    expect tab.has_text(css("body"), "K has just been kept for a load to")
+  }
+}
+
+test "however it's sent, a trailer that was kept unseen stays, and its sender is told" {
+  set_time_limit(2m)
+  play(() => send_behind(each(Way.all), none, "rice", false))
+}
+
+test "a trailer that was shown kept leaves, unless it has since been kept for another load" {
+  set_time_limit(2m)
+  play(() => {
+    way = each(Way.all.filter(it => it is not :planned_empty_run))  // That offers none that's kept.
+    (now, leaves) = each<(Text?, Bool)>((none, true), ("rice", true), ("beer", false))
+    send_behind(way, "rice", now, leaves)
+  })
+}
+
+test "being kept for a booked load doesn't stop that load, though it stops any other run there" {
+  set_time_limit(2m)
+  play(() => {
+    way = each(Way.booked_load, Way.load)
+    send_behind(way, each<Text?>(none, "rice"), "tea", way is :booked_load)
+  })
+}
+
+test "after a refusal, each question gives the warning, and then sends the trailer" {
+  set_time_limit(2m)
+  play(() => {
+    Nagoya { firm, ann, bo, rice } = nagoya()
+    _ = bo.send(firm.booking("Nagoya", "Tokyo", 1, cargo: "tea"))
+    way = each(Way.empty_run, Way.special_trip, Way.booked_load)
+    (tab, accept, to) = ask(firm, ann, way)
+    bo.send(firm.keeping(rice, "K"))
+    tab.click(accept)
+    expect logged(firm).is_empty()
+    wait(5s)
+    if way is :special_trip { tab.click("Send K home") }
+    expect tab.has_text(css("dialog"), warning)
+    tab.click(accept)
+    expect logged(firm) == [to]
+  })
+}
+
+test "a dialog gives the warning even if the board behind it has turned to another depot" {
+  play(() => {
+    Nagoya { firm, ann, bo, rice } = nagoya()
+    tab = ann.open_tab("/")
+    tab.click("To Tokyo")
+    tab.set_network(:offline)
+    tab.click(each("To Osaka", "To Tokyo"))
+    tab.click("Send K")
+    bo.send(firm.keeping(rice, "K"))
+    tab.set_network(:ok)
+    wait(15s)
+    expect tab.has_text(css("dialog"), warning)
+    tab.click("Record departure")
+    expect logged(firm) == ["Tokyo"]
   })
 }

@@ -391,7 +391,7 @@ fn Model.take_turn(edit self, firm: Company, ann: TestClient, turn: Turn) {
     }
     :special_trip => {
       is_allowed = may_send and it.at != it.home
-      expect is_accepted(ann, Server.runs.send_home(seen)) == is_allowed
+      expect is_accepted(ann, firm.special_trip(it.number)) == is_allowed
       if is_allowed {
         it.trip = Trip { to: it.home, expected: @today + @drive(it.at, it.home) }
       }

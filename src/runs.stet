@@ -1,4 +1,5 @@
-// Departures and arrivals, as dispatchers record them.
+// Departures and arrivals, as dispatchers record them. In each departure, `seen_kept_for` is the
+// load that the sender's screen showed the trailer kept for.
 import calls { Seen }
 import server/backend { Tx }
 import server/store
@@ -16,6 +17,7 @@ export mutation send_load(
   edit db: State,
   edit tx: Tx,
   seen: Seen<Trailer>,
+  seen_kept_for: Text?,
   to: Text,
   cargo: Note = "",
   reason: Note = "",
@@ -25,7 +27,8 @@ export mutation send_load(
   spec is_in_time_today =
     reckoning.has_time_for(old db, calendar.day_of(old tx.now), seen.value.id, to)
   claim if (old db).is_valid() {
-    succeeds == may_send_to(old db, old tx.user_id, old tx.now, seen.value, to, reason)
+    succeeds == (may_send_to(old db, old tx.user_id, old tx.now, seen.value, to, reason)
+      and knows_of_keeping(old db, seen.value.id, seen_kept_for, none))
   }
 
   claim if succeeds {
@@ -40,7 +43,7 @@ export mutation send_load(
 
   (saved, from, is_in_time) = check_run(db, tx, seen, to, reason)
   purpose: Purpose = if is_in_time { :load } else { :load_against_advice(reason) }
-  depart(edit db, edit tx, seen.value.id, saved, from, to, purpose, cargo)
+  depart(edit db, edit tx, seen.value.id, saved, seen_kept_for, from, to, purpose, cargo)
 }
 
 // Any trailer in the yard may take a booked load, whichever the plan has for it.
@@ -49,6 +52,7 @@ export mutation send_booked(
   edit tx: Tx,
   booking: Text,
   seen: Seen<Trailer>,
+  seen_kept_for: Text?,
   reason: Note = "",
 ) {
   spec today = calendar.day_of(old tx.now)
@@ -57,7 +61,8 @@ export mutation send_booked(
       == (reckoning.waits_at_own_depot(old db, old tx.user_id, booking)
         and old db.bookings.row(booking) is some(it)
         and it.load.day <= today
-        and may_send_to(old db, old tx.user_id, old tx.now, seen.value, it.load.to, reason))
+        and may_send_to(old db, old tx.user_id, old tx.now, seen.value, it.load.to, reason)
+        and knows_of_keeping(old db, seen.value.id, seen_kept_for, booking))
   }
 
   claim if succeeds and old db.bookings.row(booking) is some(it) {
@@ -88,6 +93,7 @@ export mutation send_booked(
     edit tx,
     seen.value.id,
     saved,
+    seen_kept_for,
     from,
     load.to,
     purpose,
@@ -103,13 +109,15 @@ export mutation send_empty(
   edit db: State,
   edit tx: Tx,
   seen: Seen<Trailer>,
+  seen_kept_for: Text?,
   to: Text,
   reason: Note = "",
 ) {
   spec is_in_time_today =
     reckoning.has_time_for(old db, calendar.day_of(old tx.now), seen.value.id, to)
   claim if (old db).is_valid() {
-    succeeds == may_send_to(old db, old tx.user_id, old tx.now, seen.value, to, reason)
+    succeeds == (may_send_to(old db, old tx.user_id, old tx.now, seen.value, to, reason)
+      and knows_of_keeping(old db, seen.value.id, seen_kept_for, none))
   }
 
   claim if succeeds {
@@ -124,7 +132,7 @@ export mutation send_empty(
 
   (saved, from, is_in_time) = check_run(db, tx, seen, to, reason)
   purpose: Purpose = if is_in_time { :empty_run } else { :empty_run_against_advice(reason) }
-  depart(edit db, edit tx, seen.value.id, saved, from, to, purpose, "")
+  depart(edit db, edit tx, seen.value.id, saved, seen_kept_for, from, to, purpose, "")
 }
 
 // Returns the trailer, the depot where it stands, and whether the run leaves it time to get home.
@@ -151,11 +159,12 @@ inline fn check_run(
   (saved, from, is_in_time)
 }
 
-export mutation send_home(edit db: State, edit tx: Tx, seen: Seen<Trailer>) {
+export mutation send_home(edit db: State, edit tx: Tx, seen: Seen<Trailer>, seen_kept_for: Text?) {
   spec home = seen.value.details.home
   claim if (old db).is_valid() {
     succeeds
-      == (may_send(old db, old tx.user_id, seen.value) and seen.value.place != :standing(home))
+      == (may_send(old db, old tx.user_id, seen.value) and seen.value.place != :standing(home)
+        and knows_of_keeping(old db, seen.value.id, seen_kept_for, none))
   }
 
   claim if succeeds { has_left(db, seen.value.id, home, :special_trip, "") }
@@ -167,7 +176,7 @@ export mutation send_home(edit db: State, edit tx: Tx, seen: Seen<Trailer>) {
     fail calls.invalid("{saved.details.number} is already home.")
   }
 
-  depart(edit db, edit tx, id, saved, from, saved.details.home, :special_trip, "")
+  depart(edit db, edit tx, id, saved, seen_kept_for, from, saved.details.home, :special_trip, "")
 }
 
 // Returns the run's id.
@@ -176,12 +185,18 @@ fn depart(
   edit tx: Tx,
   id: Str,
   trailer: records.Trailer,
+  seen_kept_for: Text?,
   from: Str,
   to: Str,
   purpose: Purpose,
   cargo: Note,
   booking: Text? = none,
 ) -> ignorable Text {
+  // Every run starts here, so no kept trailer leaves on another unless its sender was shown that.
+  claim if succeeds and old db.keepings.row(id) is some(load) and booking != load {
+    seen_kept_for == load
+  }
+
   days = planning.days_between(access.depot(db, from), access.depot(db, to))
   departure = Departure {
     trailer: id,
@@ -260,6 +275,12 @@ spec fn may_send_to(
     and seen.place != :standing(to)
     and (reckoning.has_time_for(db, calendar.day_of(now), seen.id, to)
       or not spelling.is_invisible(reason))
+}
+
+// The trailer isn't kept now, or the sender saw which load it's for, or is sending that very load.
+spec fn knows_of_keeping(db: State, trailer: Str, seen_kept_for: Text?, sending: Text?) -> Bool {
+  kept_for = db.keepings.row(trailer)
+  kept_for is none or kept_for == seen_kept_for or kept_for == sending
 }
 
 spec fn has_left(db: State, id: Str, to: Str, purpose: Purpose, cargo: Str) -> Bool {

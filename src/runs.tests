@@ -33,7 +33,7 @@ test "only someone who works where a trailer stands can send it" {
     call = each(
       firm.load("T-1", "Nagoya"),
       firm.empty_run("T-1", "Nagoya"),
-      Server.runs.send_home(firm.seen("T-1")),
+      firm.special_trip("T-1"),
     )
     expect firm.dispatcher("bo", "Osaka").send(call) fails e
       and e.message == "T-1 is at Tokyo, so only a dispatcher there can send it."
@@ -50,9 +50,9 @@ test "a run has to go to another depot on the highway" {
     firm.add_trailer("T-1", "Tokyo", "Tokyo", 20)
     expect ann.send(each(firm.load("T-1", "Tokyo"), firm.empty_run("T-1", "Tokyo"))) fails e
       and e.message == "A run has to go to another depot."
-    expect ann.send(Server.runs.send_home(firm.seen("T-1"))) fails e
+    expect ann.send(firm.special_trip("T-1")) fails e
       and e.message == "T-1 is already home."
-    expect ann.send(Server.runs.send_load(firm.seen("T-1"), "Kobe")) fails e
+    expect ann.send(Server.runs.send_load(firm.seen("T-1"), none, "Kobe")) fails e
       and e.kind is :not_found
   })
 }
@@ -130,7 +130,7 @@ test "an old run can't be ended again once its trailer has left on another" {
     ann.send(firm.load("T-1", "Nagoya"))
     arrival = Server.runs.end(firm.run_of("T-1"), :arrived)
     bo.send(arrival)
-    bo.send(Server.runs.send_home(firm.seen("T-1")))
+    bo.send(firm.special_trip("T-1"))
     kill()
     start([])
     expect bo.send(arrival) fails e and e.message == "T-1 has already arrived at Nagoya."

@@ -65,6 +65,9 @@ pub fn Company.outlook(self, number: Str) -> Outlook {
 
 pub fn Company.seen(self, number: Str) -> Seen<Trailer> { Seen.of(@outlook(number).trailer) }
 
+// The load that a screen which has caught up shows it kept for.
+pub fn Company.kept_for(self, number: Str) -> Text? { @outlook(number).kept_for?.id }
+
 pub fn Company.id(self, number: Str) -> Text { @outlook(number).trailer.id }
 
 // As the depot is listed now.
@@ -80,11 +83,15 @@ pub fn Company.dispatcher(self, name: Str, at: Str) -> TestClient {
 }
 
 pub fn Company.load(self, number: Str, to: Str, reason: Str = "") -> ExportCall<()> {
-  Server.runs.send_load(@seen(number), @depot(to), "", reason)
+  Server.runs.send_load(@seen(number), @kept_for(number), @depot(to), "", reason)
 }
 
 pub fn Company.empty_run(self, number: Str, to: Str, reason: Str = "") -> ExportCall<()> {
-  Server.runs.send_empty(@seen(number), @depot(to), reason)
+  Server.runs.send_empty(@seen(number), @kept_for(number), @depot(to), reason)
+}
+
+pub fn Company.special_trip(self, number: Str) -> ExportCall<()> {
+  Server.runs.send_home(@seen(number), @kept_for(number))
 }
 
 // `day` is a day in March.
@@ -93,7 +100,7 @@ pub fn Company.booking(self, from: Str, to: Str, day: Int, cargo: Str = "") -> E
 }
 
 pub fn Company.booked_load(self, id: Str, on: Str, reason: Str = "") -> ExportCall<()> {
-  Server.runs.send_booked(id, @seen(on), reason)
+  Server.runs.send_booked(id, @seen(on), @kept_for(on), reason)
 }
 
 pub fn Company.keeping(self, load: Str, number: Str, in_place_of: Str? = none) -> ExportCall<()> {

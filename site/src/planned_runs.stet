@@ -44,7 +44,8 @@ view EmptyRunRow(run: EmptyRun, today: Date, desk: Text?) {
             detail = "It takes {days((run.to.position - run.from.position).abs())}."
             question = "Send {@number} empty to {run.to.name}?"
             if await dialog.confirm(question, detail, accept: "Record empty run") {
-              await Server.runs.send_empty(@decision.seen, run.to.id)
+              // The plan offers no kept trailer, so the question showed no keeping.
+              await Server.runs.send_empty(@decision.seen, none, run.to.id)
               toasts.show("{@number} is on its way to {run.to.name}.", kind: :success)
             }
           }

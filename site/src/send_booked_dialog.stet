@@ -116,7 +116,7 @@ view DepartureForm(load: WaitingLoad, choice: Choice, next: NextRun?, today: Dat
   <form
     data-never-store=""
     on.submit={
-      await Server.runs.send_booked(load.id, @decision.seen, form)
+      await Server.runs.send_booked(load.id, @decision.seen, choice.now.kept_for?.id, form)
       toasts.show(
         "{choice.now.trailer.details.number} is on its way to {load.to.name}.",
         kind: :success,

@@ -35,9 +35,9 @@ pub view SendDialog(choice: Choice, to: Stop, today: Date, has_booking: Bool, on
       data-never-store=""
       on.submit={
         if @is_empty {
-          await Server.runs.send_empty(@decision.seen, to.id, form)
+          await Server.runs.send_empty(@decision.seen, choice.now.kept_for?.id, to.id, form)
         } else {
-          await Server.runs.send_load(@decision.seen, to.id, form)
+          await Server.runs.send_load(@decision.seen, choice.now.kept_for?.id, to.id, form)
         }
 
         toasts.show("{@number} is on its way to {to.name}.", kind: :success)

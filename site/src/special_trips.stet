@@ -68,7 +68,7 @@ view SpecialTripButton(it: Outlook, today: Date, desk: Text?) {
         var detail = "It will run empty to {it.home.name}, which takes {days(it.days_from_home)}."
         if it.kept_for is some(load) { detail += " {kept_warning(@number, load, today)}" }
         if await dialog.confirm("Send {@number} home?", detail, accept: "Record special trip") {
-          await Server.runs.send_home(@decision.seen)
+          await Server.runs.send_home(@decision.seen, it.kept_for?.id)
           toasts.show("{@number} is on its way home.", kind: :success)
         }
       }
