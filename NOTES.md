@@ -32,6 +32,7 @@ Booked loads:
 - Bookings and keepings change no ranking, and no list of special trips.
 - A trailer is kept for one load at most, and a load has one kept trailer at most.
 - A kept trailer stands at its load's depot, and that load is waiting.
+- A kept trailer leaves on no other run unless the sender was shown that keeping.
 - With nothing kept, the plan is just what the three steps below give.
 
 ## Other rules
@@ -71,6 +72,7 @@ Keeping a trailer:
 - A dispatcher may keep any trailer that stands in their yard for one of their waiting loads, planned or not, unless it's kept for another. They can let it go, or keep another in its place. Either is refused if a colleague has changed the load's kept trailer since it was shown, and they can press again.
 - The load shows its kept trailer, marked "Kept", to everyone.
 - A kept trailer can still be sent on any other run, a special trip included. The dialog then says which load it's kept for. An open question about a special trip is withdrawn if that changes.
+- A departure is refused if its trailer is now kept for a load that the sender's screen didn't show it kept for. Nothing changes, they're told, and they can send it once they've seen the warning. A keeping that has ended meanwhile, or one for the very load being sent, is no reason to refuse.
 - A keeping ends when its trailer leaves, or its load is sent or canceled. Canceling a run doesn't bring it back.
 - It also ends when a fleet manager removes the trailer, or corrects its place to another depot. An edit or an inspection leaves it kept.
 - Keeping and letting go make no entry among a trailer's changes.

@@ -49,7 +49,8 @@ About every change that the server can save (src/state.stet and src/valid_state.
 These rules say nothing of changes that an earlier release saved. But a release checks the data that it starts with, and won't start if that has a trailer on two runs, one on the road with no run, a booked load that's lost or sent twice, a kept trailer that isn't where its load waits, a depot in use that's off the highway, or two trailers or depots whose numbers or names count as the same.
 
 About accepting valid work (src/runs.stet, src/bookings.stet, src/keeping.stet and src/trailers.stet):
-- A booking, a load, an empty run, a special trip, an arrival, a cancellation or an inspection is refused only if NOTES.md rules it out, a note is over 200 characters, or the trailer has changed since it was shown. Otherwise it's recorded as it was asked for. Being kept doesn't count as a change, so a screen that's behind can send a trailer that a colleague has just kept, with no warning (REVIEWS.md).
+- A booking, a load, an empty run, a special trip, an arrival, a cancellation or an inspection is refused only if NOTES.md rules it out, a note is over 200 characters, or the trailer has changed since it was shown. Otherwise it's recorded as it was asked for.
+- A kept trailer leaves on no other run than its load's, unless the request names that load as the one that the sender was shown. That the page names only a load that it did warn of is only tested.
 - Keeping a trailer or letting it go is refused only if NOTES.md rules it out. Otherwise it does what was asked, leaves every other load's kept trailer alone, and makes no entry.
 - Canceling a booked load's run makes the load wait again. Ending a run never changes what's kept.
 - An inspection always makes an entry that's marked as one, and an edit's entry is marked as an edit.
@@ -69,7 +70,7 @@ It's only tested that no other request stops on such an error, and that the chec
 - A board's other figures and lists, such as the days to spare after a run, the order of the trailers that aren't suggested, and the runs coming in. src/model.tests compares those with a plain model, over weeks of random work.
 - The whole plan, as it's sent: the order of the loads, each one's trailer and where that's coming from, the empty runs and which are offered, and each trailer's next run. The plain model plans too, by asking each day's board. It's run with trailers kept, and with none, which is how the plan is known to be as before.
 - That a departure, a canceled load, a correction or a removal ends no other keeping than its own.
-- That a kept trailer is marked and offered first, and that a dialog which sends it on another run says which load it's kept for.
+- That a kept trailer is marked and offered first, and that a dialog which sends it on another run says which load it's kept for. src/kept_departures.tests tries each way to send, from a screen that's behind.
 - That a board's reply takes under a second with 3,000 trailers and 1,000 waiting loads, with none or 500 kept. test/large_plan.py times the built server.
 - That a trailer's page lists its saved entries, newest first and under the right names. The plain model keeps entries too.
 - That a date in another year shows its year, and that closing a depot between two others gives a warning.

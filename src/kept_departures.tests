@@ -110,6 +110,21 @@ test "being kept for a booked load doesn't stop that load, though it stops any o
   })
 }
 
+test "a departure that's held up on its way is refused too, though her page has heard by then" {
+  set_time_limit(2m)
+  play(() => {
+    Nagoya { firm, ann, bo, rice } = nagoya()
+    _ = firm.dispatcher("cy", "Osaka").send(firm.booking("Osaka", "Tokyo", 3))
+    (tab, accept, _) = ask(firm, ann, each(Way.load, Way.special_trip, Way.planned_empty_run))
+    tab.set_network(:late_request(5s))
+    tab.click(accept)
+    bo.send(firm.keeping(rice, "K"))
+    wait(7s)
+    expect logged(firm).is_empty() and kept_for(firm) == "rice"
+    expect tab.is_visible(refusal)
+  })
+}
+
 test "after a refusal, each question gives the warning, and then sends the trailer" {
   set_time_limit(2m)
   play(() => {

@@ -63,7 +63,7 @@ pub fn of(db: State, today: Date, id: Str, saved: records.Trailer) -> Outlook {
   }
 }
 
-fn kept_load(db: State, trailer: Str) -> KeptLoad? {
+pub fn kept_load(db: State, trailer: Str) -> KeptLoad? {
   id = try db.keepings.get(trailer)
   load = db.bookings.get(id)?.load else panic("a booking is never removed")
   KeptLoad { id, to: db.depot_name(load.to), day: load.day, cargo: load.cargo }

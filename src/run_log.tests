@@ -11,7 +11,9 @@ test "the log says what each run carried, and who sent and ended it" with test_t
     firm = company()
     (ann, bo) = (firm.dispatcher("ann", "Tokyo"), firm.dispatcher("bo", "Nagoya"))
     for number in ["A", "B", "C"] { firm.add_trailer(number, "Tokyo", "Shizuoka", 4) }
-    ann.send(Server.runs.send_load(firm.seen("A"), none, firm.depot("Nagoya"), "Tea", "No need for one"))
+    ann.send(
+      Server.runs.send_load(firm.seen("A"), none, firm.depot("Nagoya"), "Tea", "No need for one")
+    )
     ann.send(firm.load("B", "Shizuoka"))
     ann.send(Server.runs.end(firm.run_of("B"), :canceled))
     ann.send(firm.load("B", "Okayama", reason: "Rush job"))

@@ -27,8 +27,9 @@ export mutation send_load(
   spec is_in_time_today =
     reckoning.has_time_for(old db, calendar.day_of(old tx.now), seen.value.id, to)
   claim if (old db).is_valid() {
-    succeeds == (may_send_to(old db, old tx.user_id, old tx.now, seen.value, to, reason)
-      and knows_of_keeping(old db, seen.value.id, seen_kept_for, none))
+    succeeds
+      == (may_send_to(old db, old tx.user_id, old tx.now, seen.value, to, reason)
+        and knows_of_keeping(old db, seen.value.id, seen_kept_for, none))
   }
 
   claim if succeeds {
@@ -116,8 +117,9 @@ export mutation send_empty(
   spec is_in_time_today =
     reckoning.has_time_for(old db, calendar.day_of(old tx.now), seen.value.id, to)
   claim if (old db).is_valid() {
-    succeeds == (may_send_to(old db, old tx.user_id, old tx.now, seen.value, to, reason)
-      and knows_of_keeping(old db, seen.value.id, seen_kept_for, none))
+    succeeds
+      == (may_send_to(old db, old tx.user_id, old tx.now, seen.value, to, reason)
+        and knows_of_keeping(old db, seen.value.id, seen_kept_for, none))
   }
 
   claim if succeeds {
@@ -163,7 +165,8 @@ export mutation send_home(edit db: State, edit tx: Tx, seen: Seen<Trailer>, seen
   spec home = seen.value.details.home
   claim if (old db).is_valid() {
     succeeds
-      == (may_send(old db, old tx.user_id, seen.value) and seen.value.place != :standing(home)
+      == (may_send(old db, old tx.user_id, seen.value)
+        and seen.value.place != :standing(home)
         and knows_of_keeping(old db, seen.value.id, seen_kept_for, none))
   }
 
@@ -195,6 +198,12 @@ fn depart(
   // Every run starts here, so no kept trailer leaves on another unless its sender was shown that.
   claim if succeeds and old db.keepings.row(id) is some(load) and booking != load {
     seen_kept_for == load
+  }
+
+  if outlook.kept_load(db, id) is some(load) and seen_kept_for != load.id and booking != load.id {
+    fail calls.invalid(
+      "{trailer.details.number} has just been kept for a load to {load.to}, so it wasn't sent."
+    )
   }
 
   days = planning.days_between(access.depot(db, from), access.depot(db, to))

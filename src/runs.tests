@@ -30,11 +30,8 @@ test "only someone who works where a trailer stands can send it" {
   play(() => {
     firm = company()
     firm.add_trailer("T-1", "Tokyo", "Osaka", 20)
-    call = each(
-      firm.load("T-1", "Nagoya"),
-      firm.empty_run("T-1", "Nagoya"),
-      firm.special_trip("T-1"),
-    )
+    call =
+      each(firm.load("T-1", "Nagoya"), firm.empty_run("T-1", "Nagoya"), firm.special_trip("T-1"))
     expect firm.dispatcher("bo", "Osaka").send(call) fails e
       and e.message == "T-1 is at Tokyo, so only a dispatcher there can send it."
     expect firm.manager.send(call) fails e and e.kind is :forbidden
@@ -50,8 +47,7 @@ test "a run has to go to another depot on the highway" {
     firm.add_trailer("T-1", "Tokyo", "Tokyo", 20)
     expect ann.send(each(firm.load("T-1", "Tokyo"), firm.empty_run("T-1", "Tokyo"))) fails e
       and e.message == "A run has to go to another depot."
-    expect ann.send(firm.special_trip("T-1")) fails e
-      and e.message == "T-1 is already home."
+    expect ann.send(firm.special_trip("T-1")) fails e and e.message == "T-1 is already home."
     expect ann.send(Server.runs.send_load(firm.seen("T-1"), none, "Kobe")) fails e
       and e.kind is :not_found
   })

@@ -161,7 +161,10 @@ test "once a trailer's home is edited, it isn't sent or edited from a screen tha
     tab.click("Save")
     expect firm.outlook("T-1").home.name == "Okayama"
 
-    departure = each(Server.runs.send_home(seen, none), Server.runs.send_load(seen, none, firm.depot("Tokyo")))
+    departure = each(
+      Server.runs.send_home(seen, none),
+      Server.runs.send_load(seen, none, firm.depot("Tokyo")),
+    )
     expect ann.send(departure) fails e and e.code == "changed_elsewhere"
     update = Server.trailers.update(id, Edit.of(seen.value.details, Details {
       ..seen.value.details,

@@ -62,9 +62,11 @@ view BoardScreen(id: Text, edit to: Text? = none) at "/board/{id}" in Shell {
           }
           if @load is some(load) {
             choice = load.latest_choice(@board.ranking)
+            in_yard = @board.yard.first_where(it => it.trailer.id == choice.now.trailer.id)
             <SendDialog
               choice={choice}
               to={load.to}
+              kept_for={in_yard?.kept_for}
               today={@board.today}
               has_booking={@planned.loads.any(
                 it => it.to.id == load.to.id and it.day <= @board.today

@@ -4,7 +4,7 @@ import time { Date }
 import widgets/dialog { Dialog }
 import widgets/toasts
 import ../../src/board { Choice, Ranking }
-import ../../src/outlook { Stop }
+import ../../src/outlook { KeptLoad, Stop }
 import ../../src/runs
 import ./layout { DialogButtons, Field }
 import ./ranking { effect_words }
@@ -24,8 +24,16 @@ pub fn Load.latest_choice(self, ranking: Ranking?) -> Choice {
   @choice
 }
 
-// `has_booking` says that a booked load could go there today.
-pub view SendDialog(choice: Choice, to: Stop, today: Date, has_booking: Bool, on.close) {
+// `kept_for` is up to date even if `choice` isn't, and `has_booking` says that a booked load could
+// go there today.
+pub view SendDialog(
+  choice: Choice,
+  to: Stop,
+  kept_for: KeptLoad?,
+  today: Date,
+  has_booking: Bool,
+  on.close,
+) {
   live decision = calls.deciding_on(choice.now.trailer)
   live number = choice.now.trailer.details.number
   var is_empty = false
@@ -35,9 +43,9 @@ pub view SendDialog(choice: Choice, to: Stop, today: Date, has_booking: Bool, on
       data-never-store=""
       on.submit={
         if @is_empty {
-          await Server.runs.send_empty(@decision.seen, choice.now.kept_for?.id, to.id, form)
+          await Server.runs.send_empty(@decision.seen, kept_for?.id, to.id, form)
         } else {
-          await Server.runs.send_load(@decision.seen, choice.now.kept_for?.id, to.id, form)
+          await Server.runs.send_load(@decision.seen, kept_for?.id, to.id, form)
         }
 
         toasts.show("{@number} is on its way to {to.name}.", kind: :success)
@@ -46,7 +54,7 @@ pub view SendDialog(choice: Choice, to: Stop, today: Date, has_booking: Bool, on
     >
       <hgroup><h2>"Send {@number} to {to.name}"</h2><p>{home_words(choice.now, today)}</p></hgroup>
       <Verdict choice={choice}/>
-      if choice.now.kept_for is some(load) {
+      if kept_for is some(load) {
         <p class="alert warning">{kept_warning(@number, load, today)}</p>
       }
       <label><input type="checkbox" checked={edit @is_empty}/> "Send it empty"</label>
