@@ -1,4 +1,5 @@
 // Depots with long names, on screens of any width. These run in Chromium, which has a layout.
+import random
 import test_tabs { BrowserTab, css }
 import server/scenarios
 import ./main { play }
@@ -45,5 +46,88 @@ test "a depot with a long name can be read in full, and a tap on it picks it" {
     names: List<DepotName> = [widest, "Shizuoka Relay Terminal", "Nagoya", "Osaka"]
     (firm, tab) = last_board(names)
     for width in [390, 320, 1280] { check_destinations(firm, tab, names, width) }
+  })
+}
+
+// Wide and narrow, with and without a place to break, and written from either side.
+const name_parts: List<Text> = [
+  "W",
+  "WWWWWW",
+  "i",
+  "-",
+  " W",
+  "静岡",
+  "😀",
+  "\u{FDFD}",
+  "\u{2060}W",
+]
+
+fn drawn_name(edit rng: random.Rng, initial: Str) -> DepotName {
+  var name = Text(initial)
+  length = [1, 8, 12, 20, 30][rng.below(5)]
+  loop {
+    longer = name + name_parts[rng.below(name_parts.size)]
+    if longer.char_count() > length { return DepotName.of(name) else panic("it's short enough") }
+    name = longer
+  }
+}
+
+test "so can any depot, on a highway of any length and a screen of any width" (seed: u32) {
+  set_time_limit(2m)
+  play(() => {
+    var rng = random.new(seed), names = List<DepotName>()
+    for index in 0..2 + rng.below(8) { names.push(drawn_name(edit rng, "{index}")) }
+
+    (firm, tab) = last_board(names)
+    for width in [320, 321 + rng.below(319), 640 + rng.below(800)] {
+      check_destinations(firm, tab, names, width)
+    }
+  })
+}
+
+test "the widest names spill out of no screen or dialog" {
+  set_time_limit(2m)
+  play(() => {
+    here: DepotName = "MMMMMMMMMMMMMMMMMMMMMMMMMMMMMM"
+    (firm, tab) = last_board([widest, "Nagoya", here])
+    ann = firm.dispatcher("di", here)
+    firm.add_trailer("Late", here, widest, 1)
+    firm.add_trailer("Due", widest, widest, 1)
+    firm.add_trailer("Gone", here, widest, 30)
+    ann.send(firm.load("Gone", widest))
+    _ = ann.send(firm.booking(here, widest, 1))
+    _ = firm.dispatcher("bo", widest).send(firm.booking(widest, here, 1))
+
+    (boss, parts) = (firm.manager.open_tab("/"), css("html, .card, .stats > div, dialog"))
+    for width in [320, 700, 1280] {
+      boss.resize(width, 800)
+      for path in [
+        "/board/{firm.depot(here)}?to={firm.depot(widest)}",
+        "/board/{firm.depot(widest)}?to={firm.depot(here)}",
+        "/highway",
+        "/fleet",
+        "/fleet/{firm.id("Late")}",
+        "/fleet/{firm.id("Gone")}",
+        "/log",
+        "/depots",
+        "/people",
+      ] {
+        boss.visit(path)
+        expect (width, path, boss.overflows_horizontally(parts)) == (width, path, false)
+      }
+    }
+
+    tab.resize(320, 800)
+    tab.click("To {widest}")
+    for target in [
+      "Send J",
+      "Send Late home",
+      "Book a load",
+      "Send the load to {widest} on Mar 1",
+    ] {
+      tab.click(target)
+      expect not tab.overflows_horizontally(parts)
+      tab.press("escape")
+    }
   })
 }
