@@ -26,6 +26,9 @@ Trailers and runs:
 - A run ends once. Nothing else about it is ever changed, and it's never removed from the log.
 - Every trailer's home, the depot where it stands, and both ends of its run are on the highway. So are both ends of a waiting load.
 
+The screens:
+- A tap on a depot, on its dot or its name, picks that depot.
+
 Booked loads:
 - A booked load is never lost or sent twice. It's waiting, or canceled, or has just one run that wasn't canceled.
 - The plan never leaves a trailer too few days to get home, and never sends one from a depot where it wouldn't be by then.
@@ -38,6 +41,7 @@ Booked loads:
 ## Other rules
 - Days change at midnight in Japan, and every day is a driving day.
 - On every screen, a date that isn't in the current year in Japan shows its year. This year's leave it out, apart from a board's heading, the fleet's list, and a trailer's own inspection dates and changes.
+- At any width from 320 pixels, and with any names, "Where is the load going?" shows each depot's whole name, and none overlaps another. Those that don't fit go on the next line. A name is broken only if it's wider than a whole line.
 - A run may go to any other depot. A trailer that passes its home doesn't stop there.
 - A trailer's *days to spare* are the days until its inspection, less the days that it needs to get home. Getting home on the day of the inspection is in time.
 - A trailer needs a special trip when it's away with no days to spare, or is away and late.

@@ -82,7 +82,8 @@ a.plate:hover { border-color: var(--sign); background: var(--sign); color: #fff 
 .panel.pressing h2 { color: var(--destructive) }
 .whole-line { flex-basis: 100% }
 
-dialog :is(h2, p) { overflow-wrap: anywhere } /* These may have a load's note. */
+/* These may have a depot's name or a load's note, with no space to break at. */
+h1, h2, h3, p, dd, .sign, .whole-line { overflow-wrap: anywhere }
 
 .lobby { max-width: 28rem; padding-top: 12vh }
 .lobby > .sign { display: flex; justify-content: center; padding-block: 1em; font-size: 1.35rem }

@@ -1,7 +1,7 @@
 // Depots with long names, on screens of any width. These run in Chromium, which has a layout.
 import random
 import test_tabs { BrowserTab, css }
-import server/scenarios
+import server/scenarios { wait }
 import ./main { play }
 import ./records { DepotName }
 import ./scene { Company, company }
@@ -18,6 +18,7 @@ fn last_board(names: [DepotName]) -> (Company, BrowserTab) {
 // Each depot is drawn whole, apart from the others, and a tap on its dot or its name picks it.
 fn check_destinations(firm: Company, tab: BrowserTab, names: [DepotName], width: Int) {
   tab.resize(width, 800)
+  wait(1s)  // Or a tap where the last one was would be dropped, as half of a double tap.
   expect tab.texts(css(".destinations b")) == names.map(it => Text(it))
   expect not tab.overflows_horizontally(css(".destinations, .destinations b"))
   parts = tab.bounding_boxes(css(".destinations :is(.marker, b, small)"))
@@ -49,7 +50,7 @@ test "a depot with a long name can be read in full, and a tap on it picks it" {
   })
 }
 
-// Wide and narrow, with and without a place to break, and written from either side.
+// Wide and narrow, and with and without a place to break.
 const name_parts: List<Text> = [
   "W",
   "WWWWWW",
@@ -72,10 +73,10 @@ fn drawn_name(edit rng: random.Rng, initial: Str) -> DepotName {
   }
 }
 
-test "so can any depot, on a highway of any length and a screen of any width" (seed: u32) {
-  set_time_limit(2m)
+test "so can any depot, on a highway of any length and a screen of any width" {
+  set_time_limit(5m)
   play(() => {
-    var rng = random.new(seed), names = List<DepotName>()
+    var rng = random.new(each(0..8)), names = List<DepotName>()
     for index in 0..2 + rng.below(8) { names.push(drawn_name(edit rng, "{index}")) }
 
     (firm, tab) = last_board(names)

@@ -1,4 +1,6 @@
-.destinations { display: flex; overflow-x: auto; padding: .25rem 0 .5rem }
+/* A depot is as wide as its name needs, and goes on the next line if there's no room. Only a name
+   that's wider than the whole line is broken. */
+.destinations { display: flex; flex-wrap: wrap; padding: .25rem 1px .5rem }
 
 .destinations button {
   position: relative;
@@ -8,7 +10,7 @@
   justify-content: stretch;
   justify-items: center;
   gap: .1rem;
-  min-width: max-content;
+  min-width: fit-content;
   padding: .4rem .15rem;
   border-radius: var(--radius);
   opacity: 1;
@@ -36,14 +38,14 @@
   background: #fff;
 }
 
-.destinations b { padding: .1rem .4rem; border-radius: .3rem; font-weight: 600 }
+.destinations b { padding: .1rem .4rem; border-radius: .3rem; font-weight: 600; white-space: normal; overflow-wrap: anywhere }
 .destinations small { color: var(--muted-foreground) }
 .destinations button:enabled:hover b { background: var(--muted) }
 .destinations button:disabled .marker { background: #f5b921 }
 .destinations button[aria-pressed=true] .marker { border-color: var(--primary-text); scale: 1.2 }
 .destinations button[aria-pressed=true]:enabled b { background: var(--sign); color: #fff }
 
-/* On a phone, every depot stays in sight. */
 @media (width < 40rem) {
-  .destinations { display: grid; grid-template-columns: repeat(auto-fill, minmax(4.75rem, 1fr)); font-size: .8rem }
+  .destinations { font-size: .8rem }
+  .destinations button { flex-basis: 4.75rem }
 }
