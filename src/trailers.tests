@@ -72,6 +72,28 @@ test "spaces don't make a new number, though they do make a new depot name" {
   })
 }
 
+test "no kind of dash makes a new number or name, though a kanji that looks like one does" {
+  play(() => {
+    firm = company(highway: ["Tokyo", "Shin-Fuji"])
+    firm.add_trailer("12-34", "Tokyo", "Tokyo", 20)
+    id = firm.add_trailer("X", "Tokyo", "Tokyo", 20)
+    other = firm.seen("X").value.details
+    for number in ["12〜34", "12～34", "12~34", "12⸺34", "12゠34", "12─34"] {
+      details = Details { ..other, number }
+      expect firm.manager.send(Server.trailers.add(details, none)) fails e
+        and e.message == "Another trailer has that number."
+      expect firm.manager.send(Server.trailers.update(id, Edit.of(other, details))) fails e
+        and e.message == "Another trailer has that number."
+    }
+
+    expect firm.manager.send(Server.depots.add("Shin〜Fuji")) fails e
+      and e.message == "There's already a depot with that name."
+    for number in ["12一34", "1234", "56〜78"] {
+      expect firm.add_trailer(number, "Tokyo", "Tokyo", 20) == firm.id(number)
+    }
+  })
+}
+
 test "the fleet is searched by a trailer's number, and not by its place in the order"
     with test_tabs {
   play(() => {
