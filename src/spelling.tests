@@ -31,7 +31,7 @@ const characters: List<List<Text>> = [
   ["カ", "ｶ"],
   ["ガ", "ｶﾞ", "カ\u{3099}"],
   ["葛"],
-  ["-", "－", "ー", "ｰ", "\u{2010}", "\u{2013}", "\u{2212}"],
+  ["-", "－", "ー", "ｰ", "\u{2010}", "\u{2013}", "\u{2212}", "〜", "～", "~", "⸺", "゠", "─"],
   ["t 1", "t  1", "t\u{3000}1", "t\u{A0}1", "t\t1", "t \u{200B} 1"],
 ]
 
@@ -93,6 +93,28 @@ test "numbers that differ in more than spaces stay apart" (
 ) {
   is_same = as_read(one).replace(" ", "") == as_read(other).replace(" ", "")
   expect are_one_trailer(typed(one), typed(other)) == is_same
+}
+
+// Unicode 17's dash punctuation, and then the minus signs, the long vowel marks, the tildes and the
+// line that count too.
+const dash_punctuation = "-\u{58A}\u{5BE}\u{1400}\u{1806}\u{2010}\u{2011}\u{2012}\u{2013}\u{2014}\u{2015}\u{2E17}\u{2E1A}\u{2E3A}\u{2E3B}\u{2E40}\u{2E5D}\u{301C}\u{3030}\u{30A0}\u{FE31}\u{FE32}\u{FE58}\u{FE63}\u{FF0D}\u{10D6E}\u{10EAD}"
+const other_dashes = "\u{2212}\u{207B}\u{208B}ーｰ~～─"
+
+// Every character for which this is true, in the order of their codes.
+fn all_characters(wanted: fn(Char) -> Bool) -> List<Char> {
+  var found = List<Char>()
+  for code in 0..0x110000 {
+    if Char.of(code) is some(it) and wanted(it) { found.push(it) }
+  }
+
+  found
+}
+
+test "of all the characters there are, just the dashes count as one" {
+  set_time_limit(2m)
+  dashes = "{dash_punctuation}{other_dashes}".chars.list().sorted()
+  expect all_characters(it => key("a{it}b") == "a-b") == dashes
+  expect all_characters(it => number_key("1{it}2") == "1-2") == dashes
 }
 
 test "no name, number or reason is accepted that would be drawn as nothing" with scenarios {
