@@ -80,6 +80,9 @@ It's only tested that no other request stops on such an error, and that the chec
 
 The gate is `stet prove --thorough`, and then `stet test --thorough --scripts`. One of its scripts needs Python 3.9 or later.
 
+## Limits
+- Only the dashes that NOTES.md lists count as one. Other look-alikes, such as the kanji "一", don't, so "12一34" and "12-34" are two trailers.
+
 ## The code
 src/ is the server. Start with planning.stet, and then records.stet, state.stet and access.stet. scheduling.stet is the plan, which is worked out afresh for each reply and never saved. reckoning.stet says what the claims mean in terms of the saved rows. The page starts in site/src/app.stet.
 

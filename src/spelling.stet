@@ -54,8 +54,11 @@ pub fn is_invisible(text: Str) -> Bool {
   text.is_blank() or key(text).is_empty()
 }
 
-// On a Japanese keyboard, the hyphen's key may type a minus sign or the mark for a long vowel.
-fn is_dash(character: Char) -> Bool { character is '\u{2010}'..='\u{2015}' | '\u{2212}' | 'ー' }
+// On a Japanese keyboard, the hyphen's key may type a minus sign, the mark for a long vowel or a
+// line for drawing boxes, and "〜" may come as a tilde.
+fn is_dash(character: Char) -> Bool {
+  unicode.category(character) is :dash_punctuation or character is '\u{2212}' | 'ー' | '─' | '~'
+}
 
 fn is_unseen(character: Char) -> Bool {
   unicode.is_default_ignorable(character)
