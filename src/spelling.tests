@@ -142,6 +142,45 @@ test "no name, number or reason is accepted that would be drawn as nothing" with
   })
 }
 
+test "a blank Braille pattern is a space, and the mark for a lost picture is nothing"
+    with scenarios {
+  set_time_limit(2m)
+  play(() => {
+    firm = company(highway: ["Tokyo", "Shin Fuji", "Nagoya", "Osaka"])
+    for number in ["L", "T1"] { firm.add_trailer(number, "Nagoya", "Tokyo", 3) }
+
+    (ann, manager) = (firm.dispatcher("ann", "Nagoya"), firm.manager)
+    was = firm.seen("L").value.details
+    for text in ["\u{2800}", "\u{FFFC}", "\u{2800}\u{FFFC}"] {
+      for call in [
+        firm.load("L", "Osaka", reason: text),
+        firm.empty_run("L", "Osaka", reason: text),
+      ] {
+        expect ann.send(call) fails e and e.message.starts_with("This run would leave L too few")
+      }
+
+      expect manager.send(Server.trailers.add(Details { ..was, number: text }, none)) fails e
+        and e.message == "Enter a number that can be seen."
+      expect manager.send(Server.depots.add(text)) fails e
+        and e.message == "Enter a name that can be seen."
+      expect manager.send(Server.people.invite(text, "bo@example.com", :dispatcher)) fails e
+        and e.message == "Enter a name that can be seen."
+    }
+
+    expect manager.send(Server.trailers.add(Details { ..was, number: "T\u{2800}1" }, none)) fails e
+      and e.message == "Another trailer has that number."
+    expect manager.send(Server.depots.add("Shin\u{2800}Fuji")) fails e
+      and e.message == "There's already a depot with that name."
+    ann.send(
+      each(
+        firm.load("L", "Osaka", reason: "x\u{2800}"),
+        firm.empty_run("L", "Osaka", reason: "x\u{2800}"),
+      )
+    )
+    expect firm.outlook("L").depot.name == "Osaka"
+  })
+}
+
 // ## The order of numbers
 // This plain version is written from NOTES.md, for numbers that are made of `number_parts`.
 
