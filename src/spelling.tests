@@ -21,6 +21,7 @@ const unseen: List<Text> = [
   "\u{3164}",
   "\u{E0100}",
   "\u{1F}",
+  "\u{FFFC}",
 ]
 
 // Each row has the ways to type one character. A page draws several spaces as one.
@@ -32,7 +33,7 @@ const characters: List<List<Text>> = [
   ["ガ", "ｶﾞ", "カ\u{3099}"],
   ["葛"],
   ["-", "－", "ー", "ｰ", "\u{2010}", "\u{2013}", "\u{2212}", "〜", "～", "~", "⸺", "゠", "─"],
-  ["t 1", "t  1", "t\u{3000}1", "t\u{A0}1", "t\t1", "t \u{200B} 1"],
+  ["t 1", "t  1", "t\u{3000}1", "t\u{A0}1", "t\t1", "t\u{2800}1", "t \u{200B} 1"],
 ]
 
 data Keystroke { character: u8, way: u8, stray: u8? }
@@ -71,8 +72,8 @@ fn are_one_trailer(one: Str, other: Str) -> Bool {
   db.trailers.has_conflict("other", rows[1])
 }
 
-// Everything that Unicode calls white space.
-const spaces = "\t\n\u{B}\u{C}\r \u{85}\u{A0}\u{1680}\u{2000}\u{2001}\u{2002}\u{2003}\u{2004}\u{2005}\u{2006}\u{2007}\u{2008}\u{2009}\u{200A}\u{2028}\u{2029}\u{202F}\u{205F}\u{3000}"
+// Everything that Unicode calls white space, and the blank Braille pattern.
+const spaces = "\t\n\u{B}\u{C}\r \u{85}\u{A0}\u{1680}\u{2000}\u{2001}\u{2002}\u{2003}\u{2004}\u{2005}\u{2006}\u{2007}\u{2008}\u{2009}\u{200A}\u{2028}\u{2029}\u{202F}\u{205F}\u{3000}\u{2800}"
 
 type FewKeystrokes = List<Keystroke> where 1 <= it.size <= 3
 
@@ -117,6 +118,23 @@ test "of all the characters there are, just the dashes count as one" {
   expect all_characters(it => number_key("1{it}2") == "1-2") == dashes
 }
 
+fn draws_nothing(character: Char) -> Bool {
+  spaces.chars.has(character)
+    or character == '\u{FFFC}'
+    or unicode.is_default_ignorable(character)
+    or unicode.category(character) is :control
+}
+
+test "just those that draw nothing are blank, and none of them makes a new number or name" {
+  set_time_limit(2m)
+  blanks = all_characters(draws_nothing)
+  expect all_characters(it => is_invisible("{it}")) == blanks
+  for it in blanks {
+    expect number_key("{it}カ{it}゛{it}1{it}") == number_key("ガ1")
+    expect key("{it}Shin{it} {it}Fuji{it}") == key("Shin Fuji")
+  }
+}
+
 test "no name, number or reason is accepted that would be drawn as nothing" with scenarios {
   set_time_limit(2m)
   play(() => {
@@ -124,7 +142,7 @@ test "no name, number or reason is accepted that would be drawn as nothing" with
     id = firm.add_trailer("T-1", "Tokyo", "Tokyo", 1)
     (ann, was) = (firm.dispatcher("ann", "Tokyo"), firm.seen("T-1").value.details)
     (manager, tokyo) = (firm.manager, firm.depot("Tokyo"))
-    for character in unseen {
+    for character in unseen + ["\u{2800}"] {
       // The soft hyphen gets this past the types, which only know of spaces.
       text = "{character} \u{AD}"
       details = Details { ..was, number: text }
