@@ -66,7 +66,8 @@ It's only tested that no other request stops on such an error, and that the chec
 
 ## What's only tested
 - Who can see what, and who can invite, promote or disable people. Everyone who's invited shares one board, so no table is private. Email addresses are for managers only: src/access.tests changes one, and fails if anyone else is sent anything different.
-- Which numbers and names count as the same (src/spelling.stet), the order of numbers, and which text counts as blank. The claims use the code's own test for each, and prove only that a reason made of spaces is blank. REVIEWS.md has a blank and some dashes that get through.
+- Which numbers and names count as the same (src/spelling.stet), the order of numbers, and which text counts as blank. The claims use the code's own test for each, and prove only that a reason made of spaces is blank. src/spelling.tests tries every character as a dash and as a blank.
+- That data which an earlier release saved with a blank number and a blank reason still opens (test/old_blanks.py).
 - A board's other figures and lists, such as the days to spare after a run, the order of the trailers that aren't suggested, and the runs coming in. src/model.tests compares those with a plain model, over weeks of random work.
 - The whole plan, as it's sent: the order of the loads, each one's trailer and where that's coming from, the empty runs and which are offered, and each trailer's next run. The plain model plans too, by asking each day's board. It's run with trailers kept, and with none, which is how the plan is known to be as before.
 - That a departure, a canceled load, a correction or a removal ends no other keeping than its own.
@@ -78,10 +79,11 @@ It's only tested that no other request stops on such an error, and that the chec
 - That a tap on a depot picks it, and that long names can be read. src/long_names.tests draws names and widths from 320 pixels, in Chromium and with the fonts that its machine has.
 - The screens, and what happens with stale screens, two people at once, lost replies, midnight and crashes.
 
-The gate is `stet prove --thorough`, and then `stet test --thorough --scripts`. One of its scripts needs Python 3.9 or later.
+The gate is `stet prove --thorough`, and then `stet test --thorough --scripts`. Two of its scripts need Python 3.9 or later.
 
 ## Limits
 - Only the dashes that NOTES.md lists count as one. Other look-alikes, such as the kanji "一", don't, so "12一34" and "12-34" are two trailers.
+- What counts as blank is a list: Unicode's spaces, controls and ignorable characters, U+2800 and U+FFFC. No such list can cover every font, so some other character may still be accepted and draw nothing.
 
 ## The code
 src/ is the server. Start with planning.stet, and then records.stet, state.stet and access.stet. scheduling.stet is the plan, which is worked out afresh for each reply and never saved. reckoning.stet says what the claims mean in terms of the saved rows. The page starts in site/src/app.stet.
@@ -90,6 +92,8 @@ The page uses Stet's look, data_table, sortable, dialog, menus, toasts and toolt
 
 ## Putting it online
 Once a trailer's change has been saved, a release from before entries were kept won't start on the data, since it would lose them. The same goes for a release from before bookings, once a booking or an empty run has been saved, and for one from before keeping, while any trailer is kept.
+
+Earlier releases told more dashes and blanks apart. If one saved two numbers or two depots' names that now count as one, such as "12-34" and "12〜34", this release won't start, so change one of them first.
 
 Stet's pages are experimental, and `stet doc KNOWN.pages` lists their known bugs.
 

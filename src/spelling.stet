@@ -6,7 +6,7 @@ import unicode
 // nothing.
 pub fn key(name: Str) -> Text {
   var shown = ""
-  for character in unicode.nfkc(name).chars {
+  for character in normalized(name).chars {
     if is_dash(character) {
       shown.push('-')
     } else if not is_unseen(character) {
@@ -19,9 +19,9 @@ pub fn key(name: Str) -> Text {
 
 expect key("　ｔ－１０１") == key("T-101")
 
-// People space a plate as they like. Spaces are dropped after `nfkc`, which turns "゛" into a space
-// and a mark.
-pub fn number_key(number: Str) -> Text { key(unicode.words(unicode.nfkc(number)).join("")) }
+// People space a plate as they like. Spaces are dropped after normalizing, which turns "゛" into a
+// space and a mark.
+pub fn number_key(number: Str) -> Text { key(unicode.words(normalized(number)).join("")) }
 
 expect number_key("カ゛ 1") == number_key("ガ1")
 
@@ -54,13 +54,18 @@ pub fn is_invisible(text: Str) -> Bool {
   text.is_blank() or key(text).is_empty()
 }
 
+// The blank Braille pattern is drawn as a space, though Unicode calls it a symbol.
+fn normalized(text: Str) -> Text { unicode.nfkc(text).replace("\u{2800}", " ") }
+
 // On a Japanese keyboard, the hyphen's key may type a minus sign, the mark for a long vowel or a
 // line for drawing boxes, and "〜" may come as a tilde.
 fn is_dash(character: Char) -> Bool {
   unicode.category(character) is :dash_punctuation or character is '\u{2212}' | 'ー' | '─' | '~'
 }
 
+// Pasted text has U+FFFC where there was a picture.
 fn is_unseen(character: Char) -> Bool {
   unicode.is_default_ignorable(character)
+    or character == '\u{FFFC}'
     or (unicode.category(character) is :control and not character.is_space())
 }

@@ -1,32 +1,8 @@
 #!/usr/bin/env python3
 # With 3,000 trailers and 1,000 waiting loads, a board's reply takes under a second. The trailers all
 # tie, and share one yard, so that each load has to weigh every one of them.
-import datetime, http.client, json, os, subprocess, time
-
-port = int(os.environ["PORT"])
-settings = {"ADMIN_EMAIL": "admin@example.com", "ADMIN_PASSWORD": "a-password"}
-headers = {"content-type": "application/json", "origin": os.environ["URL"]}
-connection = http.client.HTTPConnection("127.0.0.1", port, timeout=30)
-
-
-def call(export, /, **arguments):
-    connection.request("POST", f"/_calls/{export}", json.dumps(arguments), headers)
-    reply = connection.getresponse()
-    body = reply.read()
-    assert reply.status == 200, (export, reply.status, body)
-    if export == "account/sign_in":
-        headers["cookie"] = "; ".join(it.split(";")[0] for it in reply.headers.get_all("set-cookie"))
-    return json.loads(body)
-
-
-def sign_in():
-    for _ in range(300):
-        try:
-            return call("account/sign_in", email="admin@example.com", password="a-password")
-        except ConnectionRefusedError:
-            connection.close()
-            time.sleep(0.1)
-    raise SystemExit("the server didn't start")
+import datetime, time
+from built_server import call, run
 
 
 # The other scripts run beside this one, so the quickest of three tries counts.
@@ -42,7 +18,6 @@ def timed(label, fetch):
 
 
 def check():
-    sign_in()
     me, today = call("account/me")["id"], datetime.date.fromisoformat(call("calendar/today"))
     day = lambda days: str(today + datetime.timedelta(days))
     names = ["Tokyo", "Shizuoka", "Nagoya", "Osaka"]
@@ -81,10 +56,4 @@ def check():
     assert (len(plan["empty_runs"]), len(plan["next_runs"])) == (500, 1000)
 
 
-with open("server.log", "w") as log:
-    server = subprocess.Popen([os.environ["PROGRAM"]], env=os.environ | settings, stderr=log, stdout=log)
-    try:
-        check()
-    finally:
-        server.terminate()
-        server.wait()
+run(check)
