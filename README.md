@@ -66,7 +66,7 @@ It's only tested that no other request stops on such an error, and that the chec
 
 ## What's only tested
 - Who can see what, and who can invite, promote or disable people. Everyone who's invited shares one board, so no table is private. Email addresses are for managers only: src/access.tests changes one, and fails if anyone else is sent anything different.
-- Which numbers and names count as the same (src/spelling.stet), the order of numbers, and which text counts as blank. The claims use the code's own test for each, and prove only that a reason made of spaces is blank. src/spelling.tests tries every character as a dash and as a blank.
+- Which numbers and names count as the same (share/spelling.stet), the order of numbers, and which text counts as blank. The claims use the code's own test for each, and prove only that a reason made of spaces is blank. src/spelling.tests tries every character as a dash and as a blank.
 - That data which an earlier release saved with a blank number and a blank reason still opens (test/old_blanks.py).
 - A board's other figures and lists, such as the days to spare after a run, the order of the trailers that aren't suggested, and the runs coming in. src/model.tests compares those with a plain model, over weeks of random work.
 - The whole plan, as it's sent: the order of the loads, each one's trailer and where that's coming from, the empty runs and which are offered, and each trailer's next run. The plain model plans too, by asking each day's board. It's run with trailers kept, and with none, which is how the plan is known to be as before.
@@ -86,7 +86,7 @@ The gate is `stet prove --thorough`, and then `stet test --thorough --scripts`. 
 - What counts as blank is a list: Unicode's spaces, controls and ignorable characters, U+2800 and U+FFFC. No such list can cover every font, so some other character may still be accepted and draw nothing.
 
 ## The code
-src/ is the server. Start with planning.stet, and then records.stet, state.stet and access.stet. scheduling.stet is the plan, which is worked out afresh for each reply and never saved. reckoning.stet says what the claims mean in terms of the saved rows. The page starts in site/src/app.stet.
+src/ is the server. Start with planning.stet, and then records.stet, state.stet and access.stet. scheduling.stet is the plan, which is worked out afresh for each reply and never saved. reckoning.stet says what the claims mean in terms of the saved rows. The page starts in site/src/app.stet. share/ has what both use, and anyone can read it.
 
 The page uses Stet's look, data_table, sortable, dialog, menus, toasts and tooltips. The ranking is a plain list and not a data_table, since its order is the advice, and mustn't be sorted away. So are the waiting loads and the plan's lists, whose order is the order of the work. A booked load's trailer is picked from a select and not a combobox, since it's chosen by its group and its place in the ranking, and not by typing. A trailer to keep is picked the same way, from one yard in order of number. Depots are picked from a plain select and not a combobox, since one highway has few. A trailer's changes are rows of a data_table and not a diff_view, which is for documents and code. Numbers aren't sorted by extra/text_order, which would also reorder accents and punctuation.
 

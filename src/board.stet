@@ -3,6 +3,7 @@ part board_claims
 
 import time { Date }
 import server/backend { Now, User }
+import ../share/spelling
 import ./access
 import ./bookings
 import ./calendar
@@ -11,7 +12,6 @@ import ./planning { Candidate, Effect, Position }
 import ./reckoning
 import ./records { Run }
 import ./run_log { LoggedRun }
-import ./spelling
 import ./state { State }
 
 pub data Board {

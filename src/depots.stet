@@ -1,9 +1,9 @@
 // The depots along the highway, which a fleet manager lists in order.
 import calls { Edit, Seen }
 import server/backend { Staff, Tx, User }
+import ../share/spelling
 import ./access
 import ./records
-import ./spelling
 import ./state { State }
 
 pub type DepotName = records.DepotName

@@ -1,10 +1,10 @@
 // How each trailer stands today. This turns saved rows into planning's numbers, and those into what
 // the screens show.
 import time { Date }
+import ../share/spelling
 import ./planning { Position, Situation }
 import ./reckoning
 import ./records { Details, Place }
-import ./spelling
 import ./state { State }
 
 // A trailer as someone saw it when they decided to do something with it.

@@ -2,12 +2,12 @@
 // numbers, and its itineraries into what the screens show. None of it is saved.
 import time { Date }
 import server/backend { Now, User }
+import ../share/spelling
 import ./calendar
 import ./outlook { Stop, Trailer }
 import ./reckoning
 import ./records { Booking }
 import ./scheduling { Itinerary, Leg }
-import ./spelling
 import ./state { State }
 
 pub data Plan {

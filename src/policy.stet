@@ -2,9 +2,9 @@
 // it's removed. The mutations never call these, so a slip in one of them can't loosen its rule.
 import time
 import unicode
+import ../share/spelling
 import ./calendar
 import ./records { Booking, Departure, Details, Entry, Load, Run, Trailer }
-import ./spelling
 import ./state { State }
 
 pub fn leaves_own_depot(before: State, user_id: Str, departure: Departure) -> Bool {

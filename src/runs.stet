@@ -3,13 +3,13 @@
 import calls { Seen }
 import server/backend { Tx }
 import server/store
+import ../share/spelling
 import ./access
 import ./calendar
 import ./outlook { Trailer }
 import ./planning
 import ./reckoning
 import ./records { Booking, Departure, Ending, Note, Outcome, Purpose, Run }
-import ./spelling
 import ./state { State }
 
 // `reason` is only needed, and only kept, if the run would leave the trailer too few days.

@@ -1,7 +1,9 @@
 import calls { Edit }
 import random
 import test_tabs { css }
+import unicode
 import server/scenarios
+import ../share/spelling { is_invisible, key, number_key, order_key }
 import ./depots
 import ./main { play }
 import ./people

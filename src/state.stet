@@ -6,10 +6,10 @@ import time { Date }
 import server/members
 import server/saved_state { Checks, Tx }
 import server/store
+import ../share/spelling
 import ./policy
 import ./records { Booking, DepotName, Entry, Run, Trailer, UserName }
 import ./roles { Role }
-import ./spelling
 
 // Everyone who has been invited may see all of these rows.
 pub type State {

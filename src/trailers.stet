@@ -2,11 +2,11 @@
 import calls { Edit, Seen }
 import time { Date }
 import server/backend { Now, Staff, Tx, User }
+import ../share/spelling
 import ./access
 import ./calendar
 import ./outlook { Outlook, Trailer }
 import ./records { Change, Details, Entry }
-import ./spelling
 import ./state { State }
 
 export query list(_: User, db: State, now: Now) -> List<Outlook> {
