@@ -38,9 +38,9 @@ const characters: List<List<Text>> = [
   ["t 1", "t  1", "t\u{3000}1", "t\u{A0}1", "t\t1", "t\u{2800}1", "t \u{200B} 1"],
 ]
 
-data Keystroke { character: u8, way: u8, stray: u8? }
+pub data Keystroke { character: u8, way: u8, stray: u8? }
 
-fn typed(strokes: [Keystroke]) -> Text {
+pub fn typed(strokes: [Keystroke]) -> Text {
   pieces = strokes.map(it => {
     ways = characters[Int(it.character) % characters.size]
     stray = if it.stray is some(which) { unseen[Int(which) % unseen.size][..] } else { "" }
@@ -50,7 +50,7 @@ fn typed(strokes: [Keystroke]) -> Text {
   pieces.join("")
 }
 
-fn as_read(strokes: [Keystroke]) -> Text {
+pub fn as_read(strokes: [Keystroke]) -> Text {
   typed(strokes.map(it => Keystroke { ..it, way: 0, stray: none }))
 }
 
@@ -75,7 +75,7 @@ fn are_one_trailer(one: Str, other: Str) -> Bool {
 }
 
 // Everything that Unicode calls white space, and the blank Braille pattern.
-const spaces = "\t\n\u{B}\u{C}\r \u{85}\u{A0}\u{1680}\u{2000}\u{2001}\u{2002}\u{2003}\u{2004}\u{2005}\u{2006}\u{2007}\u{2008}\u{2009}\u{200A}\u{2028}\u{2029}\u{202F}\u{205F}\u{3000}\u{2800}"
+pub const spaces = "\t\n\u{B}\u{C}\r \u{85}\u{A0}\u{1680}\u{2000}\u{2001}\u{2002}\u{2003}\u{2004}\u{2005}\u{2006}\u{2007}\u{2008}\u{2009}\u{200A}\u{2028}\u{2029}\u{202F}\u{205F}\u{3000}\u{2800}"
 
 type FewKeystrokes = List<Keystroke> where 1 <= it.size <= 3
 
