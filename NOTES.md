@@ -28,6 +28,7 @@ Trailers and runs:
 
 The screens:
 - A tap on a depot, on its dot or its name, picks that depot.
+- Searching the fleet for a number that would be refused as a duplicate finds the trailer that has it.
 
 Booked loads:
 - A booked load is never lost or sent twice. It's waiting, or canceled, or has just one run that wasn't canceled.
@@ -61,6 +62,7 @@ Booked loads:
 - A fleet manager records an inspection, and gives the next date, which has to be after today. Any other date that's entered may be in the past, and the trailer then shows as late.
 - No two trailers share a number, and no two depots on the highway share a name, whatever their capitals, character widths, kinds of dash, runs of spaces or invisible characters. In a trailer's number, spaces of any kind, line breaks included, don't count at all, though it still shows as it was typed. So "T 1" is "T1", but "Shin Fuji" and "ShinFuji" are two depots.
 - In numbers and depot names, these all count as one dash, in either width: Unicode's dash punctuation, the minus sign, the long vowel mark "ー", the line "─" and the tilde.
+- The fleet's search lists the trailers that match all of its words. A word matches any part of a number as numbers are compared, whatever their spaces, dashes, widths or capitals. It also matches the text of a row, without regard to capitals or accents.
 - A number, a name or a reason is refused if nothing of it would show. In each of them, the blank Braille pattern (U+2800) counts as a space, and U+FFFC as invisible. One that an earlier release saved stays as it is, and a fleet manager can correct such a number or depot's name.
 - A trailer can't be removed while it's on the road. A depot can't be closed while a trailer or a run needs it, or while a load waits to go from or to it. Closing one leaves its dispatchers with no depot, and the log keeps its name.
 - Closing a depot that lies between two others makes trips past it count a day shorter, so trailers may drop off the special trips. The question before closing it says so. If a colleague's change has since moved it to or from an end of the highway, nothing is closed, and the manager can press again.

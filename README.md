@@ -76,6 +76,7 @@ It's only tested that no other request stops on such an error, and that the chec
 - That a trailer's page lists its saved entries, newest first and under the right names. The plain model keeps entries too.
 - That a date in another year shows its year, and that closing a depot between two others gives a warning.
 - That a fleet manager's other changes are accepted and do what was asked, and that the sample only goes on an empty highway.
+- That the fleet's search finds a number however it's typed. src/fleet_search.tests draws numbers and parts of them.
 - That a tap on a depot picks it, and that long names can be read. src/long_names.tests draws names and widths from 320 pixels, in Chromium and with the fonts that its machine has.
 - The screens, and what happens with stale screens, two people at once, lost replies, midnight and crashes.
 

@@ -1,5 +1,6 @@
 import random
 import test_tabs { BrowserTab, css }
+import unicode
 import server/scenarios
 import ./main { play }
 import ./records { Details, TrailerNumber }
@@ -26,7 +27,10 @@ test "a number is found whatever its spaces, dashes, widths or capitals" {
       expect found(tab, search) == [plate]
     }
 
-    for search in ["T1", "ｔ１"] { expect found(tab, search) == ["T 1"] }
+    for search in ["T1", "ｔ１", "Nagoya T1\u{FEFF}", "Nagoya T\u{2003}1"] {
+      expect found(tab, search) == ["T 1"]
+    }
+
     for search in ["Nagoya", ""] { expect found(tab, search) == ["T 1", plate] }
     for search in ["56ー78", "Tokyo 12ー34", "T1 12ー34"] { expect found(tab, search).is_empty() }
   })
@@ -86,13 +90,21 @@ test "any part of a number, typed in any way, finds the trailers that have it an
     for _, strokes in fleet {
       start = rng.below(3)
       part = strokes[start..start + 1 + rng.below(3 - start)]
-      tab.type("Search", "Osaka {retyped(edit rng, part)}")
+      search = "Osaka {retyped(edit rng, part)}"
+      tab.type("Search", search)
       for id, other in fleet {
         missing = as_read(part).words().list().filter(word => not unspaced(other).contains(word))
-        if missing.is_empty() { expect is_listed(tab, id) }
 
-        // Every row also has a "t" in its words, and a "-" in its date.
-        if missing.any(word => word != "t" and word != "-") { expect not is_listed(tab, id) }
+        // A Braille blank counts for nothing, but doesn't part the words of a search.
+        has_words = missing.is_empty() and not search.contains("\u{2800}")
+        if has_words or unspaced(other).contains(unspaced(part)) { expect is_listed(tab, id) }
+
+        // The row's own text matches too. That has a "t" and a "-", and its "ガ" may be a "カ" and
+        // a mark.
+        text = unicode.nfd("t - {unspaced(other)}")
+        if missing.any(word => not text.contains(unicode.nfd(word))) {
+          expect not is_listed(tab, id)
+        }
       }
     }
   })

@@ -2,8 +2,10 @@
 import fields
 import icons { Icon }
 import locale
+import text_search
 import time { Date }
-import extra/data_table { DataTable, FilterOption, column }
+import extra/data_table { DataTable, FilterOption, Query, column }
+import ../../share/spelling
 import ../../src/account
 import ../../src/depots
 import ../../src/outlook { Outlook, Status }
@@ -15,6 +17,8 @@ import ./trailer_parts { tone, whereabouts }
 data Row {
   id: Text,
   number: Text,
+  search_key: Text,
+  found_by: Text = "",
   place_by_number: Text,
   whereabouts: Text,
   home: Text,
@@ -41,6 +45,7 @@ fn row_for(it: Outlook, place_by_number: Str) -> Row {
   Row {
     id: it.trailer.id,
     number: it.trailer.details.number,
+    search_key: search_key(it.trailer.details.number),
     place_by_number,
     whereabouts: whereabouts(it),
     home: it.home.name,
@@ -49,6 +54,20 @@ fn row_for(it: Outlook, place_by_number: Str) -> Row {
     spare_days: it.spare_days,
     status: it.status,
   }
+}
+
+// The table's words come without their accents, so a number has to lose its own.
+fn search_key(text: Str) -> Text { text_search.fold(spelling.number_key(text)) }
+
+// The table has its own way to compare text. So each row is also given those words of the search
+// that are in its number, as numbers are compared, for the table to find. The whole search is tried
+// too, since a space may have parted a kana from its mark.
+fn with_found_words(rows: [Row], search: Str) -> List<Row> {
+  words = (Query { search }.search_words() + [Text(search)]).map(word => (word, search_key(word)))
+  rows.map(row => {
+    found = words.filter(((_, key)) => row.search_key.contains(key))
+    Row { ..row, found_by: found.map(((word, _)) => word).join(" ") }
+  })
 }
 
 table label(status: Status) -> Str {
@@ -85,8 +104,11 @@ view FleetScreen() at "/fleet" in Shell {
 }
 
 view FleetTable(rows: List<Row>) {
+  var query = Query {}
+  live search = @query.search
+  live searched = with_found_words(rows, @search)
   live columns = [
-    column("place_by_number", "Trailer", searchable: false, also_shows: ["number"]),
+    column("place_by_number", "Trailer", searchable: false, also_shows: ["number", "found_by"]),
     column("whereabouts", "Where"),
     column("home", "Home", filter: true),
     column("inspection", "Inspection"),
@@ -99,7 +121,14 @@ view FleetTable(rows: List<Row>) {
       cell_class: "card-top",
     ),
   ]
-  live table = data_table.table(rows, row => row.id, @columns, default_sort: "spare_days")
+  live table = data_table.table(
+    @searched,
+    row => row.id,
+    @columns,
+    @query,
+    default_sort: "spare_days",
+    on.query: @query = value,
+  )
 
   <DataTable table={@table} label="Trailers" empty="No trailers have been listed yet.">
     view cell(row, field) {
