@@ -1,7 +1,7 @@
 # Notes
 
 ## Open questions
-- What if a load would leave its kept trailer too few days to get home? That can be so from the start, or once the load is overdue, or a date or the depots change. The plan may never give it that run, nor may the dialog suggest it. For now it stays kept, with a warning, and gets no planned run at all. The load gets a trailer as usual, which is offered first, and the kept one heads those that aren't suggested. Should such a keeping be refused or ended instead?
+None.
 
 ## Rules that always hold
 Who may do what:
@@ -65,7 +65,7 @@ Booked loads:
 - The fleet's search lists the trailers that match all of its words. A word matches any part of a number as numbers are compared, whatever their spaces, dashes, widths or capitals. It also matches the text of a row, without regard to capitals or accents.
 - A number, a name or a reason is refused if nothing of it would show. In each of them, the blank Braille pattern (U+2800) counts as a space, and U+FFFC as invisible. One that an earlier release saved stays as it is, and a fleet manager can correct such a number or depot's name.
 - A trailer can't be removed while it's on the road. A depot can't be closed while a trailer or a run needs it, or while a load waits to go from or to it. Closing one leaves its dispatchers with no depot, and the log keeps its name.
-- Closing a depot that lies between two others makes trips past it count a day shorter, so trailers may drop off the special trips. The question before closing it says so. If a colleague's change has since moved it to or from an end of the highway, nothing is closed, and the manager can press again.
+- Closing a depot that lies between two others makes trips past it count a day shorter, so trailers may drop off the special trips. The question before closing it says so. If a colleague's change has since moved it to or from an end of the highway, nothing is closed, and the manager can press again. Reordering the depots asks nothing.
 - A person works at one depot at most. With none, they can only look.
 - A fleet manager can load a sample fleet, but only while there are no depots.
 
@@ -78,10 +78,11 @@ Booking and sending:
 Keeping a trailer:
 - A dispatcher may keep any trailer that stands in their yard for one of their waiting loads, planned or not, unless it's kept for another. They can let it go, or keep another in its place. Either is refused if a colleague has changed the load's kept trailer since it was shown, and they can press again.
 - The load shows its kept trailer, marked "Kept", to everyone.
+- A trailer that its load would leave too few days to get home stays kept, since its date may yet be moved. It has a warning, and no planned run at all. The load gets a trailer as usual, which is offered first, and the kept one heads those that aren't suggested.
 - A kept trailer can still be sent on any other run, a special trip included. The dialog then says which load it's kept for. An open question about a special trip is withdrawn if that changes.
 - A departure is refused if its trailer is now kept for a load that the sender's screen didn't show it kept for. Nothing changes, they're told, and they can send it once they've seen the warning. A keeping that has ended meanwhile, or one for the very load being sent, is no reason to refuse.
 - A keeping ends when its trailer leaves, or its load is sent or canceled. Canceling a run doesn't bring it back.
-- It also ends when a fleet manager removes the trailer, or corrects its place to another depot. An edit or an inspection leaves it kept.
+- It also ends when a fleet manager removes the trailer, or corrects its place to another depot, and neither gives a warning. An edit or an inspection leaves it kept.
 - Keeping and letting go make no entry among a trailer's changes.
 
 The plan:

@@ -85,6 +85,10 @@ The gate is `stet prove --thorough`, and then `stet test --thorough --scripts`. 
 ## Limits
 - Only the dashes that NOTES.md lists count as one. Other look-alikes, such as the kanji "一", don't, so "12一34" and "12-34" are two trailers.
 - What counts as blank is a list: Unicode's spaces, controls and ignorable characters, U+2800 and U+FFFC. No such list can cover every font, so some other character may still be accepted and draw nothing.
+- An empty run reserves nothing, so the load that it was sent for may lose that trailer to another.
+- Two people may have one name, and a name can't be corrected once its invitation has been accepted. Everyone whom ADMIN_EMAIL adds is "Fleet manager". So an entry or a run may not tell two people apart.
+- People shows an invitation as "Invited" even if its mail was refused or it has expired.
+- Removing a trailer and adding it again makes no entry, so its date can be changed that way with no record that can be seen.
 
 ## The code
 src/ is the server. Start with planning.stet, and then records.stet, state.stet and access.stet. scheduling.stet is the plan, which is worked out afresh for each reply and never saved. reckoning.stet says what the claims mean in terms of the saved rows. The page starts in site/src/app.stet. share/ has what both use, and anyone can read it.

@@ -1,4 +1,5 @@
 # Reviews
+The five bugs below have since been fixed, and the owner has settled the questions. NOTES.md has the rules, and README.md the limits.
 
 ## 2027-01-09, after keeping a trailer was added (8fcbcaf)
 The highway below is Tokyo, Shizuoka, Nagoya, Osaka, and today is March 1, 2027.
