@@ -98,6 +98,22 @@ pub fn State.has_waiting_load(self, id: Str) -> Bool {
 }
 
 pub fn State.is_depot_in_use(self, id: Str) -> Bool {
+  claim result or every key: Text {
+    if @trailers.row(key) is some(it) { it.details.home != id and it.place != :standing(id) }
+  }
+
+  claim result or every key: Text {
+    if @runs.row(key) is some(it) and it.ending is none {
+      it.departure.from != id and it.departure.to != id
+    }
+  }
+
+  claim result or every key: Text {
+    if @bookings.row(key) is some(it) and it.progress is :waiting {
+      it.load.from != id and it.load.to != id
+    }
+  }
+
   @trailers.count_by(it => it.home, id) > 0
     or @trailers.count_by(it => it.yard, id) > 0
     or @runs.count_by(it => it.open_from, id) > 0
