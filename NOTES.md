@@ -42,7 +42,7 @@ Booked loads:
 ## Other rules
 - Days change at midnight in Japan, and every day is a driving day.
 - On every screen, a date that isn't in the current year in Japan shows its year. This year's leave it out, apart from a board's heading, the fleet's list, and a trailer's own inspection dates and changes.
-- At any width from 320 pixels, and with any names, "Where is the load going?" shows each depot's whole name, and none overlaps another. Those that don't fit go on the next line. A name is broken only if it's wider than a whole line.
+- At any width from 320 pixels, and with any names, "Where is the load going?" shows each depot's whole name, and none overlaps another. Those that don't fit go on the next line. A name is broken only if it's wider than a whole line. The board's own depot can't be picked, and a second tap on the picked one goes back to the yard.
 - A run may go to any other depot. A trailer that passes its home doesn't stop there.
 - A trailer's *days to spare* are the days until its inspection, less the days that it needs to get home. Getting home on the day of the inspection is in time.
 - A trailer needs a special trip when it's away with no days to spare, or is away and late.
