@@ -66,7 +66,7 @@ It's only tested that no other request stops on such an error, and that the chec
 
 ## What's only tested
 - Who can see what, and who can invite, promote or disable people. Everyone who's invited shares one board, so no table is private. Email addresses are for managers only: src/access.tests changes one, and fails if anyone else is sent anything different.
-- Which numbers and names count as the same (share/spelling.stet), the order of numbers, and which text counts as blank. The claims use the code's own test for each, and prove only that a reason made of spaces is blank. src/spelling.tests tries every character as a dash and as a blank.
+- Which numbers and names count as the same (share/spelling.stet), the order of numbers, and which text counts as blank. The claims use the code's own test for each, and prove only that a reason made of Unicode's spaces is blank. src/spelling.tests tries every character as a dash and as a blank.
 - That data which an earlier release saved with a blank number and a blank reason still opens (test/old_blanks.py).
 - A board's other figures and lists, such as the days to spare after a run, the order of the trailers that aren't suggested, and the runs coming in. src/model.tests compares those with a plain model, over weeks of random work.
 - The whole plan, as it's sent: the order of the loads, each one's trailer and where that's coming from, the empty runs and which are offered, and each trailer's next run. The plain model plans too, by asking each day's board. It's run with trailers kept, and with none, which is how the plan is known to be as before.
