@@ -2,7 +2,7 @@ import test_tabs { css }
 import server/scenarios { wait }
 import ./depots
 import ./main { play }
-import ./scene { Company, company, small_company }
+import ./scene { Company, company, move_clock_to, three_depots }
 import ./trailers
 
 with scenarios
@@ -81,7 +81,8 @@ test "trailers that tie go by number" {
 
 test "digits count by their value, but a number only settles a tie" with test_tabs {
   play(() => {
-    firm = small_company("2027-01-09")
+    move_clock_to("2027-01-09")
+    firm = three_depots()
     is_tie = each(true, false)
     firm.add_trailer_due("T-10", "Tokyo", "Tokyo", if is_tie { "2027-02-08" } else { "2027-02-09" })
     for number in ["T-2", "t-100", "T-9", "T-02"] {
@@ -248,7 +249,7 @@ test "whatever the board learns behind an open dialog, the load is recorded as s
     wait(15s)
     expect tab.texts(css("dialog h2, dialog .alert")) == shown
     tab.click("Record departure")
-    hers = firm.manager.send(Server.run_log.page(none, none)).runs.filter(it => it.sent.by == "ann")
+    hers = firm.runs().filter(it => it.sent.by == "ann")
     if refusal(news) is some(message) {
       expect tab.is_visible(message) and hers.is_empty()
     } else {
@@ -274,7 +275,7 @@ test "a load leaves once, whatever the network does" with test_tabs {
     tab.set_network(each(:lost_request(1), :lost_reply(1), :repeat(5s)))
     tab.click("Record departure")
     wait(45s)
-    expect firm.manager.send(Server.run_log.page(none, none)).runs.size == 1
+    expect firm.runs().size == 1
     expect not tab.is_visible("Record departure")
   })
 }

@@ -2,7 +2,6 @@
 import tasks
 import server/scenarios { anonymous, kill, start, wait }
 import ./main { play }
-import ./run_log
 import ./runs
 import ./scene { Company, date, four_depots }
 
@@ -86,18 +85,13 @@ test "a booking and the closing of one of its depots never both go through" {
   })
 }
 
-fn logged(firm: Company) -> List<Text> {
-  runs = firm.manager.send(Server.run_log.page(none, none)).runs
-  runs.map(it => "{it.number} to {it.to}: {it.cargo}")
-}
-
 test "a booked load is sent by its own depot, on its day or later, and on a trailer that's there" {
   play(() => {
     firm = four_depots()
     (ann, bo) = (firm.dispatcher("ann", "Nagoya"), firm.dispatcher("bo", "Tokyo"))
     firm.add_trailer("Here", "Nagoya", "Osaka", 20)
     firm.add_trailer("There", "Tokyo", "Osaka", 20)
-    rice = ann.send(firm.booking("Nagoya", "Osaka", 2, cargo: "rice"))
+    rice = firm.book_at_nagoya(ann, "rice", 2)
     expect ann.send(firm.booked_load(rice, "Here")) fails e
       and e.message == "That load can't be sent before its day."
 
@@ -107,7 +101,7 @@ test "a booked load is sent by its own depot, on its day or later, and on a trai
     }
 
     ann.send(firm.booked_load(rice, "Here"))
-    expect logged(firm) == ["Here to Osaka: rice"]
+    expect firm.logged() == ["Here to Osaka: rice"]
   })
 }
 
@@ -116,7 +110,7 @@ test "a load that has arrived, or been canceled, is never sent" {
     firm = four_depots()
     (ann, bo) = (firm.dispatcher("ann", "Nagoya"), firm.dispatcher("bo", "Osaka"))
     for number in ["J", "K"] { firm.add_trailer(number, "Nagoya", "Osaka", 20) }
-    ids = ["rice", "tea"].map(cargo => ann.send(firm.booking("Nagoya", "Osaka", 1, cargo: cargo)))
+    ids = ["rice", "tea"].map(cargo => firm.book_at_nagoya(ann, cargo, 1))
     ann.send(firm.booked_load(ids[0], "J"))
     bo.send(Server.runs.end(firm.run_of("J"), :arrived))
     ann.send(Server.bookings.cancel(ids[1]))
@@ -136,7 +130,7 @@ test "of dispatchers who send or cancel one load at once, just one succeeds" {
     firm = four_depots()
     desk = ["ann", "bo", "cy"].map(name => firm.dispatcher(name, "Nagoya"))
     for number in ["J", "K"] { firm.add_trailer(number, "Nagoya", "Osaka", 20) }
-    rice = desk[0].send(firm.booking("Nagoya", "Osaka", 1, cargo: "rice"))
+    rice = firm.book_at_nagoya(desk[0], "rice", 1)
     rivals = [
       firm.booked_load(rice, "J"),
       firm.booked_load(rice, "K"),
@@ -145,7 +139,7 @@ test "of dispatchers who send or cancel one load at once, just one succeeds" {
     replies = simulate(only: [], () => tasks.map_index(3, i => desk[i].post_call(rivals[i])))
     expect replies.count(it => it.status() == 200) == 1 and replies.all(it => it.status() < 500)
     outcomes: List<List<Text>> = [["J to Osaka: rice"], ["K to Osaka: rice"], []]
-    expect logged(firm)
+    expect firm.logged()
       == outcomes[replies.find_where(it => it.status() == 200) else panic("one has")]
   })
 }
@@ -155,7 +149,7 @@ test "a load is sent once, and waits again once, even if the server crashes or i
     firm = four_depots()
     ann = firm.dispatcher("ann", "Nagoya")
     for number in ["J", "K"] { firm.add_trailer(number, "Nagoya", "Osaka", 20) }
-    rice = ann.send(firm.booking("Nagoya", "Osaka", 1, cargo: "rice"))
+    rice = firm.book_at_nagoya(ann, "rice", 1)
     (first, second) =
       (ann.with_header("idempotency-key", "k1"), ann.with_header("idempotency-key", "k2"))
     (on_j, on_k) = (firm.booked_load(rice, "J"), firm.booked_load(rice, "K"))
@@ -168,7 +162,7 @@ test "a load is sent once, and waits again once, even if the server crashes or i
     if not fails_on_sending { _ = simulate(() => second.post_call(cancellation)) }
     second.send(cancellation)
     ann.send(on_k)
-    expect logged(firm) == ["K to Osaka: rice", "J to Osaka: rice"]
+    expect firm.logged() == ["K to Osaka: rice", "J to Osaka: rice"]
   })
 }
 

@@ -4,13 +4,14 @@ import server/scenarios { wait }
 import ./bookings
 import ./main { play }
 import ./runs
-import ./scene { date, small_company }
+import ./scene { date, move_clock_to, three_depots }
 
 with scenarios
 
 test "a date that's mistyped as next year's shows its year on the board" with test_tabs {
   play(() => {
-    firm = small_company("2027-01-09")
+    move_clock_to("2027-01-09")
+    firm = three_depots()
     firm.add_trailer_due("L", "Osaka", "Tokyo", "2028-01-10")
     expect firm.board_of("ann", "Osaka").texts(css(".yard li"))
       == ["L 2 days from home Due at Tokyo on Jan 10, 2028 364 days to spare"]
@@ -20,7 +21,8 @@ test "a date that's mistyped as next year's shows its year on the board" with te
 test "at the new year in Japan, last year's dates gain their year, and this year's lose it"
     with test_tabs {
   play(() => {
-    firm = small_company("2027-12-30")
+    move_clock_to("2027-12-30")
+    firm = three_depots()
     firm.add_trailer_due("A", "Tokyo", "Tokyo", "2027-12-31")
     firm.add_trailer_due("B", "Tokyo", "Tokyo", "2028-01-20")
     (ann, bo) = (firm.dispatcher("ann", "Tokyo"), firm.dispatcher("bo", "Nagoya"))
@@ -63,7 +65,8 @@ const digits = ascii_set("0123456789")
 test "on either side of the new year, no screen leaves out the other year" with test_tabs {
   set_time_limit(2m)
   play(() => {
-    firm = small_company("2027-12-30")
+    move_clock_to("2027-12-30")
+    firm = three_depots()
     ann = firm.dispatcher("ann", "Tokyo")
     ids = ["2027-12-31", "2028-01-01"].map(due => {
       firm.add_trailer_due("Home {due[8..]}", "Tokyo", "Tokyo", due)
@@ -104,7 +107,8 @@ test "on either side of the new year, no screen leaves out the other year" with 
 
 test "a booking goes over the new year, and the plan's dates show the other year" with test_tabs {
   play(() => {
-    firm = small_company("2027-12-30")
+    move_clock_to("2027-12-30")
+    firm = three_depots()
     firm.add_trailer_due("A", "Tokyo", "Tokyo", "2028-04-01")
     (ann, bo) = (firm.dispatcher("ann", "Tokyo"), firm.dispatcher("bo", "Osaka"))
     (osaka, nagoya) = (firm.depot("Osaka"), firm.depot("Nagoya"))

@@ -6,7 +6,7 @@ import ./depots
 import ./main { play }
 import ./people { invited }
 import ./runs
-import ./scene { Company, date, small_company }
+import ./scene { Company, date, move_clock_to, three_depots }
 import ./trailers
 
 with scenarios
@@ -15,7 +15,8 @@ const entries = ".changes tbody tr:has(small)"
 
 test "a warning that's edited away leaves the old date, and who changed it" with test_tabs {
   play(() => {
-    firm = small_company("2027-01-09")
+    move_clock_to("2027-01-09")
+    firm = three_depots()
     address = "/fleet/{firm.add_trailer_due("L", "Osaka", "Tokyo", "2027-01-10")}"
     office = firm.manager.open_tab(address)
     expect office.is_visible("1 day late")
@@ -40,7 +41,8 @@ fn editing(firm: Company, number: Str, make_edit: fn(edit Details)) -> ExportCal
 
 test "each save has one entry, which outlasts a restart, and nothing else has any" with test_tabs {
   play(() => {
-    firm = small_company("2027-01-09")
+    move_clock_to("2027-01-09")
+    firm = three_depots()
     (manager, nagoya) = (firm.manager, firm.depot("Nagoya"))
     address = "/fleet/{firm.add_trailer_due("L", "Osaka", "Tokyo", "2027-01-10")}"
     (ann, (mia, _)) = (firm.dispatcher("ann", "Nagoya"), invited("mia", :manager))
@@ -82,7 +84,8 @@ test "each save has one entry, which outlasts a restart, and nothing else has an
 
 test "an inspection has one entry, even if it changes nothing or is sent again" with test_tabs {
   play(() => {
-    firm = small_company("2027-01-09")
+    move_clock_to("2027-01-09")
+    firm = three_depots()
     tab = firm.manager.open_tab(
       "/fleet/{firm.add_trailer_due("A", "Tokyo", "Tokyo", "2027-04-09")}"
     )
@@ -101,7 +104,8 @@ test "an inspection has one entry, even if it changes nothing or is sent again" 
 
 test "entries follow a depot's name, and outlast its closing and their author's leaving" {
   play(() => {
-    firm = small_company("2027-01-09")
+    move_clock_to("2027-01-09")
+    firm = three_depots()
     id = firm.add_trailer_due("A", "Osaka", "Osaka", "2027-04-09")
     (tokyo, (mia, mia_id)) = (firm.depot("Tokyo"), invited("mia", :manager))
     mia.send(Server.trailers.correct_place(firm.seen("A"), tokyo))
@@ -119,7 +123,8 @@ test "entries follow a depot's name, and outlast its closing and their author's 
 
 test "of managers who edit one trailer at once, just the one who succeeds has an entry" {
   play(() => {
-    firm = small_company("2027-01-09")
+    move_clock_to("2027-01-09")
+    firm = three_depots()
     id = firm.add_trailer_due("A", "Tokyo", "Tokyo", "2027-04-09")
     names = ["mia", "ned", "oz"]
     managers = names.map(name => invited(name, :manager).0)
@@ -134,7 +139,8 @@ test "of managers who edit one trailer at once, just the one who succeeds has an
 
 test "a long list of changes goes on over the page" with test_tabs {
   play(() => {
-    firm = small_company("2027-01-09")
+    move_clock_to("2027-01-09")
+    firm = three_depots()
     id = firm.add_trailer_due("0", "Tokyo", "Tokyo", "2027-04-09")
     for number in 0..27 {
       _ = firm.manager.send(editing(firm, "{number}", it => { it.number = "{number + 1}" }))
@@ -152,7 +158,8 @@ test "a long list of changes goes on over the page" with test_tabs {
 
 test "the changes' heading has room above it, on a phone too" with test_tabs {
   play(() => {
-    firm = small_company("2027-01-09")
+    move_clock_to("2027-01-09")
+    firm = three_depots()
     id = firm.add_trailer_due("A", "Tokyo", "Tokyo", "2027-04-09")
     tab = firm.manager.open_tab("/fleet/{id}")
     for width in [1280, 390] {

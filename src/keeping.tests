@@ -12,34 +12,21 @@ import ./trailers
 
 with scenarios
 
-// Each kept trailer's number, and its load's note.
-fn kept(firm: Company) -> List<Text> {
-  firm.manager.send(Server.trailers.list())
-    .filter_map(it => {
-      it.kept_for.map(load => "{it.trailer.details.number} for {load.cargo}")
-    })
-    .sorted()
-}
-
-fn book(firm: Company, by: TestClient, cargo: Str, day: Int = 1) -> Text {
-  by.send(firm.booking("Nagoya", "Osaka", day, cargo: cargo))
-}
-
 test "a trailer is kept, replaced and let go, and none of that makes an entry" {
   play(() => {
     firm = j_and_k()
     (ann, bo) = (firm.dispatcher("ann", "Nagoya"), firm.dispatcher("bo", "Nagoya"))
-    rice = book(firm, ann, "rice")
-    expect kept(firm).is_empty()
+    rice = firm.book_at_nagoya(ann, "rice", 1)
+    expect firm.kept().is_empty()
     ann.send(firm.keeping(rice, "K"))
     ann.send(firm.keeping(rice, "K", in_place_of: "K"))
     kill()
     start([])
-    expect kept(firm) == ["K for rice"]
+    expect firm.kept() == ["K for rice"]
     bo.send(firm.keeping(rice, "J", in_place_of: "K"))
-    expect kept(firm) == ["J for rice"]
+    expect firm.kept() == ["J for rice"]
     ann.send(firm.letting_go(rice, "J"))
-    expect kept(firm).is_empty()
+    expect firm.kept().is_empty()
     for number in ["J", "K"] {
       expect ann.send(Server.changes.of_trailer(firm.id(number))).is_empty()
     }
@@ -51,7 +38,7 @@ test "only a dispatcher at a load's own depot keeps a trailer for it, or lets it
     firm = j_and_k()
     firm.add_trailer("Theirs", "Tokyo", "Osaka", 20)
     ann = firm.dispatcher("ann", "Nagoya")
-    (rice, tea) = (book(firm, ann, "rice"), book(firm, ann, "tea"))
+    (rice, tea) = (firm.book_at_nagoya(ann, "rice", 1), firm.book_at_nagoya(ann, "tea", 1))
     ann.send(firm.keeping(rice, "K"))
     outsiders = [firm.dispatcher("bo", "Tokyo"), firm.dispatcher("cy", "Osaka"), copy firm.manager]
     for call in [firm.keeping(tea, "J"), firm.keeping(tea, "Theirs"), firm.letting_go(rice, "K")] {
@@ -65,7 +52,7 @@ test "only a dispatcher at a load's own depot keeps a trailer for it, or lets it
       expect anonymous().send(call) fails e and e.kind is :signed_out
     }
 
-    expect kept(firm) == ["K for rice"]
+    expect firm.kept() == ["K for rice"]
   })
 }
 
@@ -75,7 +62,7 @@ test "only a free trailer in the yard is kept, for a load that waits, and a refu
     firm.add_trailer("Away", "Tokyo", "Osaka", 20)
     for number in ["Gone", "Free"] { firm.add_trailer(number, "Nagoya", "Osaka", 20) }
     ann = firm.dispatcher("ann", "Nagoya")
-    ids = ["rice", "tea", "beer", "salt"].map(cargo => book(firm, ann, cargo))
+    ids = ["rice", "tea", "beer", "salt"].map(cargo => firm.book_at_nagoya(ann, cargo, 1))
     ann.send(firm.keeping(ids[0], "J"))
     ann.send(firm.keeping(ids[1], "K"))
     ann.send(firm.booked_load(ids[2], "Gone"))
@@ -94,7 +81,7 @@ test "only a free trailer in the yard is kept, for a load that waits, and a refu
       expect ann.send(call) fails e and e.message == message
     }
 
-    expect kept(firm) == ["J for rice", "K for tea"]
+    expect firm.kept() == ["J for rice", "K for tea"]
   })
 }
 
@@ -103,7 +90,7 @@ test "a keeping ends when its trailer leaves or its load is sent, and a canceled
     firm = j_and_k()
     for number in ["Other", "Free"] { firm.add_trailer(number, "Nagoya", "Osaka", 20) }
     ann = firm.dispatcher("ann", "Nagoya")
-    ids = ["rice", "tea", "beer"].map(cargo => book(firm, ann, cargo))
+    ids = ["rice", "tea", "beer"].map(cargo => firm.book_at_nagoya(ann, cargo, 1))
     ann.send(firm.keeping(ids[0], "J"))
     ann.send(firm.keeping(ids[1], "Other"))
     for (departure, number) in [
@@ -114,17 +101,17 @@ test "a keeping ends when its trailer leaves or its load is sent, and a canceled
       (firm.booked_load(ids[2], "J"), "J"),
       (firm.booked_load(ids[0], "Free"), "Free"),
     ] {
-      expect kept(firm) == ["J for rice", "Other for tea"]
+      expect firm.kept() == ["J for rice", "Other for tea"]
       ann.send(departure)
-      expect kept(firm) == ["Other for tea"]
+      expect firm.kept() == ["Other for tea"]
       ann.send(Server.runs.end(firm.run_of(number), :canceled))
-      expect kept(firm) == ["Other for tea"]
+      expect firm.kept() == ["Other for tea"]
       ann.send(firm.keeping(ids[0], "J"))
     }
 
     // One run can end two keepings.
     ann.send(firm.booked_load(ids[0], "Other"))
-    expect kept(firm).is_empty()
+    expect firm.kept().is_empty()
   })
 }
 
@@ -132,7 +119,7 @@ test "it also ends if its load is canceled, or its trailer is removed or found t
   play(() => {
     firm = j_and_k()
     ann = firm.dispatcher("ann", "Nagoya")
-    (rice, tea) = (book(firm, ann, "rice"), book(firm, ann, "tea"))
+    (rice, tea) = (firm.book_at_nagoya(ann, "rice", 1), firm.book_at_nagoya(ann, "tea", 1))
     ann.send(firm.keeping(rice, "J"))
     ann.send(firm.keeping(tea, "K"))
     (user, ending) = each(
@@ -141,7 +128,7 @@ test "it also ends if its load is canceled, or its trailer is removed or found t
       (firm.manager, Server.trailers.correct_place(firm.seen("J"), firm.depot("Tokyo"))),
     )
     user.send(ending)
-    expect kept(firm) == ["K for tea"]
+    expect firm.kept() == ["K for tea"]
   })
 }
 
@@ -149,14 +136,14 @@ test "it outlasts an edit, an inspection, a correction that changes nothing, and
   play(() => {
     firm = j_and_k()
     ann = firm.dispatcher("ann", "Nagoya")
-    ann.send(firm.keeping(book(firm, ann, "rice"), "J"))
+    ann.send(firm.keeping(firm.book_at_nagoya(ann, "rice", 1), "J"))
     (was, nagoya) = (firm.seen("J").value, firm.depot("Nagoya"))
     edit_of_j = Edit.of(was.details, Details { ..was.details, number: "L", home: nagoya })
     _ = firm.manager.send(Server.trailers.update(was.id, edit_of_j))
     firm.manager.send(Server.trailers.record_inspection(firm.seen("L"), march(30)))
     firm.manager.send(Server.trailers.correct_place(firm.seen("L"), nagoya))
     wait(48h)
-    expect kept(firm) == ["L for rice"]
+    expect firm.kept() == ["L for rice"]
   })
 }
 
@@ -165,12 +152,12 @@ test "of two who keep at once, for one load or with one trailer, just one succee
   play(() => {
     firm = j_and_k()
     desk = ["ann", "bo"].map(name => firm.dispatcher(name, "Nagoya"))
-    (rice, tea) = (book(firm, desk[0], "rice"), book(firm, desk[0], "tea"))
+    (rice, tea) = (firm.book_at_nagoya(desk[0], "rice", 1), firm.book_at_nagoya(desk[0], "tea", 1))
     (load, number, second) = each((tea, "K", "K for tea"), (rice, "J", "J for rice"))
     rivals = [firm.keeping(rice, "K"), firm.keeping(load, number)]
     replies = simulate(only: [], () => tasks.map_index(2, i => desk[i].post_call(rivals[i])))
     expect replies.count(it => it.status() == 200) == 1 and replies.all(it => it.status() < 500)
-    expect kept(firm) == [if replies[0].status() == 200 { "K for rice" } else { second }]
+    expect firm.kept() == [if replies[0].status() == 200 { "K for rice" } else { second }]
   })
 }
 
@@ -179,12 +166,12 @@ test "of one who keeps a trailer and one who sends it at once, just one succeeds
   play(() => {
     firm = j_and_k()
     desk = ["ann", "bo"].map(name => firm.dispatcher(name, "Nagoya"))
-    rivals = [firm.keeping(book(firm, desk[0], "rice"), "K"), firm.load("K", "Tokyo")]
+    rivals = [firm.keeping(firm.book_at_nagoya(desk[0], "rice", 1), "K"), firm.load("K", "Tokyo")]
     replies = simulate(only: [], () => tasks.map_index(2, i => desk[i].post_call(rivals[i])))
     expect replies.count(it => it.status() == 200) == 1 and replies.all(it => it.status() < 500)
     has_left = firm.outlook("K").trailer.place is :on_run(_)
     expect has_left == (replies[1].status() == 200)
-    expect kept(firm) == if has_left { [] } else { ["K for rice"] }
+    expect firm.kept() == if has_left { [] } else { ["K for rice"] }
   })
 }
 
@@ -193,10 +180,10 @@ test "a trailer that's kept as its load is canceled doesn't stay kept" {
   play(() => {
     firm = j_and_k()
     desk = ["ann", "bo"].map(name => firm.dispatcher(name, "Nagoya"))
-    rice = book(firm, desk[0], "rice")
+    rice = firm.book_at_nagoya(desk[0], "rice", 1)
     rivals = [firm.keeping(rice, "K"), Server.bookings.cancel(rice)]
     replies = simulate(only: [], () => tasks.map_index(2, i => desk[i].post_call(rivals[i])))
     expect replies[0].status() < 500 and replies[1].status() == 200
-    expect kept(firm).is_empty()
+    expect firm.kept().is_empty()
   })
 }

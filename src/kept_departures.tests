@@ -2,7 +2,6 @@
 import test_tabs { BrowserTab, css }
 import server/scenarios { TestClient, wait }
 import ./main { play }
-import ./run_log
 import ./scene { Company, four_depots }
 
 with scenarios, test_tabs
@@ -13,15 +12,8 @@ fn nagoya() -> Nagoya {
   firm = four_depots()
   firm.add_trailer("K", "Nagoya", "Osaka", 20)
   (ann, bo) = (firm.dispatcher("ann", "Nagoya"), firm.dispatcher("bo", "Nagoya"))
-  Nagoya { firm, ann, bo, rice: bo.send(firm.booking("Nagoya", "Osaka", 9, cargo: "rice")) }
+  Nagoya { firm, ann, bo, rice: firm.book_at_nagoya(bo, "rice", 9) }
 }
-
-// Where each run in the log went.
-fn logged(firm: Company) -> List<Text> {
-  firm.manager.send(Server.run_log.page(none, none)).runs.map(it => it.to)
-}
-
-fn kept_for(firm: Company) -> Text? { firm.outlook("K").kept_for?.cargo }
 
 const refusal = "K has just been kept for a load to Osaka, so it wasn't sent."
 const warning = "K is kept for the load to Osaka on Mar 9 (rice). Sending it ends that."
@@ -34,32 +26,34 @@ test "a trailer that has just been kept doesn't leave until the dialog has said 
     tab.click("Send K")
     bo.send(firm.keeping(rice, "K"))
     tab.click("Record departure")
-    expect logged(firm).is_empty() and kept_for(firm) == "rice"
+    expect firm.logged().is_empty() and firm.kept() == ["K for rice"]
     expect firm.outlook("K").trailer.place == :standing(firm.depot("Nagoya"))
     expect tab.is_visible(refusal)
     wait(5s)
     expect tab.has_text(css("dialog"), warning)
     tab.click("Record departure")
-    expect logged(firm) == ["Tokyo"] and kept_for(firm) is none
+    expect firm.logged() == ["K to Tokyo: "] and firm.kept().is_empty()
   })
 }
 
 type Way = load | empty_run | special_trip | booked_load | planned_empty_run
 
-// Opens Ann's question, and returns her tab, the button that answers it, and where K would go.
+// Opens Ann's question, and returns her tab, the button that answers it, and the run to expect.
 fn ask(firm: Company, ann: TestClient, way: Way) -> (BrowserTab, Text, Text) {
-  (path, presses, accept, to): (Text, List<Text>, Text, Text) = match way {
-    :load => ("/", ["To Tokyo", "Send K"], "Record departure", "Tokyo")
-    :empty_run => ("/", ["To Tokyo", "Send K", "Send it empty"], "Record departure", "Tokyo")
-    :special_trip => ("/fleet/{firm.id("K")}", ["Send K home"], "Record special trip", "Osaka")
-    :booked_load => ("/", ["Send the load to Tokyo on Mar 1 (tea)"], "Record departure", "Tokyo")
-    :planned_empty_run => ("/", ["Send K empty"], "Record empty run", "Osaka")
+  (path, presses, accept, run): (Text, List<Text>, Text, Text) = match way {
+    :load => ("/", ["To Tokyo", "Send K"], "Record departure", "K to Tokyo: ")
+    :empty_run => ("/", ["To Tokyo", "Send K", "Send it empty"], "Record departure", "K to Tokyo: ")
+    :special_trip =>
+      ("/fleet/{firm.id("K")}", ["Send K home"], "Record special trip", "K to Osaka: ")
+    :booked_load =>
+      ("/", ["Send the load to Tokyo on Mar 1 (tea)"], "Record departure", "K to Tokyo: tea")
+    :planned_empty_run => ("/", ["Send K empty"], "Record empty run", "K to Osaka: ")
   }
 
   tab = ann.open_tab(path)
   for target in presses { tab.click(target) }
 
-  (tab, accept, to)
+  (tab, accept, run)
 }
 
 // K is kept for `shown` as Ann's question opens, and for `now` as she answers it.
@@ -67,7 +61,7 @@ fn send_behind(way: Way, shown: Text?, now: Text?, leaves: Bool) {
   Nagoya { firm, ann, bo, rice } = nagoya()
   var loads = Map<Text, Text>()
   loads["rice"] = rice
-  loads["beer"] = bo.send(firm.booking("Nagoya", "Osaka", 5, cargo: "beer"))
+  loads["beer"] = firm.book_at_nagoya(bo, "beer", 5)
   if way is :planned_empty_run {
     _ = firm.dispatcher("cy", "Osaka").send(firm.booking("Osaka", "Tokyo", 3))
   } else {
@@ -75,14 +69,14 @@ fn send_behind(way: Way, shown: Text?, now: Text?, leaves: Bool) {
   }
 
   if shown is some(cargo) { bo.send(firm.keeping(loads[cargo], "K")) }
-  (tab, accept, to) = ask(firm, ann, way)
+  (tab, accept, run) = ask(firm, ann, way)
   if shown is some(cargo) { bo.send(firm.letting_go(loads[cargo], "K")) }
   if now is some(cargo) { bo.send(firm.keeping(loads[cargo], "K")) }
   tab.click(accept)
   if leaves {
-    expect logged(firm) == [to] and kept_for(firm) is none
+    expect firm.logged() == [run] and firm.kept().is_empty()
   } else {
-    expect logged(firm).is_empty() and kept_for(firm) == now
+    expect firm.logged().is_empty() and firm.outlook("K").kept_for?.cargo == now
     wait(3s)  // She's still told once her page has caught up, and has withdrawn the question.
     expect tab.has_text(css("body"), "K has just been kept for a load to")
   }
@@ -120,7 +114,7 @@ test "a departure that's held up on its way is refused too, though her page has 
     tab.click(accept)
     bo.send(firm.keeping(rice, "K"))
     wait(7s)
-    expect logged(firm).is_empty() and kept_for(firm) == "rice"
+    expect firm.logged().is_empty() and firm.kept() == ["K for rice"]
     expect tab.is_visible(refusal)
   })
 }
@@ -131,15 +125,15 @@ test "after a refusal, each question gives the warning, and then sends the trail
     Nagoya { firm, ann, bo, rice } = nagoya()
     _ = bo.send(firm.booking("Nagoya", "Tokyo", 1, cargo: "tea"))
     way = each(Way.empty_run, Way.special_trip, Way.booked_load)
-    (tab, accept, to) = ask(firm, ann, way)
+    (tab, accept, run) = ask(firm, ann, way)
     bo.send(firm.keeping(rice, "K"))
     tab.click(accept)
-    expect logged(firm).is_empty()
+    expect firm.logged().is_empty()
     wait(5s)
     if way is :special_trip { tab.click("Send K home") }
     expect tab.has_text(css("dialog"), warning)
     tab.click(accept)
-    expect logged(firm) == [to]
+    expect firm.logged() == [run]
   })
 }
 
@@ -156,6 +150,6 @@ test "a dialog gives the warning even if the board behind it has turned to anoth
     wait(15s)
     expect tab.has_text(css("dialog"), warning)
     tab.click("Record departure")
-    expect logged(firm) == ["Tokyo"]
+    expect firm.logged() == ["K to Tokyo: "]
   })
 }

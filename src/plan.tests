@@ -5,7 +5,6 @@ import test_tabs { BrowserTab, css }
 import server/scenarios { TestClient, kill, start, wait }
 import ./main { play }
 import ./records { Details }
-import ./run_log
 import ./runs
 import ./scene { Company, four_depots, j_and_k, march }
 import ./board
@@ -15,31 +14,12 @@ import ./bookings
 
 with scenarios, test_tabs
 
-fn book(tab: BrowserTab, to: Str, day: Str, cargo: Str = "") {
+fn book_by_form(tab: BrowserTab, to: Str, day: Str, cargo: Str = "") {
   tab.click("Book a load")
   tab.type("Going to", to)
   tab.type("Day", day)
   tab.type("What's the load? (optional)", cargo)
   tab.click("Book the load")
-}
-
-// As someone with no desk sees them.
-fn rows(firm: Company, depot: Str, list: Str) -> List<Text> {
-  tab = firm.manager.open_tab("/board/{firm.depot(depot)}")
-  found = tab.texts(css("{list} li"))
-  tab.close()
-  found
-}
-
-fn loads_at(firm: Company, depot: Str) -> List<Text> { rows(firm, depot, ".waiting") }
-
-fn empty_runs_at(firm: Company, depot: Str) -> List<Text> { rows(firm, depot, ".empty-runs") }
-
-fn on_highway(firm: Company, list: Str) -> List<Text> {
-  tab = firm.manager.open_tab("/highway")
-  found = tab.texts(css("{list} li"))
-  tab.close()
-  found
 }
 
 test "loads are listed by day, for everyone to see and for their own depot to cancel" {
@@ -48,8 +28,8 @@ test "loads are listed by day, for everyone to see and for their own depot to ca
     firm = four_depots()
     tab = firm.board_of("ann", "Nagoya")
     expect tab.is_visible("No loads are booked from here.")
-    book(tab, "Osaka", "2027-03-15", cargo: "tea")
-    book(tab, "Osaka", "2027-03-01")
+    book_by_form(tab, "Osaka", "2027-03-15", cargo: "tea")
+    book_by_form(tab, "Osaka", "2027-03-01")
     listed: List<Text> = ["Mar 1 To Osaka No trailer", "Mar 15 To Osaka tea No trailer"]
     expect tab.is_visible("2 of 2 with no trailer")
     for other in [firm.dispatcher("bo", "Tokyo"), copy firm.manager] {
@@ -58,12 +38,12 @@ test "loads are listed by day, for everyone to see and for their own depot to ca
       expect theirs.count(css(".waiting button")) == 0
     }
 
-    expect loads_at(firm, "Osaka").is_empty()
-    expect on_highway(firm, ".uncovered")
+    expect firm.loads_at("Osaka").is_empty()
+    expect firm.on_highway(".uncovered")
       == ["Mar 1 Nagoya → Osaka No trailer", "Mar 15 Nagoya → Osaka tea No trailer"]
     tab.click("Cancel the load to Osaka on Mar 1")
     tab.click("Cancel the booking")
-    expect loads_at(firm, "Nagoya") == listed[1..]
+    expect firm.loads_at("Nagoya") == listed[1..]
   })
 }
 
@@ -73,10 +53,10 @@ test "the form books nothing for a day that's out of range, or with a note that'
     firm = four_depots()
     tab = firm.board_of("ann", "Nagoya")
     (day, size) = each(("2027-02-28", 0), ("2027-03-16", 0), ("2027-03-01", 201))
-    book(tab, "Osaka", day, cargo: "x".repeat(size))
+    book_by_form(tab, "Osaka", day, cargo: "x".repeat(size))
     expect tab.texts(css("dialog option")) == ["Choose a depot", "Tokyo", "Shizuoka", "Osaka"]
     expect tab.is_visible("Keep this to 200 characters.") == (size > 200)
-    expect loads_at(firm, "Nagoya").is_empty()
+    expect firm.loads_at("Nagoya").is_empty()
   })
 }
 
@@ -86,9 +66,9 @@ test "a load is booked once, whatever the network does" {
     firm = four_depots()
     tab = firm.board_of("ann", "Nagoya")
     tab.set_network(each(:lost_request(1), :lost_reply(1), :repeat(5s)))
-    book(tab, "Osaka", "2027-03-02")
+    book_by_form(tab, "Osaka", "2027-03-02")
     wait(45s)
-    expect loads_at(firm, "Nagoya") == ["Mar 2 To Osaka No trailer"]
+    expect firm.loads_at("Nagoya") == ["Mar 2 To Osaka No trailer"]
   })
 }
 
@@ -99,7 +79,7 @@ test "a load gets the trailer that its board would suggest first on its day" {
     firm.add_trailer("A", "Nagoya", "Tokyo", 5)
     firm.add_trailer_due("B", "Nagoya", "Nagoya", "2027-04-30")
     _ = firm.dispatcher("ann", "Nagoya").send(firm.booking("Nagoya", "Tokyo", day))
-    expect loads_at(firm, "Nagoya") == ["Mar {day} To Tokyo {number} In the yard"]
+    expect firm.loads_at("Nagoya") == ["Mar {day} To Tokyo {number} In the yard"]
   })
 }
 
@@ -110,10 +90,10 @@ test "one load brings the trailer for another, if it arrives in time" {
     (day, planned) = each((1, "C Coming from Tokyo"), (2, "No trailer"))
     _ = firm.dispatcher("ann", "Nagoya").send(firm.booking("Nagoya", "Osaka", 3))
     _ = firm.dispatcher("bo", "Tokyo").send(firm.booking("Tokyo", "Nagoya", day))
-    expect loads_at(firm, "Tokyo") == ["Mar {day} To Nagoya C In the yard"]
-    expect loads_at(firm, "Nagoya") == ["Mar 3 To Osaka {planned}"]
-    expect on_highway(firm, ".empty-runs").is_empty()
-    expect on_highway(firm, ".uncovered").size == day - 1
+    expect firm.loads_at("Tokyo") == ["Mar {day} To Nagoya C In the yard"]
+    expect firm.loads_at("Nagoya") == ["Mar 3 To Osaka {planned}"]
+    expect firm.on_highway(".empty-runs").is_empty()
+    expect firm.on_highway(".uncovered").size == day - 1
   })
 }
 
@@ -125,7 +105,7 @@ test "an overdue load is planned before today's, whichever was booked first" {
     for day in [3, 2, 1] { _ = ann.send(firm.booking("Nagoya", "Osaka", day)) }
 
     wait(48h)
-    expect loads_at(firm, "Nagoya") == [
+    expect firm.loads_at("Nagoya") == [
       "Mar 1 Overdue To Osaka A In the yard",
       "Mar 2 Overdue To Osaka No trailer",
       "Mar 3 To Osaka No trailer",
@@ -139,21 +119,21 @@ test "the nearest trailer that would be in time is wanted empty, until it has be
     _ = firm.dispatcher("ann", "Nagoya").send(firm.booking("Nagoya", "Osaka", 4))
     firm.add_trailer("D", "Tokyo", "Osaka", 20)
     firm.add_trailer("F", "Osaka", "Tokyo", 7)
-    expect loads_at(firm, "Nagoya") == ["Mar 4 To Osaka D Coming from Tokyo"]
-    expect empty_runs_at(firm, "Tokyo") == ["D Leave by Mar 2 Tokyo → Nagoya"]
+    expect firm.loads_at("Nagoya") == ["Mar 4 To Osaka D Coming from Tokyo"]
+    expect firm.on_board("Tokyo", ".empty-runs") == ["D Leave by Mar 2 Tokyo → Nagoya"]
     firm.add_trailer_due("E", "Shizuoka", "Shizuoka", "2027-04-30")
-    expect on_highway(firm, ".empty-runs") == ["E Leave by Mar 3 Shizuoka → Nagoya"]
+    expect firm.on_highway(".empty-runs") == ["E Leave by Mar 3 Shizuoka → Nagoya"]
     firm.add_trailer("G", "Osaka", "Osaka", 20)
-    expect on_highway(firm, ".empty-runs") == ["G Leave by Mar 3 Osaka → Nagoya"]
-    expect empty_runs_at(firm, "Nagoya").is_empty()
+    expect firm.on_highway(".empty-runs") == ["G Leave by Mar 3 Osaka → Nagoya"]
+    expect firm.on_board("Nagoya", ".empty-runs").is_empty()
 
     tab = firm.board_of("bo", "Osaka")
     if each(false, true) { tab.click("Highway") }
     tab.click("Send G empty")
     tab.click("Record empty run")
     expect tab.is_visible("G is on its way to Nagoya.") and tab.is_visible("The plan needs none.")
-    expect loads_at(firm, "Nagoya") == ["Mar 4 To Osaka G Coming from Osaka"]
-    expect on_highway(firm, ".empty-runs").is_empty()
+    expect firm.loads_at("Nagoya") == ["Mar 4 To Osaka G Coming from Osaka"]
+    expect firm.on_highway(".empty-runs").is_empty()
     tab.click("Log")
     expect tab.texts(css("tbody tr:has(.plate)"))
       == ["G Osaka → Nagoya Empty run Mar 1, 6:00 PM Sent by bo Expected tomorrow"]
@@ -172,29 +152,29 @@ fn rivals_for_h(shizuokas_day: Int) -> Company {
 test "a yard keeps its trailer for its own load on the same day" {
   play(() => {
     firm = rivals_for_h(3)
-    expect loads_at(firm, "Shizuoka") == ["Mar 3 To Tokyo H In the yard"]
-    expect loads_at(firm, "Nagoya") == ["Mar 3 To Osaka No trailer"]
+    expect firm.loads_at("Shizuoka") == ["Mar 3 To Tokyo H In the yard"]
+    expect firm.loads_at("Nagoya") == ["Mar 3 To Osaka No trailer"]
   })
 }
 
 test "but gives it up to an earlier day's" {
   play(() => {
     firm = rivals_for_h(5)
-    expect loads_at(firm, "Nagoya") == ["Mar 3 To Osaka H Coming from Shizuoka"]
-    expect empty_runs_at(firm, "Shizuoka") == ["H Leave by Mar 2 Shizuoka → Nagoya"]
-    expect on_highway(firm, ".uncovered") == ["Mar 5 Shizuoka → Tokyo No trailer"]
+    expect firm.loads_at("Nagoya") == ["Mar 3 To Osaka H Coming from Shizuoka"]
+    expect firm.on_board("Shizuoka", ".empty-runs") == ["H Leave by Mar 2 Shizuoka → Nagoya"]
+    expect firm.on_highway(".uncovered") == ["Mar 5 Shizuoka → Tokyo No trailer"]
   })
 }
 
 test "an empty run is listed, but not offered, until its trailer is in the yard" {
   play(() => {
     firm = rivals_for_h(6)
-    expect loads_at(firm, "Nagoya") == ["Mar 3 To Osaka H Coming from Shizuoka"]
-    expect loads_at(firm, "Shizuoka")
+    expect firm.loads_at("Nagoya") == ["Mar 3 To Osaka H Coming from Shizuoka"]
+    expect firm.loads_at("Shizuoka")
       == ["Mar 6 To Tokyo H In the yard now, and later back from Osaka"]
     expect firm.board_of("cy", "Osaka").texts(css(".empty-runs li"))
       == ["H Leave by Mar 4 Osaka → Shizuoka"]
-    expect on_highway(firm, ".empty-runs")
+    expect firm.on_highway(".empty-runs")
       == ["H Leave by Mar 2 Shizuoka → Nagoya", "H Leave by Mar 4 Osaka → Shizuoka"]
   })
 }
@@ -217,7 +197,7 @@ test "empty runs are listed by their last day to leave, and not by their loads' 
     for number in ["A", "B"] { firm.add_trailer_due(number, "Tokyo", "Tokyo", "2027-04-30") }
     _ = firm.dispatcher("ann", "Shizuoka").send(firm.booking("Shizuoka", "Osaka", 4))
     _ = firm.dispatcher("bo", "Osaka").send(firm.booking("Osaka", "Nagoya", 5))
-    expect on_highway(firm, ".empty-runs")
+    expect firm.on_highway(".empty-runs")
       == ["B Leave by Mar 2 Tokyo → Osaka", "A Leave by Mar 3 Tokyo → Shizuoka"]
   })
 }
@@ -237,7 +217,7 @@ test "the question is withdrawn if the plan comes to want another trailer, or an
 
     wait(5s)
     expect not tab.is_visible("Record empty run")
-    expect firm.manager.send(Server.run_log.page(none, none)).runs.is_empty()
+    expect firm.runs().is_empty()
   })
 }
 
@@ -247,8 +227,8 @@ test "a trailer that gets a load stays among the special trips, and shows that l
     firm.add_trailer("A", "Nagoya", "Tokyo", 3)
     firm.add_trailer_due("B", "Nagoya", "Nagoya", "2027-04-30")
     _ = firm.dispatcher("ann", "Nagoya").send(firm.booking("Nagoya", "Tokyo", 1, cargo: "rice"))
-    expect loads_at(firm, "Nagoya") == ["Mar 1 To Tokyo rice A In the yard"]
-    for listed in [rows(firm, "Nagoya", ".special-trips"), on_highway(firm, ".special-trips")] {
+    expect firm.loads_at("Nagoya") == ["Mar 1 To Tokyo rice A In the yard"]
+    for listed in [firm.on_board("Nagoya", ".special-trips"), firm.on_highway(".special-trips")] {
       expect listed == [
         "A Must leave today Nagoya → Tokyo 2 days away, due Mar 3 Planned: load to Tokyo on Mar 1 (rice)",
       ]
@@ -266,7 +246,7 @@ test "bookings leave a ranking as it was, and each trailer in it shows its next 
     board = Server.board.of_depot(firm.depot("Nagoya"), firm.depot("Osaka"))
     before = ann.send(board)
     _ = ann.send(firm.booking("Nagoya", "Tokyo", 1))
-    _ = ann.send(firm.booking("Nagoya", "Osaka", 2, cargo: "tea"))
+    firm.book_at_nagoya(ann, "tea", 2)
     _ = bo.send(firm.booking("Shizuoka", "Nagoya", 2))
     _ = ann.send(firm.booking("Nagoya", "Tokyo", 9))
     expect ann.send(board) == before
@@ -286,20 +266,13 @@ test "bookings leave a ranking as it was, and each trailer in it shows its next 
   })
 }
 
-fn carried(firm: Company) -> List<Text> {
-  runs = firm.manager.send(Server.run_log.page(none, none)).runs
-  runs.map(it => "{it.number} to {it.to}: {it.cargo}")
-}
-
 const send_rice = "Send the load to Osaka on Mar 1 (rice)"
 
 // J is planned for the rice, and K for the tea.
 fn rice_and_tea() -> Company {
   firm = j_and_k()
   di = firm.dispatcher("di", "Nagoya")
-  for cargo in ["rice", "tea"] {
-    _ = di.send(firm.booking("Nagoya", "Osaka", 1, cargo: cargo))
-  }
+  for cargo in ["rice", "tea"] { firm.book_at_nagoya(di, cargo, 1) }
 
   firm
 }
@@ -307,7 +280,7 @@ fn rice_and_tea() -> Company {
 test "of two who send one load, the second is refused, and a canceled run puts it back in its place" {
   play(() => {
     firm = rice_and_tea()
-    waiting = loads_at(firm, "Nagoya")
+    waiting = firm.loads_at("Nagoya")
     expect waiting == ["Mar 1 To Osaka rice J In the yard", "Mar 1 To Osaka tea K In the yard"]
     (ann, bo) = (firm.board_of("ann", "Nagoya"), firm.board_of("bo", "Nagoya"))
     for tab in [ann, bo] { tab.click(send_rice) }
@@ -319,15 +292,15 @@ test "of two who send one load, the second is refused, and a canceled run puts i
     wait(each(0s, 5s))
     second.click("Record departure")
     expect second.is_visible("That load has already left on {gone}.")
-    expect carried(firm) == ["{gone} to Osaka: rice"]
-    expect loads_at(firm, "Nagoya") == ["Mar 1 To Osaka tea {left} In the yard"]
+    expect firm.logged() == ["{gone} to Osaka: rice"]
+    expect firm.loads_at("Nagoya") == ["Mar 1 To Osaka tea {left} In the yard"]
 
     first.click("Cancel {gone}'s run")
     first.click("Cancel the run")
-    expect loads_at(firm, "Nagoya") == waiting
+    expect firm.loads_at("Nagoya") == waiting
     kill()
     start([])
-    expect loads_at(firm, "Nagoya") == waiting
+    expect firm.loads_at("Nagoya") == waiting
   })
 }
 
@@ -346,7 +319,7 @@ test "the planned trailer is offered first, and then the ranking, and no load be
     expect tab.is_visible("Gets home. 18 days to spare.")
     tab.click("Record departure")
     expect tab.is_visible("K is on its way to Osaka.")
-    expect carried(firm) == ["K to Osaka: tea"]
+    expect firm.logged() == ["K to Osaka: tea"]
 
     // A load that's sent unbooked leaves the bookings waiting, and its dialog warns of that.
     for to in ["Tokyo", "Osaka"] {
@@ -356,7 +329,7 @@ test "the planned trailer is offered first, and then the ranking, and no load be
       tab.click(if to == "Osaka" { "Record departure" } else { "Cancel" })
     }
 
-    expect loads_at(firm, "Nagoya")
+    expect firm.loads_at("Nagoya")
       == ["Mar 1 To Osaka rice At home In the yard", "Mar 2 To Osaka No trailer"]
   })
 }
@@ -377,7 +350,7 @@ test "whatever happens behind the dialog, a booked load goes on the trailer that
     expect tab.value("Trailer") == firm.seen("J").value.id
     tab.click("Record departure")
     expect tab.is_visible("J has already left for Tokyo.") == has_left
-    expect carried(firm) == [if has_left { "J to Tokyo: " } else { "J to Osaka: rice" }]
+    expect firm.logged() == [if has_left { "J to Tokyo: " } else { "J to Osaka: rice" }]
   })
 }
 
@@ -386,10 +359,10 @@ test "a load whose planned trailer is still on the road can be sent once one has
     firm = four_depots()
     firm.add_trailer("J", "Shizuoka", "Osaka", 20)
     ann = firm.dispatcher("ann", "Nagoya")
-    _ = ann.send(firm.booking("Nagoya", "Osaka", 1, cargo: "rice"))
+    firm.book_at_nagoya(ann, "rice", 1)
     firm.dispatcher("bo", "Shizuoka").send(firm.load("J", "Nagoya"))
     wait(72h)
-    expect loads_at(firm, "Nagoya") == ["Mar 1 Overdue To Osaka rice J Coming from Shizuoka"]
+    expect firm.loads_at("Nagoya") == ["Mar 1 Overdue To Osaka rice J Coming from Shizuoka"]
     tab = ann.open_tab("/")
     tab.click(send_rice)
     expect tab.has_text(css("dialog"), "There are no trailers in the yard.")
@@ -397,7 +370,7 @@ test "a load whose planned trailer is still on the road can be sent once one has
     wait(3s)
     tab.type("Trailer", "J")
     tab.click("Record departure")
-    expect carried(firm)[0] == "J to Osaka: rice"
+    expect firm.logged()[0] == "J to Osaka: rice"
   })
 }
 
@@ -406,7 +379,7 @@ test "at midnight a load falls overdue and loses its trailer, which then goes on
     firm = four_depots()
     firm.add_trailer("L", "Nagoya", "Tokyo", 5)
     ann = firm.dispatcher("ann", "Nagoya")
-    id = ann.send(firm.booking("Nagoya", "Osaka", 1, cargo: "rice"))
+    id = firm.book_at_nagoya(ann, "rice", 1)
     wait(5h + 59m)
     tab = ann.open_tab("/")
     expect tab.texts(css(".waiting li")) == ["Mar 1 To Osaka rice L In the yard Send Keep Cancel"]
@@ -421,7 +394,7 @@ test "at midnight a load falls overdue and loses its trailer, which then goes on
 
     expect not tab.is_visible("Why does it have to go?")
     wait(1m + 3s)
-    expect loads_at(firm, "Nagoya") == ["Mar 1 Overdue To Osaka rice No trailer"]
+    expect firm.loads_at("Nagoya") == ["Mar 1 Overdue To Osaka rice No trailer"]
     for call in [firm.booked_load(id, "L"), firm.empty_run("L", "Osaka")] {
       expect ann.send(call) fails e and e.message.starts_with("This run would leave L too few days")
     }
@@ -468,21 +441,16 @@ test "the plan reserves nothing, and removing its trailer and adding it again ma
   play(() => {
     firm = rice_and_tea()
     firm.manager.send(Server.trailers.remove(firm.seen("J")))
-    expect loads_at(firm, "Nagoya")
+    expect firm.loads_at("Nagoya")
       == ["Mar 1 To Osaka rice K In the yard", "Mar 1 To Osaka tea No trailer"]
     id = firm.add_trailer("J", "Nagoya", "Osaka", 30)
     expect firm.manager.send(Server.changes.of_trailer(id)).is_empty()
-    expect loads_at(firm, "Nagoya")
+    expect firm.loads_at("Nagoya")
       == ["Mar 1 To Osaka rice K In the yard", "Mar 1 To Osaka tea J In the yard"]
   })
 }
 
 // ## Kept trailers
-
-// These are all from Nagoya to Osaka.
-fn book_at_nagoya(firm: Company, by: TestClient, cargo: Str, day: Int) -> ignorable Text {
-  by.send(firm.booking("Nagoya", "Osaka", day, cargo: cargo))
-}
 
 // `load` is its day and its note, as in "Mar 3 (rice)".
 fn choose_to_keep(tab: BrowserTab, load: Str, number: Str, button: Str = "Keep") {
@@ -495,20 +463,13 @@ fn keep(tab: BrowserTab, load: Str, number: Str) {
   tab.click("Keep this trailer")
 }
 
-fn ranked_for_osaka(firm: Company) -> List<Text> {
-  tab = firm.manager.open_tab("/board/{firm.depot("Nagoya")}?to={firm.depot("Osaka")}")
-  found = tab.texts(css(".suggested :is(.plate, .next-run)"))
-  tab.close()
-  found
-}
-
 test "a load shows everyone its kept trailer, until another is kept or it's let go" {
   play(() => {
     firm = j_and_k()
     ann = firm.dispatcher("ann", "Nagoya")
-    book_at_nagoya(firm, ann, "rice", 3)
+    firm.book_at_nagoya(ann, "rice", 3)
     tab = ann.open_tab("/")
-    expect loads_at(firm, "Nagoya") == ["Mar 3 To Osaka rice J In the yard"]
+    expect firm.loads_at("Nagoya") == ["Mar 3 To Osaka rice J In the yard"]
     keep(tab, "Mar 3 (rice)", "K")
     expect tab.texts(css(".waiting li"))
       == ["Mar 3 To Osaka rice K Kept Let go Keep another Cancel"]
@@ -516,15 +477,15 @@ test "a load shows everyone its kept trailer, until another is kept or it's let 
     expect theirs.texts(css(".waiting li")) == ["Mar 3 To Osaka rice K Kept"]
     kill()
     start([])
-    expect loads_at(firm, "Nagoya") == ["Mar 3 To Osaka rice K Kept"]
+    expect firm.loads_at("Nagoya") == ["Mar 3 To Osaka rice K Kept"]
 
     choose_to_keep(tab, "Mar 3 (rice)", "J", button: "Keep another")
     expect tab.is_visible("This lets K go.")
     tab.click("Keep this trailer")
-    expect loads_at(firm, "Nagoya") == ["Mar 3 To Osaka rice J Kept"]
-    expect ranked_for_osaka(firm) == ["J", "Planned: load to Osaka on Mar 3 (rice)", "K"]
+    expect firm.loads_at("Nagoya") == ["Mar 3 To Osaka rice J Kept"]
+    expect firm.suggested("Nagoya", "Osaka") == ["J", "Planned: load to Osaka on Mar 3 (rice)", "K"]
     tab.click("Let go of the trailer for the load to Osaka on Mar 3 (rice)")
-    expect loads_at(firm, "Nagoya") == ["Mar 3 To Osaka rice J In the yard"]
+    expect firm.loads_at("Nagoya") == ["Mar 3 To Osaka rice J In the yard"]
     for number in ["J", "K"] {
       expect ann.send(Server.changes.of_trailer(firm.id(number))).is_empty()
     }
@@ -535,16 +496,16 @@ test "earlier loads go without a kept trailer, which keeps its place in the rank
   play(() => {
     firm = j_and_k()
     ann = firm.dispatcher("ann", "Nagoya")
-    rice = book_at_nagoya(firm, ann, "rice", 3)
+    rice = firm.book_at_nagoya(ann, "rice", 3)
     ann.send(firm.keeping(rice, "J"))
-    for cargo in ["tea", "beer"] { book_at_nagoya(firm, ann, cargo, 2) }
+    for cargo in ["tea", "beer"] { firm.book_at_nagoya(ann, cargo, 2) }
 
-    expect loads_at(firm, "Nagoya") == [
+    expect firm.loads_at("Nagoya") == [
       "Mar 2 To Osaka tea K In the yard",
       "Mar 2 To Osaka beer No trailer",
       "Mar 3 To Osaka rice J Kept",
     ]
-    expect ranked_for_osaka(firm) == [
+    expect firm.suggested("Nagoya", "Osaka") == [
       "J",
       "Planned: load to Osaka on Mar 3 (rice)",
       "K",
@@ -552,7 +513,7 @@ test "earlier loads go without a kept trailer, which keeps its place in the rank
     ]
 
     ann.send(Server.bookings.cancel(rice))
-    expect loads_at(firm, "Nagoya")
+    expect firm.loads_at("Nagoya")
       == ["Mar 2 To Osaka tea J In the yard", "Mar 2 To Osaka beer K In the yard"]
   })
 }
@@ -560,15 +521,15 @@ test "earlier loads go without a kept trailer, which keeps its place in the rank
 test "a kept trailer isn't called away before its load, and is free after it" {
   play(() => {
     firm = rivals_for_h(6)
-    expect on_highway(firm, ".empty-runs").size == 2
+    expect firm.on_highway(".empty-runs").size == 2
     tab = firm.board_of("cy", "Shizuoka")
     tab.click("Keep for the load to Tokyo on Mar 6")
     tab.click("Keep this trailer")
-    expect on_highway(firm, ".empty-runs").is_empty()
-    expect loads_at(firm, "Shizuoka") == ["Mar 6 To Tokyo H Kept"]
-    expect loads_at(firm, "Nagoya") == ["Mar 3 To Osaka No trailer"]
+    expect firm.on_highway(".empty-runs").is_empty()
+    expect firm.loads_at("Shizuoka") == ["Mar 6 To Tokyo H Kept"]
+    expect firm.loads_at("Nagoya") == ["Mar 3 To Osaka No trailer"]
     _ = firm.dispatcher("di", "Tokyo").send(firm.booking("Tokyo", "Nagoya", 7))
-    expect loads_at(firm, "Tokyo") == ["Mar 7 To Nagoya H Coming from Shizuoka"]
+    expect firm.loads_at("Tokyo") == ["Mar 7 To Nagoya H Coming from Shizuoka"]
   })
 }
 
@@ -577,7 +538,7 @@ test "of two who keep one trailer, the second is refused, and that load gets the
   play(() => {
     firm = j_and_k()
     (ann, bo) = (firm.dispatcher("ann", "Nagoya"), firm.dispatcher("bo", "Nagoya"))
-    for cargo in ["rice", "tea"] { book_at_nagoya(firm, ann, cargo, 2) }
+    for cargo in ["rice", "tea"] { firm.book_at_nagoya(ann, cargo, 2) }
 
     (for_rice, for_tea) = (ann.open_tab("/"), bo.open_tab("/"))
     choose_to_keep(for_rice, "Mar 2 (rice)", "K")
@@ -592,7 +553,7 @@ test "of two who keep one trailer, the second is refused, and that load gets the
     expect second.is_visible("K is already kept for another load.")
     wait(5s)
     expect second.texts(css("dialog option")) == ["J", "K (kept for another load)"]
-    expect loads_at(firm, "Nagoya") == ["Mar 2 To Osaka rice {rice}", "Mar 2 To Osaka tea {tea}"]
+    expect firm.loads_at("Nagoya") == ["Mar 2 To Osaka rice {rice}", "Mar 2 To Osaka tea {tea}"]
   })
 }
 
@@ -601,7 +562,7 @@ test "a colleague's keeping isn't replaced or let go unseen, and a second press 
     firm = j_and_k()
     firm.add_trailer("L", "Nagoya", "Osaka", 30)
     (ann, bo) = (firm.dispatcher("ann", "Nagoya"), firm.dispatcher("bo", "Nagoya"))
-    rice = book_at_nagoya(firm, ann, "rice", 3)
+    rice = firm.book_at_nagoya(ann, "rice", 3)
     ann.send(firm.keeping(rice, "J"))
     tab = ann.open_tab("/")
     (button, outcome) = each(
@@ -615,10 +576,10 @@ test "a colleague's keeping isn't replaced or let go unseen, and a second press 
     bo.send(firm.keeping(rice, "K", in_place_of: "J"))
     wait(each(0s, 5s))
     tab.click(button)
-    expect loads_at(firm, "Nagoya") == ["Mar 3 To Osaka rice K Kept"]
+    expect firm.loads_at("Nagoya") == ["Mar 3 To Osaka rice K Kept"]
     wait(5s)
     tab.click(button)
-    expect loads_at(firm, "Nagoya") == ["Mar 3 To Osaka rice {outcome}"]
+    expect firm.loads_at("Nagoya") == ["Mar 3 To Osaka rice {outcome}"]
   })
 }
 
@@ -626,14 +587,14 @@ test "nothing is kept if the chosen trailer leaves first, or the yard is empty" 
   play(() => {
     firm = j_and_k()
     ann = firm.dispatcher("ann", "Nagoya")
-    book_at_nagoya(firm, ann, "rice", 3)
+    firm.book_at_nagoya(ann, "rice", 3)
     tab = ann.open_tab("/")
     choose_to_keep(tab, "Mar 3 (rice)", "K")
     ann.send(firm.load("K", "Tokyo"))
     wait(5s)
     expect tab.value("Trailer") == ""
     tab.click("Keep this trailer")
-    expect loads_at(firm, "Nagoya") == ["Mar 3 To Osaka rice J In the yard"]
+    expect firm.loads_at("Nagoya") == ["Mar 3 To Osaka rice J In the yard"]
     ann.send(firm.load("J", "Tokyo"))
     wait(5s)
     expect tab.has_text(css("dialog"), "There are no trailers in the yard.")
@@ -647,18 +608,18 @@ test "a trailer that its load would make late is kept with a warning, and the lo
     firm = j_and_k()
     ann = firm.dispatcher("ann", "Nagoya")
     (day, shown) = each((9, "J Kept"), (10, "K In the yard J Kept {too_few_days}."))
-    book_at_nagoya(firm, ann, "rice", day)
+    firm.book_at_nagoya(ann, "rice", day)
     tab = ann.open_tab("/")
     choose_to_keep(tab, "Mar {day} (rice)", "J")
     expect tab.has_text(css("dialog"), too_few_days) == (day == 10)
     tab.click("Keep this trailer")
-    expect loads_at(firm, "Nagoya") == ["Mar {day} To Osaka rice {shown}"]
+    expect firm.loads_at("Nagoya") == ["Mar {day} To Osaka rice {shown}"]
 
     // Once its date is put off, it gets the load.
     was = firm.seen("J").value
     later = Edit.of(was.details, Details { ..was.details, inspection: march(11) })
     _ = firm.manager.send(Server.trailers.update(was.id, later))
-    expect loads_at(firm, "Nagoya") == ["Mar {day} To Osaka rice J Kept"]
+    expect firm.loads_at("Nagoya") == ["Mar {day} To Osaka rice J Kept"]
   })
 }
 
@@ -666,8 +627,8 @@ test "a kept trailer is offered first, and is free again once its load has gone 
   play(() => {
     firm = j_and_k()
     ann = firm.dispatcher("ann", "Nagoya")
-    ann.send(firm.keeping(book_at_nagoya(firm, ann, "rice", 1), "K"))
-    book_at_nagoya(firm, ann, "tea", 2)
+    ann.send(firm.keeping(firm.book_at_nagoya(ann, "rice", 1), "K"))
+    firm.book_at_nagoya(ann, "tea", 2)
     tab = ann.open_tab("/")
     tab.click(send_rice)
     expect tab.texts(css("dialog option")) == ["K", "J"] and tab.value("Trailer") == firm.id("K")
@@ -676,11 +637,11 @@ test "a kept trailer is offered first, and is free again once its load has gone 
     tab.type("Trailer", "J")
     expect tab.has_text(css("dialog"), "K is kept for this load.")
     tab.click("Record departure")
-    expect carried(firm) == ["J to Osaka: rice"]
+    expect firm.logged() == ["J to Osaka: rice"]
 
     keep(tab, "Mar 2 (tea)", "K")
     ann.send(Server.runs.end(firm.run_of("J"), :canceled))
-    expect loads_at(firm, "Nagoya")
+    expect firm.loads_at("Nagoya")
       == ["Mar 1 To Osaka rice J In the yard", "Mar 2 To Osaka tea K Kept"]
   })
 }
@@ -692,7 +653,7 @@ test "a kept trailer goes on any other run, once the dialog has said which load 
   play(() => {
     firm = j_and_k()
     ann = firm.dispatcher("ann", "Nagoya")
-    ann.send(firm.keeping(book_at_nagoya(firm, ann, "rice", 3), "J"))
+    ann.send(firm.keeping(firm.book_at_nagoya(ann, "rice", 3), "J"))
     (path, presses, accept): (Text, List<Text>, Text) = each(
       ("/", ["To Tokyo", "Send J"], "Record departure"),
       ("/", ["To Tokyo", "Send J", "Send it empty"], "Record departure"),
@@ -703,9 +664,9 @@ test "a kept trailer goes on any other run, once the dialog has said which load 
 
     expect tab.has_text(css("dialog"), kept_for_rice)
     tab.click(accept)
-    expect loads_at(firm, "Nagoya") == ["Mar 3 To Osaka rice K In the yard"]
+    expect firm.loads_at("Nagoya") == ["Mar 3 To Osaka rice K In the yard"]
     ann.send(Server.runs.end(firm.run_of("J"), :canceled))
-    expect loads_at(firm, "Nagoya") == ["Mar 3 To Osaka rice J In the yard"]
+    expect firm.loads_at("Nagoya") == ["Mar 3 To Osaka rice J In the yard"]
   })
 }
 
@@ -713,8 +674,8 @@ test "so does another booked load's dialog, even if it's kept while that's open"
   play(() => {
     firm = j_and_k()
     ann = firm.dispatcher("ann", "Nagoya")
-    rice = book_at_nagoya(firm, ann, "rice", 3)
-    book_at_nagoya(firm, ann, "tea", 1)
+    rice = firm.book_at_nagoya(ann, "rice", 3)
+    firm.book_at_nagoya(ann, "tea", 1)
     tab = ann.open_tab("/")
     tab.click("Send the load to Osaka on Mar 1 (tea)")
     expect not tab.has_text(css("dialog"), "kept")
@@ -722,8 +683,8 @@ test "so does another booked load's dialog, even if it's kept while that's open"
     wait(5s)
     expect tab.has_text(css("dialog"), kept_for_rice)
     tab.click("Record departure")
-    expect carried(firm) == ["J to Osaka: tea"]
-    expect loads_at(firm, "Nagoya") == ["Mar 3 To Osaka rice K In the yard"]
+    expect firm.logged() == ["J to Osaka: tea"]
+    expect firm.loads_at("Nagoya") == ["Mar 3 To Osaka rice K In the yard"]
   })
 }
 
@@ -733,7 +694,7 @@ test "a special trip's question is withdrawn if its trailer is kept meanwhile, a
     firm = four_depots()
     firm.add_trailer("J", "Nagoya", "Tokyo", 3)
     ann = firm.dispatcher("ann", "Nagoya")
-    rice = book_at_nagoya(firm, ann, "rice", 3)
+    rice = firm.book_at_nagoya(ann, "rice", 3)
     tab = ann.open_tab(each("/", "/highway"))
     tab.click("Send J home")
     ann.send(firm.keeping(rice, "J"))
@@ -750,10 +711,10 @@ test "once an overdue load would make its kept trailer late, that isn't suggeste
     firm.add_trailer("L", "Nagoya", "Tokyo", 5)
     firm.add_trailer("Also late", "Nagoya", "Tokyo", 5)
     ann = firm.dispatcher("ann", "Nagoya")
-    ann.send(firm.keeping(book_at_nagoya(firm, ann, "rice", 1), "L"))
-    expect loads_at(firm, "Nagoya") == ["Mar 1 To Osaka rice L Kept"]
+    ann.send(firm.keeping(firm.book_at_nagoya(ann, "rice", 1), "L"))
+    expect firm.loads_at("Nagoya") == ["Mar 1 To Osaka rice L Kept"]
     wait(6h)
-    expect loads_at(firm, "Nagoya")
+    expect firm.loads_at("Nagoya")
       == ["Mar 1 Overdue To Osaka rice J In the yard L Kept {too_few_days}."]
     tab = ann.open_tab("/")
     tab.click(send_rice)
@@ -762,7 +723,7 @@ test "once an overdue load would make its kept trailer late, that isn't suggeste
     tab.type("Trailer", "L")
     tab.type("Why does it have to go?", "It's already loaded")
     tab.click("Record departure")
-    expect carried(firm) == ["L to Osaka: rice"]
+    expect firm.logged() == ["L to Osaka: rice"]
   })
 }
 
@@ -773,7 +734,7 @@ test "on a phone, kept trailers with long numbers and notes widen neither the bo
     ann = firm.dispatcher("ann", "Nagoya")
     for (number, day) in [("Nagoya 100 a 12-34", 1), ("Nagoya 100 a 56-78", 10)] {
       firm.add_trailer(number, "Nagoya", "Osaka", 10)
-      ann.send(firm.keeping(book_at_nagoya(firm, ann, note, day), number))
+      ann.send(firm.keeping(firm.book_at_nagoya(ann, note, day), number))
     }
 
     tab = ann.open_tab("/")

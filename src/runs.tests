@@ -5,7 +5,6 @@ import ./main { play }
 import ./people { invited }
 import ./scene { company }
 import ./trailers
-import ./run_log
 
 with scenarios
 
@@ -113,7 +112,7 @@ test "a load and a manager's change that rules it out never both go through" {
     replies = simulate(only: [], () => tasks.map_index(2, i => callers[i].post_call(both[i])))
     expect replies.count(reply => reply.status() == 200) == 1
     expect replies.all(reply => reply.status() < 500)
-    logged = firm.manager.send(Server.run_log.page(none, none)).runs
+    logged = firm.runs()
     expect logged.size == if replies[0].status() == 200 { 1 } else { 0 }
   })
 }

@@ -6,7 +6,6 @@ import ./runs
 import ./scene { company, march }
 import ./changes
 import ./depots
-import ./run_log
 
 with scenarios
 
@@ -252,7 +251,7 @@ test "a trailer can't be given another's number, and the log follows a new one" 
       number: "T-3",
     })))
 
-    expect firm.manager.send(Server.run_log.page(none, none)).runs.map(it => it.number) == ["T-3"]
+    expect firm.runs().map(it => it.number) == ["T-3"]
   })
 }
 
