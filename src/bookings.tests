@@ -1,11 +1,14 @@
-// These call the server directly, as anyone could.
+// Booking a load, listing it and canceling it. Sending it is in booked_departures.tests.
 import tasks
+import test_tabs { BrowserTab, css }
 import server/scenarios { anonymous, kill, start, wait }
 import ./main { play }
 import ./runs
-import ./scene { Company, date, four_depots }
+import ./scene { Company, date, four_depots, rice_and_tea }
 
 with scenarios
+
+// ## Calling the server, as anyone could
 
 test "a load is booked to another depot, from today to 14 days ahead, with a short note" {
   play(() => {
@@ -85,87 +88,6 @@ test "a booking and the closing of one of its depots never both go through" {
   })
 }
 
-test "a booked load is sent by its own depot, on its day or later, and on a trailer that's there" {
-  play(() => {
-    firm = four_depots()
-    (ann, bo) = (firm.dispatcher("ann", "Nagoya"), firm.dispatcher("bo", "Tokyo"))
-    firm.add_trailer("Here", "Nagoya", "Osaka", 20)
-    firm.add_trailer("There", "Tokyo", "Osaka", 20)
-    rice = firm.book_at_nagoya(ann, "rice", 2)
-    expect ann.send(firm.booked_load(rice, "Here")) fails e
-      and e.message == "That load can't be sent before its day."
-
-    wait(each(6h, 100h))
-    for (sender, number) in [(ann, "There"), (bo, "There"), (bo, "Here"), (firm.manager, "Here")] {
-      expect sender.send(firm.booked_load(rice, number)) fails e and e.kind is :forbidden
-    }
-
-    ann.send(firm.booked_load(rice, "Here"))
-    expect firm.logged() == ["Here to Osaka: rice"]
-  })
-}
-
-test "a load that has arrived, or been canceled, is never sent" {
-  play(() => {
-    firm = four_depots()
-    (ann, bo) = (firm.dispatcher("ann", "Nagoya"), firm.dispatcher("bo", "Osaka"))
-    for number in ["J", "K"] { firm.add_trailer(number, "Nagoya", "Osaka", 20) }
-    ids = ["rice", "tea"].map(cargo => firm.book_at_nagoya(ann, cargo, 1))
-    ann.send(firm.booked_load(ids[0], "J"))
-    bo.send(Server.runs.end(firm.run_of("J"), :arrived))
-    ann.send(Server.bookings.cancel(ids[1]))
-    kill()
-    start([])
-    for call in [firm.booked_load(ids[0], "K"), Server.bookings.cancel(ids[0])] {
-      expect ann.send(call) fails e and e.message == "That load has already left on J."
-    }
-
-    expect ann.send(firm.booked_load(ids[1], "K")) fails e
-      and e.message == "That load has been canceled."
-  })
-}
-
-test "of dispatchers who send or cancel one load at once, just one succeeds" {
-  play(() => {
-    firm = four_depots()
-    desk = ["ann", "bo", "cy"].map(name => firm.dispatcher(name, "Nagoya"))
-    for number in ["J", "K"] { firm.add_trailer(number, "Nagoya", "Osaka", 20) }
-    rice = firm.book_at_nagoya(desk[0], "rice", 1)
-    rivals = [
-      firm.booked_load(rice, "J"),
-      firm.booked_load(rice, "K"),
-      Server.bookings.cancel(rice),
-    ]
-    replies = simulate(only: [], () => tasks.map_index(3, i => desk[i].post_call(rivals[i])))
-    expect replies.count(it => it.status() == 200) == 1 and replies.all(it => it.status() < 500)
-    outcomes: List<List<Text>> = [["J to Osaka: rice"], ["K to Osaka: rice"], []]
-    expect firm.logged()
-      == outcomes[replies.find_where(it => it.status() == 200) else panic("one has")]
-  })
-}
-
-test "a load is sent once, and waits again once, even if the server crashes or its disk fails" {
-  play(() => {
-    firm = four_depots()
-    ann = firm.dispatcher("ann", "Nagoya")
-    for number in ["J", "K"] { firm.add_trailer(number, "Nagoya", "Osaka", 20) }
-    rice = firm.book_at_nagoya(ann, "rice", 1)
-    (first, second) =
-      (ann.with_header("idempotency-key", "k1"), ann.with_header("idempotency-key", "k2"))
-    (on_j, on_k) = (firm.booked_load(rice, "J"), firm.booked_load(rice, "K"))
-    fails_on_sending = each(true, false)
-    if fails_on_sending { _ = simulate(() => first.post_call(on_j)) }
-    first.send(on_j)
-    expect ann.send(on_k) fails e and e.message == "That load has already left on J."
-
-    cancellation = Server.runs.end(firm.run_of("J"), :canceled)
-    if not fails_on_sending { _ = simulate(() => second.post_call(cancellation)) }
-    second.send(cancellation)
-    ann.send(on_k)
-    expect firm.logged() == ["K to Osaka: rice", "J to Osaka: rice"]
-  })
-}
-
 test "the server itself refuses a note of 201 characters" {
   play(() => {
     firm = four_depots()
@@ -175,5 +97,96 @@ test "the server itself refuses a note of 201 characters" {
       body = "\{{ends},\"day\":\"2027-03-01\",\"cargo\":\"{"x".repeat(size)}\"}"
       expect ann.post("/_calls/bookings/book", body).status() == if size == 200 { 200 } else { 400 }
     }
+  })
+}
+
+// ## On the page
+
+fn book_by_form(tab: BrowserTab, to: Str, day: Str, cargo: Str = "") {
+  tab.click("Book a load")
+  tab.type("Going to", to)
+  tab.type("Day", day)
+  tab.type("What's the load? (optional)", cargo)
+  tab.click("Book the load")
+}
+
+test "loads are listed by day, for everyone to see and for their own depot to cancel"
+    with test_tabs {
+  set_time_limit(2m)
+  play(() => {
+    firm = four_depots()
+    tab = firm.board_of("ann", "Nagoya")
+    expect tab.is_visible("No loads are booked from here.")
+    book_by_form(tab, "Osaka", "2027-03-15", cargo: "tea")
+    book_by_form(tab, "Osaka", "2027-03-01")
+    listed: List<Text> = ["Mar 1 To Osaka No trailer", "Mar 15 To Osaka tea No trailer"]
+    expect tab.is_visible("2 of 2 with no trailer")
+    for other in [firm.dispatcher("bo", "Tokyo"), copy firm.manager] {
+      theirs = other.open_tab("/board/{firm.depot("Nagoya")}")
+      expect theirs.texts(css(".waiting li")) == listed
+      expect theirs.count(css(".waiting button")) == 0
+    }
+
+    expect firm.loads_at("Osaka").is_empty()
+    expect firm.on_highway(".uncovered")
+      == ["Mar 1 Nagoya → Osaka No trailer", "Mar 15 Nagoya → Osaka tea No trailer"]
+    tab.click("Cancel the load to Osaka on Mar 1")
+    tab.click("Cancel the booking")
+    expect firm.loads_at("Nagoya") == listed[1..]
+  })
+}
+
+test "the form books nothing for a day that's out of range, or with a note that's too long"
+    with test_tabs {
+  set_time_limit(2m)
+  play(() => {
+    firm = four_depots()
+    tab = firm.board_of("ann", "Nagoya")
+    (day, size) = each(("2027-02-28", 0), ("2027-03-16", 0), ("2027-03-01", 201))
+    book_by_form(tab, "Osaka", day, cargo: "x".repeat(size))
+    expect tab.texts(css("dialog option")) == ["Choose a depot", "Tokyo", "Shizuoka", "Osaka"]
+    expect tab.is_visible("Keep this to 200 characters.") == (size > 200)
+    expect firm.loads_at("Nagoya").is_empty()
+  })
+}
+
+test "a load is booked once, whatever the network does" with test_tabs {
+  set_time_limit(2m)
+  play(() => {
+    firm = four_depots()
+    tab = firm.board_of("ann", "Nagoya")
+    tab.set_network(each(:lost_request(1), :lost_reply(1), :repeat(5s)))
+    book_by_form(tab, "Osaka", "2027-03-02")
+    wait(45s)
+    expect firm.loads_at("Nagoya") == ["Mar 2 To Osaka No trailer"]
+  })
+}
+
+test "on a phone, many loads with long notes neither widen the board nor bury its ranking"
+    with test_tabs {
+  set_time_limit(2m)
+  play(() => {
+    firm = rice_and_tea()
+    ann = firm.dispatcher("ann", "Nagoya")
+    for day in 1..=15 {
+      _ = ann.send(firm.booking("Nagoya", "Tokyo", day, cargo: "W".repeat(200)))
+    }
+
+    tab = ann.open_tab("/")
+    tab.resize(360, 740)
+    tab.click("To Osaka")
+    expect tab.count(css(".waiting li")) == 17 and tab.bounding_box(css(".waiting")).height < 600.0
+    for part in ["html", ".waiting ul", ".suggested"] {
+      expect not tab.overflows_horizontally(css(part))
+    }
+
+    tab.click("Send the load to Tokyo on Mar 1 ({"W".repeat(200)})")
+    expect not tab.overflows_horizontally(css("dialog"))
+    tab.press("escape")
+    tab.click("Cancel the load to Tokyo on Mar 1 ({"W".repeat(200)})")
+    expect not tab.overflows_horizontally(css("dialog"))
+    tab.visit("/highway")
+    expect not tab.overflows_horizontally(css("html"))
+    expect not tab.overflows_horizontally(css(".uncovered ul"))
   })
 }

@@ -6,71 +6,13 @@ import server/scenarios { TestClient, kill, start, wait }
 import ./main { play }
 import ./records { Details }
 import ./runs
-import ./scene { Company, four_depots, j_and_k, march }
+import ./scene { Company, four_depots, j_and_k, march, rice_and_tea }
 import ./board
 import ./trailers
 import ./changes
 import ./bookings
 
 with scenarios, test_tabs
-
-fn book_by_form(tab: BrowserTab, to: Str, day: Str, cargo: Str = "") {
-  tab.click("Book a load")
-  tab.type("Going to", to)
-  tab.type("Day", day)
-  tab.type("What's the load? (optional)", cargo)
-  tab.click("Book the load")
-}
-
-test "loads are listed by day, for everyone to see and for their own depot to cancel" {
-  set_time_limit(2m)
-  play(() => {
-    firm = four_depots()
-    tab = firm.board_of("ann", "Nagoya")
-    expect tab.is_visible("No loads are booked from here.")
-    book_by_form(tab, "Osaka", "2027-03-15", cargo: "tea")
-    book_by_form(tab, "Osaka", "2027-03-01")
-    listed: List<Text> = ["Mar 1 To Osaka No trailer", "Mar 15 To Osaka tea No trailer"]
-    expect tab.is_visible("2 of 2 with no trailer")
-    for other in [firm.dispatcher("bo", "Tokyo"), copy firm.manager] {
-      theirs = other.open_tab("/board/{firm.depot("Nagoya")}")
-      expect theirs.texts(css(".waiting li")) == listed
-      expect theirs.count(css(".waiting button")) == 0
-    }
-
-    expect firm.loads_at("Osaka").is_empty()
-    expect firm.on_highway(".uncovered")
-      == ["Mar 1 Nagoya → Osaka No trailer", "Mar 15 Nagoya → Osaka tea No trailer"]
-    tab.click("Cancel the load to Osaka on Mar 1")
-    tab.click("Cancel the booking")
-    expect firm.loads_at("Nagoya") == listed[1..]
-  })
-}
-
-test "the form books nothing for a day that's out of range, or with a note that's too long" {
-  set_time_limit(2m)
-  play(() => {
-    firm = four_depots()
-    tab = firm.board_of("ann", "Nagoya")
-    (day, size) = each(("2027-02-28", 0), ("2027-03-16", 0), ("2027-03-01", 201))
-    book_by_form(tab, "Osaka", day, cargo: "x".repeat(size))
-    expect tab.texts(css("dialog option")) == ["Choose a depot", "Tokyo", "Shizuoka", "Osaka"]
-    expect tab.is_visible("Keep this to 200 characters.") == (size > 200)
-    expect firm.loads_at("Nagoya").is_empty()
-  })
-}
-
-test "a load is booked once, whatever the network does" {
-  set_time_limit(2m)
-  play(() => {
-    firm = four_depots()
-    tab = firm.board_of("ann", "Nagoya")
-    tab.set_network(each(:lost_request(1), :lost_reply(1), :repeat(5s)))
-    book_by_form(tab, "Osaka", "2027-03-02")
-    wait(45s)
-    expect firm.loads_at("Nagoya") == ["Mar 2 To Osaka No trailer"]
-  })
-}
 
 test "a load gets the trailer that its board would suggest first on its day" {
   play(() => {
@@ -267,175 +209,6 @@ test "bookings leave a ranking as it was, and each trailer in it shows its next 
 }
 
 const send_rice = "Send the load to Osaka on Mar 1 (rice)"
-
-// J is planned for the rice, and K for the tea.
-fn rice_and_tea() -> Company {
-  firm = j_and_k()
-  di = firm.dispatcher("di", "Nagoya")
-  for cargo in ["rice", "tea"] { firm.book_at_nagoya(di, cargo, 1) }
-
-  firm
-}
-
-test "of two who send one load, the second is refused, and a canceled run puts it back in its place" {
-  play(() => {
-    firm = rice_and_tea()
-    waiting = firm.loads_at("Nagoya")
-    expect waiting == ["Mar 1 To Osaka rice J In the yard", "Mar 1 To Osaka tea K In the yard"]
-    (ann, bo) = (firm.board_of("ann", "Nagoya"), firm.board_of("bo", "Nagoya"))
-    for tab in [ann, bo] { tab.click(send_rice) }
-
-    bo.type("Trailer", "K")
-    expect bo.has_text(css("dialog"), "Planned: load to Osaka on Mar 1 (tea)")
-    (first, second, gone, left) = each((ann, bo, "J", "K"), (bo, ann, "K", "J"))
-    first.click("Record departure")
-    wait(each(0s, 5s))
-    second.click("Record departure")
-    expect second.is_visible("That load has already left on {gone}.")
-    expect firm.logged() == ["{gone} to Osaka: rice"]
-    expect firm.loads_at("Nagoya") == ["Mar 1 To Osaka tea {left} In the yard"]
-
-    first.click("Cancel {gone}'s run")
-    first.click("Cancel the run")
-    expect firm.loads_at("Nagoya") == waiting
-    kill()
-    start([])
-    expect firm.loads_at("Nagoya") == waiting
-  })
-}
-
-test "the planned trailer is offered first, and then the ranking, and no load before its day" {
-  play(() => {
-    firm = rice_and_tea()
-    firm.add_trailer("A late one", "Nagoya", "Tokyo", 2)
-    firm.add_trailer("At home", "Nagoya", "Nagoya", 30)
-    ann = firm.dispatcher("ann", "Nagoya")
-    _ = ann.send(firm.booking("Nagoya", "Osaka", 2))
-    tab = ann.open_tab("/")
-    expect tab.texts(css(".waiting .buttons"))
-      == ["Send Keep Cancel", "Send Keep Cancel", "Keep Cancel"]
-    tab.click("Send the load to Osaka on Mar 1 (tea)")
-    expect tab.texts(css("dialog option")) == ["K", "J", "At home", "A late one"]
-    expect tab.is_visible("Gets home. 18 days to spare.")
-    tab.click("Record departure")
-    expect tab.is_visible("K is on its way to Osaka.")
-    expect firm.logged() == ["K to Osaka: tea"]
-
-    // A load that's sent unbooked leaves the bookings waiting, and its dialog warns of that.
-    for to in ["Tokyo", "Osaka"] {
-      tab.click("To {to}")
-      tab.click("Send J")
-      expect tab.has_text(css("dialog"), "A booked load is waiting") == (to == "Osaka")
-      tab.click(if to == "Osaka" { "Record departure" } else { "Cancel" })
-    }
-
-    expect firm.loads_at("Nagoya")
-      == ["Mar 1 To Osaka rice At home In the yard", "Mar 2 To Osaka No trailer"]
-  })
-}
-
-test "whatever happens behind the dialog, a booked load goes on the trailer that's shown, or stays" {
-  play(() => {
-    firm = rice_and_tea()
-    tab = firm.board_of("ann", "Nagoya")
-    tab.click(send_rice)
-    has_left = each(false, true)
-    if has_left {
-      firm.dispatcher("bo", "Nagoya").send(firm.empty_run("J", "Tokyo", reason: "Rush"))
-    } else {
-      firm.add_trailer("More urgent", "Nagoya", "Osaka", 4)
-    }
-
-    wait(5s)
-    expect tab.value("Trailer") == firm.seen("J").value.id
-    tab.click("Record departure")
-    expect tab.is_visible("J has already left for Tokyo.") == has_left
-    expect firm.logged() == [if has_left { "J to Tokyo: " } else { "J to Osaka: rice" }]
-  })
-}
-
-test "a load whose planned trailer is still on the road can be sent once one has arrived" {
-  play(() => {
-    firm = four_depots()
-    firm.add_trailer("J", "Shizuoka", "Osaka", 20)
-    ann = firm.dispatcher("ann", "Nagoya")
-    firm.book_at_nagoya(ann, "rice", 1)
-    firm.dispatcher("bo", "Shizuoka").send(firm.load("J", "Nagoya"))
-    wait(72h)
-    expect firm.loads_at("Nagoya") == ["Mar 1 Overdue To Osaka rice J Coming from Shizuoka"]
-    tab = ann.open_tab("/")
-    tab.click(send_rice)
-    expect tab.has_text(css("dialog"), "There are no trailers in the yard.")
-    ann.send(Server.runs.end(firm.run_of("J"), :arrived))
-    wait(3s)
-    tab.type("Trailer", "J")
-    tab.click("Record departure")
-    expect firm.logged()[0] == "J to Osaka: rice"
-  })
-}
-
-test "at midnight a load falls overdue and loses its trailer, which then goes only with a reason" {
-  play(() => {
-    firm = four_depots()
-    firm.add_trailer("L", "Nagoya", "Tokyo", 5)
-    ann = firm.dispatcher("ann", "Nagoya")
-    id = firm.book_at_nagoya(ann, "rice", 1)
-    wait(5h + 59m)
-    tab = ann.open_tab("/")
-    expect tab.texts(css(".waiting li")) == ["Mar 1 To Osaka rice L In the yard Send Keep Cancel"]
-    is_empty = each(false, true)
-    for target in if is_empty {
-      ["To Osaka", "Send L", "Send it empty"][..]
-    } else {
-      [send_rice][..]
-    } {
-      tab.click(target)
-    }
-
-    expect not tab.is_visible("Why does it have to go?")
-    wait(1m + 3s)
-    expect firm.loads_at("Nagoya") == ["Mar 1 Overdue To Osaka rice No trailer"]
-    for call in [firm.booked_load(id, "L"), firm.empty_run("L", "Osaka")] {
-      expect ann.send(call) fails e and e.message.starts_with("This run would leave L too few days")
-    }
-
-    tab.type("Why does it have to go?", "Nothing else here")
-    tab.click("Record departure")
-    tab.click("Log")
-    cargo = if is_empty { "Empty run" } else { "rice" }
-    expect tab.texts(css("tbody tr:has(.plate)")) == [
-      "L Nagoya → Osaka {cargo} Not suggested: Nothing else here Mar 2, 12:00 AM Sent by ann Expected tomorrow",
-    ]
-  })
-}
-
-test "on a phone, many loads with long notes neither widen the board nor bury its ranking" {
-  set_time_limit(2m)
-  play(() => {
-    firm = rice_and_tea()
-    ann = firm.dispatcher("ann", "Nagoya")
-    for day in 1..=15 {
-      _ = ann.send(firm.booking("Nagoya", "Tokyo", day, cargo: "W".repeat(200)))
-    }
-
-    tab = ann.open_tab("/")
-    tab.resize(360, 740)
-    tab.click("To Osaka")
-    expect tab.count(css(".waiting li")) == 17 and tab.bounding_box(css(".waiting")).height < 600.0
-    for part in ["html", ".waiting ul", ".suggested"] {
-      expect not tab.overflows_horizontally(css(part))
-    }
-
-    tab.click("Send the load to Tokyo on Mar 1 ({"W".repeat(200)})")
-    expect not tab.overflows_horizontally(css("dialog"))
-    tab.press("escape")
-    tab.click("Cancel the load to Tokyo on Mar 1 ({"W".repeat(200)})")
-    expect not tab.overflows_horizontally(css("dialog"))
-    tab.visit("/highway")
-    expect not tab.overflows_horizontally(css("html"))
-    expect not tab.overflows_horizontally(css(".uncovered ul"))
-  })
-}
 
 test "the plan reserves nothing, and removing its trailer and adding it again makes no entry" {
   play(() => {

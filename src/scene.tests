@@ -38,6 +38,15 @@ pub fn j_and_k() -> Company {
   firm
 }
 
+// Two loads for today wait at Nagoya. J is planned for the rice, and K for the tea.
+pub fn rice_and_tea() -> Company {
+  firm = j_and_k()
+  di = firm.dispatcher("di", "Nagoya")
+  for cargo in ["rice", "tea"] { firm.book_at_nagoya(di, cargo, 1) }
+
+  firm
+}
+
 // Call this first, to start at the same hour on another day, such as "2027-01-09".
 pub fn move_clock_to(day: Str) { move_clock(24h * time.days_between(march(1), date(day))) }
 
