@@ -3,9 +3,10 @@ import tasks
 import test_tabs { css }
 import server/scenarios { kill, start, wait }
 import ./bookings
+import ./keeping { keep_by_dialog, too_few_days }
 import ./main { play }
 import ./runs
-import ./scene { four_depots, rice_and_tea }
+import ./scene { four_depots, j_and_k, rice_and_tea }
 
 with scenarios
 
@@ -230,5 +231,52 @@ test "at midnight a load falls overdue and loses its trailer, which then goes on
     expect tab.texts(css("tbody tr:has(.plate)")) == [
       "L Nagoya → Osaka {cargo} Not suggested: Nothing else here Mar 2, 12:00 AM Sent by ann Expected tomorrow",
     ]
+  })
+}
+
+test "a kept trailer is offered first, and is free again once its load has gone on another"
+    with test_tabs {
+  play(() => {
+    firm = j_and_k()
+    ann = firm.dispatcher("ann", "Nagoya")
+    ann.send(firm.keeping(firm.book_at_nagoya(ann, "rice", 1), "K"))
+    firm.book_at_nagoya(ann, "tea", 2)
+    tab = ann.open_tab("/")
+    tab.click(send_rice)
+    expect tab.texts(css("dialog option")) == ["K", "J"] and tab.value("Trailer") == firm.id("K")
+    expect tab.texts(css("optgroup[label=Kept] option")) == ["K"]
+    expect not tab.has_text(css("dialog"), "Sending it ends that.")
+    tab.type("Trailer", "J")
+    expect tab.has_text(css("dialog"), "K is kept for this load.")
+    tab.click("Record departure")
+    expect firm.logged() == ["J to Osaka: rice"]
+
+    keep_by_dialog(tab, "Mar 2 (tea)", "K")
+    ann.send(Server.runs.end(firm.run_of("J"), :canceled))
+    expect firm.loads_at("Nagoya")
+      == ["Mar 1 To Osaka rice J In the yard", "Mar 2 To Osaka tea K Kept"]
+  })
+}
+
+test "once an overdue load would make its kept trailer late, that isn't suggested, but can be sent"
+    with test_tabs {
+  play(() => {
+    firm = j_and_k()
+    firm.add_trailer("L", "Nagoya", "Tokyo", 5)
+    firm.add_trailer("Also late", "Nagoya", "Tokyo", 5)
+    ann = firm.dispatcher("ann", "Nagoya")
+    ann.send(firm.keeping(firm.book_at_nagoya(ann, "rice", 1), "L"))
+    expect firm.loads_at("Nagoya") == ["Mar 1 To Osaka rice L Kept"]
+    wait(6h)
+    expect firm.loads_at("Nagoya")
+      == ["Mar 1 Overdue To Osaka rice J In the yard L Kept {too_few_days}."]
+    tab = ann.open_tab("/")
+    tab.click(send_rice)
+    expect tab.texts(css("dialog option")) == ["J", "K", "L", "Also late"]
+    expect tab.value("Trailer") == firm.id("J")
+    tab.type("Trailer", "L")
+    tab.type("Why does it have to go?", "It's already loaded")
+    tab.click("Record departure")
+    expect firm.logged() == ["L to Osaka: rice"]
   })
 }

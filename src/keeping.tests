@@ -1,16 +1,20 @@
-// These call the server directly, as anyone could.
+// Keeping a trailer, letting it go, and what ends a keeping. How the plan works around one is in
+// plan.tests, and sending one on another run is in kept_departures.tests.
 import calls { Edit }
 import tasks
+import test_tabs { BrowserTab, css }
 import server/scenarios { TestClient, anonymous, kill, start, wait }
 import ./bookings
 import ./changes
 import ./main { play }
 import ./records { Details }
 import ./runs
-import ./scene { Company, j_and_k, march }
+import ./scene { Company, four_depots, j_and_k, march }
 import ./trailers
 
 with scenarios
+
+// ## Calling the server, as anyone could
 
 test "a trailer is kept, replaced and let go, and none of that makes an entry" {
   play(() => {
@@ -185,5 +189,167 @@ test "a trailer that's kept as its load is canceled doesn't stay kept" {
     replies = simulate(only: [], () => tasks.map_index(2, i => desk[i].post_call(rivals[i])))
     expect replies[0].status() < 500 and replies[1].status() == 200
     expect firm.kept().is_empty()
+  })
+}
+
+// ## On the page
+
+// `load` is its day and its note, as in "Mar 3 (rice)".
+fn choose_to_keep(tab: BrowserTab, load: Str, number: Str, button: Str = "Keep") {
+  tab.click("{button} for the load to Osaka on {load}")
+  tab.type("Trailer", number)
+}
+
+pub fn keep_by_dialog(tab: BrowserTab, load: Str, number: Str) {
+  choose_to_keep(tab, load, number)
+  tab.click("Keep this trailer")
+}
+
+test "a load shows everyone its kept trailer, until another is kept or it's let go" with test_tabs {
+  play(() => {
+    firm = j_and_k()
+    ann = firm.dispatcher("ann", "Nagoya")
+    firm.book_at_nagoya(ann, "rice", 3)
+    tab = ann.open_tab("/")
+    expect firm.loads_at("Nagoya") == ["Mar 3 To Osaka rice J In the yard"]
+    keep_by_dialog(tab, "Mar 3 (rice)", "K")
+    expect tab.texts(css(".waiting li"))
+      == ["Mar 3 To Osaka rice K Kept Let go Keep another Cancel"]
+    theirs = firm.dispatcher("bo", "Tokyo").open_tab("/board/{firm.depot("Nagoya")}")
+    expect theirs.texts(css(".waiting li")) == ["Mar 3 To Osaka rice K Kept"]
+    kill()
+    start([])
+    expect firm.loads_at("Nagoya") == ["Mar 3 To Osaka rice K Kept"]
+
+    choose_to_keep(tab, "Mar 3 (rice)", "J", button: "Keep another")
+    expect tab.is_visible("This lets K go.")
+    tab.click("Keep this trailer")
+    expect firm.loads_at("Nagoya") == ["Mar 3 To Osaka rice J Kept"]
+    expect firm.suggested("Nagoya", "Osaka") == ["J", "Planned: load to Osaka on Mar 3 (rice)", "K"]
+    tab.click("Let go of the trailer for the load to Osaka on Mar 3 (rice)")
+    expect firm.loads_at("Nagoya") == ["Mar 3 To Osaka rice J In the yard"]
+    for number in ["J", "K"] {
+      expect ann.send(Server.changes.of_trailer(firm.id(number))).is_empty()
+    }
+  })
+}
+
+test "of two who keep one trailer, the second is refused, and that load gets the other"
+    with test_tabs {
+  set_time_limit(2m)
+  play(() => {
+    firm = j_and_k()
+    (ann, bo) = (firm.dispatcher("ann", "Nagoya"), firm.dispatcher("bo", "Nagoya"))
+    for cargo in ["rice", "tea"] { firm.book_at_nagoya(ann, cargo, 2) }
+
+    (for_rice, for_tea) = (ann.open_tab("/"), bo.open_tab("/"))
+    choose_to_keep(for_rice, "Mar 2 (rice)", "K")
+    choose_to_keep(for_tea, "Mar 2 (tea)", "K")
+    (first, second, rice, tea) = each(
+      (for_rice, for_tea, "K Kept", "J In the yard"),
+      (for_tea, for_rice, "J In the yard", "K Kept"),
+    )
+    first.click("Keep this trailer")
+    wait(each(0s, 5s))
+    second.click("Keep this trailer")
+    expect second.is_visible("K is already kept for another load.")
+    wait(5s)
+    expect second.texts(css("dialog option")) == ["J", "K (kept for another load)"]
+    expect firm.loads_at("Nagoya") == ["Mar 2 To Osaka rice {rice}", "Mar 2 To Osaka tea {tea}"]
+  })
+}
+
+test "a colleague's keeping isn't replaced or let go unseen, and a second press does it"
+    with test_tabs {
+  play(() => {
+    firm = j_and_k()
+    firm.add_trailer("L", "Nagoya", "Osaka", 30)
+    (ann, bo) = (firm.dispatcher("ann", "Nagoya"), firm.dispatcher("bo", "Nagoya"))
+    rice = firm.book_at_nagoya(ann, "rice", 3)
+    ann.send(firm.keeping(rice, "J"))
+    tab = ann.open_tab("/")
+    (button, outcome) = each(
+      ("Keep this trailer", "L Kept"),
+      ("Let go of the trailer for the load to Osaka on Mar 3 (rice)", "J In the yard"),
+    )
+    if outcome == "L Kept" {
+      choose_to_keep(tab, "Mar 3 (rice)", "L", button: "Keep another")
+    }
+
+    bo.send(firm.keeping(rice, "K", in_place_of: "J"))
+    wait(each(0s, 5s))
+    tab.click(button)
+    expect firm.loads_at("Nagoya") == ["Mar 3 To Osaka rice K Kept"]
+    wait(5s)
+    tab.click(button)
+    expect firm.loads_at("Nagoya") == ["Mar 3 To Osaka rice {outcome}"]
+  })
+}
+
+test "nothing is kept if the chosen trailer leaves first, or the yard is empty" with test_tabs {
+  play(() => {
+    firm = j_and_k()
+    ann = firm.dispatcher("ann", "Nagoya")
+    firm.book_at_nagoya(ann, "rice", 3)
+    tab = ann.open_tab("/")
+    choose_to_keep(tab, "Mar 3 (rice)", "K")
+    ann.send(firm.load("K", "Tokyo"))
+    wait(5s)
+    expect tab.value("Trailer") == ""
+    tab.click("Keep this trailer")
+    expect firm.loads_at("Nagoya") == ["Mar 3 To Osaka rice J In the yard"]
+    ann.send(firm.load("J", "Tokyo"))
+    wait(5s)
+    expect tab.has_text(css("dialog"), "There are no trailers in the yard.")
+  })
+}
+
+pub const too_few_days = "This load would leave it too few days to get home"
+
+test "a trailer that its load would make late is kept with a warning, and the load gets another"
+    with test_tabs {
+  play(() => {
+    firm = j_and_k()
+    ann = firm.dispatcher("ann", "Nagoya")
+    (day, shown) = each((9, "J Kept"), (10, "K In the yard J Kept {too_few_days}."))
+    firm.book_at_nagoya(ann, "rice", day)
+    tab = ann.open_tab("/")
+    choose_to_keep(tab, "Mar {day} (rice)", "J")
+    expect tab.has_text(css("dialog"), too_few_days) == (day == 10)
+    tab.click("Keep this trailer")
+    expect firm.loads_at("Nagoya") == ["Mar {day} To Osaka rice {shown}"]
+
+    // Once its date is put off, it gets the load.
+    was = firm.seen("J").value
+    later = Edit.of(was.details, Details { ..was.details, inspection: march(11) })
+    _ = firm.manager.send(Server.trailers.update(was.id, later))
+    expect firm.loads_at("Nagoya") == ["Mar {day} To Osaka rice J Kept"]
+  })
+}
+
+test "on a phone, kept trailers with long numbers and notes widen neither the board nor a dialog"
+    with test_tabs {
+  set_time_limit(2m)
+  play(() => {
+    (firm, note) = (four_depots(), "W".repeat(200))
+    ann = firm.dispatcher("ann", "Nagoya")
+    for (number, day) in [("Nagoya 100 a 12-34", 1), ("Nagoya 100 a 56-78", 10)] {
+      firm.add_trailer(number, "Nagoya", "Osaka", 10)
+      ann.send(firm.keeping(firm.book_at_nagoya(ann, note, day), number))
+    }
+
+    tab = ann.open_tab("/")
+    tab.resize(360, 740)
+    for part in ["html", ".waiting ul"] { expect not tab.overflows_horizontally(css(part)) }
+
+    tab.click("To Osaka")
+    for target in [
+      "Keep another for the load to Osaka on Mar 1 ({note})",
+      "Send Nagoya 100 a 12-34",
+    ] {
+      tab.click(target)
+      expect not tab.overflows_horizontally(css("dialog"))
+      tab.press("escape")
+    }
   })
 }

@@ -1,11 +1,76 @@
-// Ann sends K just as Bo keeps it. They both work at Nagoya, where K is the only trailer.
+// Sending a kept trailer on another run than its load's: the warning, and the refusal without it.
 import test_tabs { BrowserTab, css }
 import server/scenarios { TestClient, wait }
 import ./main { play }
-import ./scene { Company, four_depots }
+import ./runs
+import ./scene { Company, four_depots, j_and_k }
 
 with scenarios, test_tabs
 
+// ## From a screen that has caught up
+
+const kept_for_rice = "J is kept for the load to Osaka on Mar 3 (rice). Sending it ends that."
+
+test "a kept trailer goes on any other run, once the dialog has said which load it's kept for" {
+  set_time_limit(2m)
+  play(() => {
+    firm = j_and_k()
+    ann = firm.dispatcher("ann", "Nagoya")
+    ann.send(firm.keeping(firm.book_at_nagoya(ann, "rice", 3), "J"))
+    (path, presses, accept): (Text, List<Text>, Text) = each(
+      ("/", ["To Tokyo", "Send J"], "Record departure"),
+      ("/", ["To Tokyo", "Send J", "Send it empty"], "Record departure"),
+      ("/fleet/{firm.id("J")}", ["Send J home"], "Record special trip"),
+    )
+    tab = ann.open_tab(path)
+    for target in presses { tab.click(target) }
+
+    expect tab.has_text(css("dialog"), kept_for_rice)
+    tab.click(accept)
+    expect firm.loads_at("Nagoya") == ["Mar 3 To Osaka rice K In the yard"]
+    ann.send(Server.runs.end(firm.run_of("J"), :canceled))
+    expect firm.loads_at("Nagoya") == ["Mar 3 To Osaka rice J In the yard"]
+  })
+}
+
+test "so does another booked load's dialog, even if it's kept while that's open" {
+  play(() => {
+    firm = j_and_k()
+    ann = firm.dispatcher("ann", "Nagoya")
+    rice = firm.book_at_nagoya(ann, "rice", 3)
+    firm.book_at_nagoya(ann, "tea", 1)
+    tab = ann.open_tab("/")
+    tab.click("Send the load to Osaka on Mar 1 (tea)")
+    expect not tab.has_text(css("dialog"), "kept")
+    ann.send(firm.keeping(rice, "J"))
+    wait(5s)
+    expect tab.has_text(css("dialog"), kept_for_rice)
+    tab.click("Record departure")
+    expect firm.logged() == ["J to Osaka: tea"]
+    expect firm.loads_at("Nagoya") == ["Mar 3 To Osaka rice K In the yard"]
+  })
+}
+
+test "a special trip's question is withdrawn if its trailer is kept meanwhile, and then says so" {
+  set_time_limit(2m)
+  play(() => {
+    firm = four_depots()
+    firm.add_trailer("J", "Nagoya", "Tokyo", 3)
+    ann = firm.dispatcher("ann", "Nagoya")
+    rice = firm.book_at_nagoya(ann, "rice", 3)
+    tab = ann.open_tab(each("/", "/highway"))
+    tab.click("Send J home")
+    ann.send(firm.keeping(rice, "J"))
+    wait(5s)
+    expect not tab.is_visible("Record special trip")
+    tab.click("Send J home")
+    expect tab.has_text(css("dialog"), kept_for_rice)
+  })
+}
+
+// ## From a screen that's behind
+
+// Ann sends K just as Bo keeps it. They both work at Nagoya, where K is the only trailer.
 data Nagoya { firm: Company, ann: TestClient, bo: TestClient, rice: Text }
 
 fn nagoya() -> Nagoya {

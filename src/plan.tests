@@ -1,5 +1,5 @@
-// These read the plan from the screens. The highway is Tokyo, Shizuoka, Nagoya and Osaka, and today
-// is the 1st of March.
+// The plan, as the screens show it: each load's trailer, and the empty runs. The highway is Tokyo,
+// Shizuoka, Nagoya and Osaka, and today is the 1st of March.
 import calls { Edit }
 import test_tabs { BrowserTab, css }
 import server/scenarios { TestClient, kill, start, wait }
@@ -208,8 +208,6 @@ test "bookings leave a ranking as it was, and each trailer in it shows its next 
   })
 }
 
-const send_rice = "Send the load to Osaka on Mar 1 (rice)"
-
 test "the plan reserves nothing, and removing its trailer and adding it again makes no entry" {
   play(() => {
     firm = rice_and_tea()
@@ -223,47 +221,7 @@ test "the plan reserves nothing, and removing its trailer and adding it again ma
   })
 }
 
-// ## Kept trailers
-
-// `load` is its day and its note, as in "Mar 3 (rice)".
-fn choose_to_keep(tab: BrowserTab, load: Str, number: Str, button: Str = "Keep") {
-  tab.click("{button} for the load to Osaka on {load}")
-  tab.type("Trailer", number)
-}
-
-fn keep(tab: BrowserTab, load: Str, number: Str) {
-  choose_to_keep(tab, load, number)
-  tab.click("Keep this trailer")
-}
-
-test "a load shows everyone its kept trailer, until another is kept or it's let go" {
-  play(() => {
-    firm = j_and_k()
-    ann = firm.dispatcher("ann", "Nagoya")
-    firm.book_at_nagoya(ann, "rice", 3)
-    tab = ann.open_tab("/")
-    expect firm.loads_at("Nagoya") == ["Mar 3 To Osaka rice J In the yard"]
-    keep(tab, "Mar 3 (rice)", "K")
-    expect tab.texts(css(".waiting li"))
-      == ["Mar 3 To Osaka rice K Kept Let go Keep another Cancel"]
-    theirs = firm.dispatcher("bo", "Tokyo").open_tab("/board/{firm.depot("Nagoya")}")
-    expect theirs.texts(css(".waiting li")) == ["Mar 3 To Osaka rice K Kept"]
-    kill()
-    start([])
-    expect firm.loads_at("Nagoya") == ["Mar 3 To Osaka rice K Kept"]
-
-    choose_to_keep(tab, "Mar 3 (rice)", "J", button: "Keep another")
-    expect tab.is_visible("This lets K go.")
-    tab.click("Keep this trailer")
-    expect firm.loads_at("Nagoya") == ["Mar 3 To Osaka rice J Kept"]
-    expect firm.suggested("Nagoya", "Osaka") == ["J", "Planned: load to Osaka on Mar 3 (rice)", "K"]
-    tab.click("Let go of the trailer for the load to Osaka on Mar 3 (rice)")
-    expect firm.loads_at("Nagoya") == ["Mar 3 To Osaka rice J In the yard"]
-    for number in ["J", "K"] {
-      expect ann.send(Server.changes.of_trailer(firm.id(number))).is_empty()
-    }
-  })
-}
+// ## Planning around a kept trailer
 
 test "earlier loads go without a kept trailer, which keeps its place in the ranking" {
   play(() => {
@@ -303,225 +261,5 @@ test "a kept trailer isn't called away before its load, and is free after it" {
     expect firm.loads_at("Nagoya") == ["Mar 3 To Osaka No trailer"]
     _ = firm.dispatcher("di", "Tokyo").send(firm.booking("Tokyo", "Nagoya", 7))
     expect firm.loads_at("Tokyo") == ["Mar 7 To Nagoya H Coming from Shizuoka"]
-  })
-}
-
-test "of two who keep one trailer, the second is refused, and that load gets the other" {
-  set_time_limit(2m)
-  play(() => {
-    firm = j_and_k()
-    (ann, bo) = (firm.dispatcher("ann", "Nagoya"), firm.dispatcher("bo", "Nagoya"))
-    for cargo in ["rice", "tea"] { firm.book_at_nagoya(ann, cargo, 2) }
-
-    (for_rice, for_tea) = (ann.open_tab("/"), bo.open_tab("/"))
-    choose_to_keep(for_rice, "Mar 2 (rice)", "K")
-    choose_to_keep(for_tea, "Mar 2 (tea)", "K")
-    (first, second, rice, tea) = each(
-      (for_rice, for_tea, "K Kept", "J In the yard"),
-      (for_tea, for_rice, "J In the yard", "K Kept"),
-    )
-    first.click("Keep this trailer")
-    wait(each(0s, 5s))
-    second.click("Keep this trailer")
-    expect second.is_visible("K is already kept for another load.")
-    wait(5s)
-    expect second.texts(css("dialog option")) == ["J", "K (kept for another load)"]
-    expect firm.loads_at("Nagoya") == ["Mar 2 To Osaka rice {rice}", "Mar 2 To Osaka tea {tea}"]
-  })
-}
-
-test "a colleague's keeping isn't replaced or let go unseen, and a second press does it" {
-  play(() => {
-    firm = j_and_k()
-    firm.add_trailer("L", "Nagoya", "Osaka", 30)
-    (ann, bo) = (firm.dispatcher("ann", "Nagoya"), firm.dispatcher("bo", "Nagoya"))
-    rice = firm.book_at_nagoya(ann, "rice", 3)
-    ann.send(firm.keeping(rice, "J"))
-    tab = ann.open_tab("/")
-    (button, outcome) = each(
-      ("Keep this trailer", "L Kept"),
-      ("Let go of the trailer for the load to Osaka on Mar 3 (rice)", "J In the yard"),
-    )
-    if outcome == "L Kept" {
-      choose_to_keep(tab, "Mar 3 (rice)", "L", button: "Keep another")
-    }
-
-    bo.send(firm.keeping(rice, "K", in_place_of: "J"))
-    wait(each(0s, 5s))
-    tab.click(button)
-    expect firm.loads_at("Nagoya") == ["Mar 3 To Osaka rice K Kept"]
-    wait(5s)
-    tab.click(button)
-    expect firm.loads_at("Nagoya") == ["Mar 3 To Osaka rice {outcome}"]
-  })
-}
-
-test "nothing is kept if the chosen trailer leaves first, or the yard is empty" {
-  play(() => {
-    firm = j_and_k()
-    ann = firm.dispatcher("ann", "Nagoya")
-    firm.book_at_nagoya(ann, "rice", 3)
-    tab = ann.open_tab("/")
-    choose_to_keep(tab, "Mar 3 (rice)", "K")
-    ann.send(firm.load("K", "Tokyo"))
-    wait(5s)
-    expect tab.value("Trailer") == ""
-    tab.click("Keep this trailer")
-    expect firm.loads_at("Nagoya") == ["Mar 3 To Osaka rice J In the yard"]
-    ann.send(firm.load("J", "Tokyo"))
-    wait(5s)
-    expect tab.has_text(css("dialog"), "There are no trailers in the yard.")
-  })
-}
-
-const too_few_days = "This load would leave it too few days to get home"
-
-test "a trailer that its load would make late is kept with a warning, and the load gets another" {
-  play(() => {
-    firm = j_and_k()
-    ann = firm.dispatcher("ann", "Nagoya")
-    (day, shown) = each((9, "J Kept"), (10, "K In the yard J Kept {too_few_days}."))
-    firm.book_at_nagoya(ann, "rice", day)
-    tab = ann.open_tab("/")
-    choose_to_keep(tab, "Mar {day} (rice)", "J")
-    expect tab.has_text(css("dialog"), too_few_days) == (day == 10)
-    tab.click("Keep this trailer")
-    expect firm.loads_at("Nagoya") == ["Mar {day} To Osaka rice {shown}"]
-
-    // Once its date is put off, it gets the load.
-    was = firm.seen("J").value
-    later = Edit.of(was.details, Details { ..was.details, inspection: march(11) })
-    _ = firm.manager.send(Server.trailers.update(was.id, later))
-    expect firm.loads_at("Nagoya") == ["Mar {day} To Osaka rice J Kept"]
-  })
-}
-
-test "a kept trailer is offered first, and is free again once its load has gone on another" {
-  play(() => {
-    firm = j_and_k()
-    ann = firm.dispatcher("ann", "Nagoya")
-    ann.send(firm.keeping(firm.book_at_nagoya(ann, "rice", 1), "K"))
-    firm.book_at_nagoya(ann, "tea", 2)
-    tab = ann.open_tab("/")
-    tab.click(send_rice)
-    expect tab.texts(css("dialog option")) == ["K", "J"] and tab.value("Trailer") == firm.id("K")
-    expect tab.texts(css("optgroup[label=Kept] option")) == ["K"]
-    expect not tab.has_text(css("dialog"), "Sending it ends that.")
-    tab.type("Trailer", "J")
-    expect tab.has_text(css("dialog"), "K is kept for this load.")
-    tab.click("Record departure")
-    expect firm.logged() == ["J to Osaka: rice"]
-
-    keep(tab, "Mar 2 (tea)", "K")
-    ann.send(Server.runs.end(firm.run_of("J"), :canceled))
-    expect firm.loads_at("Nagoya")
-      == ["Mar 1 To Osaka rice J In the yard", "Mar 2 To Osaka tea K Kept"]
-  })
-}
-
-const kept_for_rice = "J is kept for the load to Osaka on Mar 3 (rice). Sending it ends that."
-
-test "a kept trailer goes on any other run, once the dialog has said which load it's kept for" {
-  set_time_limit(2m)
-  play(() => {
-    firm = j_and_k()
-    ann = firm.dispatcher("ann", "Nagoya")
-    ann.send(firm.keeping(firm.book_at_nagoya(ann, "rice", 3), "J"))
-    (path, presses, accept): (Text, List<Text>, Text) = each(
-      ("/", ["To Tokyo", "Send J"], "Record departure"),
-      ("/", ["To Tokyo", "Send J", "Send it empty"], "Record departure"),
-      ("/fleet/{firm.id("J")}", ["Send J home"], "Record special trip"),
-    )
-    tab = ann.open_tab(path)
-    for target in presses { tab.click(target) }
-
-    expect tab.has_text(css("dialog"), kept_for_rice)
-    tab.click(accept)
-    expect firm.loads_at("Nagoya") == ["Mar 3 To Osaka rice K In the yard"]
-    ann.send(Server.runs.end(firm.run_of("J"), :canceled))
-    expect firm.loads_at("Nagoya") == ["Mar 3 To Osaka rice J In the yard"]
-  })
-}
-
-test "so does another booked load's dialog, even if it's kept while that's open" {
-  play(() => {
-    firm = j_and_k()
-    ann = firm.dispatcher("ann", "Nagoya")
-    rice = firm.book_at_nagoya(ann, "rice", 3)
-    firm.book_at_nagoya(ann, "tea", 1)
-    tab = ann.open_tab("/")
-    tab.click("Send the load to Osaka on Mar 1 (tea)")
-    expect not tab.has_text(css("dialog"), "kept")
-    ann.send(firm.keeping(rice, "J"))
-    wait(5s)
-    expect tab.has_text(css("dialog"), kept_for_rice)
-    tab.click("Record departure")
-    expect firm.logged() == ["J to Osaka: tea"]
-    expect firm.loads_at("Nagoya") == ["Mar 3 To Osaka rice K In the yard"]
-  })
-}
-
-test "a special trip's question is withdrawn if its trailer is kept meanwhile, and then says so" {
-  set_time_limit(2m)
-  play(() => {
-    firm = four_depots()
-    firm.add_trailer("J", "Nagoya", "Tokyo", 3)
-    ann = firm.dispatcher("ann", "Nagoya")
-    rice = firm.book_at_nagoya(ann, "rice", 3)
-    tab = ann.open_tab(each("/", "/highway"))
-    tab.click("Send J home")
-    ann.send(firm.keeping(rice, "J"))
-    wait(5s)
-    expect not tab.is_visible("Record special trip")
-    tab.click("Send J home")
-    expect tab.has_text(css("dialog"), kept_for_rice)
-  })
-}
-
-test "once an overdue load would make its kept trailer late, that isn't suggested, but can be sent" {
-  play(() => {
-    firm = j_and_k()
-    firm.add_trailer("L", "Nagoya", "Tokyo", 5)
-    firm.add_trailer("Also late", "Nagoya", "Tokyo", 5)
-    ann = firm.dispatcher("ann", "Nagoya")
-    ann.send(firm.keeping(firm.book_at_nagoya(ann, "rice", 1), "L"))
-    expect firm.loads_at("Nagoya") == ["Mar 1 To Osaka rice L Kept"]
-    wait(6h)
-    expect firm.loads_at("Nagoya")
-      == ["Mar 1 Overdue To Osaka rice J In the yard L Kept {too_few_days}."]
-    tab = ann.open_tab("/")
-    tab.click(send_rice)
-    expect tab.texts(css("dialog option")) == ["J", "K", "L", "Also late"]
-    expect tab.value("Trailer") == firm.id("J")
-    tab.type("Trailer", "L")
-    tab.type("Why does it have to go?", "It's already loaded")
-    tab.click("Record departure")
-    expect firm.logged() == ["L to Osaka: rice"]
-  })
-}
-
-test "on a phone, kept trailers with long numbers and notes widen neither the board nor a dialog" {
-  set_time_limit(2m)
-  play(() => {
-    (firm, note) = (four_depots(), "W".repeat(200))
-    ann = firm.dispatcher("ann", "Nagoya")
-    for (number, day) in [("Nagoya 100 a 12-34", 1), ("Nagoya 100 a 56-78", 10)] {
-      firm.add_trailer(number, "Nagoya", "Osaka", 10)
-      ann.send(firm.keeping(firm.book_at_nagoya(ann, note, day), number))
-    }
-
-    tab = ann.open_tab("/")
-    tab.resize(360, 740)
-    for part in ["html", ".waiting ul"] { expect not tab.overflows_horizontally(css(part)) }
-
-    tab.click("To Osaka")
-    for target in [
-      "Keep another for the load to Osaka on Mar 1 ({note})",
-      "Send Nagoya 100 a 12-34",
-    ] {
-      tab.click(target)
-      expect not tab.overflows_horizontally(css("dialog"))
-      tab.press("escape")
-    }
   })
 }
