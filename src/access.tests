@@ -41,7 +41,8 @@ test "only a manager can tell what someone's email address is" with scenarios {
 }
 
 // Once Ann has worked, the board, the log and a colleague's refusals all have reason to name her.
-test "nor can a dispatcher tell a colleague's, from the runs that she has recorded" with scenarios {
+test "a dispatcher can't tell a colleague's email address from the runs that she has recorded"
+    with scenarios {
   set_time_limit(5m)
 
   // An outsider would be made to replay Ann's own sign-in, password and all. So that route is left

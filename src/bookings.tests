@@ -1,10 +1,9 @@
 // Booking a load, listing it and canceling it. Sending it is in booked_departures.tests.
 import tasks
 import test_tabs { BrowserTab, css }
-import server/scenarios { anonymous, kill, start, wait }
+import server/scenarios { anonymous, wait }
 import ./main { play }
-import ./runs
-import ./scene { Company, date, four_depots, rice_and_tea }
+import ./scene { date, four_depots, rice_and_tea }
 
 with scenarios
 
@@ -136,7 +135,7 @@ test "loads are listed by day, for everyone to see and for their own depot to ca
   })
 }
 
-test "the form books nothing for a day that's out of range, or with a note that's too long"
+test "the booking form books nothing for a day that's out of range, or with a note that's too long"
     with test_tabs {
   set_time_limit(2m)
   play(() => {

@@ -36,7 +36,7 @@ test "a number is found whatever its spaces, dashes, widths or capitals" {
   })
 }
 
-test "the search still finds a row by its other cells, and a number without its accents" {
+test "the fleet's search finds a row by its other cells, and a number without its accents" {
   play(() => {
     firm = four_depots()
     firm.add_trailer("É-9", "Nagoya", "Osaka", 20)

@@ -3,13 +3,13 @@
 import calls { Edit }
 import tasks
 import test_tabs { BrowserTab, css }
-import server/scenarios { TestClient, anonymous, kill, start, wait }
+import server/scenarios { anonymous, kill, start, wait }
 import ./bookings
 import ./changes
 import ./main { play }
 import ./records { Details }
 import ./runs
-import ./scene { Company, four_depots, j_and_k, march }
+import ./scene { four_depots, j_and_k, march }
 import ./trailers
 
 with scenarios
@@ -119,7 +119,7 @@ test "a keeping ends when its trailer leaves or its load is sent, and a canceled
   })
 }
 
-test "it also ends if its load is canceled, or its trailer is removed or found to be elsewhere" {
+test "a keeping ends if its load is canceled, or its trailer is removed or found to be elsewhere" {
   play(() => {
     firm = j_and_k()
     ann = firm.dispatcher("ann", "Nagoya")
@@ -136,7 +136,7 @@ test "it also ends if its load is canceled, or its trailer is removed or found t
   })
 }
 
-test "it outlasts an edit, an inspection, a correction that changes nothing, and its load's day" {
+test "a keeping outlasts an edit, an inspection, a correction that changes nothing, and its load's day" {
   play(() => {
     firm = j_and_k()
     ann = firm.dispatcher("ann", "Nagoya")

@@ -33,7 +33,7 @@ test "a kept trailer goes on any other run, once the dialog has said which load 
   })
 }
 
-test "so does another booked load's dialog, even if it's kept while that's open" {
+test "a booked load's dialog warns of a trailer that's kept for another load while it's open" {
   play(() => {
     firm = j_and_k()
     ann = firm.dispatcher("ann", "Nagoya")
@@ -169,7 +169,7 @@ test "being kept for a booked load doesn't stop that load, though it stops any o
   })
 }
 
-test "a departure that's held up on its way is refused too, though her page has heard by then" {
+test "a departure that's held up until its trailer is kept is refused, though the page has heard" {
   set_time_limit(2m)
   play(() => {
     Nagoya { firm, ann, bo, rice } = nagoya()
@@ -184,7 +184,7 @@ test "a departure that's held up on its way is refused too, though her page has 
   })
 }
 
-test "after a refusal, each question gives the warning, and then sends the trailer" {
+test "once an unseen keeping has refused a departure, each question warns of it, and then sends" {
   set_time_limit(2m)
   play(() => {
     Nagoya { firm, ann, bo, rice } = nagoya()
@@ -202,7 +202,7 @@ test "after a refusal, each question gives the warning, and then sends the trail
   })
 }
 
-test "a dialog gives the warning even if the board behind it has turned to another depot" {
+test "a dialog warns of a keeping even if the board behind it has turned to another depot" {
   play(() => {
     Nagoya { firm, ann, bo, rice } = nagoya()
     tab = ann.open_tab("/")

@@ -73,7 +73,7 @@ fn drawn_name(edit rng: random.Rng, initial: Str) -> DepotName {
   }
 }
 
-test "so can any depot, on a highway of any length and a screen of any width" {
+test "any depot can be read and tapped, on a highway of any length and a screen of any width" {
   set_time_limit(5m)
   play(() => {
     var rng = random.new(each(0..8)), names = List<DepotName>()

@@ -550,13 +550,14 @@ test "the server agrees with a plain model" (seed: u32) with scenarios {
   play(() => play_beside_model(seed, [:load, :load, :arrival, :arrival], 6))
 }
 
-test "so does the plan, when many loads are booked" (seed: u32) with scenarios {
+test "the plan agrees with a plain model when many loads are booked" (seed: u32) with scenarios {
   set_time_limit(2m)
   more = List<Step>.filled(9, :booking) + [:booked_load, :booked_load, :cancellation, :next_day]
   play(() => play_beside_model(seed, more, 16))
 }
 
-test "and when trailers are kept for them" (seed: u32) with scenarios {
+test "the plan agrees with a plain model when trailers are kept for its loads" (seed: u32)
+    with scenarios {
   set_time_limit(2m)
   more = List<Step>.filled(7, :booking)
     + List<Step>.filled(9, :keeping)

@@ -1,16 +1,13 @@
 // The plan, as the screens show it: each load's trailer, and the empty runs. The highway is Tokyo,
 // Shizuoka, Nagoya and Osaka, and today is the 1st of March.
-import calls { Edit }
-import test_tabs { BrowserTab, css }
-import server/scenarios { TestClient, kill, start, wait }
-import ./main { play }
-import ./records { Details }
-import ./runs
-import ./scene { Company, four_depots, j_and_k, march, rice_and_tea }
+import test_tabs { css }
+import server/scenarios { wait }
 import ./board
-import ./trailers
-import ./changes
 import ./bookings
+import ./changes
+import ./main { play }
+import ./scene { Company, four_depots, j_and_k, rice_and_tea }
+import ./trailers
 
 with scenarios, test_tabs
 
@@ -91,7 +88,7 @@ fn rivals_for_h(shizuokas_day: Int) -> Company {
   firm
 }
 
-test "a yard keeps its trailer for its own load on the same day" {
+test "a yard's trailer goes to its own load before another depot's load on the same day" {
   play(() => {
     firm = rivals_for_h(3)
     expect firm.loads_at("Shizuoka") == ["Mar 3 To Tokyo H In the yard"]
@@ -99,7 +96,7 @@ test "a yard keeps its trailer for its own load on the same day" {
   })
 }
 
-test "but gives it up to an earlier day's" {
+test "a yard gives up its trailer to another depot's load on an earlier day" {
   play(() => {
     firm = rivals_for_h(5)
     expect firm.loads_at("Nagoya") == ["Mar 3 To Osaka H Coming from Shizuoka"]
@@ -121,7 +118,7 @@ test "an empty run is listed, but not offered, until its trailer is in the yard"
   })
 }
 
-test "nor is one offered while its trailer has an earlier planned run" {
+test "an empty run isn't offered while its trailer has an earlier planned run" {
   play(() => {
     firm = four_depots()
     firm.add_trailer_due("A", "Tokyo", "Tokyo", "2027-04-30")
@@ -144,7 +141,7 @@ test "empty runs are listed by their last day to leave, and not by their loads' 
   })
 }
 
-test "the question is withdrawn if the plan comes to want another trailer, or another depot" {
+test "an empty run's question is withdrawn if the plan comes to want another trailer or depot" {
   play(() => {
     firm = four_depots()
     firm.add_trailer("G", "Osaka", "Osaka", 20)

@@ -38,18 +38,18 @@ test "ties go to the one that ends nearest home, and then by number" {
   expect ranked(4, [("far", 6, 8), ("b", 4, 6), ("a", 4, 6)]) == ["a", "b", "far"]
 }
 
-test "of those that get no closer, the most days to spare after the run go first" {
+test "of trailers that get no closer to home, the most days to spare after the run go first" {
   // Before the run, a has 9 days to spare and b has 8. After it, they have 5 and 6.
   expect ranked(5, [("a", 3, 9), ("b", 4, 9)]) == ["b", "a"]
   expect ranked(4, [("a", 3, 9), ("b", 0, 13)]) == ["b", "a"]
 }
 
-test "ties among the rest, and among last resorts, are settled in the same way" {
+test "ties that get no closer, or are last resorts, go to the one nearest home, and then by number" {
   expect ranked(4, [("a", 1, 9), ("c", 3, 7), ("b", 3, 7)]) == ["b", "c", "a"]
   expect ranked(4, [("a", 1, 4), ("c", 3, 2), ("b", 3, 2)]) == ["b", "c", "a"]
 }
 
-test "an empty yard, and a date far in the future" {
+test "an empty yard has no suggestion, and a trailer that's due far in the future is suggested" {
   expect ranked(4, []).is_empty()
   expect ranked(0, [("new", 9, 2_900_000)]) == ["new"]
 }

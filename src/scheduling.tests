@@ -72,7 +72,7 @@ test "a kept trailer gets its load, whichever would rank first, and the load get
   expect legs([kept(j, 1), kept(k, 0)], [(2, 3, 2), (2, 1, 2)]) == ["J 2-1 on 2", "K 2-3 on 2"]
 }
 
-test "it gets no earlier run, even one that would bring it back in time, and is then free" {
+test "a kept trailer gets no earlier run, even one that would bring it back in time, and is then free" {
   h = trailer("H", 1, 1, 60)
   expect legs([kept(h, 1)], [(1, 2, 5), (1, 0, 5)]) == ["H 1-0 on 5"]
   expect legs([kept(h, 2)], [(1, 2, 0), (2, 1, 1), (1, 0, 5)]) == ["H 1-0 on 5"]
@@ -80,7 +80,7 @@ test "it gets no earlier run, even one that would bring it back in time, and is 
     == ["H 1-0 on 5", "H 0-2 on 6", "H 2-3 on 8 empty", "H 3-0 on 9"]
 }
 
-test "one that its load would leave too few days gets no run, and the load gets another" {
+test "a kept trailer that its load would leave too few days gets no run, and the load gets another" {
   fleet = [kept(trailer("J", 2, 3, 9), 1), trailer("K", 0, 3, 19)]
   expect legs(fleet, [(2, 3, 0), (2, 3, 8)]) == ["J 2-3 on 8"]
   expect legs(fleet, [(2, 3, 0), (2, 3, 9)]) == ["K 0-2 on 7 empty", "K 2-3 on 9"]

@@ -127,7 +127,7 @@ fn draws_nothing(character: Char) -> Bool {
     or unicode.category(character) is :control
 }
 
-test "just those that draw nothing are blank, and none of them makes a new number or name" {
+test "just the characters that draw nothing are blank, and none makes a new number or name" {
   set_time_limit(2m)
   blanks = all_characters(draws_nothing)
   expect all_characters(it => is_invisible("{it}")) == blanks
