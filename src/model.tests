@@ -19,6 +19,8 @@ import ./runs
 import ./scene { Company, company, march }
 import ./trailers
 
+// ## The model, its fleet and its boards
+
 // Depots go by name, and a day is its date in March. `at` is where its last trip left from.
 data ModelTrailer {
   number: Text,
@@ -82,6 +84,23 @@ fn figures(it: Outlook) -> (Text, Int, Int, Bool) {
   (it.trailer.details.number, it.days_from_home, it.spare_days, it.needs_special_trip)
 }
 
+fn Model.compare_fleet(self, firm: Company) {
+  shown = firm.manager.send(Server.trailers.list())
+  expect shown.map(figures) == @fleet.map(it => @outlook(it)).sorted_by(it => it.2)
+  for it in shown {
+    expect it.kept_for?.id == @kept_for(it.trailer.details.number)?.id
+  }
+}
+
+fn compare_entries(firm: Company, it: ModelTrailer) {
+  shown = firm.manager.send(Server.changes.of_trailer(firm.seen(it.number).value.id))
+  expect it.entries == shown.map(one => ModelEntry {
+    day: one.made.day,
+    kind: one.kind,
+    differences: one.differences,
+  })
+}
+
 // The trailers to suggest, and then those to hold back.
 fn Model.ranking(self, yard: [ModelTrailer], to: Str) -> (List<ModelTrailer>, List<ModelTrailer>) {
   var closer = List<ModelTrailer>(), rest = List<ModelTrailer>(), last = List<ModelTrailer>()
@@ -125,6 +144,8 @@ fn Model.compare_board(self, firm: Company, depot: Str, to: Str) {
       == wanted.map(it => (@outlook(it), @drive(to, it.home), @spare(it, to)))
   }
 }
+
+// ## Its plan
 
 data ModelRun { number: Text, load: ModelLoad, from: Text, to: Text, day: Int, is_empty: Bool }
 
@@ -251,6 +272,8 @@ fn Model.compare_plan(self, firm: Company, depot: Text?) {
   }
 }
 
+// ## Taking a turn, on the server and in the model
+
 type Step =
   | booking
   | booked_load
@@ -270,6 +293,8 @@ type Step =
   | next_day
   | crash
 
+// `trailer` and `load` are places in the model's lists, and `desk` is where Ann works for this
+// turn.
 data Turn {
   step: Step,
   trailer: Int,
@@ -290,162 +315,22 @@ fn is_accepted(client: TestClient, call: ExportCall<()>) -> Bool {
   true
 }
 
-// Notes how a trailer differs from what it was at the start of the turn.
-fn Model.enter(self, edit it: ModelTrailer, turn: Turn, kind: Kind) {
-  was = @fleet[turn.trailer]
-  everything: List<(Bool, Difference)> = [
-    (was.number == it.number, :number(was.number, it.number)),
-    (was.home == it.home, :home(was.home, it.home)),
-    (was.due == it.due, :inspection(march(was.due), march(it.due))),
-    (was.at == it.at, :place(was.at, it.at)),
-  ]
-
-  differences = everything.filter(one => not one.0).map(one => one.1)
-  if kind is :inspected or not differences.is_empty() {
-    it.entries.insert(0, ModelEntry { day: march(@today), kind, differences })
-  }
-}
-
-fn compare_entries(firm: Company, it: ModelTrailer) {
-  shown = firm.manager.send(Server.changes.of_trailer(firm.seen(it.number).value.id))
-  expect it.entries == shown.map(one => ModelEntry {
-    day: one.made.day,
-    kind: one.kind,
-    differences: one.differences,
-  })
-}
-
 fn Model.take_turn(edit self, firm: Company, ann: TestClient, turn: Turn) {
-  var it = copy @fleet[turn.trailer]
-  (seen, depot) = (firm.seen(it.number), firm.depot(turn.depot))
-  may_send = it.trip is none and it.at == turn.desk
-  reason = if turn.has_reason { "Rush" } else { "" }
   match turn.step {
-    :booking => {
-      (day, note) = (@today + turn.days - 1, "Load {@loads.size}")
-      is_allowed = turn.depot != turn.desk and day >= @today
-      call = Server.bookings.book(
-        firm.depot(turn.desk),
-        depot,
-        calendar.days_after(march(1), day - 1),
-        note,
-      )
-      if is_allowed {
-        @loads.push(ModelLoad { id: ann.send(call), from: turn.desk, to: turn.depot, day, note })
-      } else {
-        expect ann.send(call) fails e and e.kind is :invalid
-      }
-    }
-    :booked_load => {
-      load = copy @loads[turn.load]
-      is_allowed = may_send
-        and load.is_waiting
-        and load.from == turn.desk
-        and load.day <= @today
-        and (turn.has_reason or @spare(it, load.to) >= 0)
-      expect is_accepted(ann, firm.booked_load(load.id, it.number, reason: reason)) == is_allowed
-      if is_allowed {
-        it.trip = Trip { to: load.to, expected: @today + @drive(it.at, load.to), load: load.id }
-        @loads[turn.load].is_waiting = false
-      }
-    }
-    :canceled_booking => {
-      edit load = @loads[turn.load]
-      is_allowed = load.is_waiting and load.from == turn.desk
-      expect is_accepted(ann, Server.bookings.cancel(load.id)) == is_allowed
-      if is_allowed { load.is_waiting = false }
-    }
-    :keeping => {
-      load = copy @loads[turn.load]
-      is_allowed = may_send
-        and load.is_waiting
-        and load.from == turn.desk
-        and (@kept_for(it.number) else load) == load
-      shown = Keeping {
-        load: load.id,
-        trailer: load.kept.map(kept => firm.id(@fleet[kept].number)),
-      }
-
-      expect is_accepted(ann, Server.keeping.keep(Seen.of(shown), seen.value.id)) == is_allowed
-      if is_allowed { @loads[turn.load].kept = turn.trailer }
-    }
-    :letting_go => {
-      load = copy @loads[turn.load]
-      is_allowed = load.kept == turn.trailer and load.from == turn.desk
-      expect is_accepted(ann, firm.letting_go(load.id, it.number)) == is_allowed
-      if is_allowed { @loads[turn.load].kept = none }
-    }
-    :load | :empty_run => {
-      is_allowed =
-        may_send and turn.depot != it.at and (turn.has_reason or @spare(it, turn.depot) >= 0)
-      call = if turn.step is :load {
-        firm.load(it.number, turn.depot, reason: reason)
-      } else {
-        firm.empty_run(it.number, turn.depot, reason: reason)
-      }
-
-      expect is_accepted(ann, call) == is_allowed
-      if is_allowed {
-        it.trip = Trip { to: turn.depot, expected: @today + @drive(it.at, turn.depot) }
-      }
-    }
-    :special_trip => {
-      is_allowed = may_send and it.at != it.home
-      expect is_accepted(ann, firm.special_trip(it.number)) == is_allowed
-      if is_allowed {
-        it.trip = Trip { to: it.home, expected: @today + @drive(it.at, it.home) }
-      }
-    }
-    :arrival | :cancellation => {
-      trip = copy it.trip else return
-      (outcome, yard) = if turn.step is :arrival {
-        (Outcome.arrived, trip.to)
-      } else {
-        (Outcome.canceled, copy it.at)
-      }
-
-      expect is_accepted(ann, Server.runs.end(firm.run_of(it.number), outcome))
-        == (turn.desk == yard)
-      if turn.desk == yard {
-        it = ModelTrailer { ..it, at: yard, trip: none }
-        for edit load in @loads {
-          if outcome is :canceled and trip.load == load.id { load.is_waiting = true }
-        }
-      }
-    }
-    :correction => {
-      expect is_accepted(firm.manager, Server.trailers.correct_place(seen, depot))
-        == (it.trip is none)
-      if it.trip is none {
-        it.at = turn.depot
-        @enter(edit it, turn, :corrected)
-      }
-    }
-    :inspection => {
-      is_allowed = it.trip is none and it.at == it.home and turn.days > 0
-      call = Server.trailers.record_inspection(seen, march(@today + turn.days))
-      expect is_accepted(firm.manager, call) == is_allowed
-      if is_allowed {
-        it.due = @today + turn.days
-        @enter(edit it, turn, :inspected)
-      }
-    }
-    :new_home | :new_number => {
-      if turn.step is :new_home {
-        (it.home, it.due) = (turn.depot, @today + turn.days)
-      } else {
-        it.number = "{it.number.first_bytes(1)}{turn.days % 2}"
-      }
-
-      @enter(edit it, turn, :edited)
-      number = TrailerNumber.of(it.number) else panic("that's short enough")
-      details = Details { number, home: firm.depot(it.home), inspection: march(it.due) }
-      _ = firm.manager.send(
-        Server.trailers.update(seen.value.id, Edit.of(seen.value.details, details))
-      )
-    }
+    :booking => @book(firm, ann, turn)
+    :booked_load => @send_booked(firm, ann, turn)
+    :canceled_booking => @cancel_booking(ann, turn)
+    :keeping => @keep(firm, ann, turn)
+    :letting_go => @let_go(firm, ann, turn)
+    :load | :empty_run => @send(firm, ann, turn)
+    :special_trip => @send_home(firm, ann, turn)
+    :arrival => @end_run(firm, ann, turn, :arrived)
+    :cancellation => @end_run(firm, ann, turn, :canceled)
+    :correction => @correct(firm, turn)
+    :inspection => @inspect(firm, turn)
+    :new_home | :new_number => @edit_details(firm, turn)
     :new_order => {
-      firm.manager.send(Server.depots.move(depot, none))
+      firm.manager.send(Server.depots.move(firm.depot(turn.depot), none))
       @highway = @highway.filter(name => name != turn.depot) + [turn.depot]
     }
     :next_day => {
@@ -458,12 +343,226 @@ fn Model.take_turn(edit self, firm: Company, ann: TestClient, turn: Turn) {
     }
   }
 
-  @fleet[turn.trailer] = it
+  // Whatever the step, a keeping ends once its trailer has left or its load has stopped waiting.
+  it = copy @fleet[turn.trailer]
   for edit load in @loads {
     has_left = load.kept == turn.trailer and (it.trip is not none or it.at != load.from)
     if has_left or not load.is_waiting { load.kept = none }
   }
 }
+
+fn Turn.reason(self) -> Text {
+  if @has_reason { "Rush" } else { "" }
+}
+
+fn ModelLoad.waits_at(self, depot: Str) -> Bool { @is_waiting and @from == depot }
+
+fn Model.may_send_to(self, turn: Turn, to: Str) -> Bool {
+  it = @fleet[turn.trailer]
+  @stands_at(it.number, turn.desk) and to != it.at and (turn.has_reason or @spare(it, to) >= 0)
+}
+
+fn Model.set_off(edit self, turn: Turn, to: Str, load: Text? = none) {
+  expected = @today + @drive(@fleet[turn.trailer].at, to)
+  @fleet[turn.trailer].trip = Trip { to, expected, load }
+}
+
+fn Model.book(edit self, firm: Company, ann: TestClient, turn: Turn) {
+  (day, note) = (@today + turn.days - 1, "Load {@loads.size}")
+  date = calendar.days_after(march(1), day - 1)
+  call = Server.bookings.book(firm.depot(turn.desk), firm.depot(turn.depot), date, note)
+  if turn.depot != turn.desk and day >= @today {
+    @loads.push(ModelLoad { id: ann.send(call), from: turn.desk, to: turn.depot, day, note })
+  } else {
+    expect ann.send(call) fails e and e.kind is :invalid
+  }
+}
+
+fn Model.send_booked(edit self, firm: Company, ann: TestClient, turn: Turn) {
+  (it, load) = (copy @fleet[turn.trailer], copy @loads[turn.load])
+  is_allowed = load.waits_at(turn.desk) and load.day <= @today and @may_send_to(turn, load.to)
+  expect is_accepted(ann, firm.booked_load(load.id, it.number, reason: turn.reason())) == is_allowed
+  if is_allowed {
+    @set_off(turn, load.to, load: load.id)
+    @loads[turn.load].is_waiting = false
+  }
+}
+
+fn Model.cancel_booking(edit self, ann: TestClient, turn: Turn) {
+  edit load = @loads[turn.load]
+  is_allowed = load.waits_at(turn.desk)
+  expect is_accepted(ann, Server.bookings.cancel(load.id)) == is_allowed
+  if is_allowed { load.is_waiting = false }
+}
+
+fn Model.keep(edit self, firm: Company, ann: TestClient, turn: Turn) {
+  (it, load) = (copy @fleet[turn.trailer], copy @loads[turn.load])
+  is_allowed = @stands_at(it.number, turn.desk)
+    and load.waits_at(turn.desk)
+    and (@kept_for(it.number) else load) == load
+  shown = Keeping { load: load.id, trailer: load.kept.map(kept => firm.id(@fleet[kept].number)) }
+  expect is_accepted(ann, Server.keeping.keep(Seen.of(shown), firm.id(it.number))) == is_allowed
+  if is_allowed { @loads[turn.load].kept = turn.trailer }
+}
+
+fn Model.let_go(edit self, firm: Company, ann: TestClient, turn: Turn) {
+  (it, load) = (copy @fleet[turn.trailer], copy @loads[turn.load])
+  is_allowed = load.kept == turn.trailer and load.from == turn.desk
+  expect is_accepted(ann, firm.letting_go(load.id, it.number)) == is_allowed
+  if is_allowed { @loads[turn.load].kept = none }
+}
+
+fn Model.send(edit self, firm: Company, ann: TestClient, turn: Turn) {
+  number = copy @fleet[turn.trailer].number
+  call = if turn.step is :load {
+    firm.load(number, turn.depot, reason: turn.reason())
+  } else {
+    firm.empty_run(number, turn.depot, reason: turn.reason())
+  }
+
+  is_allowed = @may_send_to(turn, turn.depot)
+  expect is_accepted(ann, call) == is_allowed
+  if is_allowed { @set_off(turn, turn.depot) }
+}
+
+fn Model.send_home(edit self, firm: Company, ann: TestClient, turn: Turn) {
+  it = copy @fleet[turn.trailer]
+  is_allowed = @stands_at(it.number, turn.desk) and it.at != it.home
+  expect is_accepted(ann, firm.special_trip(it.number)) == is_allowed
+  if is_allowed { @set_off(turn, it.home) }
+}
+
+fn Model.end_run(edit self, firm: Company, ann: TestClient, turn: Turn, outcome: Outcome) {
+  it = copy @fleet[turn.trailer]
+  trip = it.trip else return
+  yard = if outcome is :arrived { trip.to } else { it.at }
+  is_allowed = turn.desk == yard
+  expect is_accepted(ann, Server.runs.end(firm.run_of(it.number), outcome)) == is_allowed
+  if is_allowed {
+    @fleet[turn.trailer] = ModelTrailer { ..it, at: yard, trip: none }
+    for edit load in @loads {
+      if outcome is :canceled and trip.load == load.id { load.is_waiting = true }
+    }
+  }
+}
+
+fn Model.correct(edit self, firm: Company, turn: Turn) {
+  it = copy @fleet[turn.trailer]
+  is_allowed = it.trip is none
+  call = Server.trailers.correct_place(firm.seen(it.number), firm.depot(turn.depot))
+  expect is_accepted(firm.manager, call) == is_allowed
+  if is_allowed {
+    @enter(turn, :corrected, ModelTrailer { ..it, at: turn.depot })
+  }
+}
+
+fn Model.inspect(edit self, firm: Company, turn: Turn) {
+  (it, due) = (copy @fleet[turn.trailer], @today + turn.days)
+  is_allowed = @stands_at(it.number, it.home) and turn.days > 0
+  call = Server.trailers.record_inspection(firm.seen(it.number), march(due))
+  expect is_accepted(firm.manager, call) == is_allowed
+  if is_allowed { @enter(turn, :inspected, ModelTrailer { ..it, due }) }
+}
+
+fn Model.edit_details(edit self, firm: Company, turn: Turn) {
+  var it = copy @fleet[turn.trailer]
+  was = firm.seen(it.number).value
+  if turn.step is :new_home {
+    (it.home, it.due) = (turn.depot, @today + turn.days)
+  } else {
+    it.number = "{it.number.first_bytes(1)}{turn.days % 2}"
+  }
+
+  number = TrailerNumber.of(it.number) else panic("that's short enough")
+  details = Details { number, home: firm.depot(it.home), inspection: march(it.due) }
+  _ = firm.manager.send(Server.trailers.update(was.id, Edit.of(was.details, details)))
+  @enter(turn, :edited, it)
+}
+
+// Puts `it` in the place of the turn's trailer, with an entry for how the two differ.
+fn Model.enter(edit self, turn: Turn, kind: Kind, take it: ModelTrailer) {
+  was = @fleet[turn.trailer]
+  everything: List<(Bool, Difference)> = [
+    (was.number == it.number, :number(was.number, it.number)),
+    (was.home == it.home, :home(was.home, it.home)),
+    (was.due == it.due, :inspection(march(was.due), march(it.due))),
+    (was.at == it.at, :place(was.at, it.at)),
+  ]
+
+  differences = everything.filter(one => not one.0).map(one => one.1)
+  if kind is :inspected or not differences.is_empty() {
+    it.entries.insert(0, ModelEntry { day: march(@today), kind, differences })
+  }
+
+  @fleet[turn.trailer] = it
+}
+
+// ## Drawing the work
+
+fn drawn_depot(edit rng: random.Rng, firm: Company) -> Text {
+  firm.depots.keys()[rng.below(firm.depots.size)]
+}
+
+// Adds the same trailers to the server and to a new model. They start in two yards, with dates
+// close together, so that there are ties.
+fn drawn_fleet(edit rng: random.Rng, firm: Company, spread: Int) -> Model {
+  var model = Model { highway: firm.depots.keys() }
+  for number in ["A", "B", "C", "D", "E", "F", "G", "H"] {
+    at = copy model.highway[1 + rng.below(2)]
+    (home, due) = (drawn_depot(edit rng, firm), 3 + rng.below(spread))
+    firm.add_trailer(number, at, home, due)
+    model.fleet.push(ModelTrailer { number, at, home, due })
+  }
+
+  model
+}
+
+fn Model.drawn_turn(self, edit rng: random.Rng, firm: Company, steps: [Step]) -> Turn {
+  step = if @loads.is_empty() { Step.booking } else { steps[rng.below(steps.size)] }
+  (trailer, load) = @drawn_pair(edit rng, step)
+  right_desk = match step {
+    :arrival => @fleet[trailer].trip?.to else @fleet[trailer].at
+    :canceled_booking => @loads[load].from
+    else => @fleet[trailer].at
+  }
+
+  is_anywhere = rng.below(if step is :booking { 2 } else { 5 }) == 0
+  desk = if is_anywhere { drawn_depot(edit rng, firm) } else { right_desk }
+  Turn {
+    step,
+    trailer,
+    load,
+    depot: drawn_depot(edit rng, firm),
+    desk,
+    has_reason: rng.below(3) == 0,
+    days: if step is :booking and rng.below(4) == 0 { 1 } else { rng.below(9) },
+  }
+}
+
+// A trailer and a load. Few pairs suit a step that needs both, so this usually looks for one.
+fn Model.drawn_pair(self, edit rng: random.Rng, step: Step) -> (Int, Int) {
+  var trailer = rng.below(@fleet.size), load = rng.below(max(1, @loads.size))
+  if step is :booked_load | :cancellation | :letting_go and rng.below(4) > 0 {
+    for index, it in @fleet {
+      found = @loads.find_where(one => match step {
+        :cancellation => it.trip?.load == one.id
+        :letting_go => one.kept == index
+        else => one.is_waiting and one.day <= @today and @stands_at(it.number, one.from)
+      })
+
+      if found is some(fitting) { (trailer, load) = (index, fitting) }
+    }
+  }
+
+  if step is :keeping and rng.below(4) > 0 {
+    here = @waiting().filter(one => one.from == @fleet[trailer].at)
+    if not here.is_empty() { load = @loads.find(here[rng.below(here.size)]) else load }
+  }
+
+  (trailer, load)
+}
+
+// ## Playing
 
 const turns = 75
 
@@ -471,72 +570,19 @@ const turns = 75
 // Nothing is kept unless `more` asks for that.
 fn play_beside_model(seed: u32, more: [Step], spread: Int) {
   (firm, (ann, ann_id)) = (company(), invited("ann"))
-  names = firm.depots.keys()
-  var rng = random.new(seed), model = Model { highway: names }
-
-  // They start in two yards, with dates close together, so that there are ties.
-  for number in ["A", "B", "C", "D", "E", "F", "G", "H"] {
-    (at, home, due) = (names[1 + rng.below(2)], names[rng.below(5)], 3 + rng.below(spread))
-    firm.add_trailer(number, at, home, due)
-    model.fleet.push(ModelTrailer { number, at, home, due })
-  }
-
+  var rng = random.new(seed)
+  var model = drawn_fleet(edit rng, firm, spread)
   steps = Step.all.filter(it => it is not :keeping | :letting_go) + more
   for _ in 0..turns {
-    step = if model.loads.is_empty() { Step.booking } else { steps[rng.below(steps.size)] }
-    var trailer = rng.below(model.fleet.size), load = rng.below(max(1, model.loads.size))
-
-    // Few pairs of a trailer and a load could go, and few trailers are on the road.
-    if step is :booked_load | :cancellation | :letting_go and rng.below(4) > 0 {
-      for index, it in model.fleet {
-        found = model.loads.find_where(one => match step {
-          :cancellation => it.trip?.load == one.id
-          :letting_go => one.kept == index
-          else => one.is_waiting and one.day <= model.today and model.stands_at(it.number, one.from)
-        })
-
-        if found is some(fitting) { (trailer, load) = (index, fitting) }
-      }
-    }
-
-    if step is :keeping and rng.below(4) > 0 {
-      here = model.waiting().filter(one => one.from == model.fleet[trailer].at)
-      if not here.is_empty() {
-        load = model.loads.find(here[rng.below(here.size)]) else load
-      }
-    }
-
-    it = copy model.fleet[trailer]
-    right_desk = match step {
-      :arrival => it.trip?.to else it.at
-      :canceled_booking => copy model.loads[load].from
-      else => it.at
-    }
-
-    is_anywhere = rng.below(if step is :booking { 2 } else { 5 }) == 0
-    desk = if is_anywhere { names[rng.below(5)] } else { right_desk }
-    turn = Turn {
-      step,
-      trailer,
-      load,
-      depot: names[rng.below(5)],
-      desk,
-      has_reason: rng.below(3) == 0,
-      days: if step is :booking and rng.below(4) == 0 { 1 } else { rng.below(9) },
-    }
-
+    turn = model.drawn_turn(edit rng, firm, steps)
     if model.today + turn.days > 30 { break }  // The model only knows March.
-    firm.manager.send(Server.people.set_desk(ann_id, firm.depot(desk)))
+    yard = copy model.fleet[turn.trailer].at
+    firm.manager.send(Server.people.set_desk(ann_id, firm.depot(turn.desk)))
     model.take_turn(firm, ann, turn)
 
-    fleet = firm.manager.send(Server.trailers.list())
-    expect fleet.map(figures) == model.fleet.map(one => model.outlook(one)).sorted_by(one => one.2)
-    for one in fleet {
-      expect one.kept_for?.id == model.kept_for(one.trailer.details.number)?.id
-    }
-
-    model.compare_board(firm, it.at, names[rng.below(5)])
-    model.compare_board(firm, turn.depot, names[rng.below(5)])
+    model.compare_fleet(firm)
+    model.compare_board(firm, yard, drawn_depot(edit rng, firm))
+    model.compare_board(firm, turn.depot, drawn_depot(edit rng, firm))
     model.compare_plan(firm, none)
     model.compare_plan(firm, turn.depot)
   }
