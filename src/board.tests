@@ -2,7 +2,7 @@ import test_tabs { css }
 import server/scenarios { wait }
 import ./depots
 import ./main { play }
-import ./scene { Company, company, move_clock_to, three_depots }
+import ./scene { Company, company, four_depots, move_clock_to, three_depots }
 import ./trailers
 
 with scenarios
@@ -55,6 +55,24 @@ test "the board ranks the yard for a load, and says what the run would do to eac
     expect tab.texts(css(".suggested .plate")) == ["E", "D", "A", "B"]
     arrow = css(".suggested li:first-child .arrow")
     expect tab.attribute(arrow, "transform") == "translate(8 19) scale(-1 1)"
+  })
+}
+
+test "a ranked trailer's row has the run's cost, its button and its plan, suggested or not"
+    with test_tabs {
+  play(() => {
+    firm = four_depots()
+    firm.add_trailer("M", "Nagoya", "Shizuoka", 20)
+    firm.add_trailer("N", "Nagoya", "Osaka", 3)
+    ann = firm.dispatcher("ann", "Nagoya")
+    firm.book_at_nagoya(ann, "tea", 1)
+    tab = ann.open_tab("/")
+    tab.click("To Tokyo")
+    expect tab.texts(css(".suggested li"))
+      == ["M No closer to home Due at Shizuoka on Mar 20 16 days to spare after losing 2 days Send"]
+    expect tab.texts(css(".held-back li")) == [
+      "N Would miss its inspection Due at Osaka on Mar 3 3 days late after losing 4 days Override Planned: load to Osaka on Mar 1 (tea)",
+    ]
   })
 }
 

@@ -156,6 +156,30 @@ test "the planned trailer is offered first, and then the ranking, and no load be
   })
 }
 
+test "a booked load's dialog groups the yard, and asks why only for a trailer that isn't suggested"
+    with test_tabs {
+  play(() => {
+    firm = j_and_k()
+    firm.add_trailer("L", "Nagoya", "Tokyo", 3)
+    ann = firm.dispatcher("ann", "Nagoya")
+    firm.book_at_nagoya(ann, "tea", 1)
+    tab = ann.open_tab("/")
+    tab.click("Send the load to Osaka on Mar 1 (tea)")
+    for (group, number) in [
+      ("Planned", "J"),
+      ("Suggested, best first", "K"),
+      ("Not suggested", "L"),
+    ] {
+      expect tab.texts(css("optgroup[label='{group}'] option")) == [number]
+    }
+
+    expect not tab.is_visible("Why does it have to go?")
+    tab.type("Trailer", "L")
+    expect tab.is_visible("Would miss its inspection. 2 days late.")
+    expect tab.is_visible("Why does it have to go?")
+  })
+}
+
 test "whatever happens behind the dialog, a booked load goes on the trailer that's shown, or stays"
     with test_tabs {
   play(() => {

@@ -327,6 +327,56 @@ test "a trailer that its load would make late is kept with a warning, and the lo
   })
 }
 
+test "the dialog for keeping lists the yard by number, and starts on the planned trailer"
+    with test_tabs {
+  play(() => {
+    firm = four_depots()
+    firm.add_trailer("T-10", "Nagoya", "Osaka", 10)
+    firm.add_trailer("T-2", "Nagoya", "Tokyo", 3)
+    firm.add_trailer("T-9", "Nagoya", "Osaka", 20)
+    ann = firm.dispatcher("ann", "Nagoya")
+    firm.book_at_nagoya(ann, "rice", 3)
+    tab = ann.open_tab("/")
+    tab.click("Keep for the load to Osaka on Mar 3 (rice)")
+    expect tab.texts(css("dialog option")) == ["T-2", "T-9", "T-10"]
+    expect tab.value("Trailer") == firm.id("T-10") and tab.count(css("dialog .alert")) == 0
+    tab.type("Trailer", "T-2")
+    expect tab.has_text(css("dialog .alert"), too_few_days)
+  })
+}
+
+test "the dialog for keeping starts on no trailer if the planned one is elsewhere" with test_tabs {
+  play(() => {
+    firm = four_depots()
+    firm.add_trailer("L", "Nagoya", "Tokyo", 3)
+    firm.add_trailer("H", "Shizuoka", "Shizuoka", 30)
+    ann = firm.dispatcher("ann", "Nagoya")
+    firm.book_at_nagoya(ann, "rice", 3)
+    expect firm.loads_at("Nagoya") == ["Mar 3 To Osaka rice H Coming from Shizuoka"]
+    tab = ann.open_tab("/")
+    tab.click("Keep for the load to Osaka on Mar 3 (rice)")
+    expect tab.texts(css("dialog option")) == ["Choose one", "L"] and tab.value("Trailer") == ""
+    tab.click("Keep this trailer")
+    expect firm.kept().is_empty()
+  })
+}
+
+test "answering \"Keep it\" cancels neither a load, with its keeping, nor a run" with test_tabs {
+  play(() => {
+    firm = j_and_k()
+    ann = firm.dispatcher("ann", "Nagoya")
+    ann.send(firm.keeping(firm.book_at_nagoya(ann, "rice", 3), "K"))
+    ann.send(firm.load("J", "Osaka"))
+    tab = ann.open_tab("/")
+    for cancel in ["Cancel the load to Osaka on Mar 3 (rice)", "Cancel J's run"] {
+      tab.click(cancel)
+      tab.click("Keep it")
+    }
+
+    expect firm.kept() == ["K for rice"] and tab.texts(css(".outbound .plate")) == ["J"]
+  })
+}
+
 test "on a phone, kept trailers with long numbers and notes widen neither the board nor a dialog"
     with test_tabs {
   set_time_limit(2m)

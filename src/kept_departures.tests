@@ -1,9 +1,13 @@
 // Sending a kept trailer on another run than its load's: the warning, and the refusal without it.
+import calls { Edit }
 import test_tabs { BrowserTab, css }
 import server/scenarios { TestClient, wait }
+import ./depots
 import ./main { play }
+import ./records { Details }
 import ./runs
 import ./scene { Company, four_depots, j_and_k }
+import ./trailers
 
 with scenarios, test_tabs
 
@@ -65,6 +69,24 @@ test "a special trip's question is withdrawn if its trailer is kept meanwhile, a
     expect not tab.is_visible("Record special trip")
     tab.click("Send J home")
     expect tab.has_text(css("dialog"), kept_for_rice)
+  })
+}
+
+test "a keeping's warning follows a new number and depot name, and the first press still sends" {
+  play(() => {
+    firm = j_and_k()
+    ann = firm.dispatcher("ann", "Nagoya")
+    ann.send(firm.keeping(firm.book_at_nagoya(ann, "rice", 3), "K"))
+    was = firm.seen("K").value
+    renumbered = Edit.of(was.details, Details { ..was.details, number: "K2" })
+    _ = firm.manager.send(Server.trailers.update(was.id, renumbered))
+    _ = firm.manager.send(Server.depots.rename(firm.depot("Osaka"), Edit.of("Osaka", "Namba")))
+    tab = ann.open_tab("/")
+    tab.click("To Tokyo")
+    tab.click("Send K2")
+    expect tab.is_visible("K2 is kept for the load to Namba on Mar 3 (rice). Sending it ends that.")
+    tab.click("Record departure")
+    expect firm.logged() == ["K2 to Tokyo: "] and firm.kept().is_empty()
   })
 }
 

@@ -1,9 +1,10 @@
 // These call the server directly, as anyone could. board.tests goes through the page.
 import tasks
+import test_tabs { css }
 import server/scenarios { anonymous, kill, start, wait }
 import ./main { play }
 import ./people { invited }
-import ./scene { company }
+import ./scene { company, four_depots, j_and_k }
 import ./trailers
 
 with scenarios
@@ -64,6 +65,48 @@ test "a run that was fine yesterday needs a reason today" {
     ) fails e and e.message.starts_with("This run would leave T-2 too few days")
     ann.send(firm.load("T-2", "Nagoya", reason: "Nothing else here"))
     expect firm.outlook("T-2").status is :late
+  })
+}
+
+test "a departure is refused for its load's day, then for too few days, then for an unseen keeping" {
+  play(() => {
+    firm = four_depots()
+    firm.add_trailer("L", "Nagoya", "Tokyo", 3)
+    ann = firm.dispatcher("ann", "Nagoya")
+    ann.send(firm.keeping(firm.book_at_nagoya(ann, "rice", 3), "L"))
+    (tea, beer) = (firm.book_at_nagoya(ann, "tea", 1), firm.book_at_nagoya(ann, "beer", 2))
+    (seen, osaka) = (firm.seen("L"), firm.depot("Osaka"))
+    (reason, refusal) = each(
+      ("", "This run would leave L too few days"),
+      ("rush", "L has just been kept for a load to Osaka"),
+    )
+    for call in [
+      Server.runs.send_load(seen, none, osaka, "", reason),
+      Server.runs.send_empty(seen, none, osaka, reason),
+      Server.runs.send_booked(tea, seen, none, reason),
+    ] {
+      expect ann.send(call) fails e and e.message.starts_with(refusal)
+    }
+
+    expect ann.send(Server.runs.send_booked(beer, seen, none, reason)) fails e
+      and e.message == "That load can't be sent before its day."
+  })
+}
+
+test "a reason that isn't needed doesn't stop a departure, and stays out of the log"
+    with test_tabs {
+  play(() => {
+    firm = j_and_k()
+    ann = firm.dispatcher("ann", "Nagoya")
+    tea = firm.book_at_nagoya(ann, "tea", 1)
+    (call, carried) = each(
+      (firm.load("K", "Osaka", reason: "rush"), "A load"),
+      (firm.empty_run("K", "Osaka", reason: "rush"), "Empty run"),
+      (firm.booked_load(tea, "K", reason: "rush"), "tea"),
+    )
+    ann.send(call)
+    expect ann.open_tab("/log").texts(css("tbody tr:has(.plate)"))
+      == ["K Nagoya → Osaka {carried} Mar 1, 6:00 PM Sent by ann Expected tomorrow"]
   })
 }
 
