@@ -9,10 +9,25 @@ import ./calendar
 import ./outlook { Trailer }
 import ./planning
 import ./reckoning
-import ./records { Booking, Departure, Ending, Note, Outcome, Purpose, Run }
+import ./records { Booking, Departure, Ending, Load, Note, Outcome, Purpose, Run }
 import ./state { State }
 
-// `reason` is only needed, and only kept, if the run would leave the trailer too few days.
+type Errand = load | empty_run | special_trip
+
+// What a dispatcher asks for, however it's sent. `reason` is only needed, and only saved, if the
+// run would leave the trailer too few days.
+data Request {
+  errand: Errand,
+  seen: Seen<Trailer>,
+  seen_kept_for: Text?,
+  to: Text,
+  cargo: Note = "",
+  reason: Note = "",
+  booking: Text? = none,
+}
+
+// ## The ways to send
+
 export mutation send_load(
   edit db: State,
   edit tx: Tx,
@@ -42,9 +57,7 @@ export mutation send_load(
     )
   }
 
-  (saved, from, is_in_time) = check_run(db, tx, seen, to, reason)
-  purpose: Purpose = if is_in_time { :load } else { :load_against_advice(reason) }
-  depart(edit db, edit tx, seen.value.id, saved, seen_kept_for, from, to, purpose, cargo)
+  depart(edit db, edit tx, Request { errand: :load, seen, seen_kept_for, to, cargo, reason })
 }
 
 // Any trailer in the yard may take a booked load, whichever the plan has for it.
@@ -87,20 +100,9 @@ export mutation send_booked(
     fail calls.invalid("That load can't be sent before its day.")
   }
 
-  (saved, from, is_in_time) = check_run(db, tx, seen, load.to, reason)
-  purpose: Purpose = if is_in_time { :load } else { :load_against_advice(reason) }
-  run_id = depart(
-    edit db,
-    edit tx,
-    seen.value.id,
-    saved,
-    seen_kept_for,
-    from,
-    load.to,
-    purpose,
-    load.cargo,
-    booking: booking,
-  )
+  Load { to, cargo, .. } = load
+  request = Request { errand: :load, seen, seen_kept_for, to, cargo, reason, booking }
+  run_id = depart(edit db, edit tx, request)
   db.bookings.put(booking, Booking { load, progress: :sent(run_id) })
   db.end_keeping_for(booking)
 }
@@ -132,33 +134,7 @@ export mutation send_empty(
     )
   }
 
-  (saved, from, is_in_time) = check_run(db, tx, seen, to, reason)
-  purpose: Purpose = if is_in_time { :empty_run } else { :empty_run_against_advice(reason) }
-  depart(edit db, edit tx, seen.value.id, saved, seen_kept_for, from, to, purpose, "")
-}
-
-// Returns the trailer, the depot where it stands, and whether the run leaves it time to get home.
-inline fn check_run(
-  db: State,
-  tx: Tx,
-  seen: Seen<Trailer>,
-  to: Str,
-  reason: Str,
-) -> (records.Trailer, Text, Bool) {
-  id = seen.value.id
-  (saved, from) = access.trailer_to_send(db, tx.user_id, id)
-  seen.check_unchanged(outlook.shown(id, saved))
-  if to == from { fail calls.invalid("A run has to go to another depot.") }
-
-  situation = outlook.situation(db, calendar.day_of(tx.now), saved)
-  is_in_time = situation.can_afford_run(access.depot(db, to))
-  if not is_in_time and spelling.is_invisible(reason) {
-    fail calls.invalid(
-      "This run would leave {saved.details.number} too few days to get home. Choose another trailer, or send it anyway and say why."
-    )
-  }
-
-  (saved, from, is_in_time)
+  depart(edit db, edit tx, Request { errand: :empty_run, seen, seen_kept_for, to, reason })
 }
 
 export mutation send_home(edit db: State, edit tx: Tx, seen: Seen<Trailer>, seen_kept_for: Text?) {
@@ -172,60 +148,83 @@ export mutation send_home(edit db: State, edit tx: Tx, seen: Seen<Trailer>, seen
 
   claim if succeeds { has_left(db, seen.value.id, home, :special_trip, "") }
 
-  id = seen.value.id
-  (saved, from) = access.trailer_to_send(db, tx.user_id, id)
-  seen.check_unchanged(outlook.shown(id, saved))
-  if saved.details.home == from {
-    fail calls.invalid("{saved.details.number} is already home.")
-  }
-
-  depart(edit db, edit tx, id, saved, seen_kept_for, from, saved.details.home, :special_trip, "")
+  to = seen.value.details.home
+  depart(edit db, edit tx, Request { errand: :special_trip, seen, seen_kept_for, to })
 }
 
-// Returns the run's id.
-fn depart(
-  edit db: State,
-  edit tx: Tx,
-  id: Str,
-  trailer: records.Trailer,
-  seen_kept_for: Text?,
-  from: Str,
-  to: Str,
-  purpose: Purpose,
-  cargo: Note,
-  booking: Text? = none,
-) -> ignorable Text {
+// ## What they all do
+
+// Saves the run, puts the trailer on it, and ends any keeping of it. Returns the run's id.
+fn depart(edit db: State, edit tx: Tx, request: Request) -> ignorable Text {
   // Every run starts here, so no kept trailer leaves on another unless its sender was shown that.
-  claim if succeeds and old db.keepings.row(id) is some(load) and booking != load {
-    seen_kept_for == load
+  claim if succeeds
+      and old db.keepings.row(request.seen.value.id) is some(load)
+      and request.booking != load {
+    request.seen_kept_for == load
   }
 
-  if outlook.kept_load(db, id) is some(load) and seen_kept_for != load.id and booking != load.id {
-    fail calls.invalid(
-      "{trailer.details.number} has just been kept for a load to {load.to}, so it wasn't sent."
-    )
-  }
-
-  days = planning.days_between(access.depot(db, from), access.depot(db, to))
-  departure = Departure {
-    trailer: id,
-    trailer_number: trailer.details.number,
-    from,
-    to,
-    purpose,
-    cargo,
-    by: tx.user_id,
-    at: tx.now,
-    expected: calendar.days_after(calendar.day_of(tx.now), days),
-    booking,
-  }
-
+  departure = checked_departure(db, tx, request)
+  id = request.seen.value.id
+  trailer = access.trailer(db, id)
   run_id = tx.new_id()
   db.runs.insert(run_id, Run { departure })
   db.trailers.put(id, records.Trailer { ..trailer, place: :on_run(run_id) })
   db.keepings.remove(id)
   run_id
 }
+
+// Has all that refuses a departure, in order, apart from what `send_booked` first asks of its load.
+inline fn checked_departure(db: State, tx: Tx, request: Request) -> Departure {
+  Request { errand, seen, seen_kept_for, to, cargo, reason, booking } = request
+  (id, today) = (seen.value.id, calendar.day_of(tx.now))
+
+  // The trailer stands at the sender's depot, as they saw it.
+  (trailer, from) = access.trailer_to_send(db, tx.user_id, id)
+  seen.check_unchanged(outlook.shown(id, trailer))
+  number = trailer.details.number
+
+  // It's going to another depot on the highway.
+  if to == from and errand is :special_trip { fail calls.invalid("{number} is already home.") }
+  if to == from { fail calls.invalid("A run has to go to another depot.") }
+  destination = access.depot(db, to)
+
+  // It could get home in time afterward, or there's a reason. One that's going home needs none.
+  situation = outlook.situation(db, today, trailer)
+  is_in_time = situation.can_afford_run(destination)
+  if not is_in_time and errand is not :special_trip and spelling.is_invisible(reason) {
+    fail calls.invalid(
+      "This run would leave {number} too few days to get home. Choose another trailer, or send it anyway and say why."
+    )
+  }
+
+  // If it's kept for another load, the sender was shown that.
+  if outlook.kept_load(db, id) is some(load) and seen_kept_for != load.id and booking != load.id {
+    fail calls.invalid("{number} has just been kept for a load to {load.to}, so it wasn't sent.")
+  }
+
+  Departure {
+    trailer: id,
+    trailer_number: number,
+    from,
+    to,
+    purpose: purpose_of(errand, is_in_time, reason),
+    cargo,
+    by: tx.user_id,
+    at: tx.now,
+    expected: calendar.days_after(today, planning.days_between(situation.at, destination)),
+    booking,
+  }
+}
+
+fn purpose_of(errand: Errand, is_in_time: Bool, reason: Note) -> Purpose {
+  match errand {
+    :load => if is_in_time { :load } else { :load_against_advice(reason) }
+    :empty_run => if is_in_time { :empty_run } else { :empty_run_against_advice(reason) }
+    :special_trip => :special_trip
+  }
+}
+
+// ## Ending a run
 
 // A run never changes while it's open, so its id says all that the dispatcher saw.
 export mutation end(edit db: State, edit tx: Tx, id: Text, outcome: Outcome) {
