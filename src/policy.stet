@@ -1,5 +1,6 @@
-// What each rule in state.stet asks of one changed row. A row is none before it's added and after
-// it's removed. The mutations never call these, so a slip in one of them can't loosen its rule.
+// What each rule in change_rules.stet and valid_state.stet asks of one changed row. A row is none
+// before it's added and after it's removed. The mutations never call these, so a slip in one of
+// them can't loosen its rule.
 import time
 import unicode
 import ../share/spelling
@@ -152,8 +153,8 @@ pub fn is_entered_truly(
   tells_all and entry.by == user_id and entry.at == now and number == before.entries.count_under(id)
 }
 
-// A booking starts out waiting, keeps its load, and stays canceled once it has been.
-pub fn is_kept(old_booking: Booking?, new_booking: Booking?) -> Bool {
+// A booking starts out waiting, and only its progress changes, until it's canceled.
+pub fn only_progresses(old_booking: Booking?, new_booking: Booking?) -> Bool {
   booking = new_booking else return false
   earlier = old_booking else return booking.progress is :waiting
   booking.load == earlier.load and earlier.progress is not :canceled

@@ -1,5 +1,6 @@
 // What the server saves, and the rules that it follows. Rows are held in memory, and each change is
 // synced to a log on disk before the reply is sent.
+part change_rules
 part valid_state
 
 import time { Date }
@@ -153,148 +154,25 @@ pub State is saved_state.Stored {
   // nothing is saved.
   fn rules(before: State, after: State, edit tx: Tx) {
     // A new table won't compile until it's listed here.
-    State { names, highway, depot_names, desks, trailers, runs, entries, bookings, keepings } =
-      after
-    is_manager = tx.role >= Role.manager.rank()
+    State {
+      names: _,
+      highway: _,
+      depot_names: _,
+      desks: _,
+      trailers: _,
+      runs: _,
+      entries: _,
+      bookings: _,
+      keepings: _,
+    } = after
 
-    // The first manager's own name is saved as their account is made.
-    only_own_name = names.all_changes(before.names, (id, _, _) => id == tx.user_id)
-    tx.guard_rule("only a fleet manager names people", is_manager or only_own_name)
-
-    same_depots = has_same_depots(before, after)
-    kept_depots = tx.keeps_rule("only a fleet manager lists the depots", is_manager or same_depots)
-    proved require kept_depots
-
-    only_open = depot_names.all_changes(before.depot_names, (id, _, _) => highway.has(id))
-    kept_closed_names = tx.keeps_rule("a closed depot keeps its name", only_open)
-    proved require kept_closed_names
-
-    same_desks = desks.all_changes(before.desks, (_, _, _) => false)
-    kept_desks =
-      tx.keeps_rule("only a fleet manager says who works where", is_manager or same_desks)
-    proved require kept_desks
-
-    same_fleet =
-      trailers.all_changes(before.trailers, (_, was, now) => policy.only_travels(was, now))
-    kept_fleet = tx.keeps_rule("only a fleet manager lists the trailers", is_manager or same_fleet)
-    proved require kept_fleet
-
-    only_ends = runs.all_changes(before.runs, (_, was, now) => policy.only_ends(was, now))
-    kept_log = tx.keeps_rule("a run ends once, and is never rewritten", only_ends)
-    proved require kept_log
-
-    from_own_depot = runs.all_new_values(
-      before.runs,
-      run => run.departure,
-      departure => policy.leaves_own_depot(before, tx.user_id, departure),
-    )
-    kept_own_depot =
-      tx.keeps_rule("a dispatcher sends only what stands at their depot", from_own_depot)
-    proved require kept_own_depot
-
-    in_time = runs.all_new_values(
-      before.runs,
-      run => run.departure,
-      departure => policy.respects_inspection(before, tx.now, departure),
-    )
-    kept_in_time = tx.keeps_rule("no run makes a trailer late without a reason", in_time)
-    proved require kept_in_time
-
-    on_schedule = runs.all_new_values(
-      before.runs,
-      run => run.departure,
-      departure => policy.takes_a_day_a_depot(after, tx.now, departure),
-    )
-    kept_schedule = tx.keeps_rule("a run goes to another depot, at one depot a day", on_schedule)
-    proved require kept_schedule
-
-    logged_truly = runs.all_changes(before.runs, (_, was, now) => {
-      policy.is_logged_truly(before, tx.now, was, now)
-    })
-
-    kept_stamps = tx.keeps_rule("the log has each run's times and trailer number", logged_truly)
-    proved require kept_stamps
-
-    ended_there = runs.all_new_values(
-      before.runs,
-      run => run,
-      run => policy.ends_at_own_depot(after, tx.user_id, run),
-    )
-    kept_endings = tx.keeps_rule("a run is ended by the depot that has its trailer", ended_there)
-    proved require kept_endings
-
-    moved_properly = trailers.all_changes(before.trailers, (id, _, _) => {
-      policy.moves_properly(before, after, is_manager, id)
-    })
-
-    kept_moves = tx.keeps_rule("a trailer moves only by a run or a correction", moved_properly)
-    proved require kept_moves
-
-    inspected_at_home = trailers.all_changes(before.trailers, (_, was, now) => {
-      policy.is_inspected_at_home(tx.now, was, now)
-    })
-
-    kept_inspections = tx.keeps_rule("a trailer is inspected at home", inspected_at_home)
-    proved require kept_inspections
-
-    only_added = entries.all_old_rows(before.entries, _ => false)
-    kept_entries = tx.keeps_rule("an entry is never changed or removed", only_added)
-    proved require kept_entries
-
-    on_record = trailers.all_changes(before.trailers, (id, _, _) => {
-      policy.is_on_record(before, after, id)
-    })
-
-    kept_record = tx.keeps_rule("an edit, a correction or an inspection has an entry", on_record)
-    proved require kept_record
-
-    entered_truly = entries.all_changes(before.entries, (key, _, entry) => {
-      policy.is_entered_truly(before, after, tx.user_id, tx.now, key, entry)
-    })
-
-    kept_truth = tx.keeps_rule("an entry says who changed what, and when", entered_truly)
-    proved require kept_truth
-
-    never_lost = bookings.all_changes(before.bookings, (_, was, now) => policy.is_kept(was, now))
-    kept_bookings = tx.keeps_rule("a booking is never rewritten or removed", never_lost)
-    proved require kept_bookings
-
-    by_own_depot = bookings.all_new_values(
-      before.bookings,
-      booking => booking,
-      booking => before.desks.get(tx.user_id) == booking.load.from,
-    )
-    kept_own_loads =
-      tx.keeps_rule("only its own depot books, cancels or sends a load", by_own_depot)
-    proved require kept_own_loads
-
-    bookable = bookings.all_new_values(
-      before.bookings,
-      booking => booking.load,
-      load => policy.is_bookable(tx.now, load),
-    )
-    kept_notice = tx.keeps_rule("a load is booked to another depot, up to 14 days ahead", bookable)
-    proved require kept_notice
-
-    on_its_day = runs.all_new_values(
-      before.runs,
-      run => run.departure,
-      departure => policy.leaves_on_its_day(before, tx.now, departure),
-    )
-    kept_day = tx.keeps_rule("a booked load leaves on its day or later", on_its_day)
-    proved require kept_day
-
-    by_its_depot = keepings.all_changes(before.keepings, (id, was, now) => {
-      policy.is_kept_by_own_depot(before, after, tx.user_id, id, was, now)
-    })
-
-    kept_own_yard =
-      tx.keeps_rule("only a load's own depot keeps a trailer for it, or lets it go", by_its_depot)
-    proved require kept_own_yard
-
-    never_taken = keepings.all_changes(before.keepings, (_, was, now) => was is none or now is none)
-    kept_first = tx.keeps_rule("a trailer that's kept isn't kept for another load", never_taken)
-    proved require kept_first
+    guard_people(before, after, edit tx)
+    guard_depots(before, after, edit tx)
+    guard_runs(before, after, edit tx)
+    guard_trailers(before, after, edit tx)
+    guard_entries(before, after, edit tx)
+    guard_bookings(before, after, edit tx)
+    guard_keepings(before, after, edit tx)
 
     if not tx.skips_proof {
       proved require if before.is_valid() { after.is_valid() }
@@ -304,8 +182,8 @@ pub State is saved_state.Stored {
   // A release also tests these on the rows that it starts with.
   fn invariants(before: State, after: State, edit checks: Checks) {
     one_run_each = has_one_run_each(before, after)
-    kept_one_run = checks.keeps_rule("a trailer is never on two runs", one_run_each)
-    proved require kept_one_run
+    passed_one_run = checks.keeps_rule("a trailer is never on two runs", one_run_each)
+    proved require passed_one_run
 
     runs_exist = has_runs_on_road(before, after)
     checks.guard_rule("a trailer on the road has a run", runs_exist)
