@@ -7,7 +7,7 @@ A trailer board for the relay depots along one highway. A dispatcher picks where
 Open http://127.0.0.1:8081 and sign in, as the first fleet manager. To look around, load the sample fleet, open Nagoya, and press "Take this desk". Invitations are printed in the terminal. To start afresh, delete the data folder. This and the tests need Node 22.15 or later.
 
 ## What's proved
-About the boards and the fleet's list, as the server sends them (src/board.stet, src/trailers.stet and src/planning.stet):
+About the boards and the fleet's list, as the server sends them (src/board.stet, src/trailers.stet and src/ranking.stet):
 - A board never suggests a trailer that the run would leave too few days to get home. It suggests every other trailer that stands in its yard, once, and no others. The rest of the yard is held back.
 - The suggestions come in exactly the order that NOTES.md gives, and a trailer's number only settles the last tie. Which of two numbers comes first is only tested. A trailer that the run would leave newly in need of a special trip never ranks above one that it wouldn't.
 - A board's yard has every trailer that stands there, the fleet's list has every trailer, and neither has any other. Each trailer has the right days from home and days to spare, on the road too. It's marked as needing a special trip exactly when it's away and couldn't wait a day.
@@ -91,7 +91,7 @@ The gate is `stet prove --thorough`, and then `stet test --thorough --scripts`. 
 - Removing a trailer and adding it again makes no entry, so its date can be changed that way with no record that can be seen.
 
 ## The code
-src/ is the server. Start with planning.stet, and then records.stet, state.stet and access.stet. scheduling.stet is the plan, which is worked out afresh for each reply and never saved. reckoning.stet says what the claims mean in terms of the saved rows. The page starts in site/src/app.stet. share/ has what both use, and anyone can read it.
+src/ is the server. Start with ranking.stet, and then records.stet, state.stet and access.stet. scheduling.stet is the plan, which is worked out afresh for each reply and never saved. reckoning.stet says what the claims mean in terms of the saved rows. The page starts in site/src/app.stet. share/ has what both use, and anyone can read it.
 
 The page uses Stet's look, data_table, sortable, dialog, menus, toasts and tooltips. The ranking is a plain list and not a data_table, since its order is the advice, and mustn't be sorted away. So are the waiting loads and the plan's lists, whose order is the order of the work. A booked load's trailer is picked from a select and not a combobox, since it's chosen by its group and its place in the ranking, and not by typing. A trailer to keep is picked the same way, from one yard in order of number. Depots are picked from a plain select and not a combobox, since one highway has few. A trailer's changes are rows of a data_table and not a diff_view, which is for documents and code. Numbers aren't sorted by extra/text_order, which would also reorder accents and punctuation.
 

@@ -8,7 +8,7 @@ import ./access
 import ./bookings
 import ./calendar
 import ./outlook { Outlook, Stop }
-import ./planning { Candidate, Effect, Position }
+import ./ranking { Candidate, Effect, Position }
 import ./reckoning
 import ./records { Run }
 import ./run_log { LoggedRun }
@@ -54,16 +54,14 @@ export query of_depot(user: User, db: State, now: Now, id: Text, to: Text?) -> B
 
   // A trailer is never suggested if the run would leave it too few days, and every other one in the
   // yard is, once, in its place in the order.
-  claim if succeeds and result.ranking is some(ranking) {
-    suggests_only_in_time(db, day, id, ranking)
+  claim if succeeds and result.ranking is some(ranked) {
+    suggests_only_in_time(db, day, id, ranked)
   }
 
-  claim if succeeds and result.ranking is some(ranking) {
-    holds_back_only_late(db, day, id, ranking)
-  }
+  claim if succeeds and result.ranking is some(ranked) { holds_back_only_late(db, day, id, ranked) }
 
-  claim if succeeds and result.ranking is some(ranking) { misses_none(db, id, ranking) }
-  claim if succeeds and result.ranking is some(ranking) { is_in_order(db, day, ranking) }
+  claim if succeeds and result.ranking is some(ranked) { misses_none(db, id, ranked) }
+  claim if succeeds and result.ranking is some(ranked) { is_in_order(db, day, ranked) }
 
   _ = access.depot(db, id)
   today = calendar.day_of(now)
@@ -125,11 +123,11 @@ fn rank(db: State, today: Date, on_hand: [Candidate], to: Position) -> Ranking {
   claim are_chosen(db, today, result.held_back, on_hand, to, false)
   claim is_in_order(db, today, result)
 
-  suggested = planning.suggest(on_hand, to)
+  suggested = ranking.suggest(on_hand, to)
   held_back = on_hand.filter(it => not it.situation.can_afford_run(to))
   prove every it in suggested { on_hand.has(it) }
   prove every it in on_hand {
-    if planning.gets_home_in_time(it.situation, to) { suggested.has(it) }
+    if ranking.gets_home_in_time(it.situation, to) { suggested.has(it) }
   }
 
   prove has_each_once(suggested)
@@ -142,13 +140,13 @@ fn rank(db: State, today: Date, on_hand: [Candidate], to: Position) -> Ranking {
 
 fn choice(db: State, today: Date, candidate: Candidate, to: Position) -> Choice {
   claim result.now.trailer.id == candidate.id and outlook.is_true(db, today, result.now)
-  claim (result.effect is :too_late) != planning.gets_home_in_time(candidate.situation, to)
+  claim (result.effect is :too_late) != ranking.gets_home_in_time(candidate.situation, to)
 
   spare_days = candidate.situation.spare_days_after(to)
   Choice {
     now: outlook_of(db, today, candidate),
     effect: candidate.situation.effect_of_run(to),
-    days_from_home: planning.days_between(to, candidate.situation.home),
+    days_from_home: ranking.days_between(to, candidate.situation.home),
     spare_days,
     is_tight: spare_days <= outlook.few_days,
   }

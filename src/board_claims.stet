@@ -13,41 +13,41 @@ spec fn is_whole_yard(db: State, today: Date, depot: Str, yard: [Outlook]) -> Bo
   }
 }
 
-spec fn suggests_only_in_time(db: State, today: Date, depot: Str, ranking: Ranking) -> Bool {
-  every it in ranking.suggested {
+spec fn suggests_only_in_time(db: State, today: Date, depot: Str, ranked: Ranking) -> Bool {
+  every it in ranked.suggested {
     reckoning.stands_at(db, it.now.trailer.id, depot)
       and outlook.is_true(db, today, it.now)
-      and reckoning.has_time_for(db, today, it.now.trailer.id, ranking.to.id)
+      and reckoning.has_time_for(db, today, it.now.trailer.id, ranked.to.id)
       and it.effect is not :too_late
   }
 }
 
 // The page asks for a reason just when the effect is `too_late`.
-spec fn holds_back_only_late(db: State, today: Date, depot: Str, ranking: Ranking) -> Bool {
-  every it in ranking.held_back {
+spec fn holds_back_only_late(db: State, today: Date, depot: Str, ranked: Ranking) -> Bool {
+  every it in ranked.held_back {
     reckoning.stands_at(db, it.now.trailer.id, depot)
       and outlook.is_true(db, today, it.now)
-      and not reckoning.has_time_for(db, today, it.now.trailer.id, ranking.to.id)
+      and not reckoning.has_time_for(db, today, it.now.trailer.id, ranked.to.id)
       and it.effect is :too_late
   }
 }
 
-spec fn misses_none(db: State, depot: Str, ranking: Ranking) -> Bool {
+spec fn misses_none(db: State, depot: Str, ranked: Ranking) -> Bool {
   every id: Text {
     if reckoning.stands_at(db, id, depot) {
-      (any it in ranking.suggested { it.now.trailer.id == id })
-        or (any it in ranking.held_back { it.now.trailer.id == id })
+      (any it in ranked.suggested { it.now.trailer.id == id })
+        or (any it in ranked.held_back { it.now.trailer.id == id })
     }
   }
 }
 
-spec fn is_in_order(db: State, today: Date, ranking: Ranking) -> Bool {
-  every i in 0..ranking.suggested.size {
-    every j in i + 1..ranking.suggested.size {
-      candidate(db, today, ranking.suggested[i].now.trailer.id) is some(one)
-        and candidate(db, today, ranking.suggested[j].now.trailer.id) is some(other)
+spec fn is_in_order(db: State, today: Date, ranked: Ranking) -> Bool {
+  every i in 0..ranked.suggested.size {
+    every j in i + 1..ranked.suggested.size {
+      candidate(db, today, ranked.suggested[i].now.trailer.id) is some(one)
+        and candidate(db, today, ranked.suggested[j].now.trailer.id) is some(other)
         and one.id != other.id
-        and planning.goes_first(one, other, reckoning.position(db, ranking.to.id))
+        and ranking.goes_first(one, other, reckoning.position(db, ranked.to.id))
     }
   }
 }
@@ -94,12 +94,12 @@ spec fn are_chosen(
     outlook.is_true(db, today, it.now)
       and (it.effect is :too_late) != in_time
       and any one in on_hand {
-        one.id == it.now.trailer.id and planning.gets_home_in_time(one.situation, to) == in_time
+        one.id == it.now.trailer.id and ranking.gets_home_in_time(one.situation, to) == in_time
       }
   }
 
   only and every one in on_hand {
-    if planning.gets_home_in_time(one.situation, to) == in_time {
+    if ranking.gets_home_in_time(one.situation, to) == in_time {
       any it in choices { it.now.trailer.id == one.id }
     }
   }

@@ -1,8 +1,8 @@
-// How each trailer stands today. This turns saved rows into planning's numbers, and those into what
+// How each trailer stands today. This turns saved rows into the ranking's numbers, and those into what
 // the screens show.
 import time { Date }
 import ../share/spelling
-import ./planning { Position, Situation }
+import ./ranking { Position, Situation }
 import ./reckoning
 import ./records { Details, Place }
 import ./state { State }

@@ -1,7 +1,7 @@
 // What the claims on queries and mutations mean, in terms of the saved rows. None of this is built,
 // and it shares nothing with the code that it judges.
 import time { Date }
-import ./planning { Position, Situation }
+import ./ranking { Position, Situation }
 import ./records { Trailer }
 import ./state { State }
 

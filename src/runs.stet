@@ -7,7 +7,7 @@ import ../share/spelling
 import ./access
 import ./calendar
 import ./outlook { Trailer }
-import ./planning
+import ./ranking
 import ./reckoning
 import ./records { Booking, Departure, Ending, Load, Note, Outcome, Purpose, Run }
 import ./state { State }
@@ -211,7 +211,7 @@ inline fn checked_departure(db: State, tx: Tx, request: Request) -> Departure {
     cargo,
     by: tx.user_id,
     at: tx.now,
-    expected: calendar.days_after(today, planning.days_between(situation.at, destination)),
+    expected: calendar.days_after(today, ranking.days_between(situation.at, destination)),
     booking,
   }
 }

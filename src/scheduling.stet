@@ -1,6 +1,6 @@
-// Which trailer each waiting load should get. As in planning.stet, a depot is its position along
+// Which trailer each waiting load should get. As in ranking.stet, a depot is its position along
 // the highway, and a date is a number of days from today.
-import ./planning { Candidate, Days, Position, Situation }
+import ./ranking { Candidate, Days, Position, Situation }
 
 pub data Load { id: Text, from: Position, to: Position, day: Days }
 
@@ -111,12 +111,10 @@ fn Itinerary.is_set_aside(self) -> Bool { @trailer.kept_for is not none and @leg
 // Where its last leg leaves it, and on which day.
 fn Itinerary.next_free(self) -> (Position, Int) {
   leg = @legs.last() else return (@trailer.at, @trailer.free_on)
-  (leg.to, leg.day + planning.days_between(leg.from, leg.to))
+  (leg.to, leg.day + ranking.days_between(leg.from, leg.to))
 }
 
-fn Itinerary.days_from(self, load: Load) -> Size {
-  planning.days_between(@next_free().0, load.from)
-}
+fn Itinerary.days_from(self, load: Load) -> Size { ranking.days_between(@next_free().0, load.from) }
 
 // As the load's board would see it on the day.
 fn Itinerary.situation_for(self, load: Load) -> Situation {
@@ -227,7 +225,7 @@ spec fn goes_first(one: Itinerary, other: Itinerary, load: Load) -> Bool {
     return days_away(one, load) < days_away(other, load)
   }
 
-  planning.goes_first(on_the_day(one.trailer, load), on_the_day(other.trailer, load), load.to)
+  ranking.goes_first(on_the_day(one.trailer, load), on_the_day(other.trailer, load), load.to)
 }
 
 spec fn on_the_day(it: Trailer, load: Load) -> Candidate {

@@ -9,7 +9,7 @@ import ../../src/people
 import ../../src/plan
 import ./layout { Shell }
 import ./planned_runs { EmptyRuns }
-import ./ranking { RankedTrailers }
+import ./ranked_trailers { RankedTrailers }
 import ./send_dialog { Load, SendDialog }
 import ./special_trips { SpecialTrips }
 import ./track { Track }

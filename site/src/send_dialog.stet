@@ -7,7 +7,7 @@ import ../../src/board { Choice, Ranking }
 import ../../src/outlook { KeptLoad, Stop }
 import ../../src/runs
 import ./layout { DialogButtons, Field }
-import ./ranking { effect_words }
+import ./ranked_trailers { effect_words }
 import ./trailer_parts { home_words, kept_warning, spare_words }
 
 // What a dispatcher pressed Send on.

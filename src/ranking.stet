@@ -1,5 +1,5 @@
-// Which trailer to send. This knows nothing of the store: a depot is its position along the
-// highway, and a date is a number of days from now.
+// The ranking: which trailer to send on one run. This knows nothing of the store: a depot is its
+// position along the highway, and a date is a number of days from now.
 
 pub type Position = Size
 
