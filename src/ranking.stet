@@ -72,10 +72,6 @@ pub fn suggest(on_hand: [Candidate], to: Position) -> List<Candidate> {
   claim is_permutation(result, on_hand.filter(it => gets_home_in_time(it.situation, to)))
 
   claim every i in 0..result.size {
-    every j in i + 1..result.size { may_rank_above(result[i].situation, result[j].situation, to) }
-  }
-
-  claim every i in 0..result.size {
     every j in i + 1..result.size { goes_first(result[i], result[j], to) }
   }
 
@@ -106,15 +102,6 @@ spec fn causes_special_trip(trailer: Situation, to: Position) -> Bool {
   slack(trailer) > 0 and (to - trailer.at).abs() + 1 + (trailer.home - to).abs() > trailer.days_left
 }
 
-// Taking the higher trailer never causes a special trip that the lower would have avoided. Short of
-// that, one that ends closer to home only gives way to another that does, and is at least as
-// urgent.
-spec fn may_rank_above(higher: Situation, lower: Situation, to: Position) -> Bool {
-  if causes_special_trip(lower, to) { return true }
-  if causes_special_trip(higher, to) { return false }
-  not ends_closer(lower, to) or (ends_closer(higher, to) and slack(higher) <= slack(lower))
-}
-
 // The whole order, as NOTES.md gives it. The first thing that tells two trailers apart decides.
 pub spec fn goes_first(one: Candidate, other: Candidate, to: Position) -> Bool {
   (a, b) = (one.situation, other.situation)
@@ -136,4 +123,16 @@ pub proof fn order_is_fixed(one: Candidate, other: Candidate, to: Position) {
   require one.number != other.number
 
   claim goes_first(one, other, to) != goes_first(other, one, to)
+}
+
+// What the order must never do, however it's changed: cause a special trip that a lower trailer
+// would have avoided, or pass over one that would end closer to home for one that needs the run
+// less.
+pub proof fn order_does_no_harm(higher: Candidate, lower: Candidate, to: Position) {
+  require goes_first(higher, lower, to) and not causes_special_trip(lower.situation, to)
+
+  claim not causes_special_trip(higher.situation, to)
+  claim if ends_closer(lower.situation, to) {
+    ends_closer(higher.situation, to) and slack(higher.situation) <= slack(lower.situation)
+  }
 }
