@@ -1,34 +1,25 @@
 // Choosing a trailer in the yard to keep for a booked load.
 import calls
 import time { Date }
-import widgets/dialog { Dialog }
 import widgets/toasts
 import ../../src/board { Choice, Ranking }
 import ../../src/keeping { Keeping }
 import ../../src/plan { NextRun, WaitingLoad }
 import ./layout { DialogButtons }
-import ./planned_runs { NextRunNote }
-import ./trailer_parts { home_words, load_words }
+import ./trailer_parts { load_words }
+import ./yard_dialog { EmptyYard, PickedTrailer, YardDialog }
 
 pub view KeepDialog(load: WaitingLoad, next_runs: Map<Text, NextRun>, today: Date, on.close) {
-  live board = Server.board.of_depot(load.from.id, load.to.id)
-
-  <Dialog aria-label="Keeping" on.close={on.close()}>
-    <div class="stack">
-      <h2>"Keep a trailer for the {load_words(load.to.name, load.day, load.cargo, today)}"</h2>
-      if @board is some(shown) {
-        <KeepForm
-          load={load}
-          yard={by_number(shown.ranking)}
-          next_runs={next_runs}
-          today={today}
-          on.close={on.close()}
-        />
-      } else {
-        <p class="muted">"Looking at the yard…"</p>
-      }
-    </div>
-  </Dialog>
+  <YardDialog
+    label="Keeping"
+    heading="Keep a trailer for the {load_words(load.to.name, load.day, load.cargo, today)}"
+    load={load}
+    on.close={on.close()}
+  >
+    view picker(ranking) {
+      <KeepForm load={load} yard={by_number(ranking)} next_runs={next_runs} today={today} on.close={on.close()}/>
+    }
+  </YardDialog>
 }
 
 // A ranking is for today, and the load may be for another day.
@@ -60,8 +51,7 @@ view KeepForm(
     }
   >
     if yard.is_empty() {
-      <p class="empty">"There are no trailers in the yard."</p>
-      <footer><button type="button" on.click={on.close()}>"Cancel"</button></footer>
+      <EmptyYard on.cancel={on.close()}/>
     } else {
       <label>
         "Trailer"
@@ -76,19 +66,24 @@ view KeepForm(
         </select>
       </label>
       if @picked is some(it) {
-        <Consequences load={load} choice={it} next={next_runs.get(@picked_id)} today={today}/>
+        <PickedTrailer it={it.now} next={next_runs.get(@picked_id)} today={today}/>
+        <Consequences load={load} choice={it} today={today}/>
       }
       <DialogButtons accept="Keep this trailer" on.cancel={on.close()}/>
     }
   </form>
 }
 
-view Consequences(load: WaitingLoad, choice: Choice, next: NextRun?, today: Date) {
-  <div class="words">
-    <small>{home_words(choice.now, today)}</small>
-    <NextRunNote next={next} today={today}/>
-  </div>
-  if choice.spare_days < max(0, time.days_between(today, load.day)) {
+// The plan only judges a trailer once it's kept, so the dialog has to foresee that. `choice` has the
+// days to spare after a run today, and each day until the load's uses up one of them. An overdue
+// load is planned for today.
+fn would_leave_too_few_days(load: WaitingLoad, choice: Choice, today: Date) -> Bool {
+  days_of_waiting = max(0, time.days_between(today, load.day))
+  choice.spare_days < days_of_waiting
+}
+
+view Consequences(load: WaitingLoad, choice: Choice, today: Date) {
+  if would_leave_too_few_days(load, choice, today) {
     <p class="alert danger">
       "This load would leave it too few days to get home, so the plan won't use it while it's kept."
     </p>

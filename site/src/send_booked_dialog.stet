@@ -1,35 +1,26 @@
 // Choosing a trailer for a booked load, and recording that it has left.
 import calls
 import time { Date }
-import widgets/dialog { Dialog }
 import widgets/toasts
 import ../../src/board { Choice, Ranking }
 import ../../src/plan { NextRun, WaitingLoad }
 import ../../src/runs
 import ./layout { DialogButtons }
-import ./planned_runs { NextRunNote }
 import ./send_dialog { Load, ReasonField, Verdict }
-import ./trailer_parts { home_words, kept_warning, load_words }
+import ./trailer_parts { kept_warning, load_words }
+import ./yard_dialog { CancelButton, EmptyYard, PickedTrailer, YardDialog }
 
 pub view SendBookedDialog(load: WaitingLoad, next_runs: Map<Text, NextRun>, today: Date, on.close) {
-  live board = Server.board.of_depot(load.from.id, load.to.id)
-
-  <Dialog aria-label="Departure" on.close={on.close()}>
-    <div class="stack">
-      <h2>"Send the {load_words(load.to.name, load.day, load.cargo, today)}"</h2>
-      if @board is some(shown) {
-        <TrailerPicker
-          load={load}
-          ranking={shown.ranking}
-          next_runs={next_runs}
-          today={today}
-          on.close={on.close()}
-        />
-      } else {
-        <p class="muted">"Looking at the yard…"</p>
-      }
-    </div>
-  </Dialog>
+  <YardDialog
+    label="Departure"
+    heading="Send the {load_words(load.to.name, load.day, load.cargo, today)}"
+    load={load}
+    on.close={on.close()}
+  >
+    view picker(ranking) {
+      <TrailerPicker load={load} ranking={ranking} next_runs={next_runs} today={today} on.close={on.close()}/>
+    }
+  </YardDialog>
 }
 
 data Group { key label: Text, choices: List<Choice> }
@@ -73,7 +64,7 @@ view TrailerPicker(
   live picked_id = @picked?.now.trailer.id else ""
 
   if @choices.is_empty() and @picked is none {
-    <p class="empty">"There are no trailers in the yard."</p>
+    <EmptyYard on.cancel={on.close()}/>
   } else {
     <label>
       "Trailer"
@@ -95,6 +86,7 @@ view TrailerPicker(
         }
       </select>
     </label>
+    if @picked is none { <CancelButton on.cancel={on.close()}/> }
   }
   if @picked is some(picked) {
     <DepartureForm
@@ -105,8 +97,6 @@ view TrailerPicker(
       today={today}
       on.close={on.close()}
     />
-  } else {
-    <footer><button on.click={on.close()}>"Cancel"</button></footer>
   }
 }
 
@@ -124,10 +114,7 @@ view DepartureForm(load: WaitingLoad, choice: Choice, next: NextRun?, today: Dat
       on.close()
     }
   >
-    <div class="words">
-      <small>{home_words(choice.now, today)}</small>
-      <NextRunNote next={next} today={today}/>
-    </div>
+    <PickedTrailer it={choice.now} next={next} today={today}/>
     <Verdict choice={choice}/>
     if choice.now.kept_for is some(other) and other.id != load.id {
       <p class="alert warning">{kept_warning(choice.now.trailer.details.number, other, today)}</p>
