@@ -1,5 +1,5 @@
-// How each trailer stands today. This turns saved rows into the ranking's numbers, and those into what
-// the screens show.
+// How each trailer stands today. This turns saved rows into the ranking's numbers, and those into
+// what the screens show.
 import time { Date }
 import ../share/spelling
 import ./ranking { Position, Situation }

@@ -10,7 +10,7 @@ import ../../src/plan
 import ./layout { Shell }
 import ./planned_runs { EmptyRuns }
 import ./ranked_trailers { RankedTrailers }
-import ./send_dialog { Load, SendDialog }
+import ./send_dialog { ChosenRun, SendDialog }
 import ./special_trips { SpecialTrips }
 import ./track { Track }
 import ./traffic { Inbound, Outbound }
@@ -21,7 +21,7 @@ view BoardScreen(id: Text, edit to: Text? = none) at "/board/{id}" in Shell {
   live me = await Server.account.me()
   live board = await Server.board.of_depot(id, @to)
   live planned = await Server.plan.current(id)
-  var load: Load? = none
+  var sending: ChosenRun? = none
 
   <title>"{@board.depot.name} depot"</title>
   <main class="flow">
@@ -57,22 +57,11 @@ view BoardScreen(id: Text, edit to: Text? = none) at "/board/{id}" in Shell {
               today={@board.today}
               may_send={@board.may_dispatch}
               stops={@board.highway.size}
-              on.send={@load = Load { choice: value, to: ranked.to }}
+              on.send={@sending = ChosenRun { choice: value, to: ranked.to }}
             />
           }
-          if @load is some(load) {
-            choice = load.latest_choice(@board.ranking)
-            in_yard = @board.yard.first_where(it => it.trailer.id == choice.now.trailer.id)
-            <SendDialog
-              choice={choice}
-              to={load.to}
-              kept_for={in_yard?.kept_for}
-              today={@board.today}
-              has_booking={@planned.loads.any(
-                it => it.to.id == load.to.id and it.day <= @board.today
-              )}
-              on.close={@load = none}
-            />
+          if @sending is some(run) {
+            <SendDialog run={run} board={@board} loads={@planned.loads} on.close={@sending = none}/>
           }
         </section>
       </div>

@@ -17,7 +17,13 @@ pub view KeepDialog(load: WaitingLoad, next_runs: Map<Text, NextRun>, today: Dat
     on.close={on.close()}
   >
     view picker(ranking) {
-      <KeepForm load={load} yard={by_number(ranking)} next_runs={next_runs} today={today} on.close={on.close()}/>
+      <KeepForm
+        load={load}
+        yard={by_number(ranking)}
+        next_runs={next_runs}
+        today={today}
+        on.close={on.close()}
+      />
     }
   </YardDialog>
 }
@@ -74,9 +80,9 @@ view KeepForm(
   </form>
 }
 
-// The plan only judges a trailer once it's kept, so the dialog has to foresee that. `choice` has the
-// days to spare after a run today, and each day until the load's uses up one of them. An overdue
-// load is planned for today.
+// The plan only judges a trailer once it's kept, so the dialog has to foresee that. `choice` has
+// the days to spare after a run today, and each day until the load's uses up one of them. An
+// overdue load is planned for today.
 fn would_leave_too_few_days(load: WaitingLoad, choice: Choice, today: Date) -> Bool {
   days_of_waiting = max(0, time.days_between(today, load.day))
   choice.spare_days < days_of_waiting

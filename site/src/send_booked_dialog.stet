@@ -6,7 +6,7 @@ import ../../src/board { Choice, Ranking }
 import ../../src/plan { NextRun, WaitingLoad }
 import ../../src/runs
 import ./layout { DialogButtons }
-import ./send_dialog { Load, ReasonField, Verdict }
+import ./send_dialog { ReasonField, Verdict }
 import ./trailer_parts { kept_warning, load_words }
 import ./yard_dialog { CancelButton, EmptyYard, PickedTrailer, YardDialog }
 
@@ -18,7 +18,13 @@ pub view SendBookedDialog(load: WaitingLoad, next_runs: Map<Text, NextRun>, toda
     on.close={on.close()}
   >
     view picker(ranking) {
-      <TrailerPicker load={load} ranking={ranking} next_runs={next_runs} today={today} on.close={on.close()}/>
+      <TrailerPicker
+        load={load}
+        ranking={ranking}
+        next_runs={next_runs}
+        today={today}
+        on.close={on.close()}
+      />
     }
   </YardDialog>
 }
@@ -62,6 +68,7 @@ view TrailerPicker(
   // shown, and the server says if it can't go.
   var picked: Choice? = offered(load, ranking).first()?.choices.first()
   live picked_id = @picked?.now.trailer.id else ""
+  live in_yard = @choices.first_where(it => it.now.trailer.id == @picked_id)
 
   if @choices.is_empty() and @picked is none {
     <EmptyYard on.cancel={on.close()}/>
@@ -72,7 +79,7 @@ view TrailerPicker(
         value={@picked_id}
         on.change={@picked = @choices.first_where(it => it.now.trailer.id == value)}
       >
-        if not @choices.any(it => it.now.trailer.id == @picked_id) {
+        if @in_yard is none {
           <option value={@picked_id}>
             "{@picked?.now.trailer.details.number else "Choose one"}"
           </option>
@@ -92,7 +99,7 @@ view TrailerPicker(
     <DepartureForm
       key={@picked_id}
       load={load}
-      choice={Load { choice: picked, to: load.to }.latest_choice(ranking)}
+      choice={@in_yard else picked}
       next={next_runs.get(@picked_id)}
       today={today}
       on.close={on.close()}
@@ -100,6 +107,9 @@ view TrailerPicker(
   }
 }
 
+// Unlike SendDialog, this can read the keeping from `choice`. Its ranking is always for the load's
+// destination, so `choice` is up to date until the trailer leaves the yard, and then it can't be
+// sent.
 view DepartureForm(load: WaitingLoad, choice: Choice, next: NextRun?, today: Date, on.close) {
   live decision = calls.deciding_on(choice.now.trailer)
 
